@@ -1,0 +1,98 @@
+// Positions on the sky, as exact whole numbers, and the form in which they're printed.
+
+// Angles are counted in ticks. Twelve decimal places of any unit are a whole number of them.
+pub const arcsecond = 1_000_000_000_000
+pub const degree = 3600 * arcsecond
+pub const hour = 15 * degree
+pub const full_circle = 360 * degree
+
+pub type RightAscension = Int where 0 <= it < full_circle
+pub type FromEquator = Int where 0 <= it <= 90 * degree
+
+// The sign is kept apart from the size, so that it survives when the size is or rounds to zero.
+pub data Declination { is_south: Bool, size: FromEquator }
+
+pub data Position { ra: RightAscension, dec: Declination }
+
+pub fn Declination.ticks(self) -> Int {
+  if @is_south { -@size } else { @size }
+}
+
+// Returns the nearest whole number of steps. A half rounds up.
+fn rounded(ticks: Int, step: Int) -> Int { (ticks + step / 2) / step }
+
+fn digit(value: Int) -> u8 { '0' + u8(value % 10) }
+
+// Appends a number of seconds as 12:34:56.
+fn add_clock(edit text: Text, seconds: Int) {
+  text.push(digit(seconds / 36_000))
+  text.push(digit(seconds / 3600))
+  text.push(':')
+  text.push(digit(seconds % 3600 / 600))
+  text.push(digit(seconds / 60))
+  text.push(':')
+  text.push(digit(seconds % 60 / 10))
+  text.push(digit(seconds))
+}
+
+// Prints hours, as 05:34:31.940. The whole angle is rounded before it's split, so a carry reaches
+// the minutes and the hours.
+pub fn ra_text(ra: RightAscension) -> Text {
+  claim result.size == 12
+  claim two_digits(result, 0) < 24 and two_digits(result, 3) < 60 and two_digits(result, 6) < 60
+  claim is_nearest(hours_shown(result), ra, ra_step)
+    or is_nearest(hours_shown(result) + full_circle, ra, ra_step)
+
+  thousandths = rounded(ra, ra_step) % (full_circle / ra_step)
+  var text = ""
+  add_clock(edit text, thousandths / 1000)
+  text.push('.')
+  text.push(digit(thousandths / 100))
+  text.push(digit(thousandths / 10))
+  text.push(digit(thousandths))
+  text
+}
+
+// Prints degrees, as +22:00:52.20.
+pub fn dec_text(dec: Declination) -> Text {
+  claim result.size == 12
+  claim result[0] == if dec.is_south { '-' } else { '+' }
+  claim two_digits(result, 4) < 60 and two_digits(result, 7) < 60
+  claim is_nearest(degrees_shown(result), dec.size, dec_step)
+
+  hundredths = rounded(dec.size, dec_step)
+  var text = ""
+  text.push(if dec.is_south { '-' } else { '+' })
+  add_clock(edit text, hundredths / 100)
+  text.push('.')
+  text.push(digit(hundredths / 10))
+  text.push(digit(hundredths))
+  text
+}
+
+// What the last printed digit is worth.
+const ra_step = hour / 3600 / 1000
+const dec_step = arcsecond / 100
+
+// The rest is how a person reads the printed text, for the claims above.
+
+spec fn digit_at(text: Str, at: Int) -> Int { Int(text.get(at) else '0') - Int('0') }
+
+spec fn two_digits(text: Str, at: Int) -> Int { 10 * digit_at(text, at) + digit_at(text, at + 1) }
+
+spec fn seconds_shown(text: Str, at: Int) -> Int {
+  3600 * two_digits(text, at) + 60 * two_digits(text, at + 3) + two_digits(text, at + 6)
+}
+
+spec fn hours_shown(text: Str) -> Int {
+  thousandths = 1000 * seconds_shown(text, 0) + 10 * two_digits(text, 9) + digit_at(text, 11)
+  thousandths * 15 * arcsecond / 1000
+}
+
+spec fn degrees_shown(text: Str) -> Int {
+  (100 * seconds_shown(text, 1) + two_digits(text, 10)) * arcsecond / 100
+}
+
+spec fn is_nearest(shown: Int, exact: Int, step: Int) -> Bool {
+  -step <= 2 * (shown - exact) <= step
+}
