@@ -1,0 +1,45 @@
+// Splits one line of a list into cells. This isn't CSV: a line may have no separator at all, and a
+// quote inside a cell is a mark for arcseconds.
+
+pub data Cell { text: Text, is_quoted: Bool = false }
+
+const separators = ascii_set(",;|\t")
+
+// The first one that's outside a quoted first cell. Only that one splits the line, so the decimal
+// comma in "M31;10,68;41,27" doesn't make two numbers.
+pub fn separator_of(line: Str) -> Ascii? {
+  trimmed = line.trim_start()
+  rest = if quoted_cell(trimmed) is some((_, after)) { after } else { trimmed }
+  Ascii.of(rest[try rest.find_in(separators)])
+}
+
+// The cells come without the spaces and quotes around them. A closing quote also ends a cell.
+pub fn split(line: Str, separator: Ascii?) -> List<Cell> {
+  var cells = List<Cell>(), rest = line
+  loop {
+    if quoted_cell(rest.trim_start_chars(" ")) is some((text, after_quote)) {
+      cells.push(Cell { text: text.trim(), is_quoted: true })
+      (gap, after) = cut(after_quote, separator)
+      rest = if gap.is_blank() { after else return cells } else { after_quote }
+    } else {
+      (text, after) = cut(rest, separator)
+      cells.push(Cell { text: text.trim() })
+      rest = after else return cells
+    }
+  }
+}
+
+fn cut(text: Str, separator: Ascii?) -> (Str, Str?) {
+  if separator is some(character) { text.cut(character) } else { (text, none) }
+}
+
+// Returns the quoted cell that the text starts with, and what follows its closing quote.
+fn quoted_cell(text: Str) -> (Text, Str)? {
+  var rest = try text.strip_prefix("\""), inside = ""
+  loop {
+    (piece, some(after)) = rest.cut('"') else return none
+    inside.add(piece)
+    rest = after.strip_prefix("\"") else return (inside, after)
+    inside.push('"')
+  }
+}
