@@ -1,0 +1,152 @@
+// Finds the name and the two angles in a line, with no header to go by. Names often end in numbers
+// and positions are often followed by more, so a line that can't be read with confidence is
+// refused.
+import ./angles { Angle }
+import ./cells
+import ./tokens { Token }
+
+pub data Row { name: Text, ra: Angle, dec: Angle, neighbors: Neighbors = Neighbors {} }
+
+// The numbers on either side of a decimal position, which other rows are compared with.
+pub data Neighbors { has_number_before: Bool = false, numbers_after: Size = 0 }
+
+pub table Problem | message: Str {
+  no_position     | "there's no readable position (a comment has to begin with #)"
+  two_readings    | "it's unclear which numbers are the position; add a header with commas or tabs"
+  south_letter    | "write a southern declination with a minus sign, and a northern one with a plus"
+}
+
+// A position, which takes up the tokens start..end.
+data Span { start: Size, end: Size, ra: Angle, dec: Angle }
+
+pub fn read(line: Str) -> Row {
+  found = tokens.of_cells(cells.split(line, cells.separator_of(line)))
+  span = find_position(found)
+  after = found[span.end..]
+  if after.first() is some(next) and is_south(next.text) and span.dec.sign == :unsigned {
+    fail Problem.south_letter
+  }
+
+  neighbors = Neighbors {
+    has_number_before: span.start > 0 and found[span.start - 1].kind is :angle(_),
+    numbers_after: after.find_where(token => not is_plain(token)) else after.size,
+  }
+
+  Row { name: name_of(found[..span.start], after), ra: span.ra, dec: span.dec, neighbors }
+}
+
+pub fn is_south(word: Str) -> Bool { word.lower_ascii() is "s" | "south" }
+
+fn is_plain(token: Token) -> Bool { token.angle() is some(angle) and angle.style == :plain }
+
+// The name is all that comes before the position, or else the cell after it.
+fn name_of(before: [Token], after: [Token]) -> Text {
+  name = words_of(before)
+  if not name.is_empty() or after.is_empty() { return name }
+  words_of(after[..1 + (after[1..].find_where(token => token.starts_cell) else after.size - 1)])
+}
+
+fn words_of(part: [Token]) -> Text {
+  part.filter(token => token.kind != :empty_cell).map(token => token.text).join(" ")
+}
+
+fn find_position(line: [Token]) -> Span {
+  var spans = List<Span>()
+  for start in 0..line.size {
+    if sexagesimal_pair(line, start) is some(span) { spans.push(span) }
+  }
+
+  span = spans.first() else return decimal_pair(line)
+  if spans.size > 1 or has_decimal_pair(line[..span.start]) { fail Problem.two_readings }
+  span
+}
+
+fn has_decimal_pair(line: [Token]) -> Bool {
+  any at in 1..line.size {
+    line[at - 1].angle() is some(first) and not first.is_whole() and line[at].kind is :angle(_)
+  }
+}
+
+fn sexagesimal_pair(line: [Token], start: Size) -> Span? {
+  (ra, middle) = try sexagesimal_at(line, start)
+  (dec, end) = try sexagesimal_at(line, middle)
+  if ra.sign == :unsigned { Span { start, end, ra, dec } } else { none }
+}
+
+// Returns the angle and where it ends. Three plain numbers have to be all in one cell, or each in
+// its own.
+fn sexagesimal_at(line: [Token], at: Size) -> (Angle, Size)? {
+  first = try angle_at(line, at)
+  if first.is_sexagesimal() { return (first, at + 1) }
+  minutes = try angle_at(line, at + 1)
+  seconds = try angle_at(line, at + 2)
+  if line[at + 1].starts_cell != line[at + 2].starts_cell { return none }
+  (try angles.spaced(first, minutes, seconds), at + 3)
+}
+
+fn angle_at(line: [Token], at: Size) -> Angle? { (try line.get(at)).angle() }
+
+// Finds a position of which at least one angle is a single number. It has to be the first numbers
+// that could be one, or a damaged position would give way to the magnitudes after it.
+fn decimal_pair(line: [Token]) -> Span {
+  run = first_run(line) else fail Problem.no_position
+  start = if starts_with_name(line, run) { run + 1 } else { run }
+  ra = angle_at(line, start) else panic("the run has this angle")
+  dec = angle_at(line, start + 1) else panic("the run has this angle")
+  next = angle_at(line, start + 2)
+  if ra.sign != :unsigned or could_be_fragment(ra, dec, next) { fail Problem.no_position }
+
+  if start > run {
+    // As in "X 12 34 56.7", whose declination is missing.
+    is_after_name_cell = line[start].starts_cell and not line[run].starts_cell
+    if ra.is_whole() and dec.sign == :unsigned and not is_after_name_cell {
+      fail Problem.two_readings
+    }
+
+    // As in "X,150,2.2,18.5", where 150 has a cell of its own and so isn't the end of the name.
+    is_after_number_cell = run > 0 and line[run].starts_cell and line[start].starts_cell
+    if is_after_number_cell { fail Problem.two_readings }
+  }
+
+  if next is some(third) and could_be_declination(third, ra, dec) { fail Problem.two_readings }
+  Span { start, end: start + 2, ra, dec }
+}
+
+// Where the first two angles in a row start, if all that's before them could be a name.
+fn first_run(line: [Token]) -> Size? {
+  for at, token in line {
+    match token.kind {
+      :angle(_) if angle_at(line, at + 1) is not none => return at
+      :angle(angle) => if not angle.is_whole() { return none }
+      :broken => return none
+      // After a name, it may be where the right ascension is missing.
+      :empty_cell => if at > 0 { return none }
+      :word => {}
+    }
+  }
+
+  none
+}
+
+// Whether the run's first number is the end of the name, as in "NGC 224 10.68 41.27".
+fn starts_with_name(line: [Token], run: Size) -> Bool {
+  first = angle_at(line, run) else return false
+  second = angle_at(line, run + 1) else return false
+  third = angle_at(line, run + 2) else return false
+  is_marked_pair = first.style != :plain and second.letter == :degrees and third.style == :plain
+  first.is_whole() and first.sign == :unsigned and second.sign == :unsigned and not is_marked_pair
+}
+
+// Whether these may be what's left of a longer position, as in "12 34.5 +12 34" or "12:30:00 3.4".
+fn could_be_fragment(ra: Angle, dec: Angle, next: Angle?) -> Bool {
+  (dec.is_whole() and next is some(number) and number.style == :plain)
+    or (ra.is_sexagesimal() and dec.style == :plain and dec.sign == :unsigned)
+}
+
+// Whether the position may start one number later, as in "TOI 270.01 68.4155 -51.9562". A column
+// such as a magnitude is usually unsigned, and less precise than the position.
+fn could_be_declination(third: Angle, ra: Angle, dec: Angle) -> Bool {
+  ra.style == :plain
+    and dec.sign == :unsigned
+    and (third.sign != :unsigned or (third.places else 0) > (ra.places else 0))
+}

@@ -1,0 +1,100 @@
+import ./sky
+
+// Shows the right ascension as degrees unless it has an h.
+fn shown(line: Str) -> Text {
+  row = read(line) catch problem { return problem.name }
+  ra = row.ra.right_ascension(row.ra.letter else :degrees) else return "out of range"
+  dec = row.dec.declination() else return "out of range"
+  "{row.name} = {sky.ra_text(ra)} {sky.dec_text(dec)}"
+}
+
+test "a position is found in every style, between any name and any other columns" {
+  name = each("Vega", "M 31", "3C 273", "47 Tuc", "PSR 1919+21", "HD 209458 b", "GJ 581 d", "α Cen")
+  position = each(
+    "187.5 -0.5",
+    "187.5, -0.5",
+    "187.5d −0.5°",
+    "12.5h -.5",
+    "187:30:00 -00:30:00",
+    "187:30:00-00:30:00",
+    "187 30 00 -00 30 00",
+    "187 30 0.0 - 0 30 0",
+    "187,30,00,-00,30,00",
+    "12h30m00s -00d30m00s",
+    "12h 30m 00s -0° 30' 00\"",
+    "12h30m -00 30 00",
+    "187:30:00 -0.5",
+  )
+
+  rest = each("", " 12.3", " 2000.0 vmag=3", " 3.4 0.5 bright")
+  line = "{name} {position}{rest}"
+  expect shown(line) == "{name} = 12:30:00.000 -00:30:00.00"
+}
+
+test shown {
+  "187.5 2.5"                     => " = 12:30:00.000 +02:30:00.00"
+  "187.5,2.5,Virgo A,bright"      => "Virgo A = 12:30:00.000 +02:30:00.00"
+  "A 15 20"                       => "A = 01:00:00.000 +20:00:00.00"
+  "A 15 -20.5 3.4"                => "A = 01:00:00.000 -20:30:00.00"
+  "Field 1 15 -20"                => "Field 1 = 01:00:00.000 -20:00:00.00"
+  "NGC 224,15,20"                 => "NGC 224 = 01:00:00.000 +20:00:00.00"
+  "NGC 224 187.5 2.5 3.4"         => "NGC 224 = 12:30:00.000 +02:30:00.00"
+  "7,187.5,2.5"                   => "7 = 12:30:00.000 +02:30:00.00"
+  "| A | 187.5 | 2.5 |"           => "A = 12:30:00.000 +02:30:00.00"
+  "M 31 15 00 00.0 41 16 09"      => "M 31 = 01:00:00.000 +41:16:09.00"
+  "A 15:00:00 +41:16:09 01:00:00" => "A = 01:00:00.000 +41:16:09.00"
+  `"TOI 270.01" 67.5 -51.5`       => "TOI 270.01 = 04:30:00.000 -51:30:00.00"
+}
+
+test "a damaged position isn't read from its other numbers" {
+  line = each(
+    "Vega",
+    "Vega TBD",
+    "X 10.68",
+    "X 12 34 56",
+    "X 12 34 56.7",
+    "X 12 34 56.7 +12 34",
+    "X 12 34.5 +12 34",
+    "X 12 34.5 12 34.5",
+    "X 12 34 +12 34",
+    "X 12 3x 56.7 +12 34 56",
+    "X 12h 30 00 +10 00 00",
+    "X 12:30:00 3.4",
+    "X 12:30:0x +41:16:09 3.4 0.5",
+    "X 1O.68 41.27 3.4",
+    "X,,41.27,3.4",
+    "X,10.68,,3.4,0.5",
+    "X;10,68;41,27",
+    "X 10,68 -41,27",
+    "X 00 42 44,3 +41 16 09",
+    "X 10.68 $-$0.5 3.4 0.5",
+    "X 10.68 --0.5",
+    "X -10.68 41.27",
+    "X 12:30:00 00:-30:00",
+    "X 12 30 00 00 -30 00",
+    "X,12,30,00,-,00,30,00",
+    "X 004244.3 +411609",
+  )
+
+  expect read(line) fails _
+}
+
+test "a line with two readings is refused" {
+  line = each(
+    "M 31 00 42 44 41 16 09",
+    "TOI 270.01 68.4155 51.9562",
+    "TOI 270.01 68.41 -51.95",
+    "X,150,2.2,18.5",
+    "X 10.68 41.27 01:00 02:30",
+    "X 01:00:00 +02:00:00 03:00:00 +04:00:00",
+  )
+
+  expect read(line) fails :two_readings
+}
+
+test "south isn't dropped" {
+  expect read(
+    each("X 12:30:00 00:30:00 S", "X,187.5,0.5,south", "X 12 30 00 0 30 0 S")
+  ) fails :south_letter
+  expect read(each("X 12:30:00 00:30:00S", "X 12:30:00 S 00:30:00")) fails :no_position
+}
