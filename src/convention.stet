@@ -5,10 +5,89 @@ import ./angles { Angle, Unit }
 pub data Clue { line: Int, unit: Unit, source: Source }
 pub type Source = letter | past_24 | header
 
-pub type Verdict = settled(Clue) | no_clue | conflict(hours: Clue, degrees: Clue)
+type Verdict = settled(Clue) | no_clue | conflict(hours: Clue, degrees: Clue)
+
+// A right ascension, and the line that it's on.
+pub data Written { line: Int, ra: Angle }
+
+// Why the right ascensions with no letter are read as they are.
+pub type Basis = inferred(Clue) | clarified(Unit) | decimal_degrees
+
+// The two notations are inferred apart, since a row of decimal degrees that was pasted into a list
+// says nothing about its 12:30:00. Each is none if no row needs it.
+pub data Convention { sexagesimal: Basis?, decimal: Basis? }
+
+// Why a list is held for clarification.
+pub type Unsettled = either_unit | conflict(hours: Clue, degrees: Clue) | decimal_hours(Clue)
+
+// `clarified` is the committee's answer. Like the header, it's about the sexagesimal rows if there
+// are any, and otherwise about the decimal ones.
+pub fn infer(column: [Written], header: Clue?, clarified: Unit?) -> Convention {
+  // A list that's as valid in hours as in degrees is held, unless someone has said which it is.
+  claim if could_be_either(column) and header is none and clarified is none { fails }
+
+  decimals = column.filter(row => not row.ra.is_sexagesimal())
+  others = column.filter(row => row.ra.is_sexagesimal())
+  if others.is_empty() {
+    return Convention { sexagesimal: none, decimal: infer_decimal(decimals, header, clarified) }
+  }
+
+  Convention {
+    sexagesimal: infer_sexagesimal(others, header, clarified),
+    decimal: infer_decimal(decimals, none, none),
+  }
+}
+
+spec fn could_be_either(column: [Written]) -> Bool {
+  column.any(row => row.ra.is_sexagesimal())
+    and column.all(row => row.ra.letter is none and row.ra.right_ascension(:hours) is not none)
+}
+
+fn infer_sexagesimal(column: [Written], header: Clue?, clarified: Unit?) -> Basis? {
+  if column.all(row => row.ra.letter is not none) { return none }
+  if clarified is some(unit) { return :clarified(unit) }
+  match weigh(clues_in(column, header)) {
+    :settled(clue) => :inferred(clue)
+    :no_clue => fail Unsettled.either_unit
+    :conflict(hours, degrees) => fail Unsettled.conflict(hours, degrees)
+  }
+}
+
+// Plain decimals are degrees, so a clue to hours only casts doubt on them.
+fn infer_decimal(column: [Written], header: Clue?, clarified: Unit?) -> Basis? {
+  if column.all(row => row.ra.letter is not none) { return none }
+  if clarified is some(unit) { return :clarified(unit) }
+  match weigh(clues_in(column, header)) {
+    :settled(clue) if clue.unit == :hours => fail Unsettled.decimal_hours(clue)
+    :settled(clue) => :inferred(clue)
+    :no_clue => :decimal_degrees
+    :conflict(hours, degrees) => fail Unsettled.conflict(hours, degrees)
+  }
+}
+
+// `ra` has to be one of those that this was inferred from.
+pub fn Convention.unit_of(self, ra: Angle) -> Unit {
+  if ra.letter is some(unit) { return unit }
+  basis = if ra.is_sexagesimal() { @sexagesimal } else { @decimal }
+  (basis else panic("every row with no letter has a basis")).unit()
+}
+
+fn Basis.unit(self) -> Unit {
+  match self {
+    :inferred(clue) => clue.unit
+    :clarified(unit) => unit
+    :decimal_degrees => :degrees
+  }
+}
+
+fn clues_in(column: [Written], header: Clue?) -> List<Clue> {
+  var clues = column.filter_map(row => clue_in(row.ra, row.line))
+  if header is some(clue) { clues.insert(0, clue) }
+  clues
+}
 
 // What a right ascension shows about the unit of its list.
-pub fn clue_in(ra: Angle, line: Int) -> Clue? {
+fn clue_in(ra: Angle, line: Int) -> Clue? {
   // An angle that's valid in both units, and doesn't name one, shows nothing.
   claim if ra.letter is none and ra.right_ascension(:hours) is not none { result is none }
   claim if ra.letter is some(unit) { result is some(clue) and clue.unit == unit }
@@ -20,7 +99,7 @@ pub fn clue_in(ra: Angle, line: Int) -> Clue? {
   if ra.is_past_24() { Clue { line, unit: :degrees, source: :past_24 } } else { none }
 }
 
-pub fn weigh(clues: [Clue]) -> Verdict {
+fn weigh(clues: [Clue]) -> Verdict {
   // A unit is never guessed, and never chosen against any clue, wherever in the list that is.
   claim if result is :settled(chosen) {
     clues.has(chosen) and every clue in clues { clue.unit == chosen.unit }
@@ -42,10 +121,35 @@ pub fn weigh(clues: [Clue]) -> Verdict {
   }
 }
 
-pub fn Clue.describe(self) -> Text {
+fn Clue.describe(self) -> Text {
   match @source {
     :letter => "line {@line} is marked as {@unit.name}"
     :past_24 => "line {@line} is past 24"
     :header => "the header on line {@line} says {@unit.name}"
+  }
+}
+
+pub fn Convention.describe(self) -> Text {
+  var parts = List<Text>()
+  if @sexagesimal is some(basis) { parts.push("sexagesimal {basis.describe()}") }
+  if @decimal is some(basis) { parts.push("decimal {basis.describe()}") }
+  if parts.is_empty() { "units marked on every row" } else { parts.join("; ") }
+}
+
+fn Basis.describe(self) -> Text {
+  reason = match self {
+    :inferred(clue) => "since {clue.describe()}"
+    :clarified(_) => "as clarified"
+    :decimal_degrees => "as decimals are, though none is past 24"
+  }
+
+  "{@unit().name}, {reason}"
+}
+
+pub fn Unsettled.describe(self) -> Text {
+  match self {
+    :either_unit => "its right ascensions could equally be in hours or degrees"
+    :conflict(hours, degrees) => "{hours.describe()}, but {degrees.describe()}"
+    :decimal_hours(clue) => "{clue.describe()}, but plain decimals are usually degrees"
   }
 }
