@@ -1,0 +1,111 @@
+// Reads a whole target list. It's taken entirely or held entirely, because a row that can't be read
+// might have been the one to show the list's convention.
+import ./angles { Unit }
+import ./convention { Convention, Written }
+import ./rows { Row }
+import ./sky
+
+pub data Target { name: Text, line: Int, position: sky.Position }
+
+pub type Outcome = accepted(targets: List<Target>, Convention) | held(reasons: List<Text>)
+
+data Entry { line: Int, row: Row }
+
+// What has been made of the lines so far.
+type Draft { entries: List<Entry> = [], problems: List<(Int, Text)> = [] }
+
+// `clarified` is the unit that the list's author has confirmed, if any.
+pub fn read(contents: [u8], clarified: Unit? = none) -> Outcome {
+  text = contents.utf8() else return :held(["it isn't UTF-8 text"])
+  var draft = Draft {}
+  for at, line in with_plain_spacing(text).lines() { draft.add_line(at + 1, line) }
+  draft.check_columns()
+  draft.finish(clarified)
+}
+
+// Pasted text has no-break and thin spaces, and old spreadsheets end a line with CR alone.
+fn with_plain_spacing(text: Str) -> Text {
+  var plain = text.replace("\r\n", "\n").replace("\r", "\n")
+  for space in ["\u{a0}", "\u{2009}", "\u{202f}"] { plain = plain.replace(space, " ") }
+  plain
+}
+
+// All that a blank line, an empty row of a spreadsheet or a rule under a header is made of.
+const filler = ascii_set(" \t,;|-=+:")
+
+fn Draft.add_line(edit self, line: Int, whole_text: Str) {
+  (text, _) = whole_text.cut_text(" # ")
+  if text.trim_chars(filler).is_empty() or text.trim_start().starts_with("#") { return }
+  row = rows.read(text) catch problem { return @refuse(line, problem.message) }
+  @entries.push(Entry { line, row })
+}
+
+fn Draft.refuse(edit self, line: Int, reason: Str) { @problems.push((line, reason)) }
+
+// Refuses the decimal rows that look fine alone, but not beside the others.
+fn Draft.check_columns(edit self) {
+  has_sexagesimal = @entries.any(entry => entry.row.ra.is_sexagesimal())
+  decimals = @entries.filter(entry => entry.row.ra.style == :plain)
+  fewest_after = decimals
+    .filter(entry => not entry.row.neighbors.has_number_before)
+    .map(entry => entry.row.neighbors.numbers_after)
+    .min()
+
+  for entry in decimals {
+    neighbors = entry.row.neighbors
+    if has_sexagesimal and entry.row.ra.is_whole() {
+      // As in "X 12 34", which was cut short.
+      @refuse(entry.line, "the position is incomplete, or needs a decimal point")
+    } else if neighbors.has_number_before
+        and fewest_after is some(count)
+        and neighbors.numbers_after < count {
+      // As in "X 150 2.2 18.5", among rows that all end in a magnitude.
+      @refuse(entry.line, rows.Problem.two_readings.message)
+    }
+  }
+}
+
+fn Draft.finish(edit self, clarified: Unit?) -> Outcome {
+  if @entries.is_empty() and @problems.is_empty() { return :held(["it has no targets"]) }
+  column = @entries.map(entry => Written { line: entry.line, ra: entry.row.ra })
+  inferred = convention.infer(column, none, clarified) catch unsettled {
+    // Every mistake is reported now, so that the author is only asked once.
+    _ = @convert(Convention { sexagesimal: :clarified(:degrees), decimal: :decimal_degrees })
+    return :held([unsettled.describe()] + @reasons())
+  }
+
+  targets = @convert(inferred)
+  if @problems.is_empty() { :accepted(targets, inferred) } else { :held(@reasons()) }
+}
+
+fn Draft.convert(edit self, units: Convention) -> List<Target> {
+  var targets = List<Target>()
+  for entry in @entries {
+    position = position_of(entry.row, units.unit_of(entry.row.ra)) catch mistake {
+      @problems.push((entry.line, mistake.message))
+      continue
+    }
+
+    targets.push(Target { name: entry.row.name, line: entry.line, position })
+  }
+
+  targets
+}
+
+fn Draft.reasons(self) -> List<Text> {
+  @problems.sorted_by(((line, _)) => line).map(((line, reason)) => "line {line}: {reason}")
+}
+
+table Mistake | message: Str {
+  sixty       | "minutes and seconds have to be below 60"
+  hours       | "the right ascension isn't from 0 to 24 hours"
+  degrees     | "the right ascension isn't from 0 to 360 degrees"
+  declination | "the declination isn't from -90 to +90 degrees"
+}
+
+fn position_of(row: Row, unit: Unit) -> sky.Position {
+  if row.ra.has_sixty() or row.dec.has_sixty() { fail Mistake.sixty }
+  ra = row.ra.right_ascension(unit)
+    else fail if unit == :hours { Mistake.hours } else { Mistake.degrees }
+  sky.Position { ra, dec: row.dec.declination() else fail Mistake.declination }
+}

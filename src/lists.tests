@@ -1,0 +1,70 @@
+// The targets or the reasons for holding the list, with " / " between them.
+fn shown(text: Str, clarified: Unit? = none) -> Text {
+  match read(text, clarified) {
+    :accepted(targets, _) => targets.map(target => shown_target(target)).join(" / ")
+    :held(reasons) => "held: {reasons.join(" / ")}"
+  }
+}
+
+fn shown_target(target: Target) -> Text {
+  position = target.position
+  "{target.line} {target.name} {sky.ra_text(position.ra)} {sky.dec_text(position.dec)}"
+}
+
+const either = "held: its right ascensions could equally be in hours or degrees"
+
+test "the last row decides how the first is read" {
+  first = "A 15:00:00 -00:30:00\n"
+  expect shown(first) == either
+  expect shown(first + "B 1h30m +1d")
+    == "1 A 15:00:00.000 -00:30:00.00 / 2 B 01:30:00.000 +01:00:00.00"
+  expect shown(first + "B 30:00:00 +1:00:00")
+    == "1 A 01:00:00.000 -00:30:00.00 / 2 B 02:00:00.000 +01:00:00.00"
+}
+
+test "comments, rules and blank lines are skipped, whatever ends a line" {
+  lines = [
+    "\u{feff}# Ours",
+    "",
+    "|--|--|",
+    ",,,",
+    "Field #3 15.0\u{a0}-1.5 # near 1:00:00 +1:00:00",
+  ]
+  expect shown(lines.join(each("\n", "\r\n", "\r"))) == "5 Field #3 01:00:00.000 -01:30:00.00"
+}
+
+test "one bad row holds the list, and every mistake is reported" {
+  expect shown(
+    "A 1h00m60s +1d\nB 30.5 +90.1\nC TBD\nD 360.1 +1\nE 25h00m +1d\nF 1h00m +1d60m\nG 1h00m +1d"
+  )
+    == "held: line 1: minutes and seconds have to be below 60"
+      + " / line 2: the declination isn't from -90 to +90 degrees"
+      + " / line 3: there's no readable position (a comment has to begin with #)"
+      + " / line 4: the right ascension isn't from 0 to 360 degrees"
+      + " / line 5: the right ascension isn't from 0 to 24 hours"
+      + " / line 6: minutes and seconds have to be below 60"
+}
+
+test "a list that needs clarifying has its mistakes reported too" {
+  expect shown("A 1:00:00 +91:00:00")
+    == "{either} / line 1: the declination isn't from -90 to +90 degrees"
+}
+
+test "a clarification settles a list, if its rows fit" {
+  expect shown("A 15:00:00 +1:00:00", :hours) == "1 A 15:00:00.000 +01:00:00.00"
+  expect shown("A 15:00:00 +1:00:00", :degrees) == "1 A 01:00:00.000 +01:00:00.00"
+  expect shown("A 25:00:00 +1:00:00", :hours)
+    == "held: line 1: the right ascension isn't from 0 to 24 hours"
+}
+
+test "a row is compared with the others" {
+  expect shown("A 30 00 00 +1 00 00\nB 12 34")
+    == "held: line 2: the position is incomplete, or needs a decimal point"
+  expect shown("A 149.5 2.1 18.1\nB 150 2.2 18.5").starts_with("held: line 2: it's unclear")
+  expect shown("A 15.0 2.0 18.1\nM 1 30.0 2.0 18.5\nC 45.0 2.0").count(" / ") == 2
+}
+
+test "an empty or a binary file is held" {
+  expect shown(each("", "# later\n")) == "held: it has no targets"
+  expect read([0xff, 0xfe]) == :held(["it isn't UTF-8 text"])
+}
