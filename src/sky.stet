@@ -21,6 +21,9 @@ pub fn Declination.ticks(self) -> Int {
 // Returns the nearest whole number of steps. A half rounds up.
 fn rounded(ticks: Int, step: Int) -> Int { (ticks + step / 2) / step }
 
+// The right ascension as it's printed, in thousandths of a second of time.
+pub fn printed_ra(ra: RightAscension) -> Int { rounded(ra, ra_step) % (full_circle / ra_step) }
+
 fn digit(value: Int) -> u8 { '0' + u8(value % 10) }
 
 // Appends a number of seconds as 12:34:56.
@@ -43,7 +46,7 @@ pub fn ra_text(ra: RightAscension) -> Text {
   claim is_nearest(hours_shown(result), ra, ra_step)
     or is_nearest(hours_shown(result) + full_circle, ra, ra_step)
 
-  thousandths = rounded(ra, ra_step) % (full_circle / ra_step)
+  thousandths = printed_ra(ra)
   var text = ""
   add_clock(edit text, thousandths / 1000)
   text.push('.')

@@ -1,0 +1,56 @@
+// Writes what the committee reads. Names come from applicants, so none may control the terminal.
+import printf
+import unicode
+import ./catalog { Entry, Proposal }
+import ./sky
+
+pub fn text(proposals: [Proposal]) -> Text {
+  var sections = List<Text>()
+  if proposals.any(proposal => proposal.is_held()) { sections.push(held_section(proposals)) }
+  if proposals.any(proposal => not proposal.is_held()) {
+    sections.push(read_section(proposals))
+    sections.push(catalog_section(proposals, catalog.combine(proposals)))
+  }
+
+  sections.join("\n")
+}
+
+fn held_section(proposals: [Proposal]) -> Text {
+  var section = "Held for clarification, and left out\n"
+  for proposal in proposals {
+    :held(reasons) = proposal.outcome else continue
+    name = printf.replace_control_chars(proposal.name)
+    for reason in reasons { section.add("{name}: {reason}\n") }
+  }
+
+  section
+}
+
+fn read_section(proposals: [Proposal]) -> Text {
+  var rows: List<List<Text>> = [["Proposal", "Targets", "Right ascensions read as"]]
+  for proposal in proposals {
+    :accepted(targets, convention) = proposal.outcome else continue
+    rows.push([proposal.name, "{targets.size}", convention.describe()])
+  }
+
+  "Lists\n" + unicode.format_table(rows, [:left, :right])
+}
+
+const entry_titles: List<Text> = ["RA (h:m:s)", "Dec (d:m:s)", "Target", "Proposal", "Line"]
+
+fn entry_cells(proposals: [Proposal], entry: Entry) -> List<Text> {
+  target = entry.target
+  [
+    sky.ra_text(target.position.ra),
+    sky.dec_text(target.position.dec),
+    if target.name.is_empty() { "(unnamed)" } else { target.name },
+    proposals[entry.proposal].name,
+    "{target.line}",
+  ]
+}
+
+fn catalog_section(proposals: [Proposal], entries: [Entry]) -> Text {
+  var rows: List<List<Text>> = [entry_titles]
+  for entry in entries { rows.push(entry_cells(proposals, entry)) }
+  "Catalog\n" + unicode.format_table(rows, [:left, :left, :left, :left, :right])
+}
