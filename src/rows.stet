@@ -13,7 +13,9 @@ pub data Neighbors { has_number_before: Bool = false, numbers_after: Size = 0 }
 pub table Problem | message: Str {
   no_position     | "there's no readable position (a comment has to begin with #)"
   two_readings    | "it's unclear which numbers are the position; add a header with commas or tabs"
-  south_letter    | "write a southern declination with a minus sign, and a northern one with a plus"
+  sign_apart      | "a declination's sign has to be a + or a - just before it"
+  cell_count      | "it doesn't have the header's columns"
+  column_order    | "the header's columns can't be matched; use commas, and one column for each angle"
 }
 
 // A position, which takes up the tokens start..end.
@@ -24,7 +26,7 @@ pub fn read(line: Str) -> Row {
   span = find_position(found)
   after = found[span.end..]
   if after.first() is some(next) and is_south(next.text) and span.dec.sign == :unsigned {
-    fail Problem.south_letter
+    fail Problem.sign_apart
   }
 
   neighbors = Neighbors {

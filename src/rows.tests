@@ -95,6 +95,6 @@ test "a line with two readings is refused" {
 test "south isn't dropped" {
   expect read(
     each("X 12:30:00 00:30:00 S", "X,187.5,0.5,south", "X 12 30 00 0 30 0 S")
-  ) fails :south_letter
+  ) fails :sign_apart
   expect read(each("X 12:30:00 00:30:00S", "X 12:30:00 S 00:30:00")) fails :no_position
 }

@@ -1,0 +1,106 @@
+// Reads a list's header, and the rows below it.
+import ./angles { Unit }
+import ./cells
+import ./rows { Row }
+import ./titles { Title }
+
+pub type Header {
+  columns: List<Title>,
+  separator: Ascii?,
+  is_comment: Bool,
+  pub readonly is_prose: Bool,
+}
+
+// A comment with one of these is a sentence, whose words aren't all columns.
+const prose_words: List<Text> = ["and", "are", "for", "from", "in", "is", "of", "the", "with"]
+
+// Returns none if the line isn't a header. A comment's text comes without its #.
+pub fn read(line: Str, is_comment: Bool) -> Header? {
+  separator = cells.separator_of(line)
+  texts = if separator is none { titles.split_at_spaces(line) } else { cell_texts(line, separator) }
+  if texts.any(text => angles.scan(text) is not none) { return none }
+  columns = texts.map(text => titles.read(text))
+
+  // A comment may only give the unit, as in "# RA in hours".
+  is_about_ra = is_comment and columns.first() is some(:ra(some(_)))
+  has_both = columns.any(title => title is :ra(_)) and columns.has(:dec)
+  if not is_about_ra and not has_both { return none }
+  is_prose =
+    is_comment and (not has_both or line.words().any(word => prose_words.has(word.lower_ascii())))
+  Header { columns, separator, is_comment, is_prose }
+}
+
+fn cell_texts(line: Str, separator: Ascii?) -> List<Text> {
+  cells.split(line, separator).map(cell => cell.text)
+}
+
+// The unit that it gives for right ascensions.
+pub fn Header.unit(self) -> Unit? {
+  if @columns[ra_column(@columns)] is :ra(unit) { unit } else { none }
+}
+
+fn ra_column(columns: [Title]) -> Size {
+  columns.find_where(title => title is :ra(_)) else panic("a header has this column")
+}
+
+pub fn Header.read_row(self, line: Str) -> Row {
+  if @separator is not none and @columns.has(:dec) and not @splits_an_angle() {
+    texts = cell_texts(line, @separator)
+    if texts.size == @columns.size { return row_in(texts, @columns) }
+
+    // Tabs that line up the columns come in any number.
+    filled = texts.filter(text => not text.is_empty())
+    titled = @columns.filter(title => title != :blank)
+    if @separator == '\t' and filled.size == titled.size { return row_in(filled, titled) }
+
+    // A comment may be prose, so it's only followed where it fits.
+    if texts.size > 1 and not @is_comment {
+      last_needed = max(ra_column(@columns), dec_column(@columns))
+      if texts.size > @columns.size or texts.size <= last_needed { fail rows.Problem.cell_count }
+      return row_in(texts, @columns[..texts.size])
+    }
+  }
+
+  if not @allows_search() { fail rows.Problem.column_order }
+  rows.read(line)
+}
+
+fn dec_column(columns: [Title]) -> Size { columns.find(:dec) else panic("the caller has checked") }
+
+// As "ra_h,ra_m,ra_s" does.
+fn Header.splits_an_angle(self) -> Bool {
+  ra = ra_column(@columns)
+  @columns.get(ra + 1) is some(:ra(_)) or @columns.get(dec_column(@columns) + 1) == :dec
+}
+
+// Whether a row can be read as if there were no header: a name, and then the two angles in order.
+fn Header.allows_search(self) -> Bool {
+  columns = @columns.filter(title => title != :blank)
+  ra = ra_column(columns)
+  dec = columns.find(:dec) else return true
+  if dec < ra { return false }
+
+  // Three columns of right ascension are its three parts, but two are likely two forms of it.
+  between = columns[ra + 1..dec]
+  is_split = between.size == 2 and between.all(title => title is :ra(_))
+  has_only_names = ra <= 1 or columns[1..ra].all(title => title == :name)
+  @is_prose or (has_only_names and (between.is_empty() or is_split))
+}
+
+fn row_in(texts: [Text], columns: [Title]) -> Row {
+  at = dec_column(columns)
+  ra = angles.parse(texts[ra_column(columns)]) else fail rows.Problem.no_position
+  dec = angles.parse(texts[at]) else fail rows.Problem.no_position
+
+  // A sign in a column of its own mustn't be dropped.
+  if dec.sign == :unsigned {
+    follows_minus =
+      at > 0 and (angles.minus_signs.has(texts[at - 1]) or rows.is_south(texts[at - 1]))
+    if follows_minus or (texts.get(at + 1) is some(next) and rows.is_south(next)) {
+      fail rows.Problem.sign_apart
+    }
+  }
+
+  name = columns.find(:name) else columns.find(:other)
+  Row { name: if name is some(column) { texts[column] } else { "" }, ra, dec }
+}

@@ -1,0 +1,87 @@
+// Recognizes the title of a column, however it's spelled: "R.A. (J2000)", "ra_deg", "DEJ2000".
+import ./angles { Unit }
+
+pub type Title = ra(Unit?) | dec | name | blank | other
+
+pub fn Title.is_axis(self) -> Bool { self is :ra(_) | :dec }
+
+// In these lists, a word comes before any that it starts with.
+const ra_words: List<Text> = ["rightascension", "ra"]
+const dec_words: List<Text> = ["declination", "decl", "dec", "de"]
+
+const neutral_words: List<Text> = [
+  "decimal", "sexagesimal", "j2000", "2000", "0", "icrs", "fk5", "in", "min", "m", "sec", "s",
+]
+
+const hour_words: List<Text> = ["hour", "hr", "h"]
+const degree_words: List<Text> = ["degree", "deg", "d"]
+
+const name_words: List<Text> = [
+  "name", "target", "targetname", "object", "objectname", "source", "sourcename", "star",
+]
+
+pub fn read(text: Str) -> Title {
+  squashed = squash(text)
+  if text.is_blank() { return :blank }
+  if name_words.has(squashed) { return :name }
+  if after_any(squashed, ra_words) is some(rest) and units_in(rest) is some(units) {
+    return if units.size <= 1 { :ra(units.first()) } else { :other }
+  }
+
+  if after_any(squashed, dec_words) is some(rest) and units_in(rest) is not none {
+    :dec
+  } else {
+    :other
+  }
+}
+
+// Keeps only the letters and digits, in lower case.
+fn squash(text: Str) -> Text {
+  var kept = ""
+  for byte in text.replace("°", "d").bytes {
+    if byte.is_letter() or byte.is_digit() { kept.push(byte.lower_ascii()) }
+  }
+
+  kept
+}
+
+// The units that the rest of a title names. Returns none if it has any other word, since "RA error"
+// and "RA B1950" aren't the column that we want.
+fn units_in(qualifiers: Str) -> List<Unit>? {
+  var rest = qualifiers, units = List<Unit>()
+  while not rest.is_empty() {
+    if after_any(rest, neutral_words) is some(after) {
+      rest = after
+    } else if after_any(rest, hour_words) is some(after) {
+      units.push_unique(:hours)
+      rest = after
+    } else {
+      rest = try after_any(rest, degree_words)
+      units.push_unique(:degrees)
+    }
+  }
+
+  units
+}
+
+fn after_any(text: Str, words: [Text]) -> Str? {
+  for word in words {
+    if text.strip_prefix(word) is some(rest) { return rest }
+  }
+
+  none
+}
+
+// Splits a header that has only spaces, keeping "Right Ascension" and "RA (deg)" in one piece.
+pub fn split_at_spaces(line: Str) -> List<Text> {
+  var pieces = List<Text>()
+  for word in line.words() {
+    if edit pieces.last() is some(piece) and read("{piece} {word}").is_axis() {
+      piece.add(" {word}")
+    } else {
+      pieces.push(word)
+    }
+  }
+
+  pieces
+}

@@ -1,0 +1,22 @@
+test read {
+  "RA"                            => :ra(none)
+  "R.A. (J2000.0)"                => :ra(none)
+  "_RAJ2000"                      => :ra(none)
+  "Right Ascension [hh:mm:ss.ss]" => :ra(:hours)
+  "RA in hours"                   => :ra(:hours)
+  "ra_deg"                        => :ra(:degrees)
+  "RA (decimal degrees)"          => :ra(:degrees)
+  "RA (°)"                        => :ra(:degrees)
+  "RA (h or deg)"                 => :other
+  "RA (h/deg)"                    => :other
+  "RA (B1950)"                    => :other
+  "ra_err"                        => :other
+  "Radius"                        => :other
+  "DEJ2000"                       => :dec
+  "Declination (d:m:s)"           => :dec
+  "Target Name"                   => :name
+  ""                              => :blank
+}
+
+expect split_at_spaces("Name  Right Ascension (h m s)  Dec (deg) Vmag")
+  == ["Name", "Right Ascension (h m s)", "Dec (deg)", "Vmag"]
