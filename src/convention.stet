@@ -20,21 +20,21 @@ pub data Convention { sexagesimal: Basis?, decimal: Basis? }
 // Why a list is held for clarification.
 pub type Unsettled = either_unit | conflict(hours: Clue, degrees: Clue) | decimal_hours(Clue)
 
-// `clarified` is the committee's answer. Like the header, it's about the sexagesimal rows if there
+// `clarified` is the committee's answer. Like a header, it's about the sexagesimal rows if there
 // are any, and otherwise about the decimal ones.
-pub fn infer(column: [Written], header: Clue?, clarified: Unit?) -> Convention {
+pub fn infer(column: [Written], headers: [Clue], clarified: Unit?) -> Convention {
   // A list that's as valid in hours as in degrees is held, unless someone has said which it is.
-  claim if could_be_either(column) and header is none and clarified is none { fails }
+  claim if could_be_either(column) and headers.is_empty() and clarified is none { fails }
 
   decimals = column.filter(row => not row.ra.is_sexagesimal())
   others = column.filter(row => row.ra.is_sexagesimal())
   if others.is_empty() {
-    return Convention { sexagesimal: none, decimal: infer_decimal(decimals, header, clarified) }
+    return Convention { sexagesimal: none, decimal: infer_decimal(decimals, headers, clarified) }
   }
 
   Convention {
-    sexagesimal: infer_sexagesimal(others, header, clarified),
-    decimal: infer_decimal(decimals, none, none),
+    sexagesimal: infer_sexagesimal(others, headers, clarified),
+    decimal: infer_decimal(decimals, [], none),
   }
 }
 
@@ -43,10 +43,10 @@ spec fn could_be_either(column: [Written]) -> Bool {
     and column.all(row => row.ra.letter is none and row.ra.right_ascension(:hours) is not none)
 }
 
-fn infer_sexagesimal(column: [Written], header: Clue?, clarified: Unit?) -> Basis? {
+fn infer_sexagesimal(column: [Written], headers: [Clue], clarified: Unit?) -> Basis? {
   if column.all(row => row.ra.letter is not none) { return none }
   if clarified is some(unit) { return :clarified(unit) }
-  match weigh(clues_in(column, header)) {
+  match weigh(clues_in(column, headers)) {
     :settled(clue) => :inferred(clue)
     :no_clue => fail Unsettled.either_unit
     :conflict(hours, degrees) => fail Unsettled.conflict(hours, degrees)
@@ -54,10 +54,10 @@ fn infer_sexagesimal(column: [Written], header: Clue?, clarified: Unit?) -> Basi
 }
 
 // Plain decimals are degrees, so a clue to hours only casts doubt on them.
-fn infer_decimal(column: [Written], header: Clue?, clarified: Unit?) -> Basis? {
+fn infer_decimal(column: [Written], headers: [Clue], clarified: Unit?) -> Basis? {
   if column.all(row => row.ra.letter is not none) { return none }
   if clarified is some(unit) { return :clarified(unit) }
-  match weigh(clues_in(column, header)) {
+  match weigh(clues_in(column, headers)) {
     :settled(clue) if clue.unit == :hours => fail Unsettled.decimal_hours(clue)
     :settled(clue) => :inferred(clue)
     :no_clue => :decimal_degrees
@@ -80,10 +80,8 @@ fn Basis.unit(self) -> Unit {
   }
 }
 
-fn clues_in(column: [Written], header: Clue?) -> List<Clue> {
-  var clues = column.filter_map(row => clue_in(row.ra, row.line))
-  if header is some(clue) { clues.insert(0, clue) }
-  clues
+fn clues_in(column: [Written], headers: [Clue]) -> List<Clue> {
+  headers + column.filter_map(row => clue_in(row.ra, row.line))
 }
 
 // What a right ascension shows about the unit of its list.

@@ -5,8 +5,9 @@ fn described(list: Str, header: Unit? = none, clarified: Unit? = none) -> Text {
     column.push(Written { line: at + 2, ra: angles.parse(text) else panic("an angle") })
   }
 
-  clue = header.map(unit => Clue { line: 1, unit, source: :header })
-  infer(column, clue, clarified).describe() catch e { "held: {e.describe()}" }
+  var headers = List<Clue>()
+  if header is some(unit) { headers.push(Clue { line: 1, unit, source: :header }) }
+  infer(column, headers, clarified).describe() catch e { "held: {e.describe()}" }
 }
 
 const either = "held: its right ascensions could equally be in hours or degrees"

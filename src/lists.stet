@@ -1,8 +1,9 @@
 // Reads a whole target list. It's taken entirely or held entirely, because a row that can't be read
 // might have been the one to show the list's convention.
-import ./angles { Unit }
-import ./convention { Convention, Written }
-import ./rows { Row }
+import ./angles { Angle, Unit }
+import ./convention { Clue, Convention, Written }
+import ./headers { Header }
+import ./rows { Neighbors, Row }
 import ./sky
 
 pub data Target { name: Text, line: Int, position: sky.Position }
@@ -12,7 +13,12 @@ pub type Outcome = accepted(targets: List<Target>, Convention) | held(reasons: L
 data Entry { line: Int, row: Row }
 
 // What has been made of the lines so far.
-type Draft { entries: List<Entry> = [], problems: List<(Int, Text)> = [] }
+type Draft {
+  header: Header? = none,
+  stated_units: List<Clue> = [],
+  entries: List<Entry> = [],
+  problems: List<(Int, Text)> = [],
+}
 
 // `clarified` is the unit that the list's author has confirmed, if any.
 pub fn read(contents: [u8], clarified: Unit? = none) -> Outcome {
@@ -34,10 +40,30 @@ fn with_plain_spacing(text: Str) -> Text {
 const filler = ascii_set(" \t,;|-=+:")
 
 fn Draft.add_line(edit self, line: Int, whole_text: Str) {
+  if whole_text.trim_start().strip_prefix("#") is some(comment) {
+    if headers.read(comment, is_comment: true) is some(header) { @add_header(line, header) }
+    return
+  }
+
   (text, _) = whole_text.cut_text(" # ")
-  if text.trim_chars(filler).is_empty() or text.trim_start().starts_with("#") { return }
-  row = rows.read(text) catch problem { return @refuse(line, problem.message) }
+  if text.trim_chars(filler).is_empty() { return }
+  if headers.read(text, is_comment: false) is some(header) { return @add_header(line, header) }
+  row = (if @header is some(header) {
+    header.read_row(text)
+  } else {
+    rows.read(text)
+  }) catch problem {
+    return @refuse(line, problem.message)
+  }
+
   @entries.push(Entry { line, row })
+}
+
+fn Draft.add_header(edit self, line: Int, take header: Header) {
+  if header.unit() is some(unit) { @stated_units.push(Clue { line, unit, source: :header }) }
+
+  // A remark such as "# RA in hours" doesn't replace the columns above it.
+  if not header.is_prose or (@header?.is_prose else true) { @header = header }
 }
 
 fn Draft.refuse(edit self, line: Int, reason: Str) { @problems.push((line, reason)) }
@@ -45,22 +71,27 @@ fn Draft.refuse(edit self, line: Int, reason: Str) { @problems.push((line, reaso
 // Refuses the decimal rows that look fine alone, but not beside the others.
 fn Draft.check_columns(edit self) {
   has_sexagesimal = @entries.any(entry => entry.row.ra.is_sexagesimal())
-  decimals = @entries.filter(entry => entry.row.ra.style == :plain)
+  var decimals = List<(Int, Angle, Neighbors)>()
+  for entry in @entries {
+    if entry.row.ra.style == :plain and entry.row.neighbors is some(neighbors) {
+      decimals.push((entry.line, entry.row.ra, neighbors))
+    }
+  }
+
   fewest_after = decimals
-    .filter(entry => not entry.row.neighbors.has_number_before)
-    .map(entry => entry.row.neighbors.numbers_after)
+    .filter(((_, _, neighbors)) => not neighbors.has_number_before)
+    .map(((_, _, neighbors)) => neighbors.numbers_after)
     .min()
 
-  for entry in decimals {
-    neighbors = entry.row.neighbors
-    if has_sexagesimal and entry.row.ra.is_whole() {
+  for (line, ra, neighbors) in decimals {
+    if has_sexagesimal and ra.is_whole() {
       // As in "X 12 34", which was cut short.
-      @refuse(entry.line, "the position is incomplete, or needs a decimal point")
+      @refuse(line, "the position is incomplete, or needs a decimal point")
     } else if neighbors.has_number_before
         and fewest_after is some(count)
         and neighbors.numbers_after < count {
       // As in "X 150 2.2 18.5", among rows that all end in a magnitude.
-      @refuse(entry.line, rows.Problem.two_readings.message)
+      @refuse(line, rows.Problem.two_readings.message)
     }
   }
 }
@@ -68,7 +99,7 @@ fn Draft.check_columns(edit self) {
 fn Draft.finish(edit self, clarified: Unit?) -> Outcome {
   if @entries.is_empty() and @problems.is_empty() { return :held(["it has no targets"]) }
   column = @entries.map(entry => Written { line: entry.line, ra: entry.row.ra })
-  inferred = convention.infer(column, none, clarified) catch unsettled {
+  inferred = convention.infer(column, @stated_units, clarified) catch unsettled {
     // Every mistake is reported now, so that the author is only asked once.
     _ = @convert(Convention { sexagesimal: :clarified(:degrees), decimal: :decimal_degrees })
     return :held([unsettled.describe()] + @reasons())

@@ -68,3 +68,17 @@ test "an empty or a binary file is held" {
   expect shown(each("", "# later\n")) == "held: it has no targets"
   expect read([0xff, 0xfe]) == :held(["it isn't UTF-8 text"])
 }
+
+test "a header or a comment can give the unit" {
+  row = "\nA 15:00:00 +1:00:00"
+  expect shown(each("Name RA(hms) Dec", "# RA in hours") + row) == "2 A 15:00:00.000 +01:00:00.00"
+  expect shown("# name ra_deg dec_deg" + row) == "2 A 01:00:00.000 +01:00:00.00"
+  expect shown("Name RA Dec" + row) == either
+  expect shown("# RA in hours\n# RA in degrees" + row)
+    == "held: the header on line 1 says hours, but the header on line 2 says degrees"
+}
+
+test "a header's columns last until the next header, and not just until a remark" {
+  expect shown("name,dec,ra\n# RA in degrees\nA,30,15\nname,ra,dec\nB,30,15")
+    == "3 A 01:00:00.000 +30:00:00.00 / 5 B 02:00:00.000 +15:00:00.00"
+}

@@ -5,10 +5,11 @@ import ./angles { Angle }
 import ./cells
 import ./tokens { Token }
 
-pub data Row { name: Text, ra: Angle, dec: Angle, neighbors: Neighbors = Neighbors {} }
+// It has no `neighbors` if a header said where the position is.
+pub data Row { name: Text, ra: Angle, dec: Angle, neighbors: Neighbors? = none }
 
 // The numbers on either side of a decimal position, which other rows are compared with.
-pub data Neighbors { has_number_before: Bool = false, numbers_after: Size = 0 }
+pub data Neighbors { has_number_before: Bool, numbers_after: Size }
 
 pub table Problem | message: Str {
   no_position     | "there's no readable position (a comment has to begin with #)"
