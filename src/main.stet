@@ -4,11 +4,16 @@ import io
 import ./catalog { Proposal }
 import ./lists
 import ./report
+import ./space
 
-// Combines telescope target lists into one catalog. Each LIST is one proposal's.
-data Options { lists: List<cli.File> } where not lists.is_empty(), "name at least one list"
+// Combines telescope target lists into one catalog, and groups the nearby targets of different
+// proposals. Each LIST is one proposal's.
+data Options {
+  lists: List<cli.File>,
+  radius: space.Radius = 60,  // how near two targets have to be, to be grouped
+} where not lists.is_empty(), "name at least one list"
 
-Options is cli.Cli { lists as "LIST" }
+Options is cli.Cli { lists as "LIST", radius as "--radius ARCSECONDS" }
 
 const some_held: u8 = 1
 const cannot_start: u8 = 2
@@ -35,7 +40,7 @@ fn identity_of(file: cli.File) -> (Int, Int) {
 fn main() -> u8 {
   options = cli.read<Options>("targets") catch e { return cli.report(e) }
   proposals = read_proposals(options) catch e { return io.report(cannot_start, "targets: {e}") }
-  io.with_stdout(add => add(report.text(proposals))) catch e {
+  io.with_stdout(add => add(report.text(proposals, options.radius))) catch e {
     return io.report(output_lost, "targets: the output is incomplete: {e}")
   }
 

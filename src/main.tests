@@ -12,7 +12,7 @@ fn with_lists(scene: fn()) {
   scenarios.run(main, autostart: false, files: files.map(x => (x.0, x.1.bytes)), scene)
 }
 
-test "lists in different styles make one catalog, without the one that's held" with scenarios {
+test "lists in different styles make one report, without the one that's held" with scenarios {
   expected = """
     Held for clarification, and left out
     cy: its right ascensions could equally be in hours or degrees
@@ -21,6 +21,13 @@ test "lists in different styles make one catalog, without the one that's held" w
     Proposal  Targets  Right ascensions read as
     ada             2  sexagesimal hours, since line 1 is marked as hours
     bo              3  decimal degrees, since line 3 is past 24
+
+    Groups of targets within 60 arcseconds
+    Group  RA (h:m:s)    Dec (d:m:s)   Target     Proposal  Line  Nearest rival
+        1  00:00:00.000  -00:00:10.00  Edge       ada          2         19.11"
+        1  00:00:01.200  -00:00:03.60  (unnamed)  bo           2         19.11"
+        2  00:42:44.328  +41:16:08.40  Andromeda  bo           1          0.90"
+        2  00:42:44.330  +41:16:07.50  M 31       ada          1          0.90"
 
     Catalog
     RA (h:m:s)    Dec (d:m:s)   Target     Proposal  Line
@@ -38,6 +45,14 @@ test "lists in different styles make one catalog, without the one that's held" w
       stdout: expected,
       stderr: "targets: lists held for clarification: 1 of 3\n",
     }
+  })
+}
+
+test "the radius can be chosen" with scenarios {
+  with_lists(() => {
+    expect run_command("ada bo --radius 19.1").stdout.count("\"\n") == 2
+    expect run_command("ada bo --radius 0.5").stdout.contains("within 0.5 arcseconds\nNone\n")
+    expect run_command("ada bo --radius {each("-1", "648001", "wide")}").exit_code == 2
   })
 }
 

@@ -2,14 +2,18 @@
 import printf
 import unicode
 import ./catalog { Entry, Proposal }
+import ./groups { Group }
 import ./sky
+import ./space { Radius }
 
-pub fn text(proposals: [Proposal]) -> Text {
+pub fn text(proposals: [Proposal], radius: Radius) -> Text {
   var sections = List<Text>()
   if proposals.any(proposal => proposal.is_held()) { sections.push(held_section(proposals)) }
   if proposals.any(proposal => not proposal.is_held()) {
     sections.push(read_section(proposals))
-    sections.push(catalog_section(proposals, catalog.combine(proposals)))
+    entries = catalog.combine(proposals)
+    sections.push(groups_section(proposals, entries, groups.find(entries, radius), radius))
+    sections.push(catalog_section(proposals, entries))
   }
 
   sections.join("\n")
@@ -47,6 +51,20 @@ fn entry_cells(proposals: [Proposal], entry: Entry) -> List<Text> {
     proposals[entry.proposal].name,
     "{target.line}",
   ]
+}
+
+fn groups_section(proposals: [Proposal], entries: [Entry], found: [Group], radius: Radius) -> Text {
+  title = "Groups of targets within {radius.text().without_trailing_zeros()} arcseconds"
+  if found.is_empty() { return "{title}\nNone\n" }
+  var rows: List<List<Text>> = [["Group"] + entry_titles + ["Nearest rival"]]
+  for at, group in found {
+    for member in group.members {
+      cells = entry_cells(proposals, entries[member.entry])
+      rows.push(["{at + 1}"] + cells + ["{member.separation.to_fixed(2)}\""])
+    }
+  }
+
+  "{title}\n" + unicode.format_table(rows, [:right, :left, :left, :left, :left, :right, :right])
 }
 
 fn catalog_section(proposals: [Proposal], entries: [Entry]) -> Text {
