@@ -1,6 +1,8 @@
 // The command: reads the files that it's given, and prints the report.
 import cli
+import error
 import io
+import ./angles { Unit }
 import ./catalog { Proposal }
 import ./lists
 import ./report
@@ -10,29 +12,49 @@ import ./space
 // proposals. Each LIST is one proposal's.
 data Options {
   lists: List<cli.File>,
+  hours: List<cli.File>,      // a list whose author has confirmed that it's in hours
+  degrees: List<cli.File>,    // the same, for degrees
   radius: space.Radius = 60,  // how near two targets have to be, to be grouped
-} where not lists.is_empty(), "name at least one list"
+} where lists.size + hours.size + degrees.size > 0, "name at least one list"
 
-Options is cli.Cli { lists as "LIST", radius as "--radius ARCSECONDS" }
+Options is cli.Cli {
+  lists as "LIST",
+  hours as "--hours LIST",
+  degrees as "--degrees LIST",
+  radius as "--radius ARCSECONDS"
+}
 
 const some_held: u8 = 1
 const cannot_start: u8 = 2
 const output_lost: u8 = 3
 
+// A file's device and inode, which are the same by whichever path it's named.
+type Identity = (Int, Int)
+
 // A file that's named twice is read once, or it would be a second proposal for all its targets.
 fn read_proposals(options: Options) -> List<Proposal> {
-  var proposals = List<Proposal>(), seen = Set<(Int, Int)>()
-  for file in options.lists {
+  in_hours = Set.of(options.hours.map(file => identity_of(file)))
+  in_degrees = Set.of(options.degrees.map(file => identity_of(file)))
+  if in_hours.has_any(in_degrees) {
+    fail error.other("a list can't be in both hours and degrees")
+  }
+
+  var proposals = List<Proposal>(), seen = Set<Identity>()
+  for file in options.lists + options.hours + options.degrees {
     identity = identity_of(file)
     if seen.has(identity) { continue }
     seen.add(identity)
-    proposals.push(Proposal { name: file.text(), outcome: lists.read(io.read(file.path())) })
+    var clarified: Unit? = none
+    if in_hours.has(identity) { clarified = :hours }
+    if in_degrees.has(identity) { clarified = :degrees }
+    outcome = lists.read(io.read(file.path()), clarified)
+    proposals.push(Proposal { name: file.text(), outcome })
   }
 
   proposals
 }
 
-fn identity_of(file: cli.File) -> (Int, Int) {
+fn identity_of(file: cli.File) -> Identity {
   stat = io.stat(file.path()) else fail io.error(file.path(), :missing)
   (stat.device, stat.inode)
 }

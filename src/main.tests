@@ -48,6 +48,20 @@ test "lists in different styles make one report, without the one that's held" wi
   })
 }
 
+test "a held list is read once it's clarified" with scenarios {
+  with_lists(() => {
+    in_hours = run_command(each("bo cy --hours ./cy", "bo --hours cy"))
+    expect in_hours.exit_code == 0
+    expect in_hours.stdout.contains("1  12:29:06.700  +02:03:09.00  Quasar")
+    in_degrees = run_command("bo cy --degrees cy")
+    expect in_degrees.stdout.contains("None") and in_degrees.stdout.contains("00:49:56.447")
+    expect run_command("--hours cy --degrees ./cy") == CommandResult {
+      exit_code: 2,
+      stderr: "targets: a list can't be in both hours and degrees\n",
+    }
+  })
+}
+
 test "the radius can be chosen" with scenarios {
   with_lists(() => {
     expect run_command("ada bo --radius 19.1").stdout.count("\"\n") == 2
