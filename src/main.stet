@@ -12,9 +12,10 @@ import ./space
 // proposals. Each LIST is one proposal's.
 data Options {
   lists: List<cli.File>,
-  hours: List<cli.File>,      // a list whose author has confirmed that it's in hours
-  degrees: List<cli.File>,    // the same, for degrees
+  hours: List<cli.File>,  // a list whose author has confirmed that it's in hours
+  degrees: List<cli.File>,  // the same, for degrees
   radius: space.Radius = 60,  // how near two targets have to be, to be grouped
+  csv: Bool,  // print only the catalog, as CSV in decimal degrees, with each target's group
 } where lists.size + hours.size + degrees.size > 0, "name at least one list"
 
 Options is cli.Cli {
@@ -62,11 +63,18 @@ fn identity_of(file: cli.File) -> Identity {
 fn main() -> u8 {
   options = cli.read<Options>("targets") catch e { return cli.report(e) }
   proposals = read_proposals(options) catch e { return io.report(cannot_start, "targets: {e}") }
-  io.with_stdout(add => add(report.text(proposals, options.radius))) catch e {
+  output = if options.csv {
+    report.csv_text(proposals, options.radius)
+  } else {
+    report.text(proposals, options.radius)
+  }
+
+  io.with_stdout(add => add(output)) catch e {
     return io.report(output_lost, "targets: the output is incomplete: {e}")
   }
 
   held = proposals.count(proposal => proposal.is_held())
   if held == 0 { return 0 }
+  if options.csv { io.print_error(report.held_section(proposals).trim_end()) }
   io.report(some_held, "targets: lists held for clarification: {held} of {proposals.size}")
 }

@@ -6,6 +6,7 @@ fn with_lists(scene: fn()) {
     ("ada", "M 31 00h42m44.33s +41d16m07.5s\nEdge 23:59:59.9996 -00:00:10\n"),
     ("bo", "Andromeda,10.6847,41.2690\n0.005,-0.001\n3C 273,187.2779,2.0524\n"),
     ("cy", "Quasar 12 29 06.7 +02 03 09\n"),
+    ("formula", "=1+2\t30.0\t+1.0\n"),
     ("escape", "Red\u{1b}[31m 30.0 +1.0\n"),
   ]
 
@@ -78,9 +79,34 @@ test "a list that's named twice counts once" with scenarios {
   })
 }
 
-test "a name can't control the terminal" with scenarios {
+test "the CSV has the catalog and its groups, and held lists go to standard error" with scenarios {
+  // The csv library quotes every cell of a row that has a minus sign.
+  stdout = """
+    proposal,line,name,ra_deg,dec_deg,group,nearest_rival_arcsec
+    "ada","2","Edge","359.9999983","-0.0027778","1","19.11"
+    "bo","2","","0.0050000","-0.0010000","1","19.11"
+    bo,1,Andromeda,10.6847000,41.2690000,2,0.90
+    ada,1,M 31,10.6847083,41.2687500,2,0.90
+    bo,3,3C 273,187.2779000,2.0524000,,
+
+    """
+
+  stderr = """
+    Held for clarification, and left out
+    cy: its right ascensions could equally be in hours or degrees
+    targets: lists held for clarification: 1 of 3
+
+    """
+
   with_lists(() => {
-    expect run_command("escape").stdout.contains("Red\u{fffd}[31m")
+    expect run_command("--csv ada bo cy") == CommandResult { exit_code: 1, stdout, stderr }
+  })
+}
+
+test "a name can't control the terminal, or run in a spreadsheet" with scenarios {
+  with_lists(() => {
+    expect run_command(each("escape", "--csv escape")).stdout.contains("Red\u{fffd}[31m")
+    expect run_command("--csv formula").stdout.contains("'=1+2")
   })
 }
 

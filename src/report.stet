@@ -1,4 +1,5 @@
 // Writes what the committee reads. Names come from applicants, so none may control the terminal.
+import csv
 import printf
 import unicode
 import ./catalog { Entry, Proposal }
@@ -19,7 +20,7 @@ pub fn text(proposals: [Proposal], radius: Radius) -> Text {
   sections.join("\n")
 }
 
-fn held_section(proposals: [Proposal]) -> Text {
+pub fn held_section(proposals: [Proposal]) -> Text {
   var section = "Held for clarification, and left out\n"
   for proposal in proposals {
     :held(reasons) = proposal.outcome else continue
@@ -71,4 +72,34 @@ fn catalog_section(proposals: [Proposal], entries: [Entry]) -> Text {
   var rows: List<List<Text>> = [entry_titles]
   for entry in entries { rows.push(entry_cells(proposals, entry)) }
   "Catalog\n" + unicode.format_table(rows, [:left, :left, :left, :left, :right])
+}
+
+// It's in decimal degrees because a spreadsheet would take -00:30:00 for a formula or a time.
+pub fn csv_text(proposals: [Proposal], radius: Radius) -> Text {
+  entries = catalog.combine(proposals)
+  var group_cells = List<List<Text>>.filled(entries.size, ["", ""])
+  for at, group in groups.find(entries, radius) {
+    for member in group.members {
+      group_cells[member.entry] = ["{at + 1}", member.separation.to_fixed(2)]
+    }
+  }
+
+  var writer = csv.Writer.for_people(',', [:words, :general, :words], line_ending: :lf)
+  writer.write_row([
+    "proposal", "line", "name", "ra_deg", "dec_deg", "group", "nearest_rival_arcsec",
+  ])
+  for at, entry in entries {
+    target = entry.target
+    cells: List<Text> = [
+      printf.replace_control_chars(proposals[entry.proposal].name),
+      "{target.line}",
+      printf.replace_control_chars(target.name),
+      sky.ra_decimal(target.position.ra),
+      sky.dec_decimal(target.position.dec),
+    ]
+
+    writer.write_row(cells + group_cells[at])
+  }
+
+  writer.take_text()
 }

@@ -73,9 +73,23 @@ pub fn dec_text(dec: Declination) -> Text {
   text
 }
 
+// Prints decimal degrees, as 83.6330833.
+pub fn ra_decimal(ra: RightAscension) -> Text {
+  decimal_text(rounded(ra, decimal_step) % (full_circle / decimal_step))
+}
+
+pub fn dec_decimal(dec: Declination) -> Text {
+  claim if dec.is_south { result[0] == '-' }
+
+  (if dec.is_south { "-" } else { "" }) + decimal_text(rounded(dec.size, decimal_step))
+}
+
+fn decimal_text(steps: Int) -> Text { "{steps / 10_000_000}.{(steps % 10_000_000).zero_pad(7)}" }
+
 // What the last printed digit is worth.
 const ra_step = hour / 3600 / 1000
 const dec_step = arcsecond / 100
+const decimal_step = degree / 10_000_000
 
 // The rest is how a person reads the printed text, for the claims above.
 

@@ -21,3 +21,15 @@ test dec_text {
   north(degree - dec_step) => "+00:59:59.99"
   north(90 * degree - 1)   => "+90:00:00.00"
 }
+
+test ra_decimal {
+  hour            => "15.0000000"
+  degree / 1000   => "0.0010000"
+  full_circle - 1 => "0.0000000"
+}
+
+test dec_decimal {
+  south(1)               => "-0.0000000"
+  south(degree / 2)      => "-0.5000000"
+  north(90 * degree - 1) => "90.0000000"
+}
