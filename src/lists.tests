@@ -82,3 +82,126 @@ test "a header's columns last until the next header, and not just until a remark
   expect shown("name,dec,ra\n# RA in degrees\nA,30,15\nname,ra,dec\nB,30,15")
     == "3 A 01:00:00.000 +30:00:00.00 / 5 B 02:00:00.000 +15:00:00.00"
 }
+
+// The rest writes generated targets in each style, and expects to read exactly those back.
+
+table Marks | units: Str | minutes: Str | seconds: Str {
+  spaces    | " "        | " "          | ""
+  colons    | ":"        | ":"          | ""
+  letters   | "d"        | "m"          | "s"
+  symbols   | "° "       | "' "         | "\""
+}
+
+table Gap     | text: Str {
+  space       | " "
+  wide        | "   "
+  comma       | ","
+  comma_space | ", "
+  tab         | "\t"
+  bar         | " | "
+}
+
+table Name     | text: Str {
+  word         | "Vega"
+  messier      | "M 31"
+  number_first | "47 Tuc"
+  pulsar       | "PSR J0437-4715"
+}
+
+type Sixtieths = Int where 0 <= it < 60
+type Hundredths = Int where 0 <= it < 6000
+type RaUnits = Int where 0 <= it < 360
+type DecUnits = Int where 0 <= it < 90
+
+data Sample {
+  name: Name,
+  ra: (RaUnits, Sixtieths, Hundredths),
+  is_south: Bool,
+  dec: (DecUnits, Sixtieths, Hundredths),
+}
+
+fn written(parts: (Int, Int, Int), marks: Marks) -> Text {
+  seconds = "{(parts.2 / 100).zero_pad(2)}.{(parts.2 % 100).zero_pad(2)}"
+  "{parts.0}{marks.units}{parts.1.zero_pad(2)}{marks.minutes}{seconds}{marks.seconds}"
+}
+
+fn ticks(parts: (Int, Int, Int)) -> Int {
+  (parts.0 * 360_000 + parts.1 * 6000 + parts.2) * 10_000_000_000
+}
+
+test "a sexagesimal list is read exactly, or held if nothing shows its unit" (
+  samples: List<Sample>,
+  marks: Marks,
+  gap: Gap,
+  is_hours: Bool,
+  has_magnitudes: Bool,
+) {
+  if samples.is_empty() { return }
+  var text = "", expected = List<Target>(), is_clear = marks is :letters | :symbols
+  for at, sample in samples {
+    ra = (if is_hours { sample.ra.0 % 24 } else { sample.ra.0 }, sample.ra.1, sample.ra.2)
+    if ticks(ra) > 24 * sky.degree { is_clear = true }
+    var ra_text = written(ra, marks)
+    if is_hours { ra_text = ra_text.replace("d", "h").replace("°", "h") }
+    sign = if sample.is_south { "-" } else { "" }
+    text.add("{sample.name.text}{gap.text}{ra_text}{gap.text}{sign}{written(sample.dec, marks)}")
+    text.add(if has_magnitudes { "{gap.text}12.5\n" } else { "\n" })
+    position = sky.Position {
+      ra: ticks(ra) * if is_hours { 15 } else { 1 },
+      dec: sky.Declination { is_south: sample.is_south, size: ticks(sample.dec) },
+    }
+
+    expected.push(Target { name: sample.name.text, line: at + 1, position })
+  }
+
+  if not is_clear { expect shown(text) == either }
+  clarified: Unit? = if is_clear { none } else if is_hours { :hours } else { :degrees }
+  expect read(text, clarified) is :accepted(targets, _) and targets == expected
+}
+
+test "a decimal list is read exactly" (samples: List<Sample>, gap: Gap, has_magnitudes: Bool) {
+  if samples.is_empty() { return }
+  var text = "", expected = List<Target>()
+  for at, sample in samples {
+    ra = "{sample.ra.0}.{sample.ra.2.zero_pad(4)}"
+    dec = "{if sample.is_south { "-" } else { "" }}{sample.dec.0}.{sample.dec.2.zero_pad(4)}"
+    text.add("{sample.name.text}{gap.text}{ra}{gap.text}{dec}")
+    text.add(if has_magnitudes { "{gap.text}12.5\n" } else { "\n" })
+    last_place = sky.degree / 10_000
+    size = (sample.dec.0 * 10_000 + sample.dec.2) * last_place
+    position = sky.Position {
+      ra: (sample.ra.0 * 10_000 + sample.ra.2) * last_place,
+      dec: sky.Declination { is_south: sample.is_south, size },
+    }
+
+    expected.push(Target { name: sample.name.text, line: at + 1, position })
+  }
+
+  expect read(text) is :accepted(targets, _) and targets == expected
+}
+
+table Piece   | text: Str {
+  word        | "X"
+  whole       | "12"
+  decimal     | "34.5"
+  minus       | "-"
+  long_minus  | "−"
+  zero        | "00"
+  colon       | ":"
+  hour_mark   | "h"
+  degree_mark | "°"
+  minute_mark | "m"
+  quote       | "\""
+  space       | " "
+  comma       | ","
+  tab         | "\t"
+}
+
+test "no line vanishes, whatever is on it" (pieces: List<Piece>, has_header: Bool) {
+  header = if has_header { "name,ra,dec" } else { "" }
+  line = "Y" + pieces.map(piece => piece.text).join("")
+  match read("{header}\nA,30.5,1.5\n{line}") {
+    :accepted(targets, _) => expect targets.map(target => target.line) == [2, 3]
+    :held(reasons) => expect not reasons.is_empty()
+  }
+}
