@@ -39,7 +39,7 @@ test "one bad row holds the list, and every mistake is reported" {
   )
     == "held: line 1: minutes and seconds have to be below 60"
       + " / line 2: the declination isn't from -90 to +90 degrees"
-      + " / line 3: there's no readable position (a comment has to begin with #)"
+      + " / line 3: there's no readable position (begin a comment with #, and quote an odd name)"
       + " / line 4: the right ascension isn't from 0 to 360 degrees"
       + " / line 5: the right ascension isn't from 0 to 24 hours"
       + " / line 6: minutes and seconds have to be below 60"

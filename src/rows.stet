@@ -12,7 +12,7 @@ pub data Row { name: Text, ra: Angle, dec: Angle, neighbors: Neighbors? = none }
 pub data Neighbors { has_number_before: Bool, numbers_after: Size }
 
 pub table Problem | message: Str {
-  no_position     | "there's no readable position (a comment has to begin with #)"
+  no_position     | "there's no readable position (begin a comment with #, and quote an odd name)"
   two_readings    | "it's unclear which numbers are the position; add a header with commas or tabs"
   sign_apart      | "a declination's sign has to be a + or a - just before it"
   cell_count      | "it doesn't have the header's columns"
@@ -26,8 +26,9 @@ pub fn read(line: Str) -> Row {
   found = tokens.of_cells(cells.split(line, cells.separator_of(line)))
   span = find_position(found)
   after = found[span.end..]
-  if after.first() is some(next) and is_south(next.text) and span.dec.sign == :unsigned {
-    fail Problem.sign_apart
+  if after.first() is some(next) {
+    if is_south(next.text) and span.dec.sign == :unsigned { fail Problem.sign_apart }
+    if could_be_seconds(next, span.dec) { fail Problem.two_readings }
   }
 
   neighbors = Neighbors {
@@ -38,7 +39,9 @@ pub fn read(line: Str) -> Row {
   Row { name: name_of(found[..span.start], after), ra: span.ra, dec: span.dec, neighbors }
 }
 
-pub fn is_south(word: Str) -> Bool { word.lower_ascii() is "s" | "south" }
+const punctuation = ascii_set("()[].,")
+
+pub fn is_south(word: Str) -> Bool { word.trim_chars(punctuation).lower_ascii() is "s" | "south" }
 
 fn is_plain(token: Token) -> Bool { token.angle() is some(angle) and angle.style == :plain }
 
@@ -62,6 +65,12 @@ fn find_position(line: [Token]) -> Span {
   span = spans.first() else return decimal_pair(line)
   if spans.size > 1 or has_decimal_pair(line[..span.start]) { fail Problem.two_readings }
   span
+}
+
+// Whether the next number may be the declination's seconds, as in "+41° 16' 09".
+fn could_be_seconds(next: Token, dec: Angle) -> Bool {
+  stops_at_minutes = dec.is_sexagesimal() and dec.seconds is none and dec.places is none
+  stops_at_minutes and not next.starts_cell and is_plain(next)
 }
 
 fn has_decimal_pair(line: [Token]) -> Bool {

@@ -85,6 +85,7 @@ test "a line with two readings is refused" {
     "TOI 270.01 68.4155 51.9562",
     "TOI 270.01 68.41 -51.95",
     "X,150,2.2,18.5",
+    "X 1h30m +41° 16' 09",
     "X 10.68 41.27 01:00 02:30",
     "X 01:00:00 +02:00:00 03:00:00 +04:00:00",
   )
@@ -94,7 +95,7 @@ test "a line with two readings is refused" {
 
 test "south isn't dropped" {
   expect read(
-    each("X 12:30:00 00:30:00 S", "X,187.5,0.5,south", "X 12 30 00 0 30 0 S")
+    each("X 12:30:00 00:30:00 S", "X,187.5,0.5,south", "X 187.5 0.5 (S)", "X 12 30 00 0 30 0 S")
   ) fails :sign_apart
   expect read(each("X 12:30:00 00:30:00S", "X 12:30:00 S 00:30:00")) fails :no_position
 }
