@@ -1,0 +1,94 @@
+#!/usr/bin/env python3
+"""Runs the built program on a large call for proposals, and checks it by separate arithmetic."""
+import csv
+import io
+import math
+import os
+import random
+import subprocess
+
+LISTS, TARGETS, RADIUS = 500, 200, 60
+random.seed(1)
+
+
+def sexagesimal(value, marks):
+    ticks = round(abs(value) * 3600 * 10_000)
+    seconds, minutes, units = ticks % 600_000, ticks // 600_000 % 60, ticks // 36_000_000
+    return f"{units:02}{marks[0]}{minutes:02}{marks[1]}{seconds / 10_000:07.4f}{marks[2]}"
+
+
+def signed(dec, marks):
+    return ("-" if dec < 0 else "+") + sexagesimal(dec, marks)
+
+
+COLONS, SPACES = (":", ":", ""), (" ", " ", "")
+STYLES = [
+    ("", lambda name, ra, dec: f"{name} {ra:.7f} {dec:.7f}"),
+    ("dec,ra,name\n", lambda name, ra, dec: f"{dec:.7f},{ra:.7f},{name}"),
+    ("", lambda name, ra, dec: f"{name} {sexagesimal(ra / 15, 'hms')} {signed(dec, 'dms')}"),
+    ("", lambda name, ra, dec: f"{name} {sexagesimal(ra, SPACES)} {signed(dec, SPACES)} 2000.0"),
+    (
+        "# RA in hours\n",
+        lambda name, ra, dec: f"{name}\t{sexagesimal(ra / 15, COLONS)}\t{signed(dec, COLONS)}",
+    ),
+]
+
+
+def random_position():
+    """Most are anywhere, and the rest crowd around the origin and the poles."""
+    place = random.random()
+    if place < 0.005:
+        return random.uniform(-0.3, 0.3) % 360, random.uniform(-0.3, 0.3)
+    if place < 0.01:
+        return random.uniform(0, 360), random.choice([-1, 1]) * random.uniform(89.7, 90)
+    return random.uniform(0, 360), math.degrees(math.asin(random.uniform(-1, 1)))
+
+
+def separation(a, b):
+    ra_a, dec_a, ra_b, dec_b = map(math.radians, a + b)
+    across = math.cos(dec_a) * math.cos(dec_b) * math.sin((ra_a - ra_b) / 2) ** 2
+    return math.degrees(2 * math.asin(math.sqrt(math.sin((dec_a - dec_b) / 2) ** 2 + across))) * 3600
+
+
+def run(files):
+    done = subprocess.run([os.environ["PROGRAM"], "--csv", *files], capture_output=True, check=True)
+    return list(csv.DictReader(io.StringIO(done.stdout.decode())))
+
+
+wanted = {}
+for number in range(LISTS):
+    header, write = STYLES[number % len(STYLES)]
+    with open(f"p{number}", "w") as out:
+        out.write(header)
+        for index in range(TARGETS):
+            wanted[f"p{number}", f"Star {index}"] = position = random_position()
+            print(write(f"Star {index}", *position), file=out)
+
+rows = run(f"p{number}" for number in range(LISTS))
+assert sorted((row["proposal"], row["name"]) for row in rows) == sorted(wanted)
+for row in rows:
+    row["at"] = wanted[row["proposal"], row["name"]]
+    assert separation(row["at"], (float(row["ra_deg"]), float(row["dec_deg"]))) < 0.002, row
+
+# Neighbors are close in declination, wherever they are.
+rows.sort(key=lambda row: row["at"][1])
+linked = set()
+for i, a in enumerate(rows):
+    for j in range(i + 1, len(rows)):
+        b = rows[j]
+        if (b["at"][1] - a["at"][1]) * 3600 > RADIUS:
+            break
+        if a["proposal"] != b["proposal"] and separation(a["at"], b["at"]) <= RADIUS:
+            assert a["group"] == b["group"], (a, b)
+            linked |= {i, j}
+
+assert len(linked) > 500
+assert linked == {i for i, row in enumerate(rows) if row["group"]}
+
+# Two proposals for the same dense cluster, in which every target is near every other.
+for name in ["left", "right"]:
+    with open(name, "w") as out:
+        for index in range(5000):
+            print(f"S{index} {200 + random.random() / 100:.6f} {random.random() / 100:.6f}", file=out)
+
+assert [row["group"] for row in run(["left", "right"])] == ["1"] * 10_000
