@@ -24,19 +24,19 @@ test "lists in different styles make one report, without the one that's held" wi
     bo              3  decimal degrees, since line 3 is past 24
 
     Groups of targets within 60 arcseconds
-    Group  RA (h:m:s)    Dec (d:m:s)   Target     Proposal  Line  Nearest rival
-        1  00:00:00.000  -00:00:10.00  Edge       ada          2         19.11"
-        1  00:00:01.200  -00:00:03.60  (unnamed)  bo           2         19.11"
-        2  00:42:44.328  +41:16:08.40  Andromeda  bo           1          0.90"
-        2  00:42:44.330  +41:16:07.50  M 31       ada          1          0.90"
+    Group  RA (h:m:s)    Dec (d:m:s)   Proposal  Line  Nearest rival  Target
+        1  00:00:00.000  -00:00:10.00  ada          2         19.11"  Edge
+        1  00:00:01.200  -00:00:03.60  bo           2         19.11"  (unnamed)
+        2  00:42:44.328  +41:16:08.40  bo           1          0.90"  Andromeda
+        2  00:42:44.330  +41:16:07.50  ada          1          0.90"  M 31
 
     Catalog
-    RA (h:m:s)    Dec (d:m:s)   Target     Proposal  Line
-    00:00:00.000  -00:00:10.00  Edge       ada          2
-    00:00:01.200  -00:00:03.60  (unnamed)  bo           2
-    00:42:44.328  +41:16:08.40  Andromeda  bo           1
-    00:42:44.330  +41:16:07.50  M 31       ada          1
-    12:29:06.696  +02:03:08.64  3C 273     bo           3
+    RA (h:m:s)    Dec (d:m:s)   Proposal  Line  Target
+    00:00:00.000  -00:00:10.00  ada          2  Edge
+    00:00:01.200  -00:00:03.60  bo           2  (unnamed)
+    00:42:44.328  +41:16:08.40  bo           1  Andromeda
+    00:42:44.330  +41:16:07.50  ada          1  M 31
+    12:29:06.696  +02:03:08.64  bo           3  3C 273
 
     """
 
@@ -53,7 +53,7 @@ test "a held list is read once it's clarified" with scenarios {
   with_lists(() => {
     in_hours = run_command(each("bo cy --hours ./cy", "bo --hours cy"))
     expect in_hours.exit_code == 0
-    expect in_hours.stdout.contains("1  12:29:06.700  +02:03:09.00  Quasar")
+    expect in_hours.stdout.contains("1  12:29:06.700  +02:03:09.00  cy")
     in_degrees = run_command("bo cy --degrees cy")
     expect in_degrees.stdout.contains("None") and in_degrees.stdout.contains("00:49:56.447")
     expect run_command("--hours cy --degrees ./cy") == CommandResult {
@@ -65,7 +65,7 @@ test "a held list is read once it's clarified" with scenarios {
 
 test "the radius can be chosen" with scenarios {
   with_lists(() => {
-    expect run_command("ada bo --radius 19.1").stdout.count("\"\n") == 2
+    expect run_command("ada bo --radius 19.1").stdout.count("\"  ") == 2
     expect run_command("ada bo --radius 0.5").stdout.contains("within 0.5 arcseconds\nNone\n")
     expect run_command("ada bo --radius {each("-1", "648001", "wide")}").exit_code == 2
   })

@@ -41,37 +41,45 @@ fn read_section(proposals: [Proposal]) -> Text {
   "Lists\n" + unicode.format_table(rows, [:left, :right])
 }
 
-const entry_titles: List<Text> = ["RA (h:m:s)", "Dec (d:m:s)", "Target", "Proposal", "Line"]
+const entry_titles: List<Text> = ["RA (h:m:s)", "Dec (d:m:s)", "Proposal", "Line"]
 
 fn entry_cells(proposals: [Proposal], entry: Entry) -> List<Text> {
   target = entry.target
   [
     sky.ra_text(target.position.ra),
     sky.dec_text(target.position.dec),
-    if target.name.is_empty() { "(unnamed)" } else { target.name },
     proposals[entry.proposal].name,
     "{target.line}",
   ]
 }
 
+// The name is always the last column, so that a very long one doesn't widen every row.
+fn name_cell(entry: Entry) -> Text {
+  if entry.target.name.is_empty() { "(unnamed)" } else { entry.target.name }
+}
+
 fn groups_section(proposals: [Proposal], entries: [Entry], found: [Group], radius: Radius) -> Text {
   title = "Groups of targets within {radius.text().without_trailing_zeros()} arcseconds"
   if found.is_empty() { return "{title}\nNone\n" }
-  var rows: List<List<Text>> = [["Group"] + entry_titles + ["Nearest rival"]]
+  var rows: List<List<Text>> = [["Group"] + entry_titles + ["Nearest rival", "Target"]]
   for at, group in found {
     for member in group.members {
-      cells = entry_cells(proposals, entries[member.entry])
-      rows.push(["{at + 1}"] + cells + ["{member.separation.to_fixed(2)}\""])
+      entry = entries[member.entry]
+      separation = "{member.separation.to_fixed(2)}\""
+      rows.push(["{at + 1}"] + entry_cells(proposals, entry) + [separation, name_cell(entry)])
     }
   }
 
-  "{title}\n" + unicode.format_table(rows, [:right, :left, :left, :left, :left, :right, :right])
+  "{title}\n" + unicode.format_table(rows, [:right, :left, :left, :left, :right, :right])
 }
 
 fn catalog_section(proposals: [Proposal], entries: [Entry]) -> Text {
-  var rows: List<List<Text>> = [entry_titles]
-  for entry in entries { rows.push(entry_cells(proposals, entry)) }
-  "Catalog\n" + unicode.format_table(rows, [:left, :left, :left, :left, :right])
+  var rows: List<List<Text>> = [entry_titles + ["Target"]]
+  for entry in entries {
+    rows.push(entry_cells(proposals, entry) + [name_cell(entry)])
+  }
+
+  "Catalog\n" + unicode.format_table(rows, [:left, :left, :left, :right])
 }
 
 // It's in decimal degrees because a spreadsheet would take -00:30:00 for a formula or a time.

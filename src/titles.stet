@@ -72,11 +72,16 @@ fn after_any(text: Str, words: [Text]) -> Str? {
   none
 }
 
+// No real title is longer. Each added word rereads its title, so a long one would take minutes.
+const longest_title = 100
+
 // Splits a header that has only spaces, keeping "Right Ascension" and "RA (deg)" in one piece.
 pub fn split_at_spaces(line: Str) -> List<Text> {
   var pieces = List<Text>()
   for word in line.words() {
-    if edit pieces.last() is some(piece) and read("{piece} {word}").is_axis() {
+    if edit pieces.last() is some(piece)
+        and piece.size < longest_title
+        and read("{piece} {word}").is_axis() {
       piece.add(" {word}")
     } else {
       pieces.push(word)

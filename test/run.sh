@@ -20,11 +20,17 @@ expect_text() {
 
 printf 'Mintaka 05h32m00.4s -00d17m57s\n' > clear
 expect_exit 0 "$PROGRAM" clear
-expect_text out '05:32:00.400  -00:17:57.00  Mintaka'
+expect_text out '05:32:00.400  -00:17:57.00  clear        1  Mintaka'
 
 printf 'Mintaka 05:32:00.4 -00:17:57\n' > unclear
 expect_exit 1 "$PROGRAM" unclear
 expect_text out 'could equally be in hours or degrees'
+
+# One enormous line neither stalls the run nor widens the other rows.
+{ printf '# RA '; yes h | head -n 200000 | tr '\n' ' '; echo; } > huge
+{ yes long | head -n 200000 | tr '\n' ' '; echo '1h00m +1d'; yes 'X 2h00m +1d' | head -n 100; } >> huge
+expect_exit 0 timeout 20 "$PROGRAM" huge
+[ "$(wc -c < out)" -lt 1100000 ]
 
 expect_exit 2 "$PROGRAM" missing
 expect_text err 'no such file or folder'
