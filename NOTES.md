@@ -21,3 +21,22 @@
 6. Nearby targets of different proposals are always in one group, across the zero-hour line and
    the poles too.
 7. A target is only in a group if another proposal has one nearby.
+
+## Other rules
+- Exactly `24:00:00` or 360 degrees is zero, and `24:00:00` is no clue to degrees. A negative right
+  ascension, or 60 minutes or seconds, is a mistake in its row.
+- A row with its own letter is read by that letter, whatever the list or an option says.
+- Decimal and sexagesimal rows may share a list, but neither is a clue to the other. A header's unit
+  or an option is about the sexagesimal rows if there are any.
+- Decimals are only hours if they have an `h` or the list is given by `--hours`. Any other clue to
+  hours holds the list.
+- Without a header's columns, the position is the row's one sexagesimal pair, or else its first two
+  numbers after a name that may end in one whole number. The row is refused if another reading is
+  about as likely, or if the numbers look like part of a longer position.
+- A declination with no sign is north. One with `S` or `South` beside it is refused, and so are
+  exponents and decimal commas.
+- A row with no name before its position takes the text after it, or is shown as `(unnamed)`.
+- Digits past the twelfth decimal place are dropped, and a half rounds away from zero.
+- A file that's named twice, by any path, is one proposal. A list with no targets is held.
+- The catalog is in order of right ascension, and groups are numbered by their first target.
+- In the CSV, a name that a spreadsheet would run or convert gets a `'` before it.
