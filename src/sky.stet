@@ -41,10 +41,10 @@ fn add_clock(edit text: Text, seconds: Int) {
 // Prints hours, as 05:34:31.940. The whole angle is rounded before it's split, so a carry reaches
 // the minutes and the hours.
 pub fn ra_text(ra: RightAscension) -> Text {
-  claim result.size == 12
+  claim has_shape(result, 0, "00:00:00.000")
   claim two_digits(result, 0) < 24 and two_digits(result, 3) < 60 and two_digits(result, 6) < 60
-  claim is_nearest(hours_shown(result), ra, ra_step)
-    or is_nearest(hours_shown(result) + full_circle, ra, ra_step)
+  claim is_nearest(hours_shown(result), ra, 15 * arcsecond / 1000)
+    or is_nearest(hours_shown(result) + full_circle, ra, 15 * arcsecond / 1000)
 
   thousandths = printed_ra(ra)
   var text = ""
@@ -58,10 +58,10 @@ pub fn ra_text(ra: RightAscension) -> Text {
 
 // Prints degrees, as +22:00:52.20.
 pub fn dec_text(dec: Declination) -> Text {
-  claim result.size == 12
+  claim has_shape(result, 1, "00:00:00.00")
   claim result[0] == if dec.is_south { '-' } else { '+' }
   claim two_digits(result, 4) < 60 and two_digits(result, 7) < 60
-  claim is_nearest(degrees_shown(result), dec.size, dec_step)
+  claim is_nearest(degrees_shown(result), dec.size, arcsecond / 100)
 
   hundredths = rounded(dec.size, dec_step)
   var text = ""
@@ -92,6 +92,13 @@ const dec_step = arcsecond / 100
 const decimal_step = degree / 10_000_000
 
 // The rest is how a person reads the printed text, for the claims above.
+
+// Whether the text from `start` on is the pattern, with any digit in place of each 0.
+spec fn has_shape(text: Str, start: Size, pattern: Str) -> Bool {
+  text.size == start + pattern.size and every at in 0..pattern.size {
+    if pattern[at] == '0' { text[start + at].is_digit() } else { text[start + at] == pattern[at] }
+  }
+}
 
 spec fn digit_at(text: Str, at: Int) -> Int { Int(text.get(at) else '0') - Int('0') }
 
