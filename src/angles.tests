@@ -14,6 +14,7 @@ test printed_dec {
   "41 16.5"                 => "+41:16:30.00"
   "41d16m09.5s"             => "+41:16:09.50"
   "41d16m09.5"              => "+41:16:09.50"
+  "41d16.5m"                => "+41:16:30.00"
   "41D16M09S"               => "+41:16:09.00"
   "41 d 16 m 09 s"          => "+41:16:09.00"
   "41° 16′ 09\u{2033}"      => "+41:16:09.00"

@@ -23,6 +23,7 @@ test described {
   "10.68,187.5"            => "decimal degrees, since line 3 is past 24"
   "10.68"                  => "decimal degrees, as decimals are, though none is past 24"
   "10.68,12.5h"            => "held: line 3 is marked as hours, but plain decimals are usually degrees"
+  "187.5,12.5h"            => "held: line 3 is marked as hours, but line 2 is past 24"
   "187.5,12:30:00"         => either
 }
 

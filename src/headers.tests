@@ -26,6 +26,8 @@ test shown {
   "name,ra,dec", "X,1,15,-0.5"                             => "cell_count"
   "name,ra,dec", "X,15"                                    => "cell_count"
   "name,ra,dec,mag", "X,,15,3.4"                           => "no_position"
+  "name,ra,dec,mag", "X,15,?,3.4"                          => "no_position"
+  "ra,dec", "15,-0.5"                                      => " = 01:00:00.000 -00:30:00.00"
   "name,ra,sign,dec", "X,15,-,0.5"                         => "sign_apart"
   "name,ra,dec,side", "X,15,0.5,S"                         => "sign_apart"
   "Name Dec RA", "X 0.5 15.0"                              => "column_order"

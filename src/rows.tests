@@ -34,6 +34,7 @@ test "a position is found in every style, between any name and any other columns
 test shown {
   "187.5 2.5"                     => " = 12:30:00.000 +02:30:00.00"
   "187.5,2.5,Virgo A,bright"      => "Virgo A = 12:30:00.000 +02:30:00.00"
+  "187.5 2.5 Virgo A"             => "Virgo A = 12:30:00.000 +02:30:00.00"
   "A 15 20"                       => "A = 01:00:00.000 +20:00:00.00"
   "A 15 -20.5 3.4"                => "A = 01:00:00.000 -20:30:00.00"
   "Field 1 15 -20"                => "Field 1 = 01:00:00.000 -20:00:00.00"

@@ -32,6 +32,9 @@ expect_text out 'could equally be in hours or degrees'
 expect_exit 0 timeout 20 "$PROGRAM" huge
 [ "$(wc -c < out)" -lt 1100000 ]
 
+expect_exit 3 sh -c '"$PROGRAM" clear > /dev/full'
+expect_text err 'the output is incomplete'
+
 expect_exit 2 "$PROGRAM" missing
 expect_text err 'no such file or folder'
 
