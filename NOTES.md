@@ -33,6 +33,9 @@
 - Without a header's columns, the position is the row's one sexagesimal pair, or else its first two
   numbers after a name that may end in one whole number. The row is refused if another reading is
   about as likely, or if the numbers look like part of a longer position.
+- A minus may touch a right ascension that has minutes after a colon or a letter. A row in which it
+  runs into any other number, as in `12 30 00-00 30 00`, is refused. So a name such as `Tile 3-0`
+  needs quotes.
 - A declination with no sign is north. One with `S` or `South` beside it is refused, and so are
   exponents and decimal commas.
 - A row with no name before its position takes the text after it, or is shown as `(unnamed)`.

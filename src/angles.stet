@@ -56,6 +56,15 @@ pub fn Angle.declination(self) -> sky.Declination? {
 // Word processors and typeset papers turn a minus sign into any of these.
 pub const minus_signs: List<Text> = ["-", "−", "–", "—", "‐", "‑", "‒", "﹣", "－"]
 
+// Returns what follows the minus sign that the text starts with.
+pub fn after_minus(text: Str) -> Str? {
+  for minus in minus_signs {
+    if text.strip_prefix(minus) is some(rest) { return rest }
+  }
+
+  none
+}
+
 // A mark comes before any that it starts with.
 const hour_marks: List<Text> = ["hours", "hr", "h", "H", "ʰ"]
 const degree_marks: List<Text> = ["degrees", "deg", "d", "D", "°", "º", "˚"]
@@ -109,10 +118,7 @@ pub fn scan(text: Str) -> (Angle, Str)? {
 
 // Tables with fixed columns put a space after the sign, as in "- 0 30 00".
 fn scan_sign(text: Str) -> (Sign, Str) {
-  for minus in minus_signs {
-    if text.strip_prefix(minus) is some(rest) { return (:minus, rest.trim_start()) }
-  }
-
+  if after_minus(text) is some(rest) { return (:minus, rest.trim_start()) }
   if text.strip_prefix("+") is some(rest) { (:plus, rest.trim_start()) } else { (:unsigned, text) }
 }
 

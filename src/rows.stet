@@ -106,7 +106,9 @@ fn decimal_pair(line: [Token]) -> Span {
   ra = angle_at(line, start) else panic("the run has this angle")
   dec = angle_at(line, start + 1) else panic("the run has this angle")
   next = angle_at(line, start + 2)
-  if ra.sign != :unsigned or could_be_fragment(ra, dec, next) { fail Problem.no_position }
+  if ra.sign != :unsigned or could_be_fragment(ra, dec, line, start + 2) {
+    fail Problem.no_position
+  }
 
   if start > run {
     // As in "X 12 34 56.7", whose declination is missing.
@@ -115,9 +117,8 @@ fn decimal_pair(line: [Token]) -> Span {
       fail Problem.two_readings
     }
 
-    // As in "X,150,2.2,18.5", where 150 has a cell of its own and so isn't the end of the name.
-    is_after_number_cell = run > 0 and line[run].starts_cell and line[start].starts_cell
-    if is_after_number_cell { fail Problem.two_readings }
+    // As in "X,150,2.2,18.5", where 150 begins a cell and so isn't the end of the name.
+    if run > 0 and line[run].starts_cell { fail Problem.two_readings }
   }
 
   if next is some(third) and could_be_declination(third, ra, dec) { fail Problem.two_readings }
@@ -133,7 +134,7 @@ fn first_run(line: [Token]) -> Size? {
       :broken => return none
       // After a name, it may be where the right ascension is missing.
       :empty_cell => if at > 0 { return none }
-      :word => {}
+      :word => if is_stray_minus(line, at) { return none }
     }
   }
 
@@ -150,9 +151,29 @@ fn starts_with_name(line: [Token], run: Size) -> Bool {
 }
 
 // Whether these may be what's left of a longer position, as in "12 34.5 +12 34" or "12:30:00 3.4".
-fn could_be_fragment(ra: Angle, dec: Angle, next: Angle?) -> Bool {
-  (dec.is_whole() and next is some(number) and number.style == :plain)
+// `end` is where the tokens after them start.
+fn could_be_fragment(ra: Angle, dec: Angle, line: [Token], end: Size) -> Bool {
+  (dec.is_whole() and could_continue_position(line, end))
     or (ra.is_sexagesimal() and dec.style == :plain and dec.sign == :unsigned)
+}
+
+// In "12 30 00-05 30 00", the third word is the seconds and the declination's degrees.
+fn could_continue_position(line: [Token], at: Size) -> Bool {
+  token = line.get(at) else return false
+  match token.kind {
+    :angle(angle) => angle.style == :plain
+    :broken => true
+    :word => angles.scan(token.text) is not none or is_stray_minus(line, at)
+    :empty_cell => false
+  }
+}
+
+// Whether it's a minus alone between two numbers, as in "12,-,00,30".
+fn is_stray_minus(line: [Token], at: Size) -> Bool {
+  angles.minus_signs.has(line[at].text)
+    and at > 0
+    and angle_at(line, at - 1) is not none
+    and angle_at(line, at + 1) is not none
 }
 
 // Whether the position may start one number later, as in "TOI 270.01 68.4155 -51.9562". A column

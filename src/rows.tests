@@ -86,12 +86,37 @@ test "a line with two readings is refused" {
     "TOI 270.01 68.4155 51.9562",
     "TOI 270.01 68.41 -51.95",
     "X,150,2.2,18.5",
+    "X,187 30.0,-0.5",
     "X 1h30m +41° 16' 09",
     "X 10.68 41.27 01:00 02:30",
     "X 01:00:00 +02:00:00 03:00:00 +04:00:00",
   )
 
   expect read(line) fails :two_readings
+}
+
+test "a minus that runs into the number before it, or stands apart, isn't dropped" {
+  line = each(
+    "X 187 30 00-00 30 00",
+    "X 12 30 00.5-00 30 00 12.5",
+    "X 12 30 00-05 30 00",
+    "X 187 30-00 30 00",
+    "X 12h-0d30m 3.4 2.5",
+    "X 187- 0.5 12.5",
+    "X,12h,-,00,30",
+    "X,187,30,-,00,30",
+    "X ? -0:30:0x 3.4 2.5",
+  )
+
+  expect read(line.replace("-", each("-", "−", "–"))) fails :no_position
+}
+
+test "a dash in a name, or in place of another column, isn't a sign" {
+  name = each("G 29-38", "Cyg X-1", "BD-00 1234", "BD -00 1234", "Field-0", "NGC 224 - core")
+  expect shown("{name} 187.5 0.5{each("", " -", " 3.4 -0.3", " 2027-01-07")}")
+    == "{name} = 12:30:00.000 +00:30:00.00"
+  expect shown(each("X,15,20,-", "X,15,20,2027-01-07", "X,15.0,20.0,-,3.4"))
+    == "X = 01:00:00.000 +20:00:00.00"
 }
 
 test "south isn't dropped" {

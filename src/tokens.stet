@@ -5,7 +5,7 @@ import ./cells { Cell }
 pub type Kind =
   | angle(Angle)
   | word
-  | broken  // begins like a number and has a point or a colon, as a mistyped angle does
+  | broken  // looks like a mistyped angle, or like two that have run together
   | empty_cell
 
 pub data Token { kind: Kind, text: Text, starts_cell: Bool }
@@ -53,7 +53,8 @@ fn scan(text: Str) -> (Kind, Str) {
   }
 
   end = text.find_in(blanks) else text.size
-  (if looks_numeric(text[..end]) { :broken } else { :word }, text[end..])
+  word = text[..end]
+  (if looks_numeric(word) or runs_into_minus(word) { :broken } else { :word }, text[end..])
 }
 
 // A declination's sign may be all that divides a position, as in 12:30:00-00:30:00. That isn't so
@@ -65,5 +66,14 @@ fn can_end_before(angle: Angle, rest: Str) -> Bool {
 }
 
 fn looks_numeric(word: Str) -> Bool {
-  (word[0].is_digit() or word[0] is '+' | '-' | '.') and (word.has('.') or word.has(':'))
+  (word[0].is_digit() or word[0] is '+' | '.' or angles.after_minus(word) is not none)
+    and (word.has('.') or word.has(':'))
+}
+
+// Whether it's a number and then a minus that's alone or before zero degrees, as in "12h-0d30m".
+// With other digits it could be a name, such as "G 29-38".
+fn runs_into_minus(word: Str) -> Bool {
+  (_, rest) = angles.scan(word) else return false
+  after = angles.after_minus(rest) else return false
+  after.is_empty() or (angles.scan(after) is some((dec, _)) and dec.units == 0)
 }
