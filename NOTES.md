@@ -36,8 +36,9 @@
 - A minus may touch a right ascension that has minutes after a colon or a letter. A row in which it
   runs into any other number, as in `12 30 00-00 30 00`, is refused. So a name such as `Tile 3-0`
   needs quotes.
-- A declination with no sign is north. One with `S` or `South` beside it is refused, and so are
-  exponents and decimal commas.
+- A declination with no sign is north. It's refused if it has `S` or `South` beside it, or a minus
+  in the column before it or in one with a title such as `sign` or `N/S`. So are exponents and
+  decimal commas.
 - A row with no name before its position takes the text after it, or is shown as `(unnamed)`.
 - Digits past the twelfth decimal place are dropped, and a half rounds away from zero.
 - A file that's named twice, by any path, is one proposal. A list with no targets is held.

@@ -78,7 +78,7 @@ fn Header.allows_search(self) -> Bool {
   columns = @columns.filter(title => title != :blank)
   ra = ra_column(columns)
   dec = columns.find(:dec) else return true
-  if dec < ra { return false }
+  if dec < ra or (columns.has(:sign) and not @is_prose) { return false }
 
   // Three columns of right ascension are its three parts, but two are likely two forms of it.
   between = columns[ra + 1..dec]
@@ -92,15 +92,20 @@ fn row_in(texts: [Text], columns: [Title]) -> Row {
   ra = angles.parse(texts[ra_column(columns)]) else fail rows.Problem.no_position
   dec = angles.parse(texts[at]) else fail rows.Problem.no_position
 
-  // A sign in a column of its own mustn't be dropped.
-  if dec.sign == :unsigned {
-    follows_minus =
-      at > 0 and (angles.minus_signs.has(texts[at - 1]) or rows.is_south(texts[at - 1]))
-    if follows_minus or (texts.get(at + 1) is some(next) and rows.is_south(next)) {
-      fail rows.Problem.sign_apart
-    }
-  }
+  if dec.sign == :unsigned and has_sign_apart(texts, columns, at) { fail rows.Problem.sign_apart }
 
   name = columns.find(:name) else columns.find(:other)
   Row { name: if name is some(column) { texts[column] } else { "" }, ra, dec }
+}
+
+// Whether another cell makes the declination in column `at` south. A dash in just any column may
+// only stand for a missing value.
+fn has_sign_apart(texts: [Text], columns: [Title], at: Size) -> Bool {
+  any column, text in texts {
+    if column == at - 1 or columns[column] == :sign {
+      angles.minus_signs.has(text) or rows.is_south(text)
+    } else {
+      column == at + 1 and rows.is_south(text)
+    }
+  }
 }

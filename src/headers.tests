@@ -30,6 +30,13 @@ test shown {
   "ra,dec", "15,-0.5"                                      => " = 01:00:00.000 -00:30:00.00"
   "name,ra,sign,dec", "X,15,-,0.5"                         => "sign_apart"
   "name,ra,dec,side", "X,15,0.5,S"                         => "sign_apart"
+  "name,sign,ra,dec", "X,-,15,0.5"                         => "sign_apart"
+  "name,ra,dec,dec_sign", "X,15,0.5,−"                     => "sign_apart"
+  "name,ra,dec,mag,N/S", "X,15,0.5,3.4,S"                  => "sign_apart"
+  "name,ra,dec,sign", "X 1,15,-0.5,-"                      => found
+  "name,ra,dec,sign", "X,15,0.5,+"                         => "X = 01:00:00.000 +00:30:00.00"
+  "name,ra,dec,mag", "X,15,0.5,-"                          => "X = 01:00:00.000 +00:30:00.00"
+  "Name RA Dec Sign", "X 15.0 0.5 -"                       => "column_order"
   "Name Dec RA", "X 0.5 15.0"                              => "column_order"
   "# Name Dec RA", "X 0.5 15.0"                            => "column_order"
   "# name ra error dec", "X 15.0 0.1 0.5"                  => "column_order"

@@ -1,7 +1,7 @@
 // Recognizes the title of a column, however it's spelled: "R.A. (J2000)", "ra_deg", "DEJ2000".
 import ./angles { Unit }
 
-pub type Title = ra(Unit?) | dec | name | blank | other
+pub type Title = ra(Unit?) | dec | sign | name | blank | other
 
 pub fn Title.is_axis(self) -> Bool { self is :ra(_) | :dec }
 
@@ -20,10 +20,15 @@ const name_words: List<Text> = [
   "name", "target", "targetname", "object", "objectname", "source", "sourcename", "star",
 ]
 
+const sign_words: List<Text> = [
+  "sign", "decsign", "signdec", "declinationsign", "decsgn", "sgn", "ns", "hemisphere",
+]
+
 pub fn read(text: Str) -> Title {
   squashed = squash(text)
   if text.is_blank() { return :blank }
   if name_words.has(squashed) { return :name }
+  if sign_words.has(squashed) { return :sign }
   if after_any(squashed, ra_words) is some(rest) and units_in(rest) is some(units) {
     return if units.size <= 1 { :ra(units.first()) } else { :other }
   }

@@ -14,6 +14,8 @@ test read {
   "Radius"                        => :other
   "DEJ2000"                       => :dec
   "Declination (d:m:s)"           => :dec
+  "dec_sign"                      => :sign
+  "N/S"                           => :sign
   "Target Name"                   => :name
   ""                              => :blank
 }
