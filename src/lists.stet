@@ -29,9 +29,14 @@ pub fn read(contents: [u8], clarified: Unit? = none) -> Outcome {
   draft.finish(clarified)
 }
 
-// Pasted text has no-break and thin spaces, and old spreadsheets end a line with CR alone.
+// Pasted text has no-break and thin spaces. Old spreadsheets end a line with CR alone, and word
+// processors have line breaks of their own.
 fn with_plain_spacing(text: Str) -> Text {
-  var plain = text.replace("\r\n", "\n").replace("\r", "\n")
+  var plain = text.replace("\r\n", "\n")
+  for ending in ["\r", "\u{b}", "\u{85}", "\u{2028}", "\u{2029}"] {
+    plain = plain.replace(ending, "\n")
+  }
+
   for space in ["\u{a0}", "\u{2009}", "\u{202f}"] { plain = plain.replace(space, " ") }
   plain
 }

@@ -33,6 +33,11 @@ test "comments, rules and blank lines are skipped, whatever ends a line" {
   expect shown(lines.join(each("\n", "\r\n", "\r"))) == "5 Field #3 01:00:00.000 -01:30:00.00"
 }
 
+test "a word processor's line break doesn't hide the next target in a remark" {
+  expect shown("A 15.0 1.5 bright{each("\u{b}", "\u{85}", "\u{2028}", "\u{2029}")}B 30.0 2.5")
+    == "1 A 01:00:00.000 +01:30:00.00 / 2 B 02:00:00.000 +02:30:00.00"
+}
+
 test "one bad row holds the list, and every mistake is reported" {
   expect shown(
     "A 1h00m60s +1d\nB 30.5 +90.1\nC TBD\nD 360.1 +1\nE 25h00m +1d\nF 1h00m +1d60m\nG 1h00m +1d"
