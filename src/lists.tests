@@ -113,6 +113,28 @@ table Name     | text: Str {
   pulsar       | "PSR J0437-4715"
 }
 
+// These are written out, so that a dash that's dropped from the code is missed here.
+table Sign        | text: Str  | is_south: Bool {
+  unsigned        | ""         | false
+  plus            | "+"        | false
+  hyphen_minus    | "-"        | true
+  minus           | "\u{2212}" | true
+  hyphen          | "\u{2010}" | true
+  no_break_hyphen | "\u{2011}" | true
+  figure_dash     | "\u{2012}" | true
+  en_dash         | "\u{2013}" | true
+  em_dash         | "\u{2014}" | true
+  small_minus     | "\u{fe63}" | true
+  wide_minus      | "\u{ff0d}" | true
+}
+
+table Padding | text: Str {
+  tight       | ""
+  space       | " "
+  two_spaces  | "  "
+  thin_space  | "\u{2009}"
+}
+
 type Sixtieths = Int where 0 <= it < 60
 type Hundredths = Int where 0 <= it < 6000
 type RaUnits = Int where 0 <= it < 360
@@ -121,46 +143,67 @@ type DecUnits = Int where 0 <= it < 90
 data Sample {
   name: Name,
   ra: (RaUnits, Sixtieths, Hundredths),
-  is_south: Bool,
+  sign: Sign,
+  after_sign: Padding,
   dec: (DecUnits, Sixtieths, Hundredths),
 }
 
-fn written(parts: (Int, Int, Int), marks: Marks) -> Text {
+fn Sample.signed(self, size: Str) -> Text { "{@sign.text}{@after_sign.text}{size}" }
+
+// An angle as it's written, and what it's worth.
+data Spelled { text: Text, ticks: Int }
+
+fn sexagesimal(parts: (Int, Int, Int), marks: Marks) -> Spelled {
   seconds = "{(parts.2 / 100).zero_pad(2)}.{(parts.2 % 100).zero_pad(2)}"
-  "{parts.0}{marks.units}{parts.1.zero_pad(2)}{marks.minutes}{seconds}{marks.seconds}"
+  Spelled {
+    text: "{parts.0}{marks.units}{parts.1.zero_pad(2)}{marks.minutes}{seconds}{marks.seconds}",
+    ticks: (parts.0 * 360_000 + parts.1 * 6000 + parts.2) * 10_000_000_000,
+  }
 }
 
-fn ticks(parts: (Int, Int, Int)) -> Int {
-  (parts.0 * 360_000 + parts.1 * 6000 + parts.2) * 10_000_000_000
+fn decimal_of(parts: (Int, Int, Int)) -> Spelled {
+  Spelled {
+    text: "{parts.0}.{parts.2.zero_pad(4)}",
+    ticks: (parts.0 * 10_000 + parts.2) * 360_000_000_000,
+  }
+}
+
+// It's a decimal if there are no marks.
+fn spelled(parts: (Int, Int, Int), marks: Marks?) -> Spelled {
+  if marks is some(chosen) { sexagesimal(parts, chosen) } else { decimal_of(parts) }
+}
+
+fn Sample.spelled_ra(self, marks: Marks?, unit: Unit) -> Spelled {
+  if unit == :degrees { return spelled(@ra, marks) }
+  ra = spelled((@ra.0 % 24, @ra.1, @ra.2), marks)
+  Spelled { text: ra.text.replace("d", "h").replace("°", "h"), ticks: 15 * ra.ticks }
+}
+
+fn Sample.target(self, line: Int, ra: Spelled, dec: Spelled) -> Target {
+  declination = sky.Declination { is_south: @sign.is_south, size: dec.ticks }
+  Target { name: @name.text, line, position: sky.Position { ra: ra.ticks, dec: declination } }
 }
 
 test "a sexagesimal list is read exactly, or held if nothing shows its unit" (
   samples: List<Sample>,
   marks: Marks,
   gap: Gap,
-  is_hours: Bool,
+  unit: Unit,
   has_magnitudes: Bool,
 ) {
   if samples.is_empty() { return }
   var text = "", expected = List<Target>(), is_clear = marks is :letters | :symbols
   for at, sample in samples {
-    ra = (if is_hours { sample.ra.0 % 24 } else { sample.ra.0 }, sample.ra.1, sample.ra.2)
-    if ticks(ra) > 24 * sky.degree { is_clear = true }
-    var ra_text = written(ra, marks)
-    if is_hours { ra_text = ra_text.replace("d", "h").replace("°", "h") }
-    sign = if sample.is_south { "-" } else { "" }
-    text.add("{sample.name.text}{gap.text}{ra_text}{gap.text}{sign}{written(sample.dec, marks)}")
+    ra = sample.spelled_ra(marks, unit)
+    dec = spelled(sample.dec, marks)
+    if unit == :degrees and ra.ticks > 24 * sky.degree { is_clear = true }
+    text.add("{sample.name.text}{gap.text}{ra.text}{gap.text}{sample.signed(dec.text)}")
     text.add(if has_magnitudes { "{gap.text}12.5\n" } else { "\n" })
-    position = sky.Position {
-      ra: ticks(ra) * if is_hours { 15 } else { 1 },
-      dec: sky.Declination { is_south: sample.is_south, size: ticks(sample.dec) },
-    }
-
-    expected.push(Target { name: sample.name.text, line: at + 1, position })
+    expected.push(sample.target(at + 1, ra, dec))
   }
 
   if not is_clear { expect shown(text) == either }
-  clarified: Unit? = if is_clear { none } else if is_hours { :hours } else { :degrees }
+  clarified: Unit? = if is_clear { none } else { unit }
   expect read(text, clarified) is :accepted(targets, _) and targets == expected
 }
 
@@ -168,21 +211,36 @@ test "a decimal list is read exactly" (samples: List<Sample>, gap: Gap, has_magn
   if samples.is_empty() { return }
   var text = "", expected = List<Target>()
   for at, sample in samples {
-    ra = "{sample.ra.0}.{sample.ra.2.zero_pad(4)}"
-    dec = "{if sample.is_south { "-" } else { "" }}{sample.dec.0}.{sample.dec.2.zero_pad(4)}"
-    text.add("{sample.name.text}{gap.text}{ra}{gap.text}{dec}")
+    (ra, dec) = (decimal_of(sample.ra), decimal_of(sample.dec))
+    text.add("{sample.name.text}{gap.text}{ra.text}{gap.text}{sample.signed(dec.text)}")
     text.add(if has_magnitudes { "{gap.text}12.5\n" } else { "\n" })
-    last_place = sky.degree / 10_000
-    size = (sample.dec.0 * 10_000 + sample.dec.2) * last_place
-    position = sky.Position {
-      ra: (sample.ra.0 * 10_000 + sample.ra.2) * last_place,
-      dec: sky.Declination { is_south: sample.is_south, size },
-    }
-
-    expected.push(Target { name: sample.name.text, line: at + 1, position })
+    expected.push(sample.target(at + 1, ra, dec))
   }
 
   expect read(text) is :accepted(targets, _) and targets == expected
+}
+
+test "every sign is kept before zero degrees, in every style, with or without a header" {
+  (ra, size) = each(
+    ("187.5", "0.5"),
+    ("187.5", ".5"),
+    ("187.5°", "0.5°"),
+    ("187:30:00", "00:30:00"),
+    ("187 30 0", "0 30 0"),
+    ("12h30m", "0d30m"),
+    ("12h 30m 00s", "00° 30' 00\""),
+  )
+
+  for sign in Sign.all {
+    expected = "2 X 12:30:00.000 {if sign.is_south { "-" } else { "+" }}00:30:00.00"
+    for padding in Padding.all {
+      for gap in Gap.all {
+        row = "X{gap.text}{ra}{gap.text}{sign.text}{padding.text}{size}"
+        expect shown("\n{row}") == expected
+        expect shown("name{gap.text}ra{gap.text}dec\n{row}") == expected
+      }
+    }
+  }
 }
 
 table Piece   | text: Str {
