@@ -80,3 +80,23 @@ test printed_ra {
   "360.000001", :degrees  => "out of range"
   "-0:00:01", :hours      => "out of range"
 }
+
+type Digit = u8 where it <= 9
+type Degrees = Int where 0 <= it < 90
+
+test "twelve decimal places of the last number are kept, and the rest are dropped" (
+  degrees: Degrees,
+  places: List<Digit>,
+) {
+  var fraction = "", trillionths = 0
+  for at, digit in places {
+    fraction.add("{digit}")
+    if at < 12 { trillionths += Int(digit) * 10.pow(11 - at) }
+  }
+
+  whole = degrees * 3_600_000_000_000_000
+  expect parse("{degrees}.{fraction}")?.size() == whole + 3600 * trillionths
+  expect parse("{degrees}:0.{fraction}")?.size() == whole + 60 * trillionths
+  expect parse("{degrees} 0 0.{fraction}")?.size() == whole + trillionths
+  expect parse("{degrees}d0m0.{fraction}s")?.size() == whole + trillionths
+}

@@ -243,6 +243,78 @@ test "every sign is kept before zero degrees, in every style, with or without a 
   }
 }
 
+table Separator | text: Str {
+  comma         | ","
+  comma_space   | ", "
+  semicolon     | ";"
+  tab           | "\t"
+  bar           | " | "
+}
+
+table Titles | name_title: Str | ra: Str           | ra_hours: Str             | ra_degrees: Str | dec: Str {
+  short      | "name"          | "ra"              | "ra_h"                    | "ra_deg"        | "dec"
+  long       | "Target Name"   | "Right Ascension" | "Right Ascension (h m s)" | "RA (degrees)"  | "Declination"
+  catalog    | "Object"        | "RAJ2000"         | "R.A. [hh:mm:ss]"         | "RA (°)"        | "DEJ2000"
+}
+
+// How a list with a header is laid out. Its name, its angles, a magnitude and a remark are put in
+// the order of their ranks.
+data Layout {
+  titles: Titles,
+  separator: Separator,
+  ranks: [u8; 5],
+  is_comment: Bool,
+  is_quoted: Bool,
+  states_unit: Bool,
+}
+
+fn Layout.line(self, cells: [Text]) -> Text {
+  List
+      .filled_by(cells.size, at => at)
+      .sorted_by(at => @ranks[at])
+      .map(at => if @is_quoted { "\"{cells[at].replace("\"", "\"\"")}\"" } else { cells[at] })
+      .join(@separator.text)
+    + "\n"
+}
+
+fn Layout.header(self, unit: Unit) -> Text {
+  with_unit = if unit == :hours { @titles.ra_hours } else { @titles.ra_degrees }
+  ra = if @states_unit { with_unit } else { @titles.ra }
+  line = @line([@titles.name_title, ra, @titles.dec, "mag", "remark"])
+  if @is_comment { "# {line}" } else { line }
+}
+
+test "a list with a header is read exactly, in any order of columns and by the header's unit" (
+  samples: List<Sample>,
+  layout: Layout,
+  marks: Marks?,
+  unit: Unit,
+) {
+  if samples.is_empty() { return }
+  var text = layout.header(unit), expected = List<Target>()
+  var is_clear = layout.states_unit or marks is some(:letters | :symbols)
+  for at, sample in samples {
+    ra = sample.spelled_ra(marks, unit)
+    dec = spelled(sample.dec, marks)
+    if unit == :degrees and ra.ticks > 24 * sky.degree { is_clear = true }
+    text.add(layout.line([sample.name.text, ra.text, sample.signed(dec.text), "12.5", "2 x 30.0"]))
+    expected.push(sample.target(at + 2, ra, dec))
+  }
+
+  expect read(text, unit) is :accepted(targets, _) and targets == expected
+  if marks is none and unit == :hours {
+    // With no header's unit these pass for degrees, which is an open question in NOTES.md.
+    if layout.states_unit {
+      expect shown(text)
+        == "held: the header on line 1 says hours, but plain decimals are usually degrees"
+    }
+  } else if marks is none or is_clear {
+    expect read(text) is :accepted(targets, _) and targets == expected
+  } else {
+    expect shown(text) == either
+  }
+}
+
 table Piece   | text: Str {
   word        | "X"
   whole       | "12"
