@@ -75,16 +75,29 @@ pub fn dec_text(dec: Declination) -> Text {
 
 // Prints decimal degrees, as 83.6330833.
 pub fn ra_decimal(ra: RightAscension) -> Text {
+  claim is_decimal(result) and decimal_shown(result) < 360 * degree
+  claim is_nearest(decimal_shown(result), ra, degree / 10_000_000)
+    or is_nearest(decimal_shown(result) + full_circle, ra, degree / 10_000_000)
+
   decimal_text(rounded(ra, decimal_step) % (full_circle / decimal_step))
 }
 
 pub fn dec_decimal(dec: Declination) -> Text {
-  claim if dec.is_south { result[0] == '-' }
+  claim (result[0] == '-') == dec.is_south
+  spec size = if dec.is_south { result.bytes[1..] } else { result.bytes }
+  claim is_decimal(size) and decimal_shown(size) <= 90 * degree
+  claim is_nearest(decimal_shown(size), dec.size, degree / 10_000_000)
 
   (if dec.is_south { "-" } else { "" }) + decimal_text(rounded(dec.size, decimal_step))
 }
 
-fn decimal_text(steps: Int) -> Text { "{steps / 10_000_000}.{(steps % 10_000_000).zero_pad(7)}" }
+fn decimal_text(steps: Size) -> Text {
+  claim is_decimal(result) and decimal_shown(result) == steps * decimal_step
+
+  proof number_reads_back(steps / 10_000_000, 0)
+  proof number_reads_back(steps % 10_000_000, 7)
+  "{steps / 10_000_000}.{(steps % 10_000_000).zero_pad(7)}"
+}
 
 // What the last printed digit is worth.
 const ra_step = hour / 3600 / 1000
@@ -115,6 +128,20 @@ spec fn hours_shown(text: Str) -> Int {
 
 spec fn degrees_shown(text: Str) -> Int {
   (100 * seconds_shown(text, 1) + two_digits(text, 10)) * arcsecond / 100
+}
+
+// Whether it's digits, a point and seven more digits.
+spec fn is_decimal(text: [u8]) -> Bool {
+  text.size > 8 and every at, byte in text {
+    if at == text.size - 8 { byte == '.' } else { byte.is_digit() }
+  }
+}
+
+spec fn decimal_shown(text: [u8]) -> Int {
+  point = text.size - 8
+  if point < 0 { return 0 }
+  value_of_digits(text[..point], 10) * degree
+    + value_of_digits(text[point + 1..], 10) * (degree / 10_000_000)
 }
 
 spec fn is_nearest(shown: Int, exact: Int, step: Int) -> Bool {
