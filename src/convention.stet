@@ -26,6 +26,21 @@ pub fn infer(column: [Written], headers: [Clue], clarified: Unit?) -> Convention
   // A list that's as valid in hours as in degrees is held, unless someone has said which it is.
   claim if could_be_either(column) and headers.is_empty() and clarified is none { fails }
 
+  // No row is ever read in a unit that's guessed, or that something in its list speaks against.
+  claim if succeeds {
+    every row in column {
+      is_justified(result.unit_of(row.ra), row.ra, column, headers, clarified)
+    }
+  }
+
+  // A list is only held if there's a row that can't be read in either unit.
+  claim if fails {
+    any row in column {
+      not is_justified(:hours, row.ra, column, headers, clarified)
+        and not is_justified(:degrees, row.ra, column, headers, clarified)
+    }
+  }
+
   decimals = column.filter(row => not row.ra.is_sexagesimal())
   others = column.filter(row => row.ra.is_sexagesimal())
   if others.is_empty() {
@@ -38,9 +53,47 @@ pub fn infer(column: [Written], headers: [Clue], clarified: Unit?) -> Convention
   }
 }
 
-spec fn could_be_either(column: [Written]) -> Bool {
-  column.any(row => row.ra.is_sexagesimal())
-    and column.all(row => row.ra.letter is none and row.ra.right_ascension(:hours) is not none)
+// Whether it has sexagesimal rows, and none of those has a letter or is past 24. Its decimal rows
+// can be anything.
+pub spec fn could_be_either(column: [Written]) -> Bool {
+  column.any(row => row.ra.minutes is not none)
+    and column.all(
+      row => row.ra.minutes is none or not (shows(row.ra, :hours) or shows(row.ra, :degrees))
+    )
+}
+
+spec fn shows(ra: Angle, unit: Unit) -> Bool {
+  if ra.letter is some(letter) { return letter == unit }
+  sixtieths = 60 * (60 * ra.units + (ra.minutes else 0)) + (ra.seconds else 0)
+  unit == :degrees and sixtieths > 24 * 60 * 60 * 1_000_000_000_000
+}
+
+// Whether a header, or a row in the given notation, shows the unit.
+spec fn is_shown(unit: Unit, is_sexagesimal: Bool, column: [Written], headers: [Clue]) -> Bool {
+  headers.any(clue => clue.unit == unit)
+    or column.any(row => (row.ra.minutes is not none) == is_sexagesimal and shows(row.ra, unit))
+}
+
+// Whether NOTES.md's rules let `ra`, which is one of the column, be read in this unit.
+pub spec fn is_justified(
+  unit: Unit,
+  ra: Angle,
+  column: [Written],
+  headers: [Clue],
+  clarified: Unit?,
+) -> Bool {
+  if ra.letter is some(letter) { return unit == letter }
+  if ra.minutes is none and column.any(row => row.ra.minutes is not none) {
+    return unit == :degrees and not is_shown(:hours, false, column, [])
+  }
+
+  if clarified is some(answer) { return unit == answer }
+  if ra.minutes is none {
+    return unit == :degrees and not is_shown(:hours, false, column, headers)
+  }
+
+  is_shown(:hours, true, column, headers) == (unit == :hours)
+    and is_shown(:degrees, true, column, headers) == (unit == :degrees)
 }
 
 fn infer_sexagesimal(column: [Written], headers: [Clue], clarified: Unit?) -> Basis? {
