@@ -56,8 +56,26 @@ pub fn Angle.declination(self) -> sky.Declination? {
 // Word processors and typeset papers turn a minus sign into any of these.
 pub const minus_signs: List<Text> = ["-", "−", "–", "—", "‐", "‑", "‒", "﹣", "－"]
 
+// The same signs, for claims. They're written out again so that dropping one above fails a proof.
+pub spec fn starts_with_dash(text: [u8]) -> Bool {
+  text.starts_with("-")
+    or text.starts_with("\u{2010}")
+    or text.starts_with("\u{2011}")
+    or text.starts_with("\u{2012}")
+    or text.starts_with("\u{2013}")
+    or text.starts_with("\u{2014}")
+    or text.starts_with("\u{2212}")
+    or text.starts_with("\u{fe63}")
+    or text.starts_with("\u{ff0d}")
+}
+
 // Returns what follows the minus sign that the text starts with.
 pub fn after_minus(text: Str) -> Str? {
+  claim (result is not none) == starts_with_dash(text)
+  claim if result is some(rest) {
+    rest.size < text.size and starts_with_dash(text.bytes[..text.size - rest.size])
+  }
+
   for minus in minus_signs {
     if text.strip_prefix(minus) is some(rest) { return rest }
   }
@@ -75,7 +93,7 @@ const digits = ascii_set("0123456789")
 
 // Reads a text that is one angle and nothing else, in any style.
 pub fn parse(text: Str) -> Angle? {
-  claim if result is some(angle) and text.starts_with("-") { angle.sign == :minus }
+  claim if result is some(angle) { (angle.sign == :minus) == starts_with_dash(text) }
 
   (first, after_first) = try scan(text)
   if after_first.is_empty() { return first }
@@ -109,7 +127,11 @@ fn could_be_sixtieths(number: Angle) -> Bool {
 // Reads the angle that the text starts with, and returns what follows it. Spaces alone don't join
 // numbers here, since only the whole row shows which belong together.
 pub fn scan(text: Str) -> (Angle, Str)? {
-  claim if result is some((angle, _)) and text.starts_with("-") { angle.sign == :minus }
+  claim if result is some((angle, rest)) {
+    rest.size <= text.size
+      and (angle.sign == :minus) == starts_with_dash(text)
+      and (angle.sign == :minus) == starts_with_dash(text.bytes[..text.size - rest.size])
+  }
 
   (sign, unsigned) = scan_sign(text)
   (angle, rest) = try scan_unsigned(unsigned)
@@ -203,9 +225,8 @@ fn split_digits(text: Str) -> (Str, Str) {
 
 // From the text of a declination to the text that's printed for it.
 pub proof fn minus_is_printed(text: Str) {
-  claim if text.starts_with("-")
-      and parse(text) is some(angle)
-      and angle.declination() is some(dec) {
-    sky.dec_text(dec)[0] == '-'
+  claim if parse(text) returns some(angle) and angle.declination() is some(dec) {
+    (sky.dec_text(dec)[0] == '-') == starts_with_dash(text)
+      and (sky.dec_decimal(dec)[0] == '-') == starts_with_dash(text)
   }
 }

@@ -44,6 +44,20 @@ fn ra_column(columns: [Title]) -> Size {
 }
 
 pub fn Header.read_row(self, line: Str) -> Row {
+  // The sign is that of the cell below the declination's title, counting empty cells or not, unless
+  // the row is read as if there were no header.
+  claim if succeeds {
+    row = result
+    all = cell_texts(line, @separator)
+    takes_sign(row, all, @columns)
+      or takes_sign(
+        row,
+        all.filter(text => not text.is_empty()),
+        @columns.filter(title => title != :blank),
+      )
+      or (rows.read(line) returns found and found == row)
+  }
+
   if @separator is not none and @columns.has(:dec) and not @splits_an_angle() {
     texts = cell_texts(line, @separator)
     if texts.size == @columns.size { return row_in(texts, @columns) }
@@ -63,6 +77,13 @@ pub fn Header.read_row(self, line: Str) -> Row {
 
   if not @allows_search() { fail rows.Problem.column_order }
   rows.read(line)
+}
+
+// Whether the declination is negative just if its cell begins with a dash.
+spec fn takes_sign(row: Row, texts: [Text], columns: [Title]) -> Bool {
+  columns.find(:dec) is some(at)
+    and at < texts.size
+    and (row.dec.sign == :minus) == angles.starts_with_dash(texts[at])
 }
 
 fn dec_column(columns: [Title]) -> Size { columns.find(:dec) else panic("the caller has checked") }
@@ -88,6 +109,8 @@ fn Header.allows_search(self) -> Bool {
 }
 
 fn row_in(texts: [Text], columns: [Title]) -> Row {
+  claim if succeeds { takes_sign(result, texts, columns) }
+
   at = dec_column(columns)
   ra = angles.parse(texts[ra_column(columns)]) else fail rows.Problem.no_position
   dec = angles.parse(texts[at]) else fail rows.Problem.no_position

@@ -23,7 +23,16 @@ pub table Problem | message: Str {
 data Span { start: Size, end: Size, ra: Angle, dec: Angle }
 
 pub fn read(line: Str) -> Row {
-  found = tokens.of_cells(cells.split(line, cells.separator_of(line)))
+  // The declination is negative just if a word of the position begins with a dash.
+  claim if succeeds {
+    words = tokens_of(line)
+    position = find_position(words)
+    result.ra == position.ra
+      and result.dec == position.dec
+      and (result.dec.sign == :minus) == has_dash(words, position)
+  }
+
+  found = tokens_of(line)
   span = find_position(found)
   after = found[span.end..]
   if after.first() is some(next) {
@@ -37,6 +46,22 @@ pub fn read(line: Str) -> Row {
   }
 
   Row { name: name_of(found[..span.start], after), ra: span.ra, dec: span.dec, neighbors }
+}
+
+fn tokens_of(line: Str) -> List<Token> {
+  tokens.of_cells(cells.split(line, cells.separator_of(line)))
+}
+
+spec fn has_dash(line: [Token], span: Span) -> Bool {
+  any at in span.start..min(span.end, line.size) { angles.starts_with_dash(line[at].text) }
+}
+
+// Whether the span is all angles, and its declination is negative just if one of them is.
+spec fn takes_sign(line: [Token], span: Span) -> Bool {
+  span.end <= line.size
+    and (every at in span.start..span.end { line[at].kind is :angle(_) })
+    and (span.dec.sign == :minus)
+      == any at in span.start..span.end { line[at].kind is :angle(angle) and angle.sign == :minus }
 }
 
 const punctuation = ascii_set("()[].,")
@@ -57,6 +82,8 @@ fn words_of(part: [Token]) -> Text {
 }
 
 fn find_position(line: [Token]) -> Span {
+  claim if succeeds { takes_sign(line, result) }
+
   var spans = List<Span>()
   for start in 0..line.size {
     if sexagesimal_pair(line, start) is some(span) { spans.push(span) }
@@ -80,6 +107,8 @@ fn has_decimal_pair(line: [Token]) -> Bool {
 }
 
 fn sexagesimal_pair(line: [Token], start: Size) -> Span? {
+  claim if result is some(span) { takes_sign(line, span) }
+
   (ra, middle) = try sexagesimal_at(line, start)
   (dec, end) = try sexagesimal_at(line, middle)
   if ra.sign == :unsigned { Span { start, end, ra, dec } } else { none }
@@ -101,6 +130,8 @@ fn angle_at(line: [Token], at: Size) -> Angle? { (try line.get(at)).angle() }
 // Finds a position of which at least one angle is a single number. It has to be the first numbers
 // that could be one, or a damaged position would give way to the magnitudes after it.
 fn decimal_pair(line: [Token]) -> Span {
+  claim if succeeds { takes_sign(line, result) }
+
   run = first_run(line) else fail Problem.no_position
   start = if starts_with_name(line, run) { run + 1 } else { run }
   ra = angle_at(line, start) else panic("the run has this angle")

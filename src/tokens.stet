@@ -14,7 +14,18 @@ pub fn Token.angle(self) -> Angle? {
   if @kind is :angle(angle) { angle } else { none }
 }
 
+// Whether it's negative just if it's written with a dash, or isn't an angle.
+pub spec fn keeps_sign(token: Token) -> Bool {
+  if token.kind is :angle(angle) {
+    (angle.sign == :minus) == angles.starts_with_dash(token.text)
+  } else {
+    true
+  }
+}
+
 pub fn of_cells(line: [Cell]) -> List<Token> {
+  claim every token in result { keeps_sign(token) }
+
   var tokens = List<Token>()
   for at, cell in line {
     if cell.text.is_empty() {
@@ -37,6 +48,10 @@ fn is_quoted_name(cell: Cell) -> Bool {
 const blanks = ascii_set(" \t")
 
 fn add_cell(edit tokens: List<Token>, cell: Str) {
+  claim if every token in old tokens { keeps_sign(token) } {
+    every token in tokens { keeps_sign(token) }
+  }
+
   var rest = cell
   while not rest.is_empty() {
     (kind, after) = scan(rest)
