@@ -22,11 +22,48 @@ type Draft {
 
 // `clarified` is the unit that the list's author has confirmed, if any.
 pub fn read(contents: [u8], clarified: Unit? = none) -> Outcome {
+  // A held list always has a reason to print.
+  claim if result is :held(reasons) { not reasons.is_empty() }
+
+  claim if result is :accepted(targets, _) {
+    contents.utf8() is some(whole) and {
+      lines = with_plain_spacing(whole).lines()
+      found = draft_of(lines)
+      has_each_line_once(targets.map(target => target.line), lines)
+        and are_placed(targets, found, clarified)
+    }
+  }
+
+  // A list that could be in hours or in degrees is held.
+  claim if contents.utf8() is some(whole) and clarified is none {
+    found = draft_of(with_plain_spacing(whole).lines())
+    if convention.could_be_either(column_of(found.entries)) and found.stated_units.is_empty() {
+      result is :held(_)
+    }
+  }
+
   text = contents.utf8() else return :held(["it isn't UTF-8 text"])
-  var draft = Draft {}
-  for at, line in with_plain_spacing(text).lines() { draft.add_line(at + 1, line) }
+  var draft = draft_of(with_plain_spacing(text).lines())
   draft.check_columns()
   draft.finish(clarified)
+}
+
+fn draft_of(lines: [Str]) -> Draft {
+  claim if result.problems.is_empty() {
+    has_each_line_once(result.entries.map(entry => entry.line), lines)
+  }
+
+  var draft = Draft {}
+  for at, line in lines {
+    invariant every entry in draft.entries { 1 <= entry.line <= at }
+    invariant if draft.problems.is_empty() {
+      has_each_line_once(draft.entries.map(entry => entry.line), lines[..at])
+    }
+
+    draft.add_line(at + 1, line)
+  }
+
+  draft
 }
 
 // Pasted text has no-break and thin spaces. Old spreadsheets end a line with CR alone, and word
@@ -45,6 +82,15 @@ fn with_plain_spacing(text: Str) -> Text {
 const filler = ascii_set(" \t,;|-=+:")
 
 fn Draft.add_line(edit self, line: Int, whole_text: Str) {
+  claim @problems.size >= (old @problems).size
+  claim if is_row(whole_text) and @problems.size == (old @problems).size {
+    @entries.size == (old @entries).size + 1
+      and @entries[..@entries.size - 1] == old @entries
+      and @entries[@entries.size - 1].line == line
+  } else {
+    @entries == old @entries
+  }
+
   if whole_text.trim_start().strip_prefix("#") is some(comment) {
     if headers.read(comment, is_comment: true) is some(header) { @add_header(line, header) }
     return
@@ -103,8 +149,7 @@ fn Draft.check_columns(edit self) {
 
 fn Draft.finish(edit self, clarified: Unit?) -> Outcome {
   if @entries.is_empty() and @problems.is_empty() { return :held(["it has no targets"]) }
-  column = @entries.map(entry => Written { line: entry.line, ra: entry.row.ra })
-  inferred = convention.infer(column, @stated_units, clarified) catch unsettled {
+  inferred = convention.infer(column_of(@entries), @stated_units, clarified) catch unsettled {
     // Every mistake is reported now, so that the author is only asked once.
     _ = @convert(Convention { sexagesimal: :clarified(:degrees), decimal: :decimal_degrees })
     return :held([unsettled.describe()] + @reasons())
@@ -114,9 +159,28 @@ fn Draft.finish(edit self, clarified: Unit?) -> Outcome {
   if @problems.is_empty() { :accepted(targets, inferred) } else { :held(@reasons()) }
 }
 
+fn column_of(entries: [Entry]) -> List<Written> {
+  entries.map(entry => Written { line: entry.line, ra: entry.row.ra })
+}
+
 fn Draft.convert(edit self, units: Convention) -> List<Target> {
+  claim @problems.size + result.size == (old @problems).size + @entries.size
+  claim result.size <= @entries.size
+  claim if result.size == @entries.size {
+    every at, target in result {
+      is_placed(target, @entries[at], units.unit_of(@entries[at].row.ra))
+    }
+  }
+
   var targets = List<Target>()
-  for entry in @entries {
+  for done, entry in @entries {
+    invariant @problems.size + targets.size == (old @problems).size + done and targets.size <= done
+    invariant if targets.size == done {
+      every at, target in targets {
+        is_placed(target, @entries[at], units.unit_of(@entries[at].row.ra))
+      }
+    }
+
     position = position_of(entry.row, units.unit_of(entry.row.ra)) catch mistake {
       @problems.push((entry.line, mistake.message))
       continue
@@ -144,4 +208,47 @@ fn position_of(row: Row, unit: Unit) -> sky.Position {
   ra = row.ra.right_ascension(unit)
     else fail if unit == :hours { Mistake.hours } else { Mistake.degrees }
   sky.Position { ra, dec: row.dec.declination() else fail Mistake.declination }
+}
+
+// The rest defines the terms of the claims above.
+
+// Whether a line is anything but a comment, a header, a blank or a rule.
+spec fn is_row(line: Str) -> Bool {
+  (text, _) = line.cut_text(" # ")
+  not line.trim_start().starts_with("#")
+    and text.bytes.any(byte => byte is not ' ' | '\t' | ',' | ';' | '|' | '-' | '=' | '+' | ':')
+    and headers.read(text, is_comment: false) is none
+}
+
+// Whether these are the numbers of just the lines that are rows, in order.
+spec fn has_each_line_once(numbers: [Int], lines: [Str]) -> Bool {
+  (every at, line in lines { is_row(line) == numbers.has(at + 1) })
+    and (every number in numbers { 1 <= number <= lines.size })
+    and every i in 1..numbers.size { numbers[i - 1] < numbers[i] }
+}
+
+// Whether each target is where its row says, in a unit that the list justifies.
+spec fn are_placed(targets: [Target], draft: Draft, clarified: Unit?) -> Bool {
+  column = column_of(draft.entries)
+  targets.size == draft.entries.size and every at, entry in draft.entries {
+    any unit: Unit {
+      convention.is_justified(unit, entry.row.ra, column, draft.stated_units, clarified)
+        and is_placed(targets[at], entry, unit)
+    }
+  }
+}
+
+spec fn is_placed(target: Target, entry: Entry, unit: Unit) -> Bool {
+  Row { name, ra, dec, .. } = entry.row
+  turned = if unit == :hours { 15 * ticks_in(ra) } else { ticks_in(ra) }
+  target.name == name
+    and target.line == entry.line
+    and ra.sign != :minus
+    and target.position.ra == if turned == sky.full_circle { 0 } else { turned }
+    and target.position.dec.size == ticks_in(dec)
+    and target.position.dec.is_south == (dec.sign == :minus)
+}
+
+spec fn ticks_in(angle: Angle) -> Int {
+  60 * (60 * angle.units + (angle.minutes else 0)) + (angle.seconds else 0)
 }
