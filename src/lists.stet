@@ -53,9 +53,14 @@ fn draft_of(lines: [Str]) -> Draft {
     has_each_line_once(result.entries.map(entry => entry.line), lines)
   }
 
+  // Each row is a reading of its own line, and the stated units are just those of the headers.
+  claim every entry in result.entries { is_read_from(entry, lines) }
+  claim are_stated(result.stated_units, lines)
+
   var draft = Draft {}
   for at, line in lines {
-    invariant every entry in draft.entries { 1 <= entry.line <= at }
+    invariant every entry in draft.entries { entry.line <= at and is_read_from(entry, lines) }
+    invariant are_stated(draft.stated_units, lines[..at])
     invariant if draft.problems.is_empty() {
       has_each_line_once(draft.entries.map(entry => entry.line), lines[..at])
     }
@@ -87,8 +92,15 @@ fn Draft.add_line(edit self, line: Int, whole_text: Str) {
     @entries.size == (old @entries).size + 1
       and @entries[..@entries.size - 1] == old @entries
       and @entries[@entries.size - 1].line == line
+      and row_under(old @header, whole_text) == @entries[@entries.size - 1].row
   } else {
     @entries == old @entries
+  }
+
+  claim if unit_stated_by(whole_text) is some(unit) {
+    @stated_units == old @stated_units + [Clue { line, unit, source: :header }]
+  } else {
+    @stated_units == old @stated_units
   }
 
   if whole_text.trim_start().strip_prefix("#") is some(comment) {
@@ -218,6 +230,39 @@ spec fn is_row(line: Str) -> Bool {
   not line.trim_start().starts_with("#")
     and text.bytes.any(byte => byte is not ' ' | '\t' | ',' | ';' | '|' | '-' | '=' | '+' | ':')
     and headers.read(text, is_comment: false) is none
+}
+
+spec fn row_under(header: Header?, line: Str) -> Row? {
+  (text, _) = line.cut_text(" # ")
+  if header is some(above) {
+    if above.read_row(text) returns row { row } else { none }
+  } else {
+    if rows.read(text) returns row { row } else { none }
+  }
+}
+
+spec fn is_read_from(entry: Entry, lines: [Str]) -> Bool {
+  1 <= entry.line <= lines.size
+    and any header: Header? { row_under(header, lines[entry.line - 1]) == entry.row }
+}
+
+spec fn unit_stated_by(line: Str) -> Unit? {
+  if line.trim_start().strip_prefix("#") is some(comment) {
+    return (try headers.read(comment, is_comment: true)).unit()
+  }
+
+  (text, _) = line.cut_text(" # ")
+  if text.trim_chars(filler).is_empty() { return none }
+  (try headers.read(text, is_comment: false)).unit()
+}
+
+spec fn are_stated(clues: [Clue], lines: [Str]) -> Bool {
+  (every clue in clues {
+    1 <= clue.line <= lines.size and unit_stated_by(lines[clue.line - 1]) == clue.unit
+  })
+    and every line in lines {
+      if unit_stated_by(line) is some(unit) { clues.any(clue => clue.unit == unit) }
+    }
 }
 
 // Whether these are the numbers of just the lines that are rows, in order.
