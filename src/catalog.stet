@@ -12,13 +12,41 @@ pub data Entry { proposal: Size, target: Target }
 
 // The targets of every list that isn't held, in order of right ascension.
 pub fn combine(proposals: [Proposal]) -> List<Entry> {
+  // No target is lost, repeated, changed or given to another proposal.
+  claim every entry: Entry { result.count_of(entry) == times_asked(entry, proposals) }
+  claim every at in 1..result.size {
+    sky.printed_ra(result[at - 1].target.position.ra)
+      <= sky.printed_ra(result[at].target.position.ra)
+  }
+
   var entries = List<Entry>()
   for at, proposal in proposals {
+    invariant every entry: Entry {
+      entries.count_of(entry) == times_asked(entry, proposals[..at])
+    }
+
     if proposal.outcome is :accepted(targets, _) {
-      for target in targets { entries.push(Entry { proposal: at, target }) }
+      for done, target in targets {
+        invariant every entry: Entry {
+          entries.count_of(entry)
+            == times_asked(entry, proposals[..at])
+              + if entry.proposal == at { targets[..done].count_of(entry.target) } else { 0 }
+        }
+
+        entries.push(Entry { proposal: at, target })
+      }
     }
   }
 
   entries.sort_by_int(entry => sky.printed_ra(entry.target.position.ra))
   entries
+}
+
+// How often the entry's proposal lists its target, if that list was accepted.
+spec fn times_asked(entry: Entry, proposals: [Proposal]) -> Int {
+  if proposals.get(entry.proposal) is some(proposal) and proposal.outcome is :accepted(targets, _) {
+    targets.count_of(entry.target)
+  } else {
+    0
+  }
 }

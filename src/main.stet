@@ -63,6 +63,28 @@ fn identity_of(file: cli.File) -> Identity {
 fn main() -> u8 {
   options = cli.read<Options>("targets") catch e { return cli.report(e) }
   proposals = read_proposals(options) catch e { return io.report(cannot_start, "targets: {e}") }
+  print_report(proposals, options)
+}
+
+// Returns the exit code.
+fn print_report(proposals: [Proposal], options: Options) -> u8 {
+  // Unless output is lost, all of it is printed, and the exit code says whether a list is held.
+  spec is_any_held = proposals.any(proposal => proposal.outcome is :held(_))
+  claim result == 3 or result == if is_any_held { 1 } else { 0 }
+  claim if result != 3 {
+    io.printed()
+      == if options.csv {
+        report.csv_text(proposals, options.radius)
+      } else {
+        report.text(proposals, options.radius)
+      }
+  }
+
+  // The CSV has no place for the held lists, so they go to standard error.
+  claim if result == 1 and options.csv {
+    any io.print_error(message) returned _ { message == report.held_section(proposals).trim_end() }
+  }
+
   output = if options.csv {
     report.csv_text(proposals, options.radius)
   } else {

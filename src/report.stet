@@ -8,6 +8,14 @@ import ./sky
 import ./space { Radius }
 
 pub fn text(proposals: [Proposal], radius: Radius) -> Text {
+  claim if proposals.any(proposal => proposal.outcome is :held(_)) {
+    result.starts_with(held_section(proposals))
+  }
+
+  claim if proposals.any(proposal => proposal.outcome is :accepted(_, _)) {
+    result.ends_with(catalog_section(proposals, catalog.combine(proposals)))
+  }
+
   var sections = List<Text>()
   if proposals.any(proposal => proposal.is_held()) { sections.push(held_section(proposals)) }
   if proposals.any(proposal => not proposal.is_held()) {
@@ -21,14 +29,24 @@ pub fn text(proposals: [Proposal], radius: Radius) -> Text {
 }
 
 pub fn held_section(proposals: [Proposal]) -> Text {
+  // It has a line for every reason of every held list.
+  claim every proposal in proposals {
+    if proposal.outcome is :held(reasons) {
+      every reason in reasons { result.contains(held_line(proposal, reason)) }
+    }
+  }
+
   var section = "Held for clarification, and left out\n"
   for proposal in proposals {
     :held(reasons) = proposal.outcome else continue
-    name = printf.replace_control_chars(proposal.name)
-    for reason in reasons { section.add("{name}: {reason}\n") }
+    for reason in reasons { section.add(held_line(proposal, reason)) }
   }
 
   section
+}
+
+fn held_line(proposal: Proposal, reason: Str) -> Text {
+  "{printf.replace_control_chars(proposal.name)}: {reason}\n"
 }
 
 fn read_section(proposals: [Proposal]) -> Text {
@@ -74,24 +92,53 @@ fn groups_section(proposals: [Proposal], entries: [Entry], found: [Group], radiu
 }
 
 fn catalog_section(proposals: [Proposal], entries: [Entry]) -> Text {
+  claim result.ends_with(unicode.format_table(catalog_rows(proposals, entries), catalog_alignments))
+
+  "Catalog\n" + unicode.format_table(catalog_rows(proposals, entries), catalog_alignments)
+}
+
+const catalog_alignments: List<unicode.Align> = [:left, :left, :left, :right]
+
+fn catalog_rows(proposals: [Proposal], entries: [Entry]) -> List<List<Text>> {
+  // Below the titles, each entry has its own row.
+  claim result.size == entries.size + 1
+  claim every at, entry in entries {
+    row = result[at + 1]
+    target = entry.target
+    row.size == 5
+      and row[0] == sky.ra_text(target.position.ra)
+      and row[1] == sky.dec_text(target.position.dec)
+      and row[2] == proposals[entry.proposal].name
+      and row[3] == signed_decimal(target.line)
+      and (row[4] == target.name or target.name.is_empty())
+  }
+
   var rows: List<List<Text>> = [entry_titles + ["Target"]]
   for entry in entries {
     rows.push(entry_cells(proposals, entry) + [name_cell(entry)])
   }
 
-  "Catalog\n" + unicode.format_table(rows, [:left, :left, :left, :right])
+  rows
 }
 
 // It's in decimal degrees because a spreadsheet would take -00:30:00 for a formula or a time.
 pub fn csv_text(proposals: [Proposal], radius: Radius) -> Text {
-  entries = catalog.combine(proposals)
-  var group_cells = List<List<Text>>.filled(entries.size, ["", ""])
-  for at, group in groups.find(entries, radius) {
-    for member in group.members {
-      group_cells[member.entry] = ["{at + 1}", member.separation.to_fixed(2)]
-    }
+  // Below the titles, each entry has its own row.
+  spec all = catalog.combine(proposals)
+  claim csv.Writer.write_row.calls.size == all.size + 1
+  claim before csv.Writer.write_row(_, row) {
+    written = csv.Writer.write_row.calls.size
+    written == 0
+      or (written <= all.size
+        and is_csv_row(row, proposals, all[written - 1])
+        and shows_group(row[5], groups.find(all, radius), written - 1))
   }
 
+  claim last csv.Writer.take_text returned taken and taken == result
+  claim before csv.Writer.take_text(_) { csv.Writer.write_row.calls.size == all.size + 1 }
+
+  entries = catalog.combine(proposals)
+  group_cells = group_cells_of(groups.find(entries, radius), entries.size)
   var writer = csv.Writer.for_people(',', [:words, :general, :words], line_ending: :lf)
   writer.write_row([
     "proposal", "line", "name", "ra_deg", "dec_deg", "group", "nearest_rival_arcsec",
@@ -110,4 +157,49 @@ pub fn csv_text(proposals: [Proposal], radius: Radius) -> Text {
   }
 
   writer.take_text()
+}
+
+spec fn is_csv_row(row: [Text], proposals: [Proposal], entry: Entry) -> Bool {
+  target = entry.target
+  row.size == 7
+    and entry.proposal < proposals.size
+    and row[0] == printf.replace_control_chars(proposals[entry.proposal].name)
+    and row[1] == signed_decimal(target.line)
+    and row[2] == printf.replace_control_chars(target.name)
+    and row[3] == sky.ra_decimal(target.position.ra)
+    and row[4] == sky.dec_decimal(target.position.dec)
+}
+
+// Whether the cell has the number of a group that the entry is in, or is blank if there's none.
+spec fn shows_group(cell: Str, found: [Group], entry: Int) -> Bool {
+  (cell.is_empty() and not found.any(group => group.has(entry)))
+    or any at, group in found { group.has(entry) and cell == signed_decimal(at + 1) }
+}
+
+// Each entry's group and the distance to its nearest rival, which are blank if it's in none.
+fn group_cells_of(found: [Group], entry_count: Size) -> List<List<Text>> {
+  claim result.size == entry_count
+  claim every entry, pair in result { pair.size == 2 and shows_group(pair[0], found, entry) }
+
+  var cells = List<List<Text>>.filled(entry_count, ["", ""])
+  for at, group in found {
+    invariant every entry, pair in cells {
+      pair.size == 2 and shows_group(pair[0], found[..at], entry)
+    }
+
+    for done, member in group.members {
+      invariant every entry, pair in cells {
+        pair.size == 2
+          and if group.members[..done].any(earlier => earlier.entry == entry) {
+            pair[0] == signed_decimal(at + 1)
+          } else {
+            shows_group(pair[0], found[..at], entry)
+          }
+      }
+
+      cells[member.entry] = ["{at + 1}", member.separation.to_fixed(2)]
+    }
+  }
+
+  cells
 }
