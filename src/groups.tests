@@ -113,3 +113,22 @@ test "the groups are those of a model that compares every pair" (
     }
   }
 }
+
+type AnyRa = Int where 0 <= it < 4 * pole
+type AnyDec = Int where -pole <= it <= pole
+
+test "two targets anywhere are linked by a radius just over their separation, and not just under" (
+  first: (AnyRa, AnyDec),
+  second: (AnyRa, AnyDec),
+) {
+  entries = [entry_at(0, first.0, first.1), entry_at(1, second.0, second.1)]
+  exact = model_separation(entries[0], entries[1])
+  thousandths = (1000.0 * exact).round().to_int() else panic("it's a number")
+
+  // Beyond this, neither the model nor a straight line through the sphere tells angles apart.
+  if thousandths > 179 * 3_600_000 { return }
+  expect indexes(find(entries, space.Arcseconds.units(thousandths + 1))) == [[0, 1]]
+  if thousandths > 0 {
+    expect find(entries, space.Arcseconds.units(thousandths - 1)).is_empty()
+  }
+}

@@ -1,5 +1,6 @@
 // These tests run the real main on a simulated machine.
-import server/scenarios { CommandResult, run_command, start_command }
+import csv
+import server/scenarios { CommandResult, run_command, start_command, write_file }
 
 fn with_lists(scene: fn()) {
   files = [
@@ -124,5 +125,118 @@ test "a reader that goes away ends the tool with 141" with scenarios {
     process = start_command("ada")
     process.close_output()
     expect process.wait_for_exit(1m) == 141
+  })
+}
+
+// The rest sends generated proposals through the whole command, and reads both outputs back.
+
+// Places are in the catalog's order, and those in one patch are within the radius of each other.
+table Place   | patch: Int | written: Str          | clock: Str                  | degrees: Str {
+  origin      | 0          | "0h00m00s +0d00m00s"  | "00:00:00.000 +00:00:00.00" | "0.0000000 0.0000000"
+  north_pole  | 1          | "30.0 89.999"         | "02:00:00.000 +89:59:56.40" | "30.0000000 89.9990000"
+  virgo       | 2          | "187d30m00 −00:30:00" | "12:30:00.000 -00:30:00.00" | "187.5000000 -0.5000000"
+  past_pole   | 1          | "14h00m +89d59m51s"   | "14:00:00.000 +89:59:51.00" | "210.0000000 89.9975000"
+  before_zero | 0          | "359.999 -0.001"      | "23:59:59.760 -00:00:03.60" | "359.9990000 -0.0010000"
+}
+
+type Flaw = unclear_unit | bad_row
+data Request { place: Place, is_after_comment: Bool }
+type Requests = List<Request> where 1 <= it.size <= 5
+data Application { requests: Requests, flaw: Flaw? }
+type Applications = List<Application> where 1 <= it.size <= 4
+
+data Wanted { proposal: Text, line: Int, place: Place }
+
+// Writes the files p0, p1 and so on, and returns the targets that belong in the catalog, in order.
+fn submit(applications: [Application]) -> List<Wanted> {
+  var wanted = List<Wanted>()
+  for at, application in applications {
+    var lines = List<Text>()
+    for request in application.requests {
+      if request.is_after_comment { lines.push("# next") }
+      lines.push("{request.place.name} {request.place.written}")
+      if application.flaw is none {
+        wanted.push(Wanted { proposal: "p{at}", line: lines.size, place: request.place })
+      }
+    }
+
+    if application.flaw == :bad_row { lines.push("Later TBD") }
+    if application.flaw == :unclear_unit { lines = ["A 187.5 1.5", "B 12:30:00 +01:30:00"] }
+    write_file("p{at}", lines.join("\n"))
+  }
+
+  wanted.sorted_by(target => Int(target.place))
+}
+
+// The patches that more than one proposal asks for, in the order of their first targets.
+fn shared_patches(wanted: [Wanted]) -> List<Int> {
+  var patches = List<Int>()
+  for target in wanted {
+    patch = target.place.patch
+    if wanted.any(other => other.place.patch == patch and other.proposal != target.proposal) {
+      patches.push_unique(patch)
+    }
+  }
+
+  patches
+}
+
+// The lines below a section's title, with single spaces between their words.
+fn section(report: Str, title: Str) -> List<Text> {
+  var lines = List<Text>()
+  for part in report.split_text("\n\n") {
+    if not part.starts_with(title) { continue }
+    for line in part.lines()[1..] { lines.push(line.words().list().join(" ")) }
+  }
+
+  lines
+}
+
+fn held_names(report: Str) -> List<Text> {
+  var names = List<Text>()
+  for line in section(report, "Held") {
+    if line.starts_with("p") { names.push_unique(line.cut(':').0) }
+  }
+
+  names
+}
+
+test "each target is in both outputs with its group, or its list is named as held" (
+  applications: Applications,
+) with scenarios {
+  scenarios.run(main, autostart: false, () => {
+    wanted = submit(applications)
+    patches = shared_patches(wanted)
+    names = List.filled_by(applications.size, at => "p{at}")
+    held = names.filter(name => not wanted.any(target => target.proposal == name))
+
+    in_text = run_command(names.join(" "))
+    expect in_text.exit_code == if held.is_empty() { 0 } else { 1 }
+    expect held_names(in_text.stdout) == held
+    expect section(in_text.stdout, "Catalog").filter(line => not line.starts_with("RA"))
+      == wanted.map(
+        target => "{target.place.clock} {target.proposal} {target.line} {target.place.name}"
+      )
+
+    var members = List<Text>()
+    for at, patch in patches {
+      for target in wanted.filter(target => target.place.patch == patch) {
+        members.push("{at + 1} {target.place.clock} {target.proposal} {target.line}")
+      }
+    }
+
+    expect section(in_text.stdout, "Groups")
+        .filter(line => line[0].is_digit())
+        .map(line => line.words().list()[..5].join(" "))
+      == members
+
+    in_csv = run_command("--csv {names.join(" ")}")
+    expect in_csv.exit_code == in_text.exit_code
+    expect held_names(in_csv.stderr) == held
+    expect csv.rows(in_csv.stdout, ',')[1..].map(row => row[..6].join(" "))
+      == wanted.map(target => {
+        group = if patches.find(target.place.patch) is some(at) { "{at + 1}" } else { "" }
+        "{target.proposal} {target.line} {target.place.name} {target.place.degrees} {group}"
+      })
   })
 }
