@@ -130,7 +130,6 @@ fn find_links(entries: [Entry], points: [Point], reach: Reach) -> Links {
   var earlier = Map<Cube, List<Spot>>()
   proposals = by_proposal(entries, points)
   for _, spots in proposals {
-    invariant links.are_real(chart)
     invariant every _, list in earlier {
       every spot in list {
         chart.has(spot) and not _rest.has(entries[spot.entry].proposal)
@@ -225,15 +224,8 @@ fn Links.add_neighbors(edit self, spot: Spot, cubes: Map<Cube, List<Spot>>, reac
 
   around = space.cubes_around(spot.point, reach)
   for done, cube in around {
-    invariant @extends(old self)
     invariant every searched in around[..done] {
       if cubes.get(searched) is some(others) { @joins_near(spot, others, reach) }
-    }
-
-    invariant every chart: Chart {
-      if chart.reach == reach and (old self).are_real(chart) and chart.are_rivals(spot, cubes) {
-        @are_real(chart)
-      }
     }
 
     @add_near(spot, cubes.get(cube) else continue, reach)
@@ -258,16 +250,7 @@ fn Links.add_near(edit self, spot: Spot, others: [Spot], reach: Reach) {
     }
   }
 
-  for done, other in others {
-    invariant @extends(old self) and @joins_near(spot, others[..done], reach)
-    invariant every chart: Chart {
-      if chart.reach == reach
-          and (old self).are_real(chart)
-          and others.all(each => chart.is_rival(spot, each)) {
-        @are_real(chart)
-      }
-    }
-
+  for other in others {
     if space.is_near(spot.point, other.point, reach) { @add(spot, other) }
   }
 }

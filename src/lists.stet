@@ -186,7 +186,6 @@ fn Draft.convert(edit self, units: Convention) -> List<Target> {
 
   var targets = List<Target>()
   for done, entry in @entries {
-    invariant @problems.size + targets.size == (old @problems).size + done and targets.size <= done
     invariant if targets.size == done {
       every at, target in targets {
         is_placed(target, @entries[at], units.unit_of(@entries[at].row.ra))

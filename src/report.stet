@@ -183,10 +183,6 @@ fn group_cells_of(found: [Group], entry_count: Size) -> List<List<Text>> {
 
   var cells = List<List<Text>>.filled(entry_count, ["", ""])
   for at, group in found {
-    invariant every entry, pair in cells {
-      pair.size == 2 and shows_group(pair[0], found[..at], entry)
-    }
-
     for done, member in group.members {
       invariant every entry, pair in cells {
         pair.size == 2

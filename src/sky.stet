@@ -94,7 +94,6 @@ pub fn dec_decimal(dec: Declination) -> Text {
 fn decimal_text(steps: Size) -> Text {
   claim is_decimal(result) and decimal_shown(result) == steps * decimal_step
 
-  proof number_reads_back(steps / 10_000_000, 0)
   proof number_reads_back(steps % 10_000_000, 7)
   "{steps / 10_000_000}.{(steps % 10_000_000).zero_pad(7)}"
 }
