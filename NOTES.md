@@ -6,6 +6,9 @@
   committee settles it, so many ordinary lists need one answer from their author.
 - **Should plain decimals that never pass 24 be held too?** SPEC.md has decimal degrees and no
   decimal hours, so we read them as degrees, and the report points out that none is past 24.
+- **Should `12.5` under an `RA (hours)` header be degrees, if the list also has sexagesimal rows?**
+  It is today, since we take the header and `--hours` to be about those rows alone, and the report
+  says how each kind was read. Holding the list would be safer, but no option could then settle it.
 - **Is one row enough to settle a list?** We say yes. A typo such as `32:10:00` in a list meant as
   hours then makes it degrees, so the report names the line that decided.
 - **How near is "nearby"?** We chose 60 arcseconds, which the committee can change.
@@ -29,10 +32,11 @@
 - Decimal and sexagesimal rows may share a list, but neither is a clue to the other. A header's unit
   or an option is about the sexagesimal rows if there are any.
 - Decimals are only hours if they have an `h` or the list is given by `--hours`. Any other clue to
-  hours holds the list.
+  hours that's about them holds the list.
 - Without a header's columns, the position is the row's one sexagesimal pair, or else its first two
-  numbers after a name that may end in one whole number. The row is refused if another reading is
-  about as likely, or if the numbers look like part of a longer position.
+  numbers after a name that may end in one whole number, if that doesn't begin a later cell. The row
+  is refused if another reading is about as likely, or if the numbers look like part of a longer
+  position.
 - A minus may touch a right ascension that has minutes after a colon or a letter. A row in which it
   runs into any other number, as in `12 30 00-00 30 00`, is refused. So a name such as `Tile 3-0`
   needs quotes.

@@ -48,20 +48,42 @@ the distance to the nearest target of another proposal.
 that links all of those to each other takes about four minutes.
 
 ## What's proved, and what's tested
-Proved, for every input:
-- The report's form of a position never has 60 seconds, 60 minutes or 24 hours, and is the nearest
-  one to the exact angle. The CSV's rounding is only tested.
-- A declination whose text begins with `-` is printed in that form with a `-`, even at zero. Finding
-  that text in a row, and the other kinds of dash, are only tested.
-- If a list has sexagesimal right ascensions, all of its right ascensions are valid as hours, and no
-  letter, header or option gives a unit, then inferring its unit fails. When clues are weighed, a
-  unit is chosen only if there's a clue for it and none against. Collecting the clues, and holding
-  the list, are only tested.
-- Every point within the radius of a target is in one of the cubes of space that the search looks
-  in. The trigonometry and the joining of groups are only tested.
+These are proved for every input on which the command finishes. Each says where its proof stops.
 
-Also tested: generated lists in each style read back exactly, damaged rows are refused, and no line
-vanishes. Groups match a model that compares every pair, around the zero-hour line and both poles,
-and the built program is checked on 100,000 targets.
+**Hours or degrees.** A list is held if it has sexagesimal right ascensions, none of those has a
+letter or is past 24, and no header or option gives a unit. That's so whatever its decimal rows are.
+In an accepted list, each row is read by its own letter, by the option, as decimal degrees with no
+clue to hours, or in the one unit that the list's headers and sexagesimal rows show. No list is held
+over its unit if each row has such a reading. Recognizing a header and its unit is only tested.
+
+**The minus sign.** A declination is south just if its cell begins with `-` or one of eight other
+dashes, or in a row that isn't read by columns, just if a word of its position does. It's then
+printed with a `-` in both outputs, even at zero. Splitting a row into cells and words, choosing
+which are the position, and refusing a sign that stands apart are only tested.
+
+**No target vanishes.** In an accepted list, each line that isn't a comment, a header, a blank or a
+rule gives one target, with the name and the angles that were read from it. The catalog has each of
+those once, in order, and no others, and each gets its own row in the report's catalog and in the
+CSV. Every held list is named with its reasons, and makes the exit code 1 unless output was lost.
+Opening the files, finding the ends of lines, which header a row falls under, reading the digits of
+an angle, and the libraries that lay the rows out are only tested.
+
+**Rounding.** The report's form of a position never has 60 seconds, 60 minutes or 24 hours, and the
+CSV's right ascension is below 360. Both print the nearest value to the angles that were read.
+
+**Groups.** Targets of different proposals that are within the radius are in one group. A target is
+only in a group if it has such a neighbor, it's never in two, and only chains of links join a group.
+The CSV gives each target its group's number. "Within the radius" here is about points that were
+worked out by trigonometry, and that step is only tested. So are the distance to the nearest rival,
+the order of the groups, and the report's table of them.
+
+Also tested:
+- Valid lists are accepted. Generated ones read back exactly, in each style, with each kind of sign,
+  and under headers with their columns in any order.
+- Damaged rows are refused. Without a header's columns that's a matter of judgment, and a damaged
+  row that still looks valid, such as `M 31 42 44.3 +41 16 09`, is read as it stands.
+- Groups match a model that compares every pair, around the zero-hour line and both poles.
+- Generated proposals go through the whole command and are read back from both outputs, and the
+  built program is checked on 100,000 targets.
 
 NOTES.md has the open questions, and the smaller rules.
