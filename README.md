@@ -52,9 +52,10 @@ These are proved for every input on which the command finishes. Each says where 
 
 **Hours or degrees.** A list is held if it has sexagesimal right ascensions, none of those has a
 letter or is past 24, and no header or option gives a unit. That's so whatever its decimal rows are.
-In an accepted list, each row is read by its own letter, by the option, as decimal degrees with no
-clue to hours, or in the one unit that the list's headers and sexagesimal rows show. No list is held
-over its unit if each row has such a reading. Recognizing a header and its unit is only tested.
+In an accepted list, each row is read by its own letter, by the option, in the one unit that the
+headers and the sexagesimal rows show, or as decimal degrees if no clue about the decimals says
+hours. No list is held over its unit if each row has such a reading. Recognizing a header and its
+unit is only tested.
 
 **The minus sign.** A declination is south just if its cell begins with `-` or one of eight other
 dashes, or in a row that isn't read by columns, just if a word of its position does. It's then
