@@ -88,6 +88,14 @@ test "a header's columns last until the next header, and not just until a remark
     == "3 A 01:00:00.000 +30:00:00.00 / 5 B 02:00:00.000 +15:00:00.00"
 }
 
+test "a header over both notations isn't taken to be about just the sexagesimal rows" {
+  expect shown("name,RA (hours),dec\nA,12:30:00,+1:00:00\nB,12.5,1.0")
+    == "held: the header on line 1 says hours, but plain decimals are usually degrees;"
+      + " end each with h or d"
+  expect shown("name,ra_deg,dec\nA,187.5,1.0\n{each("", "name,ra,dec\n")}B,12:30:00,+1:00:00")
+    == either
+}
+
 // The rest writes generated targets in each style, and expects to read exactly those back.
 
 table Marks | units: Str | minutes: Str | seconds: Str {
