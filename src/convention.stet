@@ -33,6 +33,19 @@ pub fn infer(column: [Written], headers: [Clue], clarified: Unit?) -> Convention
     }
   }
 
+  // A header can't put a row in degrees by mistake. If one says hours, or may have been written for
+  // the decimals, it takes the committee or a row in the same notation.
+  claim if succeeds and clarified != :degrees {
+    every row in column {
+      is_sexagesimal = row.ra.minutes is not none
+      is_doubtful = headers.any(clue => clue.unit == :hours)
+        or (is_sexagesimal and column.any(other => other.ra.minutes is none))
+      if is_doubtful and result.unit_of(row.ra) == :degrees {
+        is_shown(:degrees, is_sexagesimal, column, [])
+      }
+    }
+  }
+
   // A list is only held if there's a row that can't be read in either unit.
   claim if fails {
     any row in column {
