@@ -6,9 +6,8 @@
   committee settles it, so many ordinary lists need one answer from their author.
 - **Should plain decimals that never pass 24 be held too?** SPEC.md has decimal degrees and no
   decimal hours, so we read them as degrees, and the report points out that none is past 24.
-- **Should `12.5` under an `RA (hours)` header be degrees, if the list also has sexagesimal rows?**
-  It is today, since we take the header and `--hours` to be about those rows alone, and the report
-  says how each kind was read. Holding the list would be safer, but no option could then settle it.
+- **Should `--hours` cover a plain `12.5`, if the list also has sexagesimal rows?** It doesn't
+  today, since those rows are why the list was held, and the report says how each kind was read.
 - **Is one row enough to settle a list?** We say yes. A typo such as `32:10:00` in a list meant as
   hours then makes it degrees, so the report names the line that decided.
 - **How near is "nearby"?** We chose 60 arcseconds, which the committee can change.
@@ -29,8 +28,9 @@
 - Exactly `24:00:00` or 360 degrees is zero, and `24:00:00` is no clue to degrees. A negative right
   ascension, or 60 minutes or seconds, is a mistake in its row.
 - A row with its own letter is read by that letter, whatever the list or an option says.
-- Decimal and sexagesimal rows may share a list, but neither is a clue to the other. A header's unit
-  or an option is about the sexagesimal rows if there are any.
+- Decimal and sexagesimal rows may share a list, but neither is a clue to the other. An option is about
+  the sexagesimal rows if there are any. A header may be about either kind, so there its degrees
+  don't settle the sexagesimal rows, and its hours hold plain decimals unless one shows degrees.
 - Decimals are only hours if they have an `h` or the list is given by `--hours`. Any other clue to
   hours that's about them holds the list.
 - Without a header's columns, the position is the row's one sexagesimal pair, or else its first two

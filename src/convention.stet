@@ -18,10 +18,14 @@ pub type Basis = inferred(Clue) | clarified(Unit) | decimal_degrees
 pub data Convention { sexagesimal: Basis?, decimal: Basis? }
 
 // Why a list is held for clarification.
-pub type Unsettled = either_unit | conflict(hours: Clue, degrees: Clue) | decimal_hours(Clue)
+pub type Unsettled =
+  | either_unit
+  | conflict(hours: Clue, degrees: Clue)
+  | decimal_hours(Clue)
+  | mixed_hours(Clue)  // the same among sexagesimal rows, where `--hours` isn't about the decimals
 
-// `clarified` is the committee's answer. Like a header, it's about the sexagesimal rows if there
-// are any, and otherwise about the decimal ones.
+// `clarified` is the committee's answer. It's about the sexagesimal rows if there are any,
+// and otherwise about the decimal ones.
 pub fn infer(column: [Written], headers: [Clue], clarified: Unit?) -> Convention {
   // A list that's as valid in hours as in degrees is held, unless someone has said which it is.
   claim if could_be_either(column) and headers.is_empty() and clarified is none { fails }
@@ -60,10 +64,22 @@ pub fn infer(column: [Written], headers: [Clue], clarified: Unit?) -> Convention
     return Convention { sexagesimal: none, decimal: infer_decimal(decimals, headers, clarified) }
   }
 
-  Convention {
-    sexagesimal: infer_sexagesimal(others, headers, clarified),
-    decimal: infer_decimal(decimals, [], none),
+  // A header may have been written for either notation, so each is checked against the other case.
+  sexagesimal = infer_sexagesimal(others, headers, clarified)
+  if not decimals.is_empty() and rests_on_header(sexagesimal, others) { fail Unsettled.either_unit }
+  decimal = infer_decimal(decimals, [], none)
+  if decimal == :decimal_degrees
+      and clarified != :degrees
+      and headers.first_where(clue => clue.unit == :hours) is some(clue) {
+    fail Unsettled.mixed_hours(clue)
   }
+
+  Convention { sexagesimal, decimal }
+}
+
+// Whether the rows are read as degrees only because a header says so.
+fn rests_on_header(basis: Basis?, column: [Written]) -> Bool {
+  basis is some(:inferred(clue)) and clue.unit == :degrees and clues_in(column, []).is_empty()
 }
 
 // Whether it has sexagesimal rows, and none of those has a letter or is past 24. Its decimal rows
@@ -97,7 +113,11 @@ pub spec fn is_justified(
 ) -> Bool {
   if ra.letter is some(letter) { return unit == letter }
   if ra.minutes is none and column.any(row => row.ra.minutes is not none) {
-    return unit == :degrees and not is_shown(:hours, false, column, [])
+    return unit == :degrees
+      and not is_shown(:hours, false, column, [])
+      and (clarified == :degrees
+        or is_shown(:degrees, false, column, [])
+        or not headers.any(clue => clue.unit == :hours))
   }
 
   if clarified is some(answer) { return unit == answer }
@@ -107,6 +127,9 @@ pub spec fn is_justified(
 
   is_shown(:hours, true, column, headers) == (unit == :hours)
     and is_shown(:degrees, true, column, headers) == (unit == :degrees)
+    and (unit == :hours
+      or is_shown(:degrees, true, column, [])
+      or column.all(row => row.ra.minutes is not none))
 }
 
 fn infer_sexagesimal(column: [Written], headers: [Clue], clarified: Unit?) -> Basis? {
@@ -215,5 +238,7 @@ pub fn Unsettled.describe(self) -> Text {
     :either_unit => "its right ascensions could equally be in hours or degrees"
     :conflict(hours, degrees) => "{hours.describe()}, but {degrees.describe()}"
     :decimal_hours(clue) => "{clue.describe()}, but plain decimals are usually degrees"
+    :mixed_hours(clue) =>
+      "{clue.describe()}, but plain decimals are usually degrees; end each with h or d"
   }
 }

@@ -42,3 +42,15 @@ test "a clarification overrides the clues, but not for decimals among sexagesima
   expect described("12:30:00,187.5", clarified: :hours)
     == "sexagesimal hours, as clarified; decimal degrees, since line 3 is past 24"
 }
+
+test "in a list of both notations, a header is followed if the rows leave no doubt" {
+  expect described("12:30:00,187.5,12.5", header: :hours)
+    == "sexagesimal hours, since the header on line 1 says hours;"
+      + " decimal degrees, since line 3 is past 24"
+  expect described("12:30:00,12.5d", header: :hours)
+    == "sexagesimal hours, since the header on line 1 says hours"
+  expect described("12:30:00,12.5", header: :hours, clarified: :hours).starts_with("held")
+  expect described("187:30:00,12.5", header: :degrees).starts_with("sexagesimal degrees")
+  expect described("12:30:00,12.5", header: :degrees, clarified: :degrees)
+    .starts_with("sexagesimal degrees")
+}
