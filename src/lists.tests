@@ -96,6 +96,12 @@ test "a header over both notations isn't taken to be about just the sexagesimal 
     == either
 }
 
+test "a comment that speaks of hours isn't passed over" {
+  expect shown("# RA is in hours\nA 12.5 1.0")
+    == "held: the comment on line 1 speaks of hours, but plain decimals are usually degrees"
+  expect shown("# RA in degrees was converted to hours\nA 12:30:00 +1:00:00") == either
+}
+
 // The rest writes generated targets in each style, and expects to read exactly those back.
 
 table Marks | units: Str | minutes: Str | seconds: Str {
