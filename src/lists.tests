@@ -329,6 +329,20 @@ test "a list with a header is read exactly, in any order of columns and by the h
   }
 }
 
+test "no wording of hours leaves a list in degrees, unless a row or the committee shows that" {
+  opening = each("", "Coordinates: ", "All ", "Units of ", "Note that ")
+  subject = each("RA", "RAs", "R.A.", "right ascension", "RA/Dec", "RA (not in degrees)")
+  wording = each(" is in hours", ": decimal hrs", " given as hour angle", " [h]", " = Hours/deg")
+  comment = "# {opening}{subject}{wording}"
+  for above in ["{comment}\n", "Name RA Dec {comment}\n", "# RA in degrees\n{comment}\n"] {
+    for row in ["A 12.5 1.0", "A 12:30:00 +1:00:00"] {
+      text = shown(above + row)
+      expect text.starts_with("held") or text.ends_with("A 12:30:00.000 +01:00:00.00")
+      expect shown(above + row, :degrees).ends_with("A 00:50:00.000 +01:00:00.00")
+    }
+  }
+}
+
 table Piece   | text: Str {
   word        | "X"
   whole       | "12"
