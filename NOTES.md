@@ -33,6 +33,8 @@
   don't settle the sexagesimal rows, and its hours hold plain decimals unless one shows degrees.
 - Decimals are only hours if they have an `h` or the list is given by `--hours`. Any other clue to
   hours that's about them holds the list.
+- A comment that names the right ascension and then hours, in words that aren't a header's, settles
+  nothing. But then only a row or the committee can put the list in degrees.
 - Without a header's columns, the position is the row's one sexagesimal pair, or else its first two
   numbers after a name that may end in one whole number, if that doesn't begin a later cell. The row
   is refused if another reading is about as likely, or if the numbers look like part of a longer

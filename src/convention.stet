@@ -3,7 +3,7 @@ import ./angles { Angle, Unit }
 
 // Something on a line of the list that rules out one of the two units.
 pub data Clue { line: Int, unit: Unit, source: Source }
-pub type Source = letter | past_24 | header
+pub type Source = letter | past_24 | header | remark
 
 type Verdict = settled(Clue) | no_clue | conflict(hours: Clue, degrees: Clue)
 
@@ -26,23 +26,25 @@ pub type Unsettled =
 
 // `clarified` is the committee's answer. It's about the sexagesimal rows if there are any,
 // and otherwise about the decimal ones.
-pub fn infer(column: [Written], headers: [Clue], clarified: Unit?) -> Convention {
+// `remark` is a comment that speaks of hours in words of its own. It can only cast doubt.
+pub fn infer(column: [Written], headers: [Clue], remark: Clue?, clarified: Unit?) -> Convention {
   // A list that's as valid in hours as in degrees is held, unless someone has said which it is.
   claim if could_be_either(column) and headers.is_empty() and clarified is none { fails }
 
   // No row is ever read in a unit that's guessed, or that something in its list speaks against.
   claim if succeeds {
     every row in column {
-      is_justified(result.unit_of(row.ra), row.ra, column, headers, clarified)
+      is_justified(result.unit_of(row.ra), row.ra, column, headers, remark, clarified)
     }
   }
 
-  // A header can't put a row in degrees by mistake. If one says hours, or may have been written for
-  // the decimals, it takes the committee or a row in the same notation.
+  // No row is put in degrees by mistake. If a header or a remark says hours, or a header may have
+  // been written for the decimals, it takes the committee or a row in the same notation.
   claim if succeeds and clarified != :degrees {
     every row in column {
       is_sexagesimal = row.ra.minutes is not none
       is_doubtful = headers.any(clue => clue.unit == :hours)
+        or remark is not none
         or (is_sexagesimal and column.any(other => other.ra.minutes is none))
       if is_doubtful and result.unit_of(row.ra) == :degrees {
         is_shown(:degrees, is_sexagesimal, column, [])
@@ -53,33 +55,41 @@ pub fn infer(column: [Written], headers: [Clue], clarified: Unit?) -> Convention
   // A list is only held if there's a row that can't be read in either unit.
   claim if fails {
     any row in column {
-      not is_justified(:hours, row.ra, column, headers, clarified)
-        and not is_justified(:degrees, row.ra, column, headers, clarified)
+      not is_justified(:hours, row.ra, column, headers, remark, clarified)
+        and not is_justified(:degrees, row.ra, column, headers, remark, clarified)
     }
   }
 
   decimals = column.filter(row => not row.ra.is_sexagesimal())
   others = column.filter(row => row.ra.is_sexagesimal())
-  if others.is_empty() {
-    return Convention { sexagesimal: none, decimal: infer_decimal(decimals, headers, clarified) }
+
+  // A header's degrees may have been written for the decimals, or be taken back by the remark.
+  sexagesimal = infer_sexagesimal(others, headers, clarified)
+  if (not decimals.is_empty() or remark is not none) and assumes_degrees(sexagesimal, others) {
+    fail Unsettled.either_unit
   }
 
-  // A header may have been written for either notation, so each is checked against the other case.
-  sexagesimal = infer_sexagesimal(others, headers, clarified)
-  if not decimals.is_empty() and rests_on_header(sexagesimal, others) { fail Unsettled.either_unit }
-  decimal = infer_decimal(decimals, [], none)
-  if decimal == :decimal_degrees
-      and clarified != :degrees
-      and headers.first_where(clue => clue.unit == :hours) is some(clue) {
-    fail Unsettled.mixed_hours(clue)
+  decimal = if others.is_empty() {
+    infer_decimal(decimals, headers, clarified)
+  } else {
+    infer_decimal(decimals, [], none)
+  }
+
+  doubt = headers.first_where(clue => clue.unit == :hours) else remark
+  if doubt is some(clue) and clarified != :degrees and assumes_degrees(decimal, decimals) {
+    fail if others.is_empty() { Unsettled.decimal_hours(clue) } else { Unsettled.mixed_hours(clue) }
   }
 
   Convention { sexagesimal, decimal }
 }
 
-// Whether the rows are read as degrees only because a header says so.
-fn rests_on_header(basis: Basis?, column: [Written]) -> Bool {
-  basis is some(:inferred(clue)) and clue.unit == :degrees and clues_in(column, []).is_empty()
+// Whether the rows are read as degrees, though neither they nor the committee have said so.
+fn assumes_degrees(basis: Basis?, column: [Written]) -> Bool {
+  match basis {
+    some(:decimal_degrees) => true
+    some(:inferred(clue)) => clue.unit == :degrees and clues_in(column, []).is_empty()
+    some(:clarified(_)) | none => false
+  }
 }
 
 // Whether it has sexagesimal rows, and none of those has a letter or is past 24. Its decimal rows
@@ -109,6 +119,7 @@ pub spec fn is_justified(
   ra: Angle,
   column: [Written],
   headers: [Clue],
+  remark: Clue?,
   clarified: Unit?,
 ) -> Bool {
   if ra.letter is some(letter) { return unit == letter }
@@ -117,19 +128,21 @@ pub spec fn is_justified(
       and not is_shown(:hours, false, column, [])
       and (clarified == :degrees
         or is_shown(:degrees, false, column, [])
-        or not headers.any(clue => clue.unit == :hours))
+        or (remark is none and not headers.any(clue => clue.unit == :hours)))
   }
 
   if clarified is some(answer) { return unit == answer }
   if ra.minutes is none {
-    return unit == :degrees and not is_shown(:hours, false, column, headers)
+    return unit == :degrees
+      and not is_shown(:hours, false, column, headers)
+      and (remark is none or is_shown(:degrees, false, column, []))
   }
 
   is_shown(:hours, true, column, headers) == (unit == :hours)
     and is_shown(:degrees, true, column, headers) == (unit == :degrees)
     and (unit == :hours
       or is_shown(:degrees, true, column, [])
-      or column.all(row => row.ra.minutes is not none))
+      or (remark is none and column.all(row => row.ra.minutes is not none)))
 }
 
 fn infer_sexagesimal(column: [Written], headers: [Clue], clarified: Unit?) -> Basis? {
@@ -213,6 +226,7 @@ fn Clue.describe(self) -> Text {
     :letter => "line {@line} is marked as {@unit.name}"
     :past_24 => "line {@line} is past 24"
     :header => "the header on line {@line} says {@unit.name}"
+    :remark => "the comment on line {@line} speaks of {@unit.name}"
   }
 }
 

@@ -7,7 +7,7 @@ fn described(list: Str, header: Unit? = none, clarified: Unit? = none) -> Text {
 
   var headers = List<Clue>()
   if header is some(unit) { headers.push(Clue { line: 1, unit, source: :header }) }
-  infer(column, headers, clarified).describe() catch e { "held: {e.describe()}" }
+  infer(column, headers, none, clarified).describe() catch e { "held: {e.describe()}" }
 }
 
 const either = "held: its right ascensions could equally be in hours or degrees"

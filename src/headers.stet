@@ -30,6 +30,28 @@ pub fn read(line: Str, is_comment: Bool) -> Header? {
   Header { columns, separator, is_comment, is_prose }
 }
 
+const ra_words: List<Text> = ["ra", "ras", "ascension", "ascensions"]
+const hour_words: List<Text> = ["hour", "hours", "hourangle", "hr", "hrs"]
+const not_in_words = ascii_set_where(byte => not byte.is_letter() and not byte.is_digit())
+
+// Whether a comment names the right ascension and then hours, in any wording. Hours after a number
+// are a length of time, and so are those of a later column if the right ascension has its own unit.
+pub fn speaks_of_hours(comment: Str) -> Bool {
+  if read(comment, is_comment: true) is some(header)
+      and not header.is_prose
+      and header.unit() is not none {
+    return false
+  }
+
+  undotted = comment.replace(".", "")
+  words = undotted.split_in(not_in_words).filter(word => not word.is_empty())
+  ra = words.find_where(word => ra_words.has(word.lower_ascii())) else return false
+  any at in ra + 1..words.size {
+    (words[at] == "h" or hour_words.has(words[at].lower_ascii()))
+      and not words[at - 1][0].is_digit()
+  }
+}
+
 fn cell_texts(line: Str, separator: Ascii?) -> List<Text> {
   cells.split(line, separator).map(cell => cell.text)
 }

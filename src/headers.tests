@@ -53,3 +53,11 @@ test unit {
   "name, ra_deg, dec_deg" => :degrees
   "Name RA Dec (deg)"     => none
 }
+
+test speaks_of_hours {
+  "RA is in hours"                     => true
+  "RA is good for 2.5 hours"           => false
+  "Exposures are in hours"             => false
+  "Name RA Dec J H K"                  => false
+  "Name RA (deg) Dec Exposure (hours)" => false
+}

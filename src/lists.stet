@@ -30,7 +30,7 @@ pub fn read(contents: [u8], clarified: Unit? = none) -> Outcome {
       lines = with_plain_spacing(whole).lines()
       found = draft_of(lines)
       has_each_line_once(targets.map(target => target.line), lines)
-        and are_placed(targets, found, clarified)
+        and are_placed(targets, found, remark_in(lines), clarified)
     }
   }
 
@@ -43,9 +43,20 @@ pub fn read(contents: [u8], clarified: Unit? = none) -> Outcome {
   }
 
   text = contents.utf8() else return :held(["it isn't UTF-8 text"])
-  var draft = draft_of(with_plain_spacing(text).lines())
+  plain = with_plain_spacing(text)
+  all_lines = plain.lines()
+  var draft = draft_of(all_lines)
   draft.check_columns()
-  draft.finish(clarified)
+  draft.finish(remark_in(all_lines), clarified)
+}
+
+// The first comment that speaks of right ascensions in hours.
+fn remark_in(lines: [Str]) -> Clue? {
+  at = try lines.find_where(
+    line => line.cut('#').1 is some(comment) and headers.speaks_of_hours(comment)
+  )
+
+  Clue { line: at + 1, unit: :hours, source: :remark }
 }
 
 fn draft_of(lines: [Str]) -> Draft {
@@ -159,9 +170,10 @@ fn Draft.check_columns(edit self) {
   }
 }
 
-fn Draft.finish(edit self, clarified: Unit?) -> Outcome {
+fn Draft.finish(edit self, remark: Clue?, clarified: Unit?) -> Outcome {
   if @entries.is_empty() and @problems.is_empty() { return :held(["it has no targets"]) }
-  inferred = convention.infer(column_of(@entries), @stated_units, clarified) catch unsettled {
+  column = column_of(@entries)
+  inferred = convention.infer(column, @stated_units, remark, clarified) catch unsettled {
     // Every mistake is reported now, so that the author is only asked once.
     _ = @convert(Convention { sexagesimal: :clarified(:degrees), decimal: :decimal_degrees })
     return :held([unsettled.describe()] + @reasons())
@@ -272,11 +284,11 @@ spec fn has_each_line_once(numbers: [Int], lines: [Str]) -> Bool {
 }
 
 // Whether each target is where its row says, in a unit that the list justifies.
-spec fn are_placed(targets: [Target], draft: Draft, clarified: Unit?) -> Bool {
+spec fn are_placed(targets: [Target], draft: Draft, remark: Clue?, clarified: Unit?) -> Bool {
   column = column_of(draft.entries)
   targets.size == draft.entries.size and every at, entry in draft.entries {
     any unit: Unit {
-      convention.is_justified(unit, entry.row.ra, column, draft.stated_units, clarified)
+      convention.is_justified(unit, entry.row.ra, column, draft.stated_units, remark, clarified)
         and is_placed(targets[at], entry, unit)
     }
   }

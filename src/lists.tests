@@ -99,6 +99,8 @@ test "a header over both notations isn't taken to be about just the sexagesimal 
 test "a comment that speaks of hours isn't passed over" {
   expect shown("# RA is in hours\nA 12.5 1.0")
     == "held: the comment on line 1 speaks of hours, but plain decimals are usually degrees"
+  expect shown("# RA is not in hours\nA 187.5 1.0") == "2 A 12:30:00.000 +01:00:00.00"
+  expect shown("# RA is not in hours\nA 12:30:00 +1:00:00") == either
   expect shown("# RA in degrees was converted to hours\nA 12:30:00 +1:00:00") == either
 }
 
