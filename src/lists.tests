@@ -104,6 +104,12 @@ test "a comment that speaks of hours isn't passed over" {
   expect shown("# RA in degrees was converted to hours\nA 12:30:00 +1:00:00") == either
 }
 
+test "a column of offsets or radii isn't taken for the position" {
+  expect shown("name,ΔRA,ΔDec,ra,dec\nA,1.5,2.5,187.5,-0.5") == "2 A 12:30:00.000 -00:30:00.00"
+  expect shown("name,rad,mag,ra,dec\nA,1.5,2.5,187.5,-0.5") == "2 A 12:30:00.000 -00:30:00.00"
+  expect shown("# rad = search radius\nA 12:30:00 +1:00:00") == either
+}
+
 // The rest writes generated targets in each style, and expects to read exactly those back.
 
 table Marks | units: Str | minutes: Str | seconds: Str {
