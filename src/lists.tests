@@ -279,10 +279,26 @@ table Titles | name_title: Str | ra: Str           | ra_hours: Str             |
   catalog    | "Object"        | "RAJ2000"         | "R.A. [hh:mm:ss]"         | "RA (°)"        | "DEJ2000"
 }
 
-// How a list with a header is laid out. Its name, its angles, a magnitude and a remark are put in
+// Titles of other columns of numbers, most of which resemble an angle's.
+table Extra | title: Str {
+  magnitude | "mag"
+  offset    | "ΔRA"
+  increment | "∆ Dec (deg)"
+  small     | "δRA"
+  error     | "σ(Dec)"
+  motion    | "μ_RA"
+  micro     | "µDec"
+  ascii     | "pmRA"
+  center    | "ra0"
+  radius    | "rad"
+  sized     | "Rad (deg)"
+}
+
+// How a list with a header is laid out. Its name, its angles, a number and a remark are put in
 // the order of their ranks.
 data Layout {
   titles: Titles,
+  extra: Extra,
   separator: Separator,
   ranks: [u8; 5],
   is_comment: Bool,
@@ -302,7 +318,7 @@ fn Layout.line(self, cells: [Text]) -> Text {
 fn Layout.header(self, unit: Unit) -> Text {
   with_unit = if unit == :hours { @titles.ra_hours } else { @titles.ra_degrees }
   ra = if @states_unit { with_unit } else { @titles.ra }
-  line = @line([@titles.name_title, ra, @titles.dec, "mag", "remark"])
+  line = @line([@titles.name_title, ra, @titles.dec, @extra.title, "remark"])
   if @is_comment { "# {line}" } else { line }
 }
 
