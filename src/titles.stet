@@ -10,7 +10,8 @@ const ra_words: List<Text> = ["rightascension", "ra"]
 const dec_words: List<Text> = ["declination", "decl", "dec", "de"]
 
 const neutral_words: List<Text> = [
-  "decimal", "sexagesimal", "j2000", "2000", "0", "icrs", "fk5", "in", "min", "m", "sec", "s",
+  "decimal", "sexagesimal", "j20000", "j2000", "20000", "2000", "icrs", "fk5", "in", "min", "m",
+  "sec", "s",
 ]
 
 const hour_words: List<Text> = ["hour", "hr", "h"]
@@ -29,6 +30,7 @@ pub fn read(text: Str) -> Title {
   if text.is_blank() { return :blank }
   if name_words.has(squashed) { return :name }
   if sign_words.has(squashed) { return :sign }
+  if has_operator(text) or is_radius(text) { return :other }
   if after_any(squashed, ra_words) is some(rest) and units_in(rest) is some(units) {
     return if units.size <= 1 { :ra(units.first()) } else { :other }
   }
@@ -38,6 +40,20 @@ pub fn read(text: Str) -> Title {
   } else {
     :other
   }
+}
+
+// Whether a symbol makes it another quantity, as in "ΔRA" or "σ(Dec)". α and δ are the angles' own
+// symbols, unless δ comes just before a title.
+fn has_operator(text: Str) -> Bool {
+  text.chars.any(symbol => symbol is 'Α'..='ω' | 'µ' | '∆' and symbol is not 'α' | 'δ')
+    or (text.cut_text("δ").1 is some(after) and after.get(0) is some(next) and next.is_letter())
+}
+
+const not_letters = ascii_set_where(byte => not byte.is_letter())
+
+// Only "RAd" is a right ascension in degrees.
+fn is_radius(text: Str) -> Bool {
+  text.split_in(not_letters).any(word => word.lower_ascii() == "rad" and word != "RAd")
 }
 
 // Keeps only the letters and digits, in lower case.

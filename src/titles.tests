@@ -12,6 +12,11 @@ test read {
   "RA (B1950)"                    => :other
   "ra_err"                        => :other
   "Radius"                        => :other
+  "RAd"                           => :ra(:degrees)
+  "radeg"                         => :ra(:degrees)
+  "RA (α)"                        => :ra(none)
+  "δ (Dec)"                       => :dec
+  "Dec (±dd:mm:ss)"               => :dec
   "DEJ2000"                       => :dec
   "Declination (d:m:s)"           => :dec
   "dec_sign"                      => :sign
