@@ -110,6 +110,14 @@ test "a column of offsets or radii isn't taken for the position" {
   expect shown("# rad = search radius\nA 12:30:00 +1:00:00") == either
 }
 
+test "a comment that names both angles doesn't take the header's place" {
+  expect shown("name,dec,ra\n# RA Dec checked by Bo\nA,30.0,15.0")
+    == "held: line 3: a comment above it looks like a header, and gives another position"
+  expect shown("name,ra,dec,mag\n# RA Dec J2000\nA,15.0,30.0,3.4")
+    == "3 A 01:00:00.000 +30:00:00.00"
+  expect shown("name,dec,ra\n# name,ra,dec\nA,15.0,30.0") == "3 A 01:00:00.000 +30:00:00.00"
+}
+
 // The rest writes generated targets in each style, and expects to read exactly those back.
 
 table Marks | units: Str | minutes: Str | seconds: Str {
