@@ -361,6 +361,19 @@ test "a list with a header is read exactly, in any order of columns and by the h
   }
 }
 
+test "a comment below a header never moves a target" (sample: Sample, layout: Layout) {
+  (ra, dec) = (decimal_of(sample.ra), decimal_of(sample.dec))
+  row = layout.line([sample.name.text, ra.text, sample.signed(dec.text), "12.5", "bright"])
+  for opening in ["", "Updated ", "Updated, "] {
+    for angle_names in ["RA Dec", "Dec RA", "RA, Dec", "Dec, RA", "RA\tDec", "RA and Dec"] {
+      for ending in ["", " J2000", " checked by Bo", ", from Gaia", ", mag, z"] {
+        text = "{layout.header(:degrees)}# {opening}{angle_names}{ending}\n{row}"
+        if read(text) is :accepted(targets, _) { expect targets == [sample.target(3, ra, dec)] }
+      }
+    }
+  }
+}
+
 test "no wording of hours leaves a list in degrees, unless a row or the committee shows that" {
   opening = each("", "Coordinates: ", "All ", "Units of ", "Note that ")
   subject = each("RA", "RAs", "R.A.", "right ascension", "RA/Dec", "RA (not in degrees)")
