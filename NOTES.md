@@ -35,6 +35,8 @@
   hours that's about them holds the list.
 - A comment that names the right ascension and then hours, in words that aren't a header's, settles
   nothing. But then only a row or the committee can put the list in degrees.
+- Below a header, a comment that looks like one only replaces it if it has commas or tabs and a
+  column for the name. Otherwise a row is refused unless both give the same position.
 - Without a header's columns, the position is the row's one sexagesimal pair, or else its first two
   numbers after a name that may end in one whole number, if that doesn't begin a later cell. The row
   is refused if another reading is about as likely, or if the numbers look like part of a longer

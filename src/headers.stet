@@ -61,6 +61,17 @@ pub fn Header.unit(self) -> Unit? {
   if @columns[ra_column(@columns)] is :ra(unit) { unit } else { none }
 }
 
+// Whether it can only be a header. Any other comment may just be a note on the rows below it.
+pub fn Header.is_certain(self) -> Bool {
+  not @is_comment or (not @is_prose and @separator is not none and @columns.has(:name))
+}
+
+// Whether it finds the row's position in the line too.
+pub fn Header.agrees_with(self, row: Row, line: Str) -> Bool {
+  own = @read_row(line) catch _ { return false }
+  own.ra == row.ra and own.dec == row.dec
+}
+
 fn ra_column(columns: [Title]) -> Size {
   columns.find_where(title => title is :ra(_)) else panic("a header has this column")
 }

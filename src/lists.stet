@@ -15,6 +15,7 @@ data Entry { line: Int, row: Row }
 // What has been made of the lines so far.
 type Draft {
   header: Header? = none,
+  possible_headers: Set<Header> = Set(),  // comments below `header` that may have replaced it
   stated_units: List<Clue> = [],
   entries: List<Entry> = [],
   problems: List<(Int, Text)> = [],
@@ -130,6 +131,10 @@ fn Draft.add_line(edit self, line: Int, whole_text: Str) {
     return @refuse(line, problem.message)
   }
 
+  if not @possible_headers.all(header => header.agrees_with(row, text)) {
+    return @refuse(line, "a comment above it looks like a header, and gives another position")
+  }
+
   @entries.push(Entry { line, row })
 }
 
@@ -137,7 +142,12 @@ fn Draft.add_header(edit self, line: Int, take header: Header) {
   if header.unit() is some(unit) { @stated_units.push(Clue { line, unit, source: :header }) }
 
   // A remark such as "# RA in hours" doesn't replace the columns above it.
-  if not header.is_prose or (@header?.is_prose else true) { @header = header }
+  if header.is_certain() or (@header?.is_prose else true) {
+    @header = header
+    @possible_headers = Set()
+  } else if not header.is_prose {
+    @possible_headers.add(header)
+  }
 }
 
 fn Draft.refuse(edit self, line: Int, reason: Str) { @problems.push((line, reason)) }
