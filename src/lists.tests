@@ -118,6 +118,13 @@ test "a comment that names both angles doesn't take the header's place" {
   expect shown("name,dec,ra\n# name,ra,dec\nA,15.0,30.0") == "3 A 01:00:00.000 +30:00:00.00"
 }
 
+test "a header isn't passed over for the title of another column" {
+  expect shown("{each("# ", "")}name,dec,ra,2MASS\nA,30.0,15.0,x")
+    == "2 A 01:00:00.000 +30:00:00.00"
+  expect shown("# Name z RA in deg Dec in deg\nA 0.123 15.0 0.5")
+    .starts_with("held: line 2: the header's columns can't be matched")
+}
+
 // The rest writes generated targets in each style, and expects to read exactly those back.
 
 table Marks | units: Str | minutes: Str | seconds: Str {
