@@ -294,7 +294,7 @@ table Titles | name_title: Str | ra: Str           | ra_hours: Str             |
   catalog    | "Object"        | "RAJ2000"         | "R.A. [hh:mm:ss]"         | "RA (°)"        | "DEJ2000"
 }
 
-// Titles of other columns of numbers, most of which resemble an angle's.
+// Titles of other columns of numbers, which resemble an angle, its title or a sentence.
 table Extra | title: Str {
   magnitude | "mag"
   offset    | "ΔRA"
@@ -307,6 +307,9 @@ table Extra | title: Str {
   center    | "ra0"
   radius    | "rad"
   sized     | "Rad (deg)"
+  survey    | "2MASS"
+  band      | "3.6 um"
+  phrase    | "time in s"
 }
 
 // How a list with a header is laid out. Its name, its angles, a number and a remark are put in
@@ -379,6 +382,19 @@ test "a comment below a header never moves a target" (sample: Sample, layout: La
       }
     }
   }
+}
+
+test "a header that begins with the name means the same behind a #" {
+  (titles, row) = each(
+    ("RA Dec X", "15.0 30.0 2.5"),
+    ("Dec RA X", "30.0 15.0 2.5"),
+    ("z RA Dec X", "0.5 15.0 30.0 2.5"),
+  )
+
+  header = "Name {titles}"
+    .replace("RA", each("RA", "RA in deg"))
+    .replace("X", each("mag", "time in s", "date of visit"))
+  expect shown("# {header}\nA {row}") == shown("{header}\nA {row}")
 }
 
 test "no wording of hours leaves a list in degrees, unless a row or the committee shows that" {
