@@ -18,16 +18,39 @@ const prose_words: List<Text> = ["and", "are", "for", "from", "in", "is", "of", 
 pub fn read(line: Str, is_comment: Bool) -> Header? {
   separator = cells.separator_of(line)
   texts = if separator is none { titles.split_at_spaces(line) } else { cell_texts(line, separator) }
-  if texts.any(text => angles.scan(text) is not none) { return none }
+
+  // A mistyped row, such as "Vega RA 18hrs36m Dec 38dg47m", mustn't vanish as a header.
+  may_be_row = separator is none and not is_comment
+  if texts.any(text => is_value(text) or (may_be_row and angles.scan(text) is not none)) {
+    return none
+  }
+
   columns = texts.map(text => titles.read(text))
 
   // A comment may only give the unit, as in "# RA in hours".
   is_about_ra = is_comment and columns.first() is some(:ra(some(_)))
   has_both = columns.any(title => title is :ra(_)) and columns.has(:dec)
   if not is_about_ra and not has_both { return none }
-  is_prose =
-    is_comment and (not has_both or line.words().any(word => prose_words.has(word.lower_ascii())))
+  is_prose = is_comment and (not has_both or is_sentence(texts, columns, separator))
   Header { columns, separator, is_comment, is_prose }
+}
+
+// Whether it starts with a number that isn't part of a title, as those of "2MASS" and "24 um" are.
+fn is_value(text: Str) -> Bool {
+  (angle, rest) = angles.scan(text) else return false
+  not (angle.style == :plain and rest.trim_start().get(0) is some(next) and next.is_letter())
+}
+
+// A table's titles may have prose words too, as "RA in deg" and "time in s" do. So if the comment
+// begins like a table, only the other words before its last angle count.
+fn is_sentence(texts: [Text], columns: [Title], separator: Ascii?) -> Bool {
+  begins_table = (columns[0] == :name or (separator is not none and not columns[0].is_axis()))
+    and not texts.any(text => text.ends_with(":"))
+  end = columns.find_last_where(title => title.is_axis()) else panic("a header has an angle")
+  any at, text in texts {
+    (not begins_table or (at < end and not columns[at].is_axis()))
+      and text.words().any(word => prose_words.has(word.lower_ascii()))
+  }
 }
 
 const ra_words: List<Text> = ["ra", "ras", "ascension", "ascensions"]

@@ -43,6 +43,9 @@ test shown {
   "Name z RA Dec", "X 0.123 15.0 0.5"                      => "column_order"
   "name,ra_hms,ra_deg,dec_dms,dec_deg", "X,1:00:00,15,0:30:00,0.5" => "column_order"
   "M31 RA 00:42:44 Dec +41:16:09", ""                      => "not a header"
+  "Vega RA 18hrs36m Dec 38dg47m", ""                       => "not a header"
+  "# Target RA and Dec are from Gaia", "X 1,15,-0.5"       => found
+  "# Target positions: RA Dec in degrees", "X 1,15,-0.5"   => found
   "# Offsets in RA (deg)", ""                              => "not a header"
 }
 
