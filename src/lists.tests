@@ -403,6 +403,15 @@ test "a header that begins with the name means the same behind a #" {
   expect shown("# {header}\nA {row}") == shown("{header}\nA {row}")
 }
 
+test "however many tabs follow the name, a target is where its row says or its list is held" {
+  title_gap = "\t".repeat(each(1..=3))
+  row_gap = "\t".repeat(each(1..=3))
+  titles = each("", "\tmag", "\tmag\tz", "\tmag\tz\tnote")
+  ending = each("", "\t", "\t3.4", "\t3.4\t", "\t3.4\t0.1", "\t3.4\t\tbright")
+  text = shown("name{title_gap}ra\tdec{titles}\nA{row_gap}15.0\t30.0{ending}")
+  expect text.starts_with("held") or text == "2 A 01:00:00.000 +30:00:00.00"
+}
+
 test "no wording of hours leaves a list in degrees, unless a row or the committee shows that" {
   opening = each("", "Coordinates: ", "All ", "Units of ", "Note that ")
   subject = each("RA", "RAs", "R.A.", "right ascension", "RA/Dec", "RA (not in degrees)")
