@@ -116,7 +116,7 @@ pub fn Header.read_row(self, line: Str) -> Row {
 
   if @separator is not none and @columns.has(:dec) and not @splits_an_angle() {
     texts = cell_texts(line, @separator)
-    if texts.size == @columns.size { return row_in(texts, @columns) }
+    if texts.size == @columns.size { return @row_by_position(texts) }
 
     // Tabs that line up the columns come in any number.
     filled = texts.filter(text => not text.is_empty())
@@ -127,12 +127,26 @@ pub fn Header.read_row(self, line: Str) -> Row {
     if texts.size > 1 and not @is_comment {
       last_needed = max(ra_column(@columns), dec_column(@columns))
       if texts.size > @columns.size or texts.size <= last_needed { fail rows.Problem.cell_count }
-      return row_in(texts, @columns[..texts.size])
+      return @row_by_position(texts)
     }
   }
 
   if not @allows_search() { fail rows.Problem.column_order }
   rows.read(line)
+}
+
+// Reads each cell by the title with as many separators before it.
+fn Header.row_by_position(self, texts: [Text]) -> Row {
+  claim if succeeds { takes_sign(result, texts, @columns) }
+
+  // A cell in a gap between titles shows that the tabs may only line things up.
+  last_needed = max(ra_column(@columns), dec_column(@columns))
+  if @separator == '\t'
+      and (any at in 1..last_needed { @columns[at] == :blank and not texts[at].is_empty() }) {
+    fail rows.Problem.column_order
+  }
+
+  row_in(texts, @columns[..texts.size])
 }
 
 // Whether the declination is negative just if its cell begins with a dash.

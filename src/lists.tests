@@ -128,7 +128,7 @@ test "a header isn't passed over for the title of another column" {
 test "a row isn't read from the wrong columns where tabs line them up" {
   expect shown("name\t\tra\tdec\tmag\tnote\nAndromeda\t10.68\t41.27\t3.4")
     .starts_with("held: line 2: the header's columns can't be matched")
-  expect shown("name\t\tra\tdec\nA\t7\t15.0\t30.0") == "2 A 01:00:00.000 +30:00:00.00"
+  expect shown("name\t\tra\tdec\nA\t7\t15.0\t30.0").starts_with("held")
 }
 
 // The rest writes generated targets in each style, and expects to read exactly those back.
