@@ -131,6 +131,14 @@ test "a row isn't read from the wrong columns where tabs line them up" {
   expect shown("name\t\tra\tdec\nA\t7\t15.0\t30.0").starts_with("held")
 }
 
+test "a row isn't read against the columns of a header that has only spaces" {
+  expect shown(each("Name RA Dec Mag\nCOSMOS 150 2.2 18.5", "Name RA Dec\nKOI 72.01 28.68 50.24"))
+    .starts_with("held: line 2: it's unclear")
+  expect shown("Name RA Dec Notes\nM 31 10.685 41.269\nM 87 187.7 12.4\nM 33 23.5 30.7 spiral")
+      .count(" / ")
+    == 2
+}
+
 // The rest writes generated targets in each style, and expects to read exactly those back.
 
 table Marks | units: Str | minutes: Str | seconds: Str {
