@@ -420,6 +420,17 @@ test "however many tabs follow the name, a target is where its row says or its l
   expect text.starts_with("held") or text == "2 A 01:00:00.000 +30:00:00.00"
 }
 
+test "under a header with only spaces, a full row is read exactly or held" {
+  name = each("Vega", "M 31", "KOI 72.01", "47 Tuc")
+  (titles, ending) = each(("", ""), (" Mag", " 8.5"), (" Mag z", " 8.5 0.1"), (" Type", " star"))
+  for ra in ["15", "15.0", "15.0000"] {
+    for dec in ["30", "30.0", "+30.0", "30.0000"] {
+      text = shown("Name RA Dec{titles}\n{name} {ra} {dec}{ending}")
+      expect text.starts_with("held") or text == "2 {name} 01:00:00.000 +30:00:00.00"
+    }
+  }
+}
+
 test "no wording of hours leaves a list in degrees, unless a row or the committee shows that" {
   opening = each("", "Coordinates: ", "All ", "Units of ", "Note that ")
   subject = each("RA", "RAs", "R.A.", "right ascension", "RA/Dec", "RA (not in degrees)")
