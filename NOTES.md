@@ -39,6 +39,8 @@
   column for the name. Otherwise a row is refused unless both give the same position.
 - Tabs may line up a table, if each row fills every column. Otherwise a row is refused if a cell
   before its position falls in a gap between two titles.
+- Under a header with only spaces, decimals with fewer than three places are refused if the count
+  of later columns suggests that the position is one number to either side.
 - Without a header's columns, the position is the row's one sexagesimal pair, or else its first two
   numbers after a name that may end in one whole number, if that doesn't begin a later cell. The row
   is refused if another reading is about as likely, or if the numbers look like part of a longer

@@ -132,7 +132,29 @@ pub fn Header.read_row(self, line: Str) -> Row {
   }
 
   if not @allows_search() { fail rows.Problem.column_order }
-  rows.read(line)
+  searched = rows.read(line)
+  if @suggests_shift(searched) { fail rows.Problem.two_readings }
+  searched
+}
+
+// A magnitude or the end of a name seldom has this many decimal places.
+const fine_places = 3
+
+// Whether the count of its later columns suggests that the position is one number to either side,
+// as for "X 150 2.2 18.5" under "Name RA Dec Mag", or "KOI 72.01 28.68 50.24" under "Name RA Dec".
+fn Header.suggests_shift(self, row: Row) -> Bool {
+  neighbors = row.neighbors else return false
+  if @is_prose or (@is_comment and not @columns.has(:name)) { return false }
+  is_coarse = min(row.ra.places else 0, row.dec.places else 0) < fine_places
+  if row.ra.style != :plain or not is_coarse { return false }
+
+  later = @columns[dec_column(@columns) + 1..].count(title => title != :blank)
+  if neighbors.words_after > later {
+    // A remark may have any number of words, but seldom begins with a number.
+    return neighbors.numbers_after >= max(later, 1) and row.dec.sign == :unsigned
+  }
+
+  neighbors.words_after < later and neighbors.has_number_before and row.ra.declination() is not none
 }
 
 // Reads each cell by the title with as many separators before it.

@@ -8,8 +8,8 @@ import ./tokens { Token }
 // It has no `neighbors` if a header said where the position is.
 pub data Row { name: Text, ra: Angle, dec: Angle, neighbors: Neighbors? = none }
 
-// The numbers on either side of a decimal position, which other rows are compared with.
-pub data Neighbors { has_number_before: Bool, numbers_after: Size }
+// What's on either side of a decimal position, which is compared with the header and other rows.
+pub data Neighbors { has_number_before: Bool, numbers_after: Size, words_after: Size }
 
 pub table Problem | message: Str {
   no_position     | "there's no readable position (begin a comment with #, and quote an odd name)"
@@ -43,6 +43,7 @@ pub fn read(line: Str) -> Row {
   neighbors = Neighbors {
     has_number_before: span.start > 0 and found[span.start - 1].kind is :angle(_),
     numbers_after: after.find_where(token => not is_plain(token)) else after.size,
+    words_after: after.count(token => token.kind != :empty_cell),
   }
 
   Row { name: name_of(found[..span.start], after), ra: span.ra, dec: span.dec, neighbors }
