@@ -139,6 +139,13 @@ test "a row isn't read against the columns of a header that has only spaces" {
     == 2
 }
 
+test "an unusual or an invisible space doesn't hide a number or a target" {
+  expect shown("A{each("\u{2003}", " \u{2007}", " \u{200b}")}15.0 30.0 3.4")
+    == "1 A 01:00:00.000 +30:00:00.00"
+  expect shown("A 15.0 30.0 bright\u{c}B 30.0 2.5").count(" / ") == 1
+  expect shown("A 15.0 30.0\n\u{feff}# B 30.0 2.5") == "1 A 01:00:00.000 +30:00:00.00"
+}
+
 // The rest writes generated targets in each style, and expects to read exactly those back.
 
 table Marks | units: Str | minutes: Str | seconds: Str {
