@@ -1,3 +1,5 @@
+import unicode
+
 // The targets or the reasons for holding the list, with " / " between them.
 fn shown(text: Str, clarified: Unit? = none) -> Text {
   match read(text, clarified) {
@@ -436,6 +438,21 @@ test "under a header with only spaces, a full row is read exactly or held" {
       expect text.starts_with("held") or text == "2 {name} 01:00:00.000 +30:00:00.00"
     }
   }
+}
+
+test "a list is read as it looks, with any of Unicode's spaces and invisible marks" {
+  expected = "1 A 01:00:00.000 -00:30:00.00"
+  for code in 0x20..0x10000 {
+    mark = Char.of(u32(code)) else continue
+    if unicode.category(mark).label == "Zs" {
+      expect shown("A 15.0 -0.5 3.4 2.5".replace(" ", "{mark}")) == expected
+    } else if unicode.is_default_ignorable(mark) and mark != '\u{ad}' {
+      expect shown("{mark}A {mark}1{mark}5.0 {mark}-{mark}0.5{mark} 3.4 2.5") == expected
+    }
+  }
+
+  // Text that's copied from a PDF may have a soft hyphen for a minus.
+  expect shown("A 15.0 \u{ad}0.5").starts_with("held")
 }
 
 test "no wording of hours leaves a list in degrees, unless a row or the committee shows that" {
