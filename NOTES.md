@@ -51,7 +51,8 @@
 - A declination with no sign is north. It's refused if it has `S` or `South` beside it, or a minus
   in the column before it or in one with a title such as `sign` or `N/S`. So are exponents and
   decimal commas.
-- A line also ends at a lone CR, or at a word processor's line or paragraph break.
+- A line also ends at a lone CR, or at a word processor's line, paragraph or page break. Any of
+  Unicode's spaces is a space, and its invisible marks are dropped, apart from the soft hyphen.
 - A row with no name before its position takes the text after it, or is shown as `(unnamed)`.
 - Digits past the twelfth decimal place are dropped, and a half rounds away from zero.
 - A file that's named twice, by any path, is one proposal. A list with no targets is held.

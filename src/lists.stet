@@ -1,5 +1,6 @@
 // Reads a whole target list. It's taken entirely or held entirely, because a row that can't be read
 // might have been the one to show the list's convention.
+import unicode
 import ./angles { Angle, Unit }
 import ./convention { Clue, Convention, Written }
 import ./headers { Header }
@@ -83,15 +84,23 @@ fn draft_of(lines: [Str]) -> Draft {
   draft
 }
 
-// Pasted text has no-break and thin spaces. Old spreadsheets end a line with CR alone, and word
-// processors have line breaks of their own.
+// It's invisible, but text that's copied from a PDF may have it for a minus.
+const soft_hyphen: Char = '\u{ad}'
+
+// Pasted text has spaces of many widths, and marks that can't be seen. Old spreadsheets end a line
+// with CR alone, and word processors have breaks of their own.
 fn with_plain_spacing(text: Str) -> Text {
-  var plain = text.replace("\r\n", "\n")
-  for ending in ["\r", "\u{b}", "\u{85}", "\u{2028}", "\u{2029}"] {
-    plain = plain.replace(ending, "\n")
+  var plain = ""
+  for character in text.replace("\r\n", "\n").chars {
+    match character {
+      '\t' | ' '..='~' => plain.push_char(character)
+      '\n' | '\r' | '\u{b}' | '\u{c}' | '\u{85}' | '\u{2028}' | '\u{2029}' => plain.push('\n')
+      _ if character.is_space() => plain.push(' ')
+      _ if unicode.is_default_ignorable(character) and character != soft_hyphen => {}
+      else => plain.push_char(character)
+    }
   }
 
-  for space in ["\u{a0}", "\u{2009}", "\u{202f}"] { plain = plain.replace(space, " ") }
   plain
 }
 

@@ -1,5 +1,3 @@
-import unicode
-
 // The targets or the reasons for holding the list, with " / " between them.
 fn shown(text: Str, clarified: Unit? = none) -> Text {
   match read(text, clarified) {
