@@ -125,3 +125,17 @@ test "south isn't dropped" {
   ) fails :sign_apart
   expect read(each("X 12:30:00 00:30:00S", "X 12:30:00 S 00:30:00")) fails :no_position
 }
+
+test "a position that can't be read doesn't give way to the columns after it" {
+  line = each(
+    "GRB,TBD,TBD,18.5,0.3",
+    "X,?,20.5,3.4",
+    "X (187.5, 0.5, 3.4)",
+    "X RA=187.5 Dec=-0.5 3.4 2.5",
+    "X 123000 -003000 3.4 2.5",
+    "X 187 \u{2015}0.5 3.4 2.5",
+    "X | 187 | -,00 30 | 12.5",
+  )
+
+  expect read(line) fails :no_position
+}
