@@ -139,3 +139,58 @@ test "a position that can't be read doesn't give way to the columns after it" {
 
   expect read(line) fails :no_position
 }
+
+test "whatever is put around an angle or in its place, no other number is read for it" {
+  form = each(
+    "(@)",
+    "[@",
+    "~@",
+    "$@$",
+    "'@",
+    "≈@",
+    "at=@",
+    "at:@",
+    "\u{207b}@",
+    "\u{2d7}@",
+    "$-$@",
+    "TBD",
+    "tba",
+    "NaN",
+    "NA",
+    "n/a",
+    "null",
+    "?",
+    "??",
+    "--",
+    "—?",
+  )
+
+  for gap in [" ", ",", "\t"] {
+    for ra in ["187.5", "187", "12:30:00", "12h30m"] {
+      (odd_ra, odd_dec) = (form.replace("@", ra), form.replace("@", "0.5"))
+      expect read(["X", odd_ra, odd_dec, "3.4", "2.5"].join(gap)) fails _
+      expect read(["X", ra, odd_dec, "3.4", "2.5"].join(gap)) fails _
+      if ra != "187" {
+        expect read(["X", odd_ra, "0.5", "3.4", "2.5"].join(gap)) fails _
+      }
+    }
+  }
+}
+
+test "a name may have numbers and marks of its own" {
+  name = each(
+    "SDSS J123000.0-003000",
+    "G10.6-0.4",
+    "KOI-72.01",
+    "(433) Eros",
+    "Field #3",
+    "[HB89] 1226+023",
+    "θ1 Ori C",
+    "HD 123000",
+    "MM1 (1.3mm)",
+    "PN Na 1",
+    "SN? host",
+  )
+
+  expect shown("{name} 187.5 -0.5 3.4") == "{name} = 12:30:00.000 -00:30:00.00"
+}
