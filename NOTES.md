@@ -45,6 +45,8 @@
   numbers after a name that may end in one whole number, if that doesn't begin a later cell. The row
   is refused if another reading is about as likely, or if the numbers look like part of a longer
   position.
+- Nor is a position looked for past a placeholder such as `TBD` or `?`, past two numbers of six
+  digits, or past a decimal behind a label or a mark, as in `RA=187.5` or `(187.5`.
 - A minus may touch a right ascension that has minutes after a colon or a letter. A row in which it
   runs into any other number, as in `12 30 00-00 30 00`, is refused. So a name such as `Tile 3-0`
   needs quotes.

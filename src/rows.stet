@@ -1,6 +1,7 @@
 // Finds the name and the two angles in a line, with no header to go by. Names often end in numbers
 // and positions are often followed by more, so a line that can't be read with confidence is
 // refused.
+import unicode
 import ./angles { Angle }
 import ./cells
 import ./tokens { Token }
@@ -166,11 +167,49 @@ fn first_run(line: [Token]) -> Size? {
       :broken => return none
       // After a name, it may be where the right ascension is missing.
       :empty_cell => if at > 0 { return none }
-      :word => if is_stray_minus(line, at) { return none }
+      :word => if is_stray_minus(line, at) or stands_for_angle(line, at) { return none }
     }
   }
 
   none
+}
+
+const placeholders: List<Text> = ["tbd", "tba", "tbc", "n/a", "nan", "null", "none", "unknown"]
+
+// Whether a word is where an angle was meant to be, and so isn't part of the name.
+fn stands_for_angle(line: [Token], at: Size) -> Bool {
+  word = line[at].text
+  if wraps_number(word) { return true }
+  if at == 0 { return false }
+
+  // A dash may also divide a name, as in "NGC 224 - core".
+  is_marks = word.chars.all(mark => mark == '?' or angles.minus_signs.has("{mark}"))
+  placeholders.has(word.lower_ascii())
+    or word == "NA"
+    or (is_marks and (line[at].starts_cell or angle_at(line, at + 1) is not none))
+    or (is_packed(line[at - 1].text) and is_packed(word))
+}
+
+// Whether it's a number behind a label, a bracket or an unknown sign, as in "RA=187.5" or "~187.5".
+// A whole number needs the sign, since "(433)" and "#3" are names.
+fn wraps_number(word: Str) -> Bool {
+  after_label = word.cut('=').1 else word.cut(':').1 else word
+  [word, after_label].any(part => {
+    (marks, number) =
+      unicode.split_prefix_where(part, mark => not is_alphanumeric(mark) and mark != '.')
+    number.size < word.size
+      and angles.scan(number) is some((angle, rest))
+      and not rest.chars.any(mark => is_alphanumeric(mark))
+      and (not angle.is_whole() or marks.has('-') or not marks.is_ascii())
+  })
+}
+
+fn is_alphanumeric(mark: Char) -> Bool { mark.is_digit() or unicode.is_letter(mark) }
+
+// Whether it's an angle with nothing between its parts, as in "-003000".
+fn is_packed(word: Str) -> Bool {
+  digits = angles.after_minus(word) else word.trim_prefix("+")
+  digits.size == 6 and digits.parse_digits(10) is not none
 }
 
 // Whether the run's first number is the end of the name, as in "NGC 224 10.68 41.27".

@@ -166,7 +166,7 @@ test "whatever is put around an angle or in its place, no other number is read f
   )
 
   for gap in [" ", ",", "\t"] {
-    for ra in ["187.5", "187", "12:30:00", "12h30m"] {
+    for ra in ["187.5", "187", ".5", "12:30", "12:30:00", "12h30m"] {
       (odd_ra, odd_dec) = (form.replace("@", ra), form.replace("@", "0.5"))
       expect read(["X", odd_ra, odd_dec, "3.4", "2.5"].join(gap)) fails _
       expect read(["X", ra, odd_dec, "3.4", "2.5"].join(gap)) fails _
