@@ -194,3 +194,8 @@ test "a name may have numbers and marks of its own" {
 
   expect shown("{name} 187.5 -0.5 3.4") == "{name} = 12:30:00.000 -00:30:00.00"
 }
+
+test "whole numbers in or before a name aren't the position, if another pair follows" {
+  expect read(each("1 47 Tuc 6.02 -72.08", "Tile 10 20 A,150.1,2.2")) fails :two_readings
+  expect read("X 187 -1.5 01h00m 03:00") fails :two_readings
+}
