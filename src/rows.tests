@@ -199,3 +199,14 @@ test "whole numbers in or before a name aren't the position, if another pair fol
   expect read(each("1 47 Tuc 6.02 -72.08", "Tile 10 20 A,150.1,2.2")) fails :two_readings
   expect read("X 187 -1.5 01h00m 03:00") fails :two_readings
 }
+
+test "whatever numbers a row has besides, it's read at its position or refused" {
+  number = each("", "1 ", "12,")
+  name = each("Vega", "M 31", "47 Tuc", "61 Cyg A", "30 Dor 12", "Tile 10 20 A")
+  for position in ["15.0 -30.0", "15 -30", "15d -30d", "15.0 +30.0", "15:00:00 -30:00:00"] {
+    for rest in ["", " 3.4", " 01:00 03:00", " from 1h00m 03:00"] {
+      row = read("{number}{name} {position}{rest}") catch _ { continue }
+      expect row.ra.size() == 15 * sky.degree and row.dec.size() == 30 * sky.degree
+    }
+  }
+}
