@@ -102,9 +102,12 @@ fn could_be_seconds(next: Token, dec: Angle) -> Bool {
   stops_at_minutes and not next.starts_cell and is_plain(next)
 }
 
+// Whether two numbers in a row could be a position, and not just the end of a name.
 fn has_decimal_pair(line: [Token]) -> Bool {
   any at in 1..line.size {
-    line[at - 1].angle() is some(first) and not first.is_whole() and line[at].kind is :angle(_)
+    line[at - 1].angle() is some(first)
+      and line[at].angle() is some(second)
+      and (not first.is_whole() or (first.sign == :unsigned and second.sign != :unsigned))
   }
 }
 
@@ -155,7 +158,19 @@ fn decimal_pair(line: [Token]) -> Span {
   }
 
   if next is some(third) and could_be_declination(third, ra, dec) { fail Problem.two_readings }
+
+  // As in "1 47 Tuc 6.02 -72.08", where the first two numbers begin the name.
+  if ra.is_whole() and dec.is_whole() and dec.sign == :unsigned and has_pair(line[start + 2..]) {
+    fail Problem.two_readings
+  }
+
   Span { start, end: start + 2, ra, dec }
+}
+
+fn has_pair(line: [Token]) -> Bool {
+  any at in 1..line.size {
+    line[at - 1].kind is :angle(_) and line[at].kind is :angle(_)
+  }
 }
 
 // Where the first two angles in a row start, if all that's before them could be a name.
