@@ -216,3 +216,16 @@ test "the end of a declination isn't dropped for its spelling" {
   expect read("X 12h30m -10 : 30 : 15") fails :no_position
   expect read("X 187.5 0.5 degree south") fails :sign_apart
 }
+
+test "whatever its marks, a declination is read to its end or refused" {
+  after_degrees = each("d", "D ", "° ", " deg ", " degree ", " degs ", ":", " : ", ": ", " ")
+  for after_minutes in ["m", "m ", "M ", "' ", "‘ ", " min ", " arcmin ", ":", " : ", " "] {
+    for after_seconds in ["", "s", "S", "\"", "“", "´´", "secs", " secs", "arcsec", " arcsec"] {
+      size = "10{after_degrees}30{after_minutes}15{after_seconds}"
+      for line in ["X 12h30m00s -{size}", "X 187.5 -{size} 3.4", "X 187.5 {size} south"] {
+        expect (read(line) catch _ { continue }).dec.declination()?.ticks()
+          == -(10 * 3600 + 30 * 60 + 15) * sky.arcsecond
+      }
+    }
+  }
+}
