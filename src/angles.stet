@@ -85,7 +85,7 @@ pub fn after_minus(text: Str) -> Str? {
 
 // A mark comes before any that it starts with.
 const hour_marks: List<Text> = ["hours", "hr", "h", "H", "ʰ"]
-const degree_marks: List<Text> = ["degrees", "deg", "d", "D", "°", "º", "˚"]
+const degree_marks: List<Text> = ["degrees", "degree", "degs", "deg", "d", "D", "°", "º", "˚"]
 const minute_marks: List<Text> = ["min", "m", "M", "ᵐ", "'", "′", "’"]
 const second_marks: List<Text> = ["sec", "s", "ˢ", "\"", "''", "\u{2033}", "′′", "”", "’’"]
 

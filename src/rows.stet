@@ -23,6 +23,14 @@ pub table Problem | message: Str {
 // A position, which takes up the tokens start..end.
 data Span { start: Size, end: Size, ra: Angle, dec: Angle }
 
+// These aren't read as marks, since after a position they often belong to a size or an exposure.
+// But what follows one may still be part of the declination.
+const unit_words: List<Text> = [
+  "arcmin", "min", "mins", "minutes", "arcsec", "sec", "secs", "seconds",
+]
+
+fn is_unit_word(token: Token) -> Bool { unit_words.has(token.text.lower_ascii()) }
+
 pub fn read(line: Str) -> Row {
   // The declination is negative just if a word of the position begins with a dash.
   claim if succeeds {
@@ -36,7 +44,7 @@ pub fn read(line: Str) -> Row {
   found = tokens_of(line)
   span = find_position(found)
   after = found[span.end..]
-  if after.first() is some(next) {
+  if after.first_where(token => not is_unit_word(token)) is some(next) {
     if is_south(next.text) and span.dec.sign == :unsigned { fail Problem.sign_apart }
     if could_be_seconds(next, span.dec) { fail Problem.two_readings }
   }
@@ -96,10 +104,14 @@ fn find_position(line: [Token]) -> Span {
   span
 }
 
-// Whether the next number may be the declination's seconds, as in "+41° 16' 09".
+// Whether the next number may be the declination's seconds, as in "+41° 16' 09", or with a mark
+// that we don't know.
 fn could_be_seconds(next: Token, dec: Angle) -> Bool {
   stops_at_minutes = dec.is_sexagesimal() and dec.seconds is none and dec.places is none
-  stops_at_minutes and not next.starts_cell and is_plain(next)
+  has_odd_mark = next.kind is :word | :broken
+    and angles.scan(next.text) is some((_, mark))
+    and not mark.bytes.any(byte => byte.is_digit())
+  stops_at_minutes and not next.starts_cell and (is_plain(next) or has_odd_mark or next.text == ":")
 }
 
 // Whether two numbers in a row could be a position, and not just the end of a name.
@@ -247,9 +259,12 @@ fn could_be_fragment(ra: Angle, dec: Angle, line: [Token], end: Size) -> Bool {
 fn could_continue_position(line: [Token], at: Size) -> Bool {
   token = line.get(at) else return false
   match token.kind {
-    :angle(angle) => angle.style == :plain
+    :angle(angle) => angle.style == :plain or (angle.style == :colons and angle.seconds is none)
     :broken => true
-    :word => angles.scan(token.text) is not none or is_stray_minus(line, at)
+    :word => angles.scan(token.text) is not none
+      or token.text == ":"
+      or is_unit_word(token)
+      or is_stray_minus(line, at)
     :empty_cell => false
   }
 }

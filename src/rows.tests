@@ -213,7 +213,7 @@ test "whatever numbers a row has besides, it's read at its position or refused" 
 
 test "the end of a declination isn't dropped for its spelling" {
   expect read(each("X 12h30m -00d 30m 15S", "X 12h30m -00° 30' 15“")) fails :two_readings
-  expect read("X 12h30m -10 : 30 : 15") fails :no_position
+  expect read(each("X 12h30m -10 : 30 : 15", "X 12 hours 30 minutes -10.5")) fails :no_position
   expect read("X 187.5 0.5 degree south") fails :sign_apart
 }
 
