@@ -146,6 +146,12 @@ test "an unusual or an invisible space doesn't hide a number or a target" {
   expect shown("A 15.0 30.0\n\u{feff}# B 30.0 2.5") == "1 A 01:00:00.000 +30:00:00.00"
 }
 
+test "the second line of a spreadsheet's note isn't a target" {
+  expect shown("name,ra,dec,note\nA,15.0,30.0,\"Two visits:\nor 12 20 s each\"")
+    .starts_with("held: line 2: a quoted cell has to end on its own line")
+  expect shown("name,ra,dec,note\nA,15.0,30.0,\"Seeing\nfrom 0.6 1.2 arcsec\"").starts_with("held")
+}
+
 // The rest writes generated targets in each style, and expects to read exactly those back.
 
 table Marks | units: Str | minutes: Str | seconds: Str {
