@@ -490,6 +490,17 @@ table Piece   | text: Str {
   tab         | "\t"
 }
 
+test "a quoted note never adds a target, whatever lines are in it" (
+  pieces: List<Piece>,
+  separator: Separator,
+  has_header: Bool,
+) {
+  header = if has_header { ["name", "ra", "dec", "note"].join(separator.text) } else { "" }
+  note = pieces.map(piece => piece.text).join("") + "\nsee 12.5 34.5 too"
+  row = ["A", "30.5", "1.5", "\"{note.replace("\"", "\"\"")}\""].join(separator.text)
+  if read("{header}\n{row}") is :accepted(targets, _) { expect targets.size == 1 }
+}
+
 test "no line vanishes, whatever is on it" (pieces: List<Piece>, has_header: Bool) {
   header = if has_header { "name,ra,dec" } else { "" }
   line = "Y" + pieces.map(piece => piece.text).join("")
