@@ -55,6 +55,7 @@
   decimal commas.
 - A line also ends at a lone CR, or at a word processor's line, paragraph or page break. Any of
   Unicode's spaces is a space, and its invisible marks are dropped, apart from the soft hyphen.
+- A row is refused if a cell opens a quote that its line doesn't close, even as a ditto mark.
 - A row with no name before its position takes the text after it, or is shown as `(unnamed)`.
 - Digits past the twelfth decimal place are dropped, and a half rounds away from zero.
 - A file that's named twice, by any path, is one proposal. A list with no targets is held.

@@ -29,6 +29,13 @@ pub fn split(line: Str, separator: Ascii?) -> List<Cell> {
   }
 }
 
+// Whether a cell opens a quote that the line doesn't close, as a note of several lines does.
+pub fn has_open_quote(line: Str) -> Bool {
+  line.has('"')
+    and split(line, separator_of(line))
+      .any(cell => not cell.is_quoted and cell.text.starts_with("\""))
+}
+
 fn cut(text: Str, separator: Ascii?) -> (Str, Str?) {
   if separator is some(character) { text.cut(character) } else { (text, none) }
 }

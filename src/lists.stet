@@ -2,6 +2,7 @@
 // might have been the one to show the list's convention.
 import unicode
 import ./angles { Angle, Unit }
+import ./cells
 import ./convention { Clue, Convention, Written }
 import ./headers { Header }
 import ./rows { Neighbors, Row }
@@ -132,6 +133,10 @@ fn Draft.add_line(edit self, line: Int, whole_text: Str) {
   (text, _) = whole_text.cut_text(" # ")
   if text.trim_chars(filler).is_empty() { return }
   if headers.read(text, is_comment: false) is some(header) { return @add_header(line, header) }
+  if cells.has_open_quote(whole_text) {
+    return @refuse(line, "a quoted cell has to end on its own line")
+  }
+
   row = (if @header is some(header) {
     header.read_row(text)
   } else {

@@ -498,7 +498,8 @@ test "a quoted note never adds a target, whatever lines are in it" (
   header = if has_header { ["name", "ra", "dec", "note"].join(separator.text) } else { "" }
   note = pieces.map(piece => piece.text).join("") + "\nsee 12.5 34.5 too"
   row = ["A", "30.5", "1.5", "\"{note.replace("\"", "\"\"")}\""].join(separator.text)
-  if read("{header}\n{row}") is :accepted(targets, _) { expect targets.size == 1 }
+  text = shown("{header}\n{row}")
+  expect text.starts_with("held") or text == "2 A 02:02:00.000 +01:30:00.00"
 }
 
 test "no line vanishes, whatever is on it" (pieces: List<Piece>, has_header: Bool) {
