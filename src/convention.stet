@@ -183,6 +183,15 @@ fn Basis.unit(self) -> Unit {
 }
 
 fn clues_in(column: [Written], headers: [Clue]) -> List<Clue> {
+  claim every unit: Unit {
+    result.any(clue => clue.unit == unit)
+      == (headers.any(clue => clue.unit == unit) or column.any(row => shows(row.ra, unit)))
+  }
+
+  claim result.is_empty()
+    == (headers.is_empty()
+      and not column.any(row => shows(row.ra, :hours) or shows(row.ra, :degrees)))
+
   headers + column.filter_map(row => clue_in(row.ra, row.line))
 }
 
