@@ -46,6 +46,9 @@ pub fn held_section(proposals: [Proposal]) -> Text {
 }
 
 fn held_line(proposal: Proposal, reason: Str) -> Text {
+  claim result.starts_with(printf.replace_control_chars(proposal.name))
+  claim result.ends_with(": {reason}\n")
+
   "{printf.replace_control_chars(proposal.name)}: {reason}\n"
 }
 
