@@ -65,3 +65,13 @@ test speaks_of_hours {
   "Name RA Dec J H K"                  => false
   "Name RA (deg) Dec Exposure (hours)" => false
 }
+
+test "a column whose title passes for an angle's is never read in place of the real one" {
+  var titles: List<Text> = ["name", "mag", "ra", "dec", "z"]
+  var row: List<Text> = ["X 1", "3.4", "15.0", "-0.5", "0.1"]
+  at = each(1..=5)
+  titles.insert(at, each("De", "DES", "dem", "RAM", "RAS"))
+  row.insert(at, "2.5")
+  answer = shown(titles.join(","), row.join(","))
+  expect answer == found or answer == "column_order"
+}
