@@ -37,6 +37,8 @@
   nothing. But then only a row or the committee can put the list in degrees.
 - Below a header, a comment that looks like one only replaces it if it has commas or tabs and a
   column for the name. Otherwise a row is refused unless both give the same position.
+- If a header has the position in two forms, the first is read. Its rows are refused if the titles
+  don't pair up, as in `De,ra,dec`.
 - Tabs may line up a table, if each row fills every column. Otherwise a row is refused if a cell
   before its position falls in a gap between two titles.
 - Under a header with only spaces, decimals with fewer than three places are refused if the count

@@ -114,7 +114,7 @@ pub fn Header.read_row(self, line: Str) -> Row {
       or (rows.read(line) returns found and found == row)
   }
 
-  if @separator is not none and @columns.has(:dec) and not @splits_an_angle() {
+  if @separator is not none and @columns.has(:dec) and @has_one_pair() {
     texts = cell_texts(line, @separator)
     if texts.size == @columns.size { return @row_by_position(texts) }
 
@@ -180,10 +180,14 @@ spec fn takes_sign(row: Row, texts: [Text], columns: [Title]) -> Bool {
 
 fn dec_column(columns: [Title]) -> Size { columns.find(:dec) else panic("the caller has checked") }
 
-// As "ra_h,ra_m,ra_s" does.
-fn Header.splits_an_angle(self) -> Bool {
-  ra = ra_column(@columns)
-  @columns.get(ra + 1) is some(:ra(_)) or @columns.get(dec_column(@columns) + 1) == :dec
+// Whether its first two angles' columns are plainly the position. They aren't if an angle is split,
+// as by "ra_h,ra_m,ra_s", or if another title passes for one, as in "De,ra,dec".
+fn Header.has_one_pair(self) -> Bool {
+  is_dec = @columns.filter(title => title.is_axis()).map(title => title == :dec)
+  is_dec[0] != is_dec[1]
+    and is_dec != [true, false, true]
+    and @columns.get(ra_column(@columns) + 1) is not some(:ra(_))
+    and @columns.get(dec_column(@columns) + 1) != :dec
 }
 
 // Whether a row can be read as if there were no header: a name, and then the two angles in order.
