@@ -205,6 +205,7 @@ const placeholders: List<Text> = ["tbd", "tba", "tbc", "n/a", "nan", "null", "no
 
 // Whether a word is where an angle was meant to be, and so isn't part of the name.
 fn stands_for_angle(line: [Token], at: Size) -> Bool {
+  if line[at].is_quoted { return false }
   word = line[at].text
   if wraps_number(word) { return true }
   if at == 0 { return false }

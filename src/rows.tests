@@ -44,6 +44,7 @@ test shown {
   "| A | 187.5 | 2.5 |"           => "A = 12:30:00.000 +02:30:00.00"
   "M 31 15 00 00.0 41 16 09"      => "M 31 = 01:00:00.000 +41:16:09.00"
   "A 15:00:00 +41:16:09 01:00:00" => "A = 01:00:00.000 +41:16:09.00"
+  `"Cluster z=0.5" 187.5 2.5`     => "Cluster z=0.5 = 12:30:00.000 +02:30:00.00"
   `"TOI 270.01" 67.5 -51.5`       => "TOI 270.01 = 04:30:00.000 -51:30:00.00"
 }
 
@@ -129,6 +130,7 @@ test "south isn't dropped" {
 test "a position that can't be read doesn't give way to the columns after it" {
   line = each(
     "GRB,TBD,TBD,18.5,0.3",
+    "(187.5, 0.5, 3.4)",
     "X,?,20.5,3.4",
     "X (187.5, 0.5, 3.4)",
     "X RA=187.5 Dec=-0.5 3.4 2.5",

@@ -8,7 +8,7 @@ pub type Kind =
   | broken  // looks like a mistyped angle, or like two that have run together
   | empty_cell
 
-pub data Token { kind: Kind, text: Text, starts_cell: Bool }
+pub data Token { kind: Kind, text: Text, starts_cell: Bool, is_quoted: Bool = false }
 
 pub fn Token.angle(self) -> Angle? {
   if @kind is :angle(angle) { angle } else { none }
@@ -31,7 +31,7 @@ pub fn of_cells(line: [Cell]) -> List<Token> {
     if cell.text.is_empty() {
       tokens.push(Token { kind: :empty_cell, text: "", starts_cell: true })
     } else if at == 0 and is_quoted_name(cell) {
-      tokens.push(Token { kind: :word, text: cell.text, starts_cell: true })
+      tokens.push(Token { kind: :word, text: cell.text, starts_cell: true, is_quoted: true })
     } else {
       add_cell(edit tokens, cell.text)
     }
