@@ -10,6 +10,16 @@
   today, since those rows are why the list was held, and the report says how each kind was read.
 - **Is one row enough to settle a list?** We say yes. A typo such as `32:10:00` in a list meant as
   hours then makes it degrees, so the report names the line that decided.
+- **Should a list with no header's columns be accepted at all?** It is, since SPEC.md allows any
+  style, but some rows look just like others and are read wrongly with no warning. `X 150 2.2 18.5`
+  is taken as the name "X 150", like `M 31 10.68 41.27`. `KOI 72.01 28.68 50.24` and a row that lacks
+  an angle are read from their first two numbers, and `X 10.5 - 3.4` as south. A line such as
+  `Exposure 300 15 each` is a target, and a second target on a line is a remark. Requiring a header
+  with commas or tabs would end most of these.
+- **Should a commented header that we don't understand hold its list?** It's ignored today, like any
+  comment. That's so for `# name RA(rad) Dec(rad)`, `# name,z,alpha,delta` and a line of units such
+  as `# (h) (deg)`. Without the `#` the list is held. The other way about, any line with both titles
+  and no number is a header, even `Vega RA ? Dec ?`.
 - **How near is "nearby"?** We chose 60 arcseconds, which the committee can change.
 - **Can a proposal have several lists?** We take each file as one proposal.
 - **Are all positions in the same frame?** We assume so (J2000), and convert nothing.
@@ -28,9 +38,10 @@
 - Exactly `24:00:00` or 360 degrees is zero, and `24:00:00` is no clue to degrees. A negative right
   ascension, or 60 minutes or seconds, is a mistake in its row.
 - A row with its own letter is read by that letter, whatever the list or an option says.
-- Decimal and sexagesimal rows may share a list, but neither is a clue to the other. An option is about
-  the sexagesimal rows if there are any. A header may be about either kind, so there its degrees
-  don't settle the sexagesimal rows, and its hours hold plain decimals unless one shows degrees.
+- Decimal and sexagesimal rows may share a list, but neither is a clue to the other. An option is
+  then about the sexagesimal rows. A header may be about either kind, so its degrees don't settle
+  the sexagesimal rows, and its hours hold the plain decimals until one of them or `--degrees` shows
+  that they're degrees.
 - Decimals are only hours if they have an `h` or the list is given by `--hours`. Any other clue to
   hours that's about them holds the list.
 - A comment that names the right ascension and then hours, in words that aren't a header's, settles
@@ -54,7 +65,7 @@
   needs quotes.
 - A declination with no sign is north. It's refused if it has `S` or `South` beside it, or a minus
   in the column before it or in one with a title such as `sign` or `N/S`. So are exponents and
-  decimal commas.
+  decimal commas, but a line's only comma always divides two cells.
 - A line also ends at a lone CR, or at a word processor's line, paragraph or page break. Any of
   Unicode's spaces is a space, and its invisible marks are dropped, apart from the soft hyphen.
 - A row is refused if a cell opens a quote that its line doesn't close, even as a ditto mark.

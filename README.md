@@ -13,7 +13,7 @@ Each file is one proposal. The report says how each list was read, and why. Here
 
 | Option | |
 |-|-|
-| `--hours LIST`, `--degrees LIST` | Reads that list's right ascensions in this unit. Both can be repeated |
+| `--hours LIST`, `--degrees LIST` | Reads that list's right ascensions in this unit, apart from any with a letter and any decimals among sexagesimal rows. Both can be repeated |
 | `--radius ARCSECONDS` | How near two targets have to be. It's 60 by default |
 | `--csv` | Prints only the catalog, in decimal degrees, with each target's group |
 
@@ -22,8 +22,8 @@ be opened, and 3 if output was lost.
 
 ## Lists
 A list is UTF-8 text with one target on each line: a name, the right ascension, the declination,
-and then anything else. Spaces, commas, tabs, semicolons or bars divide them, and `#` begins a
-comment. These are all the same place:
+and then anything else. Spaces, commas, tabs, semicolons or bars divide them. A `#` begins a
+comment at the start of a line, or between two spaces. These are all the same place:
 
     Mintaka 83.001667 -0.299167
     Mintaka 05h32m00.4s -00d17m57s
@@ -53,9 +53,10 @@ These are proved for every input on which the command finishes. Each says where 
 **Hours or degrees.** A list is held if it has sexagesimal right ascensions, none of those has a
 letter or is past 24, and no header or option gives a unit. That's so whatever its decimal rows are.
 In an accepted list, each row is read by its own letter, by the option, in the one unit that the
-headers and the sexagesimal rows show, or as decimal degrees if no clue about the decimals says
-hours. No list is held over its unit if each row has such a reading. Recognizing a header and its
-unit is only tested.
+headers and the sexagesimal rows show, or as decimal degrees. If a header or a comment says hours,
+rows are only read as degrees if `--degrees` is given or one in their notation shows it. The same
+goes for sexagesimal rows among decimals, whatever a header says. Recognizing a header, its unit and
+a comment about hours is only tested.
 
 **The minus sign.** A declination is south just if its cell begins with `-` or one of eight other
 dashes, or in a row that isn't read by columns, just if a word of its position does. It's then
@@ -66,8 +67,8 @@ which are the position, and refusing a sign that stands apart are only tested.
 rule gives one target, with the name and the angles that were read from it. The catalog has each of
 those once, in order, and no others, and each gets its own row in the report's catalog and in the
 CSV. Every held list is named with its reasons, and makes the exit code 1 unless output was lost.
-Opening the files, finding the ends of lines, which header a row falls under, reading the digits of
-an angle, and the libraries that lay the rows out are only tested.
+Opening the files, finding the ends of lines, telling a header from a row, choosing a row's columns,
+reading the digits of an angle, and the libraries that lay the rows out are only tested.
 
 **Rounding.** The report's form of a position never has 60 seconds, 60 minutes or 24 hours, and the
 CSV's right ascension is below 360. Both print the nearest value to the angles that were read.
@@ -83,6 +84,8 @@ Also tested:
   and under headers with their columns in any order.
 - Damaged rows are refused. Without a header's columns that's a matter of judgment, and a damaged
   row that still looks valid, such as `M 31 42 44.3 +41 16 09`, is read as it stands.
+- A comment, another column's title or an unusual space doesn't move a target. Each is tried in many
+  forms, though NOTES.md has some that aren't understood.
 - Groups match a model that compares every pair, around the zero-hour line and both poles.
 - Generated proposals go through the whole command and are read back from both outputs, and the
   built program is checked on 100,000 targets.

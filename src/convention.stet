@@ -24,9 +24,9 @@ pub type Unsettled =
   | decimal_hours(Clue)
   | mixed_hours(Clue)  // the same among sexagesimal rows, where `--hours` isn't about the decimals
 
-// `clarified` is the committee's answer. It's about the sexagesimal rows if there are any,
-// and otherwise about the decimal ones.
-// `remark` is a comment that speaks of hours in words of its own. It can only cast doubt.
+// `remark` is a comment that speaks of hours in words of its own, and can only cast doubt.
+// `clarified` is the committee's answer. It's about the sexagesimal rows if there are any, and
+// otherwise about the decimal ones.
 pub fn infer(column: [Written], headers: [Clue], remark: Clue?, clarified: Unit?) -> Convention {
   // A list that's as valid in hours as in degrees is held, unless someone has said which it is.
   claim if could_be_either(column) and headers.is_empty() and clarified is none { fails }
