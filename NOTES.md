@@ -65,7 +65,7 @@
   needs quotes.
 - A declination with no sign is north. It's refused if it has `S` or `South` beside it, or a minus
   in the column before it or in one with a title such as `sign` or `N/S`. So are exponents and
-  decimal commas, but a line's only comma always divides two cells.
+  decimal commas, apart from one that could begin the next column, as in `-10:30:15,5`.
 - A line also ends at a lone CR, or at a word processor's line, paragraph or page break. Any of
   Unicode's spaces is a space, and its invisible marks are dropped, apart from the soft hyphen.
 - A row is refused if a cell opens a quote that its line doesn't close, even as a ditto mark.
