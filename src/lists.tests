@@ -118,6 +118,14 @@ test "a comment that names both angles doesn't take the header's place" {
   expect shown("name,dec,ra\n# name,ra,dec\nA,15.0,30.0") == "3 A 01:00:00.000 +30:00:00.00"
 }
 
+test "a commented header with a phrase for a title is still a header" {
+  header = each("# name,ra,time in s,dec", "# ra,id,time in s,dec")
+  row = if header.contains("name") { "A,15.0,2.5,-0.5" } else { "15.0,A,2.5,-0.5" }
+  expect shown("{header}\n# RA and Dec from Gaia\n{row}") == "3 A 01:00:00.000 -00:30:00.00"
+  expect shown("name,ra,dec,mag\n# name,ra,time in s,dec\nA,15.0,2.5,-0.5")
+    == "3 A 01:00:00.000 -00:30:00.00"
+}
+
 test "a header isn't passed over for the title of another column" {
   expect shown("{each("# ", "")}name,dec,ra,2MASS\nA,30.0,15.0,x")
     == "2 A 01:00:00.000 +30:00:00.00"
