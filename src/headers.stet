@@ -44,6 +44,7 @@ fn is_value(text: Str) -> Bool {
 // A table's titles may have prose words too, as "RA in deg" and "time in s" do. So if the comment
 // begins like a table, only the other words before its last angle count.
 fn is_sentence(texts: [Text], columns: [Title], separator: Ascii?) -> Bool {
+  if separator is not none and columns.has(:name) { return false }
   begins_table = (columns[0] == :name or (separator is not none and not columns[0].is_axis()))
     and not texts.any(text => text.ends_with(":"))
   end = columns.find_last_where(title => title.is_axis()) else panic("a header has an angle")
@@ -87,6 +88,12 @@ pub fn Header.unit(self) -> Unit? {
 // Whether it can only be a header. Any other comment may just be a note on the rows below it.
 pub fn Header.is_certain(self) -> Bool {
   not @is_comment or (not @is_prose and @separator is not none and @columns.has(:name))
+}
+
+// Whether it can't give a row's columns, unlike "# ra,dec,time in s", which may be prose too.
+pub fn Header.is_only_remark(self) -> Bool {
+  @is_prose
+    and (@separator is none or not @columns.has(:dec) or @columns.all(title => title.is_axis()))
 }
 
 // Whether it finds the row's position in the line too.

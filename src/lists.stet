@@ -156,7 +156,7 @@ fn Draft.add_header(edit self, line: Int, take header: Header) {
   if header.unit() is some(unit) { @stated_units.push(Clue { line, unit, source: :header }) }
 
   // A remark such as "# RA in hours" doesn't replace the columns above it.
-  if header.is_certain() or (@header?.is_prose else true) {
+  if header.is_certain() or (@header?.is_only_remark() else true) {
     @header = header
     @possible_headers = Set()
   } else if not header.is_prose {

@@ -126,6 +126,11 @@ test "a commented header with a phrase for a title is still a header" {
     == "3 A 01:00:00.000 -00:30:00.00"
 }
 
+test "a commented header takes the place of a remark above it" {
+  remark = each("# RA in deg, from Gaia", "# RA in deg, Dec in deg", "# RA and Dec from Gaia")
+  expect shown("{remark}\n# dec,ra,time in s\n30.0,15.0,A") == "3 A 01:00:00.000 +30:00:00.00"
+}
+
 test "a header isn't passed over for the title of another column" {
   expect shown("{each("# ", "")}name,dec,ra,2MASS\nA,30.0,15.0,x")
     == "2 A 01:00:00.000 +30:00:00.00"
