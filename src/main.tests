@@ -128,6 +128,39 @@ test "a reader that goes away ends the tool with 141" with scenarios {
   })
 }
 
+// Runs the command on lists that are named a, b and c.
+fn run_on(lists: [Text], arguments: Str) -> CommandResult {
+  for at, list in lists { write_file("abc"[at..at + 1], list) }
+  run_command(arguments)
+}
+
+test "a quoted name keeps its #" with scenarios {
+  lists: List<Text> = [
+    "ra,dec,name\n83.6331,22.0145,\"Field # 3\" # second visit\n",
+    "\"Field # 4\" 10h00m00s +02°12'00\" # 5\" slit\n",
+  ]
+
+  stdout = """
+    Lists
+    Proposal  Targets  Right ascensions read as
+    a               1  decimal degrees, since line 2 is past 24
+    b               1  units marked on every row
+
+    Groups of targets within 60 arcseconds
+    None
+
+    Catalog
+    RA (h:m:s)    Dec (d:m:s)   Proposal  Line  Target
+    05:34:31.944  +22:00:52.20  a            2  Field # 3
+    10:00:00.000  +02:12:00.00  b            1  Field # 4
+
+    """
+
+  scenarios.run(main, autostart: false, () => {
+    expect run_on(lists, "a b") == CommandResult { exit_code: 0, stdout }
+  })
+}
+
 // The rest sends generated proposals through the whole command, and reads both outputs back.
 
 // Places are in the catalog's order, and those in one patch are within the radius of each other.
