@@ -486,6 +486,39 @@ test "no wording of hours leaves a list in degrees, unless a row or the committe
   }
 }
 
+table Phrase | text: Str {
+  field      | "Field"
+  hash       | " # "
+  numbered   | "#3"
+  quote      | "\""
+  hours      | " RA in hours "
+}
+
+test "whatever is in a quoted name is part of it, and a comment may follow" (
+  phrases: List<Phrase>,
+  layout: Layout,
+  has_comment: Bool,
+) {
+  name = "X{phrases.map(phrase => phrase.text).join("")}Y"
+  quoted = Layout { ..layout, is_quoted: true, is_comment: false }
+  row = quoted.line([name, "15.0", "-0°30'00\"", "12.5", "visit # 2"]).trim_end()
+  expect shown(quoted.header(:degrees) + row + if has_comment { " # 5\" slit, 2 of 3" } else { "" })
+    == "2 {name} 01:00:00.000 -00:30:00.00"
+}
+
+test "with no header, a # in quotes is read as any other mark is" {
+  name = each(`"Field @ 3"`, `"@ 3"`, `"5"" @ 3"`)
+  parts: List<Text> = each([name, "15.0", "-0.5"], ["15.0", "-0.5", name])
+  row = parts.join(each(Gap.all).text) + each("", " # 5\" slit")
+  expect shown(row.replace("@", "#")) == shown(row).replace("@", "#")
+}
+
+test "a mark for arcseconds doesn't keep a comment from beginning" {
+  dec = each(`-0°30'00"`, `-0° 30' 00 "`, `-0d30m00"`)
+  row = ["1h00m00s", dec, "A"].join(each(Gap.all).text)
+  expect shown(row + each(" # 5\" slit", " # \"B\"")) == "1 A 01:00:00.000 -00:30:00.00"
+}
+
 table Piece   | text: Str {
   word        | "X"
   whole       | "12"
