@@ -23,7 +23,8 @@ be opened, and 3 if output was lost.
 ## Lists
 A list is UTF-8 text with one target on each line: a name, the right ascension, the declination,
 and then anything else. Spaces, commas, tabs, semicolons or bars divide them. A `#` begins a
-comment at the start of a line, or between two spaces. These are all the same place:
+comment at the start of a line, or between two spaces outside a quoted cell. These are all the same
+place:
 
     Mintaka 83.001667 -0.299167
     Mintaka 05h32m00.4s -00d17m57s

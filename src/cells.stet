@@ -36,6 +36,49 @@ pub fn has_open_quote(line: Str) -> Bool {
       .any(cell => not cell.is_quoted and cell.text.starts_with("\""))
 }
 
+// The line without any comment that follows its cells.
+pub fn before_comment(line: Str) -> Str {
+  claim line.starts_with(result)
+    and (result == line or line.bytes[result.size..].starts_with(" # "))
+
+  for at in hashes(line) {
+    if at > 0 and line.bytes[at - 1..].starts_with(" # ") { return line[..at - 1] }
+  }
+
+  line
+}
+
+// Where each # is, apart from those in quoted cells.
+pub fn hashes(line: Str) -> List<Size> {
+  var found = List<Size>(), at = 0, starts_cell = true, has_separator = false
+  if not line.has('#') { return found }
+  while at < line.size {
+    byte = line[at]
+    if byte == '"'
+        and (starts_cell or (not has_separator and starts_word(line, at)))
+        and quoted_cell(line[at..]) is some((_, after)) {
+      at = line.size - after.size
+      starts_cell = true
+      continue
+    }
+
+    if byte == '#' { found.push(at) }
+    if separators.has(byte) { has_separator = true }
+    if byte != ' ' { starts_cell = separators.has(byte) }
+    at += 1
+  }
+
+  found
+}
+
+// A mark for arcseconds may follow a space too, but it ends its word.
+fn starts_word(line: Str, at: Size) -> Bool {
+  line.get(at - 1) == ' '
+    and line.get(at + 1) is some(next)
+    and next != ' '
+    and not separators.has(next)
+}
+
 fn cut(text: Str, separator: Ascii?) -> (Str, Str?) {
   if separator is some(character) { text.cut(character) } else { (text, none) }
 }

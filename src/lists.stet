@@ -56,7 +56,7 @@ pub fn read(contents: [u8], clarified: Unit? = none) -> Outcome {
 // The first comment that speaks of right ascensions in hours.
 fn remark_in(lines: [Str]) -> Clue? {
   at = try lines.find_where(
-    line => line.cut('#').1 is some(comment) and headers.speaks_of_hours(comment)
+    line => cells.hashes(line).first() is some(hash) and headers.speaks_of_hours(line[hash + 1..])
   )
 
   Clue { line: at + 1, unit: :hours, source: :remark }
@@ -130,7 +130,7 @@ fn Draft.add_line(edit self, line: Int, whole_text: Str) {
     return
   }
 
-  (text, _) = whole_text.cut_text(" # ")
+  text = cells.before_comment(whole_text)
   if text.trim_chars(filler).is_empty() { return }
   if headers.read(text, is_comment: false) is some(header) { return @add_header(line, header) }
   if cells.has_open_quote(whole_text) {
@@ -261,14 +261,14 @@ fn position_of(row: Row, unit: Unit) -> sky.Position {
 
 // Whether a line is anything but a comment, a header, a blank or a rule.
 spec fn is_row(line: Str) -> Bool {
-  (text, _) = line.cut_text(" # ")
+  text = cells.before_comment(line)
   not line.trim_start().starts_with("#")
     and text.bytes.any(byte => byte is not ' ' | '\t' | ',' | ';' | '|' | '-' | '=' | '+' | ':')
     and headers.read(text, is_comment: false) is none
 }
 
 spec fn row_under(header: Header?, line: Str) -> Row? {
-  (text, _) = line.cut_text(" # ")
+  text = cells.before_comment(line)
   if header is some(above) {
     if above.read_row(text) returns row { row } else { none }
   } else {
@@ -286,7 +286,7 @@ spec fn unit_stated_by(line: Str) -> Unit? {
     return (try headers.read(comment, is_comment: true)).unit()
   }
 
-  (text, _) = line.cut_text(" # ")
+  text = cells.before_comment(line)
   if text.trim_chars(filler).is_empty() { return none }
   (try headers.read(text, is_comment: false)).unit()
 }
