@@ -161,6 +161,33 @@ test "a quoted name keeps its #" with scenarios {
   })
 }
 
+// Expects the CSV to have just these rows, and the held lists' reasons to begin as given.
+fn expect_catalog(lists: [Text], arguments: Str, rows: [Text], held: [Text]) {
+  result = run_on(lists, "{arguments} --csv")
+  expect result.exit_code == if held.is_empty() { 0 } else { 1 }
+  expect result.stdout.lines()[1..].join("\n") == rows.join("\n")
+  reasons = section(result.stderr, "Held").filter(line => not line.starts_with("targets:"))
+  expect reasons.size == held.size
+  for at, start in held { expect reasons[at].starts_with(start) }
+}
+
+test "a line of units that has hours holds its list" with scenarios {
+  lists: List<Text> = [
+    "name RA Dec\n# (h) (deg)\nCrab 5.5755 22.0145\n",
+    "# Units: hours, degrees\nCrab 5.5755 22.0145\n",
+    "name RA Dec time\n# (deg) (deg) (h)\nM31 10.6847 41.2690 2\n",
+  ]
+
+  scenarios.run(main, autostart: false, () => {
+    expect_catalog(
+      lists,
+      "a b c",
+      ["c,3,M31,10.6847000,41.2690000,,"],
+      ["a: the comment on line 2 speaks of hours", "b: the comment on line 1 speaks of hours"],
+    )
+  })
+}
+
 // The rest sends generated proposals through the whole command, and reads both outputs back.
 
 // Places are in the catalog's order, and those in one patch are within the radius of each other.
