@@ -519,6 +519,47 @@ test "a mark for arcseconds doesn't keep a comment from beginning" {
   expect shown(row + each(" # 5\" slit", " # \"B\"")) == "1 A 01:00:00.000 -00:30:00.00"
 }
 
+test "no line of units leaves a list in degrees, unless a row or the committee shows that" {
+  form = each("(@) (%)", "[@]\t[%]", "Units: @, %.", "@/%", "-,@,%,mag", "2000.0 @—%", "@.%")
+  above = each("name RA Dec\n# ", "name,ra_deg,dec\n#", "\nname RA Dec # ")
+  for hours in ["h", "ʰ", "hr", "Hrs", "hour", "HOURS", "hourangle"] {
+    for degrees in ["d", "°", "º", "deg", "Degs", "degree", "DEGREES"] {
+      top = above + form.replace("@", hours).replace("%", degrees)
+      for row in ["A 12.5 1.0", "A 12:30:00 +1:00:00"] {
+        text = shown("{top}\n{row}")
+        if row.contains(":") and not above.contains("ra_deg") {
+          expect text == either
+        } else {
+          expect text.starts_with("held") and text.contains("the comment on line 2 speaks of hours")
+        }
+
+        expect shown("{top}\n{row}", :hours) == "3 A 12:30:00.000 +01:00:00.00"
+        expect shown("{top}\n{row}", :degrees) == "3 A 00:50:00.000 +01:00:00.00"
+      }
+
+      expect shown("{top}\nA 187.5 1.0") == "3 A 12:30:00.000 +01:00:00.00"
+    }
+  }
+}
+
+test "other hours and degrees aren't a line of units" {
+  comment = each(
+    "# (deg) (deg) (h)",
+    "# 2 hours at 30 degrees",
+    "# H.D. numbers",
+    "# name RA Dec H d",
+    "# name RA(deg) Dec time(h) deg_polarized",
+  )
+
+  expect shown("{comment}\nA 15.000 1.000 7.5 2.5") == "2 A 01:00:00.000 +01:00:00.00"
+  expect shown("Field #3,15.0,1.0,h,deg") == "1 Field #3 01:00:00.000 +01:00:00.00"
+}
+
+test "a line of units may be in capitals, or follow a row with any spacing" {
+  list = each("# (H) (DEG)\nA 12.5 1.0", "A\t12.5\t1.0\t# h, deg", "A 12.5 1.0 #h deg")
+  expect shown(list).starts_with("held: the comment on line 1 speaks of hours")
+}
+
 table Piece   | text: Str {
   word        | "X"
   whole       | "12"
