@@ -45,7 +45,10 @@
 - Decimals are only hours if they have an `h` or the list is given by `--hours`. Any other clue to
   hours that's about them holds the list.
 - A comment that names the right ascension and then hours, in words that aren't a header's, settles
-  nothing. But then only a row or the committee can put the list in degrees.
+  nothing. But then only a row or the committee can put the list in degrees. The same goes for a
+  comment with a word for hours just before one for degrees, such as `# (h) (deg)`.
+- What follows a `#` after a row or a header can cast such doubt even without the two spaces, as in
+  `#hours, degrees`.
 - Below a header, a comment that looks like one only replaces it if it has commas or tabs and a
   column for the name. Otherwise a row is refused unless both give the same position.
 - If a header has the position in two forms, the first is read. Its rows are refused if the titles

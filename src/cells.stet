@@ -48,6 +48,18 @@ pub fn before_comment(line: Str) -> Str {
   line
 }
 
+// The comment that's the whole line or follows its cells, in any spacing. The # of "Field #3" or
+// "Field#A" begins none.
+pub fn comment_in(line: Str) -> Str? {
+  if line.trim_start().strip_prefix("#") is some(comment) { return comment }
+  at = try hashes(line).first_where(hash => {
+    (line[hash - 1] == ' ' or separators.has(line[hash - 1]))
+      and line.get(hash + 1) is not some('0'..='9')
+  })
+
+  line[at + 1..]
+}
+
 // Where each # is, apart from those in quoted cells.
 pub fn hashes(line: Str) -> List<Size> {
   var found = List<Size>(), at = 0, starts_cell = true, has_separator = false

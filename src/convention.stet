@@ -3,7 +3,7 @@ import ./angles { Angle, Unit }
 
 // Something on a line of the list that rules out one of the two units.
 pub data Clue { line: Int, unit: Unit, source: Source }
-pub type Source = letter | past_24 | header | remark
+pub type Source = letter | past_24 | header | remark | line_of_units
 
 type Verdict = settled(Clue) | no_clue | conflict(hours: Clue, degrees: Clue)
 
@@ -20,6 +20,7 @@ pub data Convention { sexagesimal: Basis?, decimal: Basis? }
 // Why a list is held for clarification.
 pub type Unsettled =
   | either_unit
+  | doubted_header(Clue)  // a line of units has hours, and only a header shows degrees
   | conflict(hours: Clue, degrees: Clue)
   | decimal_hours(Clue)
   | mixed_hours(Clue)  // the same among sexagesimal rows, where `--hours` isn't about the decimals
@@ -66,6 +67,10 @@ pub fn infer(column: [Written], headers: [Clue], remark: Clue?, clarified: Unit?
   // A header's degrees may have been written for the decimals, or be taken back by the remark.
   sexagesimal = infer_sexagesimal(others, headers, clarified)
   if (not decimals.is_empty() or remark is not none) and assumes_degrees(sexagesimal, others) {
+    if remark is some(clue) and clue.source == :line_of_units {
+      fail Unsettled.doubted_header(clue)
+    }
+
     fail Unsettled.either_unit
   }
 
@@ -235,7 +240,7 @@ fn Clue.describe(self) -> Text {
     :letter => "line {@line} is marked as {@unit.name}"
     :past_24 => "line {@line} is past 24"
     :header => "the header on line {@line} says {@unit.name}"
-    :remark => "the comment on line {@line} speaks of {@unit.name}"
+    :remark | :line_of_units => "the comment on line {@line} speaks of {@unit.name}"
   }
 }
 
@@ -259,6 +264,7 @@ fn Basis.describe(self) -> Text {
 pub fn Unsettled.describe(self) -> Text {
   match self {
     :either_unit => "its right ascensions could equally be in hours or degrees"
+    :doubted_header(clue) => "{Unsettled.either_unit.describe()}, since {clue.describe()}"
     :conflict(hours, degrees) => "{hours.describe()}, but {degrees.describe()}"
     :decimal_hours(clue) => "{clue.describe()}, but plain decimals are usually degrees"
     :mixed_hours(clue) =>

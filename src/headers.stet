@@ -1,4 +1,5 @@
 // Reads a list's header, and the rows below it.
+import unicode
 import ./angles { Unit }
 import ./cells
 import ./rows { Row }
@@ -55,25 +56,52 @@ fn is_sentence(texts: [Text], columns: [Title], separator: Ascii?) -> Bool {
 }
 
 const ra_words: List<Text> = ["ra", "ras", "ascension", "ascensions"]
-const hour_words: List<Text> = ["hour", "hours", "hourangle", "hr", "hrs"]
+const hour_words: List<Text> = ["hour", "hours", "hourangle", "hr", "hrs", "ʰ"]
+const degree_words: List<Text> = ["degree", "degrees", "deg", "degs", "d", "°", "º"]
 const not_in_words = ascii_set_where(byte => not byte.is_letter() and not byte.is_digit())
 
 // Whether a comment names the right ascension and then hours, in any wording. Hours after a number
 // are a length of time, and so are those of a later column if the right ascension has its own unit.
 pub fn speaks_of_hours(comment: Str) -> Bool {
-  if read(comment, is_comment: true) is some(header)
-      and not header.is_prose
-      and header.unit() is not none {
-    return false
-  }
-
+  if is_header_with_unit(comment) { return false }
   undotted = comment.replace(".", "")
   words = undotted.split_in(not_in_words).filter(word => not word.is_empty())
   ra = words.find_where(word => ra_words.has(word.lower_ascii())) else return false
-  any at in ra + 1..words.size {
-    (words[at] == "h" or hour_words.has(words[at].lower_ascii()))
-      and not words[at - 1][0].is_digit()
+  any at in ra + 1..words.size { is_hours(words[at]) and not words[at - 1][0].is_digit() }
+}
+
+// Whether a comment has hours just before degrees, as "(h) (deg)" does.
+pub fn is_line_of_units(comment: Str) -> Bool {
+  words = words_in(comment)
+  has_both = any at in 1..words.size {
+    degree_words.has(words[at].lower_ascii())
+      and (is_hours(words[at - 1]) or (words[at - 1] == "H" and words[at].size > 1))
   }
+
+  has_both and not is_header_with_unit(comment)
+}
+
+// A capital H is more often a band or an initial.
+fn is_hours(word: Str) -> Bool { word == "h" or hour_words.has(word.lower_ascii()) }
+
+fn is_header_with_unit(comment: Str) -> Bool {
+  read(comment, is_comment: true) is some(header)
+    and not header.is_prose
+    and header.unit() is not none
+}
+
+// The runs of letters and digits, and the signs for degrees.
+fn words_in(comment: Str) -> List<Text> {
+  var spaced = ""
+  for character in comment.chars {
+    match character {
+      '°' | '˚' => spaced.add(" ° ")
+      _ if character.is_digit() or unicode.is_letter(character) => spaced.push_char(character)
+      else => spaced.push(' ')
+    }
+  }
+
+  spaced.words().map(word => "{word}")
 }
 
 fn cell_texts(line: Str, separator: Ascii?) -> List<Text> {

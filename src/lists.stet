@@ -53,13 +53,19 @@ pub fn read(contents: [u8], clarified: Unit? = none) -> Outcome {
   draft.finish(remark_in(all_lines), clarified)
 }
 
-// The first comment that speaks of right ascensions in hours.
+// The first comment that speaks of right ascensions in hours, or else the first line of units that
+// has them.
 fn remark_in(lines: [Str]) -> Clue? {
-  at = try lines.find_where(
+  in_words = lines.find_where(
     line => cells.hashes(line).first() is some(hash) and headers.speaks_of_hours(line[hash + 1..])
   )
 
-  Clue { line: at + 1, unit: :hours, source: :remark }
+  if in_words is some(at) { return Clue { line: at + 1, unit: :hours, source: :remark } }
+  at = try lines.find_where(
+    line => cells.comment_in(line) is some(comment) and headers.is_line_of_units(comment)
+  )
+
+  Clue { line: at + 1, unit: :hours, source: :line_of_units }
 }
 
 fn draft_of(lines: [Str]) -> Draft {
