@@ -188,6 +188,32 @@ test "a line of units that has hours holds its list" with scenarios {
   })
 }
 
+test "a list that may be in radians is held" with scenarios {
+  lists: List<Text> = [
+    "# name RA(rad) Dec(rad)\nCrab 1.45968 0.38423\n",
+    "name,ra,dec\n# RA and Dec in radians\nCrab,1.45968,0.38423\n",
+    "# position angles in radians\nField 1.5000 2.2500\nM31 10.6847 41.2690\n",
+  ]
+
+  rows: List<Text> = ["c,2,Field,1.5000000,2.2500000,,", "c,3,M31,10.6847000,41.2690000,,"]
+  reason = "the comment speaks of radians"
+  scenarios.run(main, autostart: false, () => {
+    expect_catalog(lists, "a b c", rows, ["a: line 1: {reason}", "b: line 2: {reason}"])
+  })
+}
+
+test "the committee can settle a line of units, or a comment about radians" with scenarios {
+  lists: List<Text> = [
+    "name RA Dec\n# (h) (deg)\nCrab 5.5755 22.0145\n",
+    "# position angles in radians\nField 1.5000 2.2500\n",
+  ]
+
+  rows: List<Text> = ["b,2,Field,1.5000000,2.2500000,,", "a,3,Crab,83.6325000,22.0145000,,"]
+  scenarios.run(main, autostart: false, () => {
+    expect_catalog(lists, "a b --hours a --degrees b", rows, [])
+  })
+}
+
 // The rest sends generated proposals through the whole command, and reads both outputs back.
 
 // Places are in the catalog's order, and those in one patch are within the radius of each other.
