@@ -560,6 +560,50 @@ test "a line of units may be in capitals, or follow a row with any spacing" {
   expect shown(list).starts_with("held: the comment on line 1 speaks of hours")
 }
 
+table Ra     | text: Str     | is_plain: Bool | fits_radians: Bool {
+  zero       | "0.0"         | true           | true
+  full_turn  | "6.2832"      | true           | true
+  at_limit   | "6.3"         | true           | true
+  past_limit | "6.300000001" | true           | false
+  large      | "187.5"       | true           | false
+  marked     | "1.5d"        | false          | true
+  far_marked | "187.5d"      | false          | false
+  colons     | "187:30:00"   | false          | false
+}
+
+test "a comment about radians holds a list just if its plain decimals could be in them" (
+  column: List<Ra>,
+  clarified: Unit?,
+  place: u8,
+) {
+  if column.is_empty() { return }
+  at = Int(place) % (column.size + 1)
+  var lines = column.map(ra => "A {ra.text} +0.5")
+  lines.insert(at, "# in @")
+  (with_comment, without) = (lines.join("\n").replace("@", "radians"), lines.join("\n"))
+
+  plain = column.filter(ra => ra.is_plain)
+  if not plain.is_empty() and plain.all(ra => ra.fits_radians) and clarified != :degrees {
+    expect shown(with_comment, clarified).contains("line {at + 1}: the comment speaks of radians")
+  } else {
+    expect read(with_comment, clarified) == read(without, clarified)
+  }
+}
+
+test "no spelling of radians in a comment is passed over" {
+  word = each("rad", "Rad", "RAD", "radian", "radians", "Radians")
+  comment = each("@", "RA(@)", "ra_@ dec_@", "Units: @.", "ra.@", "“@”").replace("@", word)
+  list = each("# @\nA 1 0", "A 1.5 0.5 # @", "A\t1.5\t0.5\t#@").replace("@", comment)
+  expect shown(list).starts_with("held: line 1: the comment speaks of radians")
+}
+
+test "other words and names aren't a comment about radians" {
+  comment = each("radius", "radio", "gradians", "mrad", "name RAd DEd", "radián")
+  expect shown("# {comment}\nA 1.5 0.5") == "2 A 00:06:00.000 +00:30:00.00"
+  name = each("rad", "Field #3 rad", "Field#rad", "\"Field # rad\"")
+  expect shown("{name} 1.5 0.5").ends_with("00:06:00.000 +00:30:00.00")
+}
+
 table Piece   | text: Str {
   word        | "X"
   whole       | "12"
