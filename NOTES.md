@@ -49,6 +49,9 @@
   comment with a word for hours just before one for degrees, such as `# (h) (deg)`.
 - What follows a `#` after a row or a header can cast such doubt even without the two spaces, as in
   `#hours, degrees`.
+- A comment with the word `rad`, `radian` or `radians` holds a list that has plain decimal right
+  ascensions, unless one of those is past 6.3 or `--degrees` is given. Nothing is converted. The
+  title `RAd` isn't that word.
 - Below a header, a comment that looks like one only replaces it if it has commas or tabs and a
   column for the name. Otherwise a row is refused unless both give the same position.
 - If a header has the position in two forms, the first is read. Its rows are refused if the titles

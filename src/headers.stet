@@ -81,6 +81,13 @@ pub fn is_line_of_units(comment: Str) -> Bool {
   has_both and not is_header_with_unit(comment)
 }
 
+const radian_words: List<Text> = ["rad", "radian", "radians"]
+
+// "RAd" is a title for the right ascension in degrees.
+pub fn speaks_of_radians(comment: Str) -> Bool {
+  words_in(comment).any(word => radian_words.has(word.lower_ascii()) and word != "RAd")
+}
+
 // A capital H is more often a band or an initial.
 fn is_hours(word: Str) -> Bool { word == "h" or hour_words.has(word.lower_ascii()) }
 

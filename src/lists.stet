@@ -50,6 +50,7 @@ pub fn read(contents: [u8], clarified: Unit? = none) -> Outcome {
   all_lines = plain.lines()
   var draft = draft_of(all_lines)
   draft.check_columns()
+  if clarified != :degrees { draft.check_radians(all_lines) }
   draft.finish(remark_in(all_lines), clarified)
 }
 
@@ -198,6 +199,26 @@ fn Draft.check_columns(edit self) {
       @refuse(line, rows.Problem.two_readings.message)
     }
   }
+}
+
+// A little more than a full circle in radians.
+const most_radians = 63 * sky.degree / 10
+
+// Blames the first comment about radians, if the plain decimals could be in them.
+fn Draft.check_radians(edit self, lines: [Str]) {
+  if not @entries.any(entry => entry.row.ra.style == :plain)
+      or @entries.any(
+        entry => entry.row.ra.style == :plain and entry.row.ra.size() > most_radians
+      ) {
+    return
+  }
+
+  at = lines.find_where(line => is_about_radians(line)) else return
+  @refuse(at + 1, "the comment speaks of radians, which aren't read; give positions in degrees")
+}
+
+fn is_about_radians(line: Str) -> Bool {
+  cells.comment_in(line) is some(comment) and headers.speaks_of_radians(comment)
 }
 
 fn Draft.finish(edit self, remark: Clue?, clarified: Unit?) -> Outcome {

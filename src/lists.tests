@@ -397,9 +397,21 @@ test "a list with a header is read exactly, in any order of columns and by the h
     expected.push(sample.target(at + 2, ra, dec))
   }
 
+  // Behind a #, the title of a radius is also a word for radians.
+  largest = expected.map(target => target.position.ra).max() else panic("there's a sample")
+  could_be_radians = largest <= 63 * sky.degree / 10 * unit.ticks_per_second
+  if marks is none and could_be_radians and layout.is_comment and layout.extra is :radius | :sized {
+    expect shown(text).contains("line 1: the comment speaks of radians")
+    if unit == :degrees {
+      expect read(text, unit) is :accepted(targets, _) and targets == expected
+    }
+
+    return
+  }
+
   expect read(text, unit) is :accepted(targets, _) and targets == expected
   if marks is none and unit == :hours {
-    // With no header's unit these pass for degrees, which is an open question in NOTES.md.
+    // With no header's unit these pass for degrees, as plain decimals do.
     if layout.states_unit {
       expect shown(text)
         == "held: the header on line 1 says hours, but plain decimals are usually degrees"
