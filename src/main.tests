@@ -214,6 +214,19 @@ test "the committee can settle a line of units, or a comment about radians" with
   })
 }
 
+test "a commented header with unknown titles holds its list" with scenarios {
+  lists: List<Text> = [
+    "# name,z,alpha,delta\nA,0.158,87.28,2.05\n",
+    "# name,dec0,ra0\nCrab,22.0145,83.6331\n",
+    "# Target, backup\nM31,10.6847,41.2690\n",
+  ]
+
+  held: List<Text> = ["a: line 1: the comment looks like a header", "b: line 1: the comment looks"]
+  scenarios.run(main, autostart: false, () => {
+    expect_catalog(lists, "a b c", ["c,2,M31,10.6847000,41.2690000,,"], held)
+  })
+}
+
 // The rest sends generated proposals through the whole command, and reads both outputs back.
 
 // Places are in the catalog's order, and those in one patch are within the radius of each other.
