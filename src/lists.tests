@@ -616,6 +616,64 @@ test "other words and names aren't a comment about radians" {
   expect shown("{name} 1.5 0.5").ends_with("00:06:00.000 +00:30:00.00")
 }
 
+// Titles for the two angles, of which the program knows one at most.
+table Unknown | ra: Str    | dec: Str {
+  greek       | "alpha"    | "delta"
+  numbered    | "ra0"      | "dec0"
+  ra_known    | "ra"       | "delta"
+  unit_known  | "RA (deg)" | "y"
+  dec_known   | "x"        | "Dec"
+}
+
+table Aside | text: Str {
+  blank     | ""
+  rule      | "---,---"
+  comment   | "# Target, backup"
+  unit      | "# RA in degrees"
+  sentence  | "# The RA and Dec are from Gaia"
+}
+
+test "no row is read below a header whose angles aren't known, with or without a #" (
+  sample: Sample,
+  layout: Layout,
+  unknown: Unknown,
+  above: List<Aside>,
+  below: List<Aside>,
+) {
+  header = layout.line([layout.titles.name_title, unknown.ra, unknown.dec, layout.extra.title, "z"])
+  (ra, dec) = (decimal_of(sample.ra), decimal_of(sample.dec))
+  text = above.map(aside => "{aside.text}\n").join("")
+    + (if layout.is_comment { "# {header}" } else { header })
+    + below.map(aside => "{aside.text}\n").join("")
+    + layout.line([sample.name.text, ra.text, sample.signed(dec.text), "12.5", "0.158"])
+  expect read(text, each(none, Unit.degrees)) is :held(reasons)
+    and reasons.any(reason => reason.starts_with("line {above.size + 1}: "))
+}
+
+test "a header with unknown titles is noticed among rows, and where tabs line it up" {
+  list = each(
+    "B,15.0,1.0\n# name,dec0,ra0\nA,1.0,15.0 # faint, red",
+    "\n#\tname\t\tdec0\tra0\nA\t1.0\t\t15.0",
+    "\n# | name | dec0 | ra0 |\n| A | 1.0 | 15.0 |",
+  )
+
+  expect shown(list).starts_with("held: line 2: the comment looks like a header")
+}
+
+test "any other comment with a title for the name is ignored" {
+  list = each(
+    "name,ra,dec\n# name,alpha,delta\nA,15.0,1.0",
+    "# name,alpha,delta\nname,ra,dec\nA,15.0,1.0",
+    "# name,alpha,delta,z\nB,15.0,1.0\nA,15.0,1.0,0.1",
+    "# name alpha delta\nA 15.0 1.0",
+    "# id,alpha,delta\nA,15.0,1.0",
+    "# Target, backup\n\"A\" 15.0 1.0",
+    "A,15.0,1.0\n# name,alpha,delta",
+  )
+
+  expect shown(list).ends_with(" A 01:00:00.000 +01:00:00.00")
+}
+
 table Piece   | text: Str {
   word        | "X"
   whole       | "12"
