@@ -52,6 +52,9 @@
 - A comment with the word `rad`, `radian` or `radians` holds a list that has plain decimal right
   ascensions, unless one of those is past 6.3 or `--degrees` is given. Nothing is converted. The
   title `RAd` isn't that word.
+- Where no header has given columns, a comment line holds its list if it has a cell that's a title
+  for the name, no known titles for both angles, and as many cells as the next row. Both have to be
+  divided by commas, tabs, semicolons or bars. A remark such as `# RA in degrees` gives no columns.
 - Below a header, a comment that looks like one only replaces it if it has commas or tabs and a
   column for the name. Otherwise a row is refused unless both give the same position.
 - If a header has the position in two forms, the first is read. Its rows are refused if the titles

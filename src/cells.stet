@@ -36,6 +36,20 @@ pub fn has_open_quote(line: Str) -> Bool {
       .any(cell => not cell.is_quoted and cell.text.starts_with("\""))
 }
 
+// Whether both lines have separators, and as many cells as each other.
+pub fn are_as_many(upper: Str, lower: Str) -> Bool {
+  (above, above_filled) = count(upper) else return false
+  (below, below_filled) = count(lower) else return false
+  above == below or above_filled == below_filled
+}
+
+// How many cells the line has, and how many if its tabs only line things up.
+fn count(line: Str) -> (Size, Size)? {
+  separator = try separator_of(line)
+  all = split(line, separator)
+  (all.size, all.count(cell => separator != '\t' or not cell.text.is_empty()))
+}
+
 // The line without any comment that follows its cells.
 pub fn before_comment(line: Str) -> Str {
   claim line.starts_with(result)

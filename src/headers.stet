@@ -30,10 +30,21 @@ pub fn read(line: Str, is_comment: Bool) -> Header? {
 
   // A comment may only give the unit, as in "# RA in hours".
   is_about_ra = is_comment and columns.first() is some(:ra(some(_)))
-  has_both = columns.any(title => title is :ra(_)) and columns.has(:dec)
+  has_both = has_both_angles(columns)
   if not is_about_ra and not has_both { return none }
   is_prose = is_comment and (not has_both or is_sentence(texts, columns, separator))
   Header { columns, separator, is_comment, is_prose }
+}
+
+fn has_both_angles(columns: [Title]) -> Bool {
+  columns.any(title => title is :ra(_)) and columns.has(:dec)
+}
+
+// Whether a comment may be a header whose angles we don't know, as "name,z,alpha,delta" is.
+pub fn has_unknown_angles(comment: Str) -> Bool {
+  separator = cells.separator_of(comment) else return false
+  columns = cell_texts(comment, separator).map(text => titles.read(text))
+  columns.has(:name) and not has_both_angles(columns)
 }
 
 // Whether it starts with a number that isn't part of a title, as those of "2MASS" and "24 um" are.

@@ -17,7 +17,8 @@ data Entry { line: Int, row: Row }
 // What has been made of the lines so far.
 type Draft {
   header: Header? = none,
-  possible_headers: Set<Header> = Set(),  // comments below `header` that may have replaced it
+  possible_headers: Set<Header> = Set(),    // comments below `header` that may have replaced it
+  unknown_headers: List<(Int, Text)> = [],  // comments since the last row that may head the next
   stated_units: List<Clue> = [],
   entries: List<Entry> = [],
   problems: List<(Int, Text)> = [],
@@ -134,12 +135,20 @@ fn Draft.add_line(edit self, line: Int, whole_text: Str) {
 
   if whole_text.trim_start().strip_prefix("#") is some(comment) {
     if headers.read(comment, is_comment: true) is some(header) { @add_header(line, header) }
+    if headers.has_unknown_angles(comment) { @unknown_headers.push((line, comment)) }
     return
   }
 
   text = cells.before_comment(whole_text)
   if text.trim_chars(filler).is_empty() { return }
   if headers.read(text, is_comment: false) is some(header) { return @add_header(line, header) }
+  if @take_unknown_header(text) is some(above) {
+    return @refuse(
+      above,
+      "the comment looks like a header, but has no known titles for both angles",
+    )
+  }
+
   if cells.has_open_quote(whole_text) {
     return @refuse(line, "a quoted cell has to end on its own line")
   }
@@ -163,13 +172,22 @@ fn Draft.add_header(edit self, line: Int, take header: Header) {
   if header.unit() is some(unit) { @stated_units.push(Clue { line, unit, source: :header }) }
 
   // A remark such as "# RA in hours" doesn't replace the columns above it.
-  if header.is_certain() or (@header?.is_only_remark() else true) {
+  if header.is_certain() or not @has_columns() {
     @header = header
     @possible_headers = Set()
   } else if not header.is_prose {
     @possible_headers.add(header)
   }
 }
+
+// The line of a comment that seems to give this row's columns, where no header does.
+fn Draft.take_unknown_header(edit self, row: Str) -> Int? {
+  comments = replace(edit @unknown_headers, [])
+  if @has_columns() { return none }
+  comments.first_where(((_, comment)) => cells.are_as_many(comment, row))?.0
+}
+
+fn Draft.has_columns(self) -> Bool { @header is some(header) and not header.is_only_remark() }
 
 fn Draft.refuse(edit self, line: Int, reason: Str) { @problems.push((line, reason)) }
 
