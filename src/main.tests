@@ -227,6 +227,19 @@ test "a commented header with unknown titles holds its list" with scenarios {
   })
 }
 
+test "a target that awaits its position holds its list" with scenarios {
+  lists: List<Text> = [
+    "Crab 83.6331 22.0145\nGRB RA and Dec to follow\n",
+    "Vega RA ? Dec ?\nCrab 83.6331 22.0145\n",
+    "name,ra,dec,observed?\nM31,10.6847,41.2690,no\nname,ra,dec,observed?\n",
+  ]
+
+  held: List<Text> = ["a: line 2: there's no readable position", "b: line 1: there's no readable"]
+  scenarios.run(main, autostart: false, () => {
+    expect_catalog(lists, "a b c", ["c,2,M31,10.6847000,41.2690000,,"], held)
+  })
+}
+
 // The rest sends generated proposals through the whole command, and reads both outputs back.
 
 // Places are in the catalog's order, and those in one patch are within the radius of each other.
