@@ -55,6 +55,10 @@
 - Where no header has given columns, a comment line holds its list if it has a cell that's a title
   for the name, no known titles for both angles, and as many cells as the next row. Both have to be
   divided by commas, tabs, semicolons or bars. A remark such as `# RA in degrees` gives no columns.
+- A would-be header with no `#` is an unreadable row if a placeholder such as `TBD` or `?` directly
+  follows an angle's title as its own word, or if it comes after the last row and has no title for
+  the name. A lone dash is a placeholder only at the end of a cell. In a phrase with `RA and`, a word
+  such as `Star` isn't a title.
 - Below a header, a comment that looks like one only replaces it if it has commas or tabs and a
   column for the name. Otherwise a row is refused unless both give the same position.
 - If a header has the position in two forms, the first is read. Its rows are refused if the titles

@@ -10,6 +10,7 @@ pub type Header {
   separator: Ascii?,
   is_comment: Bool,
   pub readonly is_prose: Bool,
+  pub readonly has_name: Bool,  // whether it has a title for the name
 }
 
 // A comment with one of these is a sentence, whose words aren't all columns.
@@ -33,7 +34,16 @@ pub fn read(line: Str, is_comment: Bool) -> Header? {
   has_both = has_both_angles(columns)
   if not is_about_ra and not has_both { return none }
   is_prose = is_comment and (not has_both or is_sentence(texts, columns, separator))
-  Header { columns, separator, is_comment, is_prose }
+
+  // In "Barnard's Star RA and Dec to follow", "Star" is no title.
+  is_phrase = separator is none and texts.get(ra_column(columns) + 1) == "and"
+  Header {
+    columns,
+    separator,
+    is_comment,
+    is_prose,
+    has_name: columns.has(:name) and not is_phrase,
+  }
 }
 
 fn has_both_angles(columns: [Title]) -> Bool {
@@ -45,6 +55,27 @@ pub fn has_unknown_angles(comment: Str) -> Bool {
   separator = cells.separator_of(comment) else return false
   columns = cell_texts(comment, separator).map(text => titles.read(text))
   columns.has(:name) and not has_both_angles(columns)
+}
+
+// Whether a placeholder follows an angle's title as its own word, as in "Vega RA ? Dec ?".
+pub fn awaits_position(line: Str) -> Bool {
+  pieces = cell_texts(line, cells.separator_of(line))
+    .flat_map(cell => titles.split_at_spaces(without_punctuation(cell)))
+  any at, piece in pieces {
+    // A title takes in any marks after it.
+    titles.read(piece).is_axis()
+      and (piece.words().list()[1..].any(word => rows.is_placeholder(word))
+        or (pieces.get(at + 1) is some(next) and rows.is_placeholder(next.cut(' ').0)))
+  }
+}
+
+const punctuation = ascii_set(" \t=:()[].")
+
+// A dash before another word only divides a title, as in "RA - J2000".
+fn without_punctuation(cell: Str) -> Text {
+  var text = cell.split_in(punctuation).filter(word => not word.is_empty()).join(" ")
+  for dash in angles.minus_signs { text = text.replace(" {dash} ", " ") }
+  text
 }
 
 // Whether it starts with a number that isn't part of a title, as those of "2MASS" and "24 um" are.

@@ -50,6 +50,7 @@ pub fn read(contents: [u8], clarified: Unit? = none) -> Outcome {
   plain = with_plain_spacing(text)
   all_lines = plain.lines()
   var draft = draft_of(all_lines)
+  draft.check_ending(all_lines)
   draft.check_columns()
   if clarified != :degrees { draft.check_radians(all_lines) }
   draft.finish(remark_in(all_lines), clarified)
@@ -141,7 +142,11 @@ fn Draft.add_line(edit self, line: Int, whole_text: Str) {
 
   text = cells.before_comment(whole_text)
   if text.trim_chars(filler).is_empty() { return }
-  if headers.read(text, is_comment: false) is some(header) { return @add_header(line, header) }
+  if headers.read(text, is_comment: false) is some(header) {
+    if headers.awaits_position(text) { return @refuse(line, rows.Problem.no_position.message) }
+    return @add_header(line, header)
+  }
+
   if @take_unknown_header(text) is some(above) {
     return @refuse(
       above,
@@ -190,6 +195,20 @@ fn Draft.take_unknown_header(edit self, row: Str) -> Int? {
 fn Draft.has_columns(self) -> Bool { @header is some(header) and not header.is_only_remark() }
 
 fn Draft.refuse(edit self, line: Int, reason: Str) { @problems.push((line, reason)) }
+
+// Refuses what passed for a header but has neither rows nor a title for the name, as in
+// "GRB RA and Dec to follow".
+fn Draft.check_ending(edit self, lines: [Str]) {
+  last_entry = @entries.last() else return
+  last_row = max(last_entry.line, @problems.last()?.0 else 0)
+  for at in last_row..lines.size {
+    if not lines[at].trim_start().starts_with("#")
+        and headers.read(cells.before_comment(lines[at]), is_comment: false) is some(header)
+        and not header.has_name {
+      @refuse(at + 1, rows.Problem.no_position.message)
+    }
+  }
+}
 
 // Refuses the decimal rows that look fine alone, but not beside the others.
 fn Draft.check_columns(edit self) {
@@ -309,7 +328,7 @@ spec fn is_row(line: Str) -> Bool {
   text = cells.before_comment(line)
   not line.trim_start().starts_with("#")
     and text.bytes.any(byte => byte is not ' ' | '\t' | ',' | ';' | '|' | '-' | '=' | '+' | ':')
-    and headers.read(text, is_comment: false) is none
+    and (headers.read(text, is_comment: false) is none or headers.awaits_position(text))
 }
 
 spec fn row_under(header: Header?, line: Str) -> Row? {
@@ -332,7 +351,7 @@ spec fn unit_stated_by(line: Str) -> Unit? {
   }
 
   text = cells.before_comment(line)
-  if text.trim_chars(filler).is_empty() { return none }
+  if text.trim_chars(filler).is_empty() or headers.awaits_position(text) { return none }
   (try headers.read(text, is_comment: false)).unit()
 }
 

@@ -203,6 +203,15 @@ fn first_run(line: [Token]) -> Size? {
 
 const placeholders: List<Text> = ["tbd", "tba", "tbc", "n/a", "nan", "null", "none", "unknown"]
 
+// Whether a word could stand for a missing value.
+pub fn is_placeholder(word: Str) -> Bool { says_missing(word) or is_marks(word) }
+
+fn says_missing(word: Str) -> Bool { placeholders.has(word.lower_ascii()) or word == "NA" }
+
+fn is_marks(word: Str) -> Bool {
+  word.chars.all(mark => mark == '?' or angles.minus_signs.has("{mark}"))
+}
+
 // Whether a word is where an angle was meant to be, and so isn't part of the name.
 fn stands_for_angle(line: [Token], at: Size) -> Bool {
   if line[at].is_quoted { return false }
@@ -211,10 +220,8 @@ fn stands_for_angle(line: [Token], at: Size) -> Bool {
   if at == 0 { return false }
 
   // A dash may also divide a name, as in "NGC 224 - core".
-  is_marks = word.chars.all(mark => mark == '?' or angles.minus_signs.has("{mark}"))
-  placeholders.has(word.lower_ascii())
-    or word == "NA"
-    or (is_marks and (line[at].starts_cell or angle_at(line, at + 1) is not none))
+  says_missing(word)
+    or (is_marks(word) and (line[at].starts_cell or angle_at(line, at + 1) is not none))
     or (is_packed(line[at - 1].text) and is_packed(word))
 }
 
