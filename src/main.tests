@@ -240,6 +240,18 @@ test "a target that awaits its position holds its list" with scenarios {
   })
 }
 
+test "a table that's set two abreast is held, unlike one with guide stars" with scenarios {
+  lists: List<Text> = [
+    "name,ra,dec,name,ra,dec\nCrab,83.6331,22.0145,M31,10.6847,41.2690\n",
+    "Target,RA,Dec,Star,RA,Dec\nM31,10.6847,41.2690,guide,10.6900,41.2700\n",
+  ]
+
+  held: List<Text> = ["a: line 1: the header has two targets side by side"]
+  scenarios.run(main, autostart: false, () => {
+    expect_catalog(lists, "a b", ["b,2,M31,10.6847000,41.2690000,,"], held)
+  })
+}
+
 // The rest sends generated proposals through the whole command, and reads both outputs back.
 
 // Places are in the catalog's order, and those in one patch are within the radius of each other.
