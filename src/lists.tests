@@ -720,6 +720,46 @@ test "a header with marks in its titles is still one, and may be repeated at the
   expect shown("{header}\n{row}\n{each("", header, "# ra,dec")}") == "2 A 01:00:00.000 +01:00:00.00"
 }
 
+test "a header that's given twice on a line holds its list, in any layout" (
+  left: Layout,
+  right_ranks: [u8; 5],
+) {
+  right = Layout { ..left, ranks: right_ranks, is_comment: false }
+  beside = left.separator.text
+  header = left.header(:degrees).trim_end() + beside + right.header(:degrees)
+  cells: List<Text> = ["A", "15.0", "1.0", "12.5", "bright"]
+  row = left.line(cells).trim_end() + beside + right.line(cells)
+  expect shown(header + row).starts_with("held: line 1: the header has two targets side by side")
+}
+
+test "a table is set abreast just if it repeats both the angles and the name's title" {
+  gap = each(" ", ",", "\t")
+  opening = each("", "# ")
+  row = "\nA_15.000_1.000_B_30.000_2.000"
+  for titles in ["Name_RA_Dec_NAME_RA_Dec", "Target Name_RA_Dec_Target Name_RA (deg)_Dec"] {
+    expect shown("{opening}{titles}{row}".replace("_", gap))
+      .starts_with("held: line 1: the header has two targets side by side")
+  }
+
+  for titles in [
+    "Target_RA_Dec_Star_RA_Dec",
+    "Target Name_RA_Dec_Star Name_RA_Dec",
+    "name_ra_dec_name_x_y",
+  ] {
+    expect shown("{opening}{titles}{row}".replace("_", gap)) == "2 A 01:00:00.000 +01:00:00.00"
+  }
+}
+
+test "split angles and a sentence aren't two pairs" {
+  list = each(
+    "name,RAd,RAm,RAs,DEd,DEm,DEs,name\nA,15,00,00,+01,00,00,B",
+    "# The star RA and Dec are from Gaia, as are the guide star RA and Dec\nA 15.0 1.0",
+    "# Star RA and Dec from Gaia and guide star RA and Dec from Tycho\nA 15.0 1.0",
+  )
+
+  expect shown(list) == "2 A 01:00:00.000 +01:00:00.00"
+}
+
 table Piece   | text: Str {
   word        | "X"
   whole       | "12"
