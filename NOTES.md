@@ -63,6 +63,8 @@
   column for the name. Otherwise a row is refused unless both give the same position.
 - If a header has the position in two forms, the first is read. Its rows are refused if the titles
   don't pair up, as in `De,ra,dec`.
+- A header with two pairs of angles and the same title for the name twice, in capitals or not, holds
+  its list. `Target,RA,Dec,Star,RA,Dec` is a target and its guide star, and only the target is read.
 - Tabs may line up a table, if each row fills every column. Otherwise a row is refused if a cell
   before its position falls in a gap between two titles.
 - Under a header with only spaces, decimals with fewer than three places are refused if the count

@@ -11,6 +11,12 @@ pub type Header {
   is_comment: Bool,
   pub readonly is_prose: Bool,
   pub readonly has_name: Bool,  // whether it has a title for the name
+  pub readonly flaw: Flaw?,
+}
+
+// Why the rows below a header can't be trusted.
+pub table Flaw | message: Str {
+  abreast      | "the header has two targets side by side; give each target its own line"
 }
 
 // A comment with one of these is a sentence, whose words aren't all columns.
@@ -37,13 +43,38 @@ pub fn read(line: Str, is_comment: Bool) -> Header? {
 
   // In "Barnard's Star RA and Dec to follow", "Star" is no title.
   is_phrase = separator is none and texts.get(ra_column(columns) + 1) == "and"
-  Header {
-    columns,
-    separator,
-    is_comment,
-    is_prose,
-    has_name: columns.has(:name) and not is_phrase,
+  has_name = columns.has(:name) and not is_phrase
+  flaw: Flaw? = if not is_prose and is_abreast(texts, columns, separator) { :abreast } else { none }
+  Header { columns, separator, is_comment, is_prose, has_name, flaw }
+}
+
+// Whether it has two pairs of angles, and the same title for the name twice.
+fn is_abreast(texts: [Text], columns: [Title], separator: Ascii?) -> Bool {
+  axes = columns.filter(title => title.is_axis())
+  decs = axes.count(title => title == :dec)
+
+  // Columns such as "RAh,RAm,RAs,DEd,DEm,DEs" are the parts of one pair.
+  is_one_pair = axes.chunks_by(title => title == :dec).size <= 2
+  if is_one_pair or min(decs, axes.size - decs) < 2 { return false }
+
+  var names = List<Text>()
+  for at, text in texts {
+    if columns[at] != :name { continue }
+    name = titles.squash(text)
+
+    // With only spaces, "Target Name" and "Star Name" each come in two pieces.
+    if separator is none
+        and name == "name"
+        and columns.get(at - 1) == :name
+        and edit names.last() is some(start)
+        and start != name {
+      start.add(name)
+    } else {
+      names.push(name)
+    }
   }
+
+  Set.of(names).size < names.size
 }
 
 fn has_both_angles(columns: [Title]) -> Bool {

@@ -174,6 +174,7 @@ fn Draft.add_line(edit self, line: Int, whole_text: Str) {
 }
 
 fn Draft.add_header(edit self, line: Int, take header: Header) {
+  if header.flaw is some(flaw) { @refuse(line, flaw.message) }
   if header.unit() is some(unit) { @stated_units.push(Clue { line, unit, source: :header }) }
 
   // A remark such as "# RA in hours" doesn't replace the columns above it.

@@ -57,7 +57,7 @@ fn is_radius(text: Str) -> Bool {
 }
 
 // Keeps only the letters and digits, in lower case.
-fn squash(text: Str) -> Text {
+pub fn squash(text: Str) -> Text {
   var kept = ""
   for byte in text.replace("°", "d").bytes {
     if byte.is_letter() or byte.is_digit() { kept.push(byte.lower_ascii()) }
