@@ -252,6 +252,19 @@ test "a table that's set two abreast is held, unlike one with guide stars" with 
   })
 }
 
+test "a title's raised h or its minutes aren't dropped" with scenarios {
+  lists: List<Text> = [
+    "name,RA (ʰ ᵐ ˢ),Dec (° ′ \u{2033})\nCrab,05 34 31.9,+22 00 52\n",
+    "name,RA (ʰ),dec\nCrab,5.5755,22.0145\n",
+    "name,RA (min),dec\nCrab,334.53,22.0145\n",
+  ]
+
+  held: List<Text> = ["b: the header on line 1 says hours", "c: line 1: the right ascension's only"]
+  scenarios.run(main, autostart: false, () => {
+    expect_catalog(lists, "a b c", ["a,2,Crab,83.6329167,22.0144444,,"], held)
+  })
+}
+
 // The rest sends generated proposals through the whole command, and reads both outputs back.
 
 // Places are in the catalog's order, and those in one patch are within the radius of each other.
