@@ -760,6 +760,85 @@ test "split angles and a sentence aren't two pairs" {
   expect shown(list) == "2 A 01:00:00.000 +01:00:00.00"
 }
 
+test "a raised h in a title means what h does" {
+  title = each("RA (@)", "RA@", "RA [@ ᵐ ˢ]", "RA (@ or °)", "RA in @")
+  for header in ["name,%,dec", "# name % dec", "# %", "name ra dec # %"] {
+    for row in ["A,12.5,1.0", "A,12:30:00,+1:00:00", "A,187.5,1.0"] {
+      list = "{header.replace("%", title)}\n{row}"
+      expect shown(list.replace("@", "ʰ")) == shown(list.replace("@", "h"))
+    }
+  }
+}
+
+test "no row is read below a right ascension in minutes or seconds" {
+  form = each("RA (@)", "RA[@]", "R.A. J2000 (@)", "Right Ascension (@)")
+  gap = each(",", "\t", " ")
+  for unit in [
+    "m",
+    "min",
+    "MINS",
+    "minutes",
+    "arcmin",
+    "ᵐ",
+    "'",
+    "′",
+    "s",
+    "sec",
+    "seconds",
+    "arcsec",
+    "ˢ",
+    "\"",
+    "\u{2033}",
+    "mm:ss",
+    "m s",
+  ] {
+    for opening in ["", "# "] {
+      for dec in ["Dec", "Dec({unit})"] {
+        header = ["{opening}name", form.replace("@", unit), dec].join(gap)
+        row = ["A", "334.53", "22.0145"].join(gap)
+        expect shown("{header}\n{row}", :degrees).starts_with("held: line ")
+      }
+    }
+  }
+}
+
+test "minutes are noticed however they're joined to the title, and in the first of two forms" {
+  header =
+    each("ra_min,dec", "ra_s,dec", "RAm,dec", "RAsec,dec", "RA in min,dec", "RA (s),dec,ra,dec")
+  expect shown("{each("", "# ")}{header}\n334.53,22.0145")
+    .starts_with("held: line 1: the right ascension's only unit is minutes or seconds")
+}
+
+test "a plural, quotes or a larger unit don't put a title in minutes or seconds" {
+  title = each(
+    "RAs",
+    "RA's",
+    "R.A.s",
+    "Right Ascensions",
+    "'RA'",
+    "\"RA (J2000)\"",
+    "RA (ICRS)",
+    "RA (sexagesimal)",
+    "RA (d m s)",
+    "RA (° ′ \u{2033})",
+    "RA (º ′ \u{2033})",
+  )
+
+  gap = each(",", " ")
+  expect shown("name{gap}{title}{gap}dec\nA{gap}30:00:00{gap}+1:00:00")
+    == "2 A 02:00:00.000 +01:00:00.00"
+}
+
+test "minutes in a later column or a sentence don't hold a list" {
+  list = each(
+    "name,ra,dec,RA (min),Dec (min)\nA,15.0,1.0,60.0,60.0",
+    "name,RA (arcsec),Dec (arcsec),ra,dec\nA,2.5,2.5,15.0,1.0",
+    "# The RA min and Dec min are those of the mosaic\nA 15.0 1.0",
+  )
+
+  expect shown(list) == "2 A 01:00:00.000 +01:00:00.00"
+}
+
 table Piece   | text: Str {
   word        | "X"
   whole       | "12"
