@@ -65,6 +65,8 @@
   don't pair up, as in `De,ra,dec`.
 - A header with two pairs of angles and the same title for the name twice, in capitals or not, holds
   its list. `Target,RA,Dec,Star,RA,Dec` is a target and its guide star, and only the target is read.
+- In a title, `ʰ` means what `h` does. A list is held if its only column for the right ascension, or
+  the first of two forms, has minutes or seconds as its only unit. The `s` of `RAs` is a plural.
 - Tabs may line up a table, if each row fills every column. Otherwise a row is refused if a cell
   before its position falls in a gap between two titles.
 - Under a header with only spaces, decimals with fewer than three places are refused if the count

@@ -15,8 +15,10 @@ pub type Header {
 }
 
 // Why the rows below a header can't be trusted.
-pub table Flaw | message: Str {
-  abreast      | "the header has two targets side by side; give each target its own line"
+pub table Flaw   | message: Str {
+  abreast        | "the header has two targets side by side; give each target its own line"
+  sixtieths      | "the right ascension's only unit is minutes or seconds; use hours or degrees"
+  unknown_angles | "the comment looks like a header, but has no known titles for both angles"
 }
 
 // A comment with one of these is a sentence, whose words aren't all columns.
@@ -44,7 +46,15 @@ pub fn read(line: Str, is_comment: Bool) -> Header? {
   // In "Barnard's Star RA and Dec to follow", "Star" is no title.
   is_phrase = separator is none and texts.get(ra_column(columns) + 1) == "and"
   has_name = columns.has(:name) and not is_phrase
-  flaw: Flaw? = if not is_prose and is_abreast(texts, columns, separator) { :abreast } else { none }
+  var flaw: Flaw? = none
+  if not is_prose and is_abreast(texts, columns, separator) { flaw = :abreast }
+
+  // "# RA in min, Dec in deg" is prose, but still lists the columns.
+  if (not is_prose or separator is not none)
+      and titles.is_ra_in_sixtieths(texts[ra_column(columns)]) {
+    flaw = :sixtieths
+  }
+
   Header { columns, separator, is_comment, is_prose, has_name, flaw }
 }
 
@@ -81,8 +91,16 @@ fn has_both_angles(columns: [Title]) -> Bool {
   columns.any(title => title is :ra(_)) and columns.has(:dec)
 }
 
+// What's wrong with a comment that gives us no columns, if it seems to give this row's.
+pub fn flaw_above(comment: Str, row: Str) -> Flaw? {
+  if has_unknown_angles(comment) and cells.are_as_many(comment, row) { return :unknown_angles }
+  if read(comment, is_comment: true) is not none { return none }
+  flaw = read(titles.with_short_units(comment), is_comment: true)?.flaw
+  if flaw == :sixtieths { flaw } else { none }
+}
+
 // Whether a comment may be a header whose angles we don't know, as "name,z,alpha,delta" is.
-pub fn has_unknown_angles(comment: Str) -> Bool {
+fn has_unknown_angles(comment: Str) -> Bool {
   separator = cells.separator_of(comment) else return false
   columns = cell_texts(comment, separator).map(text => titles.read(text))
   columns.has(:name) and not has_both_angles(columns)

@@ -17,8 +17,8 @@ data Entry { line: Int, row: Row }
 // What has been made of the lines so far.
 type Draft {
   header: Header? = none,
-  possible_headers: Set<Header> = Set(),    // comments below `header` that may have replaced it
-  unknown_headers: List<(Int, Text)> = [],  // comments since the last row that may head the next
+  possible_headers: Set<Header> = Set(),  // comments below `header` that may have replaced it
+  comments: List<(Int, Text)> = [],       // the lines of comment since the last row
   stated_units: List<Clue> = [],
   entries: List<Entry> = [],
   problems: List<(Int, Text)> = [],
@@ -136,7 +136,7 @@ fn Draft.add_line(edit self, line: Int, whole_text: Str) {
 
   if whole_text.trim_start().strip_prefix("#") is some(comment) {
     if headers.read(comment, is_comment: true) is some(header) { @add_header(line, header) }
-    if headers.has_unknown_angles(comment) { @unknown_headers.push((line, comment)) }
+    @comments.push((line, comment))
     return
   }
 
@@ -147,13 +147,7 @@ fn Draft.add_line(edit self, line: Int, whole_text: Str) {
     return @add_header(line, header)
   }
 
-  if @take_unknown_header(text) is some(above) {
-    return @refuse(
-      above,
-      "the comment looks like a header, but has no known titles for both angles",
-    )
-  }
-
+  if @take_flawed_comment(text) is some((above, flaw)) { return @refuse(above, flaw.message) }
   if cells.has_open_quote(whole_text) {
     return @refuse(line, "a quoted cell has to end on its own line")
   }
@@ -186,11 +180,15 @@ fn Draft.add_header(edit self, line: Int, take header: Header) {
   }
 }
 
-// The line of a comment that seems to give this row's columns, where no header does.
-fn Draft.take_unknown_header(edit self, row: Str) -> Int? {
-  comments = replace(edit @unknown_headers, [])
+// A comment that seems to give this row's columns where no header does, and its line.
+fn Draft.take_flawed_comment(edit self, row: Str) -> (Int, headers.Flaw)? {
+  comments = replace(edit @comments, [])
   if @has_columns() { return none }
-  comments.first_where(((_, comment)) => cells.are_as_many(comment, row))?.0
+  for (line, comment) in comments {
+    if headers.flaw_above(comment, row) is some(flaw) { return (line, flaw) }
+  }
+
+  none
 }
 
 fn Draft.has_columns(self) -> Bool { @header is some(header) and not header.is_only_remark() }

@@ -42,6 +42,40 @@ pub fn read(text: Str) -> Title {
   }
 }
 
+// Whether it's a right ascension whose only units are minutes or seconds.
+pub fn is_ra_in_sixtieths(text: Str) -> Bool {
+  // These marks for degrees are too unusual to settle a list.
+  if read(text) != :ra(none) or text.chars.any(mark => mark is 'º' | '˚' | 'ᵒ' | 'ᵈ') {
+    return false
+  }
+
+  letters = squash(text).replace("decimal", "").replace("sexagesimal", "")
+
+  // An s may also make a plural, as in "RAs", "RA's" and "R.A.s".
+  words = text.trim_suffix("'s").trim_suffix(".s").split_in(not_letters)
+  letters.has('m')
+    or letters.contains("sec")
+    or words.any(word => word.lower_ascii() is "s" | "ss")
+    or has_sixtieths_mark(text)
+}
+
+const brackets = ascii_set("()[]")
+
+// A quote is only such a mark if it's alone in brackets.
+fn has_sixtieths_mark(text: Str) -> Bool {
+  text.chars.any(mark => mark is 'ᵐ' | 'ˢ' | '′' | '\u{2033}')
+    or any at, part in text.split_in(brackets) {
+      at % 2 == 1
+        and not part.is_blank()
+        and part.chars.all(mark => mark is ' ' | '\'' | '"' | '’' | '”')
+    }
+}
+
+// "RA (arcsec)" isn't a known title, since it's usually an offset. This makes it one.
+pub fn with_short_units(text: Str) -> Text {
+  text.lower_ascii().replace("arc", "").replace("minute", "min").replace("second", "sec")
+}
+
 // Whether a symbol makes it another quantity, as in "ΔRA" or "σ(Dec)". α and δ are the angles' own
 // symbols, unless δ comes just before a title.
 fn has_operator(text: Str) -> Bool {
@@ -59,7 +93,7 @@ fn is_radius(text: Str) -> Bool {
 // Keeps only the letters and digits, in lower case.
 pub fn squash(text: Str) -> Text {
   var kept = ""
-  for byte in text.replace("°", "d").bytes {
+  for byte in text.replace("°", "d").replace("ʰ", "h").bytes {
     if byte.is_letter() or byte.is_digit() { kept.push(byte.lower_ascii()) }
   }
 
