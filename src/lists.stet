@@ -46,6 +46,21 @@ pub fn read(contents: [u8], clarified: Unit? = none) -> Outcome {
     }
   }
 
+  // So is one that could be in radians, if a comment speaks of them.
+  claim if contents.utf8() is some(whole) and clarified != :degrees {
+    lines = with_plain_spacing(whole).lines()
+    if lines.any(line => is_about_radians(line)) and could_be_radians(draft_of(lines).entries) {
+      result is :held(_)
+    }
+  }
+
+  // A line only passes for a header if it has a title for the name, or a target below it.
+  claim if result is :accepted(targets, _) and contents.utf8() is some(whole) {
+    every at, line in with_plain_spacing(whole).lines() {
+      if is_nameless_header(line) { targets.any(target => target.line > at) }
+    }
+  }
+
   text = contents.utf8() else return :held(["it isn't UTF-8 text"])
   plain = with_plain_spacing(text)
   all_lines = plain.lines()
@@ -198,15 +213,24 @@ fn Draft.refuse(edit self, line: Int, reason: Str) { @problems.push((line, reaso
 // Refuses what passed for a header but has neither rows nor a title for the name, as in
 // "GRB RA and Dec to follow".
 fn Draft.check_ending(edit self, lines: [Str]) {
+  claim @problems.size >= (old @problems).size
+  claim if @problems.is_empty() and @entries.last() is some(entry) {
+    every at, line in lines {
+      if is_nameless_header(line) { at < entry.line }
+    }
+  }
+
   last_entry = @entries.last() else return
   last_row = max(last_entry.line, @problems.last()?.0 else 0)
   for at in last_row..lines.size {
-    if not lines[at].trim_start().starts_with("#")
-        and headers.read(cells.before_comment(lines[at]), is_comment: false) is some(header)
-        and not header.has_name {
-      @refuse(at + 1, rows.Problem.no_position.message)
-    }
+    if is_nameless_header(lines[at]) { @refuse(at + 1, rows.Problem.no_position.message) }
   }
+}
+
+fn is_nameless_header(line: Str) -> Bool {
+  not line.trim_start().starts_with("#")
+    and headers.read(cells.before_comment(line), is_comment: false) is some(header)
+    and not header.has_name
 }
 
 // Refuses the decimal rows that look fine alone, but not beside the others.
@@ -242,6 +266,10 @@ const most_radians = 63 * sky.degree / 10
 
 // Blames the first comment about radians, if the plain decimals could be in them.
 fn Draft.check_radians(edit self, lines: [Str]) {
+  claim @problems.size
+    == (old @problems).size
+      + if lines.any(line => is_about_radians(line)) and could_be_radians(@entries) { 1 } else { 0 }
+
   if not @entries.any(entry => entry.row.ra.style == :plain)
       or @entries.any(
         entry => entry.row.ra.style == :plain and entry.row.ra.size() > most_radians
@@ -258,6 +286,12 @@ fn is_about_radians(line: Str) -> Bool {
 }
 
 fn Draft.finish(edit self, remark: Clue?, clarified: Unit?) -> Outcome {
+  claim if result is :accepted(targets, _) {
+    (old @problems).is_empty()
+      and targets.last()?.line == @entries.last()?.line
+      and not targets.is_empty()
+  }
+
   if @entries.is_empty() and @problems.is_empty() { return :held(["it has no targets"]) }
   column = column_of(@entries)
   inferred = convention.infer(column, @stated_units, remark, clarified) catch unsettled {
@@ -390,6 +424,13 @@ spec fn is_placed(target: Target, entry: Entry, unit: Unit) -> Bool {
     and target.position.ra == if turned == sky.full_circle { 0 } else { turned }
     and target.position.dec.size == ticks_in(dec)
     and target.position.dec.is_south == (dec.sign == :minus)
+}
+
+// Whether there are plain decimal right ascensions, and none of them is past 6.3.
+spec fn could_be_radians(entries: [Entry]) -> Bool {
+  entries.any(entry => entry.row.ra.style == :plain) and every entry in entries {
+    if entry.row.ra.style == :plain { ticks_in(entry.row.ra) <= 3600 * 6_300_000_000_000 }
+  }
 }
 
 spec fn ticks_in(angle: Angle) -> Int {
