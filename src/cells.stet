@@ -36,18 +36,21 @@ pub fn has_open_quote(line: Str) -> Bool {
       .any(cell => not cell.is_quoted and cell.text.starts_with("\""))
 }
 
-// Whether both lines have separators, and as many cells as each other.
-pub fn are_as_many(upper: Str, lower: Str) -> Bool {
-  (above, above_filled) = count(upper) else return false
-  (below, below_filled) = count(lower) else return false
-  above == below or above_filled == below_filled
+// How many cells a line has, and how many if its tabs only line things up.
+pub type Count { all: Size, lined_up: Size }
+
+pub fn Count.matches(self, other: Count) -> Bool {
+  @all == other.all or @lined_up == other.lined_up
 }
 
-// How many cells the line has, and how many if its tabs only line things up.
-fn count(line: Str) -> (Size, Size)? {
+// Returns none if the line has no separator.
+pub fn count(line: Str) -> Count? {
   separator = try separator_of(line)
-  all = split(line, separator)
-  (all.size, all.count(cell => separator != '\t' or not cell.text.is_empty()))
+  cells = split(line, separator)
+  Count {
+    all: cells.size,
+    lined_up: cells.count(cell => separator != '\t' or not cell.text.is_empty()),
+  }
 }
 
 // The line without any comment that follows its cells.
@@ -74,6 +77,8 @@ pub fn comment_in(line: Str) -> Str? {
   line[at + 1..]
 }
 
+const ordinary = ascii_set_where(byte => byte is not '#' | '"' and not separators.has(byte))
+
 // Where each # is, apart from those in quoted cells.
 pub fn hashes(line: Str) -> List<Size> {
   var found = List<Size>(), at = 0, starts_cell = true, has_separator = false
@@ -91,7 +96,7 @@ pub fn hashes(line: Str) -> List<Size> {
     if byte == '#' { found.push(at) }
     if separators.has(byte) { has_separator = true }
     if byte != ' ' { starts_cell = separators.has(byte) }
-    at += 1
+    at = if starts_cell { at + 1 } else { line.skip(at + 1, ordinary) }
   }
 
   found

@@ -91,25 +91,25 @@ fn has_both_angles(columns: [Title]) -> Bool {
   columns.any(title => title is :ra(_)) and columns.has(:dec)
 }
 
-// What's wrong with a comment that gives us no columns, if it seems to give this row's.
-pub fn flaw_above(comment: Str, row: Str) -> Flaw? {
-  if has_unknown_angles(comment) and cells.are_as_many(comment, row) { return :unknown_angles }
-  if read(comment, is_comment: true) is not none { return none }
-  flaw = read(titles.with_short_units(comment), is_comment: true)?.flaw
-  if flaw == :sixtieths { flaw } else { none }
-}
+// What's wrong with a comment that gives us no columns, if it seems to give the next row's.
+pub fn flaw_above(comment: Str, row_cells: cells.Count?) -> Flaw? {
+  if row_cells is some(below) and cells.count(comment) is some(own) and own.matches(below) {
+    // As in "name,z,alpha,delta".
+    columns = cell_texts(comment, cells.separator_of(comment)).map(text => titles.read(text))
+    if columns.has(:name) and not has_both_angles(columns) { return :unknown_angles }
+  }
 
-// Whether a comment may be a header whose angles we don't know, as "name,z,alpha,delta" is.
-fn has_unknown_angles(comment: Str) -> Bool {
-  separator = cells.separator_of(comment) else return false
-  columns = cell_texts(comment, separator).map(text => titles.read(text))
-  columns.has(:name) and not has_both_angles(columns)
+  // As in "name RA(arcmin) Dec(arcmin)".
+  shortened = try titles.with_short_units(comment)
+  flaw = read(shortened, is_comment: true)?.flaw
+  if flaw == :sixtieths and read(comment, is_comment: true) is none { flaw } else { none }
 }
 
 // Whether a placeholder follows an angle's title as its own word, as in "Vega RA ? Dec ?".
 pub fn awaits_position(line: Str) -> Bool {
-  pieces = cell_texts(line, cells.separator_of(line))
-    .flat_map(cell => titles.split_at_spaces(without_punctuation(cell)))
+  texts = cell_texts(line, cells.separator_of(line)).map(cell => without_punctuation(cell))
+  if not texts.any(text => text.words().any(word => rows.is_placeholder(word))) { return false }
+  pieces = texts.flat_map(text => titles.split_at_spaces(text))
   any at, piece in pieces {
     // A title takes in any marks after it.
     titles.read(piece).is_axis()
@@ -163,7 +163,8 @@ pub fn speaks_of_hours(comment: Str) -> Bool {
 
 // Whether a comment has hours just before degrees, as "(h) (deg)" does.
 pub fn is_line_of_units(comment: Str) -> Bool {
-  words = words_in(comment)
+  spaced = only_words(comment)
+  words = spaced.words().list()
   has_both = any at in 1..words.size {
     degree_words.has(words[at].lower_ascii())
       and (is_hours(words[at - 1]) or (words[at - 1] == "H" and words[at].size > 1))
@@ -176,7 +177,7 @@ const radian_words: List<Text> = ["rad", "radian", "radians"]
 
 // "RAd" is a title for the right ascension in degrees.
 pub fn speaks_of_radians(comment: Str) -> Bool {
-  words_in(comment).any(word => radian_words.has(word.lower_ascii()) and word != "RAd")
+  only_words(comment).words().any(word => radian_words.has(word.lower_ascii()) and word != "RAd")
 }
 
 // A capital H is more often a band or an initial.
@@ -188,18 +189,19 @@ fn is_header_with_unit(comment: Str) -> Bool {
     and header.unit() is not none
 }
 
-// The runs of letters and digits, and the signs for degrees.
-fn words_in(comment: Str) -> List<Text> {
+// Keeps the runs of letters and digits and the signs for degrees, with spaces between them.
+fn only_words(comment: Str) -> Text {
   var spaced = ""
   for character in comment.chars {
     match character {
       '°' | '˚' => spaced.add(" ° ")
-      _ if character.is_digit() or unicode.is_letter(character) => spaced.push_char(character)
+      'a'..='z' | '0'..='9' => spaced.push_char(character)
+      _ if unicode.is_letter(character) => spaced.push_char(character)
       else => spaced.push(' ')
     }
   }
 
-  spaced.words().map(word => "{word}")
+  spaced
 }
 
 fn cell_texts(line: Str, separator: Ascii?) -> List<Text> {

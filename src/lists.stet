@@ -198,9 +198,10 @@ fn Draft.add_header(edit self, line: Int, take header: Header) {
 // A comment that seems to give this row's columns where no header does, and its line.
 fn Draft.take_flawed_comment(edit self, row: Str) -> (Int, headers.Flaw)? {
   comments = replace(edit @comments, [])
-  if @has_columns() { return none }
+  if comments.is_empty() or @has_columns() { return none }
+  row_cells = cells.count(row)
   for (line, comment) in comments {
-    if headers.flaw_above(comment, row) is some(flaw) { return (line, flaw) }
+    if headers.flaw_above(comment, row_cells) is some(flaw) { return (line, flaw) }
   }
 
   none

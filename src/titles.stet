@@ -71,9 +71,11 @@ fn has_sixtieths_mark(text: Str) -> Bool {
     }
 }
 
-// "RA (arcsec)" isn't a known title, since it's usually an offset. This makes it one.
-pub fn with_short_units(text: Str) -> Text {
-  text.lower_ascii().replace("arc", "").replace("minute", "min").replace("second", "sec")
+// "RA (arcsec)" isn't a known title, since it's usually an offset. This makes it one, and returns
+// none if no such unit is spelled out.
+pub fn with_short_units(text: Str) -> Text? {
+  short = text.lower_ascii().replace("arc", "").replace("minute", "min").replace("second", "sec")
+  if short.size < text.size { short } else { none }
 }
 
 // Whether a symbol makes it another quantity, as in "ΔRA" or "σ(Dec)". α and δ are the angles' own
@@ -93,8 +95,13 @@ fn is_radius(text: Str) -> Bool {
 // Keeps only the letters and digits, in lower case.
 pub fn squash(text: Str) -> Text {
   var kept = ""
-  for byte in text.replace("°", "d").replace("ʰ", "h").bytes {
-    if byte.is_letter() or byte.is_digit() { kept.push(byte.lower_ascii()) }
+  for character in text.chars {
+    match character {
+      'a'..='z' | 'A'..='Z' | '0'..='9' => kept.push_char(character.lower_ascii())
+      '°' => kept.push('d')
+      'ʰ' => kept.push('h')
+      else => {}
+    }
   }
 
   kept

@@ -32,6 +32,10 @@ expect_text out 'could equally be in hours or degrees'
 expect_exit 0 timeout 20 "$PROGRAM" huge
 [ "$(wc -c < out)" -lt 1100000 ]
 
+# Nor does a long row below many comments that might be its header.
+{ yes '# name,a' | head -n 20000; printf 'A,1.0,2.0,'; yes x | head -n 100000 | tr '\n' ,; echo; } > wide
+expect_exit 0 timeout 20 "$PROGRAM" wide
+
 expect_exit 3 sh -c '"$PROGRAM" clear > /dev/full'
 expect_text err 'the output is incomplete'
 
