@@ -1,40 +1,29 @@
 # Notes
 
 ## Open questions
-- **Should `12:30:00` with no other hint count as hours?** Most astronomers mean hours, but every
-  such value is also a valid angle in degrees. We hold the list unless a row, its header or the
-  committee settles it, so many ordinary lists need one answer from their author.
-- **Should plain decimals that never pass 24 be held too?** SPEC.md has decimal degrees and no
-  decimal hours, so we read them as degrees, and the report points out that none is past 24.
-- **Should `--hours` cover a plain `12.5`, if the list also has sexagesimal rows?** It doesn't
-  today, since those rows are why the list was held, and the report says how each kind was read.
-- **Is one row enough to settle a list?** We say yes. A typo such as `32:10:00` in a list meant as
-  hours then makes it degrees, so the report names the line that decided.
-- **Should a list with no header's columns be accepted at all?** It is, since SPEC.md allows any
-  style, but some rows look just like others and are read wrongly with no warning. `X 150 2.2 18.5`
-  is taken as the name "X 150", like `M 31 10.68 41.27`. `KOI 72.01 28.68 50.24` and a row that lacks
-  an angle are read from their first two numbers, and `X 10.5 - 3.4` as south. A line such as
-  `Exposure 300 15 each` is a target, and a second target on a line is a remark. Requiring a header
-  with commas or tabs would end most of these.
-- **Should a commented header that we don't understand hold its list?** It's ignored today, like any
-  comment. That's so for `# name RA(rad) Dec(rad)`, `# name,z,alpha,delta` and a line of units such
-  as `# (h) (deg)`. Without the `#` the list is held. The other way about, any line with both titles
-  and no number is a header, even `Vega RA ? Dec ?`.
-- **How near is "nearby"?** We chose 60 arcseconds, which the committee can change.
-- **Can a proposal have several lists?** We take each file as one proposal.
-- **Are all positions in the same frame?** We assume so (J2000), and convert nothing.
+- **Should more would-be headers be refused, so that no target vanishes as one?** Two kinds of line
+  still pass for a header, since they're shaped just like `ID RA Dec exposure time`. One has rows
+  below it and no placeholder just after a title, as in `GRB RA Dec to follow`. The other has a
+  title for the name in the target's own name, as in `Star B RA Dec later`.
+- **Should a row that's commented out be let off the rule for unknown titles?** Today
+  `# Vega,279.23,38.78,star` holds a list with no header, since `star` is a title for the name.
 
 ## Rules that must always hold
 1. A list that could be in hours or in degrees is held, and never guessed at.
 2. A minus sign before zero degrees is never lost.
 3. Rounding never prints sixty seconds, sixty minutes or 24 hours.
 4. A target is printed where its author put it, to the last digit printed.
-5. No target vanishes: it's in the catalog, or its list is reported as held.
+5. No target vanishes, as a header or otherwise: it's in the catalog, or its list is reported as
+   held.
 6. Nearby targets of different proposals are always in one group, across the zero-hour line and
    the poles too.
 7. A target is only in a group if another proposal has one nearby.
+8. A list that any rule doubts is held, and none of its targets is in the catalog.
 
 ## Other rules
+- A plain `12:30:00` is no clue to hours, and plain decimals are degrees even if none is past 24.
+- One row is enough to settle a list, even a typo such as `32:10:00`. The report names that line.
+- Positions are taken as J2000, and nothing is converted from another frame.
 - Exactly `24:00:00` or 360 degrees is zero, and `24:00:00` is no clue to degrees. A negative right
   ascension, or 60 minutes or seconds, is a mistake in its row.
 - A row with its own letter is read by that letter, whatever the list or an option says.
@@ -48,7 +37,7 @@
   nothing. But then only a row or the committee can put the list in degrees. The same goes for a
   comment with a word for hours just before one for degrees, such as `# (h) (deg)`.
 - What follows a `#` after a row or a header can cast such doubt even without the two spaces, as in
-  `#hours, degrees`.
+  `#hours, degrees`. That goes for radians too.
 - A comment with the word `rad`, `radian` or `radians` holds a list that has plain decimal right
   ascensions, unless one of those is past 6.3 or `--degrees` is given. Nothing is converted. The
   title `RAd` isn't that word.
@@ -57,8 +46,8 @@
   divided by commas, tabs, semicolons or bars. A remark such as `# RA in degrees` gives no columns.
 - A would-be header with no `#` is an unreadable row if a placeholder such as `TBD` or `?` directly
   follows an angle's title as its own word, or if it comes after the last row and has no title for
-  the name. A lone dash is a placeholder only at the end of a cell. In a phrase with `RA and`, a word
-  such as `Star` isn't a title.
+  the name. A lone dash is a placeholder only at the end of a cell. In a phrase with `RA and`, a
+  word such as `Star` isn't a title.
 - Below a header, a comment that looks like one only replaces it if it has commas or tabs and a
   column for the name. Otherwise a row is refused unless both give the same position.
 - If a header has the position in two forms, the first is read. Its rows are refused if the titles

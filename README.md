@@ -37,8 +37,18 @@ its list: from a row with a letter, a row past 24, a header such as `RA (deg)`, 
 `# RA in hours`. If nothing shows the unit, or those disagree, the list is held. So is a list with a
 row that can't be read, and the report names each such line.
 
+A comment can hold a list too: one that speaks of the right ascension in hours or of radians, a line
+of units such as `# (h) (deg)`, or a header with unknown titles such as `# name,z,alpha,delta`.
+NOTES.md says just when. Apart from those and the headers, any other comment is ignored. A list is
+also held if its header has two targets side by side, or a right ascension in minutes or seconds.
+
 Below a header with commas or tabs, the columns may be in any order. Without one, put quotes around
 a name that could pass for an angle, such as `"TOI 270.01"`.
+
+A list with no header's columns is accepted, but which numbers are the position is then a guess, and
+some rows are misread with no warning. `X 150 2.2 18.5` is read as "X 150" at 2.2, 18.5, and
+`KOI 72.01 28.68 50.24` as "KOI" at 72.01, 28.68. A second target on a line is taken for a remark,
+and is lost. A header with commas avoids all of these.
 
 ## Groups
 Two targets are linked if they're from different proposals and at most one radius apart. A group is
@@ -57,7 +67,10 @@ In an accepted list, each row is read by its own letter, by the option, in the o
 headers and the sexagesimal rows show, or as decimal degrees. If a header or a comment says hours,
 rows are only read as degrees if `--degrees` is given or one in their notation shows it. The same
 goes for sexagesimal rows among decimals, whatever a header says. Recognizing a header, its unit and
-a comment about hours is only tested.
+a comment about hours or a line of units is only tested.
+
+**Radians.** If a comment speaks of radians, a list is held if it has plain decimal right ascensions
+and none of those is past 6.3, unless `--degrees` is given. Recognizing the comment is only tested.
 
 **The minus sign.** A declination is south just if its cell begins with `-` or one of eight other
 dashes, or in a row that isn't read by columns, just if a word of its position does. It's then
@@ -68,8 +81,11 @@ which are the position, and refusing a sign that stands apart are only tested.
 rule gives one target, with the name and the angles that were read from it. The catalog has each of
 those once, in order, and no others, and each gets its own row in the report's catalog and in the
 CSV. Every held list is named with its reasons, and makes the exit code 1 unless output was lost.
-Opening the files, finding the ends of lines, telling a header from a row, choosing a row's columns,
-reading the digits of an angle, and the libraries that lay the rows out are only tested.
+A header with no `#` has a title for the name or a target below it, and no placeholder just after an
+angle's title. Opening the files, finding the ends of lines, telling a header from a row,
+recognizing titles, placeholders and quoted cells, choosing a row's columns, noticing a second
+target on a line, reading the digits of an angle, and the libraries that lay the rows out are only
+tested.
 
 **Rounding.** The report's form of a position never has 60 seconds, 60 minutes or 24 hours, and the
 CSV's right ascension is below 360. Both print the nearest value to the angles that were read.
@@ -86,7 +102,8 @@ Also tested:
 - Damaged rows are refused. Without a header's columns that's a matter of judgment, and a damaged
   row that still looks valid, such as `M 31 42 44.3 +41 16 09`, is read as it stands.
 - A comment, another column's title or an unusual space doesn't move a target. Each is tried in many
-  forms, though NOTES.md has some that aren't understood.
+  forms, though a comment that no rule covers, such as `# in hours and degrees`, is ignored.
+- A list is held if its header has unknown angles, two targets, or only minutes or seconds.
 - Groups match a model that compares every pair, around the zero-hour line and both poles.
 - Generated proposals go through the whole command and are read back from both outputs, and the
   built program is checked on 100,000 targets.
