@@ -77,6 +77,7 @@ pub fn comment_in(line: Str) -> Str? {
   line[at + 1..]
 }
 
+// The bytes that can't begin a comment, a quote or a cell.
 const ordinary = ascii_set_where(byte => byte is not '#' | '"' and not separators.has(byte))
 
 // Where each # is, apart from those in quoted cells.
