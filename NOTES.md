@@ -1,29 +1,34 @@
 # Notes
 
 ## Open questions
-- **Should more would-be headers be refused, so that no target vanishes as one?** Two kinds of line
-  still pass for a header, since they're shaped just like `ID RA Dec exposure time`. One has rows
-  below it and no placeholder just after a title, as in `GRB RA Dec to follow`. The other has a
-  title for the name in the target's own name, as in `Star B RA Dec later`.
-- **Should a row that's commented out be let off the rule for unknown titles?** Today
-  `# Vega,279.23,38.78,star` holds a list with no header, since `star` is a title for the name.
+- **Is `galactic` a frame when it begins a phrase?** The ticket says that the word serves just after
+  the position, but that would move `266.4168 -29.0078 Galactic Center`, against rule 4. Today such
+  a list is held until an option gives its frame.
+- **Does a header with only spaces give "a header's columns"?** Today its `equinox`, `frame` and
+  `epoch` count, and otherwise the word after the position serves. But `1950.0` or `galactic` under
+  another title, such as `Exptime` or `Type`, only holds the list.
+- **Should a comment about radians hold galactic rows?** They're "always in degrees", but today it
+  does, if no plain decimal in the list is past 6.3.
 
 ## Rules that must always hold
 1. A list that could be in hours or in degrees is held, and never guessed at.
 2. A minus sign before zero degrees is never lost.
 3. Rounding never prints sixty seconds, sixty minutes or 24 hours.
-4. A target is printed where its author put it, to the last digit printed.
+4. A target is printed where its author put it, in J2000, to the last digit printed.
 5. No target vanishes, as a header or otherwise: it's in the catalog, or its list is reported as
-   held.
+   held. README.md gives the limits that the owner has accepted.
 6. Nearby targets of different proposals are always in one group, across the zero-hour line and
    the poles too.
 7. A target is only in a group if another proposal has one nearby.
 8. A list that any rule doubts is held, and none of its targets is in the catalog.
+9. A position that's given as B1950 or galactic is converted exactly once, or its list is held. One
+   place in any of the three frames comes out the same, within 0.01 arcsecond, at the poles and the
+   zero-hour line too.
+10. A list whose frame is in doubt is held, and never guessed at.
 
 ## Other rules
 - A plain `12:30:00` is no clue to hours, and plain decimals are degrees even if none is past 24.
 - One row is enough to settle a list, even a typo such as `32:10:00`. The report names that line.
-- Positions are taken as J2000, and nothing is converted from another frame.
 - Exactly `24:00:00` or 360 degrees is zero, and `24:00:00` is no clue to degrees. A negative right
   ascension, or 60 minutes or seconds, is a mistake in its row.
 - A row with its own letter is read by that letter, whatever the list or an option says.
@@ -44,6 +49,7 @@
 - Where no header has given columns, a comment line holds its list if it has a cell that's a title
   for the name, no known titles for both angles, and as many cells as the next row. Both have to be
   divided by commas, tabs, semicolons or bars. A remark such as `# RA in degrees` gives no columns.
+  A row that's commented out, such as `# Vega,279.23,38.78,star`, isn't let off.
 - A would-be header with no `#` is an unreadable row if a placeholder such as `TBD` or `?` directly
   follows an angle's title as its own word, or if it comes after the last row and has no title for
   the name. A lone dash is a placeholder only at the end of a cell. In a phrase with `RA and`, a
@@ -51,7 +57,7 @@
 - Below a header, a comment that looks like one only replaces it if it has commas or tabs and a
   column for the name. Otherwise a row is refused unless both give the same position.
 - If a header has the position in two forms, the first is read. Its rows are refused if the titles
-  don't pair up, as in `De,ra,dec`.
+  don't pair up, as in `De,ra,dec` or `B,l,b`.
 - A header with two pairs of angles and the same title for the name twice, in capitals or not, holds
   its list. `Target,RA,Dec,Star,RA,Dec` is a target and its guide star, and only the target is read.
 - In a title, `ʰ` means what `h` does. A list is held if its only column for the right ascension, or
@@ -80,3 +86,28 @@
 - A file that's named twice, by any path, is one proposal. A list with no targets is held.
 - The catalog is in order of right ascension, and groups are numbered by their first target.
 - In the CSV, a name that a spreadsheet would run or convert gets a `'` before it.
+
+### Frames
+- A row's frame comes from its own cell or word, or else from an option, or else from its titles. A
+  row with none of those is J2000, unless something casts doubt on that.
+- A row is refused if its cell isn't a frame, if its `equinox` and `frame` disagree, or if its titles
+  give another frame. A pair of titles that disagree holds its list. No option releases these.
+- Doubt is cast by another row that's B1950 or galactic, by a comment with a word for B1950 or
+  `galactic coordinates`, by the row's own `B1950` or `FK4` elsewhere, and by its 1950 under `epoch`
+  or just after its position. A frame's option releases these.
+- A number that's joined to another isn't a word for B1950, as in `B1950+08` or `1950-01-07`.
+- A pair of titles that has no B1950 and isn't galactic is chosen over one that does or is, wherever
+  it stands. Otherwise the first pair is. So `name l b ra dec` is held, since it has only spaces.
+- A sentence such as `# RA and Dec in B1950` or `# l and b in degrees` gives no frame, and only casts
+  doubt. So does a commented header for B1950 that isn't the row's own, and a word for B1950 outside
+  the angles' titles in a comment that may be no header, such as `# B1950 RA Dec`.
+- In a comment with only spaces, `l` and `b` are titles only if they're side by side, both small, or
+  with a title for the name. A longer sentence about them is ignored.
+- Where a comment may have replaced the header, a row is refused unless both give the same frame.
+- Under a header with only spaces, each word after the position is one cell. If the row has more or
+  fewer words than that, one that may belong under `equinox`, `frame` or `epoch` casts doubt.
+- A galactic row is in degrees whatever a header or `--hours` says, and is no clue to the others'
+  unit, even for radians. One with an `h` is refused.
+- A converted declination has its own sign, whichever was written.
+- Lists that only an option names come last, in the order `--hours`, `--degrees`, `--j2000`,
+  `--b1950`, `--galactic`.
