@@ -18,6 +18,8 @@ pub fn Declination.ticks(self) -> Int {
   if @is_south { -@size } else { @size }
 }
 
+pub fn radians(ticks: Int) -> F64 { (F64(ticks) / F64(degree)).to_radians() }
+
 // Returns the nearest whole number of steps. A half rounds up.
 fn rounded(ticks: Int, step: Int) -> Int { (ticks + step / 2) / step }
 

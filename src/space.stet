@@ -17,19 +17,17 @@ pub type Reach = Int where 1 <= it <= 2 * scale + rounding_allowance
 const rounding_allowance = 10
 
 pub fn point_of(position: sky.Position) -> Point {
-  ra = radians(position.ra)
-  dec = radians(position.dec.ticks())
+  ra = sky.radians(position.ra)
+  dec = sky.radians(position.dec.ticks())
   Point { x: scaled(dec.cos() * ra.cos()), y: scaled(dec.cos() * ra.sin()), z: scaled(dec.sin()) }
 }
-
-fn radians(ticks: Int) -> F64 { (F64(ticks) / F64(sky.degree)).to_radians() }
 
 fn scaled(value: F64) -> Coordinate {
   (value * F64(scale)).round().to_int(-scale, scale) else panic("a sine is from -1 to 1")
 }
 
 pub fn reach_of(radius: Radius) -> Reach {
-  2 * scaled((radians(radius.units * (sky.arcsecond / 1000)) / 2.0).sin()) + rounding_allowance
+  2 * scaled((sky.radians(radius.units * (sky.arcsecond / 1000)) / 2.0).sin()) + rounding_allowance
 }
 
 fn square(length: Int) -> i128 { i128(length) * i128(length) }
