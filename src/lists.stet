@@ -4,18 +4,24 @@ import unicode
 import ./angles { Angle, Unit }
 import ./cells
 import ./convention { Clue, Convention, Written }
+import ./frames { Frame }
 import ./headers { Header }
 import ./rows { Neighbors, Row }
 import ./sky
 
-pub data Target { name: Text, line: Int, position: sky.Position }
+// Its position is J2000, whichever frame it was written in.
+pub data Target { name: Text, line: Int, position: sky.Position, written_in: Frame = :j2000 }
 
 pub type Outcome = accepted(targets: List<Target>, Convention) | held(reasons: List<Text>)
 
-data Entry { line: Int, row: Row }
+// It has no `given` frame if nothing says which its row is in.
+data Entry { line: Int, row: Row, given: Frame? }
+
+fn Entry.frame(self) -> Frame { @given else :j2000 }
 
 // What has been made of the lines so far.
 type Draft {
+  chosen: Frame?,
   header: Header? = none,
   possible_headers: Set<Header> = Set(),  // comments below `header` that may have replaced it
   comments: List<(Int, Text)> = [],       // the lines of comment since the last row
@@ -24,15 +30,15 @@ type Draft {
   problems: List<(Int, Text)> = [],
 }
 
-// `clarified` is the unit that the list's author has confirmed, if any.
-pub fn read(contents: [u8], clarified: Unit? = none) -> Outcome {
+// `clarified` is the unit that the list's author has confirmed, if any, and `chosen` is the frame.
+pub fn read(contents: [u8], clarified: Unit? = none, chosen: Frame? = none) -> Outcome {
   // A held list always has a reason to print.
   claim if result is :held(reasons) { not reasons.is_empty() }
 
   claim if result is :accepted(targets, _) {
     contents.utf8() is some(whole) and {
       lines = with_plain_spacing(whole).lines()
-      found = draft_of(lines)
+      found = draft_of(lines, chosen)
       has_each_line_once(targets.map(target => target.line), lines)
         and are_placed(targets, found, remark_in(lines), clarified)
     }
@@ -40,7 +46,7 @@ pub fn read(contents: [u8], clarified: Unit? = none) -> Outcome {
 
   // A list that could be in hours or in degrees is held.
   claim if contents.utf8() is some(whole) and clarified is none {
-    found = draft_of(with_plain_spacing(whole).lines())
+    found = draft_of(with_plain_spacing(whole).lines(), chosen)
     if convention.could_be_either(column_of(found.entries)) and found.stated_units.is_empty() {
       result is :held(_)
     }
@@ -49,7 +55,8 @@ pub fn read(contents: [u8], clarified: Unit? = none) -> Outcome {
   // So is one that could be in radians, if a comment speaks of them.
   claim if contents.utf8() is some(whole) and clarified != :degrees {
     lines = with_plain_spacing(whole).lines()
-    if lines.any(line => is_about_radians(line)) and could_be_radians(draft_of(lines).entries) {
+    entries = draft_of(lines, chosen).entries
+    if lines.any(line => is_about_radians(line)) and could_be_radians(entries) {
       result is :held(_)
     }
   }
@@ -64,7 +71,7 @@ pub fn read(contents: [u8], clarified: Unit? = none) -> Outcome {
   text = contents.utf8() else return :held(["it isn't UTF-8 text"])
   plain = with_plain_spacing(text)
   all_lines = plain.lines()
-  var draft = draft_of(all_lines)
+  var draft = draft_of(all_lines, chosen)
   draft.check_ending(all_lines)
   draft.check_columns()
   if clarified != :degrees { draft.check_radians(all_lines) }
@@ -86,7 +93,7 @@ fn remark_in(lines: [Str]) -> Clue? {
   Clue { line: at + 1, unit: :hours, source: :line_of_units }
 }
 
-fn draft_of(lines: [Str]) -> Draft {
+fn draft_of(lines: [Str], chosen: Frame?) -> Draft {
   claim if result.problems.is_empty() {
     has_each_line_once(result.entries.map(entry => entry.line), lines)
   }
@@ -95,7 +102,7 @@ fn draft_of(lines: [Str]) -> Draft {
   claim every entry in result.entries { is_read_from(entry, lines) }
   claim are_stated(result.stated_units, lines)
 
-  var draft = Draft {}
+  var draft = Draft { chosen }
   for at, line in lines {
     invariant every entry in draft.entries { entry.line <= at and is_read_from(entry, lines) }
     invariant are_stated(draft.stated_units, lines[..at])
@@ -179,7 +186,7 @@ fn Draft.add_line(edit self, line: Int, whole_text: Str) {
     return @refuse(line, "a comment above it looks like a header, and gives another position")
   }
 
-  @entries.push(Entry { line, row })
+  @entries.push(Entry { line, row, given: @chosen })
 }
 
 fn Draft.add_header(edit self, line: Int, take header: Header) {
@@ -271,13 +278,15 @@ fn Draft.check_radians(edit self, lines: [Str]) {
     == (old @problems).size
       + if lines.any(line => is_about_radians(line)) and could_be_radians(@entries) { 1 } else { 0 }
 
-  if not @entries.any(entry => entry.row.ra.style == :plain)
-      or @entries.any(
-        entry => entry.row.ra.style == :plain and entry.row.ra.size() > most_radians
-      ) {
-    return
-  }
+  // A galactic longitude is no clue to the right ascensions.
+  has_ra = @entries.any(entry => entry.row.ra.style == :plain and entry.frame() != :galactic)
+  is_ruled_out = @entries.any(entry => {
+    entry.row.ra.style == :plain
+      and entry.row.ra.size() > most_radians
+      and not (has_ra and entry.frame() == :galactic)
+  })
 
+  if is_ruled_out or not @entries.any(entry => entry.row.ra.style == :plain) { return }
   at = lines.find_where(line => is_about_radians(line)) else return
   @refuse(at + 1, "the comment speaks of radians, which aren't read; give positions in degrees")
 }
@@ -305,33 +314,44 @@ fn Draft.finish(edit self, remark: Clue?, clarified: Unit?) -> Outcome {
   if @problems.is_empty() { :accepted(targets, inferred) } else { :held(@reasons()) }
 }
 
+// The right ascensions, which a galactic longitude isn't.
 fn column_of(entries: [Entry]) -> List<Written> {
-  entries.map(entry => Written { line: entry.line, ra: entry.row.ra })
+  var column = List<Written>()
+  for entry in entries {
+    if entry.frame() != :galactic { column.push(Written { line: entry.line, ra: entry.row.ra }) }
+  }
+
+  column
+}
+
+fn Entry.unit(self, units: Convention) -> Unit {
+  if @frame() == :galactic { :degrees } else { units.unit_of(@row.ra) }
 }
 
 fn Draft.convert(edit self, units: Convention) -> List<Target> {
   claim @problems.size + result.size == (old @problems).size + @entries.size
   claim result.size <= @entries.size
   claim if result.size == @entries.size {
-    every at, target in result {
-      is_placed(target, @entries[at], units.unit_of(@entries[at].row.ra))
-    }
+    every at, target in result { is_placed(target, @entries[at], @entries[at].unit(units)) }
   }
 
   var targets = List<Target>()
   for done, entry in @entries {
     invariant if targets.size == done {
-      every at, target in targets {
-        is_placed(target, @entries[at], units.unit_of(@entries[at].row.ra))
-      }
+      every at, target in targets { is_placed(target, @entries[at], @entries[at].unit(units)) }
     }
 
-    position = position_of(entry.row, units.unit_of(entry.row.ra)) catch mistake {
+    position = position_of(entry, entry.unit(units)) catch mistake {
       @problems.push((entry.line, mistake.message))
       continue
     }
 
-    targets.push(Target { name: entry.row.name, line: entry.line, position })
+    targets.push(Target {
+      name: entry.row.name,
+      line: entry.line,
+      position,
+      written_in: entry.frame(),
+    })
   }
 
   targets
@@ -346,13 +366,21 @@ table Mistake | message: Str {
   hours       | "the right ascension isn't from 0 to 24 hours"
   degrees     | "the right ascension isn't from 0 to 360 degrees"
   declination | "the declination isn't from -90 to +90 degrees"
+  longitude   | "a galactic longitude has to be in degrees, from 0 to 360"
 }
 
-fn position_of(row: Row, unit: Unit) -> sky.Position {
+fn position_of(entry: Entry, unit: Unit) -> sky.Position {
+  row = entry.row
   if row.ra.has_sixty() or row.dec.has_sixty() { fail Mistake.sixty }
+  if entry.frame() == :galactic
+      and (row.ra.letter == :hours or row.ra.right_ascension(unit) is none) {
+    fail Mistake.longitude
+  }
+
   ra = row.ra.right_ascension(unit)
     else fail if unit == :hours { Mistake.hours } else { Mistake.degrees }
-  sky.Position { ra, dec: row.dec.declination() else fail Mistake.declination }
+  dec = row.dec.declination() else fail Mistake.declination
+  frames.to_j2000(sky.Position { ra, dec }, entry.frame())
 }
 
 // The rest defines the terms of the claims above.
@@ -409,29 +437,45 @@ spec fn has_each_line_once(numbers: [Int], lines: [Str]) -> Bool {
 spec fn are_placed(targets: [Target], draft: Draft, remark: Clue?, clarified: Unit?) -> Bool {
   column = column_of(draft.entries)
   targets.size == draft.entries.size and every at, entry in draft.entries {
-    any unit: Unit {
-      convention.is_justified(unit, entry.row.ra, column, draft.stated_units, remark, clarified)
-        and is_placed(targets[at], entry, unit)
+    if entry.given == :galactic {
+      entry.row.ra.letter != :hours and is_placed(targets[at], entry, :degrees)
+    } else {
+      any unit: Unit {
+        convention.is_justified(unit, entry.row.ra, column, draft.stated_units, remark, clarified)
+          and is_placed(targets[at], entry, unit)
+      }
     }
   }
 }
 
+// Whether the target is what its row's angles give, when they're converted just once.
 spec fn is_placed(target: Target, entry: Entry, unit: Unit) -> Bool {
   Row { name, ra, dec, .. } = entry.row
   turned = if unit == :hours { 15 * ticks_in(ra) } else { ticks_in(ra) }
+  around = if turned == sky.full_circle { 0 } else { turned }
+  size = ticks_in(dec)
+  if around < 0 or around >= sky.full_circle or size < 0 or size > 90 * sky.degree { return false }
+  written = sky.Position { ra: around, dec: sky.Declination { is_south: dec.sign == :minus, size } }
   target.name == name
     and target.line == entry.line
     and ra.sign != :minus
-    and target.position.ra == if turned == sky.full_circle { 0 } else { turned }
-    and target.position.dec.size == ticks_in(dec)
-    and target.position.dec.is_south == (dec.sign == :minus)
+    and target.written_in == (entry.given else :j2000)
+    and target.position == frames.to_j2000(written, target.written_in)
 }
 
-// Whether there are plain decimal right ascensions, and none of them is past 6.3.
+// Whether there are plain decimal right ascensions and none of them is past 6.3, with or without
+// the galactic longitudes.
 spec fn could_be_radians(entries: [Entry]) -> Bool {
-  entries.any(entry => entry.row.ra.style == :plain) and every entry in entries {
-    if entry.row.ra.style == :plain { ticks_in(entry.row.ra) <= 3600 * 6_300_000_000_000 }
-  }
+  fit_radians(entries, with_galactic: true) or fit_radians(entries, with_galactic: false)
+}
+
+spec fn fit_radians(entries: [Entry], with_galactic: Bool) -> Bool {
+  entries.any(entry => entry.row.ra.style == :plain and (with_galactic or entry.given != :galactic))
+    and every entry in entries {
+      if entry.row.ra.style == :plain and (with_galactic or entry.given != :galactic) {
+        ticks_in(entry.row.ra) <= 3600 * 6_300_000_000_000
+      }
+    }
 }
 
 spec fn ticks_in(angle: Angle) -> Int {

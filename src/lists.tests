@@ -1,6 +1,6 @@
 // The targets or the reasons for holding the list, with " / " between them.
-fn shown(text: Str, clarified: Unit? = none) -> Text {
-  match read(text, clarified) {
+fn shown(text: Str, clarified: Unit? = none, chosen: Frame? = none) -> Text {
+  match read(text, clarified, chosen) {
     :accepted(targets, _) => targets.map(target => shown_target(target)).join(" / ")
     :held(reasons) => "held: {reasons.join(" / ")}"
   }
@@ -875,4 +875,44 @@ test "no line vanishes, whatever is on it" (pieces: List<Piece>, has_header: Boo
     :accepted(targets, _) => expect targets.map(target => target.line) == [2, 3]
     :held(reasons) => expect not reasons.is_empty()
   }
+}
+
+// The rest is about frames.
+
+// Each target's frame, or the reasons for holding the list.
+fn frames_in(text: Str, chosen: Frame? = none) -> Text {
+  :accepted(targets, _) = read(text, none, chosen) else return shown(text, none, chosen)
+  targets.map(target => target.written_in.label).join(" ")
+}
+
+const from_b1950 = "Crab 05:34:31.944 +22:00:51.67"
+const from_galactic = "Crab 05:34:31.928 +22:00:51.89"
+
+test "a B1950 list has its unit inferred as any other does" {
+  expect shown("Crab 05h31m31.4s +21d58m54s", chosen: :b1950) == "1 {from_b1950}"
+  expect shown("Crab 05:31:31.4 +21:58:54", chosen: :b1950) == either
+  expect shown("Crab 05:31:31.4 +21:58:54", :hours, :b1950) == "1 {from_b1950}"
+  expect frames_in("Crab 05h31m31.4s +21d58m54s", :b1950) == "B1950"
+}
+
+test "a converted declination has its own sign" {
+  expect shown("A 23h57m26s -00d10m00s", chosen: :b1950) == "1 A 23:59:59.765 +00:06:42.27"
+  expect shown("A 12h00m00s +00d10m00s", chosen: :b1950).contains(" -00:06:42.")
+}
+
+test "a galactic row is in degrees, whatever else says hours" {
+  above = each("", "# RA in hours", "# RA is in hours", "# (h) (deg)", "name,RA (h),dec")
+  row = each("A,15.05,-0.67", "A,15:03:00,-00:40:12", "A,15d03m,-0d40m12s")
+  expect shown("{above}\n{row}", each(none, Unit.hours), :galactic)
+    == "2 A 18:20:25.063 -16:10:33.81"
+}
+
+test "a galactic row is refused if it's marked as hours, or out of range" {
+  expect shown("A {each("12h18m14s", "12.3h", "360.5")} -5.78", each(none, Unit.degrees), :galactic)
+    == "held: line 1: a galactic longitude has to be in degrees, from 0 to 360"
+}
+
+test "a comment about radians holds galactic rows that could be in them" {
+  expect frames_in("# radians\nA 3.22 -0.10", :galactic).contains("speaks of radians")
+  expect frames_in("# radians\nA 184.56 -5.78", :galactic) == "galactic"
 }

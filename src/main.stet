@@ -4,6 +4,7 @@ import error
 import io
 import ./angles { Unit }
 import ./catalog { Proposal }
+import ./frames { Frame }
 import ./lists
 import ./report
 import ./space
@@ -14,14 +15,22 @@ data Options {
   lists: List<cli.File>,
   hours: List<cli.File>,  // a list whose author has confirmed that it's in hours
   degrees: List<cli.File>,  // the same, for degrees
+  j2000: List<cli.File>,  // a list whose rows are J2000, unless they give their own frame
+  b1950: List<cli.File>,  // the same, for B1950
+  galactic: List<cli.File>,  // the same, for galactic longitude and latitude
   radius: space.Radius = 60,  // how near two targets have to be, to be grouped
   csv: Bool,  // print only the catalog, as CSV in decimal degrees, with each target's group
-} where lists.size + hours.size + degrees.size > 0, "name at least one list"
+}
+  where lists.size + hours.size + degrees.size + j2000.size + b1950.size + galactic.size > 0,
+    "name at least one list"
 
 Options is cli.Cli {
   lists as "LIST",
   hours as "--hours LIST",
   degrees as "--degrees LIST",
+  j2000 as "--j2000 LIST",
+  b1950 as "--b1950 LIST",
+  galactic as "--galactic LIST",
   radius as "--radius ARCSECONDS"
 }
 
@@ -40,19 +49,33 @@ fn read_proposals(options: Options) -> List<Proposal> {
     fail error.other("a list can't be in both hours and degrees")
   }
 
+  var chosen = Map<Identity, Frame>()
+  choose(edit chosen, options.j2000, :j2000)
+  choose(edit chosen, options.b1950, :b1950)
+  choose(edit chosen, options.galactic, :galactic)
+
+  with_frames = options.j2000 + options.b1950 + options.galactic
   var proposals = List<Proposal>(), seen = Set<Identity>()
-  for file in options.lists + options.hours + options.degrees {
+  for file in options.lists + options.hours + options.degrees + with_frames {
     identity = identity_of(file)
     if seen.has(identity) { continue }
     seen.add(identity)
     var clarified: Unit? = none
     if in_hours.has(identity) { clarified = :hours }
     if in_degrees.has(identity) { clarified = :degrees }
-    outcome = lists.read(io.read(file.path()), clarified)
+    outcome = lists.read(io.read(file.path()), clarified, chosen.get(identity))
     proposals.push(Proposal { name: file.text(), outcome })
   }
 
   proposals
+}
+
+fn choose(edit chosen: Map<Identity, Frame>, files: [cli.File], frame: Frame) {
+  for file in files {
+    if chosen.get_or_insert(identity_of(file), frame) != frame {
+      fail error.other("a list can't be in two frames")
+    }
+  }
 }
 
 fn identity_of(file: cli.File) -> Identity {

@@ -265,6 +265,32 @@ test "a title's raised h or its minutes aren't dropped" with scenarios {
   })
 }
 
+const new_list = "name,ra,dec\nM1,83.6330,22.0145\nQuasar,187.2780,2.0524\n"
+
+test "an option gives a list's frame, and the list is converted once" with scenarios {
+  arguments = each("--b1950 a", "a --b1950 ./a", "--b1950 a --b1950 ./a", "--hours a --b1950 a")
+  scenarios.run(main, autostart: false, () => {
+    expect_catalog(
+      ["Crab 05h31m31.4s +21d58m54s\n", "M1 83.6330 22.0145\n", "Crab 184:33:27 -05:47:04\n"],
+      "{arguments} --j2000 b --galactic c",
+      [
+        "b,1,M1,83.6330000,22.0145000,1,0.33",
+        "c,1,Crab,83.6330336,22.0144140,1,0.31",
+        "a,1,Crab,83.6330993,22.0143525,1,0.31",
+      ],
+      [],
+    )
+  })
+}
+
+test "a list can't be given two frames" with scenarios {
+  arguments = each("--b1950 a --galactic a", "--j2000 a --b1950 ./a", "--galactic a --j2000 a")
+  scenarios.run(main, autostart: false, () => {
+    expect run_on([new_list], arguments)
+      == CommandResult { exit_code: 2, stderr: "targets: a list can't be in two frames\n" }
+  })
+}
+
 // The rest sends generated proposals through the whole command, and reads both outputs back.
 
 // Places are in the catalog's order, and those in one patch are within the radius of each other.
