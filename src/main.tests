@@ -291,6 +291,34 @@ test "a list can't be given two frames" with scenarios {
   })
 }
 
+test "the report counts what was converted, in the lists that aren't held" with scenarios {
+  lists: List<Text> = ["A 15.0 1.0\n", "A 30.0 1.0\nB 45.0 1.0\n", "A 12:30:00 +1:00:00\n"]
+  start = """
+    Lists
+    Proposal  Targets  Right ascensions read as
+    a               1  galactic longitudes, in degrees
+    b               2  decimal degrees, since line 1 is past 24
+
+    Converted to J2000
+    a: 1 from galactic
+    b: 2 from B1950
+
+    Groups
+    """
+
+  scenarios.run(main, autostart: false, () => {
+    expect run_on(lists, "a b c --galactic a --b1950 b --b1950 c").stdout.contains(start)
+    expect not run_command("--j2000 a --b1950 c").stdout.contains("Converted")
+  })
+}
+
+test "a converted list's name can't control the terminal" with scenarios {
+  scenarios.run(main, autostart: false, () => {
+    write_file("a\u{1b}b", "A 15.0 1.0")
+    expect run_command("--b1950 a\u{1b}b").stdout.contains("a\u{fffd}b: 1 from B1950")
+  })
+}
+
 // The rest sends generated proposals through the whole command, and reads both outputs back.
 
 // Places are in the catalog's order, and those in one patch are within the radius of each other.

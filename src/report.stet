@@ -3,6 +3,7 @@ import csv
 import printf
 import unicode
 import ./catalog { Entry, Proposal }
+import ./frames { Frame }
 import ./groups { Group }
 import ./sky
 import ./space { Radius }
@@ -20,6 +21,7 @@ pub fn text(proposals: [Proposal], radius: Radius) -> Text {
   if proposals.any(proposal => proposal.is_held()) { sections.push(held_section(proposals)) }
   if proposals.any(proposal => not proposal.is_held()) {
     sections.push(read_section(proposals))
+    if converted_section(proposals) is some(section) { sections.push(section) }
     entries = catalog.combine(proposals)
     sections.push(groups_section(proposals, entries, groups.find(entries, radius), radius))
     sections.push(catalog_section(proposals, entries))
@@ -56,10 +58,28 @@ fn read_section(proposals: [Proposal]) -> Text {
   var rows: List<List<Text>> = [["Proposal", "Targets", "Right ascensions read as"]]
   for proposal in proposals {
     :accepted(targets, convention) = proposal.outcome else continue
-    rows.push([proposal.name, "{targets.size}", convention.describe()])
+    is_galactic = targets.all(target => target.written_in == :galactic)
+    reading = if is_galactic { "galactic longitudes, in degrees" } else { convention.describe() }
+    rows.push([proposal.name, "{targets.size}", reading])
   }
 
   "Lists\n" + unicode.format_table(rows, [:left, :right])
+}
+
+// Returns none if no target was converted.
+fn converted_section(proposals: [Proposal]) -> Text? {
+  var lines = ""
+  for proposal in proposals {
+    :accepted(targets, _) = proposal.outcome else continue
+    for frame in [Frame.b1950, Frame.galactic] {
+      count = targets.count(target => target.written_in == frame)
+      if count > 0 {
+        lines.add("{printf.replace_control_chars(proposal.name)}: {count} from {frame.label}\n")
+      }
+    }
+  }
+
+  if lines.is_empty() { none } else { "Converted to J2000\n{lines}" }
 }
 
 const entry_titles: List<Text> = ["RA (h:m:s)", "Dec (d:m:s)", "Proposal", "Line"]
