@@ -2,6 +2,7 @@
 import unicode
 import ./angles { Unit }
 import ./cells
+import ./mentions
 import ./rows { Row }
 import ./titles { Title }
 
@@ -348,8 +349,9 @@ fn row_in(texts: [Text], columns: [Title]) -> Row {
 
   if dec.sign == :unsigned and has_sign_apart(texts, columns, at) { fail rows.Problem.sign_apart }
 
-  name = columns.find(:name) else columns.find(:other)
-  Row { name: if name is some(column) { texts[column] } else { "" }, ra, dec }
+  name = columns.find(:name) else columns.find_where(title => title is :other | :equinox)
+  mention = mentions.in_cells(texts, columns)
+  Row { name: if name is some(column) { texts[column] } else { "" }, ra, dec, mention }
 }
 
 // Whether another cell makes the declination in column `at` south. A dash in just any column may

@@ -30,7 +30,8 @@ type Draft {
   problems: List<(Int, Text)> = [],
 }
 
-// `clarified` is the unit that the list's author has confirmed, if any, and `chosen` is the frame.
+// `clarified` is the unit that the list's author has confirmed, if any, and `chosen` is the frame
+// for rows that don't give their own.
 pub fn read(contents: [u8], clarified: Unit? = none, chosen: Frame? = none) -> Outcome {
   // A held list always has a reason to print.
   claim if result is :held(reasons) { not reasons.is_empty() }
@@ -186,7 +187,7 @@ fn Draft.add_line(edit self, line: Int, whole_text: Str) {
     return @refuse(line, "a comment above it looks like a header, and gives another position")
   }
 
-  @entries.push(Entry { line, row, given: @chosen })
+  @entries.push(Entry { line, row, given: row.mention.stated else @chosen })
 }
 
 fn Draft.add_header(edit self, line: Int, take header: Header) {

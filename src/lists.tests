@@ -916,3 +916,58 @@ test "a comment about radians holds galactic rows that could be in them" {
   expect frames_in("# radians\nA 3.22 -0.10", :galactic).contains("speaks of radians")
   expect frames_in("# radians\nA 184.56 -5.78", :galactic) == "galactic"
 }
+
+// These are written out from the ticket.
+table Word    | text: Str  | frame: Frame {
+  j2000       | "J2000"    | :j2000
+  j2000_0     | "J2000.0"  | :j2000
+  year_2000   | "2000"     | :j2000
+  year_2000_0 | "2000.0"   | :j2000
+  fk5         | "FK5"      | :j2000
+  icrs        | "ICRS"     | :j2000
+  b1950       | "B1950"    | :b1950
+  b1950_0     | "B1950.0"  | :b1950
+  year_1950   | "1950"     | :b1950
+  year_1950_0 | "1950.0"   | :b1950
+  fk4         | "FK4"      | :b1950
+  galactic    | "Galactic" | :galactic
+}
+
+fn Word.spellings(self) -> List<Text> { [@text, @text.lower_ascii(), @text.upper_ascii()] }
+
+test "a row's cell gives its frame, in any layout and whatever the option" (
+  layout: Layout,
+  word: Word,
+  chosen: Frame?,
+) {
+  for title in ["equinox", "Frame"] {
+    header = layout.header(:degrees).replace("remark", title)
+    for cell in word.spellings() {
+      row = layout.line(["A", "150.0", "-0.5", "1950", cell])
+      expect frames_in(header + row, chosen) == word.frame.label
+    }
+  }
+}
+
+test "an empty cell says nothing, and any other makes its row unreadable" {
+  chosen = each(none, Frame.j2000, Frame.b1950)
+  header = "name,ra,dec,equinox,frame\nA,15.0,1.0"
+  expect frames_in(header + each("", ",", ",,", ", ,\"\""), chosen) == (chosen else :j2000).label
+  expect frames_in(header + ",1950,FK4", chosen) == "B1950"
+  expect frames_in(header + ",1950,FK5", chosen) == "held: line 2: it's given two different frames"
+  for cell in ["1975", "J1950", "B2000", "2000.5", "FK4.0", "ecliptic", "-", "B1950 or so"] {
+    expect frames_in("{header},{cell}", chosen)
+      == "held: line 2: its equinox or frame has to be J2000, B1950 or galactic"
+  }
+}
+
+test "a galactic row is no clue to the unit of the others" {
+  top =
+    "name,ra,dec,frame\nG,{each("184:33:27", "184d33m27s", "10:00:00", "184.5")},-5.7,galactic\n"
+  expect shown(top + "A,05:34:31.9,+22:00:52,FK5") == either
+  expect frames_in(top + "A,05h34m31.9s,+22:00:52,FK5\nB,1:00:00,+1:00:00,FK4")
+    == "galactic J2000 B1950"
+  expect shown(top + "A,5.5,22.0,FK5", :hours).ends_with("3 A 05:30:00.000 +22:00:00.00")
+  expect shown(top + "A,1.46,0.38,FK5 # radians").contains("speaks of radians")
+  expect shown(top + "A,5.5,22.0,FK5 # RA is in hours").contains("speaks of hours")
+}

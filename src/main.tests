@@ -283,6 +283,29 @@ test "an option gives a list's frame, and the list is converted once" with scena
   })
 }
 
+test "each row of a list may have its own frame" with scenarios {
+  mixed = """
+    name,Equinox,ra,dec
+    3C 273,1950,12h26m33.25s,+02d19m43.3s
+    Vega,icrs,18:36:56.3,+38:47:01
+    Crab,Galactic,184:33:27,-05:47:04
+    """
+
+  rows: List<Text> = [
+    "b,2,M1,83.6330000,22.0145000,1,0.33",
+    "a,4,Crab,83.6330336,22.0144140,1,0.33",
+    "a,2,3C 273,187.2779131,2.0523509,2,0.36",
+    "b,3,Quasar,187.2780000,2.0524000,2,0.36",
+    "a,3,Vega,279.2345833,38.7836111,,",
+  ]
+
+  scenarios.run(main, autostart: false, () => {
+    expect_catalog([mixed, new_list], "a b", rows, [])
+    expect section(run_command("a b").stdout, "Converted").join(", ")
+      == "a: 1 from B1950, a: 1 from galactic"
+  })
+}
+
 test "a list can't be given two frames" with scenarios {
   arguments = each("--b1950 a --galactic a", "--j2000 a --b1950 ./a", "--galactic a --j2000 a")
   scenarios.run(main, autostart: false, () => {

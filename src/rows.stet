@@ -4,10 +4,17 @@
 import unicode
 import ./angles { Angle }
 import ./cells
+import ./mentions { Mention }
 import ./tokens { Token }
 
 // It has no `neighbors` if a header said where the position is.
-pub data Row { name: Text, ra: Angle, dec: Angle, neighbors: Neighbors? = none }
+pub data Row {
+  name: Text,
+  ra: Angle,
+  dec: Angle,
+  neighbors: Neighbors? = none,
+  mention: Mention = Mention {},
+}
 
 // What's on either side of a decimal position, which is compared with the header and other rows.
 pub data Neighbors { has_number_before: Bool, numbers_after: Size, words_after: Size }
@@ -18,6 +25,8 @@ pub table Problem | message: Str {
   sign_apart      | "a declination's sign has to be a + or a - just before it"
   cell_count      | "it doesn't have the header's columns"
   column_order    | "the header's columns can't be matched; use commas, and one column for each angle"
+  unknown_frame   | "its equinox or frame has to be J2000, B1950 or galactic"
+  two_frames      | "it's given two different frames"
 }
 
 // A position, which takes up the tokens start..end.

@@ -22,6 +22,9 @@ test read {
   "dec_sign"                      => :sign
   "N/S"                           => :sign
   "Target Name"                   => :name
+  "Equinox"                       => :equinox
+  "FRAME"                         => :equinox
+  "frames"                        => :other
   ""                              => :blank
 }
 
