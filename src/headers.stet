@@ -2,6 +2,7 @@
 import unicode
 import ./angles { Unit }
 import ./cells
+import ./frames { Frame }
 import ./mentions
 import ./rows { Row }
 import ./titles { Title }
@@ -181,6 +182,17 @@ pub fn speaks_of_radians(comment: Str) -> Bool {
   only_words(comment).words().any(word => radian_words.has(word.lower_ascii()) and word != "RAd")
 }
 
+// The frame other than J2000 that a line of comment speaks of, unless it's just a header.
+pub fn frame_spoken_of(comment: Str) -> Frame? {
+  spoken = try mentions.in_comment(comment)
+  header = read(comment, is_comment: true) else return spoken
+  if header.is_prose { return spoken }
+  if header.is_certain() { return mentions.in_comment(try cells.comment_in(comment)) }
+
+  // "B1950 RA Dec" may only be a note on the rows.
+  spoken
+}
+
 // A capital H is more often a band or an initial.
 fn is_hours(word: Str) -> Bool { word == "h" or hour_words.has(word.lower_ascii()) }
 
@@ -349,7 +361,7 @@ fn row_in(texts: [Text], columns: [Title]) -> Row {
 
   if dec.sign == :unsigned and has_sign_apart(texts, columns, at) { fail rows.Problem.sign_apart }
 
-  name = columns.find(:name) else columns.find_where(title => title is :other | :equinox)
+  name = columns.find(:name) else columns.find_where(title => title is :other | :equinox | :epoch)
   mention = mentions.in_cells(texts, columns)
   Row { name: if name is some(column) { texts[column] } else { "" }, ra, dec, mention }
 }

@@ -6,6 +6,7 @@ import ./cells
 import ./convention { Clue, Convention, Written }
 import ./frames { Frame }
 import ./headers { Header }
+import ./mentions
 import ./rows { Neighbors, Row }
 import ./sky
 
@@ -76,6 +77,7 @@ pub fn read(contents: [u8], clarified: Unit? = none, chosen: Frame? = none) -> O
   draft.check_ending(all_lines)
   draft.check_columns()
   if clarified != :degrees { draft.check_radians(all_lines) }
+  draft.problems.append(frame_doubts(draft.entries, all_lines))
   draft.finish(remark_in(all_lines), clarified)
 }
 
@@ -294,6 +296,47 @@ fn Draft.check_radians(edit self, lines: [Str]) {
 
 fn is_about_radians(line: Str) -> Bool {
   cells.comment_in(line) is some(comment) and headers.speaks_of_radians(comment)
+}
+
+// What speaks against J2000 for the rows that are given no frame, with the lines to blame.
+fn frame_doubts(entries: [Entry], lines: [Str]) -> List<(Int, Text)> {
+  bare = entries.first_where(entry => entry.given is none) else return []
+  var doubts = List<(Int, Text)>()
+  if entries.first_where(entry => entry.frame() != :j2000) is some(other) {
+    doubts.push((other.line, "it's {other.frame().label}, but line {bare.line} gives no frame"))
+  }
+
+  for at, line in lines {
+    frame = frame_spoken_of(line) else continue
+    doubts.push(
+      (
+        at + 1,
+        "the comment speaks of {frame.label} coordinates, but line {bare.line} gives no frame",
+      )
+    )
+    break
+  }
+
+  for entry in entries {
+    if entry.given is none and hint_in(entry.row, lines[entry.line - 1]) is some(frame) {
+      doubts.push((entry.line, "it may be {frame.label}; put its frame in a column titled equinox"))
+    }
+  }
+
+  doubts
+}
+
+fn frame_spoken_of(line: Str) -> Frame? {
+  comment = try cells.comment_in(line)
+  if line.trim_start().starts_with("#") {
+    headers.frame_spoken_of(comment)
+  } else {
+    mentions.in_comment(comment)
+  }
+}
+
+fn hint_in(row: Row, line: Str) -> Frame? {
+  if mentions.has_b1950_word(cells.before_comment(line)) { :b1950 } else { row.mention.hint }
 }
 
 fn Draft.finish(edit self, remark: Clue?, clarified: Unit?) -> Outcome {

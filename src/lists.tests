@@ -971,3 +971,75 @@ test "a galactic row is no clue to the unit of the others" {
   expect shown(top + "A,1.46,0.38,FK5 # radians").contains("speaks of radians")
   expect shown(top + "A,5.5,22.0,FK5 # RA is in hours").contains("speaks of hours")
 }
+
+test "a row with no frame is held among converted ones, until an option gives it one" (
+  column: List<Frame?>,
+  chosen: Frame?,
+) {
+  if column.is_empty() { return }
+  text = "name,ra,dec,frame" + column.map(frame => "\nA,15.0,1.0,{frame?.label else ""}").join("")
+  if chosen is none
+      and column.find(none) is some(bare)
+      and column.find_where(frame => frame is some(:b1950 | :galactic)) is some(other) {
+    expect shown(text).starts_with("held: line {other + 2}: it's ")
+    expect shown(text).ends_with(", but line {bare + 2} gives no frame")
+  } else {
+    expect frames_in(text, chosen)
+      == column.map(frame => (frame else chosen else :j2000).label).join(" ")
+  }
+}
+
+// Expects the list to be held for that line, and to take its frame from any option.
+fn expect_doubt(list: Str, blamed: Int) {
+  for unit in [none, Unit.degrees] {
+    expect shown(list, unit).starts_with("held: line {blamed}: ")
+  }
+
+  for frame in Frame.all { expect frames_in(list, frame) == frame.label }
+}
+
+test "a comment about another frame holds a row that has none, wherever it is" {
+  (form, blamed) = each(
+    ("# Equinox @\nA 15.0 1.0", 1),
+    ("A 15.0 1.0\n#@", 2),
+    ("A 15.0 1.0 # @", 1),
+    ("A\t15.0\t1.0\t3.4\t# in @", 1),
+    ("name,ra,dec # @\nA,15.0,1.0", 1),
+    ("# name,ra,dec,mag # @\nA,15.0,1.0,3.4", 1),
+    ("name,ra,dec\n# RA and Dec are @\nA,15.0,1.0", 2),
+    ("# RA and Dec in @\nA 15.0 1.0", 1),
+    ("# RA Dec mag (@)\nA 15.000 1.000 3.4", 1),
+  )
+
+  for word in ["B1950", "b1950.0", "1950", "1950.0", "fk4", "Galactic coordinates"] {
+    expect_doubt(form.replace("@", word), blamed)
+  }
+}
+
+test "a comment doesn't hold rows that have a frame, and a header's other titles are no comment" {
+  expect frames_in("# from B1950\nname,ra,dec,equinox\nA,15.0,1.0,2000") == "J2000"
+  expect frames_in("# name,ra,dec,B1950 name\nA,15.0,1.0,0057+007") == "J2000"
+}
+
+test "a row's own word for B1950 holds it, if that isn't its frame" {
+  for word in Word.all {
+    for cell in word.spellings() {
+      (in_epoch, in_note) =
+        ("name,ra,dec,Epoch\nA,15.0,1.0,{cell}", "name,ra,dec,note\nA,15.0,1.0,{cell}")
+      if word.frame == :b1950 {
+        expect_doubt(in_epoch, 2)
+      } else {
+        expect frames_in(in_epoch) == "J2000"
+      }
+
+      if word is :b1950 | :b1950_0 | :fk4 {
+        expect_doubt(in_note, 2)
+        expect_doubt("A 15.0 1.0 3.4 {cell}", 1)
+      } else {
+        expect frames_in(in_note) == "J2000"
+      }
+    }
+  }
+
+  expect frames_in("name,ra,dec,epoch,equinox\nB1950,15.0,1.0,1950,2000") == "J2000"
+}

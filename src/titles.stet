@@ -1,7 +1,7 @@
 // Recognizes the title of a column, however it's spelled: "R.A. (J2000)", "ra_deg", "DEJ2000".
 import ./angles { Unit }
 
-pub type Title = ra(Unit?) | dec | sign | name | equinox | blank | other
+pub type Title = ra(Unit?) | dec | sign | name | equinox | epoch | blank | other
 
 pub fn Title.is_axis(self) -> Bool { self is :ra(_) | :dec }
 
@@ -31,6 +31,7 @@ pub fn read(text: Str) -> Title {
   if name_words.has(squashed) { return :name }
   if sign_words.has(squashed) { return :sign }
   if squashed is "equinox" | "frame" { return :equinox }
+  if squashed == "epoch" { return :epoch }
   if has_operator(text) or is_radius(text) { return :other }
   if after_any(squashed, ra_words) is some(rest) and units_in(rest) is some(units) {
     return if units.size <= 1 { :ra(units.first()) } else { :other }

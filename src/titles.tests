@@ -24,6 +24,7 @@ test read {
   "Target Name"                   => :name
   "Equinox"                       => :equinox
   "FRAME"                         => :equinox
+  "Epoch"                         => :epoch
   "frames"                        => :other
   ""                              => :blank
 }
