@@ -9,6 +9,7 @@ import ./titles { Title }
 
 pub type Header {
   columns: List<Title>,
+  later: List<Title>,  // the titles of the words after a position that's searched for
   separator: Ascii?,
   is_comment: Bool,
   pub readonly is_prose: Bool,
@@ -57,7 +58,27 @@ pub fn read(line: Str, is_comment: Bool) -> Header? {
     flaw = :sixtieths
   }
 
-  Header { columns, separator, is_comment, is_prose, has_name, flaw }
+  later = if is_prose { List<Title>() } else { later_titles(texts, columns, separator) }
+  Header { columns, later, separator, is_comment, is_prose, has_name, flaw }
+}
+
+fn later_titles(texts: [Text], columns: [Title], separator: Ascii?) -> List<Title> {
+  var later = List<Title>()
+  for at in dec_column(columns)..columns.size {
+    (title, text) = (columns[at], texts[at])
+    if title == :blank or (title == :dec and later.is_empty()) { continue }
+
+    // With only spaces, the "(V)" of "mag (V)" is no column, and nor is "equinox J2000".
+    is_aside = separator is none
+      and (text[0] is '(' | '['
+        or (text.ends_with(")") and not text.has('('))
+        or (title.is_about_frame()
+          and texts.get(at + 1) is some(next)
+          and mentions.named(next) is not none))
+    if not is_aside { later.push(title) }
+  }
+
+  later
 }
 
 // Whether it has two pairs of angles, and the same title for the name twice.
@@ -259,7 +280,8 @@ pub fn Header.read_row(self, line: Str) -> Row {
         all.filter(text => not text.is_empty()),
         @columns.filter(title => title != :blank),
       )
-      or (rows.read(line) returns found and found == row)
+      or (rows.read(line) returns found and is_same_target(found, row))
+      or (rows.read(line, @later) returns found and is_same_target(found, row))
   }
 
   if @separator is not none and @columns.has(:dec) and @has_one_pair() {
@@ -280,9 +302,29 @@ pub fn Header.read_row(self, line: Str) -> Row {
   }
 
   if not @allows_search() { fail rows.Problem.column_order }
-  searched = rows.read(line)
+  searched = @search(line)
   if @suggests_shift(searched) { fail rows.Problem.two_readings }
   searched
+}
+
+spec fn is_same_target(a: Row, b: Row) -> Bool {
+  a.name == b.name and a.ra == b.ra and a.dec == b.dec
+}
+
+// Finds the position as if there were no header, and the frame by the titles as far as they fit.
+fn Header.search(self, line: Str) -> Row {
+  if @separator is not none and not @is_prose {
+    texts = cell_texts(line, @separator)
+    if texts.size == @columns.size {
+      return Row { ..rows.read(line), mention: mentions.in_cells(texts, @columns) }
+    }
+  }
+
+  var row = rows.read(line, @later)
+
+  // Under "Equinox RA Dec", the frame is where the name would be.
+  if not @is_prose and @columns[0].is_about_frame() { row.mention.add_cells([row.name], @columns) }
+  row
 }
 
 // A magnitude or the end of a name seldom has this many decimal places.
@@ -316,7 +358,9 @@ fn Header.row_by_position(self, texts: [Text]) -> Row {
     fail rows.Problem.column_order
   }
 
-  row_in(texts, @columns[..texts.size])
+  var row = row_in(texts, @columns[..texts.size])
+  if @separator == '\t' { row.mention.add_gaps(texts, @columns) }
+  row
 }
 
 // Whether the declination is negative just if its cell begins with a dash.

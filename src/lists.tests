@@ -1043,3 +1043,78 @@ test "a row's own word for B1950 holds it, if that isn't its frame" {
 
   expect frames_in("name,ra,dec,epoch,equinox\nB1950,15.0,1.0,1950,2000") == "J2000"
 }
+
+test "without a header's columns, the word after the position is its frame, unless it's a bare year" (
+  sample: Sample,
+  marks: Marks?,
+  gap: Gap,
+  has_magnitude: Bool,
+) {
+  (ra, dec) = (spelled(sample.ra, marks), spelled(sample.dec, marks))
+  target = sample.target(1, ra, dec)
+  for word in Word.all {
+    for spelling in word.spellings() {
+      row = [sample.name.text, ra.text, sample.signed(dec.text), spelling].join(gap.text)
+        + if has_magnitude { "{gap.text}12.5" } else { "" }
+      written_in = if word is :year_1950 | :year_2000 { Frame.galactic } else { word.frame }
+      expect read(row, :degrees, :galactic) is :accepted(targets, _)
+        and targets == [
+          Target { ..target, position: frames.to_j2000(target.position, written_in), written_in },
+        ]
+    }
+  }
+}
+
+test frames_in {
+  "A 15.0 1.0 2000"                            => "J2000"
+  "A 15.0 1.0 3.4 1950.0"                      => "J2000"
+  "A,15.0,1.0,,1950.0"                         => "J2000"
+  "A 15.0 1.0 (B1950) bright"                  => "B1950"
+  "A\t15.0\t1.0\t\t1950.0"                     => "B1950"
+  "A,15.0,1.0,galactic,bright"                 => "galactic"
+  "A 15.0 1.0 galactic coordinates"            => "galactic"
+  "# name ra dec\nA 15.0 1.0 1950.0"           => "B1950"
+  "# RA and Dec by equinox\nA 15.0 1.0 1950.0" => "B1950"
+  "Name RA Dec Notes\nA 15.0 1.0 FK4"          => "B1950"
+}
+
+test "a word after the position that may be something else only casts doubt" {
+  expect_doubt(
+    each(
+      "\nA 15.0 1.0 1950",
+      "\n266.4168,-29.0078,Galactic Center",
+      "Name RA Dec Exptime\nA 15.0 1.0 1950.0",
+      "Name RA Dec Type\nA 15.0 1.0 galactic",
+      "Name RA Dec Epoch\nA 15.0 1.0 1950.0",
+      "Name RA Dec Epoch\nA 15.0 1.0 B1950",
+      "Epoch RA Dec\n1950 15.0 1.0",
+      "Name RA Dec Notes Epoch\nA 15.0 1.0 red giant 1950",
+      "Name RA Dec V mag Equinox\nA 15.0 1.0 3.4 1950",
+      "name\tra\tdec\t\tequinox\nA\t15.0\t1.0\t1950\t",
+    ),
+    2,
+  )
+}
+
+test "a row that isn't read by columns still has its cell under equinox" {
+  form = each(
+    "Name RA Dec Equinox\nA 15.0 1.0 @",
+    "# Name RA Dec Mag (V) Frame Notes\nA 15.0 1.0 3.4 @ red giant",
+    "Equinox RA Dec\n@ 15d00m +1d00m",
+    "Name\tRA\tDec\tEquinox\nA 15.0 1.0 @",
+    "# name,ra,dec,z,equinox,mag\nA,15.0,1.0,,@",
+    "name,RAd,RAm,RAs,DEd,DEm,DEs,note,equinox\nA,15,00,00,+01,00,00,red giant,@",
+    "Name RAd RAm RAs DEd DEm DEs Equinox\nA 15 00 00 +01 00 00 @",
+  )
+
+  for word in Word.all {
+    expect frames_in(form.replace("@", word.text)) == word.frame.label
+  }
+
+  expect frames_in(form.replace("@", "1975"), :j2000).starts_with("held: line 2: its equinox")
+}
+
+test "a note on the equinox isn't a column for it" {
+  note = each("equinox J2000", "(equinox 2000)", "(ICRS frame)")
+  expect frames_in("# Name RA Dec {note}\nA 15.000 1.000 3.4") == "J2000"
+}

@@ -128,9 +128,9 @@ test "a reader that goes away ends the tool with 141" with scenarios {
   })
 }
 
-// Runs the command on lists that are named a, b and c.
+// Runs the command on lists that are named a, b, c and so on.
 fn run_on(lists: [Text], arguments: Str) -> CommandResult {
-  for at, list in lists { write_file("abc"[at..at + 1], list) }
+  for at, list in lists { write_file("abcdefg"[at..at + 1], list) }
   run_command(arguments)
 }
 
@@ -303,6 +303,90 @@ test "each row of a list may have its own frame" with scenarios {
     expect_catalog([mixed, new_list], "a b", rows, [])
     expect section(run_command("a b").stdout, "Converted").join(", ")
       == "a: 1 from B1950, a: 1 from galactic"
+  })
+}
+
+test "a B1950 target is grouped with its duplicate" with scenarios {
+  old_list = """
+    Crab 05h31m31.4s +21d58m54s B1950
+    3C 273 12 26 33.25 +02 19 43.3 1950.0
+    Vega 18 36 56.3 +38 47 01 2000.0
+    """
+
+  stdout = """
+    Lists
+    Proposal  Targets  Right ascensions read as
+    old.txt         3  sexagesimal hours, since line 1 is marked as hours
+    new.csv         2  decimal degrees, since line 2 is past 24
+
+    Converted to J2000
+    old.txt: 2 from B1950
+
+    Groups of targets within 60 arcseconds
+    Group  RA (h:m:s)    Dec (d:m:s)   Proposal  Line  Nearest rival  Target
+        1  05:34:31.920  +22:00:52.20  new.csv      2          0.63"  M1
+        1  05:34:31.944  +22:00:51.67  old.txt      1          0.63"  Crab
+        2  12:29:06.699  +02:03:08.46  old.txt      2          0.36"  3C 273
+        2  12:29:06.720  +02:03:08.64  new.csv      3          0.36"  Quasar
+
+    Catalog
+    RA (h:m:s)    Dec (d:m:s)   Proposal  Line  Target
+    05:34:31.920  +22:00:52.20  new.csv      2  M1
+    05:34:31.944  +22:00:51.67  old.txt      1  Crab
+    12:29:06.699  +02:03:08.46  old.txt      2  3C 273
+    12:29:06.720  +02:03:08.64  new.csv      3  Quasar
+    18:36:56.300  +38:47:01.00  old.txt      3  Vega
+
+    """
+
+  scenarios.run(main, autostart: false, () => {
+    write_file("old.txt", old_list)
+    write_file("new.csv", new_list)
+    expect run_command("old.txt new.csv") == CommandResult { exit_code: 0, stdout }
+  })
+}
+
+const doubted_lists: List<Text> = [
+  "# Equinox 1950\nCrab 05h31m31.4s +21d58m54s\n",
+  "M1 05h34m31.9s +22d00m52s 1950\n",
+  "Vega 18h36m56.3s +38d47m01s\n3C 273 12h26m33.25s +02d19m43.3s B1950\n",
+  "# In galactic coordinates\nSgr A* 359.9442 -0.0462\n",
+  "name,ra,dec,epoch\nOrion,83.2,-5.42,1950.0\n",
+  "# Galactic plane survey\nname,ra,dec,epoch,exptime\nPSR B1950+08,148.2888,7.9266,2016.0,1950\n",
+]
+
+test "a list whose frame is in doubt is held" with scenarios {
+  held: List<Text> = [
+    "a: line 1: the comment speaks of B1950 coordinates, but line 2 gives no frame",
+    "b: line 1: it may be B1950; put its frame in a column titled equinox",
+    "c: line 2: it's B1950, but line 1 gives no frame",
+    "d: line 1: the comment speaks of galactic coordinates, but line 2 gives no frame",
+    "e: line 2: it may be B1950",
+  ]
+
+  scenarios.run(main, autostart: false, () => {
+    expect_catalog(doubted_lists, "a b c d e f", ["f,3,PSR B1950+08,148.2888000,7.9266000,,"], held)
+  })
+}
+
+test "the committee can settle a frame" with scenarios {
+  rows: List<Text> = [
+    "b,1,M1,83.6329167,22.0144444,1,0.69",
+    "a,2,Crab,83.6330993,22.0143525,1,0.69",
+    `"e","2","Orion","83.8144092","-5.3885076","",""`,
+    "f,3,PSR B1950+08,148.2888000,7.9266000,,",
+    "c,2,3C 273,187.2779131,2.0523509,,",
+    `"d","2","Sgr A*","266.4168409","-29.0078725","",""`,
+    "c,1,Vega,279.2345833,38.7836111,,",
+  ]
+
+  scenarios.run(main, autostart: false, () => {
+    expect_catalog(
+      doubted_lists,
+      "--b1950 a --j2000 b --j2000 c --galactic d --b1950 e f",
+      rows,
+      [],
+    )
   })
 }
 

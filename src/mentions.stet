@@ -4,9 +4,10 @@ import ./angles
 import ./frames { Frame }
 import ./rows
 import ./titles { Title }
+import ./tokens { Token }
 
 // The frame that a word names, in capitals or not.
-fn named(word: Str) -> Frame? {
+pub fn named(word: Str) -> Frame? {
   if word.size > "galactic".size { return none }
   match word.lower_ascii() {
     "j2000" | "j2000.0" | "2000" | "2000.0" | "fk5" | "icrs" => :j2000
@@ -30,9 +31,69 @@ pub fn Mention.add_cells(edit self, texts: [Text], columns: [Title]) {
   }
 }
 
+// Where tabs line a table up, the frame's cell may fall in a gap between titles.
+pub fn Mention.add_gaps(edit self, texts: [Text], columns: [Title]) {
+  if not columns.any(title => title.is_about_frame()) { return }
+  for at, title in columns.first_items(texts.size) {
+    if title == :blank and named(texts[at]) is some(frame) and frame != :j2000 { @hint = frame }
+  }
+}
+
 pub fn in_cells(texts: [Text], columns: [Title]) -> Mention {
   var mention = Mention {}
   mention.add_cells(texts, columns)
+  mention
+}
+
+const punctuation = ascii_set("()[].,;")
+
+fn word_of(token: Token) -> Str { token.text.trim_chars(punctuation) }
+
+// For a row that isn't read by columns. `later` has the titles that follow the position's, if
+// there's a header.
+pub fn after_position(after: [Token], later: [Title], has_tabs: Bool) -> Mention {
+  // Tabs that line up the columns come in any number.
+  if later.any(title => title.is_about_frame()) {
+    words = after.filter_map(token => {
+      if has_tabs and token.kind == :empty_cell { none } else { copy word_of(token) }
+    })
+
+    return in_words(words, later)
+  }
+
+  at = after.find_where(token => not has_tabs or token.kind != :empty_cell) else return Mention {}
+  word = word_of(after[at])
+  frame = named(word) else return Mention {}
+  is_titled = not later.is_empty()
+  is_sure = match frame {
+    :j2000 => word != "2000"
+    :b1950 => word[0].is_letter() or (word != "1950" and not is_titled)
+    :galactic => not is_titled and not continues_phrase(after[at + 1..])
+  }
+
+  if is_sure { return Mention { stated: frame } }
+  if frame == :j2000 { Mention {} } else { Mention { hint: frame } }
+}
+
+// As "Center" does after "Galactic".
+fn continues_phrase(rest: [Token]) -> Bool {
+  rest.first() is some(next)
+    and not next.starts_cell
+    and next.text[0].is_letter()
+    and word_of(next).lower_ascii() != "coordinates"
+}
+
+// Takes each word for a cell. If there are too many or too few, the frame's cell may be any of
+// them, unless it's the first.
+fn in_words(words: [Text], later: [Title]) -> Mention {
+  var mention = in_cells(words, later)
+  if words.size != later.size and later[1..].any(title => title.is_about_frame()) {
+    for word in words {
+      frame = named(word) else continue
+      if frame == :b1950 or (frame == :galactic and later.has(:equinox)) { mention.hint = frame }
+    }
+  }
+
   mention
 }
 

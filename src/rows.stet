@@ -5,6 +5,7 @@ import unicode
 import ./angles { Angle }
 import ./cells
 import ./mentions { Mention }
+import ./titles { Title }
 import ./tokens { Token }
 
 // It has no `neighbors` if a header said where the position is.
@@ -40,7 +41,8 @@ const unit_words: List<Text> = [
 
 fn is_unit_word(token: Token) -> Bool { unit_words.has(token.text.lower_ascii()) }
 
-pub fn read(line: Str) -> Row {
+// `later` has the titles that follow the position's, if there's a header.
+pub fn read(line: Str, later: [Title] = []) -> Row {
   // The declination is negative just if a word of the position begins with a dash.
   claim if succeeds {
     words = tokens_of(line)
@@ -64,7 +66,8 @@ pub fn read(line: Str) -> Row {
     words_after: after.count(token => token.kind != :empty_cell),
   }
 
-  Row { name: name_of(found[..span.start], after), ra: span.ra, dec: span.dec, neighbors }
+  mention = mentions.after_position(after, later, has_tabs: line.has('\t'))
+  Row { name: name_of(found[..span.start], after), ra: span.ra, dec: span.dec, neighbors, mention }
 }
 
 fn tokens_of(line: Str) -> List<Token> {

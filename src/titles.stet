@@ -5,6 +5,8 @@ pub type Title = ra(Unit?) | dec | sign | name | equinox | epoch | blank | other
 
 pub fn Title.is_axis(self) -> Bool { self is :ra(_) | :dec }
 
+pub fn Title.is_about_frame(self) -> Bool { self is :equinox | :epoch }
+
 // In these lists, a word comes before any that it starts with.
 const ra_words: List<Text> = ["rightascension", "ra"]
 const dec_words: List<Text> = ["declination", "decl", "dec", "de"]
