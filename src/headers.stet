@@ -5,9 +5,11 @@ import ./cells
 import ./frames { Frame }
 import ./mentions
 import ./rows { Row }
-import ./titles { Title }
+import ./titles { Pair, Title }
 
 pub type Header {
+  pair: Pair,
+  frame: Frame?,  // what the titles of the position say
   columns: List<Title>,
   later: List<Title>,  // the titles of the words after a position that's searched for
   separator: Ascii?,
@@ -22,6 +24,7 @@ pub table Flaw   | message: Str {
   abreast        | "the header has two targets side by side; give each target its own line"
   sixtieths      | "the right ascension's only unit is minutes or seconds; use hours or degrees"
   unknown_angles | "the comment looks like a header, but has no known titles for both angles"
+  two_frames     | "the titles of the two angles don't agree on J2000 or B1950"
 }
 
 // A comment with one of these is a sentence, whose words aren't all columns.
@@ -30,7 +33,7 @@ const prose_words: List<Text> = ["and", "are", "for", "from", "in", "is", "of", 
 // Returns none if the line isn't a header. A comment's text comes without its #.
 pub fn read(line: Str, is_comment: Bool) -> Header? {
   separator = cells.separator_of(line)
-  texts = if separator is none { titles.split_at_spaces(line) } else { cell_texts(line, separator) }
+  texts = title_texts(line, separator, :usual)
 
   // A mistyped row, such as "Vega RA 18hrs36m Dec 38dg47m", mustn't vanish as a header.
   may_be_row = separator is none and not is_comment
@@ -38,10 +41,54 @@ pub fn read(line: Str, is_comment: Bool) -> Header? {
     return none
   }
 
-  columns = texts.map(text => titles.read(text))
+  usual = with_pair(:usual, texts, separator, is_comment)
+  others = titles.other_pairs_in(texts).filter_map(pair => {
+    with_pair(pair, title_texts(line, separator, pair), separator, is_comment)
+  })
+
+  // Nor may a row that can be read, such as "A 15.0 1.0,RA1950,DE1950".
+  if others.is_empty() or (usual is none and not is_comment and is_readable(line)) { return usual }
+  choose(usual, others)
+}
+
+fn title_texts(line: Str, separator: Ascii?, pair: Pair) -> List<Text> {
+  if separator is none { titles.split_at_spaces(line, pair) } else { cell_texts(line, separator) }
+}
+
+fn is_readable(row: Str) -> Bool {
+  _ = rows.read(row) catch _ { return false }
+  true
+}
+
+// The usual pair is read wherever it stands, if its titles pair up. Otherwise the first is.
+fn choose(usual: Header?, take others: List<Header>) -> Header? {
+  if usual is some(header) and header.columns.has(:dec) {
+    if (header.has_one_pair() or header.allows_search())
+        and not others.any(other => other.completes(header)) {
+      return header
+    }
+
+    others.push(header)
+  }
+
+  others.min_by(header => max(ra_column(header.columns), dec_column(header.columns)))
+}
+
+// Whether `usual` only has part of this header's pair, as for "RA Dec (B1950)".
+fn Header.completes(self, usual: Header) -> Bool {
+  shares_ra = ra_column(@columns) == ra_column(usual.columns)
+  shares_dec = dec_column(@columns) == dec_column(usual.columns)
+  if shares_ra and (shares_dec or @separator is none) { return true }
+
+  // In "RA1950,Dec,RA2000,Dec,RA,Dec", it would take one angle from each of two pairs.
+  (shares_ra or shares_dec) and @has_one_pair() and @columns.count(title => title.is_axis()) >= 4
+}
+
+fn with_pair(pair: Pair, texts: [Text], separator: Ascii?, is_comment: Bool) -> Header? {
+  columns = texts.map(text => pair.title_of(text))
 
   // A comment may only give the unit, as in "# RA in hours".
-  is_about_ra = is_comment and columns.first() is some(:ra(some(_)))
+  is_about_ra = pair == :usual and is_comment and columns.first() is some(:ra(some(_)))
   has_both = has_both_angles(columns)
   if not is_about_ra and not has_both { return none }
   is_prose = is_comment and (not has_both or is_sentence(texts, columns, separator))
@@ -54,12 +101,37 @@ pub fn read(line: Str, is_comment: Bool) -> Header? {
 
   // "# RA in min, Dec in deg" is prose, but still lists the columns.
   if (not is_prose or separator is not none)
-      and titles.is_ra_in_sixtieths(texts[ra_column(columns)]) {
+      and titles.is_ra_in_sixtieths(titles.as_j2000(texts[ra_column(columns)])) {
     flaw = :sixtieths
   }
 
+  position = position_titles(texts, columns)
+  is_j2000 = position.any(text => titles.has_j2000(text))
+  if pair == :b1950 and not position.any(text => titles.has_b1950(text)) { return none }
+  if pair == :b1950 and is_j2000 { flaw = :two_frames }
+  frame: Frame? = match pair {
+    :usual => if is_j2000 { :j2000 } else { none }
+    :b1950 => :b1950
+  }
+
   later = if is_prose { List<Title>() } else { later_titles(texts, columns, separator) }
-  Header { columns, later, separator, is_comment, is_prose, has_name, flaw }
+  header = Header { pair, frame, columns, later, separator, is_comment, is_prose, has_name, flaw }
+
+  // A remark is only about the rows' angles if it says nothing else, as in "RA1950 and DE1950".
+  says_more = any at, text in texts { not columns[at].is_axis() and text != "and" }
+  if pair != :usual and header.is_only_remark() and says_more { none } else { header }
+}
+
+// The titles of the first pair of angles, which may each have three columns.
+fn position_titles(texts: [Text], columns: [Title]) -> List<Text> {
+  ra = ra_column(columns)
+  dec = columns.find(:dec) else return [texts[ra]]
+  if dec != ra + 3 or not columns[ra..dec].all(title => title is :ra(_)) {
+    return [texts[ra], texts[dec]]
+  }
+
+  parts = columns[dec..].find_where(title => title != :dec) else columns.size - dec
+  copy texts[ra..dec + min(parts, 3)]
 }
 
 fn later_titles(texts: [Text], columns: [Title], separator: Ascii?) -> List<Title> {
@@ -132,10 +204,11 @@ pub fn flaw_above(comment: Str, row_cells: cells.Count?) -> Flaw? {
 pub fn awaits_position(line: Str) -> Bool {
   texts = cell_texts(line, cells.separator_of(line)).map(cell => without_punctuation(cell))
   if not texts.any(text => text.words().any(word => rows.is_placeholder(word))) { return false }
-  pieces = texts.flat_map(text => titles.split_at_spaces(text))
+  pair = read(line, is_comment: false)?.pair else Pair.usual
+  pieces = texts.flat_map(text => titles.split_at_spaces(text, pair))
   any at, piece in pieces {
     // A title takes in any marks after it.
-    titles.read(piece).is_axis()
+    pair.title_of(piece).is_axis()
       and (piece.words().list()[1..].any(word => rows.is_placeholder(word))
         or (pieces.get(at + 1) is some(next) and rows.is_placeholder(next.cut(' ').0)))
   }
@@ -205,13 +278,18 @@ pub fn speaks_of_radians(comment: Str) -> Bool {
 
 // The frame other than J2000 that a line of comment speaks of, unless it's just a header.
 pub fn frame_spoken_of(comment: Str) -> Frame? {
-  spoken = try mentions.in_comment(comment)
+  spoken = mentions.in_comment(comment)
+  if spoken is none and not titles.has_b1950(comment) { return none }
   header = read(comment, is_comment: true) else return spoken
   if header.is_prose { return spoken }
+
+  // Its own rows have a frame, so this is for any that it was written above but doesn't head.
+  if header.frame == :b1950 { return :b1950 }
   if header.is_certain() { return mentions.in_comment(try cells.comment_in(comment)) }
 
   // "B1950 RA Dec" may only be a note on the rows.
-  spoken
+  texts = title_texts(comment, header.separator, :b1950)
+  mentions.in_comment(texts.filter(text => not Pair.b1950.title_of(text).is_axis()).join(" "))
 }
 
 // A capital H is more often a band or an initial.
@@ -258,10 +336,11 @@ pub fn Header.is_only_remark(self) -> Bool {
     and (@separator is none or not @columns.has(:dec) or @columns.all(title => title.is_axis()))
 }
 
-// Whether it finds the row's position in the line too.
-pub fn Header.agrees_with(self, row: Row, line: Str) -> Bool {
+// Whether it finds the row's position in the line too, in the same frame.
+pub fn Header.agrees_with(self, row: Row, line: Str, chosen: Frame?) -> Bool {
   own = @read_row(line) catch _ { return false }
-  own.ra == row.ra and own.dec == row.dec
+  frame = own.frame(chosen) else row.mention.stated else own.mention.hint else Frame.j2000
+  own.ra == row.ra and own.dec == row.dec and frame == (row.frame(chosen) else Frame.j2000)
 }
 
 fn ra_column(columns: [Title]) -> Size {
@@ -269,6 +348,20 @@ fn ra_column(columns: [Title]) -> Size {
 }
 
 pub fn Header.read_row(self, line: Str) -> Row {
+  var row = @find_row(line)
+  frame = @frame else return row
+  if @is_prose and row.neighbors is not none {
+    // A sentence whose titles don't fit the row may be about something else.
+    if frame != :j2000 { row.mention.hint = frame }
+  } else {
+    if row.mention.stated is some(own) and own != frame { fail rows.Problem.two_frames }
+    row.titled = frame
+  }
+
+  row
+}
+
+fn Header.find_row(self, line: Str) -> Row {
   // The sign is that of the cell below the declination's title, counting empty cells or not, unless
   // the row is read as if there were no header.
   claim if succeeds {

@@ -185,11 +185,11 @@ fn Draft.add_line(edit self, line: Int, whole_text: Str) {
     return @refuse(line, problem.message)
   }
 
-  if not @possible_headers.all(header => header.agrees_with(row, text)) {
+  if not @possible_headers.all(header => header.agrees_with(row, text, @chosen)) {
     return @refuse(line, "a comment above it looks like a header, and gives another position")
   }
 
-  @entries.push(Entry { line, row, given: row.mention.stated else @chosen })
+  @entries.push(Entry { line, row, given: row.frame(@chosen) })
 }
 
 fn Draft.add_header(edit self, line: Int, take header: Header) {

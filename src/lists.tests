@@ -944,7 +944,13 @@ test "a row's cell gives its frame, in any layout and whatever the option" (
     header = layout.header(:degrees).replace("remark", title)
     for cell in word.spellings() {
       row = layout.line(["A", "150.0", "-0.5", "1950", cell])
-      expect frames_in(header + row, chosen) == word.frame.label
+      is_contradicted = layout.titles == :catalog and word.frame != :j2000
+      expect frames_in(header + row, chosen)
+        == if is_contradicted {
+          "held: line 2: it's given two different frames"
+        } else {
+          word.frame.label
+        }
     }
   }
 }
@@ -1117,4 +1123,91 @@ test "a row that isn't read by columns still has its cell under equinox" {
 test "a note on the equinox isn't a column for it" {
   note = each("equinox J2000", "(equinox 2000)", "(ICRS frame)")
   expect frames_in("# Name RA Dec {note}\nA 15.000 1.000 3.4") == "J2000"
+}
+
+test "a word in either title gives the frame of both, after the row's cell and the option" (
+  layout: Layout,
+  in_ra: Word?,
+  in_dec: Word?,
+  cell: Word?,
+  chosen: Frame?,
+) {
+  if in_ra == :galactic or in_dec == :galactic { return }
+  titled = in_ra?.frame else in_dec?.frame
+  for form in [" (@)", "@", "_@ [deg]"] {
+    ra = "RA" + (in_ra.map(word => form.replace("@", word.text)) else "")
+    dec = "Dec" + (in_dec.map(word => form.replace("@", word.text.lower_ascii())) else "")
+    header =
+      (if layout.is_comment { "# " } else { "" }) + layout.line(["name", ra, dec, "equinox", "z"])
+    answer =
+      frames_in(header + layout.line(["A", "150.0", "-0.5", cell?.text else "", "1"]), chosen)
+    if in_dec is some(word) and word.frame != titled {
+      expect answer.starts_with("held: line 1: the titles of the two angles don't agree")
+    } else if cell is some(word) and titled is not none and word.frame != titled {
+      expect answer == "held: line 2: it's given two different frames"
+    } else {
+      expect answer == (cell?.frame else chosen else titled else Frame.j2000).label
+    }
+  }
+}
+
+test "a title for B1950 is read as the same one for J2000 is, and then converted" {
+  header = each(
+    "name RA (@) Dec (@)",
+    "name RA(@) Dec",
+    "name RA Dec @",
+    "name Right Ascension @ (h m s) Declination",
+    "name,RA @ (deg),DE@",
+    "name,RA (@) (min),Dec",
+    "name,RA (@),Dec,name,RA,Dec (@)",
+    "name RAd RAm RAs DEd DEm DEs (@)",
+    "name,RAd,RAm,RAs,DEd,DEm,DEs@",
+  )
+
+  for opening in ["", "# "] {
+    for row in ["A 15.0 1.0", "A,15:00:00,+1:00:00", "A,35,00,00,+1,00,00", "A RA@ ? DE@ ?"] {
+      list = "{opening}{header}\n{row}"
+      expect shown(list.replace("@", "B1950")) == shown(list.replace("@", "J2000"), chosen: :b1950)
+    }
+  }
+}
+
+test "of several pairs, one with no B1950 is read, and otherwise the first" {
+  (header, frame) = each(
+    ("name,RA,Dec,RA (B1950),Dec (B1950)", "J2000"),
+    ("name RA Dec RA (B1950) Dec (B1950)", "J2000"),
+    ("name,RA1950,DE1950,RA (FK4),Dec (FK4)", "B1950"),
+    ("name,RA (B1950),Dec,RA (J2000),Dec (J2000)", "B1950"),
+    ("name RA Dec (B1950) RA Dec (J2000)", "B1950"),
+    ("name,RA (B1950),Dec,RA (J2000),Dec,RA (deg),Dec", "B1950"),
+  )
+
+  opening = each("", "# ")
+  row = "\nA,15.000,1.000,30.000,2.000"
+  list = opening + header + row + ",30.000,2.000".repeat(header.count("RA") - 2)
+  expect frames_in(list) == frame
+  expect shown(list, chosen: :j2000) == "2 A 01:00:00.000 +01:00:00.00"
+  expect shown(opening + "name,RA1950,DE1950,RA2000,DE2000" + row)
+    == "2 A 02:00:00.000 +02:00:00.00"
+}
+
+test "a header's frame lasts until the next header, and a row that may be under either is held" {
+  top = "# name RA(B1950) Dec(B1950)\nA 15.0 1.0\n"
+  expect frames_in(top + "# RA in degrees\nB 15.0 1.0") == "B1950 B1950"
+  expect frames_in(top + "name RA(J2000) Dec\nB 15.0 1.0") == "B1950 J2000"
+  expect frames_in(top + "name RA Dec\nB 15.0 1.0").ends_with("but line 4 gives no frame")
+  expect frames_in(top + "# name RA{each("", "2000")} Dec\nB 15.0 1.0")
+    .starts_with("held: line 4: a comment")
+  expect frames_in(top + "B 15.0 1.0 J2000") == "held: line 3: it's given two different frames"
+}
+
+test "titles for B1950 that aren't surely the row's own cast doubt" {
+  (list, blamed) = each(
+    ("# RA1950 DE1950\nname,ra,dec\nA,15.0,1.0", 1),
+    ("name,ra,dec\n# RA Dec B1950\nA,15.0,1.0", 3),
+    ("# RA1950 and DE1950\nA 15.0 1.0", 2),
+    ("# B1950 RA Dec\nA 15.0 1.0", 1),
+  )
+
+  expect_doubt(list, blamed)
 }

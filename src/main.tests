@@ -346,6 +346,51 @@ test "a B1950 target is grouped with its duplicate" with scenarios {
   })
 }
 
+test "B1950 titles are converted at the pole and across the zero-hour line" with scenarios {
+  lists: List<Text> = [
+    "# name RA(B1950) Dec(B1950)\nSouth 23h57m26s -00d10m00s\nNorth 23h57m27s +00d10m00s\n"
+      + "Pole 00h00m00s +90d00m00s\n",
+    "name,DE1950,RA\nEdge,-0.5,359.9\n",
+    "name,RAJ2000,DEJ2000\nField,0.001,0.112\n",
+  ]
+
+  rows: List<Text> = [
+    "c,2,Field,0.0010000,0.1120000,1,7.18",
+    "a,3,North,0.0031800,0.4450759,,",
+    `"b","2","Edge","0.5406806","-0.2215875","",""`,
+    "a,4,Pole,180.3164170,89.7216872,,",
+    "a,2,South,359.9990223,0.1117430,1,7.18",
+  ]
+
+  scenarios.run(main, autostart: false, () => expect_catalog(lists, "a b c", rows, []))
+}
+
+test "a frame's option releases no other hold" with scenarios {
+  lists: List<Text> = [
+    "name,ra,dec,equinox\nCrab,83.2565,21.9987,1975\n",
+    "name,RA (J2000),Dec (J2000),equinox\nCrab,82.8808,21.9817,B1950\n",
+    "name,RA (B1950),Dec (J2000)\nCrab,82.8808,22.0145\n",
+    "Crab 05:31:31.4 +21:58:54\n",
+    "Crab 12h18m14s -05d47m04s\n",
+    "name,ra,dec,frame\nM1,05:34:31.9,+22:00:52,FK5\nCrab,184:33:27,-05:47:04,galactic\n",
+    new_list,
+  ]
+
+  rows: List<Text> = ["g,2,M1,83.6330000,22.0145000,,", "g,3,Quasar,187.2780000,2.0524000,,"]
+  held: List<Text> = [
+    "b: line 2: it's given two different frames",
+    "c: line 1: the titles of the two angles don't agree",
+    "f: its right ascensions could equally be in hours or degrees",
+    "a: line 2: its equinox or frame has to be",
+    "d: its right ascensions could equally be in hours or degrees",
+    "e: line 1: a galactic longitude has to be in degrees",
+  ]
+
+  scenarios.run(main, autostart: false, () => {
+    expect_catalog(lists, "--j2000 a b c --b1950 d --galactic e f g", rows, held)
+  })
+}
+
 const doubted_lists: List<Text> = [
   "# Equinox 1950\nCrab 05h31m31.4s +21d58m54s\n",
   "M1 05h34m31.9s +22d00m52s 1950\n",

@@ -4,6 +4,7 @@
 import unicode
 import ./angles { Angle }
 import ./cells
+import ./frames { Frame }
 import ./mentions { Mention }
 import ./titles { Title }
 import ./tokens { Token }
@@ -15,7 +16,11 @@ pub data Row {
   dec: Angle,
   neighbors: Neighbors? = none,
   mention: Mention = Mention {},
+  titled: Frame? = none,  // the frame that its header's titles give
 }
+
+// `chosen` is the option's frame. Returns none if nothing gives one.
+pub fn Row.frame(self, chosen: Frame?) -> Frame? { @mention.stated else chosen else @titled }
 
 // What's on either side of a decimal position, which is compared with the header and other rows.
 pub data Neighbors { has_number_before: Bool, numbers_after: Size, words_after: Size }

@@ -27,6 +27,41 @@ const sign_words: List<Text> = [
   "sign", "decsign", "signdec", "declinationsign", "decsgn", "sgn", "ns", "hemisphere",
 ]
 
+// Which titles are taken for the position's. The usual ones are J2000, or give no frame.
+pub type Pair = usual | b1950
+
+// The pairs that are worth trying besides the usual one.
+pub fn other_pairs_in(texts: [Text]) -> List<Pair> {
+  if texts.any(text => has_b1950(text)) { [:b1950] } else { [] }
+}
+
+pub fn Pair.title_of(self, text: Str) -> Title {
+  match self {
+    :usual => read(text)
+    :b1950 => read(as_j2000(text))
+  }
+}
+
+// A title for B1950 is spelled as one for J2000 is.
+pub fn as_j2000(text: Str) -> Text {
+  text
+    .replace("B1950", "2000")
+    .replace("b1950", "2000")
+    .replace("1950", "2000")
+    .replace("K4", "K5")
+    .replace("k4", "k5")
+}
+
+// These two are for an angle's title. "J1950" is neither frame, so it counts as both.
+pub fn has_b1950(title: Str) -> Bool {
+  title.contains("1950") or title.contains("K4") or title.contains("k4")
+}
+
+pub fn has_j2000(title: Str) -> Bool {
+  squashed = squash(title)
+  ["2000", "fk5", "icrs", "j1950"].any(word => squashed.contains(word))
+}
+
 pub fn read(text: Str) -> Title {
   squashed = squash(text)
   if text.is_blank() { return :blank }
@@ -142,12 +177,12 @@ fn after_any(text: Str, words: [Text]) -> Str? {
 const longest_title = 100
 
 // Splits a header that has only spaces, keeping "Right Ascension" and "RA (deg)" in one piece.
-pub fn split_at_spaces(line: Str) -> List<Text> {
+pub fn split_at_spaces(line: Str, pair: Pair = :usual) -> List<Text> {
   var pieces = List<Text>()
   for word in line.words() {
     if edit pieces.last() is some(piece)
         and piece.size < longest_title
-        and read("{piece} {word}").is_axis() {
+        and pair.title_of("{piece} {word}").is_axis() {
       piece.add(" {word}")
     } else {
       pieces.push(word)
