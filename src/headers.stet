@@ -91,13 +91,17 @@ fn with_pair(pair: Pair, texts: [Text], separator: Ascii?, is_comment: Bool) -> 
   is_about_ra = pair == :usual and is_comment and columns.first() is some(:ra(some(_)))
   has_both = has_both_angles(columns)
   if not is_about_ra and not has_both { return none }
+  if pair == :l_b and is_comment and separator is none and are_stray_letters(texts, columns) {
+    return none
+  }
+
   is_prose = is_comment and (not has_both or is_sentence(texts, columns, separator))
 
   // In "Barnard's Star RA and Dec to follow", "Star" is no title.
   is_phrase = separator is none and texts.get(ra_column(columns) + 1) == "and"
   has_name = columns.has(:name) and not is_phrase
   var flaw: Flaw? = none
-  if not is_prose and is_abreast(texts, columns, separator) { flaw = :abreast }
+  if not is_prose and is_abreast(pair, texts, columns, separator) { flaw = :abreast }
 
   // "# RA in min, Dec in deg" is prose, but still lists the columns.
   if (not is_prose or separator is not none)
@@ -112,6 +116,7 @@ fn with_pair(pair: Pair, texts: [Text], separator: Ascii?, is_comment: Bool) -> 
   frame: Frame? = match pair {
     :usual => if is_j2000 { :j2000 } else { none }
     :b1950 => :b1950
+    :l_b | :glon_glat => :galactic
   }
 
   later = if is_prose { List<Title>() } else { later_titles(texts, columns, separator) }
@@ -120,6 +125,12 @@ fn with_pair(pair: Pair, texts: [Text], separator: Ascii?, is_comment: Bool) -> 
   // A remark is only about the rows' angles if it says nothing else, as in "RA1950 and DE1950".
   says_more = any at, text in texts { not columns[at].is_axis() and text != "and" }
   if pair != :usual and header.is_only_remark() and says_more { none } else { header }
+}
+
+// Whether its L and B are just in passing, as in "B V R L photometry".
+fn are_stray_letters(texts: [Text], columns: [Title]) -> Bool {
+  (l, b) = (ra_column(columns), dec_column(columns))
+  (l - b).abs() > 1 and not columns.has(:name) and not (texts[l].has('l') and texts[b].has('b'))
 }
 
 // The titles of the first pair of angles, which may each have three columns.
@@ -154,8 +165,13 @@ fn later_titles(texts: [Text], columns: [Title], separator: Ascii?) -> List<Titl
 }
 
 // Whether it has two pairs of angles, and the same title for the name twice.
-fn is_abreast(texts: [Text], columns: [Title], separator: Ascii?) -> Bool {
-  axes = columns.filter(title => title.is_axis())
+fn is_abreast(pair: Pair, texts: [Text], columns: [Title], separator: Ascii?) -> Bool {
+  axes = if pair == :usual {
+    columns.filter(title => title.is_axis())
+  } else {
+    texts.filter_map(text => titles.axis_in_any_frame(text))
+  }
+
   decs = axes.count(title => title == :dec)
 
   // Columns such as "RAh,RAm,RAs,DEd,DEm,DEs" are the parts of one pair.

@@ -1211,3 +1211,74 @@ test "titles for B1950 that aren't surely the row's own cast doubt" {
 
   expect_doubt(list, blamed)
 }
+
+test "galactic titles are read in any layout, and always in degrees" (
+  sample: Sample,
+  layout: Layout,
+  marks: Marks?,
+  clarified: Unit?,
+) {
+  (l, b) = (spelled(sample.ra, marks), spelled(sample.dec, marks))
+  written = sample.target(2, l, b)
+  target = Target {
+    ..written,
+    position: frames.to_j2000(written.position, :galactic),
+    written_in: :galactic,
+  }
+
+  row = layout.line([sample.name.text, l.text, sample.signed(b.text), "12.5", "bright"])
+  for (l_title, b_title) in [
+    ("l", "b"),
+    ("L (deg)", "B (°)"),
+    ("GLON", "GLAT"),
+    ("glon_deg", "glat"),
+  ] {
+    header = layout.line([layout.titles.name_title, l_title, b_title, "BD", "remark"])
+    expect read((if layout.is_comment { "# " } else { "" }) + header + row, clarified)
+        is :accepted(targets, _)
+      and targets == [target]
+  }
+}
+
+test "galactic titles are read with only spaces, unless an option gives another frame" {
+  header =
+    each("name l b", "l b", "ID l (deg) b (deg) mag", "Name GLON GLAT", "Name l in deg b in deg")
+  list = "{each("", "# ")}{header}\nCrab 184:33:27 -05:47:04"
+  expect shown(list) == "2 {from_galactic}"
+  expect shown(list, chosen: :j2000) == "2 Crab 12:18:13.800 -05:47:04.00"
+}
+
+test "galactic titles take their turn among the other pairs" {
+  (header, expected) = each(
+    ("name,l,b,ra,dec", "J2000"),
+    ("name,ra,dec,GLON,GLAT", "J2000"),
+    ("name ra dec l b", "J2000"),
+    ("name,l,b,RA1950,DE1950", "galactic"),
+    ("name l (deg) b (deg) RA1950 DE1950", "galactic"),
+    ("name,RA1950,DE1950,l,b", "B1950"),
+    ("name,B,GLON,GLAT,L", "galactic"),
+    ("name l b ra dec", "held: line 2: the header's columns can't be matched"),
+    ("id l err b err", "held: line 2: the header's columns can't be matched"),
+    ("name,l,b,name,RA1950,DE1950", "held: line 1: the header has two targets side by side"),
+  )
+
+  expect frames_in("{each("", "# ")}{header}\nA,15.000,1.000,30.000,2.000").starts_with(expected)
+}
+
+test "galactic titles are no clue to the unit of other rows, and a row can contradict them" {
+  top = "name,l (deg),b (deg),frame\nG,15:00:00,+1:00:00,"
+  expect shown(top + "\nname,RA2000,Dec\nA,15:00:00,+1:00:00") == either
+  expect frames_in(top + "ICRS", each(none, Frame.j2000))
+    == "held: line 2: it's given two different frames"
+}
+
+test "an l and a b in passing aren't a header" {
+  comment = each("B V R L photometry", "Planet b has L band excess", "l and b were not measured")
+  expect frames_in("# {comment}\nA 15.0 1.0") == "J2000"
+  expect frames_in("name,ra,dec,l,b\n# {each("l and b", "l, b")} in degrees\nA,15.0,1.0,2,3")
+    == "J2000"
+  expect frames_in("A 15.0 1.0,L,B\nB 30.0 2.0") == "J2000 J2000"
+  expect frames_in("name,ra,dec,b,?\nA,15.0,1.0,2,3") == "J2000"
+  expect shown("GRB l TBD b TBD\nA 15.0 1.0").starts_with("held: line 1: there's no readable")
+  expect_doubt("# l and b in degrees\nA 15.0 1.0", 2)
+}

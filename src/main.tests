@@ -365,6 +365,22 @@ test "B1950 titles are converted at the pole and across the zero-hour line" with
   scenarios.run(main, autostart: false, () => expect_catalog(lists, "a b c", rows, []))
 }
 
+test "galactic titles are converted, unless the list has right ascensions too" with scenarios {
+  lists: List<Text> = [
+    "# name l b\nSgr A* 359.9442 -0.0462\n",
+    "name,GLAT (deg),GLON (deg)\nM17,-00:40:12,15:03:00\n",
+    "name,l,b,ra,dec\nCenter,0.0,0.0,266.4168,-29.0078\n",
+  ]
+
+  rows: List<Text> = [
+    `"c","2","Center","266.4168000","-29.0078000","1","0.29"`,
+    `"a","2","Sgr A*","266.4168409","-29.0078725","1","0.29"`,
+    `"b","2","M17","275.1044286","-16.1760578","",""`,
+  ]
+
+  scenarios.run(main, autostart: false, () => expect_catalog(lists, "a b c", rows, []))
+}
+
 test "a frame's option releases no other hold" with scenarios {
   lists: List<Text> = [
     "name,ra,dec,equinox\nCrab,83.2565,21.9987,1975\n",

@@ -28,18 +28,52 @@ const sign_words: List<Text> = [
 ]
 
 // Which titles are taken for the position's. The usual ones are J2000, or give no frame.
-pub type Pair = usual | b1950
+pub type Pair = usual | b1950 | l_b | glon_glat
 
 // The pairs that are worth trying besides the usual one.
 pub fn other_pairs_in(texts: [Text]) -> List<Pair> {
-  if texts.any(text => has_b1950(text)) { [:b1950] } else { [] }
+  var pairs = List<Pair>()
+  for text in texts {
+    if has_b1950(text) { pairs.push_unique(:b1950) }
+    if is_galactic(text, "l") { pairs.push_unique(:l_b) }
+    if is_galactic(text, "glon") { pairs.push_unique(:glon_glat) }
+  }
+
+  pairs
 }
 
 pub fn Pair.title_of(self, text: Str) -> Title {
   match self {
     :usual => read(text)
     :b1950 => read(as_j2000(text))
+    :l_b => galactic_title(text, "l", "b")
+    :glon_glat => galactic_title(text, "glon", "glat")
   }
+}
+
+pub fn axis_in_any_frame(text: Str) -> Title? {
+  Pair.all.map(pair => pair.title_of(text)).first_where(title => title.is_axis())
+}
+
+// The longitude has no unit, since its degrees are no clue to any right ascension's.
+fn galactic_title(text: Str, longitude: Str, latitude: Str) -> Title {
+  if is_galactic(text, longitude) { return :ra(none) }
+  if is_galactic(text, latitude) { return :dec }
+  title = read(text)
+  if title.is_axis() { :other } else { title }
+}
+
+// Whether it's the word, with or without a unit of degrees. "BD" isn't b in degrees.
+fn is_galactic(text: Str, word: Str) -> Bool {
+  start = text.bytes.find_where(byte => byte.is_letter()) else return false
+  if text[start].lower_ascii() != word[0] { return false }
+  squashed = squash(text)
+  unit = squashed.strip_prefix(word) else return false
+  runs_on = text.get(start + word.size) is some(next) and next.is_letter()
+  (not runs_on or unit.starts_with("deg"))
+    and not has_operator(text)
+    and (unit is "" | "in" | "decimal" | "indecimal"
+      or (units_in(unit) == [:degrees] and not has_j2000(text)))
 }
 
 // A title for B1950 is spelled as one for J2000 is.

@@ -31,3 +31,31 @@ test read {
 
 expect split_at_spaces("Name  Right Ascension (h m s)  Dec (deg) Vmag")
   == ["Name", "Right Ascension (h m s)", "Dec (deg)", "Vmag"]
+
+fn as_galactic(text: Str) -> Title {
+  short = Pair.l_b.title_of(text)
+  if short == :other { Pair.glon_glat.title_of(text) } else { short }
+}
+
+test as_galactic {
+  "l"                   => :ra(none)
+  "L (deg)"             => :ra(none)
+  "l°"                  => :ra(none)
+  "l_deg"               => :ra(none)
+  "_Glon"               => :ra(none)
+  "GLONdeg"             => :ra(none)
+  "b [d:m:s]"           => :dec
+  "b in degrees"        => :dec
+  "b (decimal degrees)" => :dec
+  "GLAT (°)"            => :dec
+  "l (h)"               => :other
+  "l (rad)"             => :other
+  "l2"                  => :other
+  "Δl"                  => :other
+  "BD"                  => :other
+  "B-V"                 => :other
+  "B2000"               => :other
+  "b_err"               => :other
+  "ra"                  => :other
+  "name"                => :name
+}
