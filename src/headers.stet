@@ -42,6 +42,7 @@ pub fn read(line: Str, is_comment: Bool) -> Header? {
   }
 
   usual = with_pair(:usual, texts, separator, is_comment)
+  if usual is some(header) and header.is_paired() and not titles.has_b1950(line) { return usual }
   others = titles.other_pairs_in(texts).filter_map(pair => {
     with_pair(pair, title_texts(line, separator, pair), separator, is_comment)
   })
@@ -63,16 +64,14 @@ fn is_readable(row: Str) -> Bool {
 // The usual pair is read wherever it stands, if its titles pair up. Otherwise the first is.
 fn choose(usual: Header?, take others: List<Header>) -> Header? {
   if usual is some(header) and header.columns.has(:dec) {
-    if (header.has_one_pair() or header.allows_search())
-        and not others.any(other => other.completes(header)) {
-      return header
-    }
-
+    if header.is_paired() and not others.any(other => other.completes(header)) { return header }
     others.push(header)
   }
 
   others.min_by(header => max(ra_column(header.columns), dec_column(header.columns)))
 }
+
+fn Header.is_paired(self) -> Bool { @columns.has(:dec) and (@has_one_pair() or @allows_search()) }
 
 // Whether `usual` only has part of this header's pair, as for "RA Dec (B1950)".
 fn Header.completes(self, usual: Header) -> Bool {

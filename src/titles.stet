@@ -78,6 +78,7 @@ fn is_galactic(text: Str, word: Str) -> Bool {
 
 // A title for B1950 is spelled as one for J2000 is.
 pub fn as_j2000(text: Str) -> Text {
+  if not has_b1950(text) { return text }
   text
     .replace("B1950", "2000")
     .replace("b1950", "2000")
