@@ -363,6 +363,17 @@ fn ra_column(columns: [Title]) -> Size {
 }
 
 pub fn Header.read_row(self, line: Str) -> Row {
+  // The titles' frame is never lost, and never contradicts the row's own.
+  claim if succeeds and not @is_prose { result.titled == @frame }
+  claim if succeeds and result.mention.stated is some(own) {
+    result.titled is none or result.titled == own
+  }
+
+  // The angles are those that were found, with their signs.
+  claim if succeeds {
+    @find_row(line) returns found and is_same_target(found, result)
+  }
+
   var row = @find_row(line)
   frame = @frame else return row
   if @is_prose and row.neighbors is not none {
@@ -377,6 +388,8 @@ pub fn Header.read_row(self, line: Str) -> Row {
 }
 
 fn Header.find_row(self, line: Str) -> Row {
+  claim if succeeds { result.titled is none }
+
   // The sign is that of the cell below the declination's title, counting empty cells or not, unless
   // the row is read as if there were no header.
   claim if succeeds {

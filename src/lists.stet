@@ -63,6 +63,16 @@ pub fn read(contents: [u8], clarified: Unit? = none, chosen: Frame? = none) -> O
     }
   }
 
+  // A row that's given no frame is only taken for J2000 if nothing casts doubt on that.
+  claim if result is :accepted(targets, _) and contents.utf8() is some(whole) {
+    lines = with_plain_spacing(whole).lines()
+    entries = draft_of(lines, chosen).entries
+    is_beyond_doubt(entries, lines)
+      and if targets.any(target => target.written_in != :j2000) {
+        every entry in entries { entry.given is not none }
+      }
+  }
+
   // A line only passes for a header if it has a title for the name, or a target below it.
   claim if result is :accepted(targets, _) and contents.utf8() is some(whole) {
     every at, line in with_plain_spacing(whole).lines() {
@@ -104,10 +114,13 @@ fn draft_of(lines: [Str], chosen: Frame?) -> Draft {
   // Each row is a reading of its own line, and the stated units are just those of the headers.
   claim every entry in result.entries { is_read_from(entry, lines) }
   claim are_stated(result.stated_units, lines)
+  claim every entry in result.entries { has_first_frame(entry, chosen) }
 
   var draft = Draft { chosen }
   for at, line in lines {
     invariant every entry in draft.entries { entry.line <= at and is_read_from(entry, lines) }
+    invariant draft.chosen == chosen
+      and every entry in draft.entries { has_first_frame(entry, chosen) }
     invariant are_stated(draft.stated_units, lines[..at])
     invariant if draft.problems.is_empty() {
       has_each_line_once(draft.entries.map(entry => entry.line), lines[..at])
@@ -148,6 +161,7 @@ fn Draft.add_line(edit self, line: Int, whole_text: Str) {
     @entries.size == (old @entries).size + 1
       and @entries[..@entries.size - 1] == old @entries
       and @entries[@entries.size - 1].line == line
+      and has_first_frame(@entries[@entries.size - 1], @chosen)
       and row_under(old @header, whole_text) == @entries[@entries.size - 1].row
   } else {
     @entries == old @entries
@@ -300,30 +314,21 @@ fn is_about_radians(line: Str) -> Bool {
 
 // What speaks against J2000 for the rows that are given no frame, with the lines to blame.
 fn frame_doubts(entries: [Entry], lines: [Str]) -> List<(Int, Text)> {
+  claim result.is_empty() == is_beyond_doubt(entries, lines)
+
   bare = entries.first_where(entry => entry.given is none) else return []
   var doubts = List<(Int, Text)>()
   if entries.first_where(entry => entry.frame() != :j2000) is some(other) {
     doubts.push((other.line, "it's {other.frame().label}, but line {bare.line} gives no frame"))
   }
 
-  for at, line in lines {
-    frame = frame_spoken_of(line) else continue
-    doubts.push(
-      (
-        at + 1,
-        "the comment speaks of {frame.label} coordinates, but line {bare.line} gives no frame",
-      )
-    )
-    break
+  if lines.find_where(line => frame_spoken_of(line) is not none) is some(at) {
+    frame = frame_spoken_of(lines[at]) else panic("it was just found")
+    reason = "the comment speaks of {frame.label} coordinates, but line {bare.line} gives no frame"
+    doubts.push((at + 1, reason))
   }
 
-  for entry in entries {
-    if entry.given is none and hint_in(entry.row, lines[entry.line - 1]) is some(frame) {
-      doubts.push((entry.line, "it may be {frame.label}; put its frame in a column titled equinox"))
-    }
-  }
-
-  doubts
+  doubts + entries.filter_map(entry => own_doubt(entry, lines[entry.line - 1]))
 }
 
 fn frame_spoken_of(line: Str) -> Frame? {
@@ -335,8 +340,11 @@ fn frame_spoken_of(line: Str) -> Frame? {
   }
 }
 
-fn hint_in(row: Row, line: Str) -> Frame? {
-  if mentions.has_b1950_word(cells.before_comment(line)) { :b1950 } else { row.mention.hint }
+fn own_doubt(entry: Entry, line: Str) -> (Int, Text)? {
+  if entry.given is not none { return none }
+  has_word = mentions.has_b1950_word(cells.before_comment(line))
+  frame = if has_word { Frame.b1950 } else { try entry.row.mention.hint }
+  (entry.line, "it may be {frame.label}; put its frame in a column titled equinox")
 }
 
 fn Draft.finish(edit self, remark: Clue?, clarified: Unit?) -> Outcome {
@@ -344,6 +352,11 @@ fn Draft.finish(edit self, remark: Clue?, clarified: Unit?) -> Outcome {
     (old @problems).is_empty()
       and targets.last()?.line == @entries.last()?.line
       and not targets.is_empty()
+  }
+
+  claim if result is :accepted(targets, _) {
+    are_placed(targets, old self, remark, clarified)
+      and targets.map(target => target.line) == (old @entries).map(entry => entry.line)
   }
 
   if @entries.is_empty() and @problems.is_empty() { return :held(["it has no targets"]) }
@@ -360,12 +373,9 @@ fn Draft.finish(edit self, remark: Clue?, clarified: Unit?) -> Outcome {
 
 // The right ascensions, which a galactic longitude isn't.
 fn column_of(entries: [Entry]) -> List<Written> {
-  var column = List<Written>()
-  for entry in entries {
-    if entry.frame() != :galactic { column.push(Written { line: entry.line, ra: entry.row.ra }) }
-  }
-
-  column
+  entries.filter_map(entry => {
+    if entry.frame() == :galactic { none } else { Written { line: entry.line, ra: entry.row.ra } }
+  })
 }
 
 fn Entry.unit(self, units: Convention) -> Unit {
@@ -451,6 +461,30 @@ spec fn is_read_from(entry: Entry, lines: [Str]) -> Bool {
     and any header: Header? { row_under(header, lines[entry.line - 1]) == entry.row }
 }
 
+// Whether its frame is the row's own, or else the option's, or else its titles', and its titles
+// don't contradict the row.
+spec fn has_first_frame(entry: Entry, chosen: Frame?) -> Bool {
+  match (entry.row.mention.stated, chosen, entry.row.titled) {
+    (some(own), _, titled) => entry.given == own and (titled is none or titled == own)
+    (none, some(option), _) => entry.given == option
+    (none, none, titled) => entry.given == titled
+  }
+}
+
+// Whether every row is given a frame, or nothing speaks of any but J2000.
+spec fn is_beyond_doubt(entries: [Entry], lines: [Str]) -> Bool {
+  (every entry in entries { entry.given is not none })
+    or ((every line in lines { frame_spoken_of(line) is none }) and every entry in entries {
+      if entry.given is some(frame) {
+        frame == :j2000
+      } else {
+        entry.row.mention.hint is none
+          and lines.get(entry.line - 1) is some(line)
+          and not mentions.has_b1950_word(cells.before_comment(line))
+      }
+    })
+}
+
 spec fn unit_stated_by(line: Str) -> Unit? {
   if line.trim_start().strip_prefix("#") is some(comment) {
     return (try headers.read(comment, is_comment: true)).unit()
@@ -482,7 +516,7 @@ spec fn are_placed(targets: [Target], draft: Draft, remark: Clue?, clarified: Un
   column = column_of(draft.entries)
   targets.size == draft.entries.size and every at, entry in draft.entries {
     if entry.given == :galactic {
-      entry.row.ra.letter != :hours and is_placed(targets[at], entry, :degrees)
+      is_placed(targets[at], entry, :degrees)
     } else {
       any unit: Unit {
         convention.is_justified(unit, entry.row.ra, column, draft.stated_units, remark, clarified)
@@ -503,6 +537,7 @@ spec fn is_placed(target: Target, entry: Entry, unit: Unit) -> Bool {
   target.name == name
     and target.line == entry.line
     and ra.sign != :minus
+    and not (entry.given == :galactic and ra.letter == :hours)
     and target.written_in == (entry.given else :j2000)
     and target.position == frames.to_j2000(written, target.written_in)
 }
