@@ -105,7 +105,8 @@
   with a title for the name. A longer sentence about them is ignored.
 - Where a comment may have replaced the header, a row is refused unless both give the same frame.
 - Under a header with only spaces, each word after the position is one cell. If the row has more or
-  fewer words than that, one that may belong under `equinox`, `frame` or `epoch` casts doubt.
+  fewer words than that, any may belong under a later `equinox`, `frame` or `epoch`. A word for J2000
+  then serves, and one for another frame casts doubt.
 - A galactic row is in degrees whatever a header or `--hours` says, and is no clue to the others'
   unit, even for radians. One with an `h` is refused.
 - A converted declination has its own sign, whichever was written.

@@ -1282,3 +1282,10 @@ test "an l and a b in passing aren't a header" {
   expect shown("GRB l TBD b TBD\nA 15.0 1.0").starts_with("held: line 1: there's no readable")
   expect_doubt("# l and b in degrees\nA 15.0 1.0", 2)
 }
+
+test "a J2000 row isn't refused for a remark or a gap before its equinox" {
+  row = each("3.4 red giant 2000", "3.4 red giant ICRS", "J2000", "3.4 2000.0")
+  top = "Name RA Dec Mag Type Equinox\nA 15.000 1.000"
+  expect frames_in("{top} {row}", each(none, Frame.b1950)) == "J2000"
+  expect frames_in("{top} 3.4 red giant {each("1950", "1975")}").starts_with("held: line 2: ")
+}

@@ -86,15 +86,21 @@ fn continues_phrase(rest: [Token]) -> Bool {
 // Takes each word for a cell. If there are too many or too few, the frame's cell may be any of
 // them, unless it's the first.
 fn in_words(words: [Text], later: [Title]) -> Mention {
-  var mention = in_cells(words, later)
-  if words.size != later.size and later[1..].any(title => title.is_about_frame()) {
-    for word in words {
-      frame = named(word) else continue
-      if frame == :b1950 or (frame == :galactic and later.has(:equinox)) { mention.hint = frame }
-    }
+  if words.size == later.size or not later[1..].any(title => title.is_about_frame()) {
+    return in_cells(words, later)
   }
 
-  mention
+  has_equinox = later.has(:equinox)
+  other = words
+    .filter_map(word => named(word))
+    .first_where(frame => { frame == :b1950 or (frame == :galactic and has_equinox) })
+
+  // In a row that's short of words, a bare year may be another column's.
+  is_j2000 =
+    words.any(word => named(word) == :j2000 and (word != "2000" or words.size > later.size))
+  if has_equinox and is_j2000 and other is none { return Mention { stated: :j2000 } }
+  mention = in_cells(words, later)
+  Mention { ..mention, hint: mention.hint else other }
 }
 
 // A bare year in a row could be anything, such as an exposure time.
