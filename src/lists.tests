@@ -1077,6 +1077,7 @@ test frames_in {
   "A,15.0,1.0,,1950.0"                         => "J2000"
   "A 15.0 1.0 (B1950) bright"                  => "B1950"
   "A\t15.0\t1.0\t\t1950.0"                     => "B1950"
+  "A 15.0 1.0 \"galactic\""                    => "galactic"
   "A,15.0,1.0,galactic,bright"                 => "galactic"
   "A 15.0 1.0 galactic coordinates"            => "galactic"
   "# name ra dec\nA 15.0 1.0 1950.0"           => "B1950"

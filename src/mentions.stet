@@ -45,7 +45,7 @@ pub fn in_cells(texts: [Text], columns: [Title]) -> Mention {
   mention
 }
 
-const punctuation = ascii_set("()[].,;")
+const punctuation = ascii_set("()[].,;\"")
 
 fn word_of(token: Token) -> Str { token.text.trim_chars(punctuation) }
 
