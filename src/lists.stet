@@ -373,6 +373,14 @@ fn Draft.finish(edit self, remark: Clue?, clarified: Unit?) -> Outcome {
 
 // The right ascensions, which a galactic longitude isn't.
 fn column_of(entries: [Entry]) -> List<Written> {
+  claim every entry in entries {
+    entry.given == :galactic or result.has(Written { line: entry.line, ra: entry.row.ra })
+  }
+
+  claim every row in result {
+    entries.any(entry => entry.given != :galactic and entry.row.ra == row.ra)
+  }
+
   entries.filter_map(entry => {
     if entry.frame() == :galactic { none } else { Written { line: entry.line, ra: entry.row.ra } }
   })
