@@ -21,6 +21,36 @@ def signed(dec, marks):
     return ("-" if dec < 0 else "+") + sexagesimal(dec, marks)
 
 
+# From J2000. The galactic matrix is Hipparcos's.
+TO_B1950 = [
+    (0.9999256795, 0.0111814832, 0.0048590038),
+    (-0.0111814832, 0.9999374849, -0.0000271703),
+    (-0.0048590038, -0.0000271626, 0.9999881946),
+]
+E_TERMS = (-1.62557e-6, -0.31919e-6, -0.13843e-6)
+TO_GALACTIC = [
+    (-0.0548755604, -0.8734370902, -0.4838350155),
+    (0.4941094279, -0.4448296300, 0.7469822445),
+    (-0.8676661490, -0.1980763734, 0.4559837762),
+]
+
+
+def turned(ra, dec, matrix, shift=(0, 0, 0)):
+    ra, dec = math.radians(ra), math.radians(dec)
+    unit = (math.cos(dec) * math.cos(ra), math.cos(dec) * math.sin(ra), math.sin(dec))
+    x, y, z = (sum(a * b for a, b in zip(row, unit)) + extra for row, extra in zip(matrix, shift))
+    return math.degrees(math.atan2(y, x)) % 360, math.degrees(math.atan2(z, math.hypot(x, y)))
+
+
+def in_b1950(name, ra, dec):
+    ra, dec = turned(ra, dec, TO_B1950, E_TERMS)
+    return f"{name} {sexagesimal(ra / 15, 'hms')} {signed(dec, 'dms')} B1950"
+
+
+def in_galactic(name, ra, dec):
+    return "{} {:.7f} {:.7f}".format(name, *turned(ra, dec, TO_GALACTIC))
+
+
 COLONS, SPACES = (":", ":", ""), (" ", " ", "")
 STYLES = [
     ("", lambda name, ra, dec: f"{name} {ra:.7f} {dec:.7f}"),
@@ -31,6 +61,8 @@ STYLES = [
         "# RA in hours\n",
         lambda name, ra, dec: f"{name}\t{sexagesimal(ra / 15, COLONS)}\t{signed(dec, COLONS)}",
     ),
+    ("", in_b1950),
+    ("# name l b\n", in_galactic),
 ]
 
 
