@@ -96,8 +96,8 @@
   `galactic coordinates`, by the row's own `B1950` or `FK4` elsewhere, and by its 1950 under `epoch`
   or just after its position. A frame's option releases these.
 - A number that's joined to another isn't a word for B1950, as in `B1950+08` or `1950-01-07`.
-- A pair of titles that has no B1950 and isn't galactic is chosen over one that does or is, wherever
-  it stands. Otherwise the first pair is. So `name l b ra dec` is held, since it has only spaces.
+- Of several pairs of titles, one that's neither B1950 nor galactic is chosen wherever it stands, and
+  otherwise the first. So `name l b ra dec` is held, since with only spaces the position comes first.
 - A sentence such as `# RA and Dec in B1950` or `# l and b in degrees` gives no frame, and only casts
   doubt. So does a commented header for B1950 that isn't the row's own, and a word for B1950 outside
   the angles' titles in a comment that may be no header, such as `# B1950 RA Dec`.

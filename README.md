@@ -14,6 +14,7 @@ Each file is one proposal. The report says how each list was read, and why. Here
 | Option | |
 |-|-|
 | `--hours LIST`, `--degrees LIST` | Reads that list's right ascensions in this unit, apart from any with a letter and any decimals among sexagesimal rows. Both can be repeated |
+| `--j2000 LIST`, `--b1950 LIST`, `--galactic LIST` | Gives the frame of that list's rows, apart from any that give their own. Each can be repeated, but a list can only have one |
 | `--radius ARCSECONDS` | How near two targets have to be. It's 60 by default |
 | `--csv` | Prints only the catalog, in decimal degrees, with each target's group |
 
@@ -50,6 +51,34 @@ some rows are misread with no warning. `X 150 2.2 18.5` is read as "X 150" at 2.
 `KOI 72.01 28.68 50.24` as "KOI" at 72.01, 28.68. A second target on a line is taken for a remark,
 and is lost. A header with commas avoids all of these.
 
+Two kinds of target with no position pass for a header, and vanish with no warning. One has rows
+below it and no placeholder just after a title, as in `GRB RA Dec to follow`. The other has a title
+for the name in its own name, as in `Star B RA Dec later`. And a row that's commented out can pass
+for a header with unknown titles: `# Vega,279.23,38.78,star` holds a list that has no header.
+
+## Frames
+Both outputs are in J2000. B1950 and galactic positions are converted before they're sorted and
+grouped, and the report says how many were. A row's frame comes from the first of these:
+
+1. Its cell under `equinox` or `frame`: `J2000`, `2000`, `FK5` or `ICRS`; `B1950`, `1950` or `FK4`;
+   or `galactic`. A year may end in `.0`. Without a header's columns, one of those just after the
+   position serves, apart from plain `1950` and `2000`. Any other cell that isn't empty, or a frame
+   that the titles contradict, makes the row unreadable.
+2. `--j2000`, `--b1950` or `--galactic`.
+3. The titles, such as `RA (B1950)`, `DE1950`, `l` and `b`, or `GLON` and `GLAT`. Two that disagree
+   hold the list.
+
+A row with none of these is J2000. But its list is held, until an option gives the frame, if another
+row is B1950 or galactic, if a comment has a word for B1950 or `galactic coordinates`, or if the row
+has `B1950` or `FK4` elsewhere, or 1950 under `epoch` or just after its position. NOTES.md has the
+smaller cases.
+
+B1950 rows follow the same rules for hours and degrees. Galactic rows are always in degrees.
+
+Proper motion is ignored. A frame that's stated in any other way, such as `# equinox 1975`,
+`# ecliptic` or a column titled `system` that says `galactic`, isn't noticed, and its positions are
+taken as J2000.
+
 ## Groups
 Two targets are linked if they're from different proposals and at most one radius apart. A group is
 all the targets that a chain of links joins, so it can be wider than the radius. "Nearest rival" is
@@ -61,7 +90,8 @@ that links all of those to each other takes about four minutes.
 ## What's proved, and what's tested
 These are proved for every input on which the command finishes. Each says where its proof stops.
 
-**Hours or degrees.** A list is held if it has sexagesimal right ascensions, none of those has a
+**Hours or degrees.** This leaves out galactic rows, which are always read as degrees, and never
+accepted with an `h`. A list is held if it has sexagesimal right ascensions, none of those has a
 letter or is past 24, and no header or option gives a unit. That's so whatever its decimal rows are.
 In an accepted list, each row is read by its own letter, by the option, in the one unit that the
 headers and the sexagesimal rows show, or as decimal degrees. If a header or a comment says hours,
@@ -72,23 +102,32 @@ a comment about hours or a line of units is only tested.
 **Radians.** If a comment speaks of radians, a list is held if it has plain decimal right ascensions
 and none of those is past 6.3, unless `--degrees` is given. Recognizing the comment is only tested.
 
+**Frames.** A row's frame is its own, or else the option's, or else its titles'. No accepted row
+contradicts its titles. Each target is what its angles give when they're converted from that frame
+once, and J2000 angles aren't changed. A row with no frame is never accepted beside a converted one,
+or if a comment or a word of its own was found to cast doubt. Recognizing the cells, words, titles
+and comments, passing on the options, the arithmetic of the conversion and the report's counts are
+only tested.
+
 **The minus sign.** A declination is south just if its cell begins with `-` or one of eight other
-dashes, or in a row that isn't read by columns, just if a word of its position does. It's then
-printed with a `-` in both outputs, even at zero. Splitting a row into cells and words, choosing
-which are the position, and refusing a sign that stands apart are only tested.
+dashes, or in a row that isn't read by columns, just if a word of its position does. Unless it's
+converted, it's then printed with a `-` in both outputs, even at zero. A converted one is printed
+with the sign that it comes out with. Splitting a row into cells and words, choosing which are the
+position, and refusing a sign that stands apart are only tested.
 
 **No target vanishes.** In an accepted list, each line that isn't a comment, a header, a blank or a
-rule gives one target, with the name and the angles that were read from it. The catalog has each of
-those once, in order, and no others, and each gets its own row in the report's catalog and in the
-CSV. Every held list is named with its reasons, and makes the exit code 1 unless output was lost.
-A header with no `#` has a title for the name or a target below it, and no placeholder just after an
-angle's title. Opening the files, finding the ends of lines, telling a header from a row,
-recognizing titles, placeholders and quoted cells, choosing a row's columns, noticing a second
+rule gives one target, with the name and the angles that were read from it, in J2000. The catalog
+has each of those once, in order, and no others, and each gets its own row in the report's catalog
+and in the CSV. Every held list is named with its reasons, and makes the exit code 1 unless output
+was lost. A header with no `#` has a title for the name or a target below it, and no placeholder
+just after an angle's title. Opening the files, finding the ends of lines, telling a header from a
+row, recognizing titles, placeholders and quoted cells, choosing a row's columns, noticing a second
 target on a line, reading the digits of an angle, and the libraries that lay the rows out are only
 tested.
 
 **Rounding.** The report's form of a position never has 60 seconds, 60 minutes or 24 hours, and the
-CSV's right ascension is below 360. Both print the nearest value to the angles that were read.
+CSV's right ascension is below 360. Both print the nearest value to the angles that were read, or
+that they were converted to.
 
 **Groups.** Targets of different proposals that are within the radius are in one group. A target is
 only in a group if it has such a neighbor, it's never in two, and only chains of links join a group.
@@ -104,8 +143,10 @@ Also tested:
 - A comment, another column's title or an unusual space doesn't move a target. Each is tried in many
   forms, though a comment that no rule covers, such as `# in hours and degrees`, is ignored.
 - A list is held if its header has unknown angles, two targets, or only minutes or seconds.
+- One place comes out the same from all three frames, within 0.01 arcsecond, at the poles and the
+  zero-hour line too.
 - Groups match a model that compares every pair, around the zero-hour line and both poles.
 - Generated proposals go through the whole command and are read back from both outputs, and the
-  built program is checked on 100,000 targets.
+  built program is checked on 100,000 targets in all three frames.
 
 NOTES.md has the open questions, and the smaller rules.
