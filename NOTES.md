@@ -90,23 +90,25 @@
 ### Frames
 - A row's frame comes from its own cell or word, or else from an option, or else from its titles. A
   row with none of those is J2000, unless something casts doubt on that.
-- A row is refused if its cell isn't a frame, if its `equinox` and `frame` disagree, or if its titles
-  give another frame. A pair of titles that disagree holds its list. No option releases these.
+- A row is refused if its cell isn't a frame, if its `equinox` and `frame` disagree, or if its
+  titles give another frame. A pair of titles that disagree holds its list. No option releases
+  these.
 - Doubt is cast by another row that's B1950 or galactic, by a comment with a word for B1950 or
   `galactic coordinates`, by the row's own `B1950` or `FK4` elsewhere, and by its 1950 under `epoch`
   or just after its position. A frame's option releases these.
 - A number that's joined to another isn't a word for B1950, as in `B1950+08` or `1950-01-07`.
-- Of several pairs of titles, one that's neither B1950 nor galactic is chosen wherever it stands, and
-  otherwise the first. So `name l b ra dec` is held, since with only spaces the position comes first.
-- A sentence such as `# RA and Dec in B1950` or `# l and b in degrees` gives no frame, and only casts
-  doubt. So does a commented header for B1950 that isn't the row's own, and a word for B1950 outside
-  the angles' titles in a comment that may be no header, such as `# B1950 RA Dec`.
+- Of several pairs of titles, one that's neither B1950 nor galactic is chosen wherever it stands,
+  and otherwise the first. So `name l b ra dec` is held, since with only spaces the position comes
+  first.
+- A sentence such as `# RA and Dec in B1950` or `# l and b in degrees` gives no frame, and only
+  casts doubt. So does a commented header for B1950 that isn't the row's own, and a word for B1950
+  outside the angles' titles in a comment that may be no header, such as `# B1950 RA Dec`.
 - In a comment with only spaces, `l` and `b` are titles only if they're side by side, both small, or
-  with a title for the name. A longer sentence about them is ignored.
+  with a title for the name. A longer sentence is ignored, unless it has the two side by side.
 - Where a comment may have replaced the header, a row is refused unless both give the same frame.
 - Under a header with only spaces, each word after the position is one cell. If the row has more or
-  fewer words than that, any may belong under a later `equinox`, `frame` or `epoch`. A word for J2000
-  then serves, and one for another frame casts doubt.
+  fewer words than that, any may belong under a later `equinox`, `frame` or `epoch`. A word for
+  J2000 then serves, and one for another frame casts doubt.
 - A galactic row is in degrees whatever a header or `--hours` says, and is no clue to the others'
   unit, even for radians. One with an `h` is refused.
 - A converted declination has its own sign, whichever was written.

@@ -47,7 +47,7 @@ pub fn read(line: Str, is_comment: Bool) -> Header? {
     with_pair(pair, title_texts(line, separator, pair), separator, is_comment)
   })
 
-  // Nor may a row that can be read, such as "A 15.0 1.0,RA1950,DE1950".
+  // A row such as "A 15.0 1.0,L,B" mustn't vanish as a header either.
   if others.is_empty() or (usual is none and not is_comment and is_readable(line)) { return usual }
   choose(usual, others)
 }
@@ -121,9 +121,15 @@ fn with_pair(pair: Pair, texts: [Text], separator: Ascii?, is_comment: Bool) -> 
   later = if is_prose { List<Title>() } else { later_titles(texts, columns, separator) }
   header = Header { pair, frame, columns, later, separator, is_comment, is_prose, has_name, flaw }
 
-  // A remark is only about the rows' angles if it says nothing else, as in "RA1950 and DE1950".
+  // A remark may be about the rows' angles if it has them side by side, as "l b size in arcmin"
+  // does, or says nothing else, as in "l and b".
+  is_adjacent = has_both and (ra_column(columns) - dec_column(columns)).abs() == 1
   says_more = any at, text in texts { not columns[at].is_axis() and text != "and" }
-  if pair != :usual and header.is_only_remark() and says_more { none } else { header }
+  if pair != :usual and header.is_only_remark() and says_more and not is_adjacent {
+    none
+  } else {
+    header
+  }
 }
 
 // Whether its L and B are just in passing, as in "B V R L photometry".
@@ -296,10 +302,10 @@ pub fn frame_spoken_of(comment: Str) -> Frame? {
   spoken = mentions.in_comment(comment)
   if spoken is none and not titles.has_b1950(comment) { return none }
   header = read(comment, is_comment: true) else return spoken
-  if header.is_prose { return spoken }
 
   // Its own rows have a frame, so this is for any that it was written above but doesn't head.
   if header.frame == :b1950 { return :b1950 }
+  if header.is_prose { return spoken }
   if header.is_certain() { return mentions.in_comment(try cells.comment_in(comment)) }
 
   // "B1950 RA Dec" may only be a note on the rows.

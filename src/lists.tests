@@ -1206,7 +1206,8 @@ test "titles for B1950 that aren't surely the row's own cast doubt" {
   (list, blamed) = each(
     ("# RA1950 DE1950\nname,ra,dec\nA,15.0,1.0", 1),
     ("name,ra,dec\n# RA Dec B1950\nA,15.0,1.0", 3),
-    ("# RA1950 and DE1950\nA 15.0 1.0", 2),
+    ("# RA1950 and DE1950\nA 15.0 1.0", 1),
+    ("# RA1950 DE1950 time in s\n# RA in degrees\nA 15.0 1.0 30", 1),
     ("# B1950 RA Dec\nA 15.0 1.0", 1),
   )
 
@@ -1289,4 +1290,8 @@ test "a J2000 row isn't refused for a remark or a gap before its equinox" {
   top = "Name RA Dec Mag Type Equinox\nA 15.000 1.000"
   expect frames_in("{top} {row}", each(none, Frame.b1950)) == "J2000"
   expect frames_in("{top} 3.4 red giant {each("1950", "1975")}").starts_with("held: line 2: ")
+}
+
+test "galactic titles aren't passed over for a phrase in a later title" {
+  expect_doubt("# {each("l b", "ID GLON GLAT")} distance in kpc\nA 15.000 1.000 2.5", 2)
 }
