@@ -211,12 +211,18 @@ fn after_any(text: Str, words: [Text]) -> Str? {
 // No real title is longer. Each added word rereads its title, so a long one would take minutes.
 const longest_title = 100
 
+// No angle's title begins with one of these. Every row is split too, and most of its words do.
+const other_initials = ascii_set_where(byte => {
+  (byte.is_digit() or byte.is_letter()) and byte.lower_ascii() is not 'r' | 'd' | 'l' | 'b' | 'g'
+})
+
 // Splits a header that has only spaces, keeping "Right Ascension" and "RA (deg)" in one piece.
 pub fn split_at_spaces(line: Str, pair: Pair = :usual) -> List<Text> {
   var pieces = List<Text>()
   for word in line.words() {
     if edit pieces.last() is some(piece)
         and piece.size < longest_title
+        and not other_initials.has(piece[0])
         and pair.title_of("{piece} {word}").is_axis() {
       piece.add(" {word}")
     } else {
