@@ -1,14 +1,11 @@
 # Notes
 
 ## Open questions
-- **Is `galactic` a frame when it begins a phrase?** The ticket says that the word serves just after
-  the position, but that would move `266.4168 -29.0078 Galactic Center`, against rule 4. Today such
-  a list is held until an option gives its frame.
-- **Does a header with only spaces give "a header's columns"?** Today its `equinox`, `frame` and
-  `epoch` count, and otherwise the word after the position serves. But `1950.0` or `galactic` under
-  another title, such as `Exptime` or `Type`, only holds the list.
-- **Should a comment about radians hold galactic rows?** They're "always in degrees", but today it
-  does, if no plain decimal in the list is past 6.3.
+- **Should `--once` leave out a row that has an earlier row's name, but another position?** The
+  ticket only speaks of names. But a mosaic's pointings, a comet's nights or two fields called `sky`
+  would then vanish, along with their groups, against rules 4, 5 and 6. Today such a row stays,
+  however near it is, unless both outputs would print the same position. To merge rows that differ
+  a little, as by rounding, the owner would have to say how far apart they may be.
 
 ## Rules that must always hold
 1. A list that could be in hours or in degrees is held, and never guessed at.
@@ -16,7 +13,8 @@
 3. Rounding never prints sixty seconds, sixty minutes or 24 hours.
 4. A target is printed where its author put it, in J2000, to the last digit printed.
 5. No target vanishes, as a header or otherwise: it's in the catalog, or its list is reported as
-   held. README.md gives the limits that the owner has accepted.
+   held. With `--once`, its first row stands for its repeats. README.md gives the limits that the
+   owner has accepted.
 6. Nearby targets of different proposals are always in one group, across the zero-hour line and
    the poles too.
 7. A target is only in a group if another proposal has one nearby.
@@ -25,6 +23,8 @@
    place in any of the three frames comes out the same, within 0.01 arcsecond, at the poles and the
    zero-hour line too.
 10. A list whose frame is in doubt is held, and never guessed at.
+11. `--once` never changes which lists are held, and 100,000 rows take about as long with it as
+    without.
 
 ## Other rules
 - A plain `12:30:00` is no clue to hours, and plain decimals are degrees even if none is past 24.
@@ -96,6 +96,7 @@
 - Doubt is cast by another row that's B1950 or galactic, by a comment with a word for B1950 or
   `galactic coordinates`, by the row's own `B1950` or `FK4` elsewhere, and by its 1950 under `epoch`
   or just after its position. A frame's option releases these.
+- `galactic` only casts doubt if it begins a phrase, as in `266.4168 -29.0078 Galactic Center`.
 - A number that's joined to another isn't a word for B1950, as in `B1950+08` or `1950-01-07`.
 - Of several pairs of titles, one that's neither B1950 nor galactic is chosen wherever it stands,
   and otherwise the first. So `name l b ra dec` is held, since with only spaces the position comes
@@ -108,9 +109,20 @@
 - Where a comment may have replaced the header, a row is refused unless both give the same frame.
 - Under a header with only spaces, each word after the position is one cell. If the row has more or
   fewer words than that, any may belong under a later `equinox`, `frame` or `epoch`. A word for
-  J2000 then serves, and one for another frame casts doubt.
+  J2000 then serves, and one for another frame casts doubt. So does `1950.0` or `galactic` just
+  after the position, under another title such as `Exptime` or `Type`.
 - A galactic row is in degrees whatever a header or `--hours` says, and is no clue to the others'
-  unit, even for radians. One with an `h` is refused.
+  unit, even for radians. One with an `h` is refused. A comment about radians still holds such rows,
+  if no plain decimal longitude or right ascension in the list is past 6.3.
 - A converted declination has its own sign, whichever was written.
 - Lists that only an option names come last, in the order `--hours`, `--degrees`, `--j2000`,
   `--b1950`, `--galactic`.
+
+### Repeats
+- With `--once`, a row is a repeat if an earlier row of its list has the same name, and a J2000
+  position that both outputs print the same. Their notations, frames and other cells may differ.
+- Names are compared as they were read, so without their quotes or invisible marks. That includes a
+  name that's taken from the text after the position.
+- `-00:00:00` and `+00:00:00` are printed differently, so neither repeats the other.
+- Lists says how all of a list's rows were read, so it may name a repeat's line. It only says
+  "galactic longitudes" if the repeats are galactic too.
