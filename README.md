@@ -75,6 +75,20 @@ smaller cases.
 
 B1950 rows follow the same rules for hours and degrees. Galactic rows are always in degrees.
 
+Three kinds of list are held though their frame may look plain:
+
+- `galactic` isn't a frame if it begins a phrase, so `266.4168 -29.0078 Galactic Center` holds its
+  list until an option gives the frame. A lone `Galactic` there is a frame, even if it's meant as a
+  name or a type, and the row is converted.
+- Under a header with only spaces, `equinox`, `frame` and `epoch` are columns, and each word after
+  the position is one cell. So a blank cell, or one of several words, can put another value under
+  `equinox` and make the row unreadable. Without those titles the word after the position serves,
+  but `1950.0` or `galactic` under another title, such as `Exptime` or `Type`, holds the list until
+  an option gives the frame. A header with commas avoids both.
+- A comment about radians holds galactic rows too, if they have plain decimal longitudes and no
+  plain longitude or right ascension in the list is past 6.3. `--degrees` releases them, and
+  `--galactic` doesn't.
+
 Proper motion is ignored. A frame that's stated in any other way, such as `# equinox 1975`,
 `# ecliptic` or a column titled `system` that says `galactic`, isn't noticed, and its positions are
 taken as J2000.
