@@ -26,6 +26,21 @@ fn rounded(ticks: Int, step: Int) -> Int { (ticks + step / 2) / step }
 // The right ascension as it's printed, in thousandths of a second of time.
 pub fn printed_ra(ra: RightAscension) -> Int { rounded(ra, ra_step) % (full_circle / ra_step) }
 
+// A position, to the last digit that the report and the CSV each print.
+pub data Printed { is_south: Bool, clock: (Int, Int), decimal: (Int, Int) }
+
+pub fn Position.printed(self) -> Printed {
+  Printed {
+    is_south: @dec.is_south,
+    clock: (printed_ra(@ra), rounded(@dec.size, dec_step)),
+    decimal: (decimal_ra(@ra), rounded(@dec.size, decimal_step)),
+  }
+}
+
+fn decimal_ra(ra: RightAscension) -> Int {
+  rounded(ra, decimal_step) % (full_circle / decimal_step)
+}
+
 fn digit(value: Int) -> u8 { '0' + u8(value % 10) }
 
 // Appends a number of seconds as 12:34:56.
@@ -81,7 +96,7 @@ pub fn ra_decimal(ra: RightAscension) -> Text {
   claim is_nearest(decimal_shown(result), ra, degree / 10_000_000)
     or is_nearest(decimal_shown(result) + full_circle, ra, degree / 10_000_000)
 
-  decimal_text(rounded(ra, decimal_step) % (full_circle / decimal_step))
+  decimal_text(decimal_ra(ra))
 }
 
 pub fn dec_decimal(dec: Declination) -> Text {

@@ -1,0 +1,83 @@
+// The lines of a list that are repeats.
+fn repeated_lines(list: Str) -> List<Int> {
+  :accepted(targets, _) = lists.read(list) else panic("the list is valid")
+  split(targets).1.map(target => target.line)
+}
+
+test "the later rows of a target are repeats, wherever they stand" {
+  expect repeated_lines("A 30.0 1.0 g\nB 40.0 1.0 g\nA 30.0 1.0 r\nB 40.0 1.0 r\nA 30.0 1.0 i")
+    == [3, 4, 5]
+}
+
+test "names have to be exactly alike, and a row with none is no repeat" {
+  expect repeated_lines("M31 30.0 1.0\n{each("m31", "M 31", "M31a", "M3")} 30.0 1.0") == []
+  expect repeated_lines("M31 30.0 1.0\n\"M31\" 30.0 1.0") == [2]
+  expect repeated_lines("30.0 1.0\n30.0 1.0") == []
+}
+
+test "a name at another position is another target, with repeats of its own" {
+  expect repeated_lines("sky 30.0 1.0\nsky 90.0 1.0\nsky 90.0 1.0\nsky 30.0 1.0") == [3, 4]
+  expect repeated_lines("30.0 1.0 g\n90.0 1.0 g") == []
+  other = each("30.0000001 1.0", "30.0 1.0000001", "30.0 -1.0", "30.0 1.0 B1950")
+  expect repeated_lines("A 30.0 1.0 J2000\nA {other} J2000") == []
+}
+
+test "a minus sign before zero isn't lost as a repeat" {
+  expect repeated_lines("A 2h00m00s +00d00m00s\nA 2h00m00s -00d00m00s") == []
+}
+
+test "positions match if both outputs print them alike" {
+  expect repeated_lines("Crab 05h34m31.9s +22d00m52s\nCrab 83.6329167 22.0144444") == [2]
+  expect repeated_lines("Edge 359.99999999 1.0\nEdge 0.0 1.0") == [2]
+
+  // The CSV has the same digits for each pair, but the report rounds them apart.
+  expect repeated_lines("A 2h00m00.000499s +1d\nA 2h00m00.000501s +1d") == []
+  expect repeated_lines("A 2h00m +1d00m00.00499s\nA 2h00m +1d00m00.00501s") == []
+}
+
+// Offsets in ticks that fall on either side of where each output rounds.
+table Nudge | ticks: Int {
+  still     | 0
+  unseen    | 1
+  in_csv    | 360_000_000
+  below_dec | 4_999_999_999
+  in_dec    | 5_000_000_000
+  below_ra  | 7_499_999_999
+  in_ra     | 7_500_000_000
+}
+
+type Name = unnamed | upper | lower
+data Drawn { name: Name, ra: Nudge, is_before_zero: Bool, dec: Nudge, is_south: Bool }
+
+fn target_of(drawn: Drawn, line: Int) -> Target {
+  name = match drawn.name {
+    :unnamed => ""
+    :upper => "B"
+    :lower => "b"
+  }
+
+  ra = (if drawn.is_before_zero { -drawn.ra.ticks } else { drawn.ra.ticks })
+  dec = sky.Declination { is_south: drawn.is_south, size: drawn.dec.ticks }
+  Target { name, line, position: sky.Position { ra: ra.floor_mod(sky.full_circle), dec } }
+}
+
+fn shown(target: Target) -> Text {
+  sky.Position { ra, dec } = target.position
+  "{target.name} {sky.ra_text(ra)} {sky.dec_text(dec)} {sky.ra_decimal(ra)} {sky.dec_decimal(dec)}"
+}
+
+test "matches a model that compares each row's text with all above it" (rows: List<Drawn>) {
+  var targets = List<Target>(), firsts = List<Target>(), repeats = List<Target>()
+  for at, drawn in rows + rows.reversed() {
+    target = target_of(drawn, at + 1)
+    if target.name != "" and targets.any(above => shown(above) == shown(target)) {
+      repeats.push(target)
+    } else {
+      firsts.push(target)
+    }
+
+    targets.push(target)
+  }
+
+  expect split(targets) == (firsts, repeats)
+}
