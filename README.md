@@ -16,6 +16,7 @@ Each file is one proposal. The report says how each list was read, and why. Here
 | `--hours LIST`, `--degrees LIST` | Reads that list's right ascensions in this unit, apart from any with a letter and any decimals among sexagesimal rows. Both can be repeated |
 | `--j2000 LIST`, `--b1950 LIST`, `--galactic LIST` | Gives the frame of that list's rows, apart from any that give their own. Each can be repeated, but a list can only have one |
 | `--radius ARCSECONDS` | How near two targets have to be. It's 60 by default |
+| `--once` | Prints a target once if its list repeats it, as for each filter or night |
 | `--csv` | Prints only the catalog, in decimal degrees, with each target's group |
 
 It exits with 0 if every list was read, 1 if any is held, 2 for a wrong option or a file that can't
@@ -92,6 +93,19 @@ Three kinds of list are held though their frame may look plain:
 Proper motion is ignored. A frame that's stated in any other way, such as `# equinox 1975`,
 `# ecliptic` or a column titled `system` that says `galactic`, isn't noticed, and its positions are
 taken as J2000.
+
+## Repeats
+With `--once`, a row is a repeat if an earlier row of its list has the same name and position. The
+first row stands for the target in the groups, the catalog and the CSV, with its line number, and
+distances are measured from it. The counts under Lists and `Converted to J2000` leave the repeats
+out, and the report's `Repeats left out` says how many each list had. The CSV prints nothing more.
+
+- Names have to be exactly alike, so `HD 80606 B` and `HD 80606 b` both stay. A row with no name is
+  never a repeat, and nor is a row of another list.
+- Positions have to be the same in J2000, to the last digit of both outputs. So each pointing of a
+  mosaic stays, even under one name. So does a row whose position was rounded differently.
+- A repeat is still read like any row. It can show its list's unit, and it holds the list if it's
+  unreadable.
 
 ## Groups
 Two targets are linked if they're from different proposals and at most one radius apart. A group is

@@ -1,9 +1,21 @@
 // Combines the proposals' lists.
 import ./lists { Outcome, Target }
+import ./repeats
 import ./sky
 
-// Each list is one proposal, and is named after its file.
-pub data Proposal { name: Text, outcome: Outcome }
+// Each list is one proposal, and is named after its file. `left_out` has the repeats that were
+// taken out of its targets.
+pub data Proposal { name: Text, outcome: Outcome, left_out: List<Target> = [] }
+
+pub fn Proposal.new(name: Str, take outcome: Outcome, once: Bool) -> Proposal {
+  match take outcome {
+    :accepted(targets, convention) if once => {
+      (firsts, left_out) = repeats.split(targets)
+      Proposal { name, outcome: :accepted(firsts, convention), left_out }
+    }
+    whole => Proposal { name, outcome: whole }
+  }
+}
 
 pub fn Proposal.is_held(self) -> Bool { @outcome is :held(_) }
 

@@ -19,6 +19,7 @@ data Options {
   b1950: List<cli.File>,  // the same, for B1950
   galactic: List<cli.File>,  // the same, for galactic longitude and latitude
   radius: space.Radius = 60,  // how near two targets have to be, to be grouped
+  once: Bool,  // print a target once, if its list repeats its name and position
   csv: Bool,  // print only the catalog, as CSV in decimal degrees, with each target's group
 }
   where lists.size + hours.size + degrees.size + j2000.size + b1950.size + galactic.size > 0,
@@ -64,7 +65,7 @@ fn read_proposals(options: Options) -> List<Proposal> {
     if in_hours.has(identity) { clarified = :hours }
     if in_degrees.has(identity) { clarified = :degrees }
     outcome = lists.read(io.read(file.path()), clarified, chosen.get(identity))
-    proposals.push(Proposal { name: file.text(), outcome })
+    proposals.push(Proposal(file.text(), outcome, options.once))
   }
 
   proposals

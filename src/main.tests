@@ -487,6 +487,263 @@ test "a converted list's name can't control the terminal" with scenarios {
   })
 }
 
+test "--once prints a target once, and counts its repeats" with scenarios {
+  deep_list = """
+    name,ra,dec,filter
+    M31,10.6847,41.2690,g
+    M31,10.6847,41.2690,r
+    M31,10.6847,41.2690,i
+    M33,23.4621,30.6602,g
+    M33,23.4621,30.6602,r
+    M33,23.4621,30.6602,i
+
+    """
+
+  stdout = """
+    Lists
+    Proposal  Targets  Right ascensions read as
+    deep.txt        2  decimal degrees, as decimals are, though none is past 24
+
+    Repeats left out
+    deep.txt: 4
+
+    Groups of targets within 60 arcseconds
+    None
+
+    Catalog
+    RA (h:m:s)    Dec (d:m:s)   Proposal  Line  Target
+    00:42:44.328  +41:16:08.40  deep.txt     2  M31
+    01:33:50.904  +30:39:36.72  deep.txt     5  M33
+
+    """
+
+  scenarios.run(main, autostart: false, () => {
+    write_file("deep.txt", deep_list)
+    expect run_command("deep.txt --once") == CommandResult { exit_code: 0, stdout }
+  })
+}
+
+test "repeats may be apart, and are never of another list" with scenarios {
+  a_list = """
+    Crab 83.6331 22.0145 night1
+    Vega 279.2347 38.7837 night1
+    Crab 83.6331 22.0145 night2
+
+    """
+
+  c_list = """
+    Vega 279.2347 38.7837 g
+    Vega 279.2347 38.7837 r
+    Vega 279.2347 38.7837 i
+
+    """
+
+  stdout = """
+    Lists
+    Proposal  Targets  Right ascensions read as
+    c.txt           1  decimal degrees, since line 1 is past 24
+    b.txt           1  decimal degrees, since line 1 is past 24
+    a.txt           2  decimal degrees, since line 1 is past 24
+
+    Repeats left out
+    c.txt: 2
+    a.txt: 1
+
+    Groups of targets within 60 arcseconds
+    Group  RA (h:m:s)    Dec (d:m:s)   Proposal  Line  Nearest rival  Target
+        1  05:34:31.944  +22:00:55.80  b.txt        1          3.60"  Crab
+        1  05:34:31.944  +22:00:52.20  a.txt        1          3.60"  Crab
+        2  18:36:56.328  +38:47:01.32  c.txt        1          0.00"  Vega
+        2  18:36:56.328  +38:47:01.32  a.txt        2          0.00"  Vega
+
+    Catalog
+    RA (h:m:s)    Dec (d:m:s)   Proposal  Line  Target
+    05:34:31.944  +22:00:55.80  b.txt        1  Crab
+    05:34:31.944  +22:00:52.20  a.txt        1  Crab
+    18:36:56.328  +38:47:01.32  c.txt        1  Vega
+    18:36:56.328  +38:47:01.32  a.txt        2  Vega
+
+    """
+
+  scenarios.run(main, autostart: false, () => {
+    write_file("a.txt", a_list)
+    write_file("b.txt", "Crab 83.6331 22.0155\n")
+    write_file("c.txt", c_list)
+    expect run_command("c.txt b.txt a.txt --once") == CommandResult { exit_code: 0, stdout }
+  })
+}
+
+test "--once leaves repeats out of the CSV, and adds nothing to it" with scenarios {
+  b_list = """
+    Mintaka 83.001667 -0.299167 g
+    Vega 279.2347 38.7837 g
+    Mintaka 83.001667 -0.299167 r
+
+    """
+
+  stdout = """
+    proposal,line,name,ra_deg,dec_deg,group,nearest_rival_arcsec
+    "a.txt","1","Mintaka","83.0016670","-0.2991670","1","0.00"
+    "b.txt","1","Mintaka","83.0016670","-0.2991670","1","0.00"
+    b.txt,2,Vega,279.2347000,38.7837000,,
+
+    """
+
+  scenarios.run(main, autostart: false, () => {
+    write_file("a.txt", "Mintaka 83.001667 -0.299167 g\nMintaka 83.001667 -0.299167 r\n")
+    write_file("b.txt", b_list)
+    expect run_command("a.txt b.txt --csv --once") == CommandResult { exit_code: 0, stdout }
+  })
+}
+
+test "--once keeps names that differ in case, and rows with no name" with scenarios {
+  a_list = """
+    name,ra,dec
+    HD 80606 B,140.6566,50.6037
+    HD 80606 b,140.6566,50.6037
+    ,150.1,2.2
+    ,150.1,2.2
+
+    """
+
+  stdout = """
+    Lists
+    Proposal  Targets  Right ascensions read as
+    a.txt           4  decimal degrees, since line 2 is past 24
+
+    Groups of targets within 60 arcseconds
+    None
+
+    Catalog
+    RA (h:m:s)    Dec (d:m:s)   Proposal  Line  Target
+    09:22:37.584  +50:36:13.32  a.txt        2  HD 80606 B
+    09:22:37.584  +50:36:13.32  a.txt        3  HD 80606 b
+    10:00:24.000  +02:12:00.00  a.txt        4  (unnamed)
+    10:00:24.000  +02:12:00.00  a.txt        5  (unnamed)
+
+    """
+
+  scenarios.run(main, autostart: false, () => {
+    write_file("a.txt", a_list)
+    expect run_command("a.txt --once") == CommandResult { exit_code: 0, stdout }
+  })
+}
+
+test "repeats aren't counted as converted" with scenarios {
+  old_list = """
+    Crab 05h31m31.4s +21d58m54s B1950 g
+    Crab 05h31m31.4s +21d58m54s B1950 r
+
+    """
+
+  stdout = """
+    Lists
+    Proposal  Targets  Right ascensions read as
+    old.txt         1  units marked on every row
+
+    Converted to J2000
+    old.txt: 1 from B1950
+
+    Repeats left out
+    old.txt: 1
+
+    Groups of targets within 60 arcseconds
+    None
+
+    Catalog
+    RA (h:m:s)    Dec (d:m:s)   Proposal  Line  Target
+    05:34:31.944  +22:00:51.67  old.txt      1  Crab
+
+    """
+
+  scenarios.run(main, autostart: false, () => {
+    write_file("old.txt", old_list)
+    expect run_command("old.txt --once") == CommandResult { exit_code: 0, stdout }
+  })
+}
+
+test "an unreadable repeat holds its list, which then has no line of repeats" with scenarios {
+  a_list = """
+    Crab 05h34m31.9s +22d00m52s
+    Crab 05h34m31.9s +22d00m52s
+    Crab 05h34m31.9s
+
+    """
+
+  stdout = """
+    Held for clarification, and left out
+    a.txt: line 3: there's no readable position (begin a comment with #, and quote an odd name)
+
+    Lists
+    Proposal  Targets  Right ascensions read as
+    b.txt           1  decimal degrees, since line 1 is past 24
+
+    Repeats left out
+    b.txt: 1
+
+    Groups of targets within 60 arcseconds
+    None
+
+    Catalog
+    RA (h:m:s)    Dec (d:m:s)   Proposal  Line  Target
+    18:36:56.328  +38:47:01.32  b.txt        1  Vega
+
+    """
+
+  stderr = "targets: lists held for clarification: 1 of 2\n"
+  scenarios.run(main, autostart: false, () => {
+    write_file("a.txt", a_list)
+    write_file("b.txt", "Vega 279.2347 38.7837\nVega 279.2347 38.7837\n")
+    expect run_command("a.txt b.txt --once") == CommandResult { exit_code: 1, stdout, stderr }
+  })
+}
+
+test "a repeat can show its list's unit" with scenarios {
+  stdout = """
+    Lists
+    Proposal  Targets  Right ascensions read as
+    a.txt           1  sexagesimal hours, since line 2 is marked as hours
+
+    Repeats left out
+    a.txt: 1
+
+    Groups of targets within 60 arcseconds
+    None
+
+    Catalog
+    RA (h:m:s)    Dec (d:m:s)   Proposal  Line  Target
+    05:34:31.900  +22:00:52.00  a.txt        1  Crab
+
+    """
+
+  scenarios.run(main, autostart: false, () => {
+    write_file("a.txt", "Crab 05:34:31.9 +22:00:52\nCrab 05h34m31.9s +22d00m52s\n")
+    expect run_command("--once a.txt") == CommandResult { exit_code: 0, stdout }
+  })
+}
+
+test "without --once, every row is printed" with scenarios {
+  stdout = """
+    Lists
+    Proposal  Targets  Right ascensions read as
+    a.txt           2  decimal degrees, since line 1 is past 24
+
+    Groups of targets within 60 arcseconds
+    None
+
+    Catalog
+    RA (h:m:s)    Dec (d:m:s)   Proposal  Line  Target
+    18:36:56.328  +38:47:01.32  a.txt        1  Vega
+    18:36:56.328  +38:47:01.32  a.txt        2  Vega
+
+    """
+
+  scenarios.run(main, autostart: false, () => {
+    write_file("a.txt", "Vega 279.2347 38.7837 g\nVega 279.2347 38.7837 r\n")
+    expect run_command("a.txt") == CommandResult { exit_code: 0, stdout }
+  })
+}
+
 // The rest sends generated proposals through the whole command, and reads both outputs back.
 
 // Places are in the catalog's order, and those in one patch are within the radius of each other.

@@ -22,6 +22,7 @@ pub fn text(proposals: [Proposal], radius: Radius) -> Text {
   if proposals.any(proposal => not proposal.is_held()) {
     sections.push(read_section(proposals))
     if converted_section(proposals) is some(section) { sections.push(section) }
+    if repeats_section(proposals) is some(section) { sections.push(section) }
     entries = catalog.combine(proposals)
     sections.push(groups_section(proposals, entries, groups.find(entries, radius), radius))
     sections.push(catalog_section(proposals, entries))
@@ -59,6 +60,7 @@ fn read_section(proposals: [Proposal]) -> Text {
   for proposal in proposals {
     :accepted(targets, convention) = proposal.outcome else continue
     is_galactic = targets.all(target => target.written_in == :galactic)
+      and proposal.left_out.all(repeat => repeat.written_in == :galactic)
     reading = if is_galactic { "galactic longitudes, in degrees" } else { convention.describe() }
     rows.push([proposal.name, "{targets.size}", reading])
   }
@@ -80,6 +82,19 @@ fn converted_section(proposals: [Proposal]) -> Text? {
   }
 
   if lines.is_empty() { none } else { "Converted to J2000\n{lines}" }
+}
+
+// Returns none if no row was left out.
+fn repeats_section(proposals: [Proposal]) -> Text? {
+  var lines = ""
+  for proposal in proposals {
+    count = proposal.left_out.size
+    if count > 0 {
+      lines.add("{printf.replace_control_chars(proposal.name)}: {count}\n")
+    }
+  }
+
+  if lines.is_empty() { none } else { "Repeats left out\n{lines}" }
 }
 
 const entry_titles: List<Text> = ["RA (h:m:s)", "Dec (d:m:s)", "Proposal", "Line"]
