@@ -744,6 +744,33 @@ test "without --once, every row is printed" with scenarios {
   })
 }
 
+test "--once keeps a name's other position, and the rival that's near it" with scenarios {
+  lists: List<Text> = ["Tile 30.0 1.0 g\nTile 30.01 1.0 g\nTile 30.01 1.0 r\n", "Rival 30.02 1.0\n"]
+  rows: List<Text> = [
+    "a,1,Tile,30.0000000,1.0000000,,",
+    "a,2,Tile,30.0100000,1.0000000,1,35.99",
+    "b,1,Rival,30.0200000,1.0000000,1,35.99",
+  ]
+
+  scenarios.run(main, autostart: false, () => expect_catalog(lists, "a b --once", rows, []))
+}
+
+test "a repeat in another frame still counts in how its list was read" with scenarios {
+  list = "name,ra,dec,frame\nPole,0.0,90.0,galactic\nPole,192.85948,27.12825,J2000\n"
+  scenarios.run(main, autostart: false, () => {
+    report = run_on([list], "a --once").stdout
+    expect section(report, "Lists")[1] == "a 1 decimal degrees, since line 3 is past 24"
+    expect report.contains("a: 1 from galactic\n\nRepeats left out\na: 1\n")
+  })
+}
+
+test "the name of a list with repeats can't control the terminal" with scenarios {
+  scenarios.run(main, autostart: false, () => {
+    write_file("a\u{1b}b", "A 15.0 1.0\nA 15.0 1.0")
+    expect run_command("--once a\u{1b}b").stdout.contains("left out\na\u{fffd}b: 1\n")
+  })
+}
+
 // The rest sends generated proposals through the whole command, and reads both outputs back.
 
 // Places are in the catalog's order, and those in one patch are within the radius of each other.
@@ -764,14 +791,15 @@ type Applications = List<Application> where 1 <= it.size <= 4
 data Wanted { proposal: Text, line: Int, place: Place }
 
 // Writes the files p0, p1 and so on, and returns the targets that belong in the catalog, in order.
-fn submit(applications: [Application]) -> List<Wanted> {
+fn submit(applications: [Application], once: Bool) -> List<Wanted> {
   var wanted = List<Wanted>()
   for at, application in applications {
     var lines = List<Text>()
-    for request in application.requests {
+    for done, request in application.requests {
       if request.is_after_comment { lines.push("# next") }
       lines.push("{request.place.name} {request.place.written}")
-      if application.flaw is none {
+      is_repeat = once and application.requests[..done].any(above => above.place == request.place)
+      if application.flaw is none and not is_repeat {
         wanted.push(Wanted { proposal: "p{at}", line: lines.size, place: request.place })
       }
     }
@@ -820,19 +848,36 @@ fn held_names(report: Str) -> List<Text> {
 test "each target is in both outputs with its group, or its list is named as held" (
   applications: Applications,
 ) with scenarios {
+  once = each(false, true)
   scenarios.run(main, autostart: false, () => {
-    wanted = submit(applications)
+    wanted = submit(applications, once)
     patches = shared_patches(wanted)
     names = List.filled_by(applications.size, at => "p{at}")
     held = names.filter(name => not wanted.any(target => target.proposal == name))
 
-    in_text = run_command(names.join(" "))
+    arguments = names.join(" ") + if once { " --once" } else { "" }
+    in_text = run_command(arguments)
     expect in_text.exit_code == if held.is_empty() { 0 } else { 1 }
     expect held_names(in_text.stdout) == held
     expect section(in_text.stdout, "Catalog").filter(line => not line.starts_with("RA"))
       == wanted.map(
         target => "{target.place.clock} {target.proposal} {target.line} {target.place.name}"
       )
+
+    var counts = List<Text>(), left_out = List<Text>()
+    for at, name in names {
+      if held.has(name) { continue }
+      kept = wanted.count(target => target.proposal == name)
+      counts.push("{name} {kept}")
+      repeats = applications[at].requests.size - kept
+      if repeats > 0 { left_out.push("{name}: {repeats}") }
+    }
+
+    expect section(in_text.stdout, "Repeats left out") == left_out
+    expect section(in_text.stdout, "Lists")
+        .filter(line => line.starts_with("p"))
+        .map(line => line.words().list()[..2].join(" "))
+      == counts
 
     var members = List<Text>()
     for at, patch in patches {
@@ -846,7 +891,7 @@ test "each target is in both outputs with its group, or its list is named as hel
         .map(line => line.words().list()[..5].join(" "))
       == members
 
-    in_csv = run_command("--csv {names.join(" ")}")
+    in_csv = run_command("--csv {arguments}")
     expect in_csv.exit_code == in_text.exit_code
     expect held_names(in_csv.stderr) == held
     expect csv.rows(in_csv.stdout, ',')[1..].map(row => row[..6].join(" "))

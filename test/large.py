@@ -97,6 +97,7 @@ for number in range(LISTS):
             print(write(f"Star {index}", *position), file=out)
 
 rows = run(f"p{number}" for number in range(LISTS))
+assert run(["--once", *(f"p{number}" for number in range(LISTS))]) == rows
 assert sorted((row["proposal"], row["name"]) for row in rows) == sorted(wanted)
 for row in rows:
     row["at"] = wanted[row["proposal"], row["name"]]
@@ -116,6 +117,15 @@ for i, a in enumerate(rows):
 
 assert len(linked) > 500
 assert linked == {i for i, row in enumerate(rows) if row["group"]}
+
+# 100,000 rows of one list: 20,000 targets in five filters. Half share a name, but no position.
+fields = [(f"F{index}" if index % 2 else "sky", index / 100) for index in range(20_000)]
+with open("deep", "w") as out:
+    for band in "ugriz":
+        for name, ra in fields:
+            print(f"{name} {ra:.4f} 1.0000 {band}", file=out)
+
+assert [int(row["line"]) for row in run(["--once", "deep"])] == list(range(1, 20_001))
 
 # Two proposals for the same dense cluster, in which every target is near every other.
 for name in ["left", "right"]:
