@@ -144,14 +144,21 @@ with the sign that it comes out with. Splitting a row into cells and words, choo
 position, and refusing a sign that stands apart are only tested.
 
 **No target vanishes.** In an accepted list, each line that isn't a comment, a header, a blank or a
-rule gives one target, with the name and the angles that were read from it, in J2000. The catalog
-has each of those once, in order, and no others, and each gets its own row in the report's catalog
-and in the CSV. Every held list is named with its reasons, and makes the exit code 1 unless output
-was lost. A header with no `#` has a title for the name or a target below it, and no placeholder
-just after an angle's title. Opening the files, finding the ends of lines, telling a header from a
-row, recognizing titles, placeholders and quoted cells, choosing a row's columns, noticing a second
-target on a line, reading the digits of an angle, and the libraries that lay the rows out are only
-tested.
+rule gives one target, with the name and the angles that were read from it, in J2000. Apart from the
+repeats that `--once` leaves out, the catalog has each of those once, in order, and no others, and
+each gets its own row in the report's catalog and in the CSV. Every held list is named with its
+reasons, and makes the exit code 1 unless output was lost. A header with no `#` has a title for the
+name or a target below it, and no placeholder just after an angle's title. Opening the files,
+finding the ends of lines, telling a header from a row, recognizing titles, placeholders and quoted
+cells, choosing a row's columns, noticing a second target on a line, reading the digits of an angle,
+and the libraries that lay the rows out are only tested.
+
+**Repeats.** `--once` holds or releases no list, and without it nothing is left out. With it, each
+row of an accepted list is either kept or set aside as a repeat. The first row of each target is
+kept, as is every row with no name, and no named target is kept twice in a list. A row is only left
+out if a kept row of its list has the same name, the same sign, and angles that differ by less than
+the CSV's last digit. That rows match just when both outputs print their positions alike, passing on
+the option, and the report's counts are only tested.
 
 **Rounding.** The report's form of a position never has 60 seconds, 60 minutes or 24 hours, and the
 CSV's right ascension is below 360. Both print the nearest value to the angles that were read, or
@@ -175,6 +182,6 @@ Also tested:
   zero-hour line too.
 - Groups match a model that compares every pair, around the zero-hour line and both poles.
 - Generated proposals go through the whole command and are read back from both outputs, and the
-  built program is checked on 100,000 targets in all three frames.
+  built program is checked on 100,000 targets in all three frames, each with and without `--once`.
 
 NOTES.md has the open questions, and the smaller rules.

@@ -8,6 +8,15 @@ import ./sky
 pub data Proposal { name: Text, outcome: Outcome, left_out: List<Target> = [] }
 
 pub fn Proposal.new(name: Str, take outcome: Outcome, once: Bool) -> Proposal {
+  // Only an accepted list changes, only with `once`, and only by leaving out its repeats.
+  claim if once and old outcome is :accepted(targets, convention) {
+    result.outcome is :accepted(firsts, same)
+      and same == convention
+      and repeats.are_split(targets, firsts, result.left_out)
+  } else {
+    result.outcome == old outcome and result.left_out.is_empty()
+  }
+
   match take outcome {
     :accepted(targets, convention) if once => {
       (firsts, left_out) = repeats.split(targets)

@@ -5,11 +5,43 @@ import ./sky
 
 // Returns the first row of each target, and then the repeats, both in the list's order.
 pub fn split(take targets: List<Target>) -> (List<Target>, List<Target>) {
+  claim are_split(old targets, result.0, result.1)
+
   var firsts = List<Target>(), repeats = List<Target>(), seen = Set<(Text, sky.Printed)>()
-  for target in take targets {
+  for done, target in take targets {
+    invariant are_split((old targets)[..done], firsts, repeats)
+    invariant every key: (Text, sky.Printed) {
+      seen.has(key) == firsts.any(first => has_key(first, key))
+    }
+
     is_first = target.name.is_empty() or seen.put((target.name, target.position.printed()))
     if is_first { firsts.push(target) } else { repeats.push(target) }
   }
 
   (firsts, repeats)
+}
+
+// The rest defines the terms of the claims above.
+
+pub spec fn are_split(targets: [Target], firsts: [Target], repeats: [Target]) -> Bool {
+  // Each row is kept or counted.
+  (every row: Target {
+    firsts.count_of(row) + repeats.count_of(row) == targets.count_of(row)
+  })
+    // The first row of each target is kept.
+    and (every at, row in targets {
+      firsts.has(row) or targets[..at].any(above => are_alike(above, row))
+    })
+    // No target is kept twice.
+    and (every j in 0..firsts.size {
+      every i in 0..j { not are_alike(firsts[i], firsts[j]) }
+    })
+    // No target vanishes: a row is only left out if one that's kept stands for it.
+    and every repeat in repeats { firsts.any(first => are_alike(first, repeat)) }
+}
+
+spec fn are_alike(a: Target, b: Target) -> Bool { has_key(a, (b.name, b.position.printed())) }
+
+spec fn has_key(target: Target, key: (Text, sky.Printed)) -> Bool {
+  target.name != "" and target.name == key.0 and target.position.printed() == key.1
 }

@@ -37,6 +37,16 @@ pub fn Position.printed(self) -> Printed {
   }
 }
 
+// Taking one such position for the other moves it by less than the CSV's last digit.
+pub proof fn printed_alike_is_one_place(a: Position, b: Position) {
+  require a.printed() == b.printed()
+
+  spec last_digit = degree / 10_000_000
+  spec apart = (a.ra - b.ra).abs()
+  claim apart < last_digit or full_circle - apart < last_digit
+  claim a.dec.is_south == b.dec.is_south and (a.dec.size - b.dec.size).abs() < last_digit
+}
+
 fn decimal_ra(ra: RightAscension) -> Int {
   rounded(ra, decimal_step) % (full_circle / decimal_step)
 }
