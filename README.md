@@ -116,49 +116,52 @@ the distance to the nearest target of another proposal.
 that links all of those to each other takes about four minutes.
 
 ## What's proved, and what's tested
-These are proved for every input on which the command finishes. Each says where its proof stops.
+The rules below are proved for every input on which the command finishes. But the proofs begin
+after the text has been taken apart, so **a row that's misread can still be printed in the wrong
+place, or under the wrong name.** REVIEWS.md has known cases. These jobs are only tested:
 
-**Hours or degrees.** This leaves out galactic rows, which are always read as degrees, and never
-accepted with an `h`. A list is held if it has sexagesimal right ascensions, none of those has a
-letter or is past 24, and no header or option gives a unit. That's so whatever its decimal rows are.
-In an accepted list, each row is read by its own letter, by the option, in the one unit that the
-headers and the sexagesimal rows show, or as decimal degrees. If a header or a comment says hours,
-rows are only read as degrees if `--degrees` is given or one in their notation shows it. The same
-goes for sexagesimal rows among decimals, whatever a header says. Recognizing a header, its unit and
-a comment about hours or a line of units is only tested.
+- Opening the files, and passing on the options.
+- Dropping invisible marks, and splitting the text into lines, comments, cells and words.
+- Telling a header from a row, and choosing which header a row is under.
+- Recognizing titles, placeholders and a second target on a line, and what a title, a comment or a
+  word says about a unit or a frame.
+- Choosing which cells are the name and the position, and reading the digits and marks of an angle.
+- The report's counts, and the libraries that lay the rows out.
+
+**Hours or degrees.** A list is held if it has sexagesimal right ascensions and nothing shows their
+unit: none has a letter or is past 24, and no header or option gives one. Its decimal rows can't
+settle that. In an accepted list, each row is read by its own letter, by the option, in the one unit
+that the headers and the sexagesimal rows show, or as decimal degrees. It takes `--degrees`, or a
+row in the same notation that shows degrees, to read a row as degrees if a header or a comment says
+hours, or if it's a sexagesimal row among decimals. Galactic rows are apart from all this: they're
+always read as degrees, and never accepted with an `h`.
 
 **Radians.** If a comment speaks of radians, a list is held if it has plain decimal right ascensions
-and none of those is past 6.3, unless `--degrees` is given. Recognizing the comment is only tested.
+and none of those is past 6.3, unless `--degrees` is given.
 
-**Frames.** A row's frame is its own, or else the option's, or else its titles'. No accepted row
-contradicts its titles. Each target is what its angles give when they're converted from that frame
-once, and J2000 angles aren't changed. A row with no frame is never accepted beside a converted one,
-or if a comment or a word of its own was found to cast doubt. Recognizing the cells, words, titles
-and comments, passing on the options, the arithmetic of the conversion and the report's counts are
-only tested.
+**Frames.** A row's frame is its own, or else the option's, or else its titles'. A row whose own
+frame contradicts its titles is never accepted, but an option overrides the titles. Each target is
+converted from its frame just once, and J2000 angles aren't changed. A row with no frame is never
+accepted beside a converted one, or if a comment or a word of its own was found to cast doubt. The
+arithmetic of the conversion is only tested.
 
 **The minus sign.** A declination is south just if its cell begins with `-` or one of eight other
-dashes, or in a row that isn't read by columns, just if a word of its position does. Unless it's
-converted, it's then printed with a `-` in both outputs, even at zero. A converted one is printed
-with the sign that it comes out with. Splitting a row into cells and words, choosing which are the
-position, and refusing a sign that stands apart are only tested.
+dashes. In a row that isn't read by columns, it's south just if a word of its position does. It's
+then printed with a `-` in both outputs, even at zero. A converted one is printed with the sign that
+it comes out with. Refusing a sign that stands apart from its number is only tested.
 
-**No target vanishes.** In an accepted list, each line that isn't a comment, a header, a blank or a
-rule gives one target, with the name and the angles that were read from it, in J2000. Apart from the
-repeats that `--once` leaves out, the catalog has each of those once, in order, and no others, and
-each gets its own row in the report's catalog and in the CSV. Every held list is named with its
-reasons, and makes the exit code 1 unless output was lost. A header with no `#` has a title for the
-name or a target below it, and no placeholder just after an angle's title. Opening the files,
-finding the ends of lines, telling a header from a row, recognizing titles, placeholders and quoted
-cells, choosing a row's columns, noticing a second target on a line, reading the digits of an angle,
-and the libraries that lay the rows out are only tested.
+**No target vanishes.** In an accepted list, each line gives one target, unless it's taken for a
+comment, a header, a blank or a dividing line. The catalog has just those targets, each once and in
+order of right ascension, apart from the repeats that `--once` leaves out. Each gets its own row in
+the report's catalog and in the CSV. A line with no `#` only passes for a header if it has a title
+for the name or a target below it, and no placeholder just after an angle's title. Every held list
+is named with its reasons, and makes the exit code 1 unless output was lost.
 
-**Repeats.** `--once` holds or releases no list, and without it nothing is left out. With it, each
-row of an accepted list is either kept or set aside as a repeat. The first row of each target is
-kept, as is every row with no name, and no named target is kept twice in a list. A row is only left
-out if a kept row of its list has the same name, the same sign, and angles that differ by less than
-the CSV's last digit. That rows match just when both outputs print their positions alike, passing on
-the option, and the report's counts are only tested.
+**Repeats.** `--once` holds or releases no list, and without it nothing is left out. With it, a row
+is only left out if a kept row of its list was read with the same name, the same sign, and angles
+that differ by less than the CSV's last digit. The first row of each target is kept, as is every row
+that was read with no name, and no named target is kept twice in a list. That two positions match
+just when both outputs print them alike is only tested.
 
 **Rounding.** The report's form of a position never has 60 seconds, 60 minutes or 24 hours, and the
 CSV's right ascension is below 360. Both print the nearest value to the angles that were read, or
@@ -166,17 +169,17 @@ that they were converted to.
 
 **Groups.** Targets of different proposals that are within the radius are in one group. A target is
 only in a group if it has such a neighbor, it's never in two, and only chains of links join a group.
-The CSV gives each target its group's number. "Within the radius" here is about points that were
-worked out by trigonometry, and that step is only tested. So are the distance to the nearest rival,
-the order of the groups, and the report's table of them.
+The CSV gives each target its group's number. The trigonometry behind "within the radius" is only
+tested. So are the distance to the nearest rival, the order of the groups, and the report's table of
+them.
 
 Also tested:
 - Valid lists are accepted. Generated ones read back exactly, in each style, with each kind of sign,
   and under headers with their columns in any order.
 - Damaged rows are refused. Without a header's columns that's a matter of judgment, and a damaged
   row that still looks valid, such as `M 31 42 44.3 +41 16 09`, is read as it stands.
-- A comment, another column's title or an unusual space doesn't move a target. Each is tried in many
-  forms, though a comment that no rule covers, such as `# in hours and degrees`, is ignored.
+- Many forms of comment, of other columns' titles and of unusual spaces don't move a target. But a
+  comment that no rule covers, such as `# in hours and degrees`, is ignored.
 - A list is held if its header has unknown angles, two targets, or only minutes or seconds.
 - One place comes out the same from all three frames, within 0.01 arcsecond, at the poles and the
   zero-hour line too.
