@@ -1,11 +1,7 @@
 # Notes
 
 ## Open questions
-- **Should `--once` leave out a row that has an earlier row's name, but another position?** The
-  ticket only speaks of names. But a mosaic's pointings, a comet's nights or two fields called `sky`
-  would then vanish, along with their groups, against rules 4, 5 and 6. Today such a row stays,
-  however near it is, unless both outputs would print the same position. To merge rows that differ
-  a little, as by rounding, the owner would have to say how far apart they may be.
+None.
 
 ## Rules that must always hold
 1. A list that could be in hours or in degrees is held, and never guessed at.
@@ -121,6 +117,7 @@
 ### Repeats
 - With `--once`, a row is a repeat if an earlier row of its list has the same name, and a J2000
   position that both outputs print the same. Their notations, frames and other cells may differ.
+  The same name at another position is another target, however near.
 - Names are compared as they were read, so without their quotes or invisible marks. That includes a
   name that's taken from the text after the position.
 - `-00:00:00` and `+00:00:00` are printed differently, so neither repeats the other.
