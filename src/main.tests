@@ -771,6 +771,29 @@ test "the name of a list with repeats can't control the terminal" with scenarios
   })
 }
 
+test "angles that are split over columns with no titles of theirs hold the list" with scenarios {
+  lists: List<Text> = [
+    "Name,RA,,,Dec,,\nCrab,05,34,31.9,+22,00,52\n",
+    "Name,RA,min,sec,Dec,min,sec\nCrab,05,34,31.9,+22,00,52\n",
+    "Name,RA,Column1,Dec,Column2\nM31,00h,42.7m,+41d,16m\n",
+    "Name,RAh,RAm,RAs,DEd,DEm,DEs\nCrab,05,34,31.9,+22,00,52\n",
+    "name,ra,dec,mag\nField A,150,2,18.5\n",
+    "name,ra,ra_err,dec,dec_err\nField B,160.0,0.1,3.0,0.1\n",
+  ]
+
+  rows: List<Text> = [
+    "d,2,Crab,83.6329167,22.0144444,,",
+    "e,2,Field A,150.0000000,2.0000000,,",
+    "f,2,Field B,160.0000000,3.0000000,,",
+  ]
+
+  reason = "line 2: its angles seem split over columns; use titles such as RAh,RAm,RAs"
+  held: List<Text> = ["a: {reason}", "c: {reason}", "b: {reason}"]
+  scenarios.run(main, autostart: false, () => {
+    expect_catalog(lists, "a --hours b c d e f", rows, held)
+  })
+}
+
 // The rest sends generated proposals through the whole command, and reads both outputs back.
 
 // Places are in the catalog's order, and those in one patch are within the radius of each other.
