@@ -877,6 +877,47 @@ test "no line vanishes, whatever is on it" (pieces: List<Piece>, has_header: Boo
   }
 }
 
+// The titles over an angle's minutes and seconds, which aren't known as the angle's.
+table Parts | minutes: Str | seconds: Str {
+  merged    | ""           | ""
+  short     | "m"          | "s"
+  long      | "min"        | "sec"
+  numbered  | "Column1"    | "Unnamed: 3"
+  marks     | "′"          | "\u{2033}"
+}
+
+test "a position that's split over columns is where its author put it, or its list is held" (
+  sample: Sample,
+  parts: Parts,
+  separator: Separator,
+  marks: Marks,
+  unit: Unit,
+  chosen: Frame?,
+  is_comment: Bool,
+  is_dec_first: Bool,
+) {
+  // A bar stands for the separator, so that it can follow each mark.
+  cut = if marks is :spaces | :colons { Marks.spaces } else { Marks.symbols }
+  (ra, dec) = (sample.spelled_ra(cut, unit), spelled(sample.dec, cut))
+  var cells = [ra.text.replace(" ", "|"), sample.signed(dec.text.replace(" ", "|"))]
+  if is_dec_first { cells.reverse() }
+  row = "{sample.name.text}|{cells.join("|")}".replace("|", separator.text)
+  written = sample.target(2, ra, dec)
+  for (ra_title, dec_title, titled) in [("RA", "Dec", Frame.j2000), ("l", "b", Frame.galactic)] {
+    var titles = [ra_title, dec_title].map(title => "{title}|{parts.minutes}|{parts.seconds}")
+    if is_dec_first { titles.reverse() }
+    header = "{if is_comment { "# " } else { "" }}Name|{titles.join("|")}"
+    frame = chosen else titled
+    if frame == :galactic and unit == :hours { continue }
+    for clarified in [none, unit] {
+      outcome = read("{header.replace("|", separator.text)}\n{row}", clarified, chosen)
+      expect outcome is :held(_)
+        or (outcome is :accepted([target], _)
+          and target.position == frames.to_j2000(written.position, frame))
+    }
+  }
+}
+
 // The rest is about frames.
 
 // Each target's frame, or the reasons for holding the list.
