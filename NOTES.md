@@ -60,6 +60,8 @@ None.
   the first of two forms, has minutes or seconds as its only unit. The `s` of `RAs` is a plural.
 - Tabs may line up a table, if each row fills every column. Otherwise a row is refused if a cell
   before its position falls in a gap between two titles.
+- In telling whether angles are split, a whole number may have a mark, as `00h` does, and a column
+  for an angle in another frame is an angle's. With tabs, an empty cell under no title is skipped.
 - Under a header with only spaces, decimals with fewer than three places are refused if the count
   of later columns suggests that the position is one number to either side.
 - Without a header's columns, the position is the row's one sexagesimal pair, or else its first two

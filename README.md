@@ -47,6 +47,12 @@ also held if its header has two targets side by side, or a right ascension in mi
 Below a header with commas or tabs, the columns may be in any order. Without one, put quotes around
 a name that could pass for an angle, such as `"TOI 270.01"`.
 
+An angle that's split over columns needs a title on each part, as in `RAh,RAm,RAs,DEd,DEm,DEs`.
+Under other titles, such as `RA,,,Dec,,`, a row is unreadable if both angles' cells are whole numbers
+and each is followed by a cell that begins with a digit, in a column that isn't an angle's. No option
+releases it. If only one angle is split in that way, its minutes and seconds are lost with no
+warning.
+
 A list with no header's columns is accepted, but which numbers are the position is then a guess, and
 some rows are misread with no warning. `X 150 2.2 18.5` is read as "X 150" at 2.2, 18.5, and
 `KOI 72.01 28.68 50.24` as "KOI" at 72.01, 28.68. A second target on a line is taken for a remark,

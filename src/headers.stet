@@ -14,6 +14,7 @@ pub type Header {
   later: List<Title>,  // the titles of the words after a position that's searched for
   separator: Ascii?,
   is_comment: Bool,
+  may_be_split: Bool,  // whether each angle's next column could have its minutes
   pub readonly is_prose: Bool,
   pub readonly has_name: Bool,  // whether it has a title for the name
   pub readonly flaw: Flaw?,
@@ -119,7 +120,18 @@ fn with_pair(pair: Pair, texts: [Text], separator: Ascii?, is_comment: Bool) -> 
   }
 
   later = if is_prose { List<Title>() } else { later_titles(texts, columns, separator) }
-  header = Header { pair, frame, columns, later, separator, is_comment, is_prose, has_name, flaw }
+  header = Header {
+    pair,
+    frame,
+    columns,
+    later,
+    separator,
+    is_comment,
+    may_be_split: has_both and has_room_for_minutes(texts, columns),
+    is_prose,
+    has_name,
+    flaw,
+  }
 
   // A remark may be about the rows' angles if it has them side by side, as "l b size in arcmin"
   // does, or says nothing else, as in "l and b".
@@ -136,6 +148,13 @@ fn with_pair(pair: Pair, texts: [Text], separator: Ascii?, is_comment: Bool) -> 
 fn are_stray_letters(texts: [Text], columns: [Title]) -> Bool {
   (l, b) = (ra_column(columns), dec_column(columns))
   (l - b).abs() > 1 and not columns.has(:name) and not (texts[l].has('l') and texts[b].has('b'))
+}
+
+// Whether each angle is followed by a column that isn't an angle's, in any frame.
+fn has_room_for_minutes(texts: [Text], columns: [Title]) -> Bool {
+  [ra_column(columns), dec_column(columns)].all(
+    at => texts.get(at + 1) is some(next) and titles.axis_in_any_frame(next) is none
+  )
 }
 
 // The titles of the first pair of angles, which may each have three columns.
@@ -418,7 +437,10 @@ fn Header.find_row(self, line: Str) -> Row {
     // Tabs that line up the columns come in any number.
     filled = texts.filter(text => not text.is_empty())
     titled = @columns.filter(title => title != :blank)
-    if @separator == '\t' and filled.size == titled.size { return row_in(filled, titled) }
+    if @separator == '\t' and filled.size == titled.size {
+      if @is_split(filled, titled) { fail rows.Problem.split_angles }
+      return row_in(filled, titled)
+    }
 
     // A comment may be prose, so it's only followed where it fits.
     if texts.size > 1 and not @is_comment {
@@ -478,6 +500,8 @@ fn Header.suggests_shift(self, row: Row) -> Bool {
 fn Header.row_by_position(self, texts: [Text]) -> Row {
   claim if succeeds { takes_sign(result, texts, @columns) }
 
+  if @is_split(texts, @columns) { fail rows.Problem.split_angles }
+
   // A cell in a gap between titles shows that the tabs may only line things up.
   last_needed = max(ra_column(@columns), dec_column(@columns))
   if @separator == '\t'
@@ -488,6 +512,19 @@ fn Header.row_by_position(self, texts: [Text]) -> Row {
   var row = row_in(texts, @columns[..texts.size])
   if @separator == '\t' { row.mention.add_gaps(texts, @columns) }
   row
+}
+
+// Whether both angles are whole numbers that seem to go on in the next cell, as under "RA,,,Dec,,".
+fn Header.is_split(self, texts: [Text], columns: [Title]) -> Bool {
+  @may_be_split and [ra_column(columns), dec_column(columns)].all(at => {
+    // Tabs that line up the columns come in any number.
+    var next = at + 1
+    while @separator == '\t' and texts.get(next) == "" and columns[next] == :blank { next += 1 }
+    texts.get(next)?.get(0) is some('0'..='9')
+      and not columns[next].is_axis()
+      and angles.parse(texts[at]) is some(angle)
+      and angle.is_whole()
+  })
 }
 
 // Whether the declination is negative just if its cell begins with a dash.

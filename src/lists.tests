@@ -918,6 +918,34 @@ test "a position that's split over columns is where its author put it, or its li
   }
 }
 
+test "no option releases split angles, however tabs line them up" {
+  list = each(
+    "Name\tRA\t\t\tDec\t\t\nCrab\t05\t34\t31.9\t+22\t00\t52",
+    "Name\tRA\tm\tDec\tm\nCrab\t\t05\t34.5\t+22\t01",
+    "Name\tRA\t\tm\tDec\t\tm\nCrab\t05\t\t34.5\t+22\t\t01",
+    "Name,RA h,m,s,Dec d,m,s\nCrab,05,34,31.9,+22,00,52",
+    "Name,RA1950,,,DE1950,,,note\nCrab,05,31,31.4,+21,58",
+  )
+
+  expect shown(list, each(none, Unit.hours, Unit.degrees), each(none, Frame.b1950))
+    == "held: line 2: {rows.Problem.split_angles.message}"
+}
+
+test "a position isn't taken as split unless both angles are whole and a number follows each" {
+  list = each(
+    "name,ra,dec,mag\nA,15,1,18.5",
+    "name,ra,err,dec,err\nA,15.0,0.1,1,0.1",
+    "name,ra,err,dec,err\nA,15,0.1,1d00m,0.1",
+    "name,ra,err,dec,err\nA,15,0.1,1,",
+    "name,ra,unit,dec,mag\nA,15,deg,1,18.5",
+    "name,ra,,z,dec,,mag\nA,15,,2,1,,18.5",
+    "name\tra\t\tdec\tmag\nA\t15\t\t1\t18.5",
+    "name,RA2000,RA1950,DE2000,DE1950\nA,15,14.358,1,0.731",
+  )
+
+  expect shown(list) == "2 A 01:00:00.000 +01:00:00.00"
+}
+
 // The rest is about frames.
 
 // Each target's frame, or the reasons for holding the list.

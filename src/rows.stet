@@ -31,6 +31,7 @@ pub table Problem | message: Str {
   sign_apart      | "a declination's sign has to be a + or a - just before it"
   cell_count      | "it doesn't have the header's columns"
   column_order    | "the header's columns can't be matched; use commas, and one column for each angle"
+  split_angles    | "its angles seem split over columns; use titles such as RAh,RAm,RAs,DEd,DEm,DEs"
   unknown_frame   | "its equinox or frame has to be J2000, B1950 or galactic"
   two_frames      | "it's given two different frames"
 }
