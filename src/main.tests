@@ -794,6 +794,23 @@ test "angles that are split over columns with no titles of theirs hold the list"
   })
 }
 
+test "a mark may come before the decimal point" with scenarios {
+  lists: List<Text> = [
+    "name,ra,dec\nCrab,83°.6331,+22°.0145\nMintaka,83°.0017,-0°.2992\n",
+    "M1 5h.5755 +22d.0145\nM31 00h42m.7 +41°16′.15\nVega 18h36m56s.3 +38°47′01\u{2033}.2\n",
+  ]
+
+  rows: List<Text> = [
+    "b,2,M31,10.6750000,41.2691667,,",
+    `"a","3","Mintaka","83.0017000","-0.2992000","",""`,
+    "b,1,M1,83.6325000,22.0145000,1,2.00",
+    "a,2,Crab,83.6331000,22.0145000,1,2.00",
+    "b,3,Vega,279.2345833,38.7836667,,",
+  ]
+
+  scenarios.run(main, autostart: false, () => expect_catalog(lists, "a b", rows, []))
+}
+
 // The rest sends generated proposals through the whole command, and reads both outputs back.
 
 // Places are in the catalog's order, and those in one patch are within the radius of each other.
