@@ -100,3 +100,24 @@ test "twelve decimal places of the last number are kept, and the rest are droppe
   expect parse("{degrees} 0 0.{fraction}")?.size() == whole + trillionths
   expect parse("{degrees}d0m0.{fraction}s")?.size() == whole + trillionths
 }
+
+test "every mark means the same before the decimal point as after its digits" (
+  whole: Degrees,
+  first: Digit,
+  places: List<Digit>,
+) {
+  fraction = ".{first}{places.map(digit => "{digit}").join("")}"
+  for (start, marks) in [
+    ("", hour_marks + degree_marks),
+    ("-", degree_marks),
+    ("5h", minute_marks),
+    ("-0° ", minute_marks),
+    ("5h 34m ", second_marks),
+    ("+22°00′", second_marks),
+  ] {
+    for mark in marks {
+      usual = parse("{start}{whole}{fraction}{mark}")
+      expect usual is not none and parse("{start}{whole}{mark}{fraction}") == usual
+    }
+  }
+}

@@ -946,6 +946,35 @@ test "a position isn't taken as split unless both angles are whole and a number 
   expect shown(list) == "2 A 01:00:00.000 +01:00:00.00"
 }
 
+test "a row with marks before its points is read or held as it is with them after the digits" {
+  // Each angle is in three pieces: all before the point, its last mark, and the rest.
+  ra = each(
+    ("83", "°", ".6331"),
+    ("5", "h", ".5755"),
+    ("05h34", "m", ".5"),
+    ("05h 34m 31", "s", ".9"),
+    ("05:34:31", "s", ".9"),
+    ("83.6", "°", ".331"),
+  )
+
+  dec = each(
+    ("-0", "d", ".2992"),
+    ("22", " deg", ".0145"),
+    ("+22°00", "′", ".87"),
+    ("+22° 00′ 52", "\u{2033}", ".2"),
+    ("+22D00M52", "S", ".2"),
+    ("+22:00 52", "\u{2033}", ".2"),
+    ("+22°00′ 52", "\u{02ee}", ".2"),
+    ("+22 00 52", "\u{2033}", ".2"),
+  )
+
+  for form in ["A @ %", "A,@,%,3.4", "@\t%\tA", "name,dec,ra\nA,%,@", "A @ % B1950", "l b\n@ %"] {
+    typeset = form.replace("@", ra.0 + ra.1 + ra.2).replace("%", dec.0 + dec.1 + dec.2)
+    usual = form.replace("@", ra.0 + ra.2 + ra.1).replace("%", dec.0 + dec.2 + dec.1)
+    expect shown(typeset) == shown(usual)
+  }
+}
+
 // The rest is about frames.
 
 // Each target's frame, or the reasons for holding the list.
