@@ -34,6 +34,9 @@ place:
     Mintaka 05:32:00.4 -00:17:57
     Mintaka 05 32 00.4 -00 17 57
 
+A mark may come before the decimal point, as journals print it. So `83°.6331` is `83.6331°`, and
+`05h34m31s.9` is `05h34m31.9s`.
+
 Plain decimals are degrees. A right ascension with colons or spaces takes its unit from the rest of
 its list: from a row with a letter, a row past 24, a header such as `RA (deg)`, or a comment such as
 `# RA in hours`. If nothing shows the unit, or those disagree, the list is held. So is a list with a

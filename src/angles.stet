@@ -148,8 +148,8 @@ fn scan_unsigned(text: Str) -> (Angle, Str)? {
   (first, rest) = try scan_number(text, max_digits: 3)
   angle = Angle { units: first.value, places: first.places }
   if rest.starts_with(":") { return scan_colons(angle, rest) }
-  if after_mark(rest, hour_marks) is some(after) { return scan_letters(angle, :hours, after) }
-  if after_mark(rest, degree_marks) is some(after) { return scan_letters(angle, :degrees, after) }
+  if after_mark(rest, hour_marks) is some(after) { return scan_letters(first, :hours, after) }
+  if after_mark(rest, degree_marks) is some(after) { return scan_letters(first, :degrees, after) }
   (angle, rest)
 }
 
@@ -164,10 +164,11 @@ fn scan_colons(first: Angle, text: Str) -> (Angle, Str)? {
   (Angle { ..angle, seconds: seconds.value, places: seconds.places }, rest)
 }
 
-// The text starts after the unit's letter.
-fn scan_letters(first: Angle, letter: Unit, text: Str) -> (Angle, Str) {
-  marked = Angle { ..first, style: :letters, letter }
-  if not first.is_whole() { return (marked, text) }
+// `first` is the number before the unit's letter.
+fn scan_letters(first: Number, letter: Unit, after_letter: Str) -> (Angle, Str) {
+  (units, text) = with_fraction(first, after_letter)
+  marked = Angle { style: :letters, letter, units: units.value, places: units.places }
+  if not marked.is_whole() { return (marked, text) }
   (minutes, after_minutes) = scan_marked(text, minute_marks) else return (marked, text)
   angle = Angle { ..marked, minutes: minutes.value, places: minutes.places }
   if minutes.places is not none { return (angle, after_minutes) }
@@ -188,7 +189,7 @@ fn scan_letters(first: Angle, letter: Unit, text: Str) -> (Angle, Str) {
 // the number could be the next column.
 fn scan_marked(text: Str, marks: [Text]) -> (Number, Str)? {
   (number, rest) = try scan_number(text.trim_start(), max_digits: 2)
-  if after_mark(rest, marks) is some(after) { return (number, after) }
+  if after_mark(rest, marks) is some(after) { return with_fraction(number, after) }
   if text.starts_with(" ") { none } else { (number, rest) }
 }
 
@@ -204,6 +205,13 @@ fn after_mark(text: Str, marks: [Text]) -> Str? {
 }
 
 data Number { value: Part, places: Size? }
+
+// Journals put a number's mark before its point, as in 83°.6331. The text starts after the mark.
+fn with_fraction(number: Number, text: Str) -> (Number, Str) {
+  if number.places is not none { return (number, text) }
+  (fraction, rest) = scan_number(text, max_digits: 0) else return (number, text)
+  (Number { value: number.value + fraction.value, places: fraction.places }, rest)
+}
 
 // `max_digits` limits the digits before the point.
 fn scan_number(text: Str, max_digits: Int) -> (Number, Str)? {

@@ -49,6 +49,11 @@ test "what isn't exactly one angle is refused" {
     "1.5d30m",
     "1d 30",
     "1.2.3",
+    "1.2d.3",
+    "1d.",
+    "1d.5m",
+    "1d.5 30m",
+    "1d2m.5s",
     "00d30m00S",
     "00:30:00S",
     "00:30:00s",

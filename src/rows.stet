@@ -127,9 +127,15 @@ fn find_position(line: [Token]) -> Span {
 fn could_be_seconds(next: Token, dec: Angle) -> Bool {
   stops_at_minutes = dec.is_sexagesimal() and dec.seconds is none and dec.places is none
   has_odd_mark = next.kind is :word | :broken
-    and angles.scan(next.text) is some((_, mark))
-    and not mark.bytes.any(byte => byte.is_digit())
+    and angles.scan(next.text) is some((number, rest))
+    and is_only_mark(rest, number)
   stops_at_minutes and not next.starts_cell and (is_plain(next) or has_odd_mark or next.text == ":")
+}
+
+// Whether all that follows a number is a mark, which may come before its point, as in 09s.5.
+fn is_only_mark(rest: Str, number: Angle) -> Bool {
+  mark = if number.is_whole() { rest.cut('.').0 } else { rest }
+  not mark.bytes.any(byte => byte.is_digit())
 }
 
 // Whether two numbers in a row could be a position, and not just the end of a name.
