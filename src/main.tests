@@ -811,6 +811,42 @@ test "a mark may come before the decimal point" with scenarios {
   scenarios.run(main, autostart: false, () => expect_catalog(lists, "a b", rows, []))
 }
 
+const worded_lists: List<Text> = [
+  "Name RA Dec (hours/degrees)\nCrab 5.57554 22.0145\n",
+  "Name,RA,Dec [h deg]\nVega,18.61565,38.7837\n",
+  "Name RA Dec (radians)\nField 1.45967 0.38423\n",
+  "Name RA Dec (equinox B1950)\nOrion 83.2 -5.42\n",
+  "name,ra,dec,time (h)\n3C 273,187.2779,2.0524,2\n",
+  "name,RA (deg),dec,time (h)\nM31,10.6847,41.2690,2\n",
+]
+
+test "the words of a header with no # can hold its list" with scenarios {
+  rows: List<Text> = ["f,2,M31,10.6847000,41.2690000,,", "e,2,3C 273,187.2779000,2.0524000,,"]
+  held: List<Text> = [
+    "a: the header on line 1 speaks of hours",
+    "b: the header on line 1 speaks of hours",
+    "c: line 1: the header speaks of radians",
+    "d: line 1: the header speaks of B1950 coordinates, but line 2 gives no frame",
+  ]
+
+  scenarios.run(main, autostart: false, () => {
+    expect_catalog(worded_lists, "a b c d e f", rows, held)
+  })
+}
+
+test "the committee can settle a header's words" with scenarios {
+  rows: List<Text> = [
+    "c,2,Field,1.4596700,0.3842300,,",
+    "a,2,Crab,83.6331000,22.0145000,,",
+    `"d","2","Orion","83.8144092","-5.3885076","",""`,
+    "b,2,Vega,279.2347500,38.7837000,,",
+  ]
+
+  scenarios.run(main, autostart: false, () => {
+    expect_catalog(worded_lists, "--hours a --hours b --degrees c --b1950 d", rows, [])
+  })
+}
+
 // The rest sends generated proposals through the whole command, and reads both outputs back.
 
 // Places are in the catalog's order, and those in one patch are within the radius of each other.
