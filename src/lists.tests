@@ -1393,3 +1393,52 @@ test "a J2000 row isn't refused for a remark or a gap before its equinox" {
 test "galactic titles aren't passed over for a phrase in a later title" {
   expect_doubt("# {each("l b", "ID GLON GLAT")} distance in kpc\nA 15.000 1.000 2.5", 2)
 }
+
+// What a header may say besides the titles of its position.
+table Wording | text: Str {
+  nothing     | "mag"
+  both_units  | "(hours/degrees)"
+  short_units | "[h deg]"
+  in_words    | "(decimal hours and degrees)"
+  exposure    | "time (h)"
+  duration    | "(2 hours each)"
+  radians     | "(radians)"
+  radius      | "rad"
+  equinox     | "(equinox B1950)"
+  old_name    | "FK4 name"
+  galactic    | "(galactic coordinates)"
+  commented   | "# hours"
+}
+
+table Heading | text: Str {
+  plain       | "Name|RA|Dec|@"
+  in_degrees  | "Name|RA (deg)|Dec|@"
+  in_j2000    | "Name|RA2000|DE2000|@"
+  numbered    | "ID|RA|Dec|@"
+  words_first | "@|RA|Dec|z"
+}
+
+// The targets of a list, or none if it's held.
+fn targets_of(list: Str, clarified: Unit?, chosen: Frame?) -> List<Target>? {
+  if read(list, clarified, chosen) is :accepted(targets, _) { targets } else { none }
+}
+
+test "a header's words hold the same lists with or without a #, and the same things release them" (
+  heading: Heading,
+  gap: Gap,
+  first: Ra,
+  is_sexagesimal: Bool,
+  clarified: Unit?,
+  chosen: Frame?,
+) {
+  second = if is_sexagesimal { "5:30:00|+0:30:00" } else { "5.500|+0.500" }
+  for wording in Wording.all {
+    // With only spaces, words before the position's titles would be columns.
+    if heading == :words_first and (gap is :space | :wide or wording == :commented) { continue }
+    header = heading.text.replace("@", wording.text)
+    for rows in ["B|{second}|7", "A|{first.text}|+0.500|7\nB|{second}|7"] {
+      list = "{header}\n{rows}".replace("|", gap.text)
+      expect targets_of(list, clarified, chosen) == targets_of("# {list}", clarified, chosen)
+    }
+  }
+}
