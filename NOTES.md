@@ -42,6 +42,9 @@ None.
 - A comment with the word `rad`, `radian` or `radians` holds a list that has plain decimal right
   ascensions, unless one of those is past 6.3 or `--degrees` is given. Nothing is converted. The
   title `RAd` isn't that word.
+- A header with no `#` counts as a comment for doubt about hours, radians and frames. So another
+  column's title, such as `time (h)` or `rad`, can hold its list. Its own titles still give its rows
+  their frame, even in `RA Dec in B1950`, which behind a `#` is a sentence.
 - Where no header has given columns, a comment line holds its list if it has a cell that's a title
   for the name, no known titles for both angles, and as many cells as the next row. Both have to be
   divided by commas, tabs, semicolons or bars. A remark such as `# RA in degrees` gives no columns.

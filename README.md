@@ -44,8 +44,10 @@ row that can't be read, and the report names each such line.
 
 A comment can hold a list too: one that speaks of the right ascension in hours or of radians, a line
 of units such as `# (h) (deg)`, or a header with unknown titles such as `# name,z,alpha,delta`.
-NOTES.md says just when. Apart from those and the headers, any other comment is ignored. A list is
-also held if its header has two targets side by side, or a right ascension in minutes or seconds.
+NOTES.md says just when. Apart from those and the headers, any other comment is ignored. A header
+with no `#` casts the same doubt about hours, radians and frames as it would with one, as
+`Name RA Dec (hours/degrees)` does, and the same rows and options release it. A list is also held if
+its header has two targets side by side, or a right ascension in minutes or seconds.
 
 Below a header with commas or tabs, the columns may be in any order. Without one, put quotes around
 a name that could pass for an angle, such as `"TOI 270.01"`.
@@ -79,9 +81,9 @@ grouped, and the report says how many were. A row's frame comes from the first o
    hold the list.
 
 A row with none of these is J2000. But its list is held, until an option gives the frame, if another
-row is B1950 or galactic, if a comment has a word for B1950 or `galactic coordinates`, or if the row
-has `B1950` or `FK4` elsewhere, or 1950 under `epoch` or just after its position. NOTES.md has the
-smaller cases.
+row is B1950 or galactic, if a comment or a header has a word for B1950 or `galactic coordinates`,
+or if the row has `B1950` or `FK4` elsewhere, or 1950 under `epoch` or just after its position.
+NOTES.md has the smaller cases.
 
 B1950 rows follow the same rules for hours and degrees. Galactic rows are always in degrees.
 

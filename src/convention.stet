@@ -3,7 +3,7 @@ import ./angles { Angle, Unit }
 
 // Something on a line of the list that rules out one of the two units.
 pub data Clue { line: Int, unit: Unit, source: Source }
-pub type Source = letter | past_24 | header | remark | line_of_units
+pub type Source = letter | past_24 | header | remark | line_of_units | header_words
 
 type Verdict = settled(Clue) | no_clue | conflict(hours: Clue, degrees: Clue)
 
@@ -20,12 +20,12 @@ pub data Convention { sexagesimal: Basis?, decimal: Basis? }
 // Why a list is held for clarification.
 pub type Unsettled =
   | either_unit
-  | doubted_header(Clue)  // a line of units has hours, and only a header shows degrees
+  | doubted_header(Clue)  // a line of units or a header has hours, and only a title shows degrees
   | conflict(hours: Clue, degrees: Clue)
   | decimal_hours(Clue)
   | mixed_hours(Clue)  // the same among sexagesimal rows, where `--hours` isn't about the decimals
 
-// `remark` is a comment that speaks of hours in words of its own, and can only cast doubt.
+// `remark` is a comment or a header that speaks of hours in its own words, and can only cast doubt.
 // `clarified` is the committee's answer. It's about the sexagesimal rows if there are any, and
 // otherwise about the decimal ones.
 pub fn infer(column: [Written], headers: [Clue], remark: Clue?, clarified: Unit?) -> Convention {
@@ -67,9 +67,7 @@ pub fn infer(column: [Written], headers: [Clue], remark: Clue?, clarified: Unit?
   // A header's degrees may have been written for the decimals, or be taken back by the remark.
   sexagesimal = infer_sexagesimal(others, headers, clarified)
   if (not decimals.is_empty() or remark is not none) and assumes_degrees(sexagesimal, others) {
-    if remark is some(clue) and clue.source == :line_of_units {
-      fail Unsettled.doubted_header(clue)
-    }
+    if remark is some(clue) and clue.source != :remark { fail Unsettled.doubted_header(clue) }
 
     fail Unsettled.either_unit
   }
@@ -241,6 +239,7 @@ fn Clue.describe(self) -> Text {
     :past_24 => "line {@line} is past 24"
     :header => "the header on line {@line} says {@unit.name}"
     :remark | :line_of_units => "the comment on line {@line} speaks of {@unit.name}"
+    :header_words => "the header on line {@line} speaks of {@unit.name}"
   }
 }
 

@@ -20,12 +20,16 @@ data Entry { line: Int, row: Row, given: Frame? }
 
 fn Entry.frame(self) -> Frame { @given else :j2000 }
 
+// Each header with no #, and the first line that it's on. Its words cast doubt as a comment's do.
+type BareHeaders = Map<Text, Int>
+
 // What has been made of the lines so far.
 type Draft {
   chosen: Frame?,
   header: Header? = none,
   possible_headers: Set<Header> = Set(),  // comments below `header` that may have replaced it
   comments: List<(Int, Text)> = [],       // the lines of comment since the last row
+  bare_headers: BareHeaders = Map(),
   stated_units: List<Clue> = [],
   entries: List<Entry> = [],
   problems: List<(Int, Text)> = [],
@@ -42,7 +46,12 @@ pub fn read(contents: [u8], clarified: Unit? = none, chosen: Frame? = none) -> O
       lines = with_plain_spacing(whole).lines()
       found = draft_of(lines, chosen)
       has_each_line_once(targets.map(target => target.line), lines)
-        and are_placed(targets, found, remark_in(lines), clarified)
+        and are_placed(
+          targets,
+          found,
+          remark_in(lines) else hours_in(found.bare_headers),
+          clarified,
+        )
     }
   }
 
@@ -66,8 +75,8 @@ pub fn read(contents: [u8], clarified: Unit? = none, chosen: Frame? = none) -> O
   // A row that's given no frame is only taken for J2000 if nothing casts doubt on that.
   claim if result is :accepted(targets, _) and contents.utf8() is some(whole) {
     lines = with_plain_spacing(whole).lines()
-    entries = draft_of(lines, chosen).entries
-    is_beyond_doubt(entries, lines)
+    Draft { entries, bare_headers, .. } = draft_of(lines, chosen)
+    is_beyond_doubt(entries, lines, bare_headers)
       and if targets.any(target => target.written_in != :j2000) {
         every entry in entries { entry.given is not none }
       }
@@ -87,8 +96,8 @@ pub fn read(contents: [u8], clarified: Unit? = none, chosen: Frame? = none) -> O
   draft.check_ending(all_lines)
   draft.check_columns()
   if clarified != :degrees { draft.check_radians(all_lines) }
-  draft.problems.append(frame_doubts(draft.entries, all_lines))
-  draft.finish(remark_in(all_lines), clarified)
+  draft.problems.append(frame_doubts(draft.entries, all_lines, draft.bare_headers))
+  draft.finish(remark_in(all_lines) else hours_in(draft.bare_headers), clarified)
 }
 
 // The first comment that speaks of right ascensions in hours, or else the first line of units that
@@ -104,6 +113,17 @@ fn remark_in(lines: [Str]) -> Clue? {
   )
 
   Clue { line: at + 1, unit: :hours, source: :line_of_units }
+}
+
+// The first header that would do either behind a #.
+fn hours_in(bare_headers: BareHeaders) -> Clue? {
+  for header, line in bare_headers {
+    if headers.speaks_of_hours(header) or headers.is_line_of_units(header) {
+      return Clue { line, unit: :hours, source: :header_words }
+    }
+  }
+
+  none
 }
 
 fn draft_of(lines: [Str], chosen: Frame?) -> Draft {
@@ -183,6 +203,7 @@ fn Draft.add_line(edit self, line: Int, whole_text: Str) {
   if text.trim_chars(filler).is_empty() { return }
   if headers.read(text, is_comment: false) is some(header) {
     if headers.awaits_position(text) { return @refuse(line, rows.Problem.no_position.message) }
+    if not @bare_headers.has(whole_text) { @bare_headers[whole_text] = line }
     return @add_header(line, header)
   }
 
@@ -289,11 +310,12 @@ fn Draft.check_columns(edit self) {
 // A little more than a full circle in radians.
 const most_radians = 63 * sky.degree / 10
 
-// Blames the first comment about radians, if the plain decimals could be in them.
+// Blames the first comment about radians, or else the first such header, if the plain decimals
+// could be in them.
 fn Draft.check_radians(edit self, lines: [Str]) {
   claim @problems.size
     == (old @problems).size
-      + if lines.any(line => is_about_radians(line)) and could_be_radians(@entries) { 1 } else { 0 }
+      + if are_radians_named(lines, @bare_headers) and could_be_radians(@entries) { 1 } else { 0 }
 
   // A galactic longitude is no clue to the right ascensions.
   has_ra = @entries.any(entry => entry.row.ra.style == :plain and entry.frame() != :galactic)
@@ -304,8 +326,14 @@ fn Draft.check_radians(edit self, lines: [Str]) {
   })
 
   if is_ruled_out or not @entries.any(entry => entry.row.ra.style == :plain) { return }
-  at = lines.find_where(line => is_about_radians(line)) else return
-  @refuse(at + 1, "the comment speaks of radians, which aren't read; give positions in degrees")
+  reason = "speaks of radians, which aren't read; give positions in degrees"
+  if lines.find_where(line => is_about_radians(line)) is some(at) {
+    return @refuse(at + 1, "the comment {reason}")
+  }
+
+  for header, line in @bare_headers {
+    if headers.speaks_of_radians(header) { return @refuse(line, "the header {reason}") }
+  }
 }
 
 fn is_about_radians(line: Str) -> Bool {
@@ -313,8 +341,8 @@ fn is_about_radians(line: Str) -> Bool {
 }
 
 // What speaks against J2000 for the rows that are given no frame, with the lines to blame.
-fn frame_doubts(entries: [Entry], lines: [Str]) -> List<(Int, Text)> {
-  claim result.is_empty() == is_beyond_doubt(entries, lines)
+fn frame_doubts(entries: [Entry], lines: [Str], bare_headers: BareHeaders) -> List<(Int, Text)> {
+  claim result.is_empty() == is_beyond_doubt(entries, lines, bare_headers)
 
   bare = entries.first_where(entry => entry.given is none) else return []
   var doubts = List<(Int, Text)>()
@@ -328,6 +356,11 @@ fn frame_doubts(entries: [Entry], lines: [Str]) -> List<(Int, Text)> {
     doubts.push((at + 1, reason))
   }
 
+  if doubts.is_empty() and frame_in(bare_headers) is some((line, frame)) {
+    reason = "the header speaks of {frame.label} coordinates, but line {bare.line} gives no frame"
+    doubts.push((line, reason))
+  }
+
   doubts + entries.filter_map(entry => own_doubt(entry, lines[entry.line - 1]))
 }
 
@@ -338,6 +371,15 @@ fn frame_spoken_of(line: Str) -> Frame? {
   } else {
     mentions.in_comment(comment)
   }
+}
+
+// The first header that speaks of a frame other than J2000, by its line.
+fn frame_in(bare_headers: BareHeaders) -> (Int, Frame)? {
+  for header, line in bare_headers {
+    if headers.frame_spoken_of(header) is some(frame) { return (line, frame) }
+  }
+
+  none
 }
 
 fn own_doubt(entry: Entry, line: Str) -> (Int, Text)? {
@@ -480,9 +522,11 @@ spec fn has_first_frame(entry: Entry, chosen: Frame?) -> Bool {
 }
 
 // Whether every row is given a frame, or nothing speaks of any but J2000.
-spec fn is_beyond_doubt(entries: [Entry], lines: [Str]) -> Bool {
+spec fn is_beyond_doubt(entries: [Entry], lines: [Str], bare_headers: BareHeaders) -> Bool {
+  is_unspoken = (every line in lines { frame_spoken_of(line) is none })
+    and bare_headers.all((header, _) => headers.frame_spoken_of(header) is none)
   (every entry in entries { entry.given is not none })
-    or ((every line in lines { frame_spoken_of(line) is none }) and every entry in entries {
+    or (is_unspoken and every entry in entries {
       if entry.given is some(frame) {
         frame == :j2000
       } else {
@@ -548,6 +592,11 @@ spec fn is_placed(target: Target, entry: Entry, unit: Unit) -> Bool {
     and not (entry.given == :galactic and ra.letter == :hours)
     and target.written_in == (entry.given else :j2000)
     and target.position == frames.to_j2000(written, target.written_in)
+}
+
+spec fn are_radians_named(lines: [Str], bare_headers: BareHeaders) -> Bool {
+  lines.any(line => is_about_radians(line))
+    or bare_headers.any((header, _) => headers.speaks_of_radians(header))
 }
 
 // Whether there are plain decimal right ascensions and none of them is past 6.3, with or without

@@ -397,11 +397,12 @@ test "a list with a header is read exactly, in any order of columns and by the h
     expected.push(sample.target(at + 2, ra, dec))
   }
 
-  // Behind a #, the title of a radius is also a word for radians.
+  // The title of a radius is also a word for radians.
   largest = expected.map(target => target.position.ra).max() else panic("there's a sample")
   could_be_radians = largest <= 63 * sky.degree / 10 * unit.ticks_per_second
-  if marks is none and could_be_radians and layout.is_comment and layout.extra is :radius | :sized {
-    expect shown(text).contains("line 1: the comment speaks of radians")
+  if marks is none and could_be_radians and layout.extra is :radius | :sized {
+    speaker = if layout.is_comment { "comment" } else { "header" }
+    expect shown(text).contains("line 1: the {speaker} speaks of radians")
     if unit == :degrees {
       expect read(text, unit) is :accepted(targets, _) and targets == expected
     }
@@ -1441,4 +1442,18 @@ test "a header's words hold the same lists with or without a #, and the same thi
       expect targets_of(list, clarified, chosen) == targets_of("# {list}", clarified, chosen)
     }
   }
+}
+
+test "a header's words are heard from any line, and don't drown out its comment" {
+  expect shown("A 5.5 1.0\nname RA Dec [h deg]\nB 6.5 1.0\nname RA Dec [h deg]")
+    .starts_with("held: the header on line 2 speaks of hours")
+  expect shown("name RA(deg) Dec # RA in hours\nA 5.5 1.0")
+    .starts_with("held: the comment on line 1 speaks of hours")
+  expect shown("name RA Dec [h deg]\nA 5:30:00 +1:00:00\nname RA(deg) Dec\nB 6:30:00 +1:00:00")
+    == "{either}, since the header on line 1 speaks of hours"
+}
+
+test "a row's words aren't a header's" {
+  expect shown("A 1.5 0.5 {each("RA in hours", "(h) (deg)", "radians", "in galactic coordinates")}")
+    == "1 A 00:06:00.000 +00:30:00.00"
 }
