@@ -847,6 +847,29 @@ test "the committee can settle a header's words" with scenarios {
   })
 }
 
+test "a declination that a cell or a title puts in the south isn't read as north" with scenarios {
+  lists: List<Text> = [
+    "name,ra,dec_sign,dec\nMintaka,83.0017,-1,0.2992\n",
+    "name,ra,dec,hemisphere\nMintaka,83.0017,0.2992,Southern\n",
+    "name,ra,Dec (°S)\nMintaka,83.0017,0.2992\n",
+    "name ra Dec (S)\nMintaka 83.0017 0.2992\n",
+    "name,ra,dec,sign\nM31,10.6847,41.2690,+1\nMintaka,83.0017,-0.2992,-1\n"
+      + "3C 273,187.2779,2.0524,north\nVega,279.2347,38.7837,\n",
+    "name,RA (H M S),Dec (D M S)\nCrab,05 34 31.9,22 00 52\n",
+  ]
+
+  rows: List<Text> = [
+    "e,2,M31,10.6847000,41.2690000,,",
+    `"e","3","Mintaka","83.0017000","-0.2992000","",""`,
+    "f,2,Crab,83.6329167,22.0144444,,",
+    "e,4,3C 273,187.2779000,2.0524000,,",
+    "e,5,Vega,279.2347000,38.7837000,,",
+  ]
+
+  held = ["a", "b", "c", "d"].map(list => "{list}: line 2: a declination's sign has to be")
+  scenarios.run(main, autostart: false, () => expect_catalog(lists, "a b c d e f", rows, held))
+}
+
 // The rest sends generated proposals through the whole command, and reads both outputs back.
 
 // Places are in the catalog's order, and those in one patch are within the radius of each other.
