@@ -976,6 +976,73 @@ test "a row with marks before its points is read or held as it is with them afte
   }
 }
 
+// These are written out from the ticket.
+const northern_cells: List<Text> = [
+  "", "+", "1", "+1", "1.0", "N", "n", "North", "NORTH", "Northern", "northern",
+]
+
+const other_cells: List<Text> = ["-1", "−1", "0", "2", "neg", "Southern", "Sud", "NaN", "No", "?"]
+
+test "a declination with no sign is only read if each cell for the sign says north" (
+  sample: Sample,
+  layout: Layout,
+  marks: Marks?,
+  pieces: List<Piece>,
+) {
+  (ra, dec) = (decimal_of(sample.ra), spelled(sample.dec, marks))
+  drawn = pieces.filter(piece => piece is not :comma | :tab | :quote).map(piece => piece.text)
+  header = layout.header(:degrees).replace("remark", "dec_sign").replace(layout.extra.title, "N/S")
+  for cell in northern_cells + other_cells + [drawn.join("").trim()] {
+    for (first, second) in [(cell, "N"), ("", cell)] {
+      row = layout.line([sample.name.text, ra.text, sample.signed(dec.text), first, second])
+      if sample.sign != :unsigned or northern_cells.has(cell) {
+        expect targets_of(header + row, none, none) == [sample.target(2, ra, dec)]
+      } else {
+        expect shown(header + row) == "held: line 2: {rows.Problem.sign_apart.message}"
+      }
+    }
+  }
+}
+
+test "a title's S refuses a declination with no sign, unless it follows minutes" {
+  (title, is_south) = each(
+    ("Dec (S)", true),
+    ("Dec (°S)", true),
+    ("Dec [deg S]", true),
+    ("Dec S", true),
+    ("dec_deg_s", true),
+    ("Declination (decimal degrees S)", true),
+    ("Dec (sexagesimal S)", true),
+    ("'Dec (S)'", true),
+    ("Dec (D M S)", false),
+    ("Dec (d:m:s)", false),
+    ("Dec (dd:mm:ss.s)", false),
+    ("Dec (deg min s)", false),
+    ("Dec (° ′ s)", false),
+    ("Dec (° ' S)", false),
+    ("Dec (DMS)", false),
+    ("Dec (degrees)", false),
+    ("Dec (ICRS)", false),
+    ("Decs", false),
+    ("Dec's", false),
+    ("Decl.s", false),
+  )
+
+  for form in ["name|RA|@\nA|30:00:00|%", "# name|RA|@|mag\nA|30.000|%|3.4"] {
+    for gap in [" ", ",", "\t"] {
+      list = form.replace("|", gap).replace("@", title)
+      dec = if form.contains(":") { "0:30:00" } else { "0.500" }
+      expect shown(list.replace("%", "-{dec}")) == "2 A 02:00:00.000 -00:30:00.00"
+      expect shown(list.replace("%", dec))
+        == if is_south {
+          "held: line 2: {rows.Problem.sign_apart.message}"
+        } else {
+          "2 A 02:00:00.000 +00:30:00.00"
+        }
+    }
+  }
+}
+
 // The rest is about frames.
 
 // Each target's frame, or the reasons for holding the list.
