@@ -77,8 +77,11 @@ None.
   runs into any other number, as in `12 30 00-00 30 00`, is refused. So a name such as `Tile 3-0`
   needs quotes.
 - A declination with no sign is north. It's refused if it has `S` or `South` beside it, or a minus
-  in the column before it or in one with a title such as `sign` or `N/S`. So are exponents and
-  decimal commas, apart from one that could begin the next column, as in `-10:30:15,5`.
+  in the column before it. So are exponents and decimal commas, apart from one that could begin the
+  next column, as in `-10:30:15,5`.
+- The `S` that ends a declination's title may be small, unless it's a plural, as in `Dec's`. If the
+  declination has several columns, the first one's title counts. Where tabs leave the sign's cell
+  empty, a cell in a gap after the position is taken for it.
 - A line also ends at a lone CR, or at a word processor's line, paragraph or page break. Any of
   Unicode's spaces is a space, and its invisible marks are dropped, apart from the soft hyphen.
 - A row is refused if a cell opens a quote that its line doesn't close, even as a ditto mark.

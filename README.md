@@ -58,6 +58,12 @@ and each is followed by a cell that begins with a digit, in a column that isn't 
 releases it. If only one angle is split in that way, its minutes and seconds are lost with no
 warning.
 
+A declination with no sign is north. But its row is unreadable unless each cell under a title such as
+`sign`, `N/S` or `hemisphere` is empty, `+`, the number 1, `N`, `North` or `Northern`, in capitals or
+not. It's also unreadable if its title ends in the word `S` with no minutes before that, as
+`Dec (deg S)` does and `Dec (D M S)` doesn't. A title that says south in any other way, such as
+`Dec (° ′ ″ S)` or `Dec (S) J2000`, isn't noticed.
+
 A list with no header's columns is accepted, but which numbers are the position is then a guess, and
 some rows are misread with no warning. `X 150 2.2 18.5` is read as "X 150" at 2.2, 18.5, and
 `KOI 72.01 28.68 50.24` as "KOI" at 72.01, 28.68. A second target on a line is taken for a remark,

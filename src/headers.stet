@@ -15,6 +15,7 @@ pub type Header {
   separator: Ascii?,
   is_comment: Bool,
   may_be_split: Bool,  // whether each angle's next column could have its minutes
+  is_southern: Bool,   // whether the declination's title says south
   pub readonly is_prose: Bool,
   pub readonly has_name: Bool,  // whether it has a title for the name
   pub readonly flaw: Flaw?,
@@ -128,6 +129,7 @@ fn with_pair(pair: Pair, texts: [Text], separator: Ascii?, is_comment: Bool) -> 
     separator,
     is_comment,
     may_be_split: has_both and has_room_for_minutes(texts, columns),
+    is_southern: has_both and titles.ends_in_south(texts[dec_column(columns)]),
     is_prose,
     has_name,
     flaw,
@@ -400,6 +402,7 @@ pub fn Header.read_row(self, line: Str) -> Row {
   }
 
   var row = @find_row(line)
+  if @is_southern and row.dec.sign == :unsigned { fail rows.Problem.sign_apart }
   frame = @frame else return row
   if @is_prose and row.neighbors is not none {
     // A sentence whose titles don't fit the row may be about something else.
@@ -510,8 +513,22 @@ fn Header.row_by_position(self, texts: [Text]) -> Row {
   }
 
   var row = row_in(texts, @columns[..texts.size])
-  if @separator == '\t' { row.mention.add_gaps(texts, @columns) }
+  if @separator == '\t' {
+    if row.dec.sign == :unsigned and has_sign_in_gap(texts, @columns) {
+      fail rows.Problem.sign_apart
+    }
+
+    row.mention.add_gaps(texts, @columns)
+  }
+
   row
+}
+
+// Where tabs line a table up, the sign's cell may fall in a gap after the position.
+fn has_sign_in_gap(texts: [Text], columns: [Title]) -> Bool {
+  later = dec_column(columns) + 1
+  (any at in later..columns.size { columns[at] == :sign and (texts.get(at) else "") == "" })
+    and any at in later..texts.size { columns[at] == :blank and not leaves_north(texts[at]) }
 }
 
 // Whether both angles are whole numbers that seem to go on in the next cell, as under "RA,,,Dec,,".
@@ -574,14 +591,21 @@ fn row_in(texts: [Text], columns: [Title]) -> Row {
   Row { name: if name is some(column) { texts[column] } else { "" }, ra, dec, mention }
 }
 
-// Whether another cell makes the declination in column `at` south. A dash in just any column may
+// Whether another cell may make the declination in column `at` south. A dash in just any column may
 // only stand for a missing value.
 fn has_sign_apart(texts: [Text], columns: [Title], at: Size) -> Bool {
   any column, text in texts {
-    if column == at - 1 or columns[column] == :sign {
+    if columns[column] == :sign {
+      not leaves_north(text)
+    } else if column == at - 1 {
       angles.minus_signs.has(text) or rows.is_south(text)
     } else {
       column == at + 1 and rows.is_south(text)
     }
   }
+}
+
+// There's no end to the ways of saying south, so any other cell for the sign may be one.
+fn leaves_north(sign: Str) -> Bool {
+  sign.lower_ascii() is "" | "+" | "n" | "north" | "northern" or sign.to_float() == 1.0
 }

@@ -1043,6 +1043,30 @@ test "a title's S refuses a declination with no sign, unless it follows minutes"
   }
 }
 
+test "a sign isn't lost to lined-up tabs, another frame or a comment that may be the header" {
+  list = each(
+    "\nname\tra\tdec\t\tdec_sign\tmag\nA\t15.0\t0.500000\t-1\t\t3.4",
+    "\nname\tra\tdec\t\tdec_sign\nA\t15.0\t0.500000\tneg",
+    "\nname,l,b (deg S)\nA,15.0,0.5",
+    "\nname,RA1950,Dec B1950 (S)\nA,15.0,0.5",
+    "\nname,RAd,RAm,RAs,Dec (deg S),DEm,DEs\nA,35,00,00,00,30,00",
+    "name,ra,dec\n# RA Dec (S)\nA,15.0,0.5",
+  )
+
+  expect shown(list).starts_with("held: line 3: ")
+}
+
+test "an S for seconds, or a remark in a gap, leaves a declination north" {
+  list = each(
+    "name,RA D,RA M,RA S,Dec D,Dec M,Dec S\nA,30,00,00,00,30,00",
+    "name\tra\tdec\tsign\t\nA\t30.0\t0.5\tN\tbright",
+    "name\tra\tsign\tdec\t\nA\t30.0\t\t0.5\tbright",
+    "name,ra,dec,mag,sign\nA,30.0,0.5",
+  )
+
+  expect shown(list) == "2 A 02:00:00.000 +00:30:00.00"
+}
+
 // The rest is about frames.
 
 // Each target's frame, or the reasons for holding the list.

@@ -123,15 +123,32 @@ pub fn is_ra_in_sixtieths(text: Str) -> Bool {
     return false
   }
 
-  letters = squash(text).replace("decimal", "").replace("sexagesimal", "")
-
-  // An s may also make a plural, as in "RAs", "RA's" and "R.A.s".
-  words = text.trim_suffix("'s").trim_suffix(".s").split_in(not_letters)
+  letters = letters_of(text)
+  words = singular(text).split_in(not_letters)
   letters.has('m')
     or letters.contains("sec")
     or words.any(word => word.lower_ascii() is "s" | "ss")
     or has_sixtieths_mark(text)
 }
+
+// Whether a declination's title ends in the word S. After minutes, that's its seconds.
+pub fn ends_in_south(text: Str) -> Bool {
+  // A quote before the whole title is no mark for minutes.
+  title = singular(text).trim_start_chars(not_letters)
+  last = title.bytes.find_last_where(byte => byte.is_letter()) else return false
+  title[last] is 's' | 'S'
+    and title.get(last - 1)?.is_letter() == false
+    and not letters_of(title).has('m')
+    and not title[..last].chars.any(mark => mark is 'ᵐ' | '′' | '\'' | '’')
+}
+
+// In what this keeps of an angle's title, an m can only be minutes.
+fn letters_of(title: Str) -> Text {
+  squash(title).replace("decimal", "").replace("sexagesimal", "")
+}
+
+// An s may also make a plural, as in "RAs", "RA's" and "R.A.s".
+fn singular(title: Str) -> Str { title.trim_suffix("'s").trim_suffix(".s") }
 
 const brackets = ascii_set("()[]")
 
