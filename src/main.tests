@@ -870,6 +870,47 @@ test "a declination that a cell or a title puts in the south isn't read as north
   scenarios.run(main, autostart: false, () => expect_catalog(lists, "a b c d e f", rows, held))
 }
 
+test "the name comes from the column with the best title for it" with scenarios {
+  lists: List<Text> = [
+    "Priority,Target ID,RA,Dec\n1,HD 80606 B,140.6566,50.6037\n1,HD 80606 b,140.6566,50.6037\n",
+    "Source,Name,RA,Dec\nSIMBAD,TRAPPIST-1 b,346.6224,-5.0414\n"
+      + "SIMBAD,TRAPPIST-1 c,346.6224,-5.0414\n",
+    "ra,dec,pmra,pmdec,main_id\n269.4521,4.6934,-801.5,10362.4,Barnard\n",
+    "RA,Dec,Mag,ID\n83.6331,22.0145,8.4,Crab\n",
+    "ID,Source,RA,Dec\n1,M31,10.6847,41.2690\n2,M31,10.6847,41.2690\n",
+  ]
+
+  rows: List<Text> = [
+    "e,2,M31,10.6847000,41.2690000,,",
+    "d,2,Crab,83.6331000,22.0145000,,",
+    "a,2,HD 80606 B,140.6566000,50.6037000,,",
+    "a,3,HD 80606 b,140.6566000,50.6037000,,",
+    "c,2,Barnard,269.4521000,4.6934000,,",
+    `"b","2","TRAPPIST-1 b","346.6224000","-5.0414000","",""`,
+    `"b","3","TRAPPIST-1 c","346.6224000","-5.0414000","",""`,
+  ]
+
+  scenarios.run(main, autostart: false, () => expect_catalog(lists, "--once a b c d e", rows, []))
+}
+
+test "a guessed name only makes a repeat from the one column before the position" with scenarios {
+  lists: List<Text> = [
+    "ra,dec,filter\n150.1,2.2,g\n150.1,2.2,g\n",
+    "Field,RA,Dec,Filter\nDeep 1,34.5,5.5,g\nDeep 1,34.5,5.5,r\n",
+    "Grade,Planet,RA,Dec\nA,HD 80606 B,140.6566,50.6037\nA,HD 80606 b,140.6566,50.6037\n",
+  ]
+
+  rows: List<Text> = [
+    "b,2,Deep 1,34.5000000,5.5000000,,",
+    "c,2,A,140.6566000,50.6037000,,",
+    "c,3,A,140.6566000,50.6037000,,",
+    "a,2,g,150.1000000,2.2000000,,",
+    "a,3,g,150.1000000,2.2000000,,",
+  ]
+
+  scenarios.run(main, autostart: false, () => expect_catalog(lists, "--once a b c", rows, []))
+}
+
 // The rest sends generated proposals through the whole command, and reads both outputs back.
 
 // Places are in the catalog's order, and those in one patch are within the radius of each other.
