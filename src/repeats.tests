@@ -81,3 +81,83 @@ test "matches a model that compares each row's text with all above it" (rows: Li
 
   expect split(targets) == (firsts, repeats)
 }
+
+// The ranks are written out from the ticket. The lowest gives the name, and 5 is no title for it.
+table Column  | title: Str    | rank: Int {
+  name        | "NAME"        | 1
+  object      | "Object"      | 1
+  source_name | "source_name" | 1
+  target_id   | "Target ID"   | 2
+  object_id   | "ObjectID"    | 2
+  source_id   | "source_id"   | 2
+  main_id     | "MAIN_ID"     | 2
+  designation | "Designation" | 2
+  source      | "Source"      | 3
+  id          | "ID"          | 4
+  priority    | "Priority"    | 5
+  inclination | "i (°)"       | 5
+  untitled    | ""            | 5
+}
+
+type Columns = List<Column> where it.size <= 3
+
+table Style | opening: Str | gap: Str | titles: Str               | position: Str        | has_columns: Bool {
+  commas    | ""           | ","      | "RA,Dec"                  | "30.000,1.000"       | true
+  comment   | "# "         | ";"      | "Dec;RA"                  | "1.000;30.000"       | true
+  tabs      | ""           | "\t"     | "RA\t\t\tDec"             | "30.000\t\t\t1.000"  | true
+  galactic  | ""           | ","      | "l,b"                     | "30.000,1.000"       | true
+  parts     | ""           | ","      | "RAd,RAm,RAs,DEd,DEm,DEs" | "30,00,00,+01,00,00" | true
+  spaces    | ""           | " "      | "RA Dec"                  | "30.000 1.000"       | false
+}
+
+test "a row is a repeat just if the column for the name doesn't tell it from the one above" (
+  before: Columns,
+  after: Columns,
+  style: Style,
+) {
+  // With only spaces, a column can't be without a title.
+  columns = before + after
+  if not style.has_columns and columns.has(:untitled) { return }
+  best = columns.map(column => column.rank).min()
+  titled = columns.find_where(column => column.rank == best and column.rank < 5)
+  is_lone = before.count(column => column != :untitled) == 1
+
+  // The two rows only differ in one column, or in none.
+  for changed in 0..=columns.size {
+    first = List.filled_by(columns.size, at => "x{at}")
+    second = List.filled_by(columns.size, at => if at == changed { "y{at}" } else { "x{at}" })
+    list = style.opening
+      + style.line(columns.map(column => copy column.title), before.size, style.titles)
+      + style.line(first, before.size, style.position)
+      + style.line(second, before.size, style.position)
+
+    // A search needs the position to come early, and tabs allow no cell in a gap before it.
+    :accepted(targets, _) = lists.read(list) else {
+      expect match style {
+        :parts => before.size > 1
+        :spaces => not before.is_empty()
+        :tabs => before.has(:untitled)
+        else => false
+      }
+
+      continue
+    }
+
+    is_repeat = not split(targets).1.is_empty()
+    if changed == titled { expect not is_repeat }
+    if not style.has_columns { continue }
+    if titled is some(at) {
+      expect targets.map(target => target.name) == [first[at], second[at]]
+      expect is_repeat == (changed != at)
+    } else {
+      expect is_repeat == (is_lone and targets[0].name == targets[1].name)
+    }
+  }
+}
+
+// Puts the position after the first `count` cells.
+fn Style.line(self, cells: [Text], count: Size, position: Str) -> Text {
+  var all = copy cells
+  all.insert(count, position)
+  all.join(@gap) + "\n"
+}
