@@ -21,6 +21,7 @@ None.
 10. A list whose frame is in doubt is held, and never guessed at.
 11. `--once` never changes which lists are held, and 100,000 rows take about as long with it as
     without.
+12. `--once` never drops a target that its list's column for the name tells apart from the others.
 
 ## Other rules
 - A plain `12:30:00` is no clue to hours, and plain decimals are degrees even if none is past 24.
@@ -85,7 +86,9 @@ None.
 - A line also ends at a lone CR, or at a word processor's line, paragraph or page break. Any of
   Unicode's spaces is a space, and its invisible marks are dropped, apart from the soft hyphen.
 - A row is refused if a cell opens a quote that its line doesn't close, even as a ditto mark.
-- A row with no name before its position takes the text after it, or is shown as `(unnamed)`.
+- Under titles such as `RAh,RAm,RAs`, a row that has all the header's cells takes its name by the
+  titles too. A row that ends before its column for the name is `(unnamed)`.
+- Otherwise a row with no name before its position takes the text after it, or is shown as `(unnamed)`.
 - Digits past the twelfth decimal place are dropped, and a half rounds away from zero.
 - A file that's named twice, by any path, is one proposal. A list with no targets is held.
 - The catalog is in order of right ascension, and groups are numbered by their first target.
@@ -128,6 +131,9 @@ None.
   The same name at another position is another target, however near.
 - Names are compared as they were read, so without their quotes or invisible marks. That includes a
   name that's taken from the text after the position.
+- A row that isn't read by columns is no repeat if its name may leave out a later column for the
+  name, as under `Priority RA Dec Name`. Nor is a row to which a comment that may have replaced the
+  header gives another name. No later row is a repeat of such a row, or of one with a doubtful guess.
 - `-00:00:00` and `+00:00:00` are printed differently, so neither repeats the other.
 - Lists says how all of a list's rows were read, so it may name a repeat's line. It only says
   "galactic longitudes" if the repeats are galactic too.

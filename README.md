@@ -52,6 +52,16 @@ its header has two targets side by side, or a right ascension in minutes or seco
 Below a header with commas or tabs, the columns may be in any order. Without one, put quotes around
 a name that could pass for an angle, such as `"TOI 270.01"`.
 
+Under a header's columns, the name comes from the first of these that it has, and from the leftmost
+among equals. Capitals, spaces and underscores don't matter.
+
+1. `Name`, `Target`, `Object`, `Star`, `Target Name`, `Object Name` or `Source Name`
+2. `Target ID`, `Object ID`, `Source ID`, `main_id` or `designation`
+3. `Source`
+4. `ID`
+
+With none of these the name is a guess: the first titled column that isn't an angle or its sign.
+
 An angle that's split over columns needs a title on each part, as in `RAh,RAm,RAs,DEd,DEm,DEs`.
 Under other titles, such as `RA,,,Dec,,`, a row is unreadable if both angles' cells are whole numbers
 and each is followed by a cell that begins with a digit, in a column that isn't an angle's. No option
@@ -119,6 +129,10 @@ out, and the report's `Repeats left out` says how many each list had. The CSV pr
 
 - Names have to be exactly alike, so `HD 80606 B` and `HD 80606 b` both stay. A row with no name is
   never a repeat, and nor is a row of another list.
+- Under a header's columns with no title for the name, the guessed name makes no row a repeat unless
+  it's in the only titled column before the position. So `Field,RA,Dec` can have repeats, while
+  `ra,dec,filter` and `Grade,Planet,RA,Dec` can't. That one column is trusted whatever it holds, so
+  `Grade,RA,Dec,Planet` can lose a planet at its neighbor's position. A title for the name avoids both.
 - Positions have to be the same in J2000, to the last digit of both outputs. So each pointing of a
   mosaic stays, even under one name. So does a row whose position was rounded differently.
 - A repeat is still read like any row. It can show its list's unit, and it holds the list if it's

@@ -12,6 +12,7 @@ pub type Header {
   frame: Frame?,  // what the titles of the position say
   columns: List<Title>,
   later: List<Title>,  // the titles of the words after a position that's searched for
+  name_column: Size?,  // the column with the best title for the name, which may be one such as "ID"
   separator: Ascii?,
   is_comment: Bool,
   may_be_split: Bool,  // whether each angle's next column could have its minutes
@@ -126,6 +127,7 @@ fn with_pair(pair: Pair, texts: [Text], separator: Ascii?, is_comment: Bool) -> 
     frame,
     columns,
     later,
+    name_column: titles.name_column(texts),
     separator,
     is_comment,
     may_be_split: has_both and has_room_for_minutes(texts, columns),
@@ -385,6 +387,13 @@ pub fn Header.agrees_with(self, row: Row, line: Str, chosen: Frame?) -> Bool {
   own.ra == row.ra and own.dec == row.dec and frame == (row.frame(chosen) else Frame.j2000)
 }
 
+// Whether it has a column for the name, and finds another name in the line than the row's.
+pub fn Header.renames(self, row: Row, line: Str) -> Bool {
+  if @name_column is none { return false }
+  own = @read_row(line) catch _ { return false }
+  own.name != row.name
+}
+
 fn ra_column(columns: [Title]) -> Size {
   columns.find_where(title => title is :ra(_)) else panic("a header has this column")
 }
@@ -430,6 +439,10 @@ fn Header.find_row(self, line: Str) -> Row {
         @columns.filter(title => title != :blank),
       )
       or (rows.read(line) returns found and is_same_target(found, row))
+      or (rows.read(line) returns found
+        and @name_column is some(at)
+        and all.get(at) is some(name)
+        and is_same_target(Row { ..found, name }, row))
       or (rows.read(line, @later) returns found and is_same_target(found, row))
   }
 
@@ -442,7 +455,8 @@ fn Header.find_row(self, line: Str) -> Row {
     titled = @columns.filter(title => title != :blank)
     if @separator == '\t' and filled.size == titled.size {
       if @is_split(filled, titled) { fail rows.Problem.split_angles }
-      return row_in(filled, titled)
+      name = @name_column.map(at => @columns[..at].count(title => title != :blank))
+      return row_in(filled, titled, name)
     }
 
     // A comment may be prose, so it's only followed where it fits.
@@ -463,20 +477,34 @@ spec fn is_same_target(a: Row, b: Row) -> Bool {
   a.name == b.name and a.ra == b.ra and a.dec == b.dec
 }
 
-// Finds the position as if there were no header, and the frame by the titles as far as they fit.
+// Finds the position as if there were no header, and the rest by the titles as far as they fit.
 fn Header.search(self, line: Str) -> Row {
   if @separator is not none and not @is_prose {
     texts = cell_texts(line, @separator)
     if texts.size == @columns.size {
-      return Row { ..rows.read(line), mention: mentions.in_cells(texts, @columns) }
+      found = Row { ..rows.read(line), mention: mentions.in_cells(texts, @columns) }
+      if @name_column is some(at) { return Row { ..found, name: texts[at] } }
+      is_name_sure = lone_column(@columns) is some(at) and not texts[at].is_empty()
+      return Row { ..found, is_name_sure }
     }
   }
 
   var row = rows.read(line, @later)
+  if @may_miss_name(line) { row.is_name_sure = false }
 
   // Under "Equinox RA Dec", the frame is where the name would be.
   if not @is_prose and @columns[0].is_about_frame() { row.mention.add_cells([row.name], @columns) }
   row
+}
+
+// Whether a search may pass over the column for the name, as under "Priority RA Dec Name". It takes
+// all that's before the position, or else the first cell after it.
+fn Header.may_miss_name(self, line: Str) -> Bool {
+  name = @name_column else return false
+  if @is_prose or name < dec_column(@columns) { return false }
+  is_next = @columns[dec_column(@columns)..name].all(title => title is :dec | :blank)
+  @columns[..ra_column(@columns)].any(title => title != :blank)
+    or (not is_next and cells.separator_of(line) is not none)
 }
 
 // A magnitude or the end of a name seldom has this many decimal places.
@@ -512,7 +540,7 @@ fn Header.row_by_position(self, texts: [Text]) -> Row {
     fail rows.Problem.column_order
   }
 
-  var row = row_in(texts, @columns[..texts.size])
+  var row = row_in(texts, @columns, @name_column)
   if @separator == '\t' {
     if row.dec.sign == :unsigned and has_sign_in_gap(texts, @columns) {
       fail rows.Problem.sign_apart
@@ -577,7 +605,7 @@ fn Header.allows_search(self) -> Bool {
   @is_prose or (has_only_names and (between.is_empty() or is_split))
 }
 
-fn row_in(texts: [Text], columns: [Title]) -> Row {
+fn row_in(texts: [Text], columns: [Title], name_column: Size?) -> Row {
   claim if succeeds { takes_sign(result, texts, columns) }
 
   at = dec_column(columns)
@@ -586,9 +614,21 @@ fn row_in(texts: [Text], columns: [Title]) -> Row {
 
   if dec.sign == :unsigned and has_sign_apart(texts, columns, at) { fail rows.Problem.sign_apart }
 
-  name = columns.find(:name) else columns.find_where(title => title is :other | :equinox | :epoch)
-  mention = mentions.in_cells(texts, columns)
-  Row { name: if name is some(column) { texts[column] } else { "" }, ra, dec, mention }
+  name = name_column else columns.find_where(title => title is :other | :equinox | :epoch)
+  Row {
+    name: if name is some(column) and column < texts.size { texts[column] } else { "" },
+    is_name_sure: name_column is not none or name == lone_column(columns),
+    ra,
+    dec,
+    mention: mentions.in_cells(texts, columns),
+  }
+}
+
+// The only column before the position that has a title.
+fn lone_column(columns: [Title]) -> Size? {
+  before = columns[..min(ra_column(columns), dec_column(columns))]
+  if before.count(title => title != :blank) > 1 { return none }
+  before.find_where(title => title != :blank)
 }
 
 // Whether another cell may make the declination in column `at` south. A dash in just any column may

@@ -11,12 +11,18 @@ import ./rows { Neighbors, Row }
 import ./sky
 
 // Its position is J2000, whichever frame it was written in.
-pub data Target { name: Text, line: Int, position: sky.Position, written_in: Frame = :j2000 }
+pub data Target {
+  name: Text,
+  is_name_sure: Bool = true,  // false if another cell of its row may be the name
+  line: Int,
+  position: sky.Position,
+  written_in: Frame = :j2000,
+}
 
 pub type Outcome = accepted(targets: List<Target>, Convention) | held(reasons: List<Text>)
 
 // It has no `given` frame if nothing says which its row is in.
-data Entry { line: Int, row: Row, given: Frame? }
+data Entry { line: Int, row: Row, given: Frame?, is_name_sure: Bool }
 
 fn Entry.frame(self) -> Frame { @given else :j2000 }
 
@@ -224,7 +230,8 @@ fn Draft.add_line(edit self, line: Int, whole_text: Str) {
     return @refuse(line, "a comment above it looks like a header, and gives another position")
   }
 
-  @entries.push(Entry { line, row, given: row.frame(@chosen) })
+  is_name_sure = row.is_name_sure and not @possible_headers.any(header => header.renames(row, text))
+  @entries.push(Entry { line, row, given: row.frame(@chosen), is_name_sure })
 }
 
 fn Draft.add_header(edit self, line: Int, take header: Header) {
@@ -452,6 +459,7 @@ fn Draft.convert(edit self, units: Convention) -> List<Target> {
 
     targets.push(Target {
       name: entry.row.name,
+      is_name_sure: entry.is_name_sure,
       line: entry.line,
       position,
       written_in: entry.frame(),
@@ -587,6 +595,7 @@ spec fn is_placed(target: Target, entry: Entry, unit: Unit) -> Bool {
   if around < 0 or around >= sky.full_circle or size < 0 or size > 90 * sky.degree { return false }
   written = sky.Position { ra: around, dec: sky.Declination { is_south: dec.sign == :minus, size } }
   target.name == name
+    and target.is_name_sure == entry.is_name_sure
     and target.line == entry.line
     and ra.sign != :minus
     and not (entry.given == :galactic and ra.letter == :hours)

@@ -1067,6 +1067,16 @@ test "an S for seconds, or a remark in a gap, leaves a declination north" {
   expect shown(list) == "2 A 02:00:00.000 +00:30:00.00"
 }
 
+test "the name's column is found where tabs line a table up" {
+  expect shown("Grade\t\tRA\t\tDec\tMag\t\tID\nB\t15.0\t1.0\t3.4\tA")
+    == "2 A 01:00:00.000 +01:00:00.00"
+}
+
+test "a title such as ID doesn't make a line a header" {
+  expect shown("# ID,alpha,delta\nA,15.0,1.0") == "2 A 01:00:00.000 +01:00:00.00"
+  expect shown("A,15.0,1.0\nmain_id,RA,Dec") == "held: line 2: {rows.Problem.no_position.message}"
+}
+
 // The rest is about frames.
 
 // Each target's frame, or the reasons for holding the list.

@@ -14,7 +14,8 @@ pub fn split(take targets: List<Target>) -> (List<Target>, List<Target>) {
       seen.has(key) == firsts.any(first => has_key(first, key))
     }
 
-    is_first = target.name.is_empty() or seen.put((target.name, target.position.printed()))
+    is_known = target.is_name_sure and not target.name.is_empty()
+    is_first = not is_known or seen.put((target.name, target.position.printed()))
     if is_first { firsts.push(target) } else { repeats.push(target) }
   }
 
@@ -40,8 +41,13 @@ pub spec fn are_split(targets: [Target], firsts: [Target], repeats: [Target]) ->
     and every repeat in repeats { firsts.any(first => are_alike(first, repeat)) }
 }
 
-spec fn are_alike(a: Target, b: Target) -> Bool { has_key(a, (b.name, b.position.printed())) }
+spec fn are_alike(a: Target, b: Target) -> Bool {
+  b.is_name_sure and has_key(a, (b.name, b.position.printed()))
+}
 
 spec fn has_key(target: Target, key: (Text, sky.Printed)) -> Bool {
-  target.name != "" and target.name == key.0 and target.position.printed() == key.1
+  target.is_name_sure
+    and target.name != ""
+    and target.name == key.0
+    and target.position.printed() == key.1
 }

@@ -35,6 +35,31 @@ test "positions match if both outputs print them alike" {
   expect repeated_lines("A 2h00m +1d00m00.00499s\nA 2h00m +1d00m00.00501s") == []
 }
 
+test "a name that may be another column's makes no row a repeat" {
+  list = each(
+    "Priority RA Dec Name\n1 30.000 1.000 B\n1 30.000 1.000 b",
+    "RA Dec Filter Name\n30.000,1.000,g,B\n30.000,1.000,g,b",
+    "# Priority,RA,Dec,Name,Note\n1,30.000,1.000,B\n1,30.000,1.000,b",
+    "# RA Dec J2000\n# Grade,RA,Dec,main_id\nA,30.000,1.000,B\nA,30.000,1.000,b",
+    "Source,RA,Dec,Name\nSIMBAD,30.0,1.0\nSIMBAD,30.0,1.0",
+    "ra,dec,filter\n30.0,1.0,g\nname,ra,dec\ng,30.0,1.0\nra,dec,filter\n30.0,1.0,g",
+  )
+
+  expect repeated_lines(list) == []
+}
+
+test "a name that a search can't miss still makes a repeat" {
+  (header, row) = each(
+    ("Name RA Dec ID", "A 30.000 1.000 7"),
+    ("RA Dec Filter Name", "30.000 1.000 g A"),
+    ("RA Dec Name Filter", "30.000,1.000,A,g"),
+    ("RA Dec Filter", "30.000 1.000 g"),
+    ("# The RA and Dec of each star", "A 30.000 1.000"),
+  )
+
+  expect repeated_lines("{header}\n{row}\n{row}") == [3]
+}
+
 // Offsets in ticks that fall on either side of where each output rounds.
 table Nudge | ticks: Int {
   still     | 0
@@ -47,7 +72,15 @@ table Nudge | ticks: Int {
 }
 
 type Name = unnamed | upper | lower
-data Drawn { name: Name, ra: Nudge, is_before_zero: Bool, dec: Nudge, is_south: Bool }
+
+data Drawn {
+  name: Name,
+  is_name_sure: Bool,
+  ra: Nudge,
+  is_before_zero: Bool,
+  dec: Nudge,
+  is_south: Bool,
+}
 
 fn target_of(drawn: Drawn, line: Int) -> Target {
   name = match drawn.name {
@@ -58,7 +91,8 @@ fn target_of(drawn: Drawn, line: Int) -> Target {
 
   ra = (if drawn.is_before_zero { -drawn.ra.ticks } else { drawn.ra.ticks })
   dec = sky.Declination { is_south: drawn.is_south, size: drawn.dec.ticks }
-  Target { name, line, position: sky.Position { ra: ra.floor_mod(sky.full_circle), dec } }
+  position = sky.Position { ra: ra.floor_mod(sky.full_circle), dec }
+  Target { name, is_name_sure: drawn.is_name_sure, line, position }
 }
 
 fn shown(target: Target) -> Text {
@@ -70,7 +104,9 @@ test "matches a model that compares each row's text with all above it" (rows: Li
   var targets = List<Target>(), firsts = List<Target>(), repeats = List<Target>()
   for at, drawn in rows + rows.reversed() {
     target = target_of(drawn, at + 1)
-    if target.name != "" and targets.any(above => shown(above) == shown(target)) {
+    if target.name != ""
+        and target.is_name_sure
+        and targets.any(above => above.is_name_sure and shown(above) == shown(target)) {
       repeats.push(target)
     } else {
       firsts.push(target)

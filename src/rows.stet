@@ -12,6 +12,7 @@ import ./tokens { Token }
 // It has no `neighbors` if a header said where the position is.
 pub data Row {
   name: Text,
+  is_name_sure: Bool = true,  // false if its header suggests that another cell may be the name
   ra: Angle,
   dec: Angle,
   neighbors: Neighbors? = none,
