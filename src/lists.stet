@@ -69,13 +69,15 @@ pub fn read(contents: [u8], clarified: Unit? = none, chosen: Frame? = none) -> O
     }
   }
 
-  // So is one that could be in radians, if a comment speaks of them.
+  // So is one that could be in radians, if a comment or a header speaks of them.
   claim if contents.utf8() is some(whole) and clarified != :degrees {
     lines = with_plain_spacing(whole).lines()
     entries = draft_of(lines, chosen).entries
-    if lines.any(line => is_about_radians(line)) and could_be_radians(entries) {
-      result is :held(_)
+    is_spoken = any line in lines {
+      is_about_radians(line) or (is_bare_header(line) and headers.speaks_of_radians(line))
     }
+
+    if is_spoken and could_be_radians(entries) { result is :held(_) }
   }
 
   // A row that's given no frame is only taken for J2000 if nothing casts doubt on that.
@@ -123,6 +125,10 @@ fn remark_in(lines: [Str]) -> Clue? {
 
 // The first header that would do either behind a #.
 fn hours_in(bare_headers: BareHeaders) -> Clue? {
+  claim (result is not none) == any header, _ in bare_headers {
+    headers.speaks_of_hours(header) or headers.is_line_of_units(header)
+  }
+
   for header, line in bare_headers {
     if headers.speaks_of_hours(header) or headers.is_line_of_units(header) {
       return Clue { line, unit: :hours, source: :header_words }
@@ -140,6 +146,7 @@ fn draft_of(lines: [Str], chosen: Frame?) -> Draft {
   // Each row is a reading of its own line, and the stated units are just those of the headers.
   claim every entry in result.entries { is_read_from(entry, lines) }
   claim are_stated(result.stated_units, lines)
+  claim are_noted(result.bare_headers, lines)
   claim every entry in result.entries { has_first_frame(entry, chosen) }
 
   var draft = Draft { chosen }
@@ -148,6 +155,7 @@ fn draft_of(lines: [Str], chosen: Frame?) -> Draft {
     invariant draft.chosen == chosen
       and every entry in draft.entries { has_first_frame(entry, chosen) }
     invariant are_stated(draft.stated_units, lines[..at])
+    invariant are_noted(draft.bare_headers, lines[..at])
     invariant if draft.problems.is_empty() {
       has_each_line_once(draft.entries.map(entry => entry.line), lines[..at])
     }
@@ -198,6 +206,9 @@ fn Draft.add_line(edit self, line: Int, whole_text: Str) {
   } else {
     @stated_units == old @stated_units
   }
+
+  claim if is_bare_header(whole_text) { @bare_headers.has(whole_text) }
+  claim every header, _ in old @bare_headers { @bare_headers.has(header) }
 
   if whole_text.trim_start().strip_prefix("#") is some(comment) {
     if headers.read(comment, is_comment: true) is some(header) { @add_header(line, header) }
@@ -382,6 +393,9 @@ fn frame_spoken_of(line: Str) -> Frame? {
 
 // The first header that speaks of a frame other than J2000, by its line.
 fn frame_in(bare_headers: BareHeaders) -> (Int, Frame)? {
+  claim (result is none)
+    == every header, _ in bare_headers { headers.frame_spoken_of(header) is none }
+
   for header, line in bare_headers {
     if headers.frame_spoken_of(header) is some(frame) { return (line, frame) }
   }
@@ -505,6 +519,21 @@ spec fn is_row(line: Str) -> Bool {
     and (headers.read(text, is_comment: false) is none or headers.awaits_position(text))
 }
 
+spec fn is_bare_header(line: Str) -> Bool {
+  text = cells.before_comment(line)
+  not line.trim_start().starts_with("#")
+    and not text.trim_chars(filler).is_empty()
+    and headers.read(text, is_comment: false) is not none
+    and not headers.awaits_position(text)
+}
+
+// Whether no header's words are passed over.
+spec fn are_noted(bare_headers: BareHeaders, lines: [Str]) -> Bool {
+  every line in lines {
+    if is_bare_header(line) { bare_headers.has(line) }
+  }
+}
+
 spec fn row_under(header: Header?, line: Str) -> Row? {
   text = cells.before_comment(line)
   if header is some(above) {
@@ -532,7 +561,7 @@ spec fn has_first_frame(entry: Entry, chosen: Frame?) -> Bool {
 // Whether every row is given a frame, or nothing speaks of any but J2000.
 spec fn is_beyond_doubt(entries: [Entry], lines: [Str], bare_headers: BareHeaders) -> Bool {
   is_unspoken = (every line in lines { frame_spoken_of(line) is none })
-    and bare_headers.all((header, _) => headers.frame_spoken_of(header) is none)
+    and every header, _ in bare_headers { headers.frame_spoken_of(header) is none }
   (every entry in entries { entry.given is not none })
     or (is_unspoken and every entry in entries {
       if entry.given is some(frame) {
@@ -605,7 +634,7 @@ spec fn is_placed(target: Target, entry: Entry, unit: Unit) -> Bool {
 
 spec fn are_radians_named(lines: [Str], bare_headers: BareHeaders) -> Bool {
   lines.any(line => is_about_radians(line))
-    or bare_headers.any((header, _) => headers.speaks_of_radians(header))
+    or any header, _ in bare_headers { headers.speaks_of_radians(header) }
 }
 
 // Whether there are plain decimal right ascensions and none of them is past 6.3, with or without
