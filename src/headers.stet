@@ -127,7 +127,7 @@ fn with_pair(pair: Pair, texts: [Text], separator: Ascii?, is_comment: Bool) -> 
     frame,
     columns,
     later,
-    name_column: titles.name_column(texts),
+    name_column: titles.name_column(texts, columns),
     separator,
     is_comment,
     may_be_split: has_both and has_room_for_minutes(texts, columns),
@@ -156,9 +156,11 @@ fn are_stray_letters(texts: [Text], columns: [Title]) -> Bool {
 
 // Whether each angle is followed by a column that isn't an angle's, in any frame.
 fn has_room_for_minutes(texts: [Text], columns: [Title]) -> Bool {
-  [ra_column(columns), dec_column(columns)].all(
-    at => texts.get(at + 1) is some(next) and titles.axis_in_any_frame(next) is none
-  )
+  [ra_column(columns) + 1, dec_column(columns) + 1].all(next => {
+    next < texts.size
+      and not columns[next].is_axis()
+      and titles.axis_in_any_frame(texts[next]) is none
+  })
 }
 
 // The titles of the first pair of angles, which may each have three columns.
@@ -294,11 +296,14 @@ const not_in_words = ascii_set_where(byte => not byte.is_letter() and not byte.i
 // Whether a comment names the right ascension and then hours, in any wording. Hours after a number
 // are a length of time, and so are those of a later column if the right ascension has its own unit.
 pub fn speaks_of_hours(comment: Str) -> Bool {
-  if is_header_with_unit(comment) { return false }
   undotted = comment.replace(".", "")
   words = undotted.split_in(not_in_words).filter(word => not word.is_empty())
   ra = words.find_where(word => ra_words.has(word.lower_ascii())) else return false
-  any at in ra + 1..words.size { is_hours(words[at]) and not words[at - 1][0].is_digit() }
+  has_hours = any at in ra + 1..words.size {
+    is_hours(words[at]) and not words[at - 1][0].is_digit()
+  }
+
+  has_hours and not is_header_with_unit(comment)
 }
 
 // Whether a comment has hours just before degrees, as "(h) (deg)" does.
@@ -380,18 +385,18 @@ pub fn Header.is_only_remark(self) -> Bool {
     and (@separator is none or not @columns.has(:dec) or @columns.all(title => title.is_axis()))
 }
 
-// Whether it finds the row's position in the line too, in the same frame.
-pub fn Header.agrees_with(self, row: Row, line: Str, chosen: Frame?) -> Bool {
-  own = @read_row(line) catch _ { return false }
-  frame = own.frame(chosen) else row.mention.stated else own.mention.hint else Frame.j2000
-  own.ra == row.ra and own.dec == row.dec and frame == (row.frame(chosen) else Frame.j2000)
-}
+// How another header's reading of a line differs from a row.
+pub type Difference = nothing | name | position
 
-// Whether it has a column for the name, and finds another name in the line than the row's.
-pub fn Header.renames(self, row: Row, line: Str) -> Bool {
-  if @name_column is none { return false }
-  own = @read_row(line) catch _ { return false }
-  own.name != row.name
+// A position in another frame is another position. A name that it only guesses is no other name.
+pub fn Header.difference_from(self, row: Row, line: Str, chosen: Frame?) -> Difference {
+  own = @read_row(line) catch _ { return :position }
+  frame = own.frame(chosen) else row.mention.stated else own.mention.hint else Frame.j2000
+  if own.ra != row.ra or own.dec != row.dec or frame != (row.frame(chosen) else Frame.j2000) {
+    return :position
+  }
+
+  if @name_column is not none and own.name != row.name { :name } else { :nothing }
 }
 
 fn ra_column(columns: [Title]) -> Size {

@@ -237,11 +237,12 @@ fn Draft.add_line(edit self, line: Int, whole_text: Str) {
     return @refuse(line, problem.message)
   }
 
-  if not @possible_headers.all(header => header.agrees_with(row, text, @chosen)) {
+  differences = @possible_headers.map(header => header.difference_from(row, text, @chosen))
+  if differences.has(:position) {
     return @refuse(line, "a comment above it looks like a header, and gives another position")
   }
 
-  is_name_sure = row.is_name_sure and not @possible_headers.any(header => header.renames(row, text))
+  is_name_sure = row.is_name_sure and not differences.has(:name)
   @entries.push(Entry { line, row, given: row.frame(@chosen), is_name_sure })
 }
 
