@@ -51,6 +51,10 @@ def in_galactic(name, ra, dec):
     return "{} {:.7f} {:.7f}".format(name, *turned(ra, dec, TO_GALACTIC))
 
 
+def typeset(name, ra, dec):
+    return f"1,{name},{ra:.7f},{dec:+.7f}".replace(".", "°.")
+
+
 COLONS, SPACES = (":", ":", ""), (" ", " ", "")
 STYLES = [
     ("", lambda name, ra, dec: f"{name} {ra:.7f} {dec:.7f}"),
@@ -63,6 +67,7 @@ STYLES = [
     ),
     ("", in_b1950),
     ("# name l b\n", in_galactic),
+    ("Priority,Target ID,RA,Dec\n", typeset),
 ]
 
 
