@@ -1,7 +1,13 @@
 # Notes
 
 ## Open questions
-None.
+- **Should a row be refused if only one of its angles seems split?** Under `Name,RA,,,Dec`, the row
+  `Crab,05,34,31.9,+22.0145` is still read at 5°, against rule 4. The ticket only refuses a row in
+  which both are, and a whole number before a column of errors looks the same.
+- **Should other titles for south refuse a row?** `Dec (° ′ ″ S)` has minutes before its `S`, and
+  `Dec (S) J2000` doesn't end in it. So by the ticket both are still read as north, against rule 2.
+- **Should a guide star's column give the name?** `Star` outranks `Source` and `Target ID`, as the
+  ticket has it. So `Source,RA,Dec,Star,RA,Dec` now names each target after its guide star.
 
 ## Rules that must always hold
 1. A list that could be in hours or in degrees is held, and never guessed at.
@@ -88,7 +94,8 @@ None.
 - A row is refused if a cell opens a quote that its line doesn't close, even as a ditto mark.
 - Under titles such as `RAh,RAm,RAs`, a row that has all the header's cells takes its name by the
   titles too. A row that ends before its column for the name is `(unnamed)`.
-- Otherwise a row with no name before its position takes the text after it, or is shown as `(unnamed)`.
+- Otherwise a row with no name before its position takes the text after it, or is shown as
+  `(unnamed)`.
 - Digits past the twelfth decimal place are dropped, and a half rounds away from zero.
 - A file that's named twice, by any path, is one proposal. A list with no targets is held.
 - The catalog is in order of right ascension, and groups are numbered by their first target.
@@ -133,7 +140,8 @@ None.
   name that's taken from the text after the position.
 - A row that isn't read by columns is no repeat if its name may leave out a later column for the
   name, as under `Priority RA Dec Name`. Nor is a row to which a comment that may have replaced the
-  header gives another name. No later row is a repeat of such a row, or of one with a doubtful guess.
+  header gives another name. No later row is a repeat of such a row, or of one with a doubtful
+  guess.
 - `-00:00:00` and `+00:00:00` are printed differently, so neither repeats the other.
 - Lists says how all of a list's rows were read, so it may name a repeat's line. It only says
   "galactic longitudes" if the repeats are galactic too.

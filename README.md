@@ -63,15 +63,15 @@ among equals. Capitals, spaces and underscores don't matter.
 With none of these the name is a guess: the first titled column that isn't an angle or its sign.
 
 An angle that's split over columns needs a title on each part, as in `RAh,RAm,RAs,DEd,DEm,DEs`.
-Under other titles, such as `RA,,,Dec,,`, a row is unreadable if both angles' cells are whole numbers
-and each is followed by a cell that begins with a digit, in a column that isn't an angle's. No option
-releases it. If only one angle is split in that way, its minutes and seconds are lost with no
-warning.
+Under other titles, such as `RA,,,Dec,,`, a row is unreadable if both angles' cells are whole
+numbers and each is followed by a cell that begins with a digit, in a column that isn't an angle's.
+No option releases it. If only one angle is split in that way, its minutes and seconds are lost with
+no warning.
 
-A declination with no sign is north. But its row is unreadable unless each cell under a title such as
-`sign`, `N/S` or `hemisphere` is empty, `+`, the number 1, `N`, `North` or `Northern`, in capitals or
-not. It's also unreadable if its title ends in the word `S` with no minutes before that, as
-`Dec (deg S)` does and `Dec (D M S)` doesn't. A title that says south in any other way, such as
+A declination with no sign is north. But its row is unreadable unless each cell under a title such
+as `sign`, `N/S` or `hemisphere` is empty, `+`, the number 1, `N`, `North` or `Northern`, in
+capitals or not. It's also unreadable if its title ends in the word `S` with no minutes before that,
+as `Dec (deg S)` does and `Dec (D M S)` doesn't. A title that says south in any other way, such as
 `Dec (° ′ ″ S)` or `Dec (S) J2000`, isn't noticed.
 
 A list with no header's columns is accepted, but which numbers are the position is then a guess, and
@@ -113,8 +113,8 @@ Three kinds of list are held though their frame may look plain:
   `equinox` and make the row unreadable. Without those titles the word after the position serves,
   but `1950.0` or `galactic` under another title, such as `Exptime` or `Type`, holds the list until
   an option gives the frame. A header with commas avoids both.
-- A comment about radians holds galactic rows too, if they have plain decimal longitudes and no
-  plain longitude or right ascension in the list is past 6.3. `--degrees` releases them, and
+- A comment or a header about radians holds galactic rows too, if they have plain decimal longitudes
+  and no plain longitude or right ascension in the list is past 6.3. `--degrees` releases them, and
   `--galactic` doesn't.
 
 Proper motion is ignored. A frame that's stated in any other way, such as `# equinox 1975`,
@@ -132,7 +132,8 @@ out, and the report's `Repeats left out` says how many each list had. The CSV pr
 - Under a header's columns with no title for the name, the guessed name makes no row a repeat unless
   it's in the only titled column before the position. So `Field,RA,Dec` can have repeats, while
   `ra,dec,filter` and `Grade,Planet,RA,Dec` can't. That one column is trusted whatever it holds, so
-  `Grade,RA,Dec,Planet` can lose a planet at its neighbor's position. A title for the name avoids both.
+  `Grade,RA,Dec,Planet` can lose a planet at its neighbor's position. A title for the name avoids
+  both.
 - Positions have to be the same in J2000, to the last digit of both outputs. So each pointing of a
   mosaic stays, even under one name. So does a row whose position was rounded differently.
 - A repeat is still read like any row. It can show its list's unit, and it holds the list if it's
@@ -167,19 +168,20 @@ row in the same notation that shows degrees, to read a row as degrees if a heade
 hours, or if it's a sexagesimal row among decimals. Galactic rows are apart from all this: they're
 always read as degrees, and never accepted with an `h`.
 
-**Radians.** If a comment speaks of radians, a list is held if it has plain decimal right ascensions
-and none of those is past 6.3, unless `--degrees` is given.
+**Radians.** If a comment or a header speaks of radians, a list is held if it has plain decimal
+right ascensions and none of those is past 6.3, unless `--degrees` is given.
 
 **Frames.** A row's frame is its own, or else the option's, or else its titles'. A row whose own
 frame contradicts its titles is never accepted, but an option overrides the titles. Each target is
 converted from its frame just once, and J2000 angles aren't changed. A row with no frame is never
-accepted beside a converted one, or if a comment or a word of its own was found to cast doubt. The
-arithmetic of the conversion is only tested.
+accepted beside a converted one, or if a comment, a header or a word of its own was found to cast
+doubt. The arithmetic of the conversion is only tested.
 
 **The minus sign.** A declination is south just if its cell begins with `-` or one of eight other
 dashes. In a row that isn't read by columns, it's south just if a word of its position does. It's
 then printed with a `-` in both outputs, even at zero. A converted one is printed with the sign that
-it comes out with. Refusing a sign that stands apart from its number is only tested.
+it comes out with. Refusing a sign that stands apart from its number, in a cell or a title, is only
+tested.
 
 **No target vanishes.** In an accepted list, each line gives one target, unless it's taken for a
 comment, a header, a blank or a dividing line. The catalog has just those targets, each once and in
@@ -191,8 +193,9 @@ is named with its reasons, and makes the exit code 1 unless output was lost.
 **Repeats.** `--once` holds or releases no list, and without it nothing is left out. With it, a row
 is only left out if a kept row of its list was read with the same name, the same sign, and angles
 that differ by less than the CSV's last digit. The first row of each target is kept, as is every row
-that was read with no name, and no named target is kept twice in a list. That two positions match
-just when both outputs print them alike is only tested.
+that was read with no name or with its name in doubt, and no other target is kept twice in a list.
+Which names are in doubt is only tested, as is that two positions match just when both outputs print
+them alike.
 
 **Rounding.** The report's form of a position never has 60 seconds, 60 minutes or 24 hours, and the
 CSV's right ascension is below 360. Both print the nearest value to the angles that were read, or
@@ -211,7 +214,11 @@ Also tested:
   row that still looks valid, such as `M 31 42 44.3 +41 16 09`, is read as it stands.
 - Many forms of comment, of other columns' titles and of unusual spaces don't move a target. But a
   comment that no rule covers, such as `# in hours and degrees`, is ignored.
-- A list is held if its header has unknown angles, two targets, or only minutes or seconds.
+- A list is held if its header has unknown angles, two targets, or only minutes or seconds, or if
+  both angles are split over columns with other titles.
+- A mark means the same before the decimal point as after the digits.
+- A header's words hold the same lists with or without a `#`.
+- The best title gives the name, and `--once` keeps the rows that its column tells apart.
 - One place comes out the same from all three frames, within 0.01 arcsecond, at the poles and the
   zero-hour line too.
 - Groups match a model that compares every pair, around the zero-hour line and both poles.

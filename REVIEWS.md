@@ -1,4 +1,6 @@
 # Reviews
+Bugs 1 and 2 of the first review have since been fixed, and so have 1, 4 and 5 of the second. The
+other findings stand, apart from the question about `--once`, which is settled as built.
 
 ## 2027-01-07, of f2ba656
 I ran about 300 hand-written lists through the built program: typeset notations, signs, headers,
