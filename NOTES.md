@@ -1,14 +1,5 @@
 # Notes
 
-## Open questions
-- **Should a row be refused if only one of its angles seems split?** Under `Name,RA,,,Dec`, the row
-  `Crab,05,34,31.9,+22.0145` is still read at 5°, against rule 4. The ticket only refuses a row in
-  which both are, and a whole number before a column of errors looks the same.
-- **Should other titles for south refuse a row?** `Dec (° ′ ″ S)` has minutes before its `S`, and
-  `Dec (S) J2000` doesn't end in it. So by the ticket both are still read as north, against rule 2.
-- **Should a guide star's column give the name?** `Star` outranks `Source` and `Target ID`, as the
-  ticket has it. So `Source,RA,Dec,Star,RA,Dec` now names each target after its guide star.
-
 ## Rules that must always hold
 1. A list that could be in hours or in degrees is held, and never guessed at.
 2. A minus sign before zero degrees is never lost.

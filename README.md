@@ -147,6 +147,12 @@ the distance to the nearest target of another proposal.
 100,000 targets across the sky take under a second. Time grows with the number of links, so a radius
 that links all of those to each other takes about four minutes.
 
+## Known limits
+- A row with only one angle split over columns loses its minutes and seconds. Under
+  `Name,RA,,,Dec`, the row `Crab,05,34,31.9,+22.0145` is read at 5°.
+- `Dec (° ′ ″ S)` and `Dec (S) J2000` are read as north.
+- `Source,RA,Dec,Star,RA,Dec` names each target after its guide star.
+
 ## What's proved, and what's tested
 The rules below are proved for every input on which the command finishes. But the proofs begin
 after the text has been taken apart, so **a row that's misread can still be printed in the wrong
@@ -225,4 +231,4 @@ Also tested:
 - Generated proposals go through the whole command and are read back from both outputs, and the
   built program is checked on 100,000 targets in all three frames, each with and without `--once`.
 
-NOTES.md has the open questions, and the smaller rules.
+NOTES.md has the smaller rules.
