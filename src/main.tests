@@ -911,6 +911,176 @@ test "a guessed name only makes a repeat from the one column before the position
   scenarios.run(main, autostart: false, () => expect_catalog(lists, "--once a b c", rows, []))
 }
 
+test "a chain of links makes one group, across the zero-hour line and a pole" with scenarios {
+  lists: List<Text> = [
+    "West 359.9900 0.0000\nFar 0.0300 0.0000\nPole A 10.0000 89.9960\n",
+    "Middle 0.0000 0.0000\nPole B 190.0000 89.9960\n",
+    "East 0.0100 0.0000\n",
+  ]
+
+  stdout = """
+    proposal,line,name,ra_deg,dec_deg,group,nearest_rival_arcsec
+    b,1,Middle,0.0000000,0.0000000,1,36.00
+    c,1,East,0.0100000,0.0000000,1,36.00
+    a,2,Far,0.0300000,0.0000000,,
+    a,3,Pole A,10.0000000,89.9960000,2,28.80
+    b,2,Pole B,190.0000000,89.9960000,2,28.80
+    a,1,West,359.9900000,0.0000000,1,36.00
+
+    """
+
+  scenarios.run(main, autostart: false, () => {
+    expect run_on(lists, "--csv --radius 36 a b c") == CommandResult { exit_code: 0, stdout }
+  })
+}
+
+test "rounding carries into the hours and degrees, and keeps a minus before zero" with scenarios {
+  lists: List<Text> = ["Carry 05h59m59.9996s +29d59m59.996s\nEdge 23h59m59.9996s -00d00m00.004s\n"]
+
+  stdout = """
+    Lists
+    Proposal  Targets  Right ascensions read as
+    a               2  units marked on every row
+
+    Groups of targets within 60 arcseconds
+    None
+
+    Catalog
+    RA (h:m:s)    Dec (d:m:s)   Proposal  Line  Target
+    00:00:00.000  -00:00:00.00  a            2  Edge
+    06:00:00.000  +30:00:00.00  a            1  Carry
+
+    """
+
+  scenarios.run(main, autostart: false, () => {
+    expect run_on(lists, "a ./a") == CommandResult { exit_code: 0, stdout }
+  })
+}
+
+test "every reason of every held list is printed" with scenarios {
+  lists: List<Text> = [
+    "A 01:00:60 +01:00:00\nB 02:00:00 +90:00:01\nC TBD\n",
+    "# to follow\n",
+    "A 187 30 00 +01 00 00\nB 1h30m +1d00m\n",
+  ]
+
+  stdout = """
+    Held for clarification, and left out
+    a: its right ascensions could equally be in hours or degrees
+    a: line 1: minutes and seconds have to be below 60
+    a: line 2: the declination isn't from -90 to +90 degrees
+    a: line 3: there's no readable position (begin a comment with #, and quote an odd name)
+    b: it has no targets
+    c: line 2 is marked as hours, but line 1 is past 24
+
+    """
+
+  stderr = "targets: lists held for clarification: 3 of 3\n"
+  scenarios.run(main, autostart: false, () => {
+    expect run_on(lists, "a b c") == CommandResult { exit_code: 1, stdout, stderr }
+  })
+}
+
+test "a comment is blamed before a header, and a sentence before a line of units" with scenarios {
+  lists: List<Text> = [
+    "Name RA Dec (radians)\n# in radians\nA 1.5000 0.5000\n",
+    "Name RA Dec [h deg]\n# (h) (deg)\n# RA is in hours\nA 5.5000 1.0000\n",
+    "Name RA Dec (equinox B1950)\n# from FK4\nA 83.2000 -5.4200\n",
+    "Name RA(deg) Dec\n# (h) (deg)\nA 05:30:00 +01:00:00\n",
+    "Name RA(deg) Dec\n# RA is in hours\nA 05:30:00 +01:00:00\n",
+  ]
+
+  stdout = """
+    Held for clarification, and left out
+    a: line 2: the comment speaks of radians, which aren't read; give positions in degrees
+    b: the comment on line 3 speaks of hours, but plain decimals are usually degrees
+    c: line 2: the comment speaks of B1950 coordinates, but line 3 gives no frame
+    d: its right ascensions could equally be in hours or degrees, since the comment on line 2 speaks of hours
+    e: its right ascensions could equally be in hours or degrees
+
+    """
+
+  stderr = "targets: lists held for clarification: 5 of 5\n"
+  scenarios.run(main, autostart: false, () => {
+    expect run_on(lists, "a b c d e") == CommandResult { exit_code: 1, stdout, stderr }
+  })
+}
+
+test "tabs and comments that leave a row's columns unclear hold its list" with scenarios {
+  lists: List<Text> = [
+    "Name\t\tRA\t\tDec\nCrab\t83.6331\t22.0145\n",
+    "name\t\tra\tdec\tmag\tnote\nAndromeda\t10.68\t41.27\t3.4\n",
+    "name\tra\tdec\t\tsign\nMintaka\t83.0017\t0.2992\tneg\n",
+    "name,dec,ra\n# RA Dec checked\nCrab,22.0145,83.6331\n",
+  ]
+
+  stdout = """
+    Held for clarification, and left out
+    b: line 2: the header's columns can't be matched; use commas, and one column for each angle
+    c: line 2: a declination's sign has to be a + or a - just before it
+    d: line 3: a comment above it looks like a header, and gives another position
+
+    Lists
+    Proposal  Targets  Right ascensions read as
+    a               1  decimal degrees, since line 2 is past 24
+
+    Groups of targets within 60 arcseconds
+    None
+
+    Catalog
+    RA (h:m:s)    Dec (d:m:s)   Proposal  Line  Target
+    05:34:31.944  +22:00:52.20  a            2  Crab
+
+    """
+
+  stderr = "targets: lists held for clarification: 3 of 4\n"
+  scenarios.run(main, autostart: false, () => {
+    expect run_on(lists, "a b c d") == CommandResult { exit_code: 1, stdout, stderr }
+  })
+}
+
+test "--once goes by the column for the name, and keeps rows whose name may miss it"
+    with scenarios {
+  lists: List<Text> = [
+    "Priority RA Dec Name\n1 30.000 1.000 B\n1 30.000 1.000 b\n",
+    "ID,Name,RAh,RAm,RAs,DEd,DEm,DEs\n1,Crab,05,34,31.9,+22,00,52\n2,Crab,05,34,31.9,+22,00,52\n",
+    "Name RA Dec ID\nVega 279.2347 38.7837 7\nVega 279.2347 38.7837 8\n",
+  ]
+
+  stdout = """
+    proposal,line,name,ra_deg,dec_deg,group,nearest_rival_arcsec
+    a,2,1,30.0000000,1.0000000,,
+    a,3,1,30.0000000,1.0000000,,
+    b,2,Crab,83.6329167,22.0144444,,
+    c,2,Vega,279.2347000,38.7837000,,
+
+    """
+
+  scenarios.run(main, autostart: false, () => {
+    expect run_on(lists, "--csv --once a b c") == CommandResult { exit_code: 0, stdout }
+  })
+}
+
+test "a Markdown table and a spreadsheet's export are read, with their line endings"
+    with scenarios {
+  lists: List<Text> = [
+    "| Name | RA | Dec |\r\n|---|---|---|\r\n| M31 | 10.6847 | 41.2690 |\r\n",
+    "\u{feff}name;ra;dec\r=1+2;30.0;1.0\rMintaka;83.0017;−0.2992\r",
+  ]
+
+  stdout = """
+    proposal,line,name,ra_deg,dec_deg,group,nearest_rival_arcsec
+    a,3,M31,10.6847000,41.2690000,,
+    "b","2","'=1+2","30.0000000","1.0000000","",""
+    "b","3","Mintaka","83.0017000","-0.2992000","",""
+
+    """
+
+  scenarios.run(main, autostart: false, () => {
+    expect run_on(lists, "--csv a b") == CommandResult { exit_code: 0, stdout }
+  })
+}
+
 // The rest sends generated proposals through the whole command, and reads both outputs back.
 
 // Places are in the catalog's order, and those in one patch are within the radius of each other.
