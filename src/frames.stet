@@ -7,6 +7,17 @@ pub table Frame | label: Str {
   galactic      | "galactic"
 }
 
+// The frame that a word names, in capitals or not.
+pub fn named(word: Str) -> Frame? {
+  if word.size > "galactic".size { return none }
+  match word.lower_ascii() {
+    "j2000" | "j2000.0" | "2000" | "2000.0" | "fk5" | "icrs" => :j2000
+    "b1950" | "b1950.0" | "1950" | "1950.0" | "fk4" => :b1950
+    "galactic" => :galactic
+    else => none
+  }
+}
+
 // A galactic position has its longitude as `ra`, and its latitude as `dec`.
 pub fn to_j2000(position: Position, frame: Frame) -> Position {
   claim if frame == :j2000 { result == position }

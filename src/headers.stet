@@ -1,5 +1,4 @@
 // Reads a list's header, and the rows below it.
-import unicode
 import ./angles { Unit }
 import ./cells
 import ./frames { Frame }
@@ -9,7 +8,7 @@ import ./titles { Pair, Title }
 
 pub type Header {
   pair: Pair,
-  frame: Frame?,  // what the titles of the position say
+  pub readonly frame: Frame?,  // what the titles of the position say
   columns: List<Title>,
   later: List<Title>,  // the titles of the words after a position that's searched for
   name_column: Size?,  // the column with the best title for the name, which may be one such as "ID"
@@ -187,7 +186,7 @@ fn later_titles(texts: [Text], columns: [Title], separator: Ascii?) -> List<Titl
         or (text.ends_with(")") and not text.has('('))
         or (title.is_about_frame()
           and texts.get(at + 1) is some(next)
-          and mentions.named(next) is not none))
+          and frames.named(next) is not none))
     if not is_aside { later.push(title) }
   }
 
@@ -288,83 +287,6 @@ fn is_sentence(texts: [Text], columns: [Title], separator: Ascii?) -> Bool {
   }
 }
 
-const ra_words: List<Text> = ["ra", "ras", "ascension", "ascensions"]
-const hour_words: List<Text> = ["hour", "hours", "hourangle", "hr", "hrs", "ʰ"]
-const degree_words: List<Text> = ["degree", "degrees", "deg", "degs", "d", "°", "º"]
-const not_in_words = ascii_set_where(byte => not byte.is_letter() and not byte.is_digit())
-
-// Whether a comment names the right ascension and then hours, in any wording. Hours after a number
-// are a length of time, and so are those of a later column if the right ascension has its own unit.
-pub fn speaks_of_hours(comment: Str) -> Bool {
-  undotted = comment.replace(".", "")
-  words = undotted.split_in(not_in_words).filter(word => not word.is_empty())
-  ra = words.find_where(word => ra_words.has(word.lower_ascii())) else return false
-  has_hours = any at in ra + 1..words.size {
-    is_hours(words[at]) and not words[at - 1][0].is_digit()
-  }
-
-  has_hours and not is_header_with_unit(comment)
-}
-
-// Whether a comment has hours just before degrees, as "(h) (deg)" does.
-pub fn is_line_of_units(comment: Str) -> Bool {
-  spaced = only_words(comment)
-  words = spaced.words().list()
-  has_both = any at in 1..words.size {
-    degree_words.has(words[at].lower_ascii())
-      and (is_hours(words[at - 1]) or (words[at - 1] == "H" and words[at].size > 1))
-  }
-
-  has_both and not is_header_with_unit(comment)
-}
-
-const radian_words: List<Text> = ["rad", "radian", "radians"]
-
-// "RAd" is a title for the right ascension in degrees.
-pub fn speaks_of_radians(comment: Str) -> Bool {
-  only_words(comment).words().any(word => radian_words.has(word.lower_ascii()) and word != "RAd")
-}
-
-// The frame other than J2000 that a line of comment speaks of, unless it's just a header.
-pub fn frame_spoken_of(comment: Str) -> Frame? {
-  spoken = mentions.in_comment(comment)
-  if spoken is none and not titles.has_b1950(comment) { return none }
-  header = read(comment, is_comment: true) else return spoken
-
-  // Its own rows have a frame, so this is for any that it was written above but doesn't head.
-  if header.frame == :b1950 { return :b1950 }
-  if header.is_prose { return spoken }
-  if header.is_certain() { return mentions.in_comment(try cells.comment_in(comment)) }
-
-  // "B1950 RA Dec" may only be a note on the rows.
-  texts = title_texts(comment, header.separator, :b1950)
-  mentions.in_comment(texts.filter(text => not Pair.b1950.title_of(text).is_axis()).join(" "))
-}
-
-// A capital H is more often a band or an initial.
-fn is_hours(word: Str) -> Bool { word == "h" or hour_words.has(word.lower_ascii()) }
-
-fn is_header_with_unit(comment: Str) -> Bool {
-  read(comment, is_comment: true) is some(header)
-    and not header.is_prose
-    and header.unit() is not none
-}
-
-// Keeps the runs of letters and digits and the signs for degrees, with spaces between them.
-fn only_words(comment: Str) -> Text {
-  var spaced = ""
-  for character in comment.chars {
-    match character {
-      '°' | '˚' => spaced.add(" ° ")
-      'a'..='z' | '0'..='9' => spaced.push_char(character)
-      _ if unicode.is_letter(character) => spaced.push_char(character)
-      else => spaced.push(' ')
-    }
-  }
-
-  spaced
-}
-
 fn cell_texts(line: Str, separator: Ascii?) -> List<Text> {
   cells.split(line, separator).map(cell => cell.text)
 }
@@ -372,6 +294,12 @@ fn cell_texts(line: Str, separator: Ascii?) -> List<Text> {
 // The unit that it gives for right ascensions.
 pub fn Header.unit(self) -> Unit? {
   if @columns[ra_column(@columns)] is :ra(unit) { unit } else { none }
+}
+
+// The line that it was read from, without the titles of any angles.
+pub fn Header.without_angles(self, line: Str) -> Text {
+  texts = title_texts(line, @separator, :b1950)
+  texts.filter(text => not Pair.b1950.title_of(text).is_axis()).join(" ")
 }
 
 // Whether it can only be a header. Any other comment may just be a note on the rows below it.

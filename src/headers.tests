@@ -58,14 +58,6 @@ test unit {
   "Name RA Dec (deg)"     => none
 }
 
-test speaks_of_hours {
-  "RA is in hours"                     => true
-  "RA is good for 2.5 hours"           => false
-  "Exposures are in hours"             => false
-  "Name RA Dec J H K"                  => false
-  "Name RA (deg) Dec Exposure (hours)" => false
-}
-
 test "a column whose title passes for an angle's is never read in place of the real one" {
   var titles: List<Text> = ["name", "mag", "ra", "dec", "z"]
   var row: List<Text> = ["X 1", "3.4", "15.0", "-0.5", "0.1"]

@@ -6,9 +6,9 @@ import ./cells
 import ./convention { Clue, Convention, Written }
 import ./frames { Frame }
 import ./headers { Header }
-import ./mentions
 import ./rows { Neighbors, Row }
 import ./sky
+import ./wording
 
 // Its position is J2000, whichever frame it was written in.
 pub data Target {
@@ -74,7 +74,7 @@ pub fn read(contents: [u8], clarified: Unit? = none, chosen: Frame? = none) -> O
     lines = with_plain_spacing(whole).lines()
     entries = draft_of(lines, chosen).entries
     is_spoken = any line in lines {
-      is_about_radians(line) or (is_bare_header(line) and headers.speaks_of_radians(line))
+      is_about_radians(line) or (is_bare_header(line) and wording.speaks_of_radians(line))
     }
 
     if is_spoken and could_be_radians(entries) { result is :held(_) }
@@ -112,12 +112,12 @@ pub fn read(contents: [u8], clarified: Unit? = none, chosen: Frame? = none) -> O
 // has them.
 fn remark_in(lines: [Str]) -> Clue? {
   in_words = lines.find_where(
-    line => cells.hashes(line).first() is some(hash) and headers.speaks_of_hours(line[hash + 1..])
+    line => cells.hashes(line).first() is some(hash) and wording.puts_ra_in_hours(line[hash + 1..])
   )
 
   if in_words is some(at) { return Clue { line: at + 1, unit: :hours, source: :remark } }
   at = try lines.find_where(
-    line => cells.comment_in(line) is some(comment) and headers.is_line_of_units(comment)
+    line => cells.comment_in(line) is some(comment) and wording.is_line_of_units(comment)
   )
 
   Clue { line: at + 1, unit: :hours, source: :line_of_units }
@@ -126,11 +126,11 @@ fn remark_in(lines: [Str]) -> Clue? {
 // The first header that would do either behind a #.
 fn hours_in(bare_headers: BareHeaders) -> Clue? {
   claim (result is not none) == any header, _ in bare_headers {
-    headers.speaks_of_hours(header) or headers.is_line_of_units(header)
+    wording.puts_ra_in_hours(header) or wording.is_line_of_units(header)
   }
 
   for header, line in bare_headers {
-    if headers.speaks_of_hours(header) or headers.is_line_of_units(header) {
+    if wording.puts_ra_in_hours(header) or wording.is_line_of_units(header) {
       return Clue { line, unit: :hours, source: :header_words }
     }
   }
@@ -351,12 +351,12 @@ fn Draft.check_radians(edit self, lines: [Str]) {
   }
 
   for header, line in @bare_headers {
-    if headers.speaks_of_radians(header) { return @refuse(line, "the header {reason}") }
+    if wording.speaks_of_radians(header) { return @refuse(line, "the header {reason}") }
   }
 }
 
 fn is_about_radians(line: Str) -> Bool {
-  cells.comment_in(line) is some(comment) and headers.speaks_of_radians(comment)
+  cells.comment_in(line) is some(comment) and wording.speaks_of_radians(comment)
 }
 
 // What speaks against J2000 for the rows that are given no frame, with the lines to blame.
@@ -386,19 +386,19 @@ fn frame_doubts(entries: [Entry], lines: [Str], bare_headers: BareHeaders) -> Li
 fn frame_spoken_of(line: Str) -> Frame? {
   comment = try cells.comment_in(line)
   if line.trim_start().starts_with("#") {
-    headers.frame_spoken_of(comment)
+    wording.frame_in_possible_header(comment)
   } else {
-    mentions.in_comment(comment)
+    wording.frame_in(comment)
   }
 }
 
 // The first header that speaks of a frame other than J2000, by its line.
 fn frame_in(bare_headers: BareHeaders) -> (Int, Frame)? {
   claim (result is none)
-    == every header, _ in bare_headers { headers.frame_spoken_of(header) is none }
+    == every header, _ in bare_headers { wording.frame_in_possible_header(header) is none }
 
   for header, line in bare_headers {
-    if headers.frame_spoken_of(header) is some(frame) { return (line, frame) }
+    if wording.frame_in_possible_header(header) is some(frame) { return (line, frame) }
   }
 
   none
@@ -406,7 +406,7 @@ fn frame_in(bare_headers: BareHeaders) -> (Int, Frame)? {
 
 fn own_doubt(entry: Entry, line: Str) -> (Int, Text)? {
   if entry.given is not none { return none }
-  has_word = mentions.has_b1950_word(cells.before_comment(line))
+  has_word = wording.has_b1950_word(cells.before_comment(line))
   frame = if has_word { Frame.b1950 } else { try entry.row.mention.hint }
   (entry.line, "it may be {frame.label}; put its frame in a column titled equinox")
 }
@@ -562,7 +562,7 @@ spec fn has_first_frame(entry: Entry, chosen: Frame?) -> Bool {
 // Whether every row is given a frame, or nothing speaks of any but J2000.
 spec fn is_beyond_doubt(entries: [Entry], lines: [Str], bare_headers: BareHeaders) -> Bool {
   is_unspoken = (every line in lines { frame_spoken_of(line) is none })
-    and every header, _ in bare_headers { headers.frame_spoken_of(header) is none }
+    and every header, _ in bare_headers { wording.frame_in_possible_header(header) is none }
   (every entry in entries { entry.given is not none })
     or (is_unspoken and every entry in entries {
       if entry.given is some(frame) {
@@ -570,7 +570,7 @@ spec fn is_beyond_doubt(entries: [Entry], lines: [Str], bare_headers: BareHeader
       } else {
         entry.row.mention.hint is none
           and lines.get(entry.line - 1) is some(line)
-          and not mentions.has_b1950_word(cells.before_comment(line))
+          and not wording.has_b1950_word(cells.before_comment(line))
       }
     })
 }
@@ -635,7 +635,7 @@ spec fn is_placed(target: Target, entry: Entry, unit: Unit) -> Bool {
 
 spec fn are_radians_named(lines: [Str], bare_headers: BareHeaders) -> Bool {
   lines.any(line => is_about_radians(line))
-    or any header, _ in bare_headers { headers.speaks_of_radians(header) }
+    or any header, _ in bare_headers { wording.speaks_of_radians(header) }
 }
 
 // Whether there are plain decimal right ascensions and none of them is past 6.3, with or without

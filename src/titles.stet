@@ -199,10 +199,11 @@ fn has_operator(text: Str) -> Bool {
 
 const not_letters = ascii_set_where(byte => not byte.is_letter())
 
-// Only "RAd" is a right ascension in degrees.
-fn is_radius(text: Str) -> Bool {
-  text.split_in(not_letters).any(word => word.lower_ascii() == "rad" and word != "RAd")
-}
+fn is_radius(text: Str) -> Bool { text.split_in(not_letters).any(word => is_rad(word)) }
+
+// Whether it's short for a radius or radians. With just these capitals, "RAd" is a right ascension
+// in degrees.
+pub fn is_rad(word: Str) -> Bool { word.equals_no_case_ascii("rad") and word != "RAd" }
 
 // Keeps only the letters and digits, in lower case.
 pub fn squash(text: Str) -> Text {

@@ -1,4 +1,12 @@
-test in_comment {
+test puts_ra_in_hours {
+  "RA is in hours"                     => true
+  "RA is good for 2.5 hours"           => false
+  "Exposures are in hours"             => false
+  "Name RA Dec J H K"                  => false
+  "Name RA (deg) Dec Exposure (hours)" => false
+}
+
+test frame_in {
   "Equinox 1950"               => :b1950
   "equinox=b1950.0."           => :b1950
   "(FK4)"                      => :b1950
@@ -24,4 +32,11 @@ test has_b1950_word {
   "PSR B1950+08 15.0 1.0"  => false
   "NGC 1950 15.0 1.0 FK5"  => false
   "B1950+08 15.0 1.0 1950" => false
+}
+
+test "each subject has its own words" {
+  text = "R.A. h° 12.1950 a—b"
+  expect spaced_for_ra(text).words().list() == ["RA", "h°", "121950", "a—b"]
+  expect spaced_for_units(text).words().list() == ["R", "A", "h", "°", "12", "1950", "a", "b"]
+  expect spaced_for_frames(text).words().list() == ["R", "A", "h", "12.1950", "a", "b"]
 }
