@@ -65,10 +65,13 @@ pub fn before_comment(line: Str) -> Str {
   line
 }
 
+// What follows the # that the line begins with.
+pub fn whole_comment(line: Str) -> Str? { line.trim_start().strip_prefix("#") }
+
 // The comment that's the whole line or follows its cells, in any spacing. The # of "Field #3" or
 // "Field#A" begins none.
 pub fn comment_in(line: Str) -> Str? {
-  if line.trim_start().strip_prefix("#") is some(comment) { return comment }
+  if whole_comment(line) is some(comment) { return comment }
   at = try hashes(line).first_where(hash => {
     (line[hash - 1] == ' ' or separators.has(line[hash - 1]))
       and line.get(hash + 1) is not some('0'..='9')

@@ -1,9 +1,15 @@
 // Decides whether right ascensions that carry no letter are in hours or in degrees.
 import ./angles { Angle, Unit }
+import ./remarks { Speaker }
 
-// Something on a line of the list that rules out one of the two units.
+// Something on a line of the list that rules out one of the two units, or speaks against it.
 pub data Clue { line: Int, unit: Unit, source: Source }
-pub type Source = letter | past_24 | header | remark | line_of_units | header_words
+
+pub type Source =
+  | letter
+  | past_24
+  | header                                       // the unit in its title for the right ascension
+  | remark(speaker: Speaker, is_outright: Bool)  // as "# RA is in hours" is, unlike "# (h) (deg)"
 
 type Verdict = settled(Clue) | no_clue | conflict(hours: Clue, degrees: Clue)
 
@@ -19,8 +25,7 @@ pub data Convention { sexagesimal: Basis?, decimal: Basis? }
 
 // Why a list is held for clarification.
 pub type Unsettled =
-  | either_unit
-  | doubted_header(Clue)  // a line of units or a header has hours, and only a title shows degrees
+  | either_unit(doubt: Clue?)  // with any remark that takes back a title's degrees
   | conflict(hours: Clue, degrees: Clue)
   | decimal_hours(Clue)
   | mixed_hours(Clue)  // the same among sexagesimal rows, where `--hours` isn't about the decimals
@@ -67,9 +72,7 @@ pub fn infer(column: [Written], headers: [Clue], remark: Clue?, clarified: Unit?
   // A header's degrees may have been written for the decimals, or be taken back by the remark.
   sexagesimal = infer_sexagesimal(others, headers, clarified)
   if (not decimals.is_empty() or remark is not none) and assumes_degrees(sexagesimal, others) {
-    if remark is some(clue) and clue.source != :remark { fail Unsettled.doubted_header(clue) }
-
-    fail Unsettled.either_unit
+    fail Unsettled.either_unit(remark)
   }
 
   decimal = if others.is_empty() {
@@ -153,7 +156,7 @@ fn infer_sexagesimal(column: [Written], headers: [Clue], clarified: Unit?) -> Ba
   if clarified is some(unit) { return :clarified(unit) }
   match weigh(clues_in(column, headers)) {
     :settled(clue) => :inferred(clue)
-    :no_clue => fail Unsettled.either_unit
+    :no_clue => fail Unsettled.either_unit(none)
     :conflict(hours, degrees) => fail Unsettled.conflict(hours, degrees)
   }
 }
@@ -238,8 +241,7 @@ fn Clue.describe(self) -> Text {
     :letter => "line {@line} is marked as {@unit.name}"
     :past_24 => "line {@line} is past 24"
     :header => "the header on line {@line} says {@unit.name}"
-    :remark | :line_of_units => "the comment on line {@line} speaks of {@unit.name}"
-    :header_words => "the header on line {@line} speaks of {@unit.name}"
+    :remark(speaker, _) => "the {speaker.name} on line {@line} speaks of {@unit.name}"
   }
 }
 
@@ -261,9 +263,13 @@ fn Basis.describe(self) -> Text {
 }
 
 pub fn Unsettled.describe(self) -> Text {
+  either = "its right ascensions could equally be in hours or degrees"
   match self {
-    :either_unit => "its right ascensions could equally be in hours or degrees"
-    :doubted_header(clue) => "{Unsettled.either_unit.describe()}, since {clue.describe()}"
+    // An author may not know that a line of units or a header's words were taken to be about the
+    // right ascensions, so those are pointed out. A comment that says so outright isn't.
+    :either_unit(some(clue)) if clue.source is :remark(_, false) =>
+      "{either}, since {clue.describe()}"
+    :either_unit(_) => either
     :conflict(hours, degrees) => "{hours.describe()}, but {degrees.describe()}"
     :decimal_hours(clue) => "{clue.describe()}, but plain decimals are usually degrees"
     :mixed_hours(clue) =>

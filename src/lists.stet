@@ -6,6 +6,7 @@ import ./cells
 import ./convention { Clue, Convention, Written }
 import ./frames { Frame }
 import ./headers { Header }
+import ./remarks { BareHeaders, Remark }
 import ./rows { Neighbors, Row }
 import ./sky
 import ./wording
@@ -25,9 +26,6 @@ pub type Outcome = accepted(targets: List<Target>, Convention) | held(reasons: L
 data Entry { line: Int, row: Row, given: Frame?, is_name_sure: Bool }
 
 fn Entry.frame(self) -> Frame { @given else :j2000 }
-
-// Each header with no #, and the first line that it's on. Its words cast doubt as a comment's do.
-type BareHeaders = Map<Text, Int>
 
 // What has been made of the lines so far.
 type Draft {
@@ -55,7 +53,7 @@ pub fn read(contents: [u8], clarified: Unit? = none, chosen: Frame? = none) -> O
         and are_placed(
           targets,
           found,
-          remark_in(lines) else hours_in(found.bare_headers),
+          remarks.about_hours(remarks.gather(lines, found.bare_headers)),
           clarified,
         )
     }
@@ -73,18 +71,15 @@ pub fn read(contents: [u8], clarified: Unit? = none, chosen: Frame? = none) -> O
   claim if contents.utf8() is some(whole) and clarified != :degrees {
     lines = with_plain_spacing(whole).lines()
     entries = draft_of(lines, chosen).entries
-    is_spoken = any line in lines {
-      is_about_radians(line) or (is_bare_header(line) and wording.speaks_of_radians(line))
-    }
-
+    is_spoken = any line in lines { speaks_of_radians(line) }
     if is_spoken and could_be_radians(entries) { result is :held(_) }
   }
 
   // A row that's given no frame is only taken for J2000 if nothing casts doubt on that.
   claim if result is :accepted(targets, _) and contents.utf8() is some(whole) {
     lines = with_plain_spacing(whole).lines()
-    Draft { entries, bare_headers, .. } = draft_of(lines, chosen)
-    is_beyond_doubt(entries, lines, bare_headers)
+    entries = draft_of(lines, chosen).entries
+    is_beyond_doubt(entries, lines, every line in lines { not speaks_of_frame(line) })
       and if targets.any(target => target.written_in != :j2000) {
         every entry in entries { entry.given is not none }
       }
@@ -103,39 +98,14 @@ pub fn read(contents: [u8], clarified: Unit? = none, chosen: Frame? = none) -> O
   var draft = draft_of(all_lines, chosen)
   draft.check_ending(all_lines)
   draft.check_columns()
-  if clarified != :degrees { draft.check_radians(all_lines) }
-  draft.problems.append(frame_doubts(draft.entries, all_lines, draft.bare_headers))
-  draft.finish(remark_in(all_lines) else hours_in(draft.bare_headers), clarified)
-}
-
-// The first comment that speaks of right ascensions in hours, or else the first line of units that
-// has them.
-fn remark_in(lines: [Str]) -> Clue? {
-  in_words = lines.find_where(
-    line => cells.hashes(line).first() is some(hash) and wording.puts_ra_in_hours(line[hash + 1..])
-  )
-
-  if in_words is some(at) { return Clue { line: at + 1, unit: :hours, source: :remark } }
-  at = try lines.find_where(
-    line => cells.comment_in(line) is some(comment) and wording.is_line_of_units(comment)
-  )
-
-  Clue { line: at + 1, unit: :hours, source: :line_of_units }
-}
-
-// The first header that would do either behind a #.
-fn hours_in(bare_headers: BareHeaders) -> Clue? {
-  claim (result is not none) == any header, _ in bare_headers {
-    wording.puts_ra_in_hours(header) or wording.is_line_of_units(header)
+  heard = remarks.gather(all_lines, draft.bare_headers)
+  if clarified != :degrees and radians_doubt(draft.entries, heard) is some(doubt) {
+    draft.problems.push(doubt)
   }
 
-  for header, line in bare_headers {
-    if wording.puts_ra_in_hours(header) or wording.is_line_of_units(header) {
-      return Clue { line, unit: :hours, source: :header_words }
-    }
-  }
-
-  none
+  draft.problems.append(frame_doubts(draft.entries, heard, all_lines))
+  remark = remarks.about_hours(heard)
+  draft.finish(remark, clarified)
 }
 
 fn draft_of(lines: [Str], chosen: Frame?) -> Draft {
@@ -329,79 +299,46 @@ fn Draft.check_columns(edit self) {
 // A little more than a full circle in radians.
 const most_radians = 63 * sky.degree / 10
 
-// Blames the first comment about radians, or else the first such header, if the plain decimals
-// could be in them.
-fn Draft.check_radians(edit self, lines: [Str]) {
-  claim @problems.size
-    == (old @problems).size
-      + if are_radians_named(lines, @bare_headers) and could_be_radians(@entries) { 1 } else { 0 }
+// Blames the first remark about radians, if the plain decimals could be in them.
+fn radians_doubt(entries: [Entry], heard: [Remark]) -> (Int, Text)? {
+  claim (result is not none)
+    == (heard.any(remark => remark.speaks_of_radians()) and could_be_radians(entries))
 
   // A galactic longitude is no clue to the right ascensions.
-  has_ra = @entries.any(entry => entry.row.ra.style == :plain and entry.frame() != :galactic)
-  is_ruled_out = @entries.any(entry => {
+  has_ra = entries.any(entry => entry.row.ra.style == :plain and entry.frame() != :galactic)
+  is_ruled_out = entries.any(entry => {
     entry.row.ra.style == :plain
       and entry.row.ra.size() > most_radians
       and not (has_ra and entry.frame() == :galactic)
   })
 
-  if is_ruled_out or not @entries.any(entry => entry.row.ra.style == :plain) { return }
+  if is_ruled_out or not entries.any(entry => entry.row.ra.style == :plain) { return none }
+  remark = try heard.first_where(remark => remark.speaks_of_radians())
   reason = "speaks of radians, which aren't read; give positions in degrees"
-  if lines.find_where(line => is_about_radians(line)) is some(at) {
-    return @refuse(at + 1, "the comment {reason}")
-  }
-
-  for header, line in @bare_headers {
-    if wording.speaks_of_radians(header) { return @refuse(line, "the header {reason}") }
-  }
-}
-
-fn is_about_radians(line: Str) -> Bool {
-  cells.comment_in(line) is some(comment) and wording.speaks_of_radians(comment)
+  (remark.line, "the {remark.speaker.name} {reason}")
 }
 
 // What speaks against J2000 for the rows that are given no frame, with the lines to blame.
-fn frame_doubts(entries: [Entry], lines: [Str], bare_headers: BareHeaders) -> List<(Int, Text)> {
-  claim result.is_empty() == is_beyond_doubt(entries, lines, bare_headers)
+fn frame_doubts(entries: [Entry], heard: [Remark], lines: [Str]) -> List<(Int, Text)> {
+  claim result.is_empty()
+    == is_beyond_doubt(entries, lines, heard.all(remark => remark.frame() is none))
 
-  bare = entries.first_where(entry => entry.given is none) else return []
+  frameless = entries.first_where(entry => entry.given is none) else return []
+  unanswered = "but line {frameless.line} gives no frame"
   var doubts = List<(Int, Text)>()
   if entries.first_where(entry => entry.frame() != :j2000) is some(other) {
-    doubts.push((other.line, "it's {other.frame().label}, but line {bare.line} gives no frame"))
+    doubts.push((other.line, "it's {other.frame().label}, {unanswered}"))
   }
 
-  if lines.find_where(line => frame_spoken_of(line) is not none) is some(at) {
-    frame = frame_spoken_of(lines[at]) else panic("it was just found")
-    reason = "the comment speaks of {frame.label} coordinates, but line {bare.line} gives no frame"
-    doubts.push((at + 1, reason))
-  }
-
-  if doubts.is_empty() and frame_in(bare_headers) is some((line, frame)) {
-    reason = "the header speaks of {frame.label} coordinates, but line {bare.line} gives no frame"
-    doubts.push((line, reason))
+  // A header isn't blamed beside a converted row, since its titles may be what converted that row.
+  if heard.first_where(remark => remark.frame() is not none) is some(remark)
+      and (remark.speaker == :comment or doubts.is_empty()) {
+    frame = remark.frame() else panic("it was just found")
+    reason = "the {remark.speaker.name} speaks of {frame.label} coordinates, {unanswered}"
+    doubts.push((remark.line, reason))
   }
 
   doubts + entries.filter_map(entry => own_doubt(entry, lines[entry.line - 1]))
-}
-
-fn frame_spoken_of(line: Str) -> Frame? {
-  comment = try cells.comment_in(line)
-  if line.trim_start().starts_with("#") {
-    wording.frame_in_possible_header(comment)
-  } else {
-    wording.frame_in(comment)
-  }
-}
-
-// The first header that speaks of a frame other than J2000, by its line.
-fn frame_in(bare_headers: BareHeaders) -> (Int, Frame)? {
-  claim (result is none)
-    == every header, _ in bare_headers { wording.frame_in_possible_header(header) is none }
-
-  for header, line in bare_headers {
-    if wording.frame_in_possible_header(header) is some(frame) { return (line, frame) }
-  }
-
-  none
 }
 
 fn own_doubt(entry: Entry, line: Str) -> (Int, Text)? {
@@ -560,9 +497,7 @@ spec fn has_first_frame(entry: Entry, chosen: Frame?) -> Bool {
 }
 
 // Whether every row is given a frame, or nothing speaks of any but J2000.
-spec fn is_beyond_doubt(entries: [Entry], lines: [Str], bare_headers: BareHeaders) -> Bool {
-  is_unspoken = (every line in lines { frame_spoken_of(line) is none })
-    and every header, _ in bare_headers { wording.frame_in_possible_header(header) is none }
+spec fn is_beyond_doubt(entries: [Entry], lines: [Str], is_unspoken: Bool) -> Bool {
   (every entry in entries { entry.given is not none })
     or (is_unspoken and every entry in entries {
       if entry.given is some(frame) {
@@ -633,9 +568,19 @@ spec fn is_placed(target: Target, entry: Entry, unit: Unit) -> Bool {
     and target.position == frames.to_j2000(written, target.written_in)
 }
 
-spec fn are_radians_named(lines: [Str], bare_headers: BareHeaders) -> Bool {
-  lines.any(line => is_about_radians(line))
-    or any header, _ in bare_headers { wording.speaks_of_radians(header) }
+// These two say whether a line does so in its comment, or as a header with no #.
+spec fn speaks_of_radians(line: Str) -> Bool {
+  (cells.comment_in(line) is some(comment) and wording.speaks_of_radians(comment))
+    or (is_bare_header(line) and wording.speaks_of_radians(line))
+}
+
+spec fn speaks_of_frame(line: Str) -> Bool {
+  if line.trim_start().strip_prefix("#") is some(comment) {
+    return wording.frame_in_possible_header(comment) is not none
+  }
+
+  (cells.comment_in(line) is some(comment) and wording.frame_in(comment) is not none)
+    or (is_bare_header(line) and wording.frame_in_possible_header(line) is not none)
 }
 
 // Whether there are plain decimal right ascensions and none of them is past 6.3, with or without
