@@ -29,6 +29,10 @@ pub fn split(line: Str, separator: Ascii?) -> List<Cell> {
   }
 }
 
+pub fn texts(line: Str, separator: Ascii?) -> List<Text> {
+  split(line, separator).map(cell => cell.text)
+}
+
 // Whether a cell opens a quote that the line doesn't close, as a note of several lines does.
 pub fn has_open_quote(line: Str) -> Bool {
   line.has('"')

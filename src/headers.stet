@@ -1,10 +1,11 @@
 // Reads a list's header, and the rows below it.
 import ./angles { Unit }
 import ./cells
+import ./comments
 import ./frames { Frame }
 import ./mentions
 import ./rows { Row }
-import ./titles { Pair, Title }
+import ./titles { Pair, Title, dec_column, has_both_angles, ra_column }
 
 pub type Header {
   pair: Pair,
@@ -29,9 +30,6 @@ pub table Flaw   | message: Str {
   two_frames     | "the titles of the two angles don't agree on J2000 or B1950"
 }
 
-// A comment with one of these is a sentence, whose words aren't all columns.
-const prose_words: List<Text> = ["and", "are", "for", "from", "in", "is", "of", "the", "with"]
-
 // Returns none if the line isn't a header. A comment's text comes without its #.
 pub fn read(line: Str, is_comment: Bool) -> Header? {
   separator = cells.separator_of(line)
@@ -55,7 +53,7 @@ pub fn read(line: Str, is_comment: Bool) -> Header? {
 }
 
 fn title_texts(line: Str, separator: Ascii?, pair: Pair) -> List<Text> {
-  if separator is none { titles.split_at_spaces(line, pair) } else { cell_texts(line, separator) }
+  if separator is none { titles.split_at_spaces(line, pair) } else { cells.texts(line, separator) }
 }
 
 fn is_readable(row: Str) -> Bool {
@@ -85,72 +83,68 @@ fn Header.completes(self, usual: Header) -> Bool {
   (shares_ra or shares_dec) and @has_one_pair() and @columns.count(title => title.is_axis()) >= 4
 }
 
+// Reads the line's titles with this pair for the position. Returns none if that makes no header.
 fn with_pair(pair: Pair, texts: [Text], separator: Ascii?, is_comment: Bool) -> Header? {
   columns = texts.map(text => pair.title_of(text))
-
-  // A comment may only give the unit, as in "# RA in hours".
-  is_about_ra = pair == :usual and is_comment and columns.first() is some(:ra(some(_)))
   has_both = has_both_angles(columns)
-  if not is_about_ra and not has_both { return none }
-  if pair == :l_b and is_comment and separator is none and are_stray_letters(texts, columns) {
+  if not has_both and not (is_comment and comments.gives_only_unit(pair, columns)) { return none }
+
+  position = position_titles(texts, columns)
+  if pair == :b1950 and not position.any(text => titles.has_b1950(text)) { return none }
+
+  is_prose = is_comment and comments.is_prose(texts, columns, separator)
+  if is_comment and comments.is_in_passing(pair, texts, columns, separator, is_prose) {
     return none
   }
 
-  is_prose = is_comment and (not has_both or is_sentence(texts, columns, separator))
-
-  // In "Barnard's Star RA and Dec to follow", "Star" is no title.
-  is_phrase = separator is none and texts.get(ra_column(columns) + 1) == "and"
-  has_name = columns.has(:name) and not is_phrase
-  var flaw: Flaw? = none
-  if not is_prose and is_abreast(pair, texts, columns, separator) { flaw = :abreast }
-
-  // "# RA in min, Dec in deg" is prose, but still lists the columns.
-  if (not is_prose or separator is not none)
-      and titles.is_ra_in_sixtieths(titles.as_j2000(texts[ra_column(columns)])) {
-    flaw = :sixtieths
-  }
-
-  position = position_titles(texts, columns)
   is_j2000 = position.any(text => titles.has_j2000(text))
-  if pair == :b1950 and not position.any(text => titles.has_b1950(text)) { return none }
-  if pair == :b1950 and is_j2000 { flaw = :two_frames }
-  frame: Frame? = match pair {
-    :usual => if is_j2000 { :j2000 } else { none }
-    :b1950 => :b1950
-    :l_b | :glon_glat => :galactic
-  }
-
-  later = if is_prose { List<Title>() } else { later_titles(texts, columns, separator) }
-  header = Header {
-    pair,
-    frame,
-    columns,
-    later,
+  Header {
+    frame: frame_of(pair, is_j2000),
+    later: if is_prose { List<Title>() } else { later_titles(texts, columns, separator) },
     name_column: titles.name_column(texts, columns),
     separator,
     is_comment,
     may_be_split: has_both and has_room_for_minutes(texts, columns),
     is_southern: has_both and titles.ends_in_south(texts[dec_column(columns)]),
     is_prose,
-    has_name,
-    flaw,
-  }
-
-  // A remark may be about the rows' angles if it has them side by side, as "l b size in arcmin"
-  // does, or says nothing else, as in "l and b".
-  is_adjacent = has_both and (ra_column(columns) - dec_column(columns)).abs() == 1
-  says_more = any at, text in texts { not columns[at].is_axis() and text != "and" }
-  if pair != :usual and header.is_only_remark() and says_more and not is_adjacent {
-    none
-  } else {
-    header
+    has_name: columns.has(:name) and not is_phrase(texts, columns, separator),
+    flaw: worst_flaw(pair, texts, columns, separator, is_prose, is_j2000),
+    pair,
+    columns,
   }
 }
 
-// Whether its L and B are just in passing, as in "B V R L photometry".
-fn are_stray_letters(texts: [Text], columns: [Title]) -> Bool {
-  (l, b) = (ra_column(columns), dec_column(columns))
-  (l - b).abs() > 1 and not columns.has(:name) and not (texts[l].has('l') and texts[b].has('b'))
+// `is_j2000` is whether a title of the position says so.
+table frame_of(pair: Pair, is_j2000: Bool) -> Frame? {
+  :usual             | true  => :j2000
+  :usual             | false => none
+  :b1950             | _     => :b1950
+  :l_b or :glon_glat | _     => :galactic
+}
+
+// A header is only given one reason, which is the first of these that applies.
+fn worst_flaw(
+  pair: Pair,
+  texts: [Text],
+  columns: [Title],
+  separator: Ascii?,
+  is_prose: Bool,
+  is_j2000: Bool,
+) -> Flaw? {
+  if pair == :b1950 and is_j2000 { return :two_frames }
+
+  // "# RA in min, Dec in deg" is prose, but still lists the columns.
+  if (not is_prose or separator is not none)
+      and titles.is_ra_in_sixtieths(titles.as_j2000(texts[ra_column(columns)])) {
+    return :sixtieths
+  }
+
+  if not is_prose and is_abreast(pair, texts, columns, separator) { :abreast } else { none }
+}
+
+// In "Barnard's Star RA and Dec to follow", "Star" is no title.
+fn is_phrase(texts: [Text], columns: [Title], separator: Ascii?) -> Bool {
+  separator is none and texts.get(ra_column(columns) + 1) == "and"
 }
 
 // Whether each angle is followed by a column that isn't an angle's, in any frame.
@@ -227,27 +221,9 @@ fn is_abreast(pair: Pair, texts: [Text], columns: [Title], separator: Ascii?) ->
   Set.of(names).size < names.size
 }
 
-fn has_both_angles(columns: [Title]) -> Bool {
-  columns.any(title => title is :ra(_)) and columns.has(:dec)
-}
-
-// What's wrong with a comment that gives us no columns, if it seems to give the next row's.
-pub fn flaw_above(comment: Str, row_cells: cells.Count?) -> Flaw? {
-  if row_cells is some(below) and cells.count(comment) is some(own) and own.matches(below) {
-    // As in "name,z,alpha,delta".
-    columns = cell_texts(comment, cells.separator_of(comment)).map(text => titles.read(text))
-    if columns.has(:name) and not has_both_angles(columns) { return :unknown_angles }
-  }
-
-  // As in "name RA(arcmin) Dec(arcmin)".
-  shortened = try titles.with_short_units(comment)
-  flaw = read(shortened, is_comment: true)?.flaw
-  if flaw == :sixtieths and read(comment, is_comment: true) is none { flaw } else { none }
-}
-
 // Whether a placeholder follows an angle's title as its own word, as in "Vega RA ? Dec ?".
 pub fn awaits_position(line: Str) -> Bool {
-  texts = cell_texts(line, cells.separator_of(line)).map(cell => without_punctuation(cell))
+  texts = cells.texts(line, cells.separator_of(line)).map(cell => without_punctuation(cell))
   if not texts.any(text => text.words().any(word => rows.is_placeholder(word))) { return false }
   pair = read(line, is_comment: false)?.pair else Pair.usual
   pieces = texts.flat_map(text => titles.split_at_spaces(text, pair))
@@ -274,23 +250,6 @@ fn is_value(text: Str) -> Bool {
   not (angle.style == :plain and rest.trim_start().get(0) is some(next) and next.is_letter())
 }
 
-// A table's titles may have prose words too, as "RA in deg" and "time in s" do. So if the comment
-// begins like a table, only the other words before its last angle count.
-fn is_sentence(texts: [Text], columns: [Title], separator: Ascii?) -> Bool {
-  if separator is not none and columns.has(:name) { return false }
-  begins_table = (columns[0] == :name or (separator is not none and not columns[0].is_axis()))
-    and not texts.any(text => text.ends_with(":"))
-  end = columns.find_last_where(title => title.is_axis()) else panic("a header has an angle")
-  any at, text in texts {
-    (not begins_table or (at < end and not columns[at].is_axis()))
-      and text.words().any(word => prose_words.has(word.lower_ascii()))
-  }
-}
-
-fn cell_texts(line: Str, separator: Ascii?) -> List<Text> {
-  cells.split(line, separator).map(cell => cell.text)
-}
-
 // The unit that it gives for right ascensions.
 pub fn Header.unit(self) -> Unit? {
   if @columns[ra_column(@columns)] is :ra(unit) { unit } else { none }
@@ -307,10 +266,9 @@ pub fn Header.is_certain(self) -> Bool {
   not @is_comment or (not @is_prose and @separator is not none and @columns.has(:name))
 }
 
-// Whether it can't give a row's columns, unlike "# ra,dec,time in s", which may be prose too.
-pub fn Header.is_only_remark(self) -> Bool {
-  @is_prose
-    and (@separator is none or not @columns.has(:dec) or @columns.all(title => title.is_axis()))
+// Whether it's a comment that can't give a row's columns.
+pub fn Header.gives_no_columns(self) -> Bool {
+  @is_prose and not comments.could_list_columns(@columns, @separator)
 }
 
 // How another header's reading of a line differs from a row.
@@ -325,10 +283,6 @@ pub fn Header.difference_from(self, row: Row, line: Str, chosen: Frame?) -> Diff
   }
 
   if @name_column is not none and own.name != row.name { :name } else { :nothing }
-}
-
-fn ra_column(columns: [Title]) -> Size {
-  columns.find_where(title => title is :ra(_)) else panic("a header has this column")
 }
 
 pub fn Header.read_row(self, line: Str) -> Row {
@@ -364,7 +318,7 @@ fn Header.find_row(self, line: Str) -> Row {
   // the row is read as if there were no header.
   claim if succeeds {
     row = result
-    all = cell_texts(line, @separator)
+    all = cells.texts(line, @separator)
     takes_sign(row, all, @columns)
       or takes_sign(
         row,
@@ -380,7 +334,7 @@ fn Header.find_row(self, line: Str) -> Row {
   }
 
   if @separator is not none and @columns.has(:dec) and @has_one_pair() {
-    texts = cell_texts(line, @separator)
+    texts = cells.texts(line, @separator)
     if texts.size == @columns.size { return @row_by_position(texts) }
 
     // Tabs that line up the columns come in any number.
@@ -413,7 +367,7 @@ spec fn is_same_target(a: Row, b: Row) -> Bool {
 // Finds the position as if there were no header, and the rest by the titles as far as they fit.
 fn Header.search(self, line: Str) -> Row {
   if @separator is not none and not @is_prose {
-    texts = cell_texts(line, @separator)
+    texts = cells.texts(line, @separator)
     if texts.size == @columns.size {
       found = Row { ..rows.read(line), mention: mentions.in_cells(texts, @columns) }
       if @name_column is some(at) { return Row { ..found, name: texts[at] } }
@@ -511,8 +465,6 @@ spec fn takes_sign(row: Row, texts: [Text], columns: [Title]) -> Bool {
     and at < texts.size
     and (row.dec.sign == :minus) == angles.starts_with_dash(texts[at])
 }
-
-fn dec_column(columns: [Title]) -> Size { columns.find(:dec) else panic("the caller has checked") }
 
 // Whether its first two angles' columns are plainly the position. They aren't if an angle is split,
 // as by "ra_h,ra_m,ra_s", or if another title passes for one, as in "De,ra,dec".

@@ -67,3 +67,12 @@ test "a column whose title passes for an angle's is never read in place of the r
   answer = shown(titles.join(","), row.join(","))
   expect answer == found or answer == "column_order"
 }
+
+fn flaw(header: Str) -> Flaw? { read(header, is_comment: false)?.flaw }
+
+test flaw {
+  "name,ra,dec"                                 => none
+  "name,ra,dec,name,ra,dec"                     => :abreast
+  "name,ra (min),dec,name,ra,dec"               => :sixtieths
+  "name,RA1950 (min),DE2000,name,RA1950,DE2000" => :two_frames
+}

@@ -3,6 +3,7 @@
 import unicode
 import ./angles { Angle, Unit }
 import ./cells
+import ./comments
 import ./convention { Clue, Convention, Written }
 import ./frames { Frame }
 import ./headers { Header }
@@ -231,17 +232,17 @@ fn Draft.add_header(edit self, line: Int, take header: Header) {
 
 // A comment that seems to give this row's columns where no header does, and its line.
 fn Draft.take_flawed_comment(edit self, row: Str) -> (Int, headers.Flaw)? {
-  comments = replace(edit @comments, [])
-  if comments.is_empty() or @has_columns() { return none }
+  above = replace(edit @comments, [])
+  if above.is_empty() or @has_columns() { return none }
   row_cells = cells.count(row)
-  for (line, comment) in comments {
-    if headers.flaw_above(comment, row_cells) is some(flaw) { return (line, flaw) }
+  for (line, comment) in above {
+    if comments.flaw_above(comment, row_cells) is some(flaw) { return (line, flaw) }
   }
 
   none
 }
 
-fn Draft.has_columns(self) -> Bool { @header is some(header) and not header.is_only_remark() }
+fn Draft.has_columns(self) -> Bool { @header is some(header) and not header.gives_no_columns() }
 
 fn Draft.refuse(edit self, line: Int, reason: Str) { @problems.push((line, reason)) }
 

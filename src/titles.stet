@@ -7,6 +7,18 @@ pub fn Title.is_axis(self) -> Bool { self is :ra(_) | :dec }
 
 pub fn Title.is_about_frame(self) -> Bool { self is :equinox | :epoch }
 
+pub fn has_both_angles(columns: [Title]) -> Bool {
+  columns.any(title => title is :ra(_)) and columns.has(:dec)
+}
+
+pub fn ra_column(columns: [Title]) -> Size {
+  columns.find_where(title => title is :ra(_)) else panic("a header has this column")
+}
+
+pub fn dec_column(columns: [Title]) -> Size {
+  columns.find(:dec) else panic("the caller has checked")
+}
+
 // In these lists, a word comes before any that it starts with.
 const ra_words: List<Text> = ["rightascension", "ra"]
 const dec_words: List<Text> = ["declination", "decl", "dec", "de"]
