@@ -1,24 +1,23 @@
-// Reads a list's header, and the rows below it.
+// Recognizes a header, and works out what its titles say about the rows below it.
 import ./angles { Unit }
 import ./cells
 import ./comments
 import ./frames { Frame }
-import ./mentions
-import ./rows { Row }
+import ./rows
 import ./titles { Pair, Title, dec_column, has_both_angles, ra_column }
 
 pub type Header {
   pair: Pair,
   pub readonly frame: Frame?,  // what the titles of the position say
-  columns: List<Title>,
-  later: List<Title>,  // the titles of the words after a position that's searched for
-  name_column: Size?,  // the column with the best title for the name, which may be one such as "ID"
-  separator: Ascii?,
-  is_comment: Bool,
-  may_be_split: Bool,  // whether each angle's next column could have its minutes
-  is_southern: Bool,   // whether the declination's title says south
-  pub readonly is_prose: Bool,
-  pub readonly has_name: Bool,  // whether it has a title for the name
+  pub readonly columns: List<Title>,
+  pub readonly later: List<Title>,  // the titles of the words after a position that's searched for
+  pub readonly name_column: Size?,  // the column with the best title for the name, such as "ID"
+  pub readonly separator: Ascii?,
+  pub readonly is_comment: Bool,
+  pub readonly is_prose: Bool,      // whether it's a comment whose words aren't all columns
+  pub readonly may_be_split: Bool,  // whether each angle's next column could have its minutes
+  pub readonly is_southern: Bool,   // whether the declination's title says south
+  pub readonly has_name: Bool,      // whether it has a title for the name
   pub readonly flaw: Flaw?,
 }
 
@@ -271,199 +270,9 @@ pub fn Header.gives_no_columns(self) -> Bool {
   @is_prose and not comments.could_list_columns(@columns, @separator)
 }
 
-// How another header's reading of a line differs from a row.
-pub type Difference = nothing | name | position
-
-// A position in another frame is another position. A name that it only guesses is no other name.
-pub fn Header.difference_from(self, row: Row, line: Str, chosen: Frame?) -> Difference {
-  own = @read_row(line) catch _ { return :position }
-  frame = own.frame(chosen) else row.mention.stated else own.mention.hint else Frame.j2000
-  if own.ra != row.ra or own.dec != row.dec or frame != (row.frame(chosen) else Frame.j2000) {
-    return :position
-  }
-
-  if @name_column is not none and own.name != row.name { :name } else { :nothing }
-}
-
-pub fn Header.read_row(self, line: Str) -> Row {
-  // The titles' frame is never lost, and never contradicts the row's own.
-  claim if succeeds and not @is_prose { result.titled == @frame }
-  claim if succeeds and result.mention.stated is some(own) {
-    result.titled is none or result.titled == own
-  }
-
-  // The angles are those that were found, with their signs.
-  claim if succeeds {
-    @find_row(line) returns found and is_same_target(found, result)
-  }
-
-  var row = @find_row(line)
-  if @is_southern and row.dec.sign == :unsigned { fail rows.Problem.sign_apart }
-  frame = @frame else return row
-  if @is_prose and row.neighbors is not none {
-    // A sentence whose titles don't fit the row may be about something else.
-    if frame != :j2000 { row.mention.hint = frame }
-  } else {
-    if row.mention.stated is some(own) and own != frame { fail rows.Problem.two_frames }
-    row.titled = frame
-  }
-
-  row
-}
-
-fn Header.find_row(self, line: Str) -> Row {
-  claim if succeeds { result.titled is none }
-
-  // The sign is that of the cell below the declination's title, counting empty cells or not, unless
-  // the row is read as if there were no header.
-  claim if succeeds {
-    row = result
-    all = cells.texts(line, @separator)
-    takes_sign(row, all, @columns)
-      or takes_sign(
-        row,
-        all.filter(text => not text.is_empty()),
-        @columns.filter(title => title != :blank),
-      )
-      or (rows.read(line) returns found and is_same_target(found, row))
-      or (rows.read(line) returns found
-        and @name_column is some(at)
-        and all.get(at) is some(name)
-        and is_same_target(Row { ..found, name }, row))
-      or (rows.read(line, @later) returns found and is_same_target(found, row))
-  }
-
-  if @separator is not none and @columns.has(:dec) and @has_one_pair() {
-    texts = cells.texts(line, @separator)
-    if texts.size == @columns.size { return @row_by_position(texts) }
-
-    // Tabs that line up the columns come in any number.
-    filled = texts.filter(text => not text.is_empty())
-    titled = @columns.filter(title => title != :blank)
-    if @separator == '\t' and filled.size == titled.size {
-      if @is_split(filled, titled) { fail rows.Problem.split_angles }
-      name = @name_column.map(at => @columns[..at].count(title => title != :blank))
-      return row_in(filled, titled, name)
-    }
-
-    // A comment may be prose, so it's only followed where it fits.
-    if texts.size > 1 and not @is_comment {
-      last_needed = max(ra_column(@columns), dec_column(@columns))
-      if texts.size > @columns.size or texts.size <= last_needed { fail rows.Problem.cell_count }
-      return @row_by_position(texts)
-    }
-  }
-
-  if not @allows_search() { fail rows.Problem.column_order }
-  searched = @search(line)
-  if @suggests_shift(searched) { fail rows.Problem.two_readings }
-  searched
-}
-
-spec fn is_same_target(a: Row, b: Row) -> Bool {
-  a.name == b.name and a.ra == b.ra and a.dec == b.dec
-}
-
-// Finds the position as if there were no header, and the rest by the titles as far as they fit.
-fn Header.search(self, line: Str) -> Row {
-  if @separator is not none and not @is_prose {
-    texts = cells.texts(line, @separator)
-    if texts.size == @columns.size {
-      found = Row { ..rows.read(line), mention: mentions.in_cells(texts, @columns) }
-      if @name_column is some(at) { return Row { ..found, name: texts[at] } }
-      is_name_sure = lone_column(@columns) is some(at) and not texts[at].is_empty()
-      return Row { ..found, is_name_sure }
-    }
-  }
-
-  var row = rows.read(line, @later)
-  if @may_miss_name(line) { row.is_name_sure = false }
-
-  // Under "Equinox RA Dec", the frame is where the name would be.
-  if not @is_prose and @columns[0].is_about_frame() { row.mention.add_cells([row.name], @columns) }
-  row
-}
-
-// Whether a search may pass over the column for the name, as under "Priority RA Dec Name". It takes
-// all that's before the position, or else the first cell after it.
-fn Header.may_miss_name(self, line: Str) -> Bool {
-  name = @name_column else return false
-  if @is_prose or name < dec_column(@columns) { return false }
-  is_next = @columns[dec_column(@columns)..name].all(title => title is :dec | :blank)
-  @columns[..ra_column(@columns)].any(title => title != :blank)
-    or (not is_next and cells.separator_of(line) is not none)
-}
-
-// A magnitude or the end of a name seldom has this many decimal places.
-const fine_places = 3
-
-// Whether the count of its later columns suggests that the position is one number to either side,
-// as for "X 150 2.2 18.5" under "Name RA Dec Mag", or "KOI 72.01 28.68 50.24" under "Name RA Dec".
-fn Header.suggests_shift(self, row: Row) -> Bool {
-  neighbors = row.neighbors else return false
-  if @is_prose or (@is_comment and not @columns.has(:name)) { return false }
-  is_coarse = min(row.ra.places else 0, row.dec.places else 0) < fine_places
-  if row.ra.style != :plain or not is_coarse { return false }
-
-  later = @columns[dec_column(@columns) + 1..].count(title => title != :blank)
-  if neighbors.words_after > later {
-    // A remark may have any number of words, but seldom begins with a number.
-    return neighbors.numbers_after >= max(later, 1) and row.dec.sign == :unsigned
-  }
-
-  neighbors.words_after < later and neighbors.has_number_before and row.ra.declination() is not none
-}
-
-// Reads each cell by the title with as many separators before it.
-fn Header.row_by_position(self, texts: [Text]) -> Row {
-  claim if succeeds { takes_sign(result, texts, @columns) }
-
-  if @is_split(texts, @columns) { fail rows.Problem.split_angles }
-
-  // A cell in a gap between titles shows that the tabs may only line things up.
-  last_needed = max(ra_column(@columns), dec_column(@columns))
-  if @separator == '\t'
-      and (any at in 1..last_needed { @columns[at] == :blank and not texts[at].is_empty() }) {
-    fail rows.Problem.column_order
-  }
-
-  var row = row_in(texts, @columns, @name_column)
-  if @separator == '\t' {
-    if row.dec.sign == :unsigned and has_sign_in_gap(texts, @columns) {
-      fail rows.Problem.sign_apart
-    }
-
-    row.mention.add_gaps(texts, @columns)
-  }
-
-  row
-}
-
-// Where tabs line a table up, the sign's cell may fall in a gap after the position.
-fn has_sign_in_gap(texts: [Text], columns: [Title]) -> Bool {
-  later = dec_column(columns) + 1
-  (any at in later..columns.size { columns[at] == :sign and (texts.get(at) else "") == "" })
-    and any at in later..texts.size { columns[at] == :blank and not leaves_north(texts[at]) }
-}
-
-// Whether both angles are whole numbers that seem to go on in the next cell, as under "RA,,,Dec,,".
-fn Header.is_split(self, texts: [Text], columns: [Title]) -> Bool {
-  @may_be_split and [ra_column(columns), dec_column(columns)].all(at => {
-    // Tabs that line up the columns come in any number.
-    var next = at + 1
-    while @separator == '\t' and texts.get(next) == "" and columns[next] == :blank { next += 1 }
-    texts.get(next)?.get(0) is some('0'..='9')
-      and not columns[next].is_axis()
-      and angles.parse(texts[at]) is some(angle)
-      and angle.is_whole()
-  })
-}
-
-// Whether the declination is negative just if its cell begins with a dash.
-spec fn takes_sign(row: Row, texts: [Text], columns: [Title]) -> Bool {
-  columns.find(:dec) is some(at)
-    and at < texts.size
-    and (row.dec.sign == :minus) == angles.starts_with_dash(texts[at])
+// Whether each angle has one column, which a row's separators lead to.
+pub fn Header.has_plain_columns(self) -> Bool {
+  @separator is not none and @columns.has(:dec) and @has_one_pair()
 }
 
 // Whether its first two angles' columns are plainly the position. They aren't if an angle is split,
@@ -477,7 +286,7 @@ fn Header.has_one_pair(self) -> Bool {
 }
 
 // Whether a row can be read as if there were no header: a name, and then the two angles in order.
-fn Header.allows_search(self) -> Bool {
+pub fn Header.allows_search(self) -> Bool {
   columns = @columns.filter(title => title != :blank)
   ra = ra_column(columns)
   dec = columns.find(:dec) else return true
@@ -488,49 +297,4 @@ fn Header.allows_search(self) -> Bool {
   is_split = between.size == 2 and between.all(title => title is :ra(_))
   has_only_names = ra <= 1 or columns[1..ra].all(title => title == :name)
   @is_prose or (has_only_names and (between.is_empty() or is_split))
-}
-
-fn row_in(texts: [Text], columns: [Title], name_column: Size?) -> Row {
-  claim if succeeds { takes_sign(result, texts, columns) }
-
-  at = dec_column(columns)
-  ra = angles.parse(texts[ra_column(columns)]) else fail rows.Problem.no_position
-  dec = angles.parse(texts[at]) else fail rows.Problem.no_position
-
-  if dec.sign == :unsigned and has_sign_apart(texts, columns, at) { fail rows.Problem.sign_apart }
-
-  name = name_column else columns.find_where(title => title is :other | :equinox | :epoch)
-  Row {
-    name: if name is some(column) and column < texts.size { texts[column] } else { "" },
-    is_name_sure: name_column is not none or name == lone_column(columns),
-    ra,
-    dec,
-    mention: mentions.in_cells(texts, columns),
-  }
-}
-
-// The only column before the position that has a title.
-fn lone_column(columns: [Title]) -> Size? {
-  before = columns[..min(ra_column(columns), dec_column(columns))]
-  if before.count(title => title != :blank) > 1 { return none }
-  before.find_where(title => title != :blank)
-}
-
-// Whether another cell may make the declination in column `at` south. A dash in just any column may
-// only stand for a missing value.
-fn has_sign_apart(texts: [Text], columns: [Title], at: Size) -> Bool {
-  any column, text in texts {
-    if columns[column] == :sign {
-      not leaves_north(text)
-    } else if column == at - 1 {
-      angles.minus_signs.has(text) or rows.is_south(text)
-    } else {
-      column == at + 1 and rows.is_south(text)
-    }
-  }
-}
-
-// There's no end to the ways of saying south, so any other cell for the sign may be one.
-fn leaves_north(sign: Str) -> Bool {
-  sign.lower_ascii() is "" | "+" | "n" | "north" | "northern" or sign.to_float() == 1.0
 }

@@ -10,6 +10,7 @@ import ./headers { Header }
 import ./remarks { BareHeaders, Remark }
 import ./rows { Neighbors, Row }
 import ./sky
+import ./tables
 import ./wording
 
 // Its position is J2000, whichever frame it was written in.
@@ -201,14 +202,14 @@ fn Draft.add_line(edit self, line: Int, whole_text: Str) {
   }
 
   row = (if @header is some(header) {
-    header.read_row(text)
+    tables.read_row(header, text)
   } else {
     rows.read(text)
   }) catch problem {
     return @refuse(line, problem.message)
   }
 
-  differences = @possible_headers.map(header => header.difference_from(row, text, @chosen))
+  differences = @possible_headers.map(header => tables.difference_from(header, row, text, @chosen))
   if differences.has(:position) {
     return @refuse(line, "a comment above it looks like a header, and gives another position")
   }
@@ -476,7 +477,7 @@ spec fn are_noted(bare_headers: BareHeaders, lines: [Str]) -> Bool {
 spec fn row_under(header: Header?, line: Str) -> Row? {
   text = cells.before_comment(line)
   if header is some(above) {
-    if above.read_row(text) returns row { row } else { none }
+    if tables.read_row(above, text) returns row { row } else { none }
   } else {
     if rows.read(text) returns row { row } else { none }
   }

@@ -18,16 +18,6 @@ pub fn Mention.add_cells(edit self, texts: [Text], columns: [Title]) {
   }
 }
 
-// Where tabs line a table up, the frame's cell may fall in a gap between titles.
-pub fn Mention.add_gaps(edit self, texts: [Text], columns: [Title]) {
-  if not columns.any(title => title.is_about_frame()) { return }
-  for at, title in columns.first_items(texts.size) {
-    if title == :blank and frames.named(texts[at]) is some(frame) and frame != :j2000 {
-      @hint = frame
-    }
-  }
-}
-
 pub fn in_cells(texts: [Text], columns: [Title]) -> Mention {
   var mention = Mention {}
   mention.add_cells(texts, columns)
