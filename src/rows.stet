@@ -6,6 +6,7 @@ import ./angles { Angle }
 import ./cells
 import ./frames { Frame }
 import ./mentions { Mention }
+import ./signs
 import ./titles { Title }
 import ./tokens { Token }
 
@@ -63,7 +64,7 @@ pub fn read(line: Str, later: [Title] = []) -> Row {
   span = find_position(found)
   after = found[span.end..]
   if after.first_where(token => not is_unit_word(token)) is some(next) {
-    if is_south(next.text) and span.dec.sign == :unsigned { fail Problem.sign_apart }
+    signs.check_next_word(span.dec, next.text)
     if could_be_seconds(next, span.dec) { fail Problem.two_readings }
   }
 
@@ -92,10 +93,6 @@ spec fn takes_sign(line: [Token], span: Span) -> Bool {
     and (span.dec.sign == :minus)
       == any at in span.start..span.end { line[at].kind is :angle(angle) and angle.sign == :minus }
 }
-
-const punctuation = ascii_set("()[].,")
-
-pub fn is_south(word: Str) -> Bool { word.trim_chars(punctuation).lower_ascii() is "s" | "south" }
 
 fn is_plain(token: Token) -> Bool { token.angle() is some(angle) and angle.style == :plain }
 

@@ -5,6 +5,7 @@ import ./frames { Frame }
 import ./headers { Header }
 import ./mentions
 import ./rows { Problem, Row }
+import ./signs
 import ./tabs
 import ./titles { Title, dec_column, ra_column }
 
@@ -21,7 +22,7 @@ pub fn read_row(header: Header, line: Str) -> Row {
   }
 
   var row = find_row(header, line)
-  if header.is_southern and row.dec.sign == :unsigned { fail Problem.sign_apart }
+  signs.check_title(row.dec, header.is_southern)
   frame = header.frame else return row
   if header.is_prose and row.neighbors is not none {
     // A sentence whose titles don't fit the row may be about something else.
@@ -106,7 +107,7 @@ fn with_gaps(header: Header, texts: [Text]) -> Row {
 
   if tabs.may_shift_position(texts, columns) { fail Problem.column_order }
   var row = row_in(texts, columns, header.name_column)
-  if row.dec.sign == :unsigned and has_sign_in_gap(texts, columns) { fail Problem.sign_apart }
+  signs.check_gaps(row.dec, texts, columns)
   if tabs.frame_in_gap(texts, columns) is some(frame) { row.mention.hint = frame }
   row
 }
@@ -132,11 +133,9 @@ fn is_split(texts: [Text], columns: [Title], next_cell: fn(Size) -> Int) -> Bool
 fn row_in(texts: [Text], columns: [Title], name_column: Size?) -> Row {
   claim if succeeds { takes_sign(result, texts, columns) }
 
-  at = dec_column(columns)
   ra = angles.parse(texts[ra_column(columns)]) else fail Problem.no_position
-  dec = angles.parse(texts[at]) else fail Problem.no_position
-
-  if dec.sign == :unsigned and has_sign_apart(texts, columns, at) { fail Problem.sign_apart }
+  dec = angles.parse(texts[dec_column(columns)]) else fail Problem.no_position
+  signs.check_cells(dec, texts, columns)
 
   name = name_column else columns.find_where(title => title is :other | :equinox | :epoch)
   Row {
@@ -153,32 +152,6 @@ fn lone_column(columns: [Title]) -> Size? {
   before = columns[..min(ra_column(columns), dec_column(columns))]
   if before.count(title => title != :blank) > 1 { return none }
   before.find_where(title => title != :blank)
-}
-
-// Whether another cell may make the declination in column `at` south. A dash in just any column may
-// only stand for a missing value.
-fn has_sign_apart(texts: [Text], columns: [Title], at: Size) -> Bool {
-  any column, text in texts {
-    if columns[column] == :sign {
-      not leaves_north(text)
-    } else if column == at - 1 {
-      angles.minus_signs.has(text) or rows.is_south(text)
-    } else {
-      column == at + 1 and rows.is_south(text)
-    }
-  }
-}
-
-// There's no end to the ways of saying south, so any other cell for the sign may be one.
-fn leaves_north(sign: Str) -> Bool {
-  sign.lower_ascii() is "" | "+" | "n" | "north" | "northern" or sign.to_float() == 1.0
-}
-
-// Where tabs line a table up, the sign's cell may fall in a gap after the position.
-fn has_sign_in_gap(texts: [Text], columns: [Title]) -> Bool {
-  later = dec_column(columns) + 1
-  (any at in later..columns.size { columns[at] == :sign and (texts.get(at) else "") == "" })
-    and any at in later..texts.size { columns[at] == :blank and not leaves_north(texts[at]) }
 }
 
 fn by_search(header: Header, line: Str) -> Row {

@@ -36,6 +36,8 @@ test shown {
   "name,ra,dec,sign", "X 1,15,-0.5,-"                      => found
   "name,ra,dec,sign", "X,15,0.5,+"                         => "X = 01:00:00.000 +00:30:00.00"
   "name,ra,dec,mag", "X,15,0.5,-"                          => "X = 01:00:00.000 +00:30:00.00"
+  "name,ra,dec,sign,equinox", "X,15,0.5,-,1975"            => "sign_apart"
+  "name,ra,dec (S),equinox", "X,15,0.5,1975"               => "unknown_frame"
   "name,De,ra,dec", "X,2.5,15,-0.5"                        => "column_order"
   "Name RA Dec Sign", "X 15.0 0.5 -"                       => "column_order"
   "Name Dec RA", "X 0.5 15.0"                              => "column_order"
