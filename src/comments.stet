@@ -2,6 +2,7 @@
 // or neither. `texts` are its cells or words, and `columns` are their titles.
 import ./cells
 import ./headers { Flaw }
+import ./names
 import ./titles { Pair, Title, dec_column, has_both_angles, ra_column }
 
 // As "# RA in hours" does.
@@ -19,7 +20,7 @@ const prose_words: List<Text> = ["and", "are", "for", "from", "in", "is", "of", 
 // A table's titles may have prose words too, as "RA in deg" and "time in s" do. So if the comment
 // begins like a table, only the other words before its last angle count.
 fn is_sentence(texts: [Text], columns: [Title], separator: Ascii?) -> Bool {
-  if separator is not none and columns.has(:name) { return false }
+  if separator is not none and names.marks_header(columns) { return false }
   begins_table = (columns[0] == :name or (separator is not none and not columns[0].is_axis()))
     and not texts.any(text => text.ends_with(":"))
   end = columns.find_last_where(title => title.is_axis()) else panic("a header has an angle")
@@ -59,7 +60,7 @@ pub fn is_in_passing(
 // As in "B V R L photometry".
 fn are_stray_letters(texts: [Text], columns: [Title]) -> Bool {
   are_small = texts[ra_column(columns)].has('l') and texts[dec_column(columns)].has('b')
-  not are_small and not columns.has(:name)
+  not are_small and not names.marks_header(columns)
 }
 
 // What's wrong with a comment that gives us no columns, if it seems to give the next row's.
@@ -67,7 +68,7 @@ pub fn flaw_above(comment: Str, row_cells: cells.Count?) -> Flaw? {
   if row_cells is some(below) and cells.count(comment) is some(own) and own.matches(below) {
     // As in "name,z,alpha,delta".
     columns = cells.texts(comment, cells.separator_of(comment)).map(text => titles.read(text))
-    if columns.has(:name) and not has_both_angles(columns) { return :unknown_angles }
+    if names.marks_header(columns) and not has_both_angles(columns) { return :unknown_angles }
   }
 
   // As in "name RA(arcmin) Dec(arcmin)".

@@ -3,6 +3,7 @@ import ./angles { Unit }
 import ./cells
 import ./comments
 import ./frames { Frame }
+import ./names
 import ./rows
 import ./titles { Pair, Title, dec_column, has_both_angles, ra_column }
 
@@ -11,13 +12,13 @@ pub type Header {
   pub readonly frame: Frame?,  // what the titles of the position say
   pub readonly columns: List<Title>,
   pub readonly later: List<Title>,  // the titles of the words after a position that's searched for
-  pub readonly name_column: Size?,  // the column with the best title for the name, such as "ID"
+  pub readonly name_column: Size?,  // see names.best_column
   pub readonly separator: Ascii?,
   pub readonly is_comment: Bool,
-  pub readonly is_prose: Bool,      // whether it's a comment whose words aren't all columns
+  pub readonly is_prose: Bool,  // whether it's a comment whose words aren't all columns
   pub readonly may_be_split: Bool,  // whether each angle's next column could have its minutes
-  pub readonly is_southern: Bool,   // whether the declination's title says south
-  pub readonly has_name: Bool,      // whether it has a title for the name
+  pub readonly is_southern: Bool,  // whether the declination's title says south
+  pub readonly needs_rows: Bool,  // whether it may be a target with no position, if none follows it
   pub readonly flaw: Flaw?,
 }
 
@@ -100,13 +101,13 @@ fn with_pair(pair: Pair, texts: [Text], separator: Ascii?, is_comment: Bool) -> 
   Header {
     frame: frame_of(pair, is_j2000),
     later: if is_prose { List<Title>() } else { later_titles(texts, columns, separator) },
-    name_column: titles.name_column(texts, columns),
+    name_column: names.best_column(texts, columns),
     separator,
     is_comment,
     may_be_split: has_both and has_room_for_minutes(texts, columns),
     is_southern: has_both and titles.ends_in_south(texts[dec_column(columns)]),
     is_prose,
-    has_name: columns.has(:name) and not is_phrase(texts, columns, separator),
+    needs_rows: not names.marks_header(columns) or is_phrase(texts, columns, separator),
     flaw: worst_flaw(pair, texts, columns, separator, is_prose, is_j2000),
     pair,
     columns,
@@ -262,7 +263,7 @@ pub fn Header.without_angles(self, line: Str) -> Text {
 
 // Whether it can only be a header. Any other comment may just be a note on the rows below it.
 pub fn Header.is_certain(self) -> Bool {
-  not @is_comment or (not @is_prose and @separator is not none and @columns.has(:name))
+  not @is_comment or (not @is_prose and @separator is not none and names.marks_header(@columns))
 }
 
 // Whether it's a comment that can't give a row's columns.

@@ -25,7 +25,7 @@ pub data Target {
 pub type Outcome = accepted(targets: List<Target>, Convention) | held(reasons: List<Text>)
 
 // It has no `given` frame if nothing says which its row is in.
-data Entry { line: Int, row: Row, given: Frame?, is_name_sure: Bool }
+data Entry { line: Int, row: Row, given: Frame? }
 
 fn Entry.frame(self) -> Frame { @given else :j2000 }
 
@@ -168,7 +168,7 @@ fn Draft.add_line(edit self, line: Int, whole_text: Str) {
       and @entries[..@entries.size - 1] == old @entries
       and @entries[@entries.size - 1].line == line
       and has_first_frame(@entries[@entries.size - 1], @chosen)
-      and row_under(old @header, whole_text) == @entries[@entries.size - 1].row
+      and is_read_under(@entries[@entries.size - 1].row, old @header, whole_text)
   } else {
     @entries == old @entries
   }
@@ -201,7 +201,7 @@ fn Draft.add_line(edit self, line: Int, whole_text: Str) {
     return @refuse(line, "a quoted cell has to end on its own line")
   }
 
-  row = (if @header is some(header) {
+  var row = (if @header is some(header) {
     tables.read_row(header, text)
   } else {
     rows.read(text)
@@ -214,8 +214,8 @@ fn Draft.add_line(edit self, line: Int, whole_text: Str) {
     return @refuse(line, "a comment above it looks like a header, and gives another position")
   }
 
-  is_name_sure = row.is_name_sure and not differences.has(:name)
-  @entries.push(Entry { line, row, given: row.frame(@chosen), is_name_sure })
+  if differences.has(:name) { row.name.is_sure = false }
+  @entries.push(Entry { line, row, given: row.frame(@chosen) })
 }
 
 fn Draft.add_header(edit self, line: Int, take header: Header) {
@@ -267,7 +267,7 @@ fn Draft.check_ending(edit self, lines: [Str]) {
 fn is_nameless_header(line: Str) -> Bool {
   not line.trim_start().starts_with("#")
     and headers.read(cells.before_comment(line), is_comment: false) is some(header)
-    and not header.has_name
+    and header.needs_rows
 }
 
 // Refuses the decimal rows that look fine alone, but not beside the others.
@@ -412,8 +412,8 @@ fn Draft.convert(edit self, units: Convention) -> List<Target> {
     }
 
     targets.push(Target {
-      name: entry.row.name,
-      is_name_sure: entry.is_name_sure,
+      name: entry.row.name.text,
+      is_name_sure: entry.row.name.is_sure,
       line: entry.line,
       position,
       written_in: entry.frame(),
@@ -483,9 +483,17 @@ spec fn row_under(header: Header?, line: Str) -> Row? {
   }
 }
 
+// Whether it's what the header makes of the line, apart from any further doubt about its name.
+spec fn is_read_under(row: Row, header: Header?, line: Str) -> Bool {
+  row_under(header, line) is some(found)
+    and row == Row { ..found, name: row.name }
+    and row.name.text == found.name.text
+    and (found.name.is_sure or not row.name.is_sure)
+}
+
 spec fn is_read_from(entry: Entry, lines: [Str]) -> Bool {
   1 <= entry.line <= lines.size
-    and any header: Header? { row_under(header, lines[entry.line - 1]) == entry.row }
+    and any header: Header? { is_read_under(entry.row, header, lines[entry.line - 1]) }
 }
 
 // Whether its frame is the row's own, or else the option's, or else its titles', and its titles
@@ -561,8 +569,8 @@ spec fn is_placed(target: Target, entry: Entry, unit: Unit) -> Bool {
   size = ticks_in(dec)
   if around < 0 or around >= sky.full_circle or size < 0 or size > 90 * sky.degree { return false }
   written = sky.Position { ra: around, dec: sky.Declination { is_south: dec.sign == :minus, size } }
-  target.name == name
-    and target.is_name_sure == entry.is_name_sure
+  target.name == name.text
+    and target.is_name_sure == name.is_sure
     and target.line == entry.line
     and ra.sign != :minus
     and not (entry.given == :galactic and ra.letter == :hours)

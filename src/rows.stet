@@ -6,14 +6,14 @@ import ./angles { Angle }
 import ./cells
 import ./frames { Frame }
 import ./mentions { Mention }
+import ./names { Name }
 import ./signs
 import ./titles { Title }
 import ./tokens { Token }
 
 // It has no `neighbors` if a header said where the position is.
 pub data Row {
-  name: Text,
-  is_name_sure: Bool = true,  // false if its header suggests that another cell may be the name
+  name: Name,
   ra: Angle,
   dec: Angle,
   neighbors: Neighbors? = none,
@@ -75,7 +75,13 @@ pub fn read(line: Str, later: [Title] = []) -> Row {
   }
 
   mention = mentions.after_position(after, later, has_tabs: line.has('\t'))
-  Row { name: name_of(found[..span.start], after), ra: span.ra, dec: span.dec, neighbors, mention }
+  Row {
+    name: names.around_position(found[..span.start], after),
+    ra: span.ra,
+    dec: span.dec,
+    neighbors,
+    mention,
+  }
 }
 
 fn tokens_of(line: Str) -> List<Token> {
@@ -95,17 +101,6 @@ spec fn takes_sign(line: [Token], span: Span) -> Bool {
 }
 
 fn is_plain(token: Token) -> Bool { token.angle() is some(angle) and angle.style == :plain }
-
-// The name is all that comes before the position, or else the cell after it.
-fn name_of(before: [Token], after: [Token]) -> Text {
-  name = words_of(before)
-  if not name.is_empty() or after.is_empty() { return name }
-  words_of(after[..1 + (after[1..].find_where(token => token.starts_cell) else after.size - 1)])
-}
-
-fn words_of(part: [Token]) -> Text {
-  part.filter(token => token.kind != :empty_cell).map(token => token.text).join(" ")
-}
 
 fn find_position(line: [Token]) -> Span {
   claim if succeeds { takes_sign(line, result) }

@@ -5,7 +5,7 @@ fn shown(line: Str) -> Text {
   row = read(line) catch problem { return problem.name }
   ra = row.ra.right_ascension(row.ra.letter else :degrees) else return "out of range"
   dec = row.dec.declination() else return "out of range"
-  "{row.name} = {sky.ra_text(ra)} {sky.dec_text(dec)}"
+  "{row.name.text} = {sky.ra_text(ra)} {sky.dec_text(dec)}"
 }
 
 test "a position is found in every style, between any name and any other columns" {

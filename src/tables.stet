@@ -4,6 +4,7 @@ import ./cells
 import ./frames { Frame }
 import ./headers { Header }
 import ./mentions
+import ./names
 import ./rows { Problem, Row }
 import ./signs
 import ./tabs
@@ -53,7 +54,7 @@ fn find_row(header: Header, line: Str) -> Row {
       or (rows.read(line) returns found
         and header.name_column is some(at)
         and all.get(at) is some(name)
-        and is_same_target(Row { ..found, name }, row))
+        and is_same_target(Row { ..found, name: names.Name { text: name } }, row))
       or (rows.read(line, header.later) returns found and is_same_target(found, row))
   }
 
@@ -137,21 +138,8 @@ fn row_in(texts: [Text], columns: [Title], name_column: Size?) -> Row {
   dec = angles.parse(texts[dec_column(columns)]) else fail Problem.no_position
   signs.check_cells(dec, texts, columns)
 
-  name = name_column else columns.find_where(title => title is :other | :equinox | :epoch)
-  Row {
-    name: if name is some(column) and column < texts.size { texts[column] } else { "" },
-    is_name_sure: name_column is not none or name == lone_column(columns),
-    ra,
-    dec,
-    mention: mentions.in_cells(texts, columns),
-  }
-}
-
-// The only column before the position that has a title.
-fn lone_column(columns: [Title]) -> Size? {
-  before = columns[..min(ra_column(columns), dec_column(columns))]
-  if before.count(title => title != :blank) > 1 { return none }
-  before.find_where(title => title != :blank)
+  name = names.in_columns(texts, columns, name_column)
+  Row { name, ra, dec, mention: mentions.in_cells(texts, columns) }
 }
 
 fn by_search(header: Header, line: Str) -> Row {
@@ -166,32 +154,22 @@ fn search(header: Header, line: Str) -> Row {
   if header.separator is not none and not header.is_prose {
     texts = cells.texts(line, header.separator)
     if texts.size == header.columns.size {
-      found = Row { ..rows.read(line), mention: mentions.in_cells(texts, header.columns) }
-      if header.name_column is some(at) { return Row { ..found, name: texts[at] } }
-      is_name_sure = lone_column(header.columns) is some(at) and not texts[at].is_empty()
-      return Row { ..found, is_name_sure }
+      var row = rows.read(line)
+      row.mention = mentions.in_cells(texts, header.columns)
+      row.name = names.in_searched_cells(row.name, header, texts)
+      return row
     }
   }
 
   var row = rows.read(line, header.later)
-  if may_miss_name(header, line) { row.is_name_sure = false }
+  if names.search_may_miss(header, line) { row.name.is_sure = false }
 
   // Under "Equinox RA Dec", the frame is where the name would be.
   if not header.is_prose and header.columns[0].is_about_frame() {
-    row.mention.add_cells([row.name], header.columns)
+    row.mention.add_cells([row.name.text], header.columns)
   }
 
   row
-}
-
-// Whether a search may pass over the column for the name, as under "Priority RA Dec Name". It takes
-// all that's before the position, or else the first cell after it.
-fn may_miss_name(header: Header, line: Str) -> Bool {
-  name = header.name_column else return false
-  if header.is_prose or name < dec_column(header.columns) { return false }
-  is_next = header.columns[dec_column(header.columns)..name].all(title => title is :dec | :blank)
-  header.columns[..ra_column(header.columns)].any(title => title != :blank)
-    or (not is_next and cells.separator_of(line) is not none)
 }
 
 // A magnitude or the end of a name seldom has this many decimal places.
@@ -201,7 +179,10 @@ const fine_places = 3
 // as for "X 150 2.2 18.5" under "Name RA Dec Mag", or "KOI 72.01 28.68 50.24" under "Name RA Dec".
 fn suggests_shift(header: Header, row: Row) -> Bool {
   neighbors = row.neighbors else return false
-  if header.is_prose or (header.is_comment and not header.columns.has(:name)) { return false }
+  if header.is_prose or (header.is_comment and not names.marks_header(header.columns)) {
+    return false
+  }
+
   is_coarse = min(row.ra.places else 0, row.dec.places else 0) < fine_places
   if row.ra.style != :plain or not is_coarse { return false }
 
@@ -217,7 +198,7 @@ fn suggests_shift(header: Header, row: Row) -> Bool {
 // How another header's reading of a line differs from a row.
 pub type Difference = nothing | name | position
 
-// A position in another frame is another position. A name that it only guesses is no other name.
+// A position in another frame is another position.
 pub fn difference_from(header: Header, row: Row, line: Str, chosen: Frame?) -> Difference {
   own = read_row(header, line) catch _ { return :position }
   frame = own.frame(chosen) else row.mention.stated else own.mention.hint else Frame.j2000
@@ -225,13 +206,13 @@ pub fn difference_from(header: Header, row: Row, line: Str, chosen: Frame?) -> D
     return :position
   }
 
-  if header.name_column is not none and own.name != row.name { :name } else { :nothing }
+  if names.is_disputed(row.name, header, own.name) { :name } else { :nothing }
 }
 
 // The rest defines the terms of the claims above.
 
 spec fn is_same_target(a: Row, b: Row) -> Bool {
-  a.name == b.name and a.ra == b.ra and a.dec == b.dec
+  a.name.text == b.name.text and a.ra == b.ra and a.dec == b.dec
 }
 
 // Whether the declination is negative just if its cell begins with a dash.

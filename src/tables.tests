@@ -5,7 +5,7 @@ fn shown(header: Str, line: Str) -> Text {
   row = read_row(parsed, line) catch problem { return problem.name }
   ra = row.ra.right_ascension(:degrees) else panic("it's in range")
   dec = row.dec.declination() else panic("it's in range")
-  "{row.name} = {sky.ra_text(ra)} {sky.dec_text(dec)}"
+  "{row.name.text} = {sky.ra_text(ra)} {sky.dec_text(dec)}"
 }
 
 const found = "X 1 = 01:00:00.000 -00:30:00.00"

@@ -128,27 +128,6 @@ pub fn read(text: Str) -> Title {
   }
 }
 
-// Which column gives the name, if any has a title for it.
-pub fn name_column(texts: [Text], columns: [Title]) -> Size? {
-  ranks = List.filled_by(texts.size, at => name_rank(texts[at], columns[at]))
-  ranks.find(try ranks.filter_map(rank => rank).min())
-}
-
-const id_words: List<Text> = ["targetid", "objectid", "sourceid", "mainid", "designation"]
-
-// The lowest is best. A source may be the catalog that a row is from, and an ID a running number.
-fn name_rank(text: Str, title: Title) -> Int? {
-  if title is not :name | :other { return none }
-  if title == :name {
-    return if squash(text) == "source" { 3 } else { 1 }
-  }
-
-  // Squashed, the inclination "i (°)" would be an ID.
-  word = text.lower_ascii().replace(" ", "").replace("_", "")
-  if id_words.has(word) { return 2 }
-  if word == "id" { 4 } else { none }
-}
-
 // Whether it's a right ascension whose only units are minutes or seconds.
 pub fn is_ra_in_sixtieths(text: Str) -> Bool {
   // These marks for degrees are too unusual to settle a list.
