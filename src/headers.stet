@@ -8,7 +8,7 @@ import ./rows
 import ./titles { Pair, Title, dec_column, has_both_angles, ra_column }
 
 pub type Header {
-  pair: Pair,
+  pub readonly pair: Pair,     // which titles were taken for the position's
   pub readonly frame: Frame?,  // what the titles of the position say
   pub readonly columns: List<Title>,
   pub readonly later: List<Title>,  // the titles of the words after a position that's searched for
@@ -219,29 +219,6 @@ fn is_abreast(pair: Pair, texts: [Text], columns: [Title], separator: Ascii?) ->
   }
 
   Set.of(names).size < names.size
-}
-
-// Whether a placeholder follows an angle's title as its own word, as in "Vega RA ? Dec ?".
-pub fn awaits_position(line: Str) -> Bool {
-  texts = cells.texts(line, cells.separator_of(line)).map(cell => without_punctuation(cell))
-  if not texts.any(text => text.words().any(word => rows.is_placeholder(word))) { return false }
-  pair = read(line, is_comment: false)?.pair else Pair.usual
-  pieces = texts.flat_map(text => titles.split_at_spaces(text, pair))
-  any at, piece in pieces {
-    // A title takes in any marks after it.
-    pair.title_of(piece).is_axis()
-      and (piece.words().list()[1..].any(word => rows.is_placeholder(word))
-        or (pieces.get(at + 1) is some(next) and rows.is_placeholder(next.cut(' ').0)))
-  }
-}
-
-const punctuation = ascii_set(" \t=:()[].")
-
-// A dash before another word only divides a title, as in "RA - J2000".
-fn without_punctuation(cell: Str) -> Text {
-  var text = cell.split_in(punctuation).filter(word => not word.is_empty()).join(" ")
-  for dash in angles.minus_signs { text = text.replace(" {dash} ", " ") }
-  text
 }
 
 // Whether it starts with a number that isn't part of a title, as those of "2MASS" and "24 um" are.

@@ -1,15 +1,16 @@
 // Reads a whole target list. It's taken entirely or held entirely, because a row that can't be read
 // might have been the one to show the list's convention.
-import unicode
 import ./angles { Angle, Unit }
 import ./cells
 import ./comments
 import ./convention { Clue, Convention, Written }
 import ./frames { Frame }
 import ./headers { Header }
+import ./line_kinds { is_bare_header, is_nameless_header, is_row, unit_stated_by }
 import ./remarks { BareHeaders, Remark }
 import ./rows { Neighbors, Row }
 import ./sky
+import ./spacing
 import ./tables
 import ./wording
 
@@ -49,7 +50,7 @@ pub fn read(contents: [u8], clarified: Unit? = none, chosen: Frame? = none) -> O
 
   claim if result is :accepted(targets, _) {
     contents.utf8() is some(whole) and {
-      lines = with_plain_spacing(whole).lines()
+      lines = spacing.made_plain(whole).lines()
       found = draft_of(lines, chosen)
       has_each_line_once(targets.map(target => target.line), lines)
         and are_placed(
@@ -63,7 +64,7 @@ pub fn read(contents: [u8], clarified: Unit? = none, chosen: Frame? = none) -> O
 
   // A list that could be in hours or in degrees is held.
   claim if contents.utf8() is some(whole) and clarified is none {
-    found = draft_of(with_plain_spacing(whole).lines(), chosen)
+    found = draft_of(spacing.made_plain(whole).lines(), chosen)
     if convention.could_be_either(column_of(found.entries)) and found.stated_units.is_empty() {
       result is :held(_)
     }
@@ -71,7 +72,7 @@ pub fn read(contents: [u8], clarified: Unit? = none, chosen: Frame? = none) -> O
 
   // So is one that could be in radians, if a comment or a header speaks of them.
   claim if contents.utf8() is some(whole) and clarified != :degrees {
-    lines = with_plain_spacing(whole).lines()
+    lines = spacing.made_plain(whole).lines()
     entries = draft_of(lines, chosen).entries
     is_spoken = any line in lines { speaks_of_radians(line) }
     if is_spoken and could_be_radians(entries) { result is :held(_) }
@@ -79,7 +80,7 @@ pub fn read(contents: [u8], clarified: Unit? = none, chosen: Frame? = none) -> O
 
   // A row that's given no frame is only taken for J2000 if nothing casts doubt on that.
   claim if result is :accepted(targets, _) and contents.utf8() is some(whole) {
-    lines = with_plain_spacing(whole).lines()
+    lines = spacing.made_plain(whole).lines()
     entries = draft_of(lines, chosen).entries
     is_beyond_doubt(entries, lines, every line in lines { not speaks_of_frame(line) })
       and if targets.any(target => target.written_in != :j2000) {
@@ -89,13 +90,13 @@ pub fn read(contents: [u8], clarified: Unit? = none, chosen: Frame? = none) -> O
 
   // A line only passes for a header if it has a title for the name, or a target below it.
   claim if result is :accepted(targets, _) and contents.utf8() is some(whole) {
-    every at, line in with_plain_spacing(whole).lines() {
+    every at, line in spacing.made_plain(whole).lines() {
       if is_nameless_header(line) { targets.any(target => target.line > at) }
     }
   }
 
   text = contents.utf8() else return :held(["it isn't UTF-8 text"])
-  plain = with_plain_spacing(text)
+  plain = spacing.made_plain(text)
   all_lines = plain.lines()
   var draft = draft_of(all_lines, chosen)
   draft.check_ending(all_lines)
@@ -138,29 +139,6 @@ fn draft_of(lines: [Str], chosen: Frame?) -> Draft {
   draft
 }
 
-// It's invisible, but text that's copied from a PDF may have it for a minus.
-const soft_hyphen: Char = '\u{ad}'
-
-// Pasted text has spaces of many widths, and marks that can't be seen. Old spreadsheets end a line
-// with CR alone, and word processors have breaks of their own.
-fn with_plain_spacing(text: Str) -> Text {
-  var plain = ""
-  for character in text.replace("\r\n", "\n").chars {
-    match character {
-      '\t' | ' '..='~' => plain.push_char(character)
-      '\n' | '\r' | '\u{b}' | '\u{c}' | '\u{85}' | '\u{2028}' | '\u{2029}' => plain.push('\n')
-      _ if character.is_space() => plain.push(' ')
-      _ if unicode.is_default_ignorable(character) and character != soft_hyphen => {}
-      else => plain.push_char(character)
-    }
-  }
-
-  plain
-}
-
-// All that a blank line, an empty row of a spreadsheet or a rule under a header is made of.
-const filler = ascii_set(" \t,;|-=+:")
-
 fn Draft.add_line(edit self, line: Int, whole_text: Str) {
   claim @problems.size >= (old @problems).size
   claim if is_row(whole_text) and @problems.size == (old @problems).size {
@@ -182,21 +160,26 @@ fn Draft.add_line(edit self, line: Int, whole_text: Str) {
   claim if is_bare_header(whole_text) { @bare_headers.has(whole_text) }
   claim every header, _ in old @bare_headers { @bare_headers.has(header) }
 
-  if whole_text.trim_start().strip_prefix("#") is some(comment) {
-    if headers.read(comment, is_comment: true) is some(header) { @add_header(line, header) }
-    @comments.push((line, comment))
-    return
+  match line_kinds.of(whole_text) {
+    :blank => {}
+    :comment(comment) => {
+      if headers.read(comment, is_comment: true) is some(header) { @add_header(line, header) }
+      @comments.push((line, comment))
+    }
+    :header(header) => {
+      if not @bare_headers.has(whole_text) { @bare_headers[whole_text] = line }
+      @add_header(line, header)
+    }
+    :unfinished(_) => @refuse(line, rows.Problem.no_position.message)
+    :row(text) => {
+      @add_row(line, text, whole_text)
+      @comments.clear()
+    }
   }
+}
 
-  text = cells.before_comment(whole_text)
-  if text.trim_chars(filler).is_empty() { return }
-  if headers.read(text, is_comment: false) is some(header) {
-    if headers.awaits_position(text) { return @refuse(line, rows.Problem.no_position.message) }
-    if not @bare_headers.has(whole_text) { @bare_headers[whole_text] = line }
-    return @add_header(line, header)
-  }
-
-  if @take_flawed_comment(text) is some((above, flaw)) { return @refuse(above, flaw.message) }
+fn Draft.add_row(edit self, line: Int, text: Str, whole_text: Str) {
+  if @flawed_comment(text) is some((above, flaw)) { return @refuse(above, flaw.message) }
   if cells.has_open_quote(whole_text) {
     return @refuse(line, "a quoted cell has to end on its own line")
   }
@@ -232,11 +215,10 @@ fn Draft.add_header(edit self, line: Int, take header: Header) {
 }
 
 // A comment that seems to give this row's columns where no header does, and its line.
-fn Draft.take_flawed_comment(edit self, row: Str) -> (Int, headers.Flaw)? {
-  above = replace(edit @comments, [])
-  if above.is_empty() or @has_columns() { return none }
+fn Draft.flawed_comment(self, row: Str) -> (Int, headers.Flaw)? {
+  if @comments.is_empty() or @has_columns() { return none }
   row_cells = cells.count(row)
-  for (line, comment) in above {
+  for (line, comment) in @comments {
     if comments.flaw_above(comment, row_cells) is some(flaw) { return (line, flaw) }
   }
 
@@ -260,14 +242,10 @@ fn Draft.check_ending(edit self, lines: [Str]) {
   last_entry = @entries.last() else return
   last_row = max(last_entry.line, @problems.last()?.0 else 0)
   for at in last_row..lines.size {
-    if is_nameless_header(lines[at]) { @refuse(at + 1, rows.Problem.no_position.message) }
+    if line_kinds.of(lines[at]) is :header(header) | :unfinished(header) and header.needs_rows {
+      @refuse(at + 1, rows.Problem.no_position.message)
+    }
   }
-}
-
-fn is_nameless_header(line: Str) -> Bool {
-  not line.trim_start().starts_with("#")
-    and headers.read(cells.before_comment(line), is_comment: false) is some(header)
-    and header.needs_rows
 }
 
 // Refuses the decimal rows that look fine alone, but not beside the others.
@@ -451,22 +429,6 @@ fn position_of(entry: Entry, unit: Unit) -> sky.Position {
 
 // The rest defines the terms of the claims above.
 
-// Whether a line is anything but a comment, a header, a blank or a rule.
-spec fn is_row(line: Str) -> Bool {
-  text = cells.before_comment(line)
-  not line.trim_start().starts_with("#")
-    and text.bytes.any(byte => byte is not ' ' | '\t' | ',' | ';' | '|' | '-' | '=' | '+' | ':')
-    and (headers.read(text, is_comment: false) is none or headers.awaits_position(text))
-}
-
-spec fn is_bare_header(line: Str) -> Bool {
-  text = cells.before_comment(line)
-  not line.trim_start().starts_with("#")
-    and not text.trim_chars(filler).is_empty()
-    and headers.read(text, is_comment: false) is not none
-    and not headers.awaits_position(text)
-}
-
 // Whether no header's words are passed over.
 spec fn are_noted(bare_headers: BareHeaders, lines: [Str]) -> Bool {
   every line in lines {
@@ -518,16 +480,6 @@ spec fn is_beyond_doubt(entries: [Entry], lines: [Str], is_unspoken: Bool) -> Bo
           and not wording.has_b1950_word(cells.before_comment(line))
       }
     })
-}
-
-spec fn unit_stated_by(line: Str) -> Unit? {
-  if line.trim_start().strip_prefix("#") is some(comment) {
-    return (try headers.read(comment, is_comment: true)).unit()
-  }
-
-  text = cells.before_comment(line)
-  if text.trim_chars(filler).is_empty() or headers.awaits_position(text) { return none }
-  (try headers.read(text, is_comment: false)).unit()
 }
 
 spec fn are_stated(clues: [Clue], lines: [Str]) -> Bool {

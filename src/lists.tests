@@ -1,3 +1,5 @@
+import unicode
+
 // The targets or the reasons for holding the list, with " / " between them.
 fn shown(text: Str, clarified: Unit? = none, chosen: Frame? = none) -> Text {
   match read(text, clarified, chosen) {
