@@ -238,3 +238,8 @@ pub proof fn minus_is_printed(text: Str) {
       and (sky.dec_decimal(dec)[0] == '-') == starts_with_dash(text)
   }
 }
+
+// Its size, for claims.
+pub spec fn ticks_in(angle: Angle) -> Int {
+  60 * (60 * angle.units + (angle.minutes else 0)) + (angle.seconds else 0)
+}

@@ -1,5 +1,6 @@
 // Combines the proposals' lists.
-import ./lists { Outcome, Target }
+import ./lists { Outcome }
+import ./positions { Target }
 import ./repeats
 import ./sky
 

@@ -1,4 +1,4 @@
-import ./lists { Target }
+import ./positions { Target }
 import ./sky
 
 // The angles are in arcseconds.

@@ -1,4 +1,6 @@
 import unicode
+import ./sky
+import ./rows
 
 // The targets or the reasons for holding the list, with " / " between them.
 fn shown(text: Str, clarified: Unit? = none, chosen: Frame? = none) -> Text {

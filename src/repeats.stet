@@ -1,6 +1,6 @@
 // Finds the rows of a list that repeat an earlier one. A name isn't enough, since a row that puts
 // it somewhere else asks for another patch of sky, which may have rivals of its own.
-import ./lists { Target }
+import ./positions { Target }
 import ./sky
 
 // Returns the first row of each target, and then the repeats, both in the list's order.

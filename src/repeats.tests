@@ -1,3 +1,5 @@
+import ./lists
+
 // The lines of a list that are repeats.
 fn repeated_lines(list: Str) -> List<Int> {
   :accepted(targets, _) = lists.read(list) else panic("the list is valid")
