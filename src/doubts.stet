@@ -3,36 +3,36 @@
 // convention.stet.
 import ./angles { Angle, ticks_in }
 import ./cells
-import ./drafts { Entry, Refusal }
+import ./drafts { Reading, Refusal }
 import ./frames { Frame }
 import ./remarks { Remark }
-import ./rows { Neighbors }
+import ./rows { WordsAround }
 import ./sky
 import ./wording
 
 // The decimal rows that look fine alone, but not beside the others.
-pub fn about_decimals(entries: [Entry]) -> List<Refusal> {
-  has_sexagesimal = entries.any(entry => entry.row.ra.is_sexagesimal())
-  var decimals = List<(Int, Angle, Neighbors)>()
-  for entry in entries {
-    if entry.row.ra.style == :plain and entry.row.neighbors is some(neighbors) {
-      decimals.push((entry.line, entry.row.ra, neighbors))
+pub fn about_decimals(readings: [Reading]) -> List<Refusal> {
+  has_sexagesimal = readings.any(reading => reading.row.ra.is_sexagesimal())
+  var decimals = List<(Int, Angle, WordsAround)>()
+  for reading in readings {
+    if reading.row.ra.style == :plain and reading.row.words_around is some(around) {
+      decimals.push((reading.line, reading.row.ra, around))
     }
   }
 
   fewest_after = decimals
-    .filter(((_, _, neighbors)) => not neighbors.has_number_before)
-    .map(((_, _, neighbors)) => neighbors.numbers_after)
+    .filter(((_, _, around)) => not around.has_number_before)
+    .map(((_, _, around)) => around.numbers_after)
     .min()
 
   var doubts = List<Refusal>()
-  for (line, ra, neighbors) in decimals {
+  for (line, ra, around) in decimals {
     if has_sexagesimal and ra.is_whole() {
       // As in "X 12 34", which was cut short.
       doubts.push(Refusal { line, reason: "the position is incomplete, or needs a decimal point" })
-    } else if neighbors.has_number_before
+    } else if around.has_number_before
         and fewest_after is some(count)
-        and neighbors.numbers_after < count {
+        and around.numbers_after < count {
       // As in "X 150 2.2 18.5", among rows that all end in a magnitude.
       doubts.push(Refusal { line, reason: rows.Problem.two_readings.message })
     }
@@ -45,33 +45,33 @@ pub fn about_decimals(entries: [Entry]) -> List<Refusal> {
 const most_radians = 63 * sky.degree / 10
 
 // Blames the first remark about radians, if the plain decimals could be in them.
-pub fn about_radians(entries: [Entry], heard: [Remark]) -> Refusal? {
+pub fn about_radians(readings: [Reading], heard: [Remark]) -> Refusal? {
   claim (result is not none)
-    == (heard.any(remark => remark.speaks_of_radians()) and could_be_radians(entries))
+    == (heard.any(remark => remark.speaks_of_radians()) and could_be_radians(readings))
 
   // A galactic longitude is no clue to the right ascensions.
-  has_ra = entries.any(entry => entry.row.ra.style == :plain and entry.frame() != :galactic)
-  is_ruled_out = entries.any(entry => {
-    entry.row.ra.style == :plain
-      and entry.row.ra.size() > most_radians
-      and not (has_ra and entry.frame() == :galactic)
+  has_ra = readings.any(reading => reading.row.ra.style == :plain and reading.frame() != :galactic)
+  is_ruled_out = readings.any(reading => {
+    reading.row.ra.style == :plain
+      and reading.row.ra.size() > most_radians
+      and not (has_ra and reading.frame() == :galactic)
   })
 
-  if is_ruled_out or not entries.any(entry => entry.row.ra.style == :plain) { return none }
+  if is_ruled_out or not readings.any(reading => reading.row.ra.style == :plain) { return none }
   remark = try heard.first_where(remark => remark.speaks_of_radians())
   reason = "speaks of radians, which aren't read; give positions in degrees"
   Refusal { line: remark.line, reason: "the {remark.speaker.name} {reason}" }
 }
 
 // What speaks against J2000 for the rows that are given no frame, with the lines to blame.
-pub fn about_frames(entries: [Entry], heard: [Remark], lines: [Str]) -> List<Refusal> {
+pub fn about_frames(readings: [Reading], heard: [Remark], lines: [Str]) -> List<Refusal> {
   claim result.is_empty()
-    == is_beyond_doubt(entries, lines, heard.all(remark => remark.frame() is none))
+    == is_beyond_doubt(readings, lines, heard.all(remark => remark.frame() is none))
 
-  frameless = entries.first_where(entry => entry.given is none) else return []
+  frameless = readings.first_where(reading => reading.given is none) else return []
   unanswered = "but line {frameless.line} gives no frame"
   var doubts = List<Refusal>()
-  if entries.first_where(entry => entry.frame() != :j2000) is some(other) {
+  if readings.first_where(reading => reading.frame() != :j2000) is some(other) {
     doubts.push(Refusal { line: other.line, reason: "it's {other.frame().label}, {unanswered}" })
   }
 
@@ -83,28 +83,28 @@ pub fn about_frames(entries: [Entry], heard: [Remark], lines: [Str]) -> List<Ref
     doubts.push(Refusal { line: remark.line, reason })
   }
 
-  doubts + entries.filter_map(entry => own_doubt(entry, lines[entry.line - 1]))
+  doubts + readings.filter_map(reading => own_doubt(reading, lines[reading.line - 1]))
 }
 
-fn own_doubt(entry: Entry, line: Str) -> Refusal? {
-  if entry.given is not none { return none }
+fn own_doubt(reading: Reading, line: Str) -> Refusal? {
+  if reading.given is not none { return none }
   has_word = wording.has_b1950_word(cells.before_comment(line))
-  frame = if has_word { Frame.b1950 } else { try entry.row.mention.hint }
+  frame = if has_word { Frame.b1950 } else { try reading.row.mention.hint }
   reason = "it may be {frame.label}; put its frame in a column titled equinox"
-  Refusal { line: entry.line, reason }
+  Refusal { line: reading.line, reason }
 }
 
 // The rest defines the terms of the claims above.
 
 // Whether every row is given a frame, or nothing speaks of any but J2000.
-pub spec fn is_beyond_doubt(entries: [Entry], lines: [Str], is_unspoken: Bool) -> Bool {
-  (every entry in entries { entry.given is not none })
-    or (is_unspoken and every entry in entries {
-      if entry.given is some(frame) {
+pub spec fn is_beyond_doubt(readings: [Reading], lines: [Str], is_unspoken: Bool) -> Bool {
+  (every reading in readings { reading.given is not none })
+    or (is_unspoken and every reading in readings {
+      if reading.given is some(frame) {
         frame == :j2000
       } else {
-        entry.row.mention.hint is none
-          and lines.get(entry.line - 1) is some(line)
+        reading.row.mention.hint is none
+          and lines.get(reading.line - 1) is some(line)
           and not wording.has_b1950_word(cells.before_comment(line))
       }
     })
@@ -112,15 +112,17 @@ pub spec fn is_beyond_doubt(entries: [Entry], lines: [Str], is_unspoken: Bool) -
 
 // Whether there are plain decimal right ascensions and none of them is past 6.3, with or without
 // the galactic longitudes.
-pub spec fn could_be_radians(entries: [Entry]) -> Bool {
-  fit_radians(entries, with_galactic: true) or fit_radians(entries, with_galactic: false)
+pub spec fn could_be_radians(readings: [Reading]) -> Bool {
+  fit_radians(readings, with_galactic: true) or fit_radians(readings, with_galactic: false)
 }
 
-spec fn fit_radians(entries: [Entry], with_galactic: Bool) -> Bool {
-  entries.any(entry => entry.row.ra.style == :plain and (with_galactic or entry.given != :galactic))
-    and every entry in entries {
-      if entry.row.ra.style == :plain and (with_galactic or entry.given != :galactic) {
-        ticks_in(entry.row.ra) <= 3600 * 6_300_000_000_000
+spec fn fit_radians(readings: [Reading], with_galactic: Bool) -> Bool {
+  readings.any(
+    reading => reading.row.ra.style == :plain and (with_galactic or reading.given != :galactic)
+  )
+    and every reading in readings {
+      if reading.row.ra.style == :plain and (with_galactic or reading.given != :galactic) {
+        ticks_in(reading.row.ra) <= 3600 * 6_300_000_000_000
       }
     }
 }

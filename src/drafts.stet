@@ -13,10 +13,11 @@ import ./tables
 // A line of the list, and why it holds the list.
 pub data Refusal { line: Int, reason: Text }
 
-// It has no `given` frame if nothing says which its row is in.
-pub data Entry { line: Int, row: Row, given: Frame? }
+// A row and the line that it was read from. It has no `given` frame if nothing says which its row
+// is in.
+pub data Reading { line: Int, row: Row, given: Frame? }
 
-pub fn Entry.frame(self) -> Frame { @given else :j2000 }
+pub fn Reading.frame(self) -> Frame { @given else :j2000 }
 
 // What has been made of the lines so far.
 pub type Draft {
@@ -26,30 +27,33 @@ pub type Draft {
   comments: List<(Int, Text)> = [],       // the lines of comment since the last row
   pub readonly bare_headers: BareHeaders = Map(),
   pub readonly stated_units: List<Clue> = [],
-  pub readonly entries: List<Entry> = [],
+  pub readonly readings: List<Reading> = [],
   pub readonly problems: List<Refusal> = [],
 }
 
 pub fn of_lines(lines: [Str], chosen: Frame?) -> Draft {
   claim if result.problems.is_empty() {
-    has_each_line_once(result.entries.map(entry => entry.line), lines)
+    has_each_line_once(result.readings.map(reading => reading.line), lines)
   }
 
   // Each row is a reading of its own line, and the stated units are just those of the headers.
-  claim every entry in result.entries { is_read_from(entry, lines) }
+  claim every reading in result.readings { is_read_from(reading, lines) }
   claim are_stated(result.stated_units, lines)
   claim are_noted(result.bare_headers, lines)
-  claim every entry in result.entries { has_first_frame(entry, chosen) }
+  claim every reading in result.readings { has_first_frame(reading, chosen) }
 
   var draft = Draft { chosen }
   for at, line in lines {
-    invariant every entry in draft.entries { entry.line <= at and is_read_from(entry, lines) }
+    invariant every reading in draft.readings {
+      reading.line <= at and is_read_from(reading, lines)
+    }
+
     invariant draft.chosen == chosen
-      and every entry in draft.entries { has_first_frame(entry, chosen) }
+      and every reading in draft.readings { has_first_frame(reading, chosen) }
     invariant are_stated(draft.stated_units, lines[..at])
     invariant are_noted(draft.bare_headers, lines[..at])
     invariant if draft.problems.is_empty() {
-      has_each_line_once(draft.entries.map(entry => entry.line), lines[..at])
+      has_each_line_once(draft.readings.map(reading => reading.line), lines[..at])
     }
 
     draft.add_line(at + 1, line)
@@ -61,13 +65,13 @@ pub fn of_lines(lines: [Str], chosen: Frame?) -> Draft {
 fn Draft.add_line(edit self, line: Int, whole_text: Str) {
   claim @problems.size >= (old @problems).size
   claim if is_row(whole_text) and @problems.size == (old @problems).size {
-    @entries.size == (old @entries).size + 1
-      and @entries[..@entries.size - 1] == old @entries
-      and @entries[@entries.size - 1].line == line
-      and has_first_frame(@entries[@entries.size - 1], @chosen)
-      and is_read_under(@entries[@entries.size - 1].row, old @header, whole_text)
+    @readings.size == (old @readings).size + 1
+      and @readings[..@readings.size - 1] == old @readings
+      and @readings[@readings.size - 1].line == line
+      and has_first_frame(@readings[@readings.size - 1], @chosen)
+      and is_read_under(@readings[@readings.size - 1].row, old @header, whole_text)
   } else {
-    @entries == old @entries
+    @readings == old @readings
   }
 
   claim if unit_stated_by(whole_text) is some(unit) {
@@ -117,7 +121,7 @@ fn Draft.add_row(edit self, line: Int, text: Str, whole_text: Str) {
   }
 
   if differences.has(:name) { row.name.is_sure = false }
-  @entries.push(Entry { line, row, given: row.frame(@chosen) })
+  @readings.push(Reading { line, row, given: row.frame(@chosen) })
 }
 
 fn Draft.add_header(edit self, line: Int, take header: Header) {
@@ -152,14 +156,14 @@ fn Draft.refuse(edit self, line: Int, reason: Str) { @problems.push(Refusal { li
 // "GRB RA and Dec to follow".
 pub fn Draft.check_ending(edit self, lines: [Str]) {
   claim @problems.size >= (old @problems).size
-  claim if @problems.is_empty() and @entries.last() is some(entry) {
+  claim if @problems.is_empty() and @readings.last() is some(reading) {
     every at, line in lines {
-      if is_nameless_header(line) { at < entry.line }
+      if is_nameless_header(line) { at < reading.line }
     }
   }
 
-  last_entry = @entries.last() else return
-  last_row = max(last_entry.line, @problems.last()?.line else 0)
+  last_reading = @readings.last() else return
+  last_row = max(last_reading.line, @problems.last()?.line else 0)
   for at in last_row..lines.size {
     if line_kinds.of(lines[at]) is :header(header) | :unfinished(header) and header.needs_rows {
       @refuse(at + 1, rows.Problem.no_position.message)
@@ -193,18 +197,18 @@ spec fn is_read_under(row: Row, header: Header?, line: Str) -> Bool {
     and (found.name.is_sure or not row.name.is_sure)
 }
 
-spec fn is_read_from(entry: Entry, lines: [Str]) -> Bool {
-  1 <= entry.line <= lines.size
-    and any header: Header? { is_read_under(entry.row, header, lines[entry.line - 1]) }
+spec fn is_read_from(reading: Reading, lines: [Str]) -> Bool {
+  1 <= reading.line <= lines.size
+    and any header: Header? { is_read_under(reading.row, header, lines[reading.line - 1]) }
 }
 
 // Whether its frame is the row's own, or else the option's, or else its titles', and its titles
 // don't contradict the row.
-spec fn has_first_frame(entry: Entry, chosen: Frame?) -> Bool {
-  match (entry.row.mention.stated, chosen, entry.row.titled) {
-    (some(own), _, titled) => entry.given == own and (titled is none or titled == own)
-    (none, some(option), _) => entry.given == option
-    (none, none, titled) => entry.given == titled
+spec fn has_first_frame(reading: Reading, chosen: Frame?) -> Bool {
+  match (reading.row.mention.stated, chosen, reading.row.titled) {
+    (some(own), _, titled) => reading.given == own and (titled is none or titled == own)
+    (none, some(option), _) => reading.given == option
+    (none, none, titled) => reading.given == titled
   }
 }
 

@@ -201,7 +201,7 @@ fn is_abreast(pair: Pair, texts: [Text], columns: [Title], separator: Ascii?) ->
   is_one_pair = axes.chunks_by(title => title == :dec).size <= 2
   if is_one_pair or min(decs, axes.size - decs) < 2 { return false }
 
-  var names = List<Text>()
+  var name_titles = List<Text>()
   for at, text in texts {
     if columns[at] != :name { continue }
     name = titles.squash(text)
@@ -210,15 +210,15 @@ fn is_abreast(pair: Pair, texts: [Text], columns: [Title], separator: Ascii?) ->
     if separator is none
         and name == "name"
         and columns.get(at - 1) == :name
-        and edit names.last() is some(start)
+        and edit name_titles.last() is some(start)
         and start != name {
       start.add(name)
     } else {
-      names.push(name)
+      name_titles.push(name)
     }
   }
 
-  Set.of(names).size < names.size
+  Set.of(name_titles).size < name_titles.size
 }
 
 // Whether it starts with a number that isn't part of a title, as those of "2MASS" and "24 um" are.

@@ -4,7 +4,7 @@ import ./angles { Unit }
 import ./cells
 import ./convention { Clue, Convention, Written }
 import ./doubts { could_be_radians, is_beyond_doubt }
-import ./drafts { Draft, Entry, Refusal, has_each_line_once }
+import ./drafts { Draft, Reading, Refusal, has_each_line_once }
 import ./frames { Frame }
 import ./line_kinds { is_bare_header, is_nameless_header }
 import ./positions { Target, is_placed }
@@ -37,7 +37,7 @@ pub fn read(contents: [u8], clarified: Unit? = none, chosen: Frame? = none) -> O
   // A list that could be in hours or in degrees is held.
   claim if contents.utf8() is some(whole) and clarified is none {
     found = drafts.of_lines(spacing.made_plain(whole).lines(), chosen)
-    if convention.could_be_either(column_of(found.entries)) and found.stated_units.is_empty() {
+    if convention.could_be_either(column_of(found.readings)) and found.stated_units.is_empty() {
       result is :held(_)
     }
   }
@@ -45,18 +45,18 @@ pub fn read(contents: [u8], clarified: Unit? = none, chosen: Frame? = none) -> O
   // So is one that could be in radians, if a comment or a header speaks of them.
   claim if contents.utf8() is some(whole) and clarified != :degrees {
     lines = spacing.made_plain(whole).lines()
-    entries = drafts.of_lines(lines, chosen).entries
+    readings = drafts.of_lines(lines, chosen).readings
     is_spoken = any line in lines { speaks_of_radians(line) }
-    if is_spoken and could_be_radians(entries) { result is :held(_) }
+    if is_spoken and could_be_radians(readings) { result is :held(_) }
   }
 
   // A row that's given no frame is only taken for J2000 if nothing casts doubt on that.
   claim if result is :accepted(targets, _) and contents.utf8() is some(whole) {
     lines = spacing.made_plain(whole).lines()
-    entries = drafts.of_lines(lines, chosen).entries
-    is_beyond_doubt(entries, lines, every line in lines { not speaks_of_frame(line) })
+    readings = drafts.of_lines(lines, chosen).readings
+    is_beyond_doubt(readings, lines, every line in lines { not speaks_of_frame(line) })
       and if targets.any(target => target.written_in != :j2000) {
-        every entry in entries { entry.given is not none }
+        every reading in readings { reading.given is not none }
       }
   }
 
@@ -74,12 +74,12 @@ pub fn read(contents: [u8], clarified: Unit? = none, chosen: Frame? = none) -> O
   draft.check_ending(all_lines)
 
   heard = remarks.gather(all_lines, draft.bare_headers)
-  var problems = draft.problems + doubts.about_decimals(draft.entries)
-  if clarified != :degrees and doubts.about_radians(draft.entries, heard) is some(doubt) {
+  var problems = draft.problems + doubts.about_decimals(draft.readings)
+  if clarified != :degrees and doubts.about_radians(draft.readings, heard) is some(doubt) {
     problems.push(doubt)
   }
 
-  problems.append(doubts.about_frames(draft.entries, heard, all_lines))
+  problems.append(doubts.about_frames(draft.readings, heard, all_lines))
   finish(draft, problems, remarks.about_hours(heard), clarified)
 }
 
@@ -87,40 +87,44 @@ pub fn read(contents: [u8], clarified: Unit? = none, chosen: Frame? = none) -> O
 fn finish(draft: Draft, take problems: List<Refusal>, remark: Clue?, clarified: Unit?) -> Outcome {
   claim if result is :accepted(targets, _) {
     (old problems).is_empty()
-      and targets.last()?.line == draft.entries.last()?.line
+      and targets.last()?.line == draft.readings.last()?.line
       and not targets.is_empty()
   }
 
   claim if result is :accepted(targets, _) {
     are_placed(targets, draft, remark, clarified)
-      and targets.map(target => target.line) == draft.entries.map(entry => entry.line)
+      and targets.map(target => target.line) == draft.readings.map(reading => reading.line)
   }
 
-  if draft.entries.is_empty() and problems.is_empty() { return :held(["it has no targets"]) }
-  column = column_of(draft.entries)
+  if draft.readings.is_empty() and problems.is_empty() { return :held(["it has no targets"]) }
+  column = column_of(draft.readings)
   inferred = convention.infer(column, draft.stated_units, remark, clarified) catch unsettled {
     // Every mistake is reported now, so that the author is only asked once.
     in_degrees = Convention { sexagesimal: :clarified(:degrees), decimal: :decimal_degrees }
-    _ = positions.place(draft.entries, in_degrees, edit problems)
+    _ = positions.place(draft.readings, in_degrees, edit problems)
     return :held([unsettled.describe()] + reasons_for(problems))
   }
 
-  targets = positions.place(draft.entries, inferred, edit problems)
+  targets = positions.place(draft.readings, inferred, edit problems)
   if problems.is_empty() { :accepted(targets, inferred) } else { :held(reasons_for(problems)) }
 }
 
 // The right ascensions, which a galactic longitude isn't.
-fn column_of(entries: [Entry]) -> List<Written> {
-  claim every entry in entries {
-    entry.given == :galactic or result.has(Written { line: entry.line, ra: entry.row.ra })
+fn column_of(readings: [Reading]) -> List<Written> {
+  claim every reading in readings {
+    reading.given == :galactic or result.has(Written { line: reading.line, ra: reading.row.ra })
   }
 
   claim every row in result {
-    entries.any(entry => entry.given != :galactic and entry.row.ra == row.ra)
+    readings.any(reading => reading.given != :galactic and reading.row.ra == row.ra)
   }
 
-  entries.filter_map(entry => {
-    if entry.frame() == :galactic { none } else { Written { line: entry.line, ra: entry.row.ra } }
+  readings.filter_map(reading => {
+    if reading.frame() == :galactic {
+      none
+    } else {
+      Written { line: reading.line, ra: reading.row.ra }
+    }
   })
 }
 
@@ -134,14 +138,14 @@ fn reasons_for(problems: [Refusal]) -> List<Text> {
 
 // Whether each target is where its row says, in a unit that the list justifies.
 spec fn are_placed(targets: [Target], draft: Draft, remark: Clue?, clarified: Unit?) -> Bool {
-  column = column_of(draft.entries)
-  targets.size == draft.entries.size and every at, entry in draft.entries {
-    if entry.given == :galactic {
-      is_placed(targets[at], entry, :degrees)
+  column = column_of(draft.readings)
+  targets.size == draft.readings.size and every at, reading in draft.readings {
+    if reading.given == :galactic {
+      is_placed(targets[at], reading, :degrees)
     } else {
       any unit: Unit {
-        convention.is_justified(unit, entry.row.ra, column, draft.stated_units, remark, clarified)
-          and is_placed(targets[at], entry, unit)
+        convention.is_justified(unit, reading.row.ra, column, draft.stated_units, remark, clarified)
+          and is_placed(targets[at], reading, unit)
       }
     }
   }

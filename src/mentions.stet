@@ -24,9 +24,9 @@ pub fn in_cells(texts: [Text], columns: [Title]) -> Mention {
   mention
 }
 
-const punctuation = ascii_set("()[].,;\"")
+const around_frame = ascii_set("()[].,;\"")
 
-fn word_of(token: Token) -> Str { token.text.trim_chars(punctuation) }
+fn word_of(token: Token) -> Str { token.text.trim_chars(around_frame) }
 
 // For a row that isn't read by columns. `later` has the titles that follow the position's, if
 // there's a header.
@@ -37,7 +37,7 @@ pub fn after_position(after: [Token], later: [Title], has_tabs: Bool) -> Mention
       if has_tabs and token.kind == :empty_cell { none } else { copy word_of(token) }
     })
 
-    return in_words(words, later)
+    return in_words_as_cells(words, later)
   }
 
   at = after.find_where(token => not has_tabs or token.kind != :empty_cell) else return Mention {}
@@ -64,7 +64,7 @@ fn continues_phrase(rest: [Token]) -> Bool {
 
 // Takes each word for a cell. If there are too many or too few, the frame's cell may be any of
 // them, unless it's the first.
-fn in_words(words: [Text], later: [Title]) -> Mention {
+fn in_words_as_cells(words: [Text], later: [Title]) -> Mention {
   if words.size == later.size or not later[1..].any(title => title.is_about_frame()) {
     return in_cells(words, later)
   }

@@ -1,7 +1,7 @@
 // Turns rows into targets at J2000 positions, once their list's units are known.
 import ./angles { Unit, ticks_in }
 import ./convention { Convention }
-import ./drafts { Entry, Refusal }
+import ./drafts { Reading, Refusal }
 import ./frames { Frame }
 import ./rows { Row }
 import ./sky
@@ -15,39 +15,43 @@ pub data Target {
   written_in: Frame = :j2000,
 }
 
-// Each entry gives a target, or else adds to the problems.
-pub fn place(entries: [Entry], units: Convention, edit problems: List<Refusal>) -> List<Target> {
-  claim problems.size + result.size == (old problems).size + entries.size
-  claim result.size <= entries.size
-  claim if result.size == entries.size {
-    every at, target in result { is_placed(target, entries[at], unit_of(entries[at], units)) }
+// Each reading gives a target, or else adds to the problems.
+pub fn place(readings: [Reading], units: Convention, edit problems: List<Refusal>) -> List<Target> {
+  claim problems.size + result.size == (old problems).size + readings.size
+  claim result.size <= readings.size
+  claim if result.size == readings.size {
+    every at, target in result {
+      is_placed(target, readings[at], unit_of(readings[at], units))
+    }
   }
 
   var targets = List<Target>()
-  for done, entry in entries {
+  for done, reading in readings {
     invariant if targets.size == done {
-      every at, target in targets { is_placed(target, entries[at], unit_of(entries[at], units)) }
+      every at, target in targets {
+        is_placed(target, readings[at], unit_of(readings[at], units))
+      }
     }
 
-    position = position_of(entry, unit_of(entry, units)) catch mistake {
-      problems.push(Refusal { line: entry.line, reason: mistake.message })
+    position = position_of(reading, unit_of(reading, units)) catch mistake {
+      problems.push(Refusal { line: reading.line, reason: mistake.message })
       continue
     }
 
     targets.push(Target {
-      name: entry.row.name.text,
-      is_name_sure: entry.row.name.is_sure,
-      line: entry.line,
+      name: reading.row.name.text,
+      is_name_sure: reading.row.name.is_sure,
+      line: reading.line,
       position,
-      written_in: entry.frame(),
+      written_in: reading.frame(),
     })
   }
 
   targets
 }
 
-fn unit_of(entry: Entry, units: Convention) -> Unit {
-  if entry.frame() == :galactic { :degrees } else { units.unit_of(entry.row.ra) }
+fn unit_of(reading: Reading, units: Convention) -> Unit {
+  if reading.frame() == :galactic { :degrees } else { units.unit_of(reading.row.ra) }
 }
 
 table Mistake | message: Str {
@@ -58,10 +62,10 @@ table Mistake | message: Str {
   longitude   | "a galactic longitude has to be in degrees, from 0 to 360"
 }
 
-fn position_of(entry: Entry, unit: Unit) -> sky.Position {
-  row = entry.row
+fn position_of(reading: Reading, unit: Unit) -> sky.Position {
+  row = reading.row
   if row.ra.has_sixty() or row.dec.has_sixty() { fail Mistake.sixty }
-  if entry.frame() == :galactic
+  if reading.frame() == :galactic
       and (row.ra.letter == :hours or row.ra.right_ascension(unit) is none) {
     fail Mistake.longitude
   }
@@ -69,12 +73,12 @@ fn position_of(entry: Entry, unit: Unit) -> sky.Position {
   ra = row.ra.right_ascension(unit)
     else fail if unit == :hours { Mistake.hours } else { Mistake.degrees }
   dec = row.dec.declination() else fail Mistake.declination
-  frames.to_j2000(sky.Position { ra, dec }, entry.frame())
+  frames.to_j2000(sky.Position { ra, dec }, reading.frame())
 }
 
 // Whether the target is what its row's angles give, when they're converted just once.
-pub spec fn is_placed(target: Target, entry: Entry, unit: Unit) -> Bool {
-  Row { name, ra, dec, .. } = entry.row
+pub spec fn is_placed(target: Target, reading: Reading, unit: Unit) -> Bool {
+  Row { name, ra, dec, .. } = reading.row
   turned = if unit == :hours { 15 * ticks_in(ra) } else { ticks_in(ra) }
   around = if turned == sky.full_circle { 0 } else { turned }
   size = ticks_in(dec)
@@ -82,9 +86,9 @@ pub spec fn is_placed(target: Target, entry: Entry, unit: Unit) -> Bool {
   written = sky.Position { ra: around, dec: sky.Declination { is_south: dec.sign == :minus, size } }
   target.name == name.text
     and target.is_name_sure == name.is_sure
-    and target.line == entry.line
+    and target.line == reading.line
     and ra.sign != :minus
-    and not (entry.given == :galactic and ra.letter == :hours)
-    and target.written_in == (entry.given else :j2000)
+    and not (reading.given == :galactic and ra.letter == :hours)
+    and target.written_in == (reading.given else :j2000)
     and target.position == frames.to_j2000(written, target.written_in)
 }

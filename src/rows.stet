@@ -11,12 +11,12 @@ import ./signs
 import ./titles { Title }
 import ./tokens { Token }
 
-// It has no `neighbors` if a header said where the position is.
+// It has no `words_around` if a header said where the position is.
 pub data Row {
   name: Name,
   ra: Angle,
   dec: Angle,
-  neighbors: Neighbors? = none,
+  words_around: WordsAround? = none,
   mention: Mention = Mention {},
   titled: Frame? = none,  // the frame that its header's titles give
 }
@@ -25,7 +25,7 @@ pub data Row {
 pub fn Row.frame(self, chosen: Frame?) -> Frame? { @mention.stated else chosen else @titled }
 
 // What's on either side of a decimal position, which is compared with the header and other rows.
-pub data Neighbors { has_number_before: Bool, numbers_after: Size, words_after: Size }
+pub data WordsAround { has_number_before: Bool, numbers_after: Size, words_after: Size }
 
 pub table Problem | message: Str {
   no_position     | "there's no readable position (begin a comment with #, and quote an odd name)"
@@ -68,7 +68,7 @@ pub fn read(line: Str, later: [Title] = []) -> Row {
     if could_be_seconds(next, span.dec) { fail Problem.two_readings }
   }
 
-  neighbors = Neighbors {
+  words_around = WordsAround {
     has_number_before: span.start > 0 and found[span.start - 1].kind is :angle(_),
     numbers_after: after.find_where(token => not is_plain(token)) else after.size,
     words_after: after.count(token => token.kind != :empty_cell),
@@ -79,7 +79,7 @@ pub fn read(line: Str, later: [Title] = []) -> Row {
     name: names.around_position(found[..span.start], after),
     ra: span.ra,
     dec: span.dec,
-    neighbors,
+    words_around,
     mention,
   }
 }

@@ -25,7 +25,7 @@ pub fn read_row(header: Header, line: Str) -> Row {
   var row = find_row(header, line)
   signs.check_title(row.dec, header.is_southern)
   frame = header.frame else return row
-  if header.is_prose and row.neighbors is not none {
+  if header.is_prose and row.words_around is not none {
     // A sentence whose titles don't fit the row may be about something else.
     if frame != :j2000 { row.mention.hint = frame }
   } else {
@@ -178,7 +178,7 @@ const fine_places = 3
 // Whether the count of its later columns suggests that the position is one number to either side,
 // as for "X 150 2.2 18.5" under "Name RA Dec Mag", or "KOI 72.01 28.68 50.24" under "Name RA Dec".
 fn suggests_shift(header: Header, row: Row) -> Bool {
-  neighbors = row.neighbors else return false
+  around = row.words_around else return false
   if header.is_prose or (header.is_comment and not names.marks_header(header.columns)) {
     return false
   }
@@ -187,12 +187,12 @@ fn suggests_shift(header: Header, row: Row) -> Bool {
   if row.ra.style != :plain or not is_coarse { return false }
 
   later = header.columns[dec_column(header.columns) + 1..].count(title => title != :blank)
-  if neighbors.words_after > later {
+  if around.words_after > later {
     // A remark may have any number of words, but seldom begins with a number.
-    return neighbors.numbers_after >= max(later, 1) and row.dec.sign == :unsigned
+    return around.numbers_after >= max(later, 1) and row.dec.sign == :unsigned
   }
 
-  neighbors.words_after < later and neighbors.has_number_before and row.ra.declination() is not none
+  around.words_after < later and around.has_number_before and row.ra.declination() is not none
 }
 
 // How another header's reading of a line differs from a row.

@@ -19,23 +19,24 @@ pub fn dec_column(columns: [Title]) -> Size {
   columns.find(:dec) else panic("the caller has checked")
 }
 
-// In these lists, a word comes before any that it starts with.
-const ra_words: List<Text> = ["rightascension", "ra"]
-const dec_words: List<Text> = ["declination", "decl", "dec", "de"]
+// A stem is matched at the start of what's left of a squashed title, so it comes before any that it
+// starts with.
+const ra_stems: List<Text> = ["rightascension", "ra"]
+const dec_stems: List<Text> = ["declination", "decl", "dec", "de"]
 
-const neutral_words: List<Text> = [
+const neutral_stems: List<Text> = [
   "decimal", "sexagesimal", "j20000", "j2000", "20000", "2000", "icrs", "fk5", "in", "min", "m",
   "sec", "s",
 ]
 
-const hour_words: List<Text> = ["hour", "hr", "h"]
-const degree_words: List<Text> = ["degree", "deg", "d"]
+const hour_stems: List<Text> = ["hour", "hr", "h"]
+const degree_stems: List<Text> = ["degree", "deg", "d"]
 
-const name_words: List<Text> = [
+const name_titles: List<Text> = [
   "name", "target", "targetname", "object", "objectname", "source", "sourcename", "star",
 ]
 
-const sign_words: List<Text> = [
+const sign_titles: List<Text> = [
   "sign", "decsign", "signdec", "declinationsign", "decsgn", "sgn", "ns", "hemisphere",
 ]
 
@@ -112,16 +113,16 @@ pub fn has_j2000(title: Str) -> Bool {
 pub fn read(text: Str) -> Title {
   squashed = squash(text)
   if text.is_blank() { return :blank }
-  if name_words.has(squashed) { return :name }
-  if sign_words.has(squashed) { return :sign }
+  if name_titles.has(squashed) { return :name }
+  if sign_titles.has(squashed) { return :sign }
   if squashed is "equinox" | "frame" { return :equinox }
   if squashed == "epoch" { return :epoch }
   if has_operator(text) or is_radius(text) { return :other }
-  if after_any(squashed, ra_words) is some(rest) and units_in(rest) is some(units) {
+  if after_any(squashed, ra_stems) is some(rest) and units_in(rest) is some(units) {
     return if units.size <= 1 { :ra(units.first()) } else { :other }
   }
 
-  if after_any(squashed, dec_words) is some(rest) and units_in(rest) is not none {
+  if after_any(squashed, dec_stems) is some(rest) and units_in(rest) is not none {
     :dec
   } else {
     :other
@@ -216,13 +217,13 @@ pub fn squash(text: Str) -> Text {
 fn units_in(qualifiers: Str) -> List<Unit>? {
   var rest = qualifiers, units = List<Unit>()
   while not rest.is_empty() {
-    if after_any(rest, neutral_words) is some(after) {
+    if after_any(rest, neutral_stems) is some(after) {
       rest = after
-    } else if after_any(rest, hour_words) is some(after) {
+    } else if after_any(rest, hour_stems) is some(after) {
       units.push_unique(:hours)
       rest = after
     } else {
-      rest = try after_any(rest, degree_words)
+      rest = try after_any(rest, degree_stems)
       units.push_unique(:degrees)
     }
   }
@@ -230,9 +231,9 @@ fn units_in(qualifiers: Str) -> List<Unit>? {
   units
 }
 
-fn after_any(text: Str, words: [Text]) -> Str? {
-  for word in words {
-    if text.strip_prefix(word) is some(rest) { return rest }
+fn after_any(text: Str, stems: [Text]) -> Str? {
+  for stem in stems {
+    if text.strip_prefix(stem) is some(rest) { return rest }
   }
 
   none
