@@ -75,6 +75,8 @@ pub fn whole_comment(line: Str) -> Str? { line.trim_start().strip_prefix("#") }
 // The comment that's the whole line or follows its cells, in any spacing. The # of "Field #3" or
 // "Field#A" begins none.
 pub fn comment_in(line: Str) -> Str? {
+  claim if result is not none { line.has('#') }
+
   if whole_comment(line) is some(comment) { return comment }
   at = try hashes(line).first_where(hash => {
     (line[hash - 1] == ' ' or separators.has(line[hash - 1]))
@@ -89,6 +91,8 @@ const ordinary = ascii_set_where(byte => byte is not '#' | '"' and not separator
 
 // Where each # is, apart from those in quoted cells.
 pub fn hashes(line: Str) -> List<Size> {
+  claim every at in result { line.has('#') and line.get(at) == '#' }
+
   var found = List<Size>(), at = 0, starts_cell = true, has_separator = false
   if not line.has('#') { return found }
   while at < line.size {

@@ -5,7 +5,7 @@ import ./angles { Angle, ticks_in }
 import ./cells
 import ./drafts { Reading, Refusal }
 import ./frames { Frame }
-import ./remarks { Remark }
+import ./remarks { Remark, is_heard }
 import ./rows { WordsAround }
 import ./sky
 import ./wording
@@ -46,8 +46,7 @@ const most_radians = 63 * sky.degree / 10
 
 // Blames the first remark about radians, if the plain decimals could be in them.
 pub fn about_radians(readings: [Reading], heard: [Remark]) -> Refusal? {
-  claim (result is not none)
-    == (heard.any(remark => remark.speaks_of_radians()) and could_be_radians(readings))
+  claim (result is not none) == (is_heard(:radians, heard) and could_be_radians(readings))
 
   // A galactic longitude is no clue to the right ascensions.
   has_ra = readings.any(reading => reading.row.ra.style == :plain and reading.frame() != :galactic)
@@ -66,7 +65,8 @@ pub fn about_radians(readings: [Reading], heard: [Remark]) -> Refusal? {
 // What speaks against J2000 for the rows that are given no frame, with the lines to blame.
 pub fn about_frames(readings: [Reading], heard: [Remark], lines: [Str]) -> List<Refusal> {
   claim result.is_empty()
-    == is_beyond_doubt(readings, lines, heard.all(remark => remark.frame() is none))
+    == (all_have_frames(readings)
+      or (not is_heard(:frame, heard) and all_look_j2000(readings, lines)))
 
   frameless = readings.first_where(reading => reading.given is none) else return []
   unanswered = "but line {frameless.line} gives no frame"
@@ -96,18 +96,21 @@ fn own_doubt(reading: Reading, line: Str) -> Refusal? {
 
 // The rest defines the terms of the claims above.
 
-// Whether every row is given a frame, or nothing speaks of any but J2000.
-pub spec fn is_beyond_doubt(readings: [Reading], lines: [Str], is_unspoken: Bool) -> Bool {
-  (every reading in readings { reading.given is not none })
-    or (is_unspoken and every reading in readings {
-      if reading.given is some(frame) {
-        frame == :j2000
-      } else {
-        reading.row.mention.hint is none
-          and lines.get(reading.line - 1) is some(line)
-          and not wording.has_b1950_word(cells.before_comment(line))
-      }
-    })
+pub spec fn all_have_frames(readings: [Reading]) -> Bool {
+  every reading in readings { reading.given is not none }
+}
+
+// Whether no row is in another frame, or has words of its own about one.
+pub spec fn all_look_j2000(readings: [Reading], lines: [Str]) -> Bool {
+  every reading in readings {
+    if reading.given is some(frame) {
+      frame == :j2000
+    } else {
+      reading.row.mention.hint is none
+        and lines.get(reading.line - 1) is some(line)
+        and not wording.has_b1950_word(cells.before_comment(line))
+    }
+  }
 }
 
 // Whether there are plain decimal right ascensions and none of them is past 6.3, with or without

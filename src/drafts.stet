@@ -152,29 +152,31 @@ fn Draft.has_columns(self) -> Bool { @header is some(header) and not header.give
 
 fn Draft.refuse(edit self, line: Int, reason: Str) { @problems.push(Refusal { line, reason }) }
 
-// Refuses what passed for a header but has neither rows nor a title for the name, as in
+// What passed for a header but has neither rows nor a title for the name, as in
 // "GRB RA and Dec to follow".
-pub fn Draft.check_ending(edit self, lines: [Str]) {
-  claim @problems.size >= (old @problems).size
-  claim if @problems.is_empty() and @readings.last() is some(reading) {
+pub fn Draft.problems_at_end(self, lines: [Str]) -> List<Refusal> {
+  claim if result.is_empty() and @problems.is_empty() and @readings.last() is some(reading) {
     every at, line in lines {
       if is_nameless_header(line) { at < reading.line }
     }
   }
 
-  last_reading = @readings.last() else return
+  last_reading = @readings.last() else return []
   last_row = max(last_reading.line, @problems.last()?.line else 0)
+  var found = List<Refusal>()
   for at in last_row..lines.size {
     if line_kinds.of(lines[at]) is :header(header) | :unfinished(header) and header.needs_rows {
-      @refuse(at + 1, rows.Problem.no_position.message)
+      found.push(Refusal { line: at + 1, reason: rows.Problem.no_position.message })
     }
   }
+
+  found
 }
 
 // The rest defines the terms of the claims above.
 
 // Whether no header's words are passed over.
-spec fn are_noted(bare_headers: BareHeaders, lines: [Str]) -> Bool {
+pub spec fn are_noted(bare_headers: BareHeaders, lines: [Str]) -> Bool {
   every line in lines {
     if is_bare_header(line) { bare_headers.has(line) }
   }

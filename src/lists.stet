@@ -1,16 +1,14 @@
 // Reads a whole target list. It's taken entirely or held entirely, because a row that can't be read
 // might have been the one to show the list's convention.
 import ./angles { Unit }
-import ./cells
 import ./convention { Clue, Convention, Written }
-import ./doubts { could_be_radians, is_beyond_doubt }
+import ./doubts { could_be_radians }
 import ./drafts { Draft, Reading, Refusal, has_each_line_once }
 import ./frames { Frame }
 import ./line_kinds { is_bare_header, is_nameless_header }
 import ./positions { Target, is_placed }
-import ./remarks
+import ./remarks { BareHeaders, Remark, Subject, comment_speaks_of, header_speaks_of }
 import ./spacing
-import ./wording
 
 pub type Outcome = accepted(targets: List<Target>, Convention) | held(reasons: List<Text>)
 
@@ -46,18 +44,19 @@ pub fn read(contents: [u8], clarified: Unit? = none, chosen: Frame? = none) -> O
   claim if contents.utf8() is some(whole) and clarified != :degrees {
     lines = spacing.made_plain(whole).lines()
     readings = drafts.of_lines(lines, chosen).readings
-    is_spoken = any line in lines { speaks_of_radians(line) }
-    if is_spoken and could_be_radians(readings) { result is :held(_) }
+    if not is_unsaid(:radians, lines) and could_be_radians(readings) { result is :held(_) }
   }
 
   // A row that's given no frame is only taken for J2000 if nothing casts doubt on that.
-  claim if result is :accepted(targets, _) and contents.utf8() is some(whole) {
+  claim if contents.utf8() is some(whole) {
     lines = spacing.made_plain(whole).lines()
     readings = drafts.of_lines(lines, chosen).readings
-    is_beyond_doubt(readings, lines, every line in lines { not speaks_of_frame(line) })
-      and if targets.any(target => target.written_in != :j2000) {
-        every reading in readings { reading.given is not none }
-      }
+    if not is_beyond_doubt(readings, lines) { result is :held(_) }
+  }
+
+  claim if result is :accepted(targets, _) and contents.utf8() is some(whole) {
+    readings = drafts.of_lines(spacing.made_plain(whole).lines(), chosen).readings
+    if targets.any(target => target.written_in != :j2000) { doubts.all_have_frames(readings) }
   }
 
   // A line only passes for a header if it has a title for the name, or a target below it.
@@ -70,17 +69,35 @@ pub fn read(contents: [u8], clarified: Unit? = none, chosen: Frame? = none) -> O
   text = contents.utf8() else return :held(["it isn't UTF-8 text"])
   plain = spacing.made_plain(text)
   all_lines = plain.lines()
-  var draft = drafts.of_lines(all_lines, chosen)
-  draft.check_ending(all_lines)
-
+  draft = drafts.of_lines(all_lines, chosen)
   heard = remarks.gather(all_lines, draft.bare_headers)
-  var problems = draft.problems + doubts.about_decimals(draft.readings)
+  problems = problems_in(draft, heard, all_lines, clarified)
+  finish(draft, problems, remarks.about_hours(heard), clarified)
+}
+
+// All that holds the list whatever its units are.
+fn problems_in(draft: Draft, heard: [Remark], lines: [Str], clarified: Unit?) -> List<Refusal> {
+  proved require remarks.are_all_of(heard, lines, draft.bare_headers)
+    and drafts.are_noted(draft.bare_headers, lines)
+  claim if result.is_empty() {
+    draft.problems.is_empty() and draft.problems_at_end(lines).is_empty()
+  }
+
+  claim if result.is_empty() and clarified != :degrees and could_be_radians(draft.readings) {
+    is_unsaid(:radians, lines)
+  }
+
+  claim if result.is_empty() { is_beyond_doubt(draft.readings, lines) }
+
+  proof unheard_is_unsaid(:radians, heard, lines, draft.bare_headers)
+  proof unheard_is_unsaid(:frame, heard, lines, draft.bare_headers)
+  var problems = draft.problems + draft.problems_at_end(lines)
+  problems.append(doubts.about_decimals(draft.readings))
   if clarified != :degrees and doubts.about_radians(draft.readings, heard) is some(doubt) {
     problems.push(doubt)
   }
 
-  problems.append(doubts.about_frames(draft.readings, heard, all_lines))
-  finish(draft, problems, remarks.about_hours(heard), clarified)
+  problems + doubts.about_frames(draft.readings, heard, lines)
 }
 
 // Settles the list's units, and accepts it unless there's a problem.
@@ -151,17 +168,29 @@ spec fn are_placed(targets: [Target], draft: Draft, remark: Clue?, clarified: Un
   }
 }
 
-// These two say whether a line does so in its comment, or as a header with no #.
-spec fn speaks_of_radians(line: Str) -> Bool {
-  (cells.comment_in(line) is some(comment) and wording.speaks_of_radians(comment))
-    or (is_bare_header(line) and wording.speaks_of_radians(line))
+// Whether every row is given a frame, or nothing speaks of any but J2000.
+spec fn is_beyond_doubt(readings: [Reading], lines: [Str]) -> Bool {
+  doubts.all_have_frames(readings)
+    or (is_unsaid(:frame, lines) and doubts.all_look_j2000(readings, lines))
 }
 
-spec fn speaks_of_frame(line: Str) -> Bool {
-  if line.trim_start().strip_prefix("#") is some(comment) {
-    return wording.frame_in_possible_header(comment) is not none
+// Whether no line speaks of it, in its comment or as a header with no #.
+spec fn is_unsaid(subject: Subject, lines: [Str]) -> Bool {
+  opaque
+  every line in lines {
+    not comment_speaks_of(subject, line)
+      and not (is_bare_header(line) and header_speaks_of(subject, line))
   }
+}
 
-  (cells.comment_in(line) is some(comment) and wording.frame_in(comment) is not none)
-    or (is_bare_header(line) and wording.frame_in_possible_header(line) is not none)
+proof fn unheard_is_unsaid(
+  subject: Subject,
+  heard: [Remark],
+  lines: [Str],
+  bare_headers: BareHeaders,
+) {
+  require remarks.are_all_of(heard, lines, bare_headers), drafts.are_noted(bare_headers, lines)
+  claim remarks.is_heard(subject, heard) or is_unsaid(subject, lines)
+
+  remarks.all_is_heard(subject, heard, lines, bare_headers)
 }

@@ -29,7 +29,7 @@ pub fn gather(lines: [Str], bare_headers: BareHeaders) -> List<Remark> {
 
 // The remark to blame, if any speaks of hours. One that says so outright comes first.
 pub fn about_hours(remarks: [Remark]) -> Clue? {
-  claim (result is not none) == remarks.any(remark => speaks_of_hours(remark))
+  claim (result is not none) == is_heard(:hours, remarks)
 
   outright = remarks.first_where(remark => remark.says_hours_outright())
   blamed = outright else try remarks.first_where(remark => remark.hints_at_hours())
@@ -90,12 +90,51 @@ pub spec fn are_all_of(remarks: [Remark], lines: [Str], bare_headers: BareHeader
     }
 }
 
-spec fn speaks_of_hours(remark: Remark) -> Bool {
-  line = remark.text
-  match remark.speaker {
-    :header => wording.puts_ra_in_hours(line) or wording.is_line_of_units(line)
-    :comment => (cells.hashes(line).first() is some(hash)
-        and wording.puts_ra_in_hours(line[hash + 1..]))
-      or (cells.comment_in(line) is some(comment) and wording.is_line_of_units(comment))
+// All that the comments and the headers say is heard, and nothing else is.
+pub proof fn all_is_heard(
+  subject: Subject,
+  remarks: [Remark],
+  lines: [Str],
+  bare_headers: BareHeaders,
+) {
+  require are_all_of(remarks, lines, bare_headers)
+  claim is_heard(subject, remarks)
+    == (lines.any(line => comment_speaks_of(subject, line))
+      or any header, _ in bare_headers { header_speaks_of(subject, header) })
+}
+
+pub type Subject = hours | radians | frame
+
+pub spec fn is_heard(subject: Subject, remarks: [Remark]) -> Bool {
+  remarks.any(remark => match remark.speaker {
+    :comment => comment_speaks_of(subject, remark.text)
+    :header => header_speaks_of(subject, remark.text)
+  })
+}
+
+pub spec fn comment_speaks_of(subject: Subject, line: Str) -> Bool {
+  claim if result { line.has('#') }
+
+  if subject == :hours
+      and cells.hashes(line).first() is some(hash)
+      and wording.puts_ra_in_hours(line[hash + 1..]) {
+    return true
+  }
+
+  comment = cells.comment_in(line) else return false
+  match subject {
+    :hours => wording.is_line_of_units(comment)
+    :radians => wording.speaks_of_radians(comment)
+    :frame if line.trim_start().starts_with("#") =>
+      wording.frame_in_possible_header(comment) is not none
+    :frame => wording.frame_in(comment) is not none
+  }
+}
+
+pub spec fn header_speaks_of(subject: Subject, line: Str) -> Bool {
+  match subject {
+    :hours => wording.puts_ra_in_hours(line) or wording.is_line_of_units(line)
+    :radians => wording.speaks_of_radians(line)
+    :frame => wording.frame_in_possible_header(line) is not none
   }
 }

@@ -92,14 +92,16 @@ fn way_to_read(header: Header, texts: [Text]) -> Way {
 }
 
 fn by_columns(header: Header, texts: [Text], columns: [Title], name_column: Size?) -> Row {
-  claim if succeeds { takes_sign(result, texts, columns) }
+  claim if succeeds { takes_sign(result, texts, columns) and result.titled is none }
 
   if header.may_be_split and is_split(texts, columns, at => at + 1) { fail Problem.split_angles }
   row_in(texts, columns, name_column)
 }
 
 fn with_gaps(header: Header, texts: [Text]) -> Row {
-  claim if succeeds { takes_sign(result, texts, header.columns) }
+  claim if succeeds {
+    takes_sign(result, texts, header.columns) and result.titled is none
+  }
 
   columns = header.columns
   if header.may_be_split and is_split(texts, columns, at => tabs.next_cell(texts, columns, at)) {
@@ -132,7 +134,7 @@ fn is_split(texts: [Text], columns: [Title], next_cell: fn(Size) -> Int) -> Bool
 }
 
 fn row_in(texts: [Text], columns: [Title], name_column: Size?) -> Row {
-  claim if succeeds { takes_sign(result, texts, columns) }
+  claim if succeeds { takes_sign(result, texts, columns) and result.titled is none }
 
   ra = angles.parse(texts[ra_column(columns)]) else fail Problem.no_position
   dec = angles.parse(texts[dec_column(columns)]) else fail Problem.no_position
