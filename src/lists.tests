@@ -1,21 +1,10 @@
 import unicode
-import ./sky
+import ./outcomes { either, expect_doubt, frames_in, shown, targets_of }
+import ./samples {
+  Gap, Layout, Marks, Padding, Piece, Ra, Sample, Separator, Sign, Word, decimal_of, spelled,
+}
 import ./rows
-
-// The targets or the reasons for holding the list, with " / " between them.
-fn shown(text: Str, clarified: Unit? = none, chosen: Frame? = none) -> Text {
-  match read(text, clarified, chosen) {
-    :accepted(targets, _) => targets.map(target => shown_target(target)).join(" / ")
-    :held(reasons) => "held: {reasons.join(" / ")}"
-  }
-}
-
-fn shown_target(target: Target) -> Text {
-  position = target.position
-  "{target.line} {target.name} {sky.ra_text(position.ra)} {sky.dec_text(position.dec)}"
-}
-
-const either = "held: its right ascensions could equally be in hours or degrees"
+import ./sky
 
 test "the last row decides how the first is read" {
   first = "A 15:00:00 -00:30:00\n"
@@ -169,102 +158,6 @@ test "the second line of a spreadsheet's note isn't a target" {
   expect shown("name,ra,dec,note\nA,15.0,30.0,\"Seeing\nfrom 0.6 1.2 arcsec\"").starts_with("held")
 }
 
-// The rest writes generated targets in each style, and expects to read exactly those back.
-
-table Marks | units: Str | minutes: Str | seconds: Str {
-  spaces    | " "        | " "          | ""
-  colons    | ":"        | ":"          | ""
-  letters   | "d"        | "m"          | "s"
-  symbols   | "° "       | "' "         | "\""
-}
-
-table Gap     | text: Str {
-  space       | " "
-  wide        | "   "
-  comma       | ","
-  comma_space | ", "
-  tab         | "\t"
-  bar         | " | "
-}
-
-table Name     | text: Str {
-  word         | "Vega"
-  messier      | "M 31"
-  number_first | "47 Tuc"
-  pulsar       | "PSR J0437-4715"
-}
-
-// These are written out, so that a dash that's dropped from the code is missed here.
-table Sign        | text: Str  | is_south: Bool {
-  unsigned        | ""         | false
-  plus            | "+"        | false
-  hyphen_minus    | "-"        | true
-  minus           | "\u{2212}" | true
-  hyphen          | "\u{2010}" | true
-  no_break_hyphen | "\u{2011}" | true
-  figure_dash     | "\u{2012}" | true
-  en_dash         | "\u{2013}" | true
-  em_dash         | "\u{2014}" | true
-  small_minus     | "\u{fe63}" | true
-  wide_minus      | "\u{ff0d}" | true
-}
-
-table Padding | text: Str {
-  tight       | ""
-  space       | " "
-  two_spaces  | "  "
-  thin_space  | "\u{2009}"
-}
-
-type Sixtieths = Int where 0 <= it < 60
-type Hundredths = Int where 0 <= it < 6000
-type RaUnits = Int where 0 <= it < 360
-type DecUnits = Int where 0 <= it < 90
-
-data Sample {
-  name: Name,
-  ra: (RaUnits, Sixtieths, Hundredths),
-  sign: Sign,
-  after_sign: Padding,
-  dec: (DecUnits, Sixtieths, Hundredths),
-}
-
-fn Sample.signed(self, size: Str) -> Text { "{@sign.text}{@after_sign.text}{size}" }
-
-// An angle as it's written, and what it's worth.
-data Spelled { text: Text, ticks: Int }
-
-fn sexagesimal(parts: (Int, Int, Int), marks: Marks) -> Spelled {
-  seconds = "{(parts.2 / 100).zero_pad(2)}.{(parts.2 % 100).zero_pad(2)}"
-  Spelled {
-    text: "{parts.0}{marks.units}{parts.1.zero_pad(2)}{marks.minutes}{seconds}{marks.seconds}",
-    ticks: (parts.0 * 360_000 + parts.1 * 6000 + parts.2) * 10_000_000_000,
-  }
-}
-
-fn decimal_of(parts: (Int, Int, Int)) -> Spelled {
-  Spelled {
-    text: "{parts.0}.{parts.2.zero_pad(4)}",
-    ticks: (parts.0 * 10_000 + parts.2) * 360_000_000_000,
-  }
-}
-
-// It's a decimal if there are no marks.
-fn spelled(parts: (Int, Int, Int), marks: Marks?) -> Spelled {
-  if marks is some(chosen) { sexagesimal(parts, chosen) } else { decimal_of(parts) }
-}
-
-fn Sample.spelled_ra(self, marks: Marks?, unit: Unit) -> Spelled {
-  if unit == :degrees { return spelled(@ra, marks) }
-  ra = spelled((@ra.0 % 24, @ra.1, @ra.2), marks)
-  Spelled { text: ra.text.replace("d", "h").replace("°", "h"), ticks: 15 * ra.ticks }
-}
-
-fn Sample.target(self, line: Int, ra: Spelled, dec: Spelled) -> Target {
-  declination = sky.Declination { is_south: @sign.is_south, size: dec.ticks }
-  Target { name: @name.text, line, position: sky.Position { ra: ra.ticks, dec: declination } }
-}
-
 test "a sexagesimal list is read exactly, or held if nothing shows its unit" (
   samples: List<Sample>,
   marks: Marks,
@@ -322,66 +215,6 @@ test "every sign is kept before zero degrees, in every style, with or without a 
       }
     }
   }
-}
-
-table Separator | text: Str {
-  comma         | ","
-  comma_space   | ", "
-  semicolon     | ";"
-  tab           | "\t"
-  bar           | " | "
-}
-
-table Titles | name_title: Str | ra: Str           | ra_hours: Str             | ra_degrees: Str | dec: Str {
-  short      | "name"          | "ra"              | "ra_h"                    | "ra_deg"        | "dec"
-  long       | "Target Name"   | "Right Ascension" | "Right Ascension (h m s)" | "RA (degrees)"  | "Declination"
-  catalog    | "Object"        | "RAJ2000"         | "R.A. [hh:mm:ss]"         | "RA (°)"        | "DEJ2000"
-}
-
-// Titles of other columns of numbers, which resemble an angle, its title or a sentence.
-table Extra | title: Str {
-  magnitude | "mag"
-  offset    | "ΔRA"
-  increment | "∆ Dec (deg)"
-  small     | "δRA"
-  error     | "σ(Dec)"
-  motion    | "μ_RA"
-  micro     | "µDec"
-  ascii     | "pmRA"
-  center    | "ra0"
-  radius    | "rad"
-  sized     | "Rad (deg)"
-  survey    | "2MASS"
-  band      | "3.6 um"
-  phrase    | "time in s"
-}
-
-// How a list with a header is laid out. Its name, its angles, a number and a remark are put in
-// the order of their ranks.
-data Layout {
-  titles: Titles,
-  extra: Extra,
-  separator: Separator,
-  ranks: [u8; 5],
-  is_comment: Bool,
-  is_quoted: Bool,
-  states_unit: Bool,
-}
-
-fn Layout.line(self, cells: [Text]) -> Text {
-  List
-      .filled_by(cells.size, at => at)
-      .sorted_by(at => @ranks[at])
-      .map(at => if @is_quoted { "\"{cells[at].replace("\"", "\"\"")}\"" } else { cells[at] })
-      .join(@separator.text)
-    + "\n"
-}
-
-fn Layout.header(self, unit: Unit) -> Text {
-  with_unit = if unit == :hours { @titles.ra_hours } else { @titles.ra_degrees }
-  ra = if @states_unit { with_unit } else { @titles.ra }
-  line = @line([@titles.name_title, ra, @titles.dec, @extra.title, "remark"])
-  if @is_comment { "# {line}" } else { line }
 }
 
 test "a list with a header is read exactly, in any order of columns and by the header's unit" (
@@ -575,17 +408,6 @@ test "other hours and degrees aren't a line of units" {
 test "a line of units may be in capitals, or follow a row with any spacing" {
   list = each("# (H) (DEG)\nA 12.5 1.0", "A\t12.5\t1.0\t# h, deg", "A 12.5 1.0 #h deg")
   expect shown(list).starts_with("held: the comment on line 1 speaks of hours")
-}
-
-table Ra     | text: Str     | is_plain: Bool | fits_radians: Bool {
-  zero       | "0.0"         | true           | true
-  full_turn  | "6.2832"      | true           | true
-  at_limit   | "6.3"         | true           | true
-  past_limit | "6.300000001" | true           | false
-  large      | "187.5"       | true           | false
-  marked     | "1.5d"        | false          | true
-  far_marked | "187.5d"      | false          | false
-  colons     | "187:30:00"   | false          | false
 }
 
 test "a comment about radians holds a list just if its plain decimals could be in them" (
@@ -844,23 +666,6 @@ test "minutes in a later column or a sentence don't hold a list" {
   expect shown(list) == "2 A 01:00:00.000 +01:00:00.00"
 }
 
-table Piece   | text: Str {
-  word        | "X"
-  whole       | "12"
-  decimal     | "34.5"
-  minus       | "-"
-  long_minus  | "−"
-  zero        | "00"
-  colon       | ":"
-  hour_mark   | "h"
-  degree_mark | "°"
-  minute_mark | "m"
-  quote       | "\""
-  space       | " "
-  comma       | ","
-  tab         | "\t"
-}
-
 test "a quoted note never adds a target, whatever lines are in it" (
   pieces: List<Piece>,
   separator: Separator,
@@ -1081,15 +886,8 @@ test "a title such as ID doesn't make a line a header" {
   expect shown("A,15.0,1.0\nmain_id,RA,Dec") == "held: line 2: {rows.Problem.no_position.message}"
 }
 
-// The rest is about frames.
-
-// Each target's frame, or the reasons for holding the list.
-fn frames_in(text: Str, chosen: Frame? = none) -> Text {
-  :accepted(targets, _) = read(text, none, chosen) else return shown(text, none, chosen)
-  targets.map(target => target.written_in.label).join(" ")
-}
-
 const from_b1950 = "Crab 05:34:31.944 +22:00:51.67"
+
 const from_galactic = "Crab 05:34:31.928 +22:00:51.89"
 
 test "a B1950 list has its unit inferred as any other does" {
@@ -1120,24 +918,6 @@ test "a comment about radians holds galactic rows that could be in them" {
   expect frames_in("# radians\nA 3.22 -0.10", :galactic).contains("speaks of radians")
   expect frames_in("# radians\nA 184.56 -5.78", :galactic) == "galactic"
 }
-
-// These are written out from the ticket.
-table Word    | text: Str  | frame: Frame {
-  j2000       | "J2000"    | :j2000
-  j2000_0     | "J2000.0"  | :j2000
-  year_2000   | "2000"     | :j2000
-  year_2000_0 | "2000.0"   | :j2000
-  fk5         | "FK5"      | :j2000
-  icrs        | "ICRS"     | :j2000
-  b1950       | "B1950"    | :b1950
-  b1950_0     | "B1950.0"  | :b1950
-  year_1950   | "1950"     | :b1950
-  year_1950_0 | "1950.0"   | :b1950
-  fk4         | "FK4"      | :b1950
-  galactic    | "Galactic" | :galactic
-}
-
-fn Word.spellings(self) -> List<Text> { [@text, @text.lower_ascii(), @text.upper_ascii()] }
 
 test "a row's cell gives its frame, in any layout and whatever the option" (
   layout: Layout,
@@ -1197,15 +977,6 @@ test "a row with no frame is held among converted ones, until an option gives it
     expect frames_in(text, chosen)
       == column.map(frame => (frame else chosen else :j2000).label).join(" ")
   }
-}
-
-// Expects the list to be held for that line, and to take its frame from any option.
-fn expect_doubt(list: Str, blamed: Int) {
-  for unit in [none, Unit.degrees] {
-    expect shown(list, unit).starts_with("held: line {blamed}: ")
-  }
-
-  for frame in Frame.all { expect frames_in(list, frame) == frame.label }
 }
 
 test "a comment about another frame holds a row that has none, wherever it is" {
@@ -1522,11 +1293,6 @@ table Heading | text: Str {
   in_j2000    | "Name|RA2000|DE2000|@"
   numbered    | "ID|RA|Dec|@"
   words_first | "@|RA|Dec|z"
-}
-
-// The targets of a list, or none if it's held.
-fn targets_of(list: Str, clarified: Unit?, chosen: Frame?) -> List<Target>? {
-  if read(list, clarified, chosen) is :accepted(targets, _) { targets } else { none }
 }
 
 test "a header's words hold the same lists with or without a #, and the same things release them" (
