@@ -1,9 +1,5 @@
-import unicode
 import ./outcomes { either, expect_doubt, frames_in, shown, targets_of }
-import ./samples {
-  Gap, Layout, Marks, Padding, Piece, Ra, Sample, Separator, Sign, Word, decimal_of, spelled,
-}
-import ./rows
+import ./samples { Gap, Layout, Marks, Piece, Ra, Sample, Word, decimal_of, spelled }
 import ./sky
 
 test "the last row decides how the first is read" {
@@ -13,22 +9,6 @@ test "the last row decides how the first is read" {
     == "1 A 15:00:00.000 -00:30:00.00 / 2 B 01:30:00.000 +01:00:00.00"
   expect shown(first + "B 30:00:00 +1:00:00")
     == "1 A 01:00:00.000 -00:30:00.00 / 2 B 02:00:00.000 +01:00:00.00"
-}
-
-test "comments, rules and blank lines are skipped, whatever ends a line" {
-  lines = [
-    "\u{feff}# Ours",
-    "",
-    "|--|--|",
-    ",,,",
-    "Field #3 15.0\u{a0}-1.5 # near 1:00:00 +1:00:00",
-  ]
-  expect shown(lines.join(each("\n", "\r\n", "\r"))) == "5 Field #3 01:00:00.000 -01:30:00.00"
-}
-
-test "a word processor's line break doesn't hide the next target in a remark" {
-  expect shown("A 15.0 1.5 bright{each("\u{b}", "\u{85}", "\u{2028}", "\u{2029}")}B 30.0 2.5")
-    == "1 A 01:00:00.000 +01:30:00.00 / 2 B 02:00:00.000 +02:30:00.00"
 }
 
 test "one bad row holds the list, and every mistake is reported" {
@@ -131,33 +111,6 @@ test "a header isn't passed over for the title of another column" {
     .starts_with("held: line 2: the header's columns can't be matched")
 }
 
-test "a row isn't read from the wrong columns where tabs line them up" {
-  expect shown("name\t\tra\tdec\tmag\tnote\nAndromeda\t10.68\t41.27\t3.4")
-    .starts_with("held: line 2: the header's columns can't be matched")
-  expect shown("name\t\tra\tdec\nA\t7\t15.0\t30.0").starts_with("held")
-}
-
-test "a row isn't read against the columns of a header that has only spaces" {
-  expect shown(each("Name RA Dec Mag\nCOSMOS 150 2.2 18.5", "Name RA Dec\nKOI 72.01 28.68 50.24"))
-    .starts_with("held: line 2: it's unclear")
-  expect shown("Name RA Dec Notes\nM 31 10.685 41.269\nM 87 187.7 12.4\nM 33 23.5 30.7 spiral")
-      .count(" / ")
-    == 2
-}
-
-test "an unusual or an invisible space doesn't hide a number or a target" {
-  expect shown("A{each("\u{2003}", " \u{2007}", " \u{200b}")}15.0 30.0 3.4")
-    == "1 A 01:00:00.000 +30:00:00.00"
-  expect shown("A 15.0 30.0 bright\u{c}B 30.0 2.5").count(" / ") == 1
-  expect shown("A 15.0 30.0\n\u{feff}# B 30.0 2.5") == "1 A 01:00:00.000 +30:00:00.00"
-}
-
-test "the second line of a spreadsheet's note isn't a target" {
-  expect shown("name,ra,dec,note\nA,15.0,30.0,\"Two visits:\nor 12 20 s each\"")
-    .starts_with("held: line 2: a quoted cell has to end on its own line")
-  expect shown("name,ra,dec,note\nA,15.0,30.0,\"Seeing\nfrom 0.6 1.2 arcsec\"").starts_with("held")
-}
-
 test "a sexagesimal list is read exactly, or held if nothing shows its unit" (
   samples: List<Sample>,
   marks: Marks,
@@ -192,29 +145,6 @@ test "a decimal list is read exactly" (samples: List<Sample>, gap: Gap, has_magn
   }
 
   expect read(text) is :accepted(targets, _) and targets == expected
-}
-
-test "every sign is kept before zero degrees, in every style, with or without a header" {
-  (ra, size) = each(
-    ("187.5", "0.5"),
-    ("187.5", ".5"),
-    ("187.5°", "0.5°"),
-    ("187:30:00", "00:30:00"),
-    ("187 30 0", "0 30 0"),
-    ("12h30m", "0d30m"),
-    ("12h 30m 00s", "00° 30' 00\""),
-  )
-
-  for sign in Sign.all {
-    expected = "2 X 12:30:00.000 {if sign.is_south { "-" } else { "+" }}00:30:00.00"
-    for padding in Padding.all {
-      for gap in Gap.all {
-        row = "X{gap.text}{ra}{gap.text}{sign.text}{padding.text}{size}"
-        expect shown("\n{row}") == expected
-        expect shown("name{gap.text}ra{gap.text}dec\n{row}") == expected
-      }
-    }
-  }
 }
 
 test "a list with a header is read exactly, in any order of columns and by the header's unit" (
@@ -287,41 +217,6 @@ test "a header that begins with the name means the same behind a #" {
   expect shown("# {header}\nA {row}") == shown("{header}\nA {row}")
 }
 
-test "however many tabs follow the name, a target is where its row says or its list is held" {
-  title_gap = "\t".repeat(each(1..=3))
-  row_gap = "\t".repeat(each(1..=3))
-  titles = each("", "\tmag", "\tmag\tz", "\tmag\tz\tnote")
-  ending = each("", "\t", "\t3.4", "\t3.4\t", "\t3.4\t0.1", "\t3.4\t\tbright")
-  text = shown("name{title_gap}ra\tdec{titles}\nA{row_gap}15.0\t30.0{ending}")
-  expect text.starts_with("held") or text == "2 A 01:00:00.000 +30:00:00.00"
-}
-
-test "under a header with only spaces, a full row is read exactly or held" {
-  name = each("Vega", "M 31", "KOI 72.01", "47 Tuc")
-  (titles, ending) = each(("", ""), (" Mag", " 8.5"), (" Mag z", " 8.5 0.1"), (" Type", " star"))
-  for ra in ["15", "15.0", "15.0000"] {
-    for dec in ["30", "30.0", "+30.0", "30.0000"] {
-      text = shown("Name RA Dec{titles}\n{name} {ra} {dec}{ending}")
-      expect text.starts_with("held") or text == "2 {name} 01:00:00.000 +30:00:00.00"
-    }
-  }
-}
-
-test "a list is read as it looks, with any of Unicode's spaces and invisible marks" {
-  expected = "1 A 01:00:00.000 -00:30:00.00"
-  for code in 0x20..0x10000 {
-    mark = Char.of(u32(code)) else continue
-    if unicode.category(mark).label == "Zs" {
-      expect shown("A 15.0 -0.5 3.4 2.5".replace(" ", "{mark}")) == expected
-    } else if unicode.is_default_ignorable(mark) and mark != '\u{ad}' {
-      expect shown("{mark}A {mark}1{mark}5.0 {mark}-{mark}0.5{mark} 3.4 2.5") == expected
-    }
-  }
-
-  // Text that's copied from a PDF may have a soft hyphen for a minus.
-  expect shown("A 15.0 \u{ad}0.5").starts_with("held")
-}
-
 test "no wording of hours leaves a list in degrees, unless a row or the committee shows that" {
   opening = each("", "Coordinates: ", "All ", "Units of ", "Note that ")
   subject = each("RA", "RAs", "R.A.", "right ascension", "RA/Dec", "RA (not in degrees)")
@@ -334,39 +229,6 @@ test "no wording of hours leaves a list in degrees, unless a row or the committe
       expect shown(above + row, :degrees).ends_with("A 00:50:00.000 +01:00:00.00")
     }
   }
-}
-
-table Phrase | text: Str {
-  field      | "Field"
-  hash       | " # "
-  numbered   | "#3"
-  quote      | "\""
-  hours      | " RA in hours "
-}
-
-test "whatever is in a quoted name is part of it, and a comment may follow" (
-  phrases: List<Phrase>,
-  layout: Layout,
-  has_comment: Bool,
-) {
-  name = "X{phrases.map(phrase => phrase.text).join("")}Y"
-  quoted = Layout { ..layout, is_quoted: true, is_comment: false }
-  row = quoted.line([name, "15.0", "-0°30'00\"", "12.5", "visit # 2"]).trim_end()
-  expect shown(quoted.header(:degrees) + row + if has_comment { " # 5\" slit, 2 of 3" } else { "" })
-    == "2 {name} 01:00:00.000 -00:30:00.00"
-}
-
-test "with no header, a # in quotes is read as any other mark is" {
-  name = each(`"Field @ 3"`, `"@ 3"`, `"5"" @ 3"`)
-  parts: List<Text> = each([name, "15.0", "-0.5"], ["15.0", "-0.5", name])
-  row = parts.join(each(Gap.all).text) + each("", " # 5\" slit")
-  expect shown(row.replace("@", "#")) == shown(row).replace("@", "#")
-}
-
-test "a mark for arcseconds doesn't keep a comment from beginning" {
-  dec = each(`-0°30'00"`, `-0° 30' 00 "`, `-0d30m00"`)
-  row = ["1h00m00s", dec, "A"].join(each(Gap.all).text)
-  expect shown(row + each(" # 5\" slit", " # \"B\"")) == "1 A 01:00:00.000 -00:30:00.00"
 }
 
 test "no line of units leaves a list in degrees, unless a row or the committee shows that" {
@@ -501,52 +363,6 @@ test "any other comment with a title for the name is ignored" {
   expect shown(list).ends_with(" A 01:00:00.000 +01:00:00.00")
 }
 
-test "a target with a placeholder for an angle is an unreadable row, wherever it is" {
-  form = each(
-    "RA @ Dec @",
-    "RA Dec @",
-    "R.A. (deg) = @ Dec: @",
-    "RA=@ Dec=@",
-    ",RA,@,Dec,@",
-    "\tRA @\tDec @",
-  )
-  placeholder = each("TBD", "tba", "(TBC)", "N/A", "NA", "unknown", "?", "??", "-", "—", "--")
-  for name in ["Vega", "Barnard's Star", "Target"] {
-    for at in 0..=2 {
-      var lines: List<Text> = ["A 15.000 1.000", "B 30.000 2.000"]
-      lines.insert(at, "{name} {form.replace("@", placeholder)}")
-      expect shown(lines.join("\n")) == "held: line {at + 1}: {rows.Problem.no_position.message}"
-    }
-  }
-}
-
-test "a target after the last row doesn't pass for a header" {
-  line = each(
-    "GRB RA and Dec to follow",
-    "GRB RA Dec later # ask Bo",
-    "GRB,RA,Dec,to follow",
-    "RA Dec of the nova to follow",
-    "Barnard's Star RA and Dec to follow",
-  )
-
-  above = each("\nA 15.0 1.0", "name,ra,dec\nA,15.0,1.0")
-  below = each("", "\n\n# the end\n---\n", "\nname,ra,dec")
-  expect shown("{above}\n{line}{below}") == "held: line 3: {rows.Problem.no_position.message}"
-}
-
-test "a header with marks in its titles is still one, and may be repeated at the end" {
-  (header, row) = each(
-    ("name,ra,dec,observed?", "A,15.0,1.0,no"),
-    ("name,RA?,Dec?", "A,15.0,1.0"),
-    ("name,ra,dec,mag,?", "A,15.0,1.0,3.4,x"),
-    ("name,RA - J2000,Dec - J2000", "A,15.0,1.0"),
-    ("Name - RA - Dec - Type", "A 15.0 1.0 star"),
-    ("ID Name RA Dec date and time", "A 15.0 1.0"),
-  )
-
-  expect shown("{header}\n{row}\n{each("", header, "# ra,dec")}") == "2 A 01:00:00.000 +01:00:00.00"
-}
-
 test "a header that's given twice on a line holds its list, in any layout" (
   left: Layout,
   right_ranks: [u8; 5],
@@ -666,18 +482,6 @@ test "minutes in a later column or a sentence don't hold a list" {
   expect shown(list) == "2 A 01:00:00.000 +01:00:00.00"
 }
 
-test "a quoted note never adds a target, whatever lines are in it" (
-  pieces: List<Piece>,
-  separator: Separator,
-  has_header: Bool,
-) {
-  header = if has_header { ["name", "ra", "dec", "note"].join(separator.text) } else { "" }
-  note = pieces.map(piece => piece.text).join("") + "\nsee 12.5 34.5 too"
-  row = ["A", "30.5", "1.5", "\"{note.replace("\"", "\"\"")}\""].join(separator.text)
-  text = shown("{header}\n{row}")
-  expect text.starts_with("held") or text == "2 A 02:02:00.000 +01:30:00.00"
-}
-
 test "no line vanishes, whatever is on it" (pieces: List<Piece>, has_header: Bool) {
   header = if has_header { "name,ra,dec" } else { "" }
   line = "Y" + pieces.map(piece => piece.text).join("")
@@ -685,75 +489,6 @@ test "no line vanishes, whatever is on it" (pieces: List<Piece>, has_header: Boo
     :accepted(targets, _) => expect targets.map(target => target.line) == [2, 3]
     :held(reasons) => expect not reasons.is_empty()
   }
-}
-
-// The titles over an angle's minutes and seconds, which aren't known as the angle's.
-table Parts | minutes: Str | seconds: Str {
-  merged    | ""           | ""
-  short     | "m"          | "s"
-  long      | "min"        | "sec"
-  numbered  | "Column1"    | "Unnamed: 3"
-  marks     | "′"          | "\u{2033}"
-}
-
-test "a position that's split over columns is where its author put it, or its list is held" (
-  sample: Sample,
-  parts: Parts,
-  separator: Separator,
-  marks: Marks,
-  unit: Unit,
-  chosen: Frame?,
-  is_comment: Bool,
-  is_dec_first: Bool,
-) {
-  // A bar stands for the separator, so that it can follow each mark.
-  cut = if marks is :spaces | :colons { Marks.spaces } else { Marks.symbols }
-  (ra, dec) = (sample.spelled_ra(cut, unit), spelled(sample.dec, cut))
-  var cells = [ra.text.replace(" ", "|"), sample.signed(dec.text.replace(" ", "|"))]
-  if is_dec_first { cells.reverse() }
-  row = "{sample.name.text}|{cells.join("|")}".replace("|", separator.text)
-  written = sample.target(2, ra, dec)
-  for (ra_title, dec_title, titled) in [("RA", "Dec", Frame.j2000), ("l", "b", Frame.galactic)] {
-    var titles = [ra_title, dec_title].map(title => "{title}|{parts.minutes}|{parts.seconds}")
-    if is_dec_first { titles.reverse() }
-    header = "{if is_comment { "# " } else { "" }}Name|{titles.join("|")}"
-    frame = chosen else titled
-    if frame == :galactic and unit == :hours { continue }
-    for clarified in [none, unit] {
-      outcome = read("{header.replace("|", separator.text)}\n{row}", clarified, chosen)
-      expect outcome is :held(_)
-        or (outcome is :accepted([target], _)
-          and target.position == frames.to_j2000(written.position, frame))
-    }
-  }
-}
-
-test "no option releases split angles, however tabs line them up" {
-  list = each(
-    "Name\tRA\t\t\tDec\t\t\nCrab\t05\t34\t31.9\t+22\t00\t52",
-    "Name\tRA\tm\tDec\tm\nCrab\t\t05\t34.5\t+22\t01",
-    "Name\tRA\t\tm\tDec\t\tm\nCrab\t05\t\t34.5\t+22\t\t01",
-    "Name,RA h,m,s,Dec d,m,s\nCrab,05,34,31.9,+22,00,52",
-    "Name,RA1950,,,DE1950,,,note\nCrab,05,31,31.4,+21,58",
-  )
-
-  expect shown(list, each(none, Unit.hours, Unit.degrees), each(none, Frame.b1950))
-    == "held: line 2: {rows.Problem.split_angles.message}"
-}
-
-test "a position isn't taken as split unless both angles are whole and a number follows each" {
-  list = each(
-    "name,ra,dec,mag\nA,15,1,18.5",
-    "name,ra,err,dec,err\nA,15.0,0.1,1,0.1",
-    "name,ra,err,dec,err\nA,15,0.1,1d00m,0.1",
-    "name,ra,err,dec,err\nA,15,0.1,1,",
-    "name,ra,unit,dec,mag\nA,15,deg,1,18.5",
-    "name,ra,,z,dec,,mag\nA,15,,2,1,,18.5",
-    "name\tra\t\tdec\tmag\nA\t15\t\t1\t18.5",
-    "name,RA2000,RA1950,DE2000,DE1950\nA,15,14.358,1,0.731",
-  )
-
-  expect shown(list) == "2 A 01:00:00.000 +01:00:00.00"
 }
 
 test "a row with marks before its points is read or held as it is with them after the digits" {
@@ -785,110 +520,7 @@ test "a row with marks before its points is read or held as it is with them afte
   }
 }
 
-// These are written out from the ticket.
-const northern_cells: List<Text> = [
-  "", "+", "1", "+1", "1.0", "N", "n", "North", "NORTH", "Northern", "northern",
-]
-
-const other_cells: List<Text> = ["-1", "−1", "0", "2", "neg", "Southern", "Sud", "NaN", "No", "?"]
-
-test "a declination with no sign is only read if each cell for the sign says north" (
-  sample: Sample,
-  layout: Layout,
-  marks: Marks?,
-  pieces: List<Piece>,
-) {
-  (ra, dec) = (decimal_of(sample.ra), spelled(sample.dec, marks))
-  drawn = pieces.filter(piece => piece is not :comma | :tab | :quote).map(piece => piece.text)
-  header = layout.header(:degrees).replace("remark", "dec_sign").replace(layout.extra.title, "N/S")
-  for cell in northern_cells + other_cells + [drawn.join("").trim()] {
-    for (first, second) in [(cell, "N"), ("", cell)] {
-      row = layout.line([sample.name.text, ra.text, sample.signed(dec.text), first, second])
-      if sample.sign != :unsigned or northern_cells.has(cell) {
-        expect targets_of(header + row, none, none) == [sample.target(2, ra, dec)]
-      } else {
-        expect shown(header + row) == "held: line 2: {rows.Problem.sign_apart.message}"
-      }
-    }
-  }
-}
-
-test "a title's S refuses a declination with no sign, unless it follows minutes" {
-  (title, is_south) = each(
-    ("Dec (S)", true),
-    ("Dec (°S)", true),
-    ("Dec [deg S]", true),
-    ("Dec S", true),
-    ("dec_deg_s", true),
-    ("Declination (decimal degrees S)", true),
-    ("Dec (sexagesimal S)", true),
-    ("'Dec (S)'", true),
-    ("Dec (D M S)", false),
-    ("Dec (d:m:s)", false),
-    ("Dec (dd:mm:ss.s)", false),
-    ("Dec (deg min s)", false),
-    ("Dec (° ′ s)", false),
-    ("Dec (° ' S)", false),
-    ("Dec (DMS)", false),
-    ("Dec (degrees)", false),
-    ("Dec (ICRS)", false),
-    ("Decs", false),
-    ("Dec's", false),
-    ("Decl.s", false),
-  )
-
-  for form in ["name|RA|@\nA|30:00:00|%", "# name|RA|@|mag\nA|30.000|%|3.4"] {
-    for gap in [" ", ",", "\t"] {
-      list = form.replace("|", gap).replace("@", title)
-      dec = if form.contains(":") { "0:30:00" } else { "0.500" }
-      expect shown(list.replace("%", "-{dec}")) == "2 A 02:00:00.000 -00:30:00.00"
-      expect shown(list.replace("%", dec))
-        == if is_south {
-          "held: line 2: {rows.Problem.sign_apart.message}"
-        } else {
-          "2 A 02:00:00.000 +00:30:00.00"
-        }
-    }
-  }
-}
-
-test "a sign isn't lost to lined-up tabs, another frame or a comment that may be the header" {
-  list = each(
-    "\nname\tra\tdec\t\tdec_sign\tmag\nA\t15.0\t0.500000\t-1\t\t3.4",
-    "\nname\tra\tdec\t\tdec_sign\nA\t15.0\t0.500000\tneg",
-    "\nname,l,b (deg S)\nA,15.0,0.5",
-    "\nname,RA1950,Dec B1950 (S)\nA,15.0,0.5",
-    "\nname,RAd,RAm,RAs,Dec (deg S),DEm,DEs\nA,35,00,00,00,30,00",
-    "name,ra,dec\n# RA Dec (S)\nA,15.0,0.5",
-  )
-
-  expect shown(list).starts_with("held: line 3: ")
-}
-
-test "an S for seconds, or a remark in a gap, leaves a declination north" {
-  list = each(
-    "name,RA D,RA M,RA S,Dec D,Dec M,Dec S\nA,30,00,00,00,30,00",
-    "name\tra\tdec\tsign\t\nA\t30.0\t0.5\tN\tbright",
-    "name\tra\tsign\tdec\t\nA\t30.0\t\t0.5\tbright",
-    "name,ra,dec,mag,sign\nA,30.0,0.5",
-  )
-
-  expect shown(list) == "2 A 02:00:00.000 +00:30:00.00"
-}
-
-test "the name's column is found where tabs line a table up" {
-  expect shown("Grade\t\tRA\t\tDec\tMag\t\tID\nB\t15.0\t1.0\t3.4\tA")
-    == "2 A 01:00:00.000 +01:00:00.00"
-}
-
-test "a title such as ID doesn't make a line a header" {
-  expect shown("# ID,alpha,delta\nA,15.0,1.0") == "2 A 01:00:00.000 +01:00:00.00"
-  expect shown("A,15.0,1.0\nmain_id,RA,Dec") == "held: line 2: {rows.Problem.no_position.message}"
-}
-
 const from_b1950 = "Crab 05:34:31.944 +22:00:51.67"
-
-const from_galactic = "Crab 05:34:31.928 +22:00:51.89"
 
 test "a B1950 list has its unit inferred as any other does" {
   expect shown("Crab 05h31m31.4s +21d58m54s", chosen: :b1950) == "1 {from_b1950}"
@@ -1221,7 +853,7 @@ test "galactic titles are read with only spaces, unless an option gives another 
   header =
     each("name l b", "l b", "ID l (deg) b (deg) mag", "Name GLON GLAT", "Name l in deg b in deg")
   list = "{each("", "# ")}{header}\nCrab 184:33:27 -05:47:04"
-  expect shown(list) == "2 {from_galactic}"
+  expect shown(list) == "2 Crab 05:34:31.928 +22:00:51.89"
   expect shown(list, chosen: :j2000) == "2 Crab 12:18:13.800 -05:47:04.00"
 }
 

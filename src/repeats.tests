@@ -120,7 +120,7 @@ test "matches a model that compares each row's text with all above it" (rows: Li
   expect split(targets) == (firsts, repeats)
 }
 
-// The ranks are written out from the ticket. The lowest gives the name, and 5 is no title for it.
+// The ranks are written out from README.md. The lowest gives the name, and 5 is no title for it.
 table Column  | title: Str    | rank: Int {
   name        | "NAME"        | 1
   object      | "Object"      | 1
