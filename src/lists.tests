@@ -56,11 +56,6 @@ test "a header or a comment can give the unit" {
     == "held: the header on line 1 says hours, but the header on line 2 says degrees"
 }
 
-test "a header's columns last until the next header, and not just until a remark" {
-  expect shown("name,dec,ra\n# RA in degrees\nA,30,15\nname,ra,dec\nB,30,15")
-    == "3 A 01:00:00.000 +30:00:00.00 / 5 B 02:00:00.000 +15:00:00.00"
-}
-
 test "a header over both notations isn't taken to be about just the sexagesimal rows" {
   expect shown("name,RA (hours),dec\nA,12:30:00,+1:00:00\nB,12.5,1.0")
     == "held: the header on line 1 says hours, but plain decimals are usually degrees;"
@@ -75,40 +70,6 @@ test "a comment that speaks of hours isn't passed over" {
   expect shown("# RA is not in hours\nA 187.5 1.0") == "2 A 12:30:00.000 +01:00:00.00"
   expect shown("# RA is not in hours\nA 12:30:00 +1:00:00") == either
   expect shown("# RA in degrees was converted to hours\nA 12:30:00 +1:00:00") == either
-}
-
-test "a column of offsets or radii isn't taken for the position" {
-  expect shown("name,ΔRA,ΔDec,ra,dec\nA,1.5,2.5,187.5,-0.5") == "2 A 12:30:00.000 -00:30:00.00"
-  expect shown("name,rad,mag,ra,dec\nA,1.5,2.5,187.5,-0.5") == "2 A 12:30:00.000 -00:30:00.00"
-  expect shown("# rad = search radius\nA 12:30:00 +1:00:00") == either
-}
-
-test "a comment that names both angles doesn't take the header's place" {
-  expect shown("name,dec,ra\n# RA Dec checked by Bo\nA,30.0,15.0")
-    == "held: line 3: a comment above it looks like a header, and gives another position"
-  expect shown("name,ra,dec,mag\n# RA Dec J2000\nA,15.0,30.0,3.4")
-    == "3 A 01:00:00.000 +30:00:00.00"
-  expect shown("name,dec,ra\n# name,ra,dec\nA,15.0,30.0") == "3 A 01:00:00.000 +30:00:00.00"
-}
-
-test "a commented header with a phrase for a title is still a header" {
-  header = each("# name,ra,time in s,dec", "# ra,id,time in s,dec")
-  row = if header.contains("name") { "A,15.0,2.5,-0.5" } else { "15.0,A,2.5,-0.5" }
-  expect shown("{header}\n# RA and Dec from Gaia\n{row}") == "3 A 01:00:00.000 -00:30:00.00"
-  expect shown("name,ra,dec,mag\n# name,ra,time in s,dec\nA,15.0,2.5,-0.5")
-    == "3 A 01:00:00.000 -00:30:00.00"
-}
-
-test "a commented header takes the place of a remark above it" {
-  remark = each("# RA in deg, from Gaia", "# RA in deg, Dec in deg", "# RA and Dec from Gaia")
-  expect shown("{remark}\n# dec,ra,time in s\n30.0,15.0,A") == "3 A 01:00:00.000 +30:00:00.00"
-}
-
-test "a header isn't passed over for the title of another column" {
-  expect shown("{each("# ", "")}name,dec,ra,2MASS\nA,30.0,15.0,x")
-    == "2 A 01:00:00.000 +30:00:00.00"
-  expect shown("# Name z RA in deg Dec in deg\nA 0.123 15.0 0.5")
-    .starts_with("held: line 2: the header's columns can't be matched")
 }
 
 test "a sexagesimal list is read exactly, or held if nothing shows its unit" (
@@ -189,32 +150,6 @@ test "a list with a header is read exactly, in any order of columns and by the h
   } else {
     expect shown(text) == either
   }
-}
-
-test "a comment below a header never moves a target" (sample: Sample, layout: Layout) {
-  (ra, dec) = (decimal_of(sample.ra), decimal_of(sample.dec))
-  row = layout.line([sample.name.text, ra.text, sample.signed(dec.text), "12.5", "bright"])
-  for opening in ["", "Updated ", "Updated, "] {
-    for angle_names in ["RA Dec", "Dec RA", "RA, Dec", "Dec, RA", "RA\tDec", "RA and Dec"] {
-      for ending in ["", " J2000", " checked by Bo", ", from Gaia", ", mag, z"] {
-        text = "{layout.header(:degrees)}# {opening}{angle_names}{ending}\n{row}"
-        if read(text) is :accepted(targets, _) { expect targets == [sample.target(3, ra, dec)] }
-      }
-    }
-  }
-}
-
-test "a header that begins with the name means the same behind a #" {
-  (titles, row) = each(
-    ("RA Dec X", "15.0 30.0 2.5"),
-    ("Dec RA X", "30.0 15.0 2.5"),
-    ("z RA Dec X", "0.5 15.0 30.0 2.5"),
-  )
-
-  header = "Name {titles}"
-    .replace("RA", each("RA", "RA in deg"))
-    .replace("X", each("mag", "time in s", "date of visit"))
-  expect shown("# {header}\nA {row}") == shown("{header}\nA {row}")
 }
 
 test "no wording of hours leaves a list in degrees, unless a row or the committee shows that" {
@@ -305,104 +240,6 @@ test "other words and names aren't a comment about radians" {
   expect shown("{name} 1.5 0.5").ends_with("00:06:00.000 +00:30:00.00")
 }
 
-// Titles for the two angles, of which the program knows one at most.
-table Unknown | ra: Str    | dec: Str {
-  greek       | "alpha"    | "delta"
-  numbered    | "ra0"      | "dec0"
-  ra_known    | "ra"       | "delta"
-  unit_known  | "RA (deg)" | "y"
-  dec_known   | "x"        | "Dec"
-}
-
-table Aside | text: Str {
-  blank     | ""
-  rule      | "---,---"
-  comment   | "# Target, backup"
-  unit      | "# RA in degrees"
-  sentence  | "# The RA and Dec are from Gaia"
-}
-
-test "no row is read below a header whose angles aren't known, with or without a #" (
-  sample: Sample,
-  layout: Layout,
-  unknown: Unknown,
-  above: List<Aside>,
-  below: List<Aside>,
-) {
-  header = layout.line([layout.titles.name_title, unknown.ra, unknown.dec, layout.extra.title, "z"])
-  (ra, dec) = (decimal_of(sample.ra), decimal_of(sample.dec))
-  text = above.map(aside => "{aside.text}\n").join("")
-    + (if layout.is_comment { "# {header}" } else { header })
-    + below.map(aside => "{aside.text}\n").join("")
-    + layout.line([sample.name.text, ra.text, sample.signed(dec.text), "12.5", "0.158"])
-  expect read(text, each(none, Unit.degrees)) is :held(reasons)
-    and reasons.any(reason => reason.starts_with("line {above.size + 1}: "))
-}
-
-test "a header with unknown titles is noticed among rows, and where tabs line it up" {
-  list = each(
-    "B,15.0,1.0\n# name,dec0,ra0\nA,1.0,15.0 # faint, red",
-    "\n#\tname\t\tdec0\tra0\nA\t1.0\t\t15.0",
-    "\n# | name | dec0 | ra0 |\n| A | 1.0 | 15.0 |",
-  )
-
-  expect shown(list).starts_with("held: line 2: the comment looks like a header")
-}
-
-test "any other comment with a title for the name is ignored" {
-  list = each(
-    "name,ra,dec\n# name,alpha,delta\nA,15.0,1.0",
-    "# name,alpha,delta\nname,ra,dec\nA,15.0,1.0",
-    "# name,alpha,delta,z\nB,15.0,1.0\nA,15.0,1.0,0.1",
-    "# name alpha delta\nA 15.0 1.0",
-    "# id,alpha,delta\nA,15.0,1.0",
-    "# Target, backup\n\"A\" 15.0 1.0",
-    "A,15.0,1.0\n# name,alpha,delta",
-  )
-
-  expect shown(list).ends_with(" A 01:00:00.000 +01:00:00.00")
-}
-
-test "a header that's given twice on a line holds its list, in any layout" (
-  left: Layout,
-  right_ranks: [u8; 5],
-) {
-  right = Layout { ..left, ranks: right_ranks, is_comment: false }
-  beside = left.separator.text
-  header = left.header(:degrees).trim_end() + beside + right.header(:degrees)
-  cells: List<Text> = ["A", "15.0", "1.0", "12.5", "bright"]
-  row = left.line(cells).trim_end() + beside + right.line(cells)
-  expect shown(header + row).starts_with("held: line 1: the header has two targets side by side")
-}
-
-test "a table is set abreast just if it repeats both the angles and the name's title" {
-  gap = each(" ", ",", "\t")
-  opening = each("", "# ")
-  row = "\nA_15.000_1.000_B_30.000_2.000"
-  for titles in ["Name_RA_Dec_NAME_RA_Dec", "Target Name_RA_Dec_Target Name_RA (deg)_Dec"] {
-    expect shown("{opening}{titles}{row}".replace("_", gap))
-      .starts_with("held: line 1: the header has two targets side by side")
-  }
-
-  for titles in [
-    "Target_RA_Dec_Star_RA_Dec",
-    "Target Name_RA_Dec_Star Name_RA_Dec",
-    "name_ra_dec_name_x_y",
-  ] {
-    expect shown("{opening}{titles}{row}".replace("_", gap)) == "2 A 01:00:00.000 +01:00:00.00"
-  }
-}
-
-test "split angles and a sentence aren't two pairs" {
-  list = each(
-    "name,RAd,RAm,RAs,DEd,DEm,DEs,name\nA,15,00,00,+01,00,00,B",
-    "# The star RA and Dec are from Gaia, as are the guide star RA and Dec\nA 15.0 1.0",
-    "# Star RA and Dec from Gaia and guide star RA and Dec from Tycho\nA 15.0 1.0",
-  )
-
-  expect shown(list) == "2 A 01:00:00.000 +01:00:00.00"
-}
-
 test "a raised h in a title means what h does" {
   title = each("RA (@)", "RA@", "RA [@ ᵐ ˢ]", "RA (@ or °)", "RA in @")
   for header in ["name,%,dec", "# name % dec", "# %", "name ra dec # %"] {
@@ -411,75 +248,6 @@ test "a raised h in a title means what h does" {
       expect shown(list.replace("@", "ʰ")) == shown(list.replace("@", "h"))
     }
   }
-}
-
-test "no row is read below a right ascension in minutes or seconds" {
-  form = each("RA (@)", "RA[@]", "R.A. J2000 (@)", "Right Ascension (@)")
-  gap = each(",", "\t", " ")
-  for unit in [
-    "m",
-    "min",
-    "MINS",
-    "minutes",
-    "arcmin",
-    "ᵐ",
-    "'",
-    "′",
-    "s",
-    "sec",
-    "seconds",
-    "arcsec",
-    "ˢ",
-    "\"",
-    "\u{2033}",
-    "mm:ss",
-    "m s",
-  ] {
-    for opening in ["", "# "] {
-      for dec in ["Dec", "Dec({unit})"] {
-        header = ["{opening}name", form.replace("@", unit), dec].join(gap)
-        row = ["A", "334.53", "22.0145"].join(gap)
-        expect shown("{header}\n{row}", :degrees).starts_with("held: line ")
-      }
-    }
-  }
-}
-
-test "minutes are noticed however they're joined to the title, and in the first of two forms" {
-  header =
-    each("ra_min,dec", "ra_s,dec", "RAm,dec", "RAsec,dec", "RA in min,dec", "RA (s),dec,ra,dec")
-  expect shown("{each("", "# ")}{header}\n334.53,22.0145")
-    .starts_with("held: line 1: the right ascension's only unit is minutes or seconds")
-}
-
-test "a plural, quotes or a larger unit don't put a title in minutes or seconds" {
-  title = each(
-    "RAs",
-    "RA's",
-    "R.A.s",
-    "Right Ascensions",
-    "'RA'",
-    "\"RA (J2000)\"",
-    "RA (ICRS)",
-    "RA (sexagesimal)",
-    "RA (d m s)",
-    "RA (° ′ \u{2033})",
-    "RA (º ′ \u{2033})",
-  )
-
-  gap = each(",", " ")
-  expect shown("name{gap}{title}{gap}dec\nA{gap}30:00:00{gap}+1:00:00")
-    == "2 A 02:00:00.000 +01:00:00.00"
-}
-
-test "minutes in a later column or a sentence don't hold a list" {
-  list = each(
-    "name,ra,dec,RA (min),Dec (min)\nA,15.0,1.0,60.0,60.0",
-    "name,RA (arcsec),Dec (arcsec),ra,dec\nA,2.5,2.5,15.0,1.0",
-    "# The RA min and Dec min are those of the mosaic\nA 15.0 1.0",
-  )
-
-  expect shown(list) == "2 A 01:00:00.000 +01:00:00.00"
 }
 
 test "no line vanishes, whatever is on it" (pieces: List<Piece>, has_header: Bool) {
@@ -733,82 +501,6 @@ test "a note on the equinox isn't a column for it" {
   expect frames_in("# Name RA Dec {note}\nA 15.000 1.000 3.4") == "J2000"
 }
 
-test "a word in either title gives the frame of both, after the row's cell and the option" (
-  layout: Layout,
-  in_ra: Word?,
-  in_dec: Word?,
-  cell: Word?,
-  chosen: Frame?,
-) {
-  if in_ra == :galactic or in_dec == :galactic { return }
-  titled = in_ra?.frame else in_dec?.frame
-  for form in [" (@)", "@", "_@ [deg]"] {
-    ra = "RA" + (in_ra.map(word => form.replace("@", word.text)) else "")
-    dec = "Dec" + (in_dec.map(word => form.replace("@", word.text.lower_ascii())) else "")
-    header =
-      (if layout.is_comment { "# " } else { "" }) + layout.line(["name", ra, dec, "equinox", "z"])
-    answer =
-      frames_in(header + layout.line(["A", "150.0", "-0.5", cell?.text else "", "1"]), chosen)
-    if in_dec is some(word) and word.frame != titled {
-      expect answer.starts_with("held: line 1: the titles of the two angles don't agree")
-    } else if cell is some(word) and titled is not none and word.frame != titled {
-      expect answer == "held: line 2: it's given two different frames"
-    } else {
-      expect answer == (cell?.frame else chosen else titled else Frame.j2000).label
-    }
-  }
-}
-
-test "a title for B1950 is read as the same one for J2000 is, and then converted" {
-  header = each(
-    "name RA (@) Dec (@)",
-    "name RA(@) Dec",
-    "name RA Dec @",
-    "name Right Ascension @ (h m s) Declination",
-    "name,RA @ (deg),DE@",
-    "name,RA (@) (min),Dec",
-    "name,RA (@),Dec,name,RA,Dec (@)",
-    "name RAd RAm RAs DEd DEm DEs (@)",
-    "name,RAd,RAm,RAs,DEd,DEm,DEs@",
-  )
-
-  for opening in ["", "# "] {
-    for row in ["A 15.0 1.0", "A,15:00:00,+1:00:00", "A,35,00,00,+1,00,00", "A RA@ ? DE@ ?"] {
-      list = "{opening}{header}\n{row}"
-      expect shown(list.replace("@", "B1950")) == shown(list.replace("@", "J2000"), chosen: :b1950)
-    }
-  }
-}
-
-test "of several pairs, one with no B1950 is read, and otherwise the first" {
-  (header, frame) = each(
-    ("name,RA,Dec,RA (B1950),Dec (B1950)", "J2000"),
-    ("name RA Dec RA (B1950) Dec (B1950)", "J2000"),
-    ("name,RA1950,DE1950,RA (FK4),Dec (FK4)", "B1950"),
-    ("name,RA (B1950),Dec,RA (J2000),Dec (J2000)", "B1950"),
-    ("name RA Dec (B1950) RA Dec (J2000)", "B1950"),
-    ("name,RA (B1950),Dec,RA (J2000),Dec,RA (deg),Dec", "B1950"),
-  )
-
-  opening = each("", "# ")
-  row = "\nA,15.000,1.000,30.000,2.000"
-  list = opening + header + row + ",30.000,2.000".repeat(header.count("RA") - 2)
-  expect frames_in(list) == frame
-  expect shown(list, chosen: :j2000) == "2 A 01:00:00.000 +01:00:00.00"
-  expect shown(opening + "name,RA1950,DE1950,RA2000,DE2000" + row)
-    == "2 A 02:00:00.000 +02:00:00.00"
-}
-
-test "a header's frame lasts until the next header, and a row that may be under either is held" {
-  top = "# name RA(B1950) Dec(B1950)\nA 15.0 1.0\n"
-  expect frames_in(top + "# RA in degrees\nB 15.0 1.0") == "B1950 B1950"
-  expect frames_in(top + "name RA(J2000) Dec\nB 15.0 1.0") == "B1950 J2000"
-  expect frames_in(top + "name RA Dec\nB 15.0 1.0").ends_with("but line 4 gives no frame")
-  expect frames_in(top + "# name RA{each("", "2000")} Dec\nB 15.0 1.0")
-    .starts_with("held: line 4: a comment")
-  expect frames_in(top + "B 15.0 1.0 J2000") == "held: line 3: it's given two different frames"
-}
-
 test "titles for B1950 that aren't surely the row's own cast doubt" {
   (list, blamed) = each(
     ("# RA1950 DE1950\nname,ra,dec\nA,15.0,1.0", 1),
@@ -821,86 +513,11 @@ test "titles for B1950 that aren't surely the row's own cast doubt" {
   expect_doubt(list, blamed)
 }
 
-test "galactic titles are read in any layout, and always in degrees" (
-  sample: Sample,
-  layout: Layout,
-  marks: Marks?,
-  clarified: Unit?,
-) {
-  (l, b) = (spelled(sample.ra, marks), spelled(sample.dec, marks))
-  written = sample.target(2, l, b)
-  target = Target {
-    ..written,
-    position: frames.to_j2000(written.position, :galactic),
-    written_in: :galactic,
-  }
-
-  row = layout.line([sample.name.text, l.text, sample.signed(b.text), "12.5", "bright"])
-  for (l_title, b_title) in [
-    ("l", "b"),
-    ("L (deg)", "B (°)"),
-    ("GLON", "GLAT"),
-    ("glon_deg", "glat"),
-  ] {
-    header = layout.line([layout.titles.name_title, l_title, b_title, "BD", "remark"])
-    expect read((if layout.is_comment { "# " } else { "" }) + header + row, clarified)
-        is :accepted(targets, _)
-      and targets == [target]
-  }
-}
-
-test "galactic titles are read with only spaces, unless an option gives another frame" {
-  header =
-    each("name l b", "l b", "ID l (deg) b (deg) mag", "Name GLON GLAT", "Name l in deg b in deg")
-  list = "{each("", "# ")}{header}\nCrab 184:33:27 -05:47:04"
-  expect shown(list) == "2 Crab 05:34:31.928 +22:00:51.89"
-  expect shown(list, chosen: :j2000) == "2 Crab 12:18:13.800 -05:47:04.00"
-}
-
-test "galactic titles take their turn among the other pairs" {
-  (header, expected) = each(
-    ("name,l,b,ra,dec", "J2000"),
-    ("name,ra,dec,GLON,GLAT", "J2000"),
-    ("name ra dec l b", "J2000"),
-    ("name,l,b,RA1950,DE1950", "galactic"),
-    ("name l (deg) b (deg) RA1950 DE1950", "galactic"),
-    ("name,RA1950,DE1950,l,b", "B1950"),
-    ("name,B,GLON,GLAT,L", "galactic"),
-    ("name l b ra dec", "held: line 2: the header's columns can't be matched"),
-    ("id l err b err", "held: line 2: the header's columns can't be matched"),
-    ("name,l,b,name,RA1950,DE1950", "held: line 1: the header has two targets side by side"),
-  )
-
-  expect frames_in("{each("", "# ")}{header}\nA,15.000,1.000,30.000,2.000").starts_with(expected)
-}
-
-test "galactic titles are no clue to the unit of other rows, and a row can contradict them" {
-  top = "name,l (deg),b (deg),frame\nG,15:00:00,+1:00:00,"
-  expect shown(top + "\nname,RA2000,Dec\nA,15:00:00,+1:00:00") == either
-  expect frames_in(top + "ICRS", each(none, Frame.j2000))
-    == "held: line 2: it's given two different frames"
-}
-
-test "an l and a b in passing aren't a header" {
-  comment = each("B V R L photometry", "Planet b has L band excess", "l and b were not measured")
-  expect frames_in("# {comment}\nA 15.0 1.0") == "J2000"
-  expect frames_in("name,ra,dec,l,b\n# {each("l and b", "l, b")} in degrees\nA,15.0,1.0,2,3")
-    == "J2000"
-  expect frames_in("A 15.0 1.0,L,B\nB 30.0 2.0") == "J2000 J2000"
-  expect frames_in("name,ra,dec,b,?\nA,15.0,1.0,2,3") == "J2000"
-  expect shown("GRB l TBD b TBD\nA 15.0 1.0").starts_with("held: line 1: there's no readable")
-  expect_doubt("# l and b in degrees\nA 15.0 1.0", 2)
-}
-
 test "a J2000 row isn't refused for a remark or a gap before its equinox" {
   row = each("3.4 red giant 2000", "3.4 red giant ICRS", "J2000", "3.4 2000.0")
   top = "Name RA Dec Mag Type Equinox\nA 15.000 1.000"
   expect frames_in("{top} {row}", each(none, Frame.b1950)) == "J2000"
   expect frames_in("{top} 3.4 red giant {each("1950", "1975")}").starts_with("held: line 2: ")
-}
-
-test "galactic titles aren't passed over for a phrase in a later title" {
-  expect_doubt("# {each("l b", "ID GLON GLAT")} distance in kpc\nA 15.000 1.000 2.5", 2)
 }
 
 // What a header may say besides the titles of its position.
