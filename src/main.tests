@@ -1,20 +1,37 @@
 // These tests run the real main on a simulated machine.
 import csv
-import server/scenarios { CommandResult, run_command, start_command, write_file }
+import server/scenarios { CommandResult, run_command, start_command }
 
-fn with_lists(scene: fn()) {
-  files = [
-    ("ada", "M 31 00h42m44.33s +41d16m07.5s\nEdge 23:59:59.9996 -00:00:10\n"),
-    ("bo", "Andromeda,10.6847,41.2690\n0.005,-0.001\n3C 273,187.2779,2.0524\n"),
-    ("cy", "Quasar 12 29 06.7 +02 03 09\n"),
-    ("formula", "=1+2\t30.0\t+1.0\n"),
-    ("escape", "Red\u{1b}[31m 30.0 +1.0\n"),
-  ]
+with scenarios
 
-  scenarios.run(main, autostart: false, files: files.map(x => (x.0, x.1.bytes)), scene)
+// A file's name and its text.
+type File = (Text, Text)
+
+fn on_machine(files: [File], scene: fn()) {
+  scenarios.run(main, autostart: false, files: files.map(file => (file.0, file.1.bytes)), scene)
 }
 
-test "lists in different styles make one report, without the one that's held" with scenarios {
+// Runs the command on a new machine that has just these files.
+fn run(files: [File], arguments: Str) -> CommandResult {
+  var result: CommandResult? = none
+  on_machine(files, () => { result = run_command(arguments) })
+  result else panic("the scene has run")
+}
+
+// Names the lists a, b, c and so on.
+fn lettered(lists: [Text]) -> List<File> {
+  List.filled_by(lists.size, at => (copy "abcdefg"[at..at + 1], lists[at]))
+}
+
+const proposals: List<File> = [
+  ("ada", "M 31 00h42m44.33s +41d16m07.5s\nEdge 23:59:59.9996 -00:00:10\n"),
+  ("bo", "Andromeda,10.6847,41.2690\n0.005,-0.001\n3C 273,187.2779,2.0524\n"),
+  ("cy", "Quasar 12 29 06.7 +02 03 09\n"),
+  ("formula", "=1+2\t30.0\t+1.0\n"),
+  ("escape", "Red\u{1b}[31m 30.0 +1.0\n"),
+]
+
+test "lists in different styles make one report, without the one that's held" {
   expected = """
     Held for clarification, and left out
     cy: its right ascensions could equally be in hours or degrees
@@ -41,46 +58,38 @@ test "lists in different styles make one report, without the one that's held" wi
 
     """
 
-  with_lists(() => {
-    expect run_command("ada bo cy") == CommandResult {
-      exit_code: 1,
-      stdout: expected,
-      stderr: "targets: lists held for clarification: 1 of 3\n",
-    }
-  })
+  expect run(proposals, "ada bo cy") == CommandResult {
+    exit_code: 1,
+    stdout: expected,
+    stderr: "targets: lists held for clarification: 1 of 3\n",
+  }
 }
 
-test "a held list is read once it's clarified" with scenarios {
-  with_lists(() => {
-    in_hours = run_command(each("bo cy --hours ./cy", "bo --hours cy"))
-    expect in_hours.exit_code == 0
-    expect in_hours.stdout.contains("1  12:29:06.700  +02:03:09.00  cy")
-    in_degrees = run_command("bo cy --degrees cy")
-    expect in_degrees.stdout.contains("None") and in_degrees.stdout.contains("00:49:56.447")
-    expect run_command("--hours cy --degrees ./cy") == CommandResult {
-      exit_code: 2,
-      stderr: "targets: a list can't be in both hours and degrees\n",
-    }
-  })
+test "a held list is read once it's clarified" {
+  in_hours = run(proposals, each("bo cy --hours ./cy", "bo --hours cy"))
+  expect in_hours.exit_code == 0
+  expect in_hours.stdout.contains("1  12:29:06.700  +02:03:09.00  cy")
+  in_degrees = run(proposals, "bo cy --degrees cy")
+  expect in_degrees.stdout.contains("None") and in_degrees.stdout.contains("00:49:56.447")
+  expect run(proposals, "--hours cy --degrees ./cy") == CommandResult {
+    exit_code: 2,
+    stderr: "targets: a list can't be in both hours and degrees\n",
+  }
 }
 
-test "the radius can be chosen" with scenarios {
-  with_lists(() => {
-    expect run_command("ada bo --radius 19.1").stdout.count("\"  ") == 2
-    expect run_command("ada bo --radius 0.5").stdout.contains("within 0.5 arcseconds\nNone\n")
-    expect run_command("ada bo --radius {each("-1", "648001", "wide")}").exit_code == 2
-  })
+test "the radius can be chosen" {
+  expect run(proposals, "ada bo --radius 19.1").stdout.count("\"  ") == 2
+  expect run(proposals, "ada bo --radius 0.5").stdout.contains("within 0.5 arcseconds\nNone\n")
+  expect run(proposals, "ada bo --radius {each("-1", "648001", "wide")}").exit_code == 2
 }
 
-test "a list that's named twice counts once" with scenarios {
-  with_lists(() => {
-    once = run_command("ada")
-    expect once.exit_code == 0
-    expect run_command("ada ./ada") == once
-  })
+test "a list that's named twice counts once" {
+  once = run(proposals, "ada")
+  expect once.exit_code == 0
+  expect run(proposals, "ada ./ada") == once
 }
 
-test "the CSV has the catalog and its groups, and held lists go to standard error" with scenarios {
+test "the CSV has the catalog and its groups, and held lists go to standard error" {
   // The csv library quotes every cell of a row that has a minus sign.
   stdout = """
     proposal,line,name,ra_deg,dec_deg,group,nearest_rival_arcsec
@@ -99,42 +108,30 @@ test "the CSV has the catalog and its groups, and held lists go to standard erro
 
     """
 
-  with_lists(() => {
-    expect run_command("--csv ada bo cy") == CommandResult { exit_code: 1, stdout, stderr }
-  })
+  expect run(proposals, "--csv ada bo cy") == CommandResult { exit_code: 1, stdout, stderr }
 }
 
-test "a name can't control the terminal, or run in a spreadsheet" with scenarios {
-  with_lists(() => {
-    expect run_command(each("escape", "--csv escape")).stdout.contains("Red\u{fffd}[31m")
-    expect run_command("--csv formula").stdout.contains("'=1+2")
-  })
+test "a name can't control the terminal, or run in a spreadsheet" {
+  expect run(proposals, each("escape", "--csv escape")).stdout.contains("Red\u{fffd}[31m")
+  expect run(proposals, "--csv formula").stdout.contains("'=1+2")
 }
 
-test "a missing file or a wrong command line prints no report" with scenarios {
-  with_lists(() => {
-    expect run_command("ada x")
-      == CommandResult { exit_code: 2, stderr: "targets: \"x\": no such file or folder\n" }
-    expect run_command("").exit_code == 2
-    expect run_command("--help").stdout.contains("usage")
-  })
+test "a missing file or a wrong command line prints no report" {
+  expect run(proposals, "ada x")
+    == CommandResult { exit_code: 2, stderr: "targets: \"x\": no such file or folder\n" }
+  expect run(proposals, "").exit_code == 2
+  expect run(proposals, "--help").stdout.contains("usage")
 }
 
-test "a reader that goes away ends the tool with 141" with scenarios {
-  with_lists(() => {
+test "a reader that goes away ends the tool with 141" {
+  on_machine(proposals, () => {
     process = start_command("ada")
     process.close_output()
     expect process.wait_for_exit(1m) == 141
   })
 }
 
-// Runs the command on lists that are named a, b, c and so on.
-fn run_on(lists: [Text], arguments: Str) -> CommandResult {
-  for at, list in lists { write_file("abcdefg"[at..at + 1], list) }
-  run_command(arguments)
-}
-
-test "a quoted name keeps its #" with scenarios {
+test "a quoted name keeps its #" {
   lists: List<Text> = [
     "ra,dec,name\n83.6331,22.0145,\"Field # 3\" # second visit\n",
     "\"Field # 4\" 10h00m00s +02°12'00\" # 5\" slit\n",
@@ -156,14 +153,12 @@ test "a quoted name keeps its #" with scenarios {
 
     """
 
-  scenarios.run(main, autostart: false, () => {
-    expect run_on(lists, "a b") == CommandResult { exit_code: 0, stdout }
-  })
+  expect run(lettered(lists), "a b") == CommandResult { exit_code: 0, stdout }
 }
 
 // Expects the CSV to have just these rows, and the held lists' reasons to begin as given.
 fn expect_catalog(lists: [Text], arguments: Str, rows: [Text], held: [Text]) {
-  result = run_on(lists, "{arguments} --csv")
+  result = run(lettered(lists), "{arguments} --csv")
   expect result.exit_code == if held.is_empty() { 0 } else { 1 }
   expect result.stdout.lines()[1..].join("\n") == rows.join("\n")
   reasons = section(result.stderr, "Held").filter(line => not line.starts_with("targets:"))
@@ -171,24 +166,22 @@ fn expect_catalog(lists: [Text], arguments: Str, rows: [Text], held: [Text]) {
   for at, start in held { expect reasons[at].starts_with(start) }
 }
 
-test "a line of units that has hours holds its list" with scenarios {
+test "a line of units that has hours holds its list" {
   lists: List<Text> = [
     "name RA Dec\n# (h) (deg)\nCrab 5.5755 22.0145\n",
     "# Units: hours, degrees\nCrab 5.5755 22.0145\n",
     "name RA Dec time\n# (deg) (deg) (h)\nM31 10.6847 41.2690 2\n",
   ]
 
-  scenarios.run(main, autostart: false, () => {
-    expect_catalog(
-      lists,
-      "a b c",
-      ["c,3,M31,10.6847000,41.2690000,,"],
-      ["a: the comment on line 2 speaks of hours", "b: the comment on line 1 speaks of hours"],
-    )
-  })
+  expect_catalog(
+    lists,
+    "a b c",
+    ["c,3,M31,10.6847000,41.2690000,,"],
+    ["a: the comment on line 2 speaks of hours", "b: the comment on line 1 speaks of hours"],
+  )
 }
 
-test "a list that may be in radians is held" with scenarios {
+test "a list that may be in radians is held" {
   lists: List<Text> = [
     "# name RA(rad) Dec(rad)\nCrab 1.45968 0.38423\n",
     "name,ra,dec\n# RA and Dec in radians\nCrab,1.45968,0.38423\n",
@@ -197,24 +190,20 @@ test "a list that may be in radians is held" with scenarios {
 
   rows: List<Text> = ["c,2,Field,1.5000000,2.2500000,,", "c,3,M31,10.6847000,41.2690000,,"]
   reason = "the comment speaks of radians"
-  scenarios.run(main, autostart: false, () => {
-    expect_catalog(lists, "a b c", rows, ["a: line 1: {reason}", "b: line 2: {reason}"])
-  })
+  expect_catalog(lists, "a b c", rows, ["a: line 1: {reason}", "b: line 2: {reason}"])
 }
 
-test "the committee can settle a line of units, or a comment about radians" with scenarios {
+test "the committee can settle a line of units, or a comment about radians" {
   lists: List<Text> = [
     "name RA Dec\n# (h) (deg)\nCrab 5.5755 22.0145\n",
     "# position angles in radians\nField 1.5000 2.2500\n",
   ]
 
   rows: List<Text> = ["b,2,Field,1.5000000,2.2500000,,", "a,3,Crab,83.6325000,22.0145000,,"]
-  scenarios.run(main, autostart: false, () => {
-    expect_catalog(lists, "a b --hours a --degrees b", rows, [])
-  })
+  expect_catalog(lists, "a b --hours a --degrees b", rows, [])
 }
 
-test "a commented header with unknown titles holds its list" with scenarios {
+test "a commented header with unknown titles holds its list" {
   lists: List<Text> = [
     "# name,z,alpha,delta\nA,0.158,87.28,2.05\n",
     "# name,dec0,ra0\nCrab,22.0145,83.6331\n",
@@ -222,12 +211,10 @@ test "a commented header with unknown titles holds its list" with scenarios {
   ]
 
   held: List<Text> = ["a: line 1: the comment looks like a header", "b: line 1: the comment looks"]
-  scenarios.run(main, autostart: false, () => {
-    expect_catalog(lists, "a b c", ["c,2,M31,10.6847000,41.2690000,,"], held)
-  })
+  expect_catalog(lists, "a b c", ["c,2,M31,10.6847000,41.2690000,,"], held)
 }
 
-test "a target that awaits its position holds its list" with scenarios {
+test "a target that awaits its position holds its list" {
   lists: List<Text> = [
     "Crab 83.6331 22.0145\nGRB RA and Dec to follow\n",
     "Vega RA ? Dec ?\nCrab 83.6331 22.0145\n",
@@ -235,24 +222,20 @@ test "a target that awaits its position holds its list" with scenarios {
   ]
 
   held: List<Text> = ["a: line 2: there's no readable position", "b: line 1: there's no readable"]
-  scenarios.run(main, autostart: false, () => {
-    expect_catalog(lists, "a b c", ["c,2,M31,10.6847000,41.2690000,,"], held)
-  })
+  expect_catalog(lists, "a b c", ["c,2,M31,10.6847000,41.2690000,,"], held)
 }
 
-test "a table that's set two abreast is held, unlike one with guide stars" with scenarios {
+test "a table that's set two abreast is held, unlike one with guide stars" {
   lists: List<Text> = [
     "name,ra,dec,name,ra,dec\nCrab,83.6331,22.0145,M31,10.6847,41.2690\n",
     "Target,RA,Dec,Star,RA,Dec\nM31,10.6847,41.2690,guide,10.6900,41.2700\n",
   ]
 
   held: List<Text> = ["a: line 1: the header has two targets side by side"]
-  scenarios.run(main, autostart: false, () => {
-    expect_catalog(lists, "a b", ["b,2,M31,10.6847000,41.2690000,,"], held)
-  })
+  expect_catalog(lists, "a b", ["b,2,M31,10.6847000,41.2690000,,"], held)
 }
 
-test "a title's raised h or its minutes aren't dropped" with scenarios {
+test "a title's raised h or its minutes aren't dropped" {
   lists: List<Text> = [
     "name,RA (ʰ ᵐ ˢ),Dec (° ′ \u{2033})\nCrab,05 34 31.9,+22 00 52\n",
     "name,RA (ʰ),dec\nCrab,5.5755,22.0145\n",
@@ -260,30 +243,26 @@ test "a title's raised h or its minutes aren't dropped" with scenarios {
   ]
 
   held: List<Text> = ["b: the header on line 1 says hours", "c: line 1: the right ascension's only"]
-  scenarios.run(main, autostart: false, () => {
-    expect_catalog(lists, "a b c", ["a,2,Crab,83.6329167,22.0144444,,"], held)
-  })
+  expect_catalog(lists, "a b c", ["a,2,Crab,83.6329167,22.0144444,,"], held)
 }
 
 const new_list = "name,ra,dec\nM1,83.6330,22.0145\nQuasar,187.2780,2.0524\n"
 
-test "an option gives a list's frame, and the list is converted once" with scenarios {
+test "an option gives a list's frame, and the list is converted once" {
   arguments = each("--b1950 a", "a --b1950 ./a", "--b1950 a --b1950 ./a", "--hours a --b1950 a")
-  scenarios.run(main, autostart: false, () => {
-    expect_catalog(
-      ["Crab 05h31m31.4s +21d58m54s\n", "M1 83.6330 22.0145\n", "Crab 184:33:27 -05:47:04\n"],
-      "{arguments} --j2000 b --galactic c",
-      [
-        "b,1,M1,83.6330000,22.0145000,1,0.33",
-        "c,1,Crab,83.6330336,22.0144140,1,0.31",
-        "a,1,Crab,83.6330993,22.0143525,1,0.31",
-      ],
-      [],
-    )
-  })
+  expect_catalog(
+    ["Crab 05h31m31.4s +21d58m54s\n", "M1 83.6330 22.0145\n", "Crab 184:33:27 -05:47:04\n"],
+    "{arguments} --j2000 b --galactic c",
+    [
+      "b,1,M1,83.6330000,22.0145000,1,0.33",
+      "c,1,Crab,83.6330336,22.0144140,1,0.31",
+      "a,1,Crab,83.6330993,22.0143525,1,0.31",
+    ],
+    [],
+  )
 }
 
-test "each row of a list may have its own frame" with scenarios {
+test "each row of a list may have its own frame" {
   mixed = """
     name,Equinox,ra,dec
     3C 273,1950,12h26m33.25s,+02d19m43.3s
@@ -299,14 +278,12 @@ test "each row of a list may have its own frame" with scenarios {
     "a,3,Vega,279.2345833,38.7836111,,",
   ]
 
-  scenarios.run(main, autostart: false, () => {
-    expect_catalog([mixed, new_list], "a b", rows, [])
-    expect section(run_command("a b").stdout, "Converted").join(", ")
-      == "a: 1 from B1950, a: 1 from galactic"
-  })
+  expect_catalog([mixed, new_list], "a b", rows, [])
+  expect section(run(lettered([mixed, new_list]), "a b").stdout, "Converted").join(", ")
+    == "a: 1 from B1950, a: 1 from galactic"
 }
 
-test "a B1950 target is grouped with its duplicate" with scenarios {
+test "a B1950 target is grouped with its duplicate" {
   old_list = """
     Crab 05h31m31.4s +21d58m54s B1950
     3C 273 12 26 33.25 +02 19 43.3 1950.0
@@ -339,14 +316,11 @@ test "a B1950 target is grouped with its duplicate" with scenarios {
 
     """
 
-  scenarios.run(main, autostart: false, () => {
-    write_file("old.txt", old_list)
-    write_file("new.csv", new_list)
-    expect run_command("old.txt new.csv") == CommandResult { exit_code: 0, stdout }
-  })
+  files: List<File> = [("old.txt", old_list), ("new.csv", new_list)]
+  expect run(files, "old.txt new.csv") == CommandResult { exit_code: 0, stdout }
 }
 
-test "B1950 titles are converted at the pole and across the zero-hour line" with scenarios {
+test "B1950 titles are converted at the pole and across the zero-hour line" {
   lists: List<Text> = [
     "# name RA(B1950) Dec(B1950)\nSouth 23h57m26s -00d10m00s\nNorth 23h57m27s +00d10m00s\n"
       + "Pole 00h00m00s +90d00m00s\n",
@@ -362,10 +336,10 @@ test "B1950 titles are converted at the pole and across the zero-hour line" with
     "a,2,South,359.9990223,0.1117430,1,7.18",
   ]
 
-  scenarios.run(main, autostart: false, () => expect_catalog(lists, "a b c", rows, []))
+  expect_catalog(lists, "a b c", rows, [])
 }
 
-test "galactic titles are converted, unless the list has right ascensions too" with scenarios {
+test "galactic titles are converted, unless the list has right ascensions too" {
   lists: List<Text> = [
     "# name l b\nSgr A* 359.9442 -0.0462\n",
     "name,GLAT (deg),GLON (deg)\nM17,-00:40:12,15:03:00\n",
@@ -378,10 +352,10 @@ test "galactic titles are converted, unless the list has right ascensions too" w
     `"b","2","M17","275.1044286","-16.1760578","",""`,
   ]
 
-  scenarios.run(main, autostart: false, () => expect_catalog(lists, "a b c", rows, []))
+  expect_catalog(lists, "a b c", rows, [])
 }
 
-test "a frame's option releases no other hold" with scenarios {
+test "a frame's option releases no other hold" {
   lists: List<Text> = [
     "name,ra,dec,equinox\nCrab,83.2565,21.9987,1975\n",
     "name,RA (J2000),Dec (J2000),equinox\nCrab,82.8808,21.9817,B1950\n",
@@ -402,9 +376,7 @@ test "a frame's option releases no other hold" with scenarios {
     "e: line 1: a galactic longitude has to be in degrees",
   ]
 
-  scenarios.run(main, autostart: false, () => {
-    expect_catalog(lists, "--j2000 a b c --b1950 d --galactic e f g", rows, held)
-  })
+  expect_catalog(lists, "--j2000 a b c --b1950 d --galactic e f g", rows, held)
 }
 
 const doubted_lists: List<Text> = [
@@ -416,7 +388,7 @@ const doubted_lists: List<Text> = [
   "# Galactic plane survey\nname,ra,dec,epoch,exptime\nPSR B1950+08,148.2888,7.9266,2016.0,1950\n",
 ]
 
-test "a list whose frame is in doubt is held" with scenarios {
+test "a list whose frame is in doubt is held" {
   held: List<Text> = [
     "a: line 1: the comment speaks of B1950 coordinates, but line 2 gives no frame",
     "b: line 1: it may be B1950; put its frame in a column titled equinox",
@@ -425,12 +397,10 @@ test "a list whose frame is in doubt is held" with scenarios {
     "e: line 2: it may be B1950",
   ]
 
-  scenarios.run(main, autostart: false, () => {
-    expect_catalog(doubted_lists, "a b c d e f", ["f,3,PSR B1950+08,148.2888000,7.9266000,,"], held)
-  })
+  expect_catalog(doubted_lists, "a b c d e f", ["f,3,PSR B1950+08,148.2888000,7.9266000,,"], held)
 }
 
-test "the committee can settle a frame" with scenarios {
+test "the committee can settle a frame" {
   rows: List<Text> = [
     "b,1,M1,83.6329167,22.0144444,1,0.69",
     "a,2,Crab,83.6330993,22.0143525,1,0.69",
@@ -441,25 +411,16 @@ test "the committee can settle a frame" with scenarios {
     "c,1,Vega,279.2345833,38.7836111,,",
   ]
 
-  scenarios.run(main, autostart: false, () => {
-    expect_catalog(
-      doubted_lists,
-      "--b1950 a --j2000 b --j2000 c --galactic d --b1950 e f",
-      rows,
-      [],
-    )
-  })
+  expect_catalog(doubted_lists, "--b1950 a --j2000 b --j2000 c --galactic d --b1950 e f", rows, [])
 }
 
-test "a list can't be given two frames" with scenarios {
+test "a list can't be given two frames" {
   arguments = each("--b1950 a --galactic a", "--j2000 a --b1950 ./a", "--galactic a --j2000 a")
-  scenarios.run(main, autostart: false, () => {
-    expect run_on([new_list], arguments)
-      == CommandResult { exit_code: 2, stderr: "targets: a list can't be in two frames\n" }
-  })
+  expect run(lettered([new_list]), arguments)
+    == CommandResult { exit_code: 2, stderr: "targets: a list can't be in two frames\n" }
 }
 
-test "the report counts what was converted, in the lists that aren't held" with scenarios {
+test "the report counts what was converted, in the lists that aren't held" {
   lists: List<Text> = ["A 15.0 1.0\n", "A 30.0 1.0\nB 45.0 1.0\n", "A 12:30:00 +1:00:00\n"]
   start = """
     Lists
@@ -474,20 +435,16 @@ test "the report counts what was converted, in the lists that aren't held" with 
     Groups
     """
 
-  scenarios.run(main, autostart: false, () => {
-    expect run_on(lists, "a b c --galactic a --b1950 b --b1950 c").stdout.contains(start)
-    expect not run_command("--j2000 a --b1950 c").stdout.contains("Converted")
-  })
+  expect run(lettered(lists), "a b c --galactic a --b1950 b --b1950 c").stdout.contains(start)
+  expect not run(lettered(lists), "--j2000 a --b1950 c").stdout.contains("Converted")
 }
 
-test "a converted list's name can't control the terminal" with scenarios {
-  scenarios.run(main, autostart: false, () => {
-    write_file("a\u{1b}b", "A 15.0 1.0")
-    expect run_command("--b1950 a\u{1b}b").stdout.contains("a\u{fffd}b: 1 from B1950")
-  })
+test "a converted list's name can't control the terminal" {
+  expect run([("a\u{1b}b", "A 15.0 1.0")], "--b1950 a\u{1b}b").stdout
+    .contains("a\u{fffd}b: 1 from B1950")
 }
 
-test "--once prints a target once, and counts its repeats" with scenarios {
+test "--once prints a target once, and counts its repeats" {
   deep_list = """
     name,ra,dec,filter
     M31,10.6847,41.2690,g
@@ -517,13 +474,10 @@ test "--once prints a target once, and counts its repeats" with scenarios {
 
     """
 
-  scenarios.run(main, autostart: false, () => {
-    write_file("deep.txt", deep_list)
-    expect run_command("deep.txt --once") == CommandResult { exit_code: 0, stdout }
-  })
+  expect run([("deep.txt", deep_list)], "deep.txt --once") == CommandResult { exit_code: 0, stdout }
 }
 
-test "repeats may be apart, and are never of another list" with scenarios {
+test "repeats may be apart, and are never of another list" {
   a_list = """
     Crab 83.6331 22.0145 night1
     Vega 279.2347 38.7837 night1
@@ -565,15 +519,11 @@ test "repeats may be apart, and are never of another list" with scenarios {
 
     """
 
-  scenarios.run(main, autostart: false, () => {
-    write_file("a.txt", a_list)
-    write_file("b.txt", "Crab 83.6331 22.0155\n")
-    write_file("c.txt", c_list)
-    expect run_command("c.txt b.txt a.txt --once") == CommandResult { exit_code: 0, stdout }
-  })
+  files: List<File> = [("a.txt", a_list), ("b.txt", "Crab 83.6331 22.0155\n"), ("c.txt", c_list)]
+  expect run(files, "c.txt b.txt a.txt --once") == CommandResult { exit_code: 0, stdout }
 }
 
-test "--once leaves repeats out of the CSV, and adds nothing to it" with scenarios {
+test "--once leaves repeats out of the CSV, and adds nothing to it" {
   b_list = """
     Mintaka 83.001667 -0.299167 g
     Vega 279.2347 38.7837 g
@@ -589,14 +539,14 @@ test "--once leaves repeats out of the CSV, and adds nothing to it" with scenari
 
     """
 
-  scenarios.run(main, autostart: false, () => {
-    write_file("a.txt", "Mintaka 83.001667 -0.299167 g\nMintaka 83.001667 -0.299167 r\n")
-    write_file("b.txt", b_list)
-    expect run_command("a.txt b.txt --csv --once") == CommandResult { exit_code: 0, stdout }
-  })
+  files: List<File> = [
+    ("a.txt", "Mintaka 83.001667 -0.299167 g\nMintaka 83.001667 -0.299167 r\n"),
+    ("b.txt", b_list),
+  ]
+  expect run(files, "a.txt b.txt --csv --once") == CommandResult { exit_code: 0, stdout }
 }
 
-test "--once keeps names that differ in case, and rows with no name" with scenarios {
+test "--once keeps names that differ in case, and rows with no name" {
   a_list = """
     name,ra,dec
     HD 80606 B,140.6566,50.6037
@@ -623,13 +573,10 @@ test "--once keeps names that differ in case, and rows with no name" with scenar
 
     """
 
-  scenarios.run(main, autostart: false, () => {
-    write_file("a.txt", a_list)
-    expect run_command("a.txt --once") == CommandResult { exit_code: 0, stdout }
-  })
+  expect run([("a.txt", a_list)], "a.txt --once") == CommandResult { exit_code: 0, stdout }
 }
 
-test "repeats aren't counted as converted" with scenarios {
+test "repeats aren't counted as converted" {
   old_list = """
     Crab 05h31m31.4s +21d58m54s B1950 g
     Crab 05h31m31.4s +21d58m54s B1950 r
@@ -656,13 +603,10 @@ test "repeats aren't counted as converted" with scenarios {
 
     """
 
-  scenarios.run(main, autostart: false, () => {
-    write_file("old.txt", old_list)
-    expect run_command("old.txt --once") == CommandResult { exit_code: 0, stdout }
-  })
+  expect run([("old.txt", old_list)], "old.txt --once") == CommandResult { exit_code: 0, stdout }
 }
 
-test "an unreadable repeat holds its list, which then has no line of repeats" with scenarios {
+test "an unreadable repeat holds its list, which then has no line of repeats" {
   a_list = """
     Crab 05h34m31.9s +22d00m52s
     Crab 05h34m31.9s +22d00m52s
@@ -691,14 +635,14 @@ test "an unreadable repeat holds its list, which then has no line of repeats" wi
     """
 
   stderr = "targets: lists held for clarification: 1 of 2\n"
-  scenarios.run(main, autostart: false, () => {
-    write_file("a.txt", a_list)
-    write_file("b.txt", "Vega 279.2347 38.7837\nVega 279.2347 38.7837\n")
-    expect run_command("a.txt b.txt --once") == CommandResult { exit_code: 1, stdout, stderr }
-  })
+  files: List<File> = [
+    ("a.txt", a_list),
+    ("b.txt", "Vega 279.2347 38.7837\nVega 279.2347 38.7837\n"),
+  ]
+  expect run(files, "a.txt b.txt --once") == CommandResult { exit_code: 1, stdout, stderr }
 }
 
-test "a repeat can show its list's unit" with scenarios {
+test "a repeat can show its list's unit" {
   stdout = """
     Lists
     Proposal  Targets  Right ascensions read as
@@ -716,13 +660,13 @@ test "a repeat can show its list's unit" with scenarios {
 
     """
 
-  scenarios.run(main, autostart: false, () => {
-    write_file("a.txt", "Crab 05:34:31.9 +22:00:52\nCrab 05h34m31.9s +22d00m52s\n")
-    expect run_command("--once a.txt") == CommandResult { exit_code: 0, stdout }
-  })
+  expect run(
+    [("a.txt", "Crab 05:34:31.9 +22:00:52\nCrab 05h34m31.9s +22d00m52s\n")],
+    "--once a.txt",
+  ) == CommandResult { exit_code: 0, stdout }
 }
 
-test "without --once, every row is printed" with scenarios {
+test "without --once, every row is printed" {
   stdout = """
     Lists
     Proposal  Targets  Right ascensions read as
@@ -738,13 +682,11 @@ test "without --once, every row is printed" with scenarios {
 
     """
 
-  scenarios.run(main, autostart: false, () => {
-    write_file("a.txt", "Vega 279.2347 38.7837 g\nVega 279.2347 38.7837 r\n")
-    expect run_command("a.txt") == CommandResult { exit_code: 0, stdout }
-  })
+  expect run([("a.txt", "Vega 279.2347 38.7837 g\nVega 279.2347 38.7837 r\n")], "a.txt")
+    == CommandResult { exit_code: 0, stdout }
 }
 
-test "--once keeps a name's other position, and the rival that's near it" with scenarios {
+test "--once keeps a name's other position, and the rival that's near it" {
   lists: List<Text> = ["Tile 30.0 1.0 g\nTile 30.01 1.0 g\nTile 30.01 1.0 r\n", "Rival 30.02 1.0\n"]
   rows: List<Text> = [
     "a,1,Tile,30.0000000,1.0000000,,",
@@ -752,26 +694,22 @@ test "--once keeps a name's other position, and the rival that's near it" with s
     "b,1,Rival,30.0200000,1.0000000,1,35.99",
   ]
 
-  scenarios.run(main, autostart: false, () => expect_catalog(lists, "a b --once", rows, []))
+  expect_catalog(lists, "a b --once", rows, [])
 }
 
-test "a repeat in another frame still counts in how its list was read" with scenarios {
+test "a repeat in another frame still counts in how its list was read" {
   list = "name,ra,dec,frame\nPole,0.0,90.0,galactic\nPole,192.85948,27.12825,J2000\n"
-  scenarios.run(main, autostart: false, () => {
-    report = run_on([list], "a --once").stdout
-    expect section(report, "Lists")[1] == "a 1 decimal degrees, since line 3 is past 24"
-    expect report.contains("a: 1 from galactic\n\nRepeats left out\na: 1\n")
-  })
+  report = run(lettered([list]), "a --once").stdout
+  expect section(report, "Lists")[1] == "a 1 decimal degrees, since line 3 is past 24"
+  expect report.contains("a: 1 from galactic\n\nRepeats left out\na: 1\n")
 }
 
-test "the name of a list with repeats can't control the terminal" with scenarios {
-  scenarios.run(main, autostart: false, () => {
-    write_file("a\u{1b}b", "A 15.0 1.0\nA 15.0 1.0")
-    expect run_command("--once a\u{1b}b").stdout.contains("left out\na\u{fffd}b: 1\n")
-  })
+test "the name of a list with repeats can't control the terminal" {
+  expect run([("a\u{1b}b", "A 15.0 1.0\nA 15.0 1.0")], "--once a\u{1b}b").stdout
+    .contains("left out\na\u{fffd}b: 1\n")
 }
 
-test "angles that are split over columns with no titles of theirs hold the list" with scenarios {
+test "angles that are split over columns with no titles of theirs hold the list" {
   lists: List<Text> = [
     "Name,RA,,,Dec,,\nCrab,05,34,31.9,+22,00,52\n",
     "Name,RA,min,sec,Dec,min,sec\nCrab,05,34,31.9,+22,00,52\n",
@@ -789,12 +727,10 @@ test "angles that are split over columns with no titles of theirs hold the list"
 
   reason = "line 2: its angles seem split over columns; use titles such as RAh,RAm,RAs"
   held: List<Text> = ["a: {reason}", "c: {reason}", "b: {reason}"]
-  scenarios.run(main, autostart: false, () => {
-    expect_catalog(lists, "a --hours b c d e f", rows, held)
-  })
+  expect_catalog(lists, "a --hours b c d e f", rows, held)
 }
 
-test "a mark may come before the decimal point" with scenarios {
+test "a mark may come before the decimal point" {
   lists: List<Text> = [
     "name,ra,dec\nCrab,83°.6331,+22°.0145\nMintaka,83°.0017,-0°.2992\n",
     "M1 5h.5755 +22d.0145\nM31 00h42m.7 +41°16′.15\nVega 18h36m56s.3 +38°47′01\u{2033}.2\n",
@@ -808,7 +744,7 @@ test "a mark may come before the decimal point" with scenarios {
     "b,3,Vega,279.2345833,38.7836667,,",
   ]
 
-  scenarios.run(main, autostart: false, () => expect_catalog(lists, "a b", rows, []))
+  expect_catalog(lists, "a b", rows, [])
 }
 
 const worded_lists: List<Text> = [
@@ -820,7 +756,7 @@ const worded_lists: List<Text> = [
   "name,RA (deg),dec,time (h)\nM31,10.6847,41.2690,2\n",
 ]
 
-test "the words of a header with no # can hold its list" with scenarios {
+test "the words of a header with no # can hold its list" {
   rows: List<Text> = ["f,2,M31,10.6847000,41.2690000,,", "e,2,3C 273,187.2779000,2.0524000,,"]
   held: List<Text> = [
     "a: the header on line 1 speaks of hours",
@@ -829,12 +765,10 @@ test "the words of a header with no # can hold its list" with scenarios {
     "d: line 1: the header speaks of B1950 coordinates, but line 2 gives no frame",
   ]
 
-  scenarios.run(main, autostart: false, () => {
-    expect_catalog(worded_lists, "a b c d e f", rows, held)
-  })
+  expect_catalog(worded_lists, "a b c d e f", rows, held)
 }
 
-test "the committee can settle a header's words" with scenarios {
+test "the committee can settle a header's words" {
   rows: List<Text> = [
     "c,2,Field,1.4596700,0.3842300,,",
     "a,2,Crab,83.6331000,22.0145000,,",
@@ -842,12 +776,10 @@ test "the committee can settle a header's words" with scenarios {
     "b,2,Vega,279.2347500,38.7837000,,",
   ]
 
-  scenarios.run(main, autostart: false, () => {
-    expect_catalog(worded_lists, "--hours a --hours b --degrees c --b1950 d", rows, [])
-  })
+  expect_catalog(worded_lists, "--hours a --hours b --degrees c --b1950 d", rows, [])
 }
 
-test "a declination that a cell or a title puts in the south isn't read as north" with scenarios {
+test "a declination that a cell or a title puts in the south isn't read as north" {
   lists: List<Text> = [
     "name,ra,dec_sign,dec\nMintaka,83.0017,-1,0.2992\n",
     "name,ra,dec,hemisphere\nMintaka,83.0017,0.2992,Southern\n",
@@ -867,10 +799,10 @@ test "a declination that a cell or a title puts in the south isn't read as north
   ]
 
   held = ["a", "b", "c", "d"].map(list => "{list}: line 2: a declination's sign has to be")
-  scenarios.run(main, autostart: false, () => expect_catalog(lists, "a b c d e f", rows, held))
+  expect_catalog(lists, "a b c d e f", rows, held)
 }
 
-test "the name comes from the column with the best title for it" with scenarios {
+test "the name comes from the column with the best title for it" {
   lists: List<Text> = [
     "Priority,Target ID,RA,Dec\n1,HD 80606 B,140.6566,50.6037\n1,HD 80606 b,140.6566,50.6037\n",
     "Source,Name,RA,Dec\nSIMBAD,TRAPPIST-1 b,346.6224,-5.0414\n"
@@ -890,10 +822,10 @@ test "the name comes from the column with the best title for it" with scenarios 
     `"b","3","TRAPPIST-1 c","346.6224000","-5.0414000","",""`,
   ]
 
-  scenarios.run(main, autostart: false, () => expect_catalog(lists, "--once a b c d e", rows, []))
+  expect_catalog(lists, "--once a b c d e", rows, [])
 }
 
-test "a guessed name only makes a repeat from the one column before the position" with scenarios {
+test "a guessed name only makes a repeat from the one column before the position" {
   lists: List<Text> = [
     "ra,dec,filter\n150.1,2.2,g\n150.1,2.2,g\n",
     "Field,RA,Dec,Filter\nDeep 1,34.5,5.5,g\nDeep 1,34.5,5.5,r\n",
@@ -908,10 +840,10 @@ test "a guessed name only makes a repeat from the one column before the position
     "a,3,g,150.1000000,2.2000000,,",
   ]
 
-  scenarios.run(main, autostart: false, () => expect_catalog(lists, "--once a b c", rows, []))
+  expect_catalog(lists, "--once a b c", rows, [])
 }
 
-test "a chain of links makes one group, across the zero-hour line and a pole" with scenarios {
+test "a chain of links makes one group, across the zero-hour line and a pole" {
   lists: List<Text> = [
     "West 359.9900 0.0000\nFar 0.0300 0.0000\nPole A 10.0000 89.9960\n",
     "Middle 0.0000 0.0000\nPole B 190.0000 89.9960\n",
@@ -929,12 +861,10 @@ test "a chain of links makes one group, across the zero-hour line and a pole" wi
 
     """
 
-  scenarios.run(main, autostart: false, () => {
-    expect run_on(lists, "--csv --radius 36 a b c") == CommandResult { exit_code: 0, stdout }
-  })
+  expect run(lettered(lists), "--csv --radius 36 a b c") == CommandResult { exit_code: 0, stdout }
 }
 
-test "rounding carries into the hours and degrees, and keeps a minus before zero" with scenarios {
+test "rounding carries into the hours and degrees, and keeps a minus before zero" {
   lists: List<Text> = ["Carry 05h59m59.9996s +29d59m59.996s\nEdge 23h59m59.9996s -00d00m00.004s\n"]
 
   stdout = """
@@ -952,12 +882,10 @@ test "rounding carries into the hours and degrees, and keeps a minus before zero
 
     """
 
-  scenarios.run(main, autostart: false, () => {
-    expect run_on(lists, "a ./a") == CommandResult { exit_code: 0, stdout }
-  })
+  expect run(lettered(lists), "a ./a") == CommandResult { exit_code: 0, stdout }
 }
 
-test "every reason of every held list is printed" with scenarios {
+test "every reason of every held list is printed" {
   lists: List<Text> = [
     "A 01:00:60 +01:00:00\nB 02:00:00 +90:00:01\nC TBD\n",
     "# to follow\n",
@@ -976,12 +904,10 @@ test "every reason of every held list is printed" with scenarios {
     """
 
   stderr = "targets: lists held for clarification: 3 of 3\n"
-  scenarios.run(main, autostart: false, () => {
-    expect run_on(lists, "a b c") == CommandResult { exit_code: 1, stdout, stderr }
-  })
+  expect run(lettered(lists), "a b c") == CommandResult { exit_code: 1, stdout, stderr }
 }
 
-test "a comment is blamed before a header, and a sentence before a line of units" with scenarios {
+test "a comment is blamed before a header, and a sentence before a line of units" {
   lists: List<Text> = [
     "Name RA Dec (radians)\n# in radians\nA 1.5000 0.5000\n",
     "Name RA Dec [h deg]\n# (h) (deg)\n# RA is in hours\nA 5.5000 1.0000\n",
@@ -1001,12 +927,10 @@ test "a comment is blamed before a header, and a sentence before a line of units
     """
 
   stderr = "targets: lists held for clarification: 5 of 5\n"
-  scenarios.run(main, autostart: false, () => {
-    expect run_on(lists, "a b c d e") == CommandResult { exit_code: 1, stdout, stderr }
-  })
+  expect run(lettered(lists), "a b c d e") == CommandResult { exit_code: 1, stdout, stderr }
 }
 
-test "tabs and comments that leave a row's columns unclear hold its list" with scenarios {
+test "tabs and comments that leave a row's columns unclear hold its list" {
   lists: List<Text> = [
     "Name\t\tRA\t\tDec\nCrab\t83.6331\t22.0145\n",
     "name\t\tra\tdec\tmag\tnote\nAndromeda\t10.68\t41.27\t3.4\n",
@@ -1034,13 +958,10 @@ test "tabs and comments that leave a row's columns unclear hold its list" with s
     """
 
   stderr = "targets: lists held for clarification: 3 of 4\n"
-  scenarios.run(main, autostart: false, () => {
-    expect run_on(lists, "a b c d") == CommandResult { exit_code: 1, stdout, stderr }
-  })
+  expect run(lettered(lists), "a b c d") == CommandResult { exit_code: 1, stdout, stderr }
 }
 
-test "--once goes by the column for the name, and keeps rows whose name may miss it"
-    with scenarios {
+test "--once goes by the column for the name, and keeps rows whose name may miss it" {
   lists: List<Text> = [
     "Priority RA Dec Name\n1 30.000 1.000 B\n1 30.000 1.000 b\n",
     "ID,Name,RAh,RAm,RAs,DEd,DEm,DEs\n1,Crab,05,34,31.9,+22,00,52\n2,Crab,05,34,31.9,+22,00,52\n",
@@ -1056,13 +977,10 @@ test "--once goes by the column for the name, and keeps rows whose name may miss
 
     """
 
-  scenarios.run(main, autostart: false, () => {
-    expect run_on(lists, "--csv --once a b c") == CommandResult { exit_code: 0, stdout }
-  })
+  expect run(lettered(lists), "--csv --once a b c") == CommandResult { exit_code: 0, stdout }
 }
 
-test "a Markdown table and a spreadsheet's export are read, with their line endings"
-    with scenarios {
+test "a Markdown table and a spreadsheet's export are read, with their line endings" {
   lists: List<Text> = [
     "| Name | RA | Dec |\r\n|---|---|---|\r\n| M31 | 10.6847 | 41.2690 |\r\n",
     "\u{feff}name;ra;dec\r=1+2;30.0;1.0\rMintaka;83.0017;−0.2992\r",
@@ -1076,9 +994,7 @@ test "a Markdown table and a spreadsheet's export are read, with their line endi
 
     """
 
-  scenarios.run(main, autostart: false, () => {
-    expect run_on(lists, "--csv a b") == CommandResult { exit_code: 0, stdout }
-  })
+  expect run(lettered(lists), "--csv a b") == CommandResult { exit_code: 0, stdout }
 }
 
 // The rest sends generated proposals through the whole command, and reads both outputs back.
@@ -1100,9 +1016,9 @@ type Applications = List<Application> where 1 <= it.size <= 4
 
 data Wanted { proposal: Text, line: Int, place: Place }
 
-// Writes the files p0, p1 and so on, and returns the targets that belong in the catalog, in order.
-fn submit(applications: [Application], once: Bool) -> List<Wanted> {
-  var wanted = List<Wanted>()
+// Returns the files p0, p1 and so on, and the targets that belong in the catalog, in order.
+fn submit(applications: [Application], once: Bool) -> (List<File>, List<Wanted>) {
+  var files = List<File>(), wanted = List<Wanted>()
   for at, application in applications {
     var lines = List<Text>()
     for done, request in application.requests {
@@ -1116,10 +1032,10 @@ fn submit(applications: [Application], once: Bool) -> List<Wanted> {
 
     if application.flaw == :bad_row { lines.push("Later TBD") }
     if application.flaw == :unclear_unit { lines = ["A 187.5 1.5", "B 12:30:00 +01:30:00"] }
-    write_file("p{at}", lines.join("\n"))
+    files.push(("p{at}", lines.join("\n")))
   }
 
-  wanted.sorted_by(target => Int(target.place))
+  (files, wanted.sorted_by(target => Int(target.place)))
 }
 
 // The patches that more than one proposal asks for, in the order of their first targets.
@@ -1157,57 +1073,54 @@ fn held_names(report: Str) -> List<Text> {
 
 test "each target is in both outputs with its group, or its list is named as held" (
   applications: Applications,
-) with scenarios {
+) {
   once = each(false, true)
-  scenarios.run(main, autostart: false, () => {
-    wanted = submit(applications, once)
-    patches = shared_patches(wanted)
-    names = List.filled_by(applications.size, at => "p{at}")
-    held = names.filter(name => not wanted.any(target => target.proposal == name))
+  (files, wanted) = submit(applications, once)
+  patches = shared_patches(wanted)
+  names = List.filled_by(applications.size, at => "p{at}")
+  held = names.filter(name => not wanted.any(target => target.proposal == name))
 
-    arguments = names.join(" ") + if once { " --once" } else { "" }
-    in_text = run_command(arguments)
-    expect in_text.exit_code == if held.is_empty() { 0 } else { 1 }
-    expect held_names(in_text.stdout) == held
-    expect section(in_text.stdout, "Catalog").filter(line => not line.starts_with("RA"))
-      == wanted.map(
-        target => "{target.place.clock} {target.proposal} {target.line} {target.place.name}"
-      )
+  arguments = names.join(" ") + if once { " --once" } else { "" }
+  in_text = run(files, arguments)
+  expect in_text.exit_code == if held.is_empty() { 0 } else { 1 }
+  expect held_names(in_text.stdout) == held
+  expect section(in_text.stdout, "Catalog").filter(line => not line.starts_with("RA"))
+    == wanted.map(
+      target => "{target.place.clock} {target.proposal} {target.line} {target.place.name}"
+    )
 
-    var counts = List<Text>(), left_out = List<Text>()
-    for at, name in names {
-      if held.has(name) { continue }
-      kept = wanted.count(target => target.proposal == name)
-      counts.push("{name} {kept}")
-      repeats = applications[at].requests.size - kept
-      if repeats > 0 { left_out.push("{name}: {repeats}") }
+  var counts = List<Text>(), left_out = List<Text>()
+  for at, name in names {
+    if held.has(name) { continue }
+    kept = wanted.count(target => target.proposal == name)
+    counts.push("{name} {kept}")
+    repeats = applications[at].requests.size - kept
+    if repeats > 0 { left_out.push("{name}: {repeats}") }
+  }
+
+  expect section(in_text.stdout, "Repeats left out") == left_out
+  expect section(in_text.stdout, "Lists")
+      .filter(line => line.starts_with("p"))
+      .map(line => line.words().list()[..2].join(" "))
+    == counts
+
+  var members = List<Text>()
+  for at, patch in patches {
+    for target in wanted.filter(target => target.place.patch == patch) {
+      members.push("{at + 1} {target.place.clock} {target.proposal} {target.line}")
     }
+  }
 
-    expect section(in_text.stdout, "Repeats left out") == left_out
-    expect section(in_text.stdout, "Lists")
-        .filter(line => line.starts_with("p"))
-        .map(line => line.words().list()[..2].join(" "))
-      == counts
+  expect section(in_text.stdout, "Groups")
+      .filter(line => line[0].is_digit())
+      .map(line => line.words().list()[..5].join(" "))
+    == members
 
-    var members = List<Text>()
-    for at, patch in patches {
-      for target in wanted.filter(target => target.place.patch == patch) {
-        members.push("{at + 1} {target.place.clock} {target.proposal} {target.line}")
-      }
-    }
-
-    expect section(in_text.stdout, "Groups")
-        .filter(line => line[0].is_digit())
-        .map(line => line.words().list()[..5].join(" "))
-      == members
-
-    in_csv = run_command("--csv {arguments}")
-    expect in_csv.exit_code == in_text.exit_code
-    expect held_names(in_csv.stderr) == held
-    expect csv.rows(in_csv.stdout, ',')[1..].map(row => row[..6].join(" "))
-      == wanted.map(target => {
-        group = if patches.find(target.place.patch) is some(at) { "{at + 1}" } else { "" }
-        "{target.proposal} {target.line} {target.place.name} {target.place.degrees} {group}"
-      })
+  in_csv = run(files, "--csv {arguments}")
+  expect in_csv.exit_code == in_text.exit_code
+  expect held_names(in_csv.stderr) == held
+  expect csv.rows(in_csv.stdout, ',')[1..].map(row => row[..6].join(" ")) == wanted.map(target => {
+    group = if patches.find(target.place.patch) is some(at) { "{at + 1}" } else { "" }
+    "{target.proposal} {target.line} {target.place.name} {target.place.degrees} {group}"
   })
 }
