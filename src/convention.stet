@@ -119,7 +119,7 @@ spec fn is_shown(unit: Unit, is_sexagesimal: Bool, column: [Written], headers: [
     or column.any(row => (row.ra.minutes is not none) == is_sexagesimal and shows(row.ra, unit))
 }
 
-// Whether NOTES.md's rules let `ra`, which is one of the column, be read in this unit.
+// Whether the rules of README.md and NOTES.md let `ra`, one of the column, be read in this unit.
 pub spec fn is_justified(
   unit: Unit,
   ra: Angle,
