@@ -128,7 +128,7 @@ fn Draft.add_header(edit self, line: Int, take header: Header) {
   if header.flaw is some(flaw) { @refuse(line, flaw.message) }
   if header.unit() is some(unit) { @stated_units.push(Clue { line, unit, source: :header }) }
 
-  // A remark such as "# RA in hours" doesn't replace the columns above it.
+  // A comment such as "# RA in hours" doesn't replace the columns above it.
   if header.is_certain() or not @has_columns() {
     @header = header
     @possible_headers = Set()

@@ -76,6 +76,8 @@ fn position_of(reading: Reading, unit: Unit) -> sky.Position {
   frames.to_j2000(sky.Position { ra, dec }, reading.frame())
 }
 
+// The rest defines the terms of the claims above.
+
 // Whether the target is what its row's angles give, when they're converted just once.
 pub spec fn is_placed(target: Target, reading: Reading, unit: Unit) -> Bool {
   Row { name, ra, dec, .. } = reading.row

@@ -1,6 +1,5 @@
-// A remark is a line whose words can cast doubt on its list: one with a comment, or a header with
-// no
-// #, which is heard as if it had one.
+// A remark is a line whose words can cast doubt on its list. It has a comment, or else it's a
+// header with no #, which is heard as if it had one.
 import ./cells
 import ./convention { Clue, Source }
 import ./frames { Frame }

@@ -190,7 +190,7 @@ fn suggests_shift(header: Header, row: Row) -> Bool {
 
   later = header.columns[dec_column(header.columns) + 1..].count(title => title != :blank)
   if around.words_after > later {
-    // A remark may have any number of words, but seldom begins with a number.
+    // A note may have any number of words, but seldom begins with a number.
     return around.numbers_after >= max(later, 1) and row.dec.sign == :unsigned
   }
 
